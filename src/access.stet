@@ -2,6 +2,52 @@
 part of state
 
 const max_vessels_per_account = 50
+const max_crew = 100
+
+// Someone who is on a vessel's crew. Only this module can make one, so a route can't skip the test.
+pub check Viewer { pub readonly vessel_id: Text, pub readonly id: Text, pub readonly role: Role }
+
+// Another crew's vessel gets 404, as if it didn't exist.
+fn State.crew_member(self, user_id: Str, vessel_id: Str) -> Viewer {
+  claim succeeds == (@vessels.row(vessel_id) is some(vessel) and vessel.crew.has(user_id))
+  claim if succeeds {
+    result.id == user_id
+      and result.vessel_id == vessel_id
+      and @vessels.row(vessel_id) is some(vessel)
+      and vessel.crew.get(user_id) == result.role
+  }
+
+  vessel = error.found(@vessels.get(vessel_id))
+  Viewer { vessel_id, id: user_id, role: error.found(vessel.crew.get(user_id)) }
+}
+
+pub fn State.viewer(self, caller: SignedIn<Text>, vessel_id: Str) -> Viewer {
+  @crew_member(caller.id, vessel_id)
+}
+
+pub fn Viewer.require_engineer(self) {
+  claim succeeds == (@role == :engineer)
+
+  if @role != :engineer {
+    fail error.forbidden("Only an engineer can do that.", code: "engineers_only")
+  }
+}
+
+// ## Vessels
+
+pub fn State.vessel(self, viewer: Viewer) -> Vessel {
+  @vessels.get(viewer.vessel_id) else panic("a vessel is never removed")
+}
+
+// Returns a page of the vessels whose crew the caller is on.
+pub fn State.vessels_of(self, caller: SignedIn<Text>, cursor: Str) -> store.Page<VesselSummary> {
+  @vessels.all_with_key(it => it.crew, caller.id).page(cursor, 100, (id, vessel) => {
+    VesselSummary { id, name: vessel.name, role: try vessel.crew.get(caller.id) }
+  })
+}
+
+pub data VesselSummary { id: Text, name: Text, role: Role }
+pub VesselSummary is Json
 
 // Whoever creates a vessel is its first engineer. Returns the vessel's id.
 pub fn State.add_vessel(edit self, edit tx: Tx, name: VesselName) -> Text {
@@ -14,4 +60,29 @@ pub fn State.add_vessel(edit self, edit tx: Tx, name: VesselName) -> Text {
   id = tx.new_id()
   @vessels.insert(id, Vessel { name, created_by: tx.user_id, crew })
   id
+}
+
+// Gives the account with this name a role on the vessel, or with none, takes it off the crew.
+pub fn State.set_role(edit self, edit tx: Tx, vessel_id: Str, name: Str, role: Role?) {
+  viewer = @crew_member(tx.user_id, vessel_id)
+  viewer.require_engineer()
+  member = error.found(tx.members.by_name(name))
+  var vessel = @vessel(viewer)
+  if role is some(new_role) {
+    vessel.crew[member.id] = new_role
+  } else {
+    _ = error.found(vessel.crew.swap_remove(member.id))
+  }
+
+  if vessel.crew.size > max_crew {
+    fail error.conflict("A crew can have {max_crew} people.", code: "quota")
+  }
+
+  if not vessel.has_engineer() {
+    fail error.conflict("A vessel has to keep an engineer.", code: "last_engineer")
+  }
+
+  // Otherwise they could still get an earlier reply, by repeating its idempotency key.
+  if role is none { tx.withhold_stored_responses(member.id) }
+  @vessels.put(vessel_id, vessel)
 }

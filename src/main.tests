@@ -1,4 +1,6 @@
 // These tests run the real server on a simulated network, disk and clock.
+import json
+import tasks
 import server/access_test { Customer }
 import server/request_search
 import server/scenarios { TestClient, anonymous, as_user, kill, start }
@@ -7,11 +9,6 @@ fn with_server(scenario: fn()) { scenarios.run(main, scenario) }
 
 fn sign_up(name: Str) -> TestClient {
   as_user(name).with_login(anonymous().post("/join", "name={name}&password={name}+password", :form))
-}
-
-fn log_in(name: Str) -> TestClient {
-  as_user(name)
-    .with_login(anonymous().post("/login", "name={name}&password={name}+password", :form))
 }
 
 test "a vessel is created once for each idempotency key, even across a crash" with scenarios {
@@ -27,15 +24,71 @@ test "a vessel is created once for each idempotency key, even across a crash" wi
   })
 }
 
+// Returns the path of a new vessel.
+fn add_vessel(engineer: TestClient, name: Str = "Petrel") -> Text {
+  created = engineer.post("/vessels", json.object().put("name", name).finish())
+  "/vessels/{created.text_at("id")}"
+}
+
+// Signs someone up, and has the engineer put them on the crew.
+fn hire(engineer: TestClient, vessel: Str, name: Str, role: Str) -> TestClient {
+  hired = sign_up(name)
+  body = json.object().put("role", role).finish()
+  expect engineer.put("{vessel}/crew/{name}", body).status() == 204
+  hired
+}
+
+test "an engineer decides who is on the crew" with scenarios {
+  with_server(() => {
+    eve = sign_up("eve")
+    vessel = add_vessel(eve)
+    sam = hire(eve, vessel, "sam", "surveyor")
+    expect sam.get("/vessels").text_at("vessels.0.role") == "surveyor"
+    expect sam.get(vessel).json_at("crew")
+      == `[{"name":"eve","role":"engineer"},{"name":"sam","role":"surveyor"}]`
+    expect sam.put("{vessel}/crew/sam", `{"role":"engineer"}`).status() == 403
+    expect eve.put("{vessel}/crew/nobody", `{"role":"surveyor"}`).status() == 404
+    expect eve.delete("{vessel}/crew/eve").text_at("error") == "last_engineer"
+
+    expect eve.delete("{vessel}/crew/sam").status() == 204
+    expect sam.get(vessel).status() == 404
+    expect sam.get("/vessels").int_at("vessels.size") == 0
+  })
+}
+
+test "when two engineers remove each other at once, one of them stays" with scenarios {
+  with_server(() => {
+    eve = sign_up("eve")
+    vessel = add_vessel(eve)
+    removals = [(copy eve, "ida"), (hire(eve, vessel, "ida", "engineer"), "eve")]
+    statuses = simulate(only: [], () => tasks.map_index(2, i => {
+      removals[i].0.delete("{vessel}/crew/{removals[i].1}").status()
+    }))
+
+    expect statuses.sorted() == [204, 404]
+  })
+}
+
 // Creates one vessel and its crew. The tests below find each route by themselves.
 fn set_up_customer(name: Str) -> Customer {
-  (engineer, spare) = (sign_up(name), log_in(name))
-  Customer { people: [engineer], leavers: [(spare, spare.new_request("POST", "/logout", ""))] }
+  engineer = sign_up(name)
+  vessel = add_vessel(engineer, name)
+  surveyor = hire(engineer, vessel, "{name}-surveyor", "surveyor")
+  spare = hire(engineer, vessel, "{name}-spare", "engineer")
+  Customer {
+    people: [engineer, surveyor],
+    refused: [(surveyor, "PUT DELETE /vessels/:vessel/crew/:name")],
+    leavers: [(spare, engineer.new_request("DELETE", "{vessel}/crew/{name}-spare", ""))],
+  }
 }
 
 test "each route keeps crews apart" with scenarios {
   set_time_limit(5m)
-  access_test.run(with_server, set_up_customer)
+
+  // Surveyors work for many ships, so an engineer may put any account on their own crew.
+  access_test.run(with_server, set_up_customer, [
+    :shared_input("PUT /vessels/:vessel/crew/:name", "name"),
+  ])
 }
 
 test "no sequence of requests breaks a rule or panics" (seed: request_search.Seed) with scenarios {

@@ -4,6 +4,7 @@ part access
 
 import error
 import json { Json }
+import server/http { SignedIn }
 import server/saved_state { Tx }
 import server/store
 
@@ -19,10 +20,15 @@ pub data Vessel {
   crew: Map<Text, Role>,  // by account id
 }
 
-pub data VesselIndexes { creator: store.Index<Text> }
+fn Vessel.has_engineer(self) -> Bool { @crew.any((_, role) => role == :engineer) }
+
+pub data VesselIndexes { creator: store.Index<Text>, crew: store.Index<Text> }
 
 pub VesselIndexes is store.Indexes<Text, Vessel> {
-  fn add_keys(edit self, _id: Text, vessel: Vessel) { @creator.add(vessel.created_by) }
+  fn add_keys(edit self, _id: Text, vessel: Vessel) {
+    @creator.add(vessel.created_by)
+    for member_id, _ in vessel.crew { @crew.add(member_id) }
+  }
 }
 
 pub type State { vessels: store.Table<Text, Vessel, store.InMemory, VesselIndexes> = store.Table() }
@@ -38,6 +44,14 @@ pub State is saved_state.Stored {
 
     by_engineer =
       vessels.all_old_rows(before.vessels, vessel => { vessel.crew.get(tx.user_id) == :engineer })
-    tx.guard_rule("only its engineers can change a vessel or its crew", by_engineer)
+    kept_by_engineer = tx.keeps_rule("only its engineers can change a vessel's crew", by_engineer)
+    proved require kept_by_engineer
+
+    has_engineer = vessels.all_changes(before.vessels, (_, _, vessel) => {
+      vessel is some(kept) and kept.has_engineer()
+    })
+
+    kept_has_engineer = tx.keeps_rule("a vessel stays, and always has an engineer", has_engineer)
+    proved require kept_has_engineer
   }
 }

@@ -16,10 +16,15 @@ fn vessel_with(crew: [(Text, Role)]) -> Vessel {
   Vessel { name: "Petrel", created_by: "eve", crew: Map.of_pairs(crew) }
 }
 
-test "only its engineers can change a vessel or its crew" {
+test "only its engineers can change a vessel's crew" {
   promoted = vessel_with([("eve", :engineer), ("sam", :engineer)])
   expect is_allowed("eve", state => state.vessels.put("v", promoted))
   expect not is_allowed(each("sam", "stranger", ""), state => state.vessels.put("v", promoted))
+}
+
+test "a vessel stays, and always has an engineer" {
+  expect not is_allowed("eve", state => state.vessels.put("v", vessel_with([("eve", :surveyor)])))
+  expect not is_allowed("eve", state => state.vessels.remove("v"))
 }
 
 test "an account can create 50 vessels" {
