@@ -1,0 +1,139 @@
+// Decides which of an item's measurements count at a given time. There's no geometry here.
+import ./mounts { Shift }
+
+// A measurement, a correction and an engineer's settlement each put one measurement forward, in
+// place of any that it `replaces`. The numbers are positions in the logbook, and `entry` is the
+// proposal's own.
+pub data Proposal { entry: Size, measurement: Size, taken_at: Moment, replaces: List<Size> = [] }
+
+// Returns the proposals that can say where an item was at a time. They come from the latest stretch
+// between shifts in which it was measured. If its mount was moved before anyone measured it, they
+// come from the first such stretch afterward.
+pub fn in_force(proposals: [Proposal], shifts: [Shift], at: Moment) -> List<Proposal> {
+  // Nothing is used from the other side of the item's own move.
+  claim every used in result {
+    proposals.has(used) and stayed_put(shifts, used.taken_at, at)
+  }
+
+  // Once all of the moves are over, what was measured before one gives way to what came after.
+  claim if every shift in shifts { shift.at <= at } {
+    every used in result {
+      every other in proposals {
+        every shift in shifts { not used.taken_at < shift.at <= other.taken_at }
+      }
+    }
+  }
+
+  // Nothing that's usable is ignored, unless a move separates it from what's used.
+  claim result.is_empty() == every other in proposals { not stayed_put(shifts, other.taken_at, at) }
+  claim every used in result {
+    every other in proposals {
+      result.has(other) == is_still(shifts, used.taken_at, other.taken_at)
+    }
+  }
+
+  stay = span_around(shifts, at, own_only: true)
+  usable = proposals.filter(proposal => stay.has(proposal.taken_at))
+  stretch = span_around(shifts, at, own_only: false)
+  so_far = usable.filter(proposal => stretch.ends_after(proposal.taken_at))
+  nearest = so_far.max_by(proposal => proposal.taken_at)
+    else usable.min_by(proposal => proposal.taken_at)
+    else return []
+
+  chosen = span_around(shifts, nearest.taken_at, own_only: false)
+  usable.filter(proposal => chosen.has(proposal.taken_at))
+}
+
+spec fn separates(move_at: Moment, a: Moment, b: Moment) -> Bool {
+  a < move_at <= b or b < move_at <= a
+}
+
+// The item itself wasn't moved between these times, though its mount may have been.
+spec fn stayed_put(shifts: [Shift], a: Moment, b: Moment) -> Bool {
+  every shift in shifts { shift.height != 0 or not separates(shift.at, a, b) }
+}
+
+// Neither the item nor anything above it was moved between these times.
+spec fn is_still(shifts: [Shift], a: Moment, b: Moment) -> Bool {
+  every shift in shifts { not separates(shift.at, a, b) }
+}
+
+// The time between two shifts, including its start. A none means that it's open at that end.
+data Span { start: Moment? = none, end: Moment? = none }
+
+fn Span.starts_by(self, at: Moment) -> Bool { @start is not some(start) or start <= at }
+fn Span.ends_after(self, at: Moment) -> Bool { @end is not some(end) or at < end }
+fn Span.has(self, at: Moment) -> Bool { @starts_by(at) and @ends_after(at) }
+
+fn span_around(shifts: [Shift], at: Moment, own_only: Bool) -> Span {
+  claim result.has(at) and is_bounded_by(result, shifts, own_only)
+
+  var span = Span {}
+  for done, shift in shifts {
+    invariant span.has(at) and is_bounded_by(span, shifts[..done], own_only)
+
+    if own_only and shift.height != 0 { continue }
+    if not span.has(shift.at) { continue }
+    if shift.at <= at { span.start = shift.at } else { span.end = shift.at }
+  }
+
+  span
+}
+
+// Each end of the span is a shift, and there's none inside it.
+spec fn is_bounded_by(span: Span, shifts: [Shift], own_only: Bool) -> Bool {
+  (span.start is none or any shift in shifts { counts(shift, own_only) and span.start == shift.at })
+    and (span.end is none
+      or any shift in shifts { counts(shift, own_only) and span.end == shift.at })
+    and every shift in shifts {
+      not counts(shift, own_only)
+        or (span.start is some(start) and shift.at <= start)
+        or (span.end is some(end) and end <= shift.at)
+    }
+}
+
+spec fn counts(shift: Shift, own_only: Bool) -> Bool { not own_only or shift.height == 0 }
+
+// Returns the proposals that no later one has replaced or repeated, latest first. They have to be
+// given in the order that they were entered.
+pub fn standing(proposals: [Proposal]) -> List<Proposal> {
+  // A measurement stops counting only when someone has named it as the one to replace.
+  claim every kept in result {
+    any at in 0..proposals.size { proposals[at] == kept and not is_displaced(proposals, at) }
+  }
+
+  claim every at in 0..proposals.size { is_displaced(proposals, at) or result.has(proposals[at]) }
+
+  var kept = List<Proposal>(), displaced = Set<Size>()
+  for at, proposal in reverse proposals {
+    invariant every measurement: Size {
+      displaced.has(measurement)
+        == any later in at..proposals.size { displaces(proposals[later], measurement) }
+    }
+
+    invariant every each_kept in kept {
+      any done in at..proposals.size {
+        proposals[done] == each_kept and not is_displaced(proposals, done)
+      }
+    }
+
+    invariant every done in at..proposals.size {
+      is_displaced(proposals, done) or kept.has(proposals[done])
+    }
+
+    if not displaced.has(proposal.measurement) { kept.push(proposal) }
+    displaced.add(proposal.measurement)
+    displaced.extend(proposal.replaces)
+  }
+
+  kept
+}
+
+spec fn is_displaced(proposals: [Proposal], at: Int) -> Bool {
+  proposals.get(at) is some(proposal)
+    and any later in at + 1..proposals.size { displaces(proposals[later], proposal.measurement) }
+}
+
+spec fn displaces(later: Proposal, measurement: Size) -> Bool {
+  later.measurement == measurement or later.replaces.has(measurement)
+}

@@ -1,0 +1,43 @@
+fn at(second: u16) -> Moment { Moment.from_seconds(second) }
+fn own_move(second: u16) -> Shift { Shift { at: at(second), moved: 2, height: 0 } }
+fn mount_move(second: u16) -> Shift { Shift { at: at(second), moved: 1, height: 1 } }
+
+// Returns which of the measurements that were taken at these times are in force at `now`.
+fn times_in_force(taken: [u16], shifts: [Shift], now: u16) -> List<Int> {
+  proposals =
+    taken.map(second => Proposal { entry: second, measurement: second, taken_at: at(second) })
+  in_force(proposals, shifts, at(now)).map(proposal => proposal.taken_at.seconds())
+}
+
+test "what's measured before a move gives way to what's measured after, in any order" {
+  shifts = [each(own_move(5), mount_move(5))]
+  expect times_in_force([8, 1, 5, 4], shifts, 9) == [8, 5]
+  expect times_in_force([8, 1, 5, 4], shifts, 2) == [1, 4]
+}
+
+test "a measurement outlasts the mount's move, but not the item's own" {
+  expect times_in_force([1], [mount_move(5)], 9) == [1]
+  expect times_in_force([1], [own_move(5)], 9) == []
+  expect times_in_force([], [], 9) == []
+}
+
+test "a later measurement says where the item was before its mount moved" {
+  expect times_in_force([8, 6], [mount_move(5), mount_move(7)], 1) == [6]
+  expect times_in_force([8, 6], [own_move(5), mount_move(7)], 1) == []
+  expect times_in_force([1, 8], [mount_move(5), mount_move(7)], 6) == [1]
+}
+
+fn measurements_standing(entries: [(Size, List<Size>)]) -> List<Size> {
+  proposals = entries.map(((measurement, replaces)) => {
+    Proposal { entry: measurement, measurement, taken_at: at(0), replaces }
+  })
+
+  standing(proposals).map(proposal => proposal.measurement).sorted()
+}
+
+test "a measurement stands until one replaces it, and an engineer can bring it back" {
+  expect measurements_standing([(1, []), (2, [])]) == [1, 2]
+  expect measurements_standing([(1, []), (2, [1]), (3, [1])]) == [2, 3]
+  expect measurements_standing([(1, []), (2, []), (1, [2]), (3, [])]) == [1, 3]
+  expect measurements_standing([(1, []), (2, []), (1, [2]), (2, [1])]) == [2]
+}
