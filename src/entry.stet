@@ -1,0 +1,39 @@
+// What the crew enters in a vessel's logbook. An entry is stored as it was sent, and never changes.
+import format
+import json { Json }
+import ./convention { Convention, Offset, Rotation }
+
+const id_characters = ascii_set("abcdefghijklmnopqrstuvwxyz0123456789-_")
+
+// Surveyors choose ids themselves, so that they can refer to their own entries while offline.
+pub type Id = Text
+  where 1 <= it.size <= 64 and it.bytes.all(byte => id_characters.has(byte)),
+    "must be 1 to 64 of a-z, 0-9, - and _"
+
+pub type Note = Text where it.size <= 1000, "can have 1,000 bytes"
+
+// In JSON, the fact's fields are beside the id, and "type" says which case it is.
+pub data Entry { id: Id, fact: format.Flat<Fact>, note: Note? = none }
+pub Entry is Json
+
+pub type Fact = convention(Convention) | item(Declaration) | measurement(Measurement)
+pub Fact is Json { tag = :member("type") }
+
+pub type Kind = mark | mount | antenna | sensor
+pub Kind is Json
+
+// An item's name is the id of this entry. `mount` is what it's physically attached to.
+pub data Declaration { kind: Kind, mount: Id }
+
+// Where an item was at a time, as seen from a reference, which needn't be its mount.
+pub data Measurement {
+  item: Id,
+  reference: Id,
+  taken_at: Moment,
+  convention: Id,
+  offset: Offset,
+  rotation: Rotation,
+}
+
+// An entry, with who sent it and when it arrived.
+pub data Record { entry: Entry, author_id: Text, author: Text, entered_at: Moment }

@@ -1,0 +1,129 @@
+// A vessel's entries, in the order that they arrived, with the names in them looked up. Everything
+// that the service reports is worked out from these.
+import error
+import ./convention { Convention, Pose, ship_convention }
+import ./entry { Entry, Fact, Kind, Record }
+import ./mounts { Item, ship }
+
+// The name of both the ship's own frame and its convention.
+pub const ship_name = "ship"
+
+const max_entries = 10_000
+const max_items = 500
+
+// How far ahead of the server's clock a surveyor's may be.
+const clock_allowance = 5m
+
+pub data Declared { name: Text, kind: Kind, first_mount: Item }
+
+// `pose` is in the frame of the reference.
+pub data Measured { item: Item, reference: Item, taken_at: Moment, pose: Pose }
+
+// An entry's position is its index in `records`.
+pub type Logbook {
+  pub readonly records: List<Record> = [],
+  pub readonly items: List<Declared> = [
+    Declared { name: ship_name, kind: :mark, first_mount: ship },
+  ],
+  pub readonly measurements: Map<Size, Measured> = Map(),  // by position
+  positions: Map<Text, Size> = Map(),                      // by id
+  item_numbers: Map<Text, Item> = Map(),                   // by name
+}
+
+// Rebuilds a logbook from the records that it has accepted before.
+pub fn Logbook.new(take records: List<Record>) -> Logbook {
+  var logbook = Logbook {}
+  for record in take records {
+    logbook.add(record) catch _ { panic("a stored entry was accepted once") }
+  }
+
+  logbook
+}
+
+// Whether this very entry is here already, as it is when an upload is sent again.
+pub fn Logbook.has(self, entry: Entry) -> Bool {
+  @positions.get(entry.id) is some(position) and @records[position].entry == entry
+}
+
+// An entry can refer only to those before it. If it's refused, the error names the field at fault.
+pub fn Logbook.add(edit self, take record: Record) {
+  id = record.entry.id
+  if id == ship_name or @positions.has(id) {
+    fail error.with_field(error.conflict("is the id of a different entry", code: "id_taken"), "id")
+  }
+
+  check_quota(@records.size, max_entries, "entries")
+  position = @records.size
+  match record.entry.fact.value {
+    :convention(_) => {}
+    :item(declaration) => {
+      first_mount = @item(declaration.mount, "mount")
+      check_quota(@item_numbers.size, max_items, "items")
+      @item_numbers[id] = @items.size
+      @items.push(Declared { name: id, kind: declaration.kind, first_mount })
+    }
+    :measurement(measurement) => {
+      item = @fitted_item(measurement.item, "item")
+      check_not_ahead(measurement.taken_at, record.entered_at, "taken_at")
+      @measurements[position] = Measured {
+        item,
+        reference: @other_item(measurement.reference, item, "reference"),
+        taken_at: measurement.taken_at,
+        pose: @convention(measurement.convention).pose(measurement.offset, measurement.rotation),
+      }
+    }
+  }
+
+  @positions[id] = position
+  @records.push(record)
+}
+
+// ## Looking up names
+// `field` is the input that the name came from.
+
+pub fn Logbook.find_item(self, name: Str) -> Item? {
+  if name == ship_name { ship } else { try @item_numbers.get(name) }
+}
+
+pub fn Logbook.item(self, name: Str, field: Str) -> Item {
+  @find_item(name) else fail invalid(field, "isn't an item on this vessel")
+}
+
+fn Logbook.fitted_item(self, name: Str, field: Str) -> Item {
+  if name == ship_name { fail invalid(field, "can't be the ship itself") }
+  @item(name, field)
+}
+
+fn Logbook.other_item(self, name: Str, first: Item, field: Str) -> Item {
+  item = @item(name, field)
+  if item == first { fail invalid(field, "has to be a different item") }
+  item
+}
+
+pub fn Logbook.convention(self, name: Str) -> Convention {
+  if name == ship_name { return ship_convention }
+  if @positions.get(name) is some(position) and @fact(position) is :convention(convention) {
+    return convention
+  }
+
+  fail invalid("convention", "isn't a convention on this vessel")
+}
+
+pub fn Logbook.fact(self, position: Size) -> read Fact { @records[position].entry.fact.value }
+
+// ## Refusals
+
+fn invalid(field: Str, take reason: error.Sentence) -> error.Error {
+  error.with_field(error.bad_request(reason, code: "invalid"), field)
+}
+
+// A time in the future would outrank everything that's really measured until then.
+fn check_not_ahead(at: Moment, now: Moment, field: Str) {
+  if at > now + clock_allowance { fail invalid(field, "is in the future") }
+}
+
+fn check_quota(used: Int, limit: Int, things: Literal) {
+  if used >= limit {
+    fail error.conflict("A vessel can have {limit} {things}.", code: "quota")
+  }
+}

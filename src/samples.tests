@@ -1,0 +1,44 @@
+// Short ways to write entries and logbooks in tests.
+import format
+import ./convention { Offset, Rotation }
+import ./entry { Declaration, Entry, Fact, Id, Kind, Measurement, Record }
+import ./logbook { Logbook }
+
+// Tests count time in minutes, and the server's clock stands at `now`.
+pub fn minute(count: u16) -> Moment { Moment.from_seconds(Int(count) * 60) }
+pub const now: u16 = 10_000
+
+pub fn entry(id: Str, take fact: Fact) -> Entry { Entry { id: Id(id), fact: format.Flat(fact) } }
+
+pub fn item(name: Str, mount: Str, kind: Kind = :mount) -> Entry {
+  entry(name, :item(Declaration { kind, mount: Id(mount) }))
+}
+
+// A measurement in the ship's convention.
+pub fn measured(
+  id: Str,
+  name: Str,
+  reference: Str,
+  at: u16,
+  xyz: [F64; 3],
+  yaw: F64 = 0.0,
+) -> Entry {
+  entry(id, :measurement(Measurement {
+    item: Id(name),
+    reference: Id(reference),
+    taken_at: minute(at),
+    convention: "ship",
+    offset: Offset { x: xyz[0], y: xyz[1], z: xyz[2] },
+    rotation: Rotation { roll: 0.0, pitch: 0.0, yaw },
+  }))
+}
+
+pub fn record(take entry: Entry) -> Record {
+  Record { entry, author_id: "sam", author: "sam", entered_at: minute(now) }
+}
+
+pub fn logbook_of(entries: [Entry]) -> Logbook {
+  var logbook = Logbook([])
+  for each_entry in entries { logbook.add(record(each_entry)) }
+  logbook
+}
