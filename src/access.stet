@@ -86,3 +86,40 @@ pub fn State.set_role(edit self, edit tx: Tx, vessel_id: Str, name: Str, role: R
   if role is none { tx.withhold_stored_responses(member.id) }
   @vessels.put(vessel_id, vessel)
 }
+
+// ## Entries
+
+pub fn State.logbook(self, viewer: Viewer) -> Logbook {
+  Logbook(@records.all().under(viewer.vessel_id).values())
+}
+
+// Returns up to `limit` records, with their numbers.
+pub fn State.records_after(self, viewer: Viewer, after: Int, limit: Int) -> List<(Int, Record)> {
+  rows = @records.all().under(viewer.vessel_id).after((viewer.vessel_id, after)).limit(limit)
+  rows.to_list().map((((_, number), record)) => (number, record))
+}
+
+// Adds those of the entries that the vessel doesn't have yet, or fails if any is refused. Returns
+// the logbook as it was, and as it is now.
+pub fn State.add_entries(
+  edit self,
+  tx: Tx,
+  vessel_id: Str,
+  entries: [Entry],
+) -> (Logbook, Logbook) {
+  viewer = @crew_member(tx.user_id, vessel_id)
+  author = tx.members.get(viewer.id)?.name else panic("an account is never removed")
+  before = @logbook(viewer)
+  var logbook = copy before
+  for index, entry in entries {
+    if logbook.has(entry) { continue }
+    record = Record { entry, author_id: viewer.id, author, entered_at: tx.now }
+    logbook.add(record) catch e {
+      fail error.with_field(e, "entries[{index}].{error.field_of(e)}")
+    }
+
+    @records.insert((vessel_id, logbook.records.size), record)
+  }
+
+  (before, logbook)
+}

@@ -10,11 +10,13 @@ import server/members
 import server/saved_state
 import ./accounts
 import ./state { database }
+import ./uploads
 import ./vessels
 
 fn add_routes(edit router: http.Router<Text>) {
   accounts.add_routes(edit router)
   vessels.add_routes(edit router)
+  uploads.add_routes(edit router)
   router.health("/healthz", () => true)
 }
 

@@ -3,7 +3,9 @@ import json
 import tasks
 import server/access_test { Customer }
 import server/request_search
-import server/scenarios { TestClient, anonymous, as_user, kill, start }
+import server/scenarios { Reply, TestClient, anonymous, as_user, kill, start }
+import ./entry { Entry }
+import ./samples { item, measured }
 
 fn with_server(scenario: fn()) { scenarios.run(main, scenario) }
 
@@ -69,12 +71,63 @@ test "when two engineers remove each other at once, one of them stays" with scen
   })
 }
 
+fn upload(client: TestClient, vessel: Str, entries: [Entry]) -> Reply {
+  client.post("{vessel}/entries", json.object().put("entries", copy entries).finish())
+}
+
+test "an upload is saved whole or not at all, and can be sent again" with scenarios {
+  with_server(() => {
+    eve = sign_up("eve")
+    vessel = add_vessel(eve)
+    mast = item("mast", "ship")
+    refused = upload(eve, vessel, [mast, measured("m1", "mast", "keel", 1, [0.0; 3])])
+    expect refused.status() == 400 and refused.text_at("field") == "entries[1].reference"
+    expect eve.get("{vessel}/entries").int_at("entries.size") == 0
+
+    expect upload(eve, vessel, [mast]).int_at("added") == 1
+    again = upload(eve, vessel, [mast, measured("m1", "mast", "ship", 1, [0.0; 3])])
+    expect (again.int_at("revision"), again.int_at("added"), again.int_at("repeated")) == (2, 1, 1)
+    expect upload(eve, vessel, [item("mast", "ship", :mark)]).text_at("error") == "id_taken"
+
+    unseen = eve.get("{vessel}/entries?after=1")
+    expect unseen.int_at("entries.size") == 1 and unseen.int_at("entries.0.number") == 2
+    expect unseen.text_at("entries.0.entry.id") == "m1" and unseen.text_at("entries.0.by") == "eve"
+    expect eve.get("{vessel}/entries?limit=1").int_at("entries.size") == 1
+  })
+}
+
+// Everyone declares the same mast, and measures it.
+fn upload_share(client: TestClient, vessel: Str, share: Int) -> Reply {
+  entries = [item("mast", "ship"), measured("share-{share}", "mast", "ship", 1, [0.1, 0.2, 0.3])]
+  upload(client, vessel, entries)
+}
+
+test "whatever fails, uploads made at once are kept, and retries add nothing" with scenarios {
+  with_server(() => {
+    eve = sign_up("eve")
+    vessel = add_vessel(eve)
+    crew = [copy eve, hire(eve, vessel, "sam", "surveyor"), hire(eve, vessel, "sue", "surveyor")]
+    replies = simulate(() => tasks.map_index(3, i => upload_share(crew[i], vessel, i)))
+
+    saved = eve.get("{vessel}/entries")
+    for i, reply in replies {
+      if reply.end is :status(200) { expect saved.contains("share-{i}") }
+    }
+
+    retries = tasks.map_index(3, i => upload_share(crew[i], vessel, i))
+    expect retries.all(reply => reply.status() == 200)
+    expect eve.get("{vessel}/entries").int_at("entries.size") == 4
+  })
+}
+
 // Creates one vessel and its crew. The tests below find each route by themselves.
 fn set_up_customer(name: Str) -> Customer {
   engineer = sign_up(name)
   vessel = add_vessel(engineer, name)
   surveyor = hire(engineer, vessel, "{name}-surveyor", "surveyor")
   spare = hire(engineer, vessel, "{name}-spare", "engineer")
+  survey = [item(name, "ship", :sensor), measured("{name}-1", name, "ship", 1, [1.0, 2.0, 3.0])]
+  expect upload(surveyor, vessel, survey).status() == 200
   Customer {
     people: [engineer, surveyor],
     refused: [(surveyor, "PUT DELETE /vessels/:vessel/crew/:name")],

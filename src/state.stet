@@ -7,6 +7,8 @@ import json { Json }
 import server/http { SignedIn }
 import server/saved_state { Tx }
 import server/store
+import ./entry { Entry, Record }
+import ./logbook { Logbook }
 
 pub type Role = engineer | surveyor
 pub Role is Json
@@ -31,7 +33,11 @@ pub VesselIndexes is store.Indexes<Text, Vessel> {
   }
 }
 
-pub type State { vessels: store.Table<Text, Vessel, store.InMemory, VesselIndexes> = store.Table() }
+pub type State {
+  vessels: store.Table<Text, Vessel, store.InMemory, VesselIndexes> = store.Table(),
+  records: store.Table<(Text, Int), Record> = store.Table(),  // by vessel, and number from 1
+}
+
 pub State is store.Tables
 
 pub const database = saved_state.Database<State>.new()
@@ -40,7 +46,7 @@ pub State is saved_state.Stored {
   keeps_members = true
 
   fn rules(before: State, after: State, edit tx: Tx) {
-    State { vessels } = after  // A new table won't compile until it's listed here.
+    State { vessels, records } = after  // A new table won't compile until it's listed here.
 
     by_engineer =
       vessels.all_old_rows(before.vessels, vessel => { vessel.crew.get(tx.user_id) == :engineer })
@@ -53,5 +59,19 @@ pub State is saved_state.Stored {
 
     kept_has_engineer = tx.keeps_rule("a vessel stays, and always has an engineer", has_engineer)
     proved require kept_has_engineer
+
+    is_fixed = records.all_old_rows(before.records, _ => false)
+    kept_is_fixed = tx.keeps_rule("an entry is never changed or removed", is_fixed)
+    proved require kept_is_fixed
+
+    by_crew = records.all_changes(before.records, ((vessel_id, _), _, record) => {
+      record is some(added)
+        and added.author_id == tx.user_id
+        and before.vessels.get(vessel_id) is some(vessel)
+        and vessel.crew.has(tx.user_id)
+    })
+
+    kept_by_crew = tx.keeps_rule("only the crew add entries, each in their own name", by_crew)
+    proved require kept_by_crew
   }
 }

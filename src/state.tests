@@ -1,15 +1,22 @@
 // These tests break each rule in `State.rules` on purpose. The routes never do, so nothing else
 // would notice if a rule were weakened or removed.
 
+import ./samples { item }
+
 // Returns whether the rules let `user_id` make this edit. Eve is the engineer of the vessel "v",
-// and Sam is its surveyor.
+// and Sam is its surveyor, who has made one entry.
 fn is_allowed(user_id: Str, make_edit: fn(edit State)) -> Bool {
   var before = State {}
   before.vessels.put("v", vessel_with([("eve", :engineer), ("sam", :surveyor)]))
+  before.records.put(("v", 1), record_by("sam"))
   var after = copy before, tx = saved_state.fake_tx(user_id, Moment.epoch())
   make_edit(edit after)
   saved_state.run_rules(before, after, edit tx)
   tx.broken_rule is none
+}
+
+fn record_by(author: Str, take entry: Entry = item("mast", "ship")) -> Record {
+  Record { entry, author_id: author, author, entered_at: Moment.epoch() }
 }
 
 fn vessel_with(crew: [(Text, Role)]) -> Vessel {
@@ -25,6 +32,17 @@ test "only its engineers can change a vessel's crew" {
 test "a vessel stays, and always has an engineer" {
   expect not is_allowed("eve", state => state.vessels.put("v", vessel_with([("eve", :surveyor)])))
   expect not is_allowed("eve", state => state.vessels.remove("v"))
+}
+
+test "an entry is never changed or removed" {
+  expect not is_allowed("eve", state => state.records.put(("v", 1), record_by("eve")))
+  expect not is_allowed("sam", state => state.records.remove(("v", 1)))
+}
+
+test "only the crew add entries, each in their own name" {
+  expect is_allowed("sam", state => state.records.put(("v", 2), record_by("sam")))
+  expect not is_allowed("sam", state => state.records.put(("v", 2), record_by("eve")))
+  expect not is_allowed("bo", state => state.records.put(("v", 2), record_by("bo")))
 }
 
 test "an account can create 50 vessels" {
