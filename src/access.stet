@@ -121,5 +121,6 @@ pub fn State.add_entries(
     @records.insert((vessel_id, logbook.records.size), record)
   }
 
+  _ = solver.solve(logbook)
   (before, logbook)
 }

@@ -16,7 +16,7 @@ pub type Note = Text where it.size <= 1000, "can have 1,000 bytes"
 pub data Entry { id: Id, fact: format.Flat<Fact>, note: Note? = none }
 pub Entry is Json
 
-pub type Fact = convention(Convention) | item(Declaration) | measurement(Measurement)
+pub type Fact = convention(Convention) | item(Declaration) | measurement(Measurement) | move(Move)
 pub Fact is Json { tag = :member("type") }
 
 pub type Kind = mark | mount | antenna | sensor
@@ -34,6 +34,10 @@ pub data Measurement {
   offset: Offset,
   rotation: Rotation,
 }
+
+// The item was physically moved, along with everything attached beneath it. `onto` is its new
+// mount, if that changed. Where it went is unknown until it's measured again.
+pub data Move { item: Id, moved_at: Moment, onto: Id? = none }
 
 // An entry, with who sent it and when it arrived.
 pub data Record { entry: Entry, author_id: Text, author: Text, entered_at: Moment }

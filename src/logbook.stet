@@ -4,12 +4,14 @@ import error
 import ./convention { Convention, Pose, ship_convention }
 import ./entry { Entry, Fact, Kind, Record }
 import ./mounts { Item, ship }
+import ./standing { Proposal }
 
 // The name of both the ship's own frame and its convention.
 pub const ship_name = "ship"
 
 const max_entries = 10_000
 const max_items = 500
+const max_moves = 500
 
 // How far ahead of the server's clock a surveyor's may be.
 const clock_allowance = 5m
@@ -25,9 +27,10 @@ pub type Logbook {
   pub readonly items: List<Declared> = [
     Declared { name: ship_name, kind: :mark, first_mount: ship },
   ],
-  pub readonly measurements: Map<Size, Measured> = Map(),  // by position
-  positions: Map<Text, Size> = Map(),                      // by id
-  item_numbers: Map<Text, Item> = Map(),                   // by name
+  all_moves: Map<Size, mounts.Move> = Map(),  // by position
+  measurements: Map<Size, Measured> = Map(),  // by position
+  positions: Map<Text, Size> = Map(),         // by id
+  item_numbers: Map<Text, Item> = Map(),      // by name
 }
 
 // Rebuilds a logbook from the records that it has accepted before.
@@ -72,11 +75,52 @@ pub fn Logbook.add(edit self, take record: Record) {
         pose: @convention(measurement.convention).pose(measurement.offset, measurement.rotation),
       }
     }
+    :move(move) => @all_moves[position] = @checked_move(id, move, record.entered_at)
   }
 
   @positions[id] = position
   @records.push(record)
 }
+
+fn Logbook.checked_move(self, id: Str, move: entry.Move, now: Moment) -> mounts.Move {
+  item = @fitted_item(move.item, "item")
+  onto: Item? = if move.onto is some(mount) { @other_item(mount, item, "onto") } else { none }
+  check_not_ahead(move.moved_at, now, "moved_at")
+  check_quota(@all_moves.size, max_moves, "moves")
+
+  // Two surveyors may report the same move, but they can't have it end on different mounts.
+  is_contradicted = @all_moves.any((_, other) => {
+    other.item == item and other.at == move.moved_at and other.onto != onto
+  })
+
+  if is_contradicted {
+    refusal = error.conflict("differs from another report of this move", code: "moves_differ")
+    fail error.with_field(refusal, "onto")
+  }
+
+  mounts.Move { id, item, at: move.moved_at, onto }
+}
+
+// ## What the solver works from
+
+pub fn Logbook.moves(self) -> List<mounts.Move> { @all_moves.values() }
+
+// Returns each item's proposals, in the order that they were entered.
+pub fn Logbook.proposals(self) -> List<List<Proposal>> {
+  var by_item = List.filled(@items.size, List<Proposal>())
+  for position, measured in @measurements {
+    proposal = Proposal { entry: position, measurement: position, taken_at: measured.taken_at }
+    by_item[measured.item].push(proposal)
+  }
+
+  by_item
+}
+
+pub fn Logbook.measured(self, position: Size) -> Measured {
+  @measurements.get(position) else panic("a proposal is of a measurement")
+}
+
+pub fn Logbook.id(self, position: Size) -> Str { @records[position].entry.id }
 
 // ## Looking up names
 // `field` is the input that the name came from.

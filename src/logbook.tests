@@ -1,5 +1,5 @@
 import json
-import ./samples { item, logbook_of, measured, now, record }
+import ./samples { item, logbook_of, measured, moved, now, record }
 
 // Returns the field that the last of these entries is refused for, on a vessel that has a mast.
 fn refused_field(entries: [Entry]) -> Text? {
@@ -31,6 +31,13 @@ test "an id is used once, and a repeat is told from a different entry" {
 test "a time can be five minutes ahead of the server's clock" {
   expect refused_field([measured("m", "mast", "ship", now + 5, [0.0; 3])]) is none
   expect refused_field([measured("m", "mast", "ship", now + 6, [0.0; 3])]) == "taken_at"
+  expect refused_field([moved("m", "mast", now + 6)]) == "moved_at"
+}
+
+test "two reports of one move have to agree on the new mount" {
+  expect refused_field([moved("a", "mast", 5), moved("b", "mast", 5)]) is none
+  expect refused_field([item("rail", "ship"), moved("a", "mast", 5), moved("b", "mast", 5, "rail")])
+    == "onto"
 }
 
 test "a vessel has up to 500 items and 10,000 entries" {

@@ -1,7 +1,7 @@
 // Short ways to write entries and logbooks in tests.
 import format
 import ./convention { Offset, Rotation }
-import ./entry { Declaration, Entry, Fact, Id, Kind, Measurement, Record }
+import ./entry { Declaration, Entry, Fact, Id, Kind, Measurement, Move, Record }
 import ./logbook { Logbook }
 
 // Tests count time in minutes, and the server's clock stands at `now`.
@@ -31,6 +31,10 @@ pub fn measured(
     offset: Offset { x: xyz[0], y: xyz[1], z: xyz[2] },
     rotation: Rotation { roll: 0.0, pitch: 0.0, yaw },
   }))
+}
+
+pub fn moved(id: Str, name: Str, at: u16, onto: Id? = none) -> Entry {
+  entry(id, :move(Move { item: Id(name), moved_at: minute(at), onto }))
 }
 
 pub fn record(take entry: Entry) -> Record {

@@ -1,0 +1,157 @@
+// Works out where every item is in the ship frame, from a vessel's logbook.
+//
+// An item has a new *place* each time that it's moved or taken along. A measurement ties the item's
+// place at that time to its reference's. So when a reference is moved later, what was measured from
+// it stays put, and when its measurement is corrected, what was measured from it follows.
+import error
+import ./convention { Pose }
+import ./logbook { Logbook }
+import ./mounts { Item, ship, Timeline }
+import ./standing { Proposal }
+
+// These keep one vessel from tying up the server. Real surveys come nowhere near them.
+const max_chain = 64
+const max_work = 30_000
+
+// Earlier and later than any time that can be entered.
+const dawn: Moment = Moment.from_seconds(-500_000_000_000)
+const dusk: Moment = Moment.from_seconds(500_000_000_000)
+
+// An index in `Solution.places`. An item's own number is also that of its current place.
+pub type PlaceId = Size
+
+// `links` has one way to locate the place for each standing measurement, latest first.
+pub data Place { item: Item, since: Moment, links: List<Link> = [], fix: Fix? = none }
+
+// `origin` is the place that the measurement is applied from.
+pub data Link { proposal: Proposal, origin: PlaceId, carry: Carry? = none }
+
+// The item's mount has moved without the reference, so the item keeps its pose on that mount. These
+// are the mount's places when the item was measured, and at the time that's wanted.
+pub data Carry { measured: PlaceId, wanted: PlaceId }
+
+// Where a place is, and by which link. `length` counts the measurements that it took. Only the ship
+// has no link.
+pub data Fix { pose: Pose, link: Link?, length: Int }
+
+pub type Solution {
+  pub readonly timeline: Timeline,
+  pub readonly places: List<Place> = [],
+  place_ids: Map<(Item, Moment), PlaceId> = Map(),
+}
+
+// Fails if the entries don't make sense together, in which case they mustn't be saved.
+pub fn solve(logbook: Logbook) -> Solution {
+  timeline = Timeline(logbook.items.map(item => item.first_mount), logbook.moves()) catch _ {
+    fail error.conflict(
+      "Mounts can't form a loop, or be stacked more than {mounts.max_depth} deep.",
+      code: "tangled_mounts",
+    )
+  }
+
+  var solution = Solution { timeline }
+  for item in 0..logbook.items.size { _ = solution.place_at(item, dusk) }
+  solution.add_links(logbook)
+  solution.locate(logbook)
+  solution
+}
+
+// Returns the item's place at a time, and adds it if it's new.
+fn Solution.place_at(edit self, item: Item, at: Moment) -> PlaceId {
+  since = @timeline.shifts[item].last_where(shift => shift.at <= at)?.at else dawn
+  if @place_ids.get((item, since)) is some(id) { return id }
+  @place_ids[(item, since)] = @places.size
+  @places.push(Place { item, since })
+  @places.size - 1
+}
+
+// Links each place to those that it was measured from, which may add earlier places to the list.
+fn Solution.add_links(edit self, logbook: Logbook) {
+  proposals = logbook.proposals()
+  var id = 0, work = 0
+  while id < @places.size {
+    (item, since) = (@places[id].item, @places[id].since)
+    in_force = standing.in_force(proposals[item], @timeline.shifts[item], since)
+    work += 1 + in_force.size
+    if work > max_work {
+      fail error.conflict("The survey's history is too intricate to work out.", code: "quota")
+    }
+
+    // Ties go by id, so that the order of uploads makes no difference.
+    latest_first = standing.standing(in_force).sorted_by(proposal => {
+      (-proposal.taken_at.micros(), logbook.id(proposal.measurement))
+    })
+
+    for proposal in latest_first {
+      link = @link(item, since, logbook.measured(proposal.measurement).reference, proposal)
+      @places[id].links.push(link)
+    }
+
+    id += 1
+  }
+}
+
+fn Solution.link(
+  edit self,
+  item: Item,
+  since: Moment,
+  reference: Item,
+  proposal: Proposal,
+) -> Link {
+  taken_at = proposal.taken_at
+  carrier = @timeline.carrier(item, taken_at, since)
+  if carrier == ship {
+    return Link { proposal, origin: @place_at(reference, taken_at) }
+  }
+
+  // If they traveled together, the reading still holds, wherever their carrier used to be.
+  if @timeline.carrier(reference, taken_at, since) == carrier {
+    return Link { proposal, origin: @place_at(reference, since) }
+  }
+
+  carry = Carry { measured: @place_at(carrier, taken_at), wanted: @place_at(carrier, since) }
+  Link { proposal, origin: @place_at(reference, taken_at), carry }
+}
+
+// Spreads out from the ship, locating each place by its shortest chain, which has the least error.
+// Measurements that only lead around a loop locate nothing.
+fn Solution.locate(edit self, logbook: Logbook) {
+  @places[ship].fix = Fix { pose: Pose.identity(), link: none, length: 0 }
+  loop {
+    var offers = List<(PlaceId, Size, Int)>()
+    for id, place in @places {
+      if place.fix is not none { continue }
+      for index, link in place.links {
+        if @length_by(link) is some(length) { offers.push((id, index, length)) }
+      }
+    }
+
+    shortest = offers.map(offer => offer.2).min() else return
+    if shortest > max_chain {
+      fail error.conflict("A chain can have {max_chain} measurements.", code: "chain_too_long")
+    }
+
+    for (id, index, length) in offers {
+      if length > shortest or @places[id].fix is not none { continue }
+      link = @places[id].links[index]
+      pose = @pose_by(link, logbook) else panic("a link with a length has all that it needs")
+      @places[id].fix = Fix { pose, link, length }
+    }
+  }
+}
+
+fn Solution.length_by(self, link: Link) -> Int? {
+  length = 1 + try @places[link.origin].fix?.length
+  carry = link.carry else return length
+  length + (try @places[carry.measured].fix?.length) + try @places[carry.wanted].fix?.length
+}
+
+// Returns where a link puts its place, or none if it needs one that isn't located.
+pub fn Solution.pose_by(self, link: Link, logbook: Logbook) -> Pose? {
+  pose = (try @pose(link.origin)).times(logbook.measured(link.proposal.measurement).pose)
+  carry = link.carry else return pose
+  on_mount = (try @pose(carry.measured)).inverse().times(pose)
+  (try @pose(carry.wanted)).times(on_mount)
+}
+
+pub fn Solution.pose(self, id: PlaceId) -> Pose? { @places[id].fix?.pose }

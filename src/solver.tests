@@ -1,0 +1,105 @@
+import ./convention { ship_convention }
+import ./entry { Entry }
+import ./samples { item, logbook_of, measured, moved }
+
+// The mast faces starboard, so the bracket that's 2 m in front of it is 2 m to starboard.
+fn rigging() -> List<Entry> {
+  [
+    item("mast", "ship"),
+    item("bracket", "mast"),
+    item("gps", "bracket", :antenna),
+    item("mru", "ship", :sensor),
+    measured("m1", "mast", "ship", 1, [10.0, 0.0, -5.0], yaw: 90.0),
+    measured("b1", "bracket", "mast", 1, [2.0, 0.0, -1.0]),
+  ]
+}
+
+// Returns the item's x, y, z and yaw after these entries are added to the rigging.
+fn position(name: Str, entries: [Entry]) -> Text {
+  logbook = logbook_of(rigging() + entries)
+  pose = solve(logbook).pose(logbook.item(name, "item")) else return "unlocated"
+  found = ship_convention.describe(pose)
+  numbers = [found.offset.x, found.offset.y, found.offset.z, found.rotation.yaw]
+  numbers.map(number => number.text().without_trailing_zeros()).join(" ")
+}
+
+fn mast_moved_aft() -> List<Entry> {
+  [moved("move", "mast", 5), measured("m2", "mast", "ship", 6, [-10.0, 0.0, -5.0])]
+}
+
+test "a chain of mounts is followed, in whatever order it was measured" {
+  expect position("gps", [measured("g1", "gps", "bracket", each(0, 2), [0.0, 1.0, 0.0], yaw: 5.0)])
+    == "9 2 -6 95"
+  expect position("gps", []) == "unlocated"
+}
+
+test "a move carries what's attached, whichever mark that was measured from" {
+  gps = each(
+    measured("g1", "gps", "bracket", 2, [0.0, 1.0, 0.0]),
+    measured("g1", "gps", "mast", 2, [2.0, 1.0, -1.0]),
+    measured("g1", "gps", "ship", 2, [9.0, 2.0, -6.0], yaw: 90.0),
+  )
+
+  expect position("gps", [gps]) == "9 2 -6 90"
+  expect position("gps", [gps] + mast_moved_aft()) == "-8 1 -6 0"
+}
+
+test "a move leaves what was only measured from the mount" {
+  mru = measured("u1", "mru", "bracket", 2, [0.0, 0.0, 6.0])
+  expect position("mru", [mru]) == "10 2 0 90"
+  expect position("mru", [mru, moved("move", "mast", 5)]) == "10 2 0 90"
+  expect position("mru", [mru] + mast_moved_aft()) == "10 2 0 90"
+}
+
+test "a moved mount and what's on it are unlocated until it's measured again" {
+  expect position(each("mast", "bracket"), [moved("move", "mast", 5)]) == "unlocated"
+  at_once = [moved("move", "mast", 5), measured("m2", "mast", "ship", 5, [0.0; 3])]
+  expect position("bracket", at_once) == "2 0 -1 0"
+}
+
+test "a measurement from before a move changes nothing when it arrives late" {
+  late = measured("late", each("mast", "bracket"), "ship", 4, [99.0, 0.0, 0.0])
+  bracket = measured("b2", "bracket", "mast", 7, [3.0, 0.0, 0.0])
+  expect position("bracket", mast_moved_aft() + [bracket, late]) == "-7 0 -5 0"
+}
+
+test "a move that's reported late changes what was measured from the mount after it" {
+  mru = measured("u1", "mru", "mast", 7, [1.0, 0.0, 5.0])
+  expect position("mru", [mru] + mast_moved_aft()) == "-9 0 0 0"
+
+  gps = measured("g1", "gps", "ship", 7, [1.0, 2.0, 3.0])
+  expect position("gps", [gps] + mast_moved_aft()) == "1 2 3 0"
+}
+
+test "an item that's put on another mount stops following its old one" {
+  remounted = [
+    measured("g1", "gps", "bracket", 2, [0.0, 1.0, 0.0]),
+    moved("off", "bracket", 3, onto: "ship"),
+    measured("b2", "bracket", "mast", 4, [0.0, 0.0, 5.0]),
+  ]
+
+  expect position("gps", remounted + mast_moved_aft()) == "9 0 0 90"
+}
+
+test "measurements that only lead around a loop locate nothing" {
+  circle = [measured("g1", "gps", "mru", 2, [1.0; 3]), measured("u1", "mru", "gps", 2, [-1.0; 3])]
+  expect position("gps", circle) == "unlocated"
+  expect position("gps", circle + [measured("u2", "mru", "ship", 2, [0.0; 3])]) == "1 1 1 0"
+}
+
+// Marks in a row, each measured from the one before.
+fn traverse(marks: Int) -> List<Entry> {
+  var entries = List<Entry>()
+  for n in 1..=marks {
+    entries.push(item("p{n}", "ship", :mark))
+    entries.push(measured("t{n}", "p{n}", if n == 1 { "ship" } else { "p{n - 1}" }, 1, [0.1; 3]))
+  }
+
+  entries
+}
+
+test "a chain can have 64 measurements, and mounts can't form a loop" {
+  expect position("p64", traverse(64)) == "6.4 6.4 6.4 0"
+  expect position("p65", traverse(65)) fails error.Error { status: 409, .. }
+  expect position("gps", [moved("move", "mast", 5, "gps")]) fails error.Error { status: 409, .. }
+}
