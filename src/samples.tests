@@ -8,10 +8,10 @@ import ./logbook { Logbook }
 pub fn minute(count: u16) -> Moment { Moment.from_seconds(Int(count) * 60) }
 pub const now: u16 = 10_000
 
-pub fn entry(id: Str, take fact: Fact) -> Entry { Entry { id: Id(id), fact: format.Flat(fact) } }
+pub fn entry_of(id: Str, take fact: Fact) -> Entry { Entry { id: Id(id), fact: format.Flat(fact) } }
 
 pub fn item(name: Str, mount: Str, kind: Kind = :mount) -> Entry {
-  entry(name, :item(Declaration { kind, mount: Id(mount) }))
+  entry_of(name, :item(Declaration { kind, mount: Id(mount) }))
 }
 
 // A measurement in the ship's convention.
@@ -23,7 +23,7 @@ pub fn measured(
   xyz: [F64; 3],
   yaw: F64 = 0.0,
 ) -> Entry {
-  entry(id, :measurement(Measurement {
+  entry_of(id, :measurement(Measurement {
     item: Id(name),
     reference: Id(reference),
     taken_at: minute(at),
@@ -34,7 +34,7 @@ pub fn measured(
 }
 
 pub fn moved(id: Str, name: Str, at: u16, onto: Id? = none) -> Entry {
-  entry(id, :move(Move { item: Id(name), moved_at: minute(at), onto }))
+  entry_of(id, :move(Move { item: Id(name), moved_at: minute(at), onto }))
 }
 
 pub fn record(take entry: Entry) -> Record {

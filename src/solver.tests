@@ -1,5 +1,8 @@
+import random
+import vectors { vec3 }
 import ./convention { ship_convention }
 import ./entry { Entry }
+import ./model { item_count, Ship }
 import ./samples { item, logbook_of, measured, moved }
 
 // The mast faces starboard, so the bracket that's 2 m in front of it is 2 m to starboard.
@@ -102,4 +105,67 @@ test "a chain can have 64 measurements, and mounts can't form a loop" {
   expect position("p64", traverse(64)) == "6.4 6.4 6.4 0"
   expect position("p65", traverse(65)) fails error.Error { status: 409, .. }
   expect position("gps", [moved("move", "mast", 5, "gps")]) fails error.Error { status: 409, .. }
+}
+
+// ## Against a model of a real ship
+
+fn poses(entries: [Entry]) -> List<Pose?> {
+  solution = solve(logbook_of(entries))
+  List.filled_by(item_count, item => solution.pose(item))
+}
+
+// Three points that aren't in a line pin down both position and direction.
+fn expect_true_to(real: Ship) {
+  for item, found in poses(real.entries) {
+    pose = found else continue
+    truth = real.truth(item)
+    for axis, point in [vec3(1.0, 0.0, 0.0), vec3(0.0, 1.0, 0.0), vec3(0.0, 0.0, 1.0)] {
+      [x, y, z] = [0, 1, 2].map(row => truth[row][axis] + truth[row][3]) else panic("three rows")
+      expect (pose.transform_point(point) - vec3(x, y, z)).length() < 1e-7
+    }
+  }
+}
+
+test "whatever is measured and moved, nothing is ever shown in a wrong place" {
+  for seed in 0..150 {
+    var rng = random.new(u64(seed))
+    var real = Ship(edit rng)
+    for _ in 0..30 {
+      item = 1 + rng.below(item_count - 1)
+      reference = (item + 1 + rng.below(item_count - 1)) % item_count
+      if rng.below(5) == 0 { real.move(item, edit rng) } else { real.measure(item, reference) }
+      expect_true_to(real)
+    }
+
+    // The items are declared first, and the rest may arrive in any order.
+    var shuffled = copy real.entries
+    rng.shuffle(edit shuffled[item_count - 1..])
+    expect poses(shuffled) == poses(real.entries)
+  }
+}
+
+test "a move affects exactly what's beneath it, and one measurement puts all of that right" {
+  for seed in 0..150 {
+    var rng = random.new(u64(seed))
+    var real = Ship(edit rng)
+    for item in 1..item_count { real.measure(item, rng.below(item)) }
+    for _ in 0..8 {
+      before = poses(real.entries)
+      mount = 1 + rng.below(item_count - 1)
+      real.move(mount, edit rng)
+      unmeasured = poses(real.entries)
+      real.measure(mount, rng.below(mount))
+      after = poses(real.entries)
+      expect_true_to(real)
+      for item in 0..item_count {
+        if real.is_on_or_under(item, mount) {
+          expect unmeasured[item] is none
+            and after[item] is not none
+            and after[item] != before[item]
+        } else {
+          expect unmeasured[item] == before[item] and after[item] == before[item]
+        }
+      }
+    }
+  }
 }
