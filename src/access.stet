@@ -89,8 +89,9 @@ pub fn State.set_role(edit self, edit tx: Tx, vessel_id: Str, name: Str, role: R
 
 // ## Entries
 
-pub fn State.logbook(self, viewer: Viewer) -> Logbook {
-  Logbook(@records.all().under(viewer.vessel_id).values())
+pub fn State.survey(self, viewer: Viewer) -> Survey {
+  logbook = Logbook(@records.all().under(viewer.vessel_id).values())
+  Survey(logbook) catch _ { panic("entries are saved only if they can be solved") }
 }
 
 // Returns up to `limit` records, with their numbers.
@@ -100,17 +101,12 @@ pub fn State.records_after(self, viewer: Viewer, after: Int, limit: Int) -> List
 }
 
 // Adds those of the entries that the vessel doesn't have yet, or fails if any is refused. Returns
-// the logbook as it was, and as it is now.
-pub fn State.add_entries(
-  edit self,
-  tx: Tx,
-  vessel_id: Str,
-  entries: [Entry],
-) -> (Logbook, Logbook) {
+// the survey as it was, and as it is now.
+pub fn State.add_entries(edit self, tx: Tx, vessel_id: Str, entries: [Entry]) -> (Survey, Survey) {
   viewer = @crew_member(tx.user_id, vessel_id)
   author = tx.members.get(viewer.id)?.name else panic("an account is never removed")
-  before = @logbook(viewer)
-  var logbook = copy before
+  before = @survey(viewer)
+  var logbook = copy before.logbook
   for index, entry in entries {
     if logbook.has(entry) { continue }
     record = Record { entry, author_id: viewer.id, author, entered_at: tx.now }
@@ -121,6 +117,5 @@ pub fn State.add_entries(
     @records.insert((vessel_id, logbook.records.size), record)
   }
 
-  _ = solver.solve(logbook)
-  (before, logbook)
+  (before, Survey(logbook))
 }

@@ -5,7 +5,7 @@ import server/access_test { Customer }
 import server/request_search
 import server/scenarios { Reply, TestClient, anonymous, as_user, kill, start }
 import ./entry { Entry }
-import ./samples { item, measured }
+import ./samples { item, measured, moved }
 
 fn with_server(scenario: fn()) { scenarios.run(main, scenario) }
 
@@ -93,6 +93,69 @@ test "an upload is saved whole or not at all, and can be sent again" with scenar
     expect unseen.int_at("entries.size") == 1 and unseen.int_at("entries.0.number") == 2
     expect unseen.text_at("entries.0.entry.id") == "m1" and unseen.text_at("entries.0.by") == "eve"
     expect eve.get("{vessel}/entries?limit=1").int_at("entries.size") == 1
+  })
+}
+
+const total_station = `{"entries":[{"type":"convention","id":"station","unit":"mm",`
+  + `"axes":{"x":"starboard","y":"forward","z":"up"},"order":"yaw_pitch_roll",`
+  + `"roll":"port_up","pitch":"bow_up","yaw":"to_port"}]}`
+
+// An antenna on a mast, and a motion sensor on the deck that was measured from the mast.
+fn rigging() -> List<Entry> {
+  [
+    item("mast", "ship"),
+    item("gps", "mast", :antenna),
+    item("mru", "ship", :sensor),
+    measured("m1", "mast", "ship", 1, [10.0, 0.0, -5.0]),
+    measured("g1", "gps", "mast", 1, [0.0, 2.0, -1.0], yaw: 30.0),
+    measured("u1", "mru", "mast", 1, [-3.0, 0.0, 5.0]),
+  ]
+}
+
+// Runs a scene with the engineer, the surveyor and the path of a vessel that has that rigging.
+fn with_rigged_vessel(scene: fn(TestClient, TestClient, Str)) {
+  with_server(() => {
+    eve = sign_up("eve")
+    vessel = add_vessel(eve)
+    sam = hire(eve, vessel, "sam", "surveyor")
+    expect upload(sam, vessel, rigging()).json_at("changed") == `["mast","gps","mru"]`
+    scene(eve, sam, vessel)
+  })
+}
+
+test "the sheet describes items from any mark, in any convention" with scenarios {
+  with_rigged_vessel((_, sam, vessel) => {
+    plain = sam.get("{vessel}/sheet")
+    expect plain.json_at("items.1.offset") == `{"x":10.000000,"y":2.000000,"z":-6.000000}`
+    expect plain.json_at("items.1.mounts") == `["mast","ship"]`
+
+    expect sam.post("{vessel}/entries", total_station).json_at("changed") == "[]"
+    other = sam.get("{vessel}/sheet?reference=mru&convention=station")
+    expect other.json_at("items.1.offset") == `{"x":2000.000000,"y":3000.000000,"z":6000.000000}`
+    expect other.json_at("items.1.rotation")
+      == `{"roll":0.000000,"pitch":0.000000,"yaw":-30.000000}`
+    expect sam.get("{vessel}/sheet?reference=keel").text_at("field") == "reference"
+    expect sam.get("{vessel}/sheet?convention=mine").text_at("field") == "convention"
+  })
+}
+
+test "a move changes what's attached, and an older measurement doesn't undo it" with scenarios {
+  with_rigged_vessel((_, sam, vessel) => {
+    expect upload(sam, vessel, [moved("move", "mast", 5)]).json_at("changed") == `["mast","gps"]`
+    waiting = sam.get("{vessel}/sheet")
+    expect waiting.text_at("items.0.status") == "moved"
+    expect waiting.json_at("items.1.waiting_for") == `[{"item":"mast"}]`
+
+    remeasured = upload(sam, vessel, [measured("m2", "mast", "ship", 6, [20.0, 0.0, -5.0])])
+    expect remeasured.json_at("changed") == `["mast","gps"]`
+    late = upload(sam, vessel, [measured("m0", "mast", "ship", 0, [10.0, 0.0, -5.0])])
+    expect late.json_at("changed") == "[]"
+    expect upload(sam, vessel, [moved("loop", "mast", 7, "gps")]).text_at("error")
+      == "tangled_mounts"
+
+    kill()
+    start([])
+    expect sam.get("{vessel}/sheet").json_at("items.1.offset.x") == "20.000000"
   })
 }
 

@@ -20,11 +20,23 @@ const dusk: Moment = Moment.from_seconds(500_000_000_000)
 // An index in `Solution.places`. An item's own number is also that of its current place.
 pub type PlaceId = Size
 
-// `links` has one way to locate the place for each standing measurement, latest first.
-pub data Place { item: Item, since: Moment, links: List<Link> = [], fix: Fix? = none }
+// `links` has one way to locate the place for each standing measurement, latest first. A current
+// place has no `until`.
+pub data Place {
+  item: Item,
+  since: Moment,
+  until: Moment?,
+  links: List<Link> = [],
+  fix: Fix? = none,
+}
 
 // `origin` is the place that the measurement is applied from.
 pub data Link { proposal: Proposal, origin: PlaceId, carry: Carry? = none }
+
+// The places that have to be located before a link can be used.
+pub fn Link.needs(self) -> List<PlaceId> {
+  if @carry is some(carry) { [@origin, carry.measured, carry.wanted] } else { [@origin] }
+}
 
 // The item's mount has moved without the reference, so the item keeps its pose on that mount. These
 // are the mount's places when the item was measured, and at the time that's wanted.
@@ -61,7 +73,8 @@ fn Solution.place_at(edit self, item: Item, at: Moment) -> PlaceId {
   since = @timeline.shifts[item].last_where(shift => shift.at <= at)?.at else dawn
   if @place_ids.get((item, since)) is some(id) { return id }
   @place_ids[(item, since)] = @places.size
-  @places.push(Place { item, since })
+  until = @timeline.shifts[item].first_where(shift => shift.at > at)?.at
+  @places.push(Place { item, since, until })
   @places.size - 1
 }
 
@@ -155,3 +168,10 @@ pub fn Solution.pose_by(self, link: Link, logbook: Logbook) -> Pose? {
 }
 
 pub fn Solution.pose(self, id: PlaceId) -> Pose? { @places[id].fix?.pose }
+
+// Returns the places that keep this one from being located, or none of them if it is.
+pub fn Solution.missing_for(self, id: PlaceId) -> List<PlaceId> {
+  if @places[id].fix is not none { return [] }
+  needs = Set.of(@places[id].links.flat_map(link => link.needs()))
+  needs.keys().filter(needed => @places[needed].fix is none)
+}

@@ -9,7 +9,7 @@ import server/saved_state { Tx }
 import server/store
 import ./entry { Entry, Record }
 import ./logbook { Logbook }
-import ./solver
+import ./survey { Survey }
 
 pub type Role = engineer | surveyor
 pub Role is Json

@@ -15,18 +15,22 @@ pub fn add_routes(edit router: http.Router<Text>) {
 
 data Upload is Json { entries: List<Entry> }
 
-// `revision` is the number of entries that the vessel now has.
-data Receipt is Json { revision: Int, added: Int, repeated: Int }
+// `revision` is the number of entries that the vessel now has, and `changed` names the items whose
+// pose or status this upload changed.
+data Receipt is Json { revision: Int, added: Int, repeated: Int, changed: List<Text> }
 
 fn upload(caller: SignedIn<Text>, request: Request, vessel: Str, body: Upload) -> Response {
   database.write(request, caller, (state, tx) => {
     (before, after) = state.add_entries(tx, vessel, body.entries)
-    added = after.records.size - before.records.size
-    http.json_of(200, Receipt {
-      revision: after.records.size,
+    added = after.revision() - before.revision()
+    receipt = Receipt {
+      revision: after.revision(),
       added,
       repeated: body.entries.size - added,
-    })
+      changed: after.changed_since(before),
+    }
+
+    http.json_of(200, receipt)
   })
 }
 

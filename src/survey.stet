@@ -1,0 +1,67 @@
+// A vessel's logbook, with all that follows from it.
+import error
+import json { Json }
+import ./convention { Convention, Description }
+import ./logbook { Logbook }
+import ./mounts { Item }
+import ./solver { PlaceId, Solution }
+
+pub type Survey { pub readonly logbook: Logbook, pub readonly solution: Solution }
+
+pub fn Survey.new(take logbook: Logbook) -> Survey {
+  solution = solver.solve(logbook)
+  Survey { logbook, solution }
+}
+
+// The number of entries, which identifies this version of the survey.
+pub fn Survey.revision(self) -> Size { @logbook.records.size }
+
+pub fn Survey.name(self, item: Item) -> Str { @logbook.items[item].name }
+
+// Every item but the ship itself.
+pub fn Survey.fitted_items(self) -> List<Item> {
+  List.filled_by(@logbook.items.size - 1, index => Item(index + 1))
+}
+
+// A `moved` item hasn't been measured since its move. One that's `waiting` has been measured, but
+// from something that isn't located, or it's on a mount that has moved and isn't.
+pub type Status = located | unmeasured | moved | waiting
+pub Status is Json
+
+pub fn Survey.status(self, id: PlaceId) -> Status {
+  place = @solution.places[id]
+  if place.fix is not none { return :located }
+  if not place.links.is_empty() { return :waiting }
+
+  has_moved = @solution.timeline.shifts[place.item].any(shift => shift.height == 0)
+  if has_moved { :moved } else { :unmeasured }
+}
+
+// Returns the items whose pose or status is different than in an earlier version of this survey.
+pub fn Survey.changed_since(self, earlier: Survey) -> List<Text> {
+  changed = @fitted_items().filter(item => {
+    item >= earlier.logbook.items.size
+      or @status(item) != earlier.status(item)
+      or @solution.pose(item) != earlier.solution.pose(item)
+  })
+
+  changed.map(item => Text(@name(item)))
+}
+
+// The mark that items are described from, and the convention that they're described in.
+pub data Frame { reference: Item, convention: Convention }
+
+pub fn Survey.frame(self, reference: Str, convention: Str) -> Frame {
+  item = @logbook.item(reference, "reference")
+  if @solution.pose(item) is none {
+    fail error.with_field(error.conflict("isn't located yet", code: "unlocated"), "reference")
+  }
+
+  Frame { reference: item, convention: @logbook.convention(convention) }
+}
+
+// Returns none if the place isn't located.
+pub fn Survey.describe(self, id: PlaceId, frame: Frame) -> Description? {
+  origin = @solution.pose(frame.reference) else panic("a frame's reference is located")
+  frame.convention.describe(origin.inverse().times(try @solution.pose(id)))
+}
