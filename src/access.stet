@@ -110,12 +110,35 @@ pub fn State.add_entries(edit self, tx: Tx, vessel_id: Str, entries: [Entry]) ->
   for index, entry in entries {
     if logbook.has(entry) { continue }
     record = Record { entry, author_id: viewer.id, author, entered_at: tx.now }
-    logbook.add(record) catch e {
-      fail error.with_field(e, "entries[{index}].{error.field_of(e)}")
+    {
+      if needs_engineer(entry.fact.value, viewer.id, logbook) { viewer.require_engineer() }
+      logbook.add(record)
+    } catch e {
+      fail in_entry(index, e)
     }
 
     @records.insert((vessel_id, logbook.records.size), record)
   }
 
   (before, Survey(logbook))
+}
+
+// A surveyor can't overrule anyone else. They enter a measurement of their own instead.
+fn needs_engineer(fact: Fact, author_id: Str, logbook: Logbook) -> Bool {
+  overruled = match fact {
+    :convention(_) | :item(_) | :measurement(_) | :move(_) => return false
+    :correction(correction) => correction.corrects
+    :withdrawal(withdrawal) => withdrawal.withdraws
+  }
+
+  logbook.find_record(overruled) is some(record) and record.author_id != author_id
+}
+
+// Says which entry of an upload was refused.
+fn in_entry(index: Int, refusal: error.Error) -> error.Error {
+  field = error.field_of(refusal)
+  error.with_field(
+    refusal,
+    if field.is_empty() { "entries[{index}]" } else { "entries[{index}].{field}" },
+  )
 }

@@ -16,7 +16,14 @@ pub type Note = Text where it.size <= 1000, "can have 1,000 bytes"
 pub data Entry { id: Id, fact: format.Flat<Fact>, note: Note? = none }
 pub Entry is Json
 
-pub type Fact = convention(Convention) | item(Declaration) | measurement(Measurement) | move(Move)
+pub type Fact =
+  | convention(Convention)
+  | item(Declaration)
+  | measurement(Measurement)
+  | correction(Correction)
+  | move(Move)
+  | withdrawal(Withdrawal)
+
 pub Fact is Json { tag = :member("type") }
 
 pub type Kind = mark | mount | antenna | sensor
@@ -35,9 +42,22 @@ pub data Measurement {
   rotation: Rotation,
 }
 
+// What a measurement should have said. Nothing moved, so this keeps that measurement's item and
+// time. With a time of its own, a typo that's fixed after a move would pass for the new position.
+pub data Correction {
+  corrects: Id,
+  reference: Id,
+  convention: Id,
+  offset: Offset,
+  rotation: Rotation,
+}
+
 // The item was physically moved, along with everything attached beneath it. `onto` is its new
 // mount, if that changed. Where it went is unknown until it's measured again.
 pub data Move { item: Id, moved_at: Moment, onto: Id? = none }
+
+// Takes back an entry that was a mistake, along with any corrections of it.
+pub data Withdrawal { withdraws: Id }
 
 // An entry, with who sent it and when it arrived.
 pub data Record { entry: Entry, author_id: Text, author: Text, entered_at: Moment }

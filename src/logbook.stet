@@ -18,8 +18,14 @@ const clock_allowance = 5m
 
 pub data Declared { name: Text, kind: Kind, first_mount: Item }
 
-// `pose` is in the frame of the reference.
-pub data Measured { item: Item, reference: Item, taken_at: Moment, pose: Pose }
+// A measurement or a correction. `pose` is in the frame of the reference.
+pub data Measured {
+  item: Item,
+  reference: Item,
+  taken_at: Moment,
+  pose: Pose,
+  corrects: Size? = none,
+}
 
 // An entry's position is its index in `records`.
 pub type Logbook {
@@ -27,10 +33,12 @@ pub type Logbook {
   pub readonly items: List<Declared> = [
     Declared { name: ship_name, kind: :mark, first_mount: ship },
   ],
-  all_moves: Map<Size, mounts.Move> = Map(),  // by position
-  measurements: Map<Size, Measured> = Map(),  // by position
-  positions: Map<Text, Size> = Map(),         // by id
-  item_numbers: Map<Text, Item> = Map(),      // by name
+  withdrawn: Set<Size> = Set(),
+  corrections: Map<Size, List<Size>> = Map(),  // by the position of what they correct
+  all_moves: Map<Size, mounts.Move> = Map(),   // by position
+  measurements: Map<Size, Measured> = Map(),   // by position
+  positions: Map<Text, Size> = Map(),          // by id
+  item_numbers: Map<Text, Item> = Map(),       // by name
 }
 
 // Rebuilds a logbook from the records that it has accepted before.
@@ -75,7 +83,19 @@ pub fn Logbook.add(edit self, take record: Record) {
         pose: @convention(measurement.convention).pose(measurement.offset, measurement.rotation),
       }
     }
+    :correction(correction) => {
+      (corrects, original) = @live_measurement(correction.corrects, "corrects")
+      @measurements[position] = Measured {
+        ..original,
+        reference: @other_item(correction.reference, original.item, "reference"),
+        pose: @convention(correction.convention).pose(correction.offset, correction.rotation),
+        corrects,
+      }
+
+      @corrections.get_or_insert(corrects, []).push(position)
+    }
     :move(move) => @all_moves[position] = @checked_move(id, move, record.entered_at)
+    :withdrawal(withdrawal) => @withdraw(withdrawal.withdraws)
   }
 
   @positions[id] = position
@@ -101,15 +121,33 @@ fn Logbook.checked_move(self, id: Str, move: entry.Move, now: Moment) -> mounts.
   mounts.Move { id, item, at: move.moved_at, onto }
 }
 
+fn Logbook.withdraw(edit self, id: Str) {
+  position = @positions.get(id) else fail invalid("withdraws", "isn't an entry on this vessel")
+  match @fact(position) {
+    :measurement(_) | :correction(_) => {}
+    :move(_) => _ = @all_moves.swap_remove(position)
+    :convention(_) | :item(_) | :withdrawal(_) => fail invalid("withdraws", "can't be withdrawn")
+  }
+
+  var pending: List<Size> = [position]
+  while pending.pop() is some(next) {
+    if @withdrawn.has(next) { continue }
+    @withdrawn.add(next)
+    if @corrections.get(next) is some(corrections) { pending.extend(corrections) }
+  }
+}
+
 // ## What the solver works from
 
 pub fn Logbook.moves(self) -> List<mounts.Move> { @all_moves.values() }
 
-// Returns each item's proposals, in the order that they were entered.
+// Returns each item's proposals that haven't been withdrawn, in the order that they were entered.
 pub fn Logbook.proposals(self) -> List<List<Proposal>> {
   var by_item = List.filled(@items.size, List<Proposal>())
   for position, measured in @measurements {
-    proposal = Proposal { entry: position, measurement: position, taken_at: measured.taken_at }
+    if @withdrawn.has(position) { continue }
+    var proposal = Proposal { entry: position, measurement: position, taken_at: measured.taken_at }
+    if measured.corrects is some(original) { proposal.replaces.push(original) }
     by_item[measured.item].push(proposal)
   }
 
@@ -152,6 +190,17 @@ pub fn Logbook.convention(self, name: Str) -> Convention {
 
   fail invalid("convention", "isn't a convention on this vessel")
 }
+
+fn Logbook.live_measurement(self, id: Str, field: Str) -> (Size, Measured) {
+  if @positions.get(id) is some(position) and @measurements.get(position) is some(measured) {
+    if not @withdrawn.has(position) { return (position, measured) }
+    fail error.with_field(error.conflict("has been withdrawn", code: "withdrawn"), field)
+  }
+
+  fail invalid(field, "isn't a measurement on this vessel")
+}
+
+pub fn Logbook.find_record(self, id: Str) -> read Record? { @records[try @positions.get(id)] }
 
 pub fn Logbook.fact(self, position: Size) -> read Fact { @records[position].entry.fact.value }
 

@@ -1,5 +1,5 @@
 import json
-import ./samples { item, logbook_of, measured, moved, now, record }
+import ./samples { corrected, item, logbook_of, measured, moved, now, record, withdrawn }
 
 // Returns the field that the last of these entries is refused for, on a vessel that has a mast.
 fn refused_field(entries: [Entry]) -> Text? {
@@ -32,6 +32,16 @@ test "a time can be five minutes ahead of the server's clock" {
   expect refused_field([measured("m", "mast", "ship", now + 5, [0.0; 3])]) is none
   expect refused_field([measured("m", "mast", "ship", now + 6, [0.0; 3])]) == "taken_at"
   expect refused_field([moved("m", "mast", now + 6)]) == "moved_at"
+}
+
+test "only a live measurement can be corrected, and an item can't be withdrawn" {
+  first = measured("m1", "mast", "ship", 1, [0.0; 3])
+  fix = corrected("fix", "m1", "ship", [1.0; 3])
+  expect refused_field([first, fix, corrected("again", "fix", "ship", [2.0; 3])]) is none
+  expect refused_field([corrected("fix", each("m1", "mast"), "ship", [1.0; 3])]) == "corrects"
+  expect refused_field([first, corrected("fix", "m1", "mast", [1.0; 3])]) == "reference"
+  expect refused_field([first, withdrawn("w", "m1"), fix]) == "corrects"
+  expect refused_field([withdrawn("w", each("m1", "mast"))]) == "withdraws"
 }
 
 test "two reports of one move have to agree on the new mount" {

@@ -5,7 +5,7 @@ import server/access_test { Customer }
 import server/request_search
 import server/scenarios { Reply, TestClient, anonymous, as_user, kill, start }
 import ./entry { Entry }
-import ./samples { item, measured, moved }
+import ./samples { corrected, item, measured, moved, withdrawn }
 
 fn with_server(scenario: fn()) { scenarios.run(main, scenario) }
 
@@ -156,6 +156,21 @@ test "a move changes what's attached, and an older measurement doesn't undo it" 
     kill()
     start([])
     expect sam.get("{vessel}/sheet").json_at("items.1.offset.x") == "20.000000"
+  })
+}
+
+test "only its author or an engineer can correct or withdraw an entry" with scenarios {
+  with_rigged_vessel((eve, sam, vessel) => {
+    sue = hire(eve, vessel, "sue", "surveyor")
+    fix = corrected("fix", "m1", "ship", [11.0, 0.0, -5.0])
+    for entry in [copy fix, withdrawn("w", "m1")] {
+      refused = upload(sue, vessel, [entry])
+      expect refused.status() == 403 and refused.text_at("field") == "entries[0]"
+    }
+
+    expect upload(sam, vessel, [fix]).json_at("changed") == `["mast","gps","mru"]`
+    expect upload(eve, vessel, [withdrawn("w", "fix")]).status() == 200
+    expect sam.get("{vessel}/sheet").json_at("items.0.offset.x") == "10.000000"
   })
 }
 

@@ -1,7 +1,9 @@
 // Short ways to write entries and logbooks in tests.
 import format
 import ./convention { Offset, Rotation }
-import ./entry { Declaration, Entry, Fact, Id, Kind, Measurement, Move, Record }
+import ./entry {
+  Correction, Declaration, Entry, Fact, Id, Kind, Measurement, Move, Record, Withdrawal,
+}
 import ./logbook { Logbook }
 
 // Tests count time in minutes, and the server's clock stands at `now`.
@@ -31,6 +33,20 @@ pub fn measured(
     offset: Offset { x: xyz[0], y: xyz[1], z: xyz[2] },
     rotation: Rotation { roll: 0.0, pitch: 0.0, yaw },
   }))
+}
+
+pub fn corrected(id: Str, original: Str, reference: Str, xyz: [F64; 3]) -> Entry {
+  entry_of(id, :correction(Correction {
+    corrects: Id(original),
+    reference: Id(reference),
+    convention: "ship",
+    offset: Offset { x: xyz[0], y: xyz[1], z: xyz[2] },
+    rotation: Rotation { roll: 0.0, pitch: 0.0, yaw: 0.0 },
+  }))
+}
+
+pub fn withdrawn(id: Str, mistake: Str) -> Entry {
+  entry_of(id, :withdrawal(Withdrawal { withdraws: Id(mistake) }))
 }
 
 pub fn moved(id: Str, name: Str, at: u16, onto: Id? = none) -> Entry {

@@ -3,7 +3,7 @@ import vectors { vec3 }
 import ./convention { ship_convention }
 import ./entry { Entry }
 import ./model { item_count, Ship }
-import ./samples { item, logbook_of, measured, moved }
+import ./samples { corrected, item, logbook_of, measured, moved, withdrawn }
 
 // The mast faces starboard, so the bracket that's 2 m in front of it is 2 m to starboard.
 fn rigging() -> List<Entry> {
@@ -82,6 +82,38 @@ test "an item that's put on another mount stops following its old one" {
   ]
 
   expect position("gps", remounted + mast_moved_aft()) == "9 0 0 90"
+}
+
+test "a correction recomputes what was measured from the item, where a move takes what's on it" {
+  entries = [
+    measured("u1", "mru", "mast", 2, [0.0, 0.0, 5.0]),
+    measured("g1", "gps", "ship", 2, [9.0, 2.0, -6.0]),
+    corrected("fix", "m1", "ship", [11.0, 0.0, -5.0]),
+  ]
+
+  expect position("bracket", entries) == "13 0 -6 0"
+  expect position("mru", entries) == "11 0 0 0"
+  expect position("gps", entries) == "9 2 -6 0"
+}
+
+test "correcting a measurement from before a move doesn't bring the old position back" {
+  fix = corrected("fix", "m1", "ship", [11.0, 0.0, -5.0])
+  expect position("mast", mast_moved_aft() + [fix]) == "-10 0 -5 0"
+  expect position("mast", [moved("move", "mast", 5), fix]) == "unlocated"
+
+  // It still matters to what was measured from the old position.
+  mru = measured("u1", "mru", "mast", 2, [0.0, 0.0, 5.0])
+  expect position("mru", [mru] + mast_moved_aft() + [fix]) == "11 0 0 0"
+}
+
+test "a withdrawal undoes a move, a correction, or a measurement with its corrections" {
+  expect position("mast", [moved("move", "mast", 5), withdrawn("w", "move")]) == "10 0 -5 90"
+
+  fixes = [corrected("a", "m1", "ship", [1.0; 3]), corrected("b", "a", "ship", [2.0; 3])]
+  expect position("mast", fixes) == "2 2 2 0"
+  expect position("mast", fixes + [withdrawn("w", "b")]) == "1 1 1 0"
+  expect position("mast", fixes + [withdrawn("w", "a")]) == "10 0 -5 90"
+  expect position("mast", fixes + [withdrawn("w", "m1")]) == "unlocated"
 }
 
 test "measurements that only lead around a loop locate nothing" {

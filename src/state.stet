@@ -7,7 +7,7 @@ import json { Json }
 import server/http { SignedIn }
 import server/saved_state { Tx }
 import server/store
-import ./entry { Entry, Record }
+import ./entry { Entry, Fact, Record }
 import ./logbook { Logbook }
 import ./survey { Survey }
 
