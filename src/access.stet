@@ -50,7 +50,7 @@ pub data VesselSummary { id: Text, name: Text, role: Role }
 pub VesselSummary is Json
 
 // Whoever creates a vessel is its first engineer. Returns the vessel's id.
-pub fn State.add_vessel(edit self, edit tx: Tx, name: VesselName) -> Text {
+pub fn State.add_vessel(edit self, edit tx: Tx, name: VesselName, tolerance: Tolerance) -> Text {
   if @vessels.count_by(it => it.creator, tx.user_id) >= max_vessels_per_account {
     fail error.conflict("An account can create {max_vessels_per_account} vessels.", code: "quota")
   }
@@ -58,7 +58,7 @@ pub fn State.add_vessel(edit self, edit tx: Tx, name: VesselName) -> Text {
   var crew = Map<Text, Role>()
   crew[tx.user_id] = :engineer
   id = tx.new_id()
-  @vessels.insert(id, Vessel { name, created_by: tx.user_id, crew })
+  @vessels.insert(id, Vessel { name, tolerance, created_by: tx.user_id, crew })
   id
 }
 
@@ -91,7 +91,9 @@ pub fn State.set_role(edit self, edit tx: Tx, vessel_id: Str, name: Str, role: R
 
 pub fn State.survey(self, viewer: Viewer) -> Survey {
   logbook = Logbook(@records.all().under(viewer.vessel_id).values())
-  Survey(logbook) catch _ { panic("entries are saved only if they can be solved") }
+  Survey(logbook, @vessel(viewer).tolerance) catch _ {
+    panic("entries are saved only if they can be solved")
+  }
 }
 
 // Returns up to `limit` records, with their numbers.
@@ -120,7 +122,7 @@ pub fn State.add_entries(edit self, tx: Tx, vessel_id: Str, entries: [Entry]) ->
     @records.insert((vessel_id, logbook.records.size), record)
   }
 
-  (before, Survey(logbook))
+  (before, Survey(logbook, before.tolerance))
 }
 
 // A surveyor can't overrule anyone else. They enter a measurement of their own instead.

@@ -153,3 +153,13 @@ pub fn gap_between(a: Pose, b: Pose) -> Gap {
   angle = a.turn.inverse().times(b.turn).to_rotation_vector().length()
   Gap { mm: rounded((a.at - b.at).length() * 1000.0), degrees: rounded(angle.to_degrees()) }
 }
+
+// The least that these allow is well above the rounding in a description.
+pub type Millimetres = Rounded where 0.01 <= it <= 1000, "must be from 0.01 to 1,000"
+pub type AngleTolerance = Rounded where 0.0001 <= it <= 180, "must be from 0.0001 to 180"
+
+// How far apart two measurements of one item can be, and still agree.
+pub data Tolerance { mm: Millimetres = 5, degrees: AngleTolerance = 0.05 }
+pub Tolerance is Json
+
+pub fn Tolerance.allows(self, gap: Gap) -> Bool { gap.mm <= @mm and gap.degrees <= @degrees }

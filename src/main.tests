@@ -174,6 +174,23 @@ test "only its author or an engineer can correct or withdraw an entry" with scen
   })
 }
 
+test "a vessel's own tolerance decides what clashes" with scenarios {
+  with_server(() => {
+    eve = sign_up("eve")
+    id = eve.post("/vessels", `{"name":"Petrel","tolerance":{"mm":20}}`).text_at("id")
+    vessel = "/vessels/{id}"
+    _ = upload(eve, vessel, rigging() + [measured("m2", "mast", "ship", 2, [10.02, 0.0, -5.0])])
+    expect eve.get("{vessel}/sheet").int_at("clashes.size") == 0
+
+    _ = upload(eve, vessel, [measured("m3", "mast", "ship", 3, [10.03, 0.0, -5.0])])
+    sheet = eve.get("{vessel}/sheet")
+    expect sheet.text_at("clashes.0.item") == "mast"
+    expect sheet.text_at("clashes.0.measurements.2.id") == "m1"
+    expect sheet.json_at("clashes.0.measurements.2.gap.mm") == "30.000000"
+    expect sheet.text_at("items.1.status") == "provisional"
+  })
+}
+
 // Everyone declares the same mast, and measures it.
 fn upload_share(client: TestClient, vessel: Str, share: Int) -> Reply {
   entries = [item("mast", "ship"), measured("share-{share}", "mast", "ship", 1, [0.1, 0.2, 0.3])]

@@ -1,12 +1,20 @@
 // The survey sheet, as the crew sees it.
+import format
 import json { Json }
-import ./convention { Convention, RoundedOffset, RoundedRotation }
+import ./convention { Convention, Description, Gap, RoundedOffset, RoundedRotation }
 import ./entry { Kind }
 import ./mounts { Item }
 import ./solver { PlaceId }
 import ./survey { Frame, Status, Survey }
 
-pub data Sheet { revision: Int, reference: Text, convention: Convention, items: List<Row> }
+pub data Sheet {
+  revision: Int,
+  reference: Text,
+  convention: Convention,
+  items: List<Row>,
+  clashes: List<Clash>,
+}
+
 pub Sheet is Json
 
 pub fn sheet(survey: Survey, frame: Frame) -> Sheet {
@@ -15,10 +23,11 @@ pub fn sheet(survey: Survey, frame: Frame) -> Sheet {
     reference: survey.name(frame.reference),
     convention: frame.convention,
     items: survey.fitted_items().map(item => row(survey, item, frame)),
+    clashes: survey.clashes.map(id => clash(survey, id, frame)),
   }
 }
 
-// `mounts` goes from the item's own up to the ship. Only a located item has an offset and rotation.
+// `mounts` goes from the item's own up to the ship. An unlocated item has no offset or rotation.
 pub data Row {
   name: Text,
   kind: Kind,
@@ -48,4 +57,22 @@ pub data PlaceName { item: Text, before: Moment? }
 pub fn place_name(survey: Survey, id: PlaceId) -> PlaceName {
   place = survey.solution.places[id]
   PlaceName { item: survey.name(place.item), before: place.until }
+}
+
+pub data Clash { place: format.Flat<PlaceName>, measurements: List<Contender> }
+
+// Where one measurement would put the item, and how far that is from its provisional position.
+pub data Contender { id: Text, by: Text, taken_at: Moment, result: Description, gap: Gap }
+
+fn clash(survey: Survey, id: PlaceId, frame: Frame) -> Clash {
+  logbook = survey.logbook
+  measurements = survey.solution.rivals(id, logbook).map(rival => Contender {
+    id: logbook.id(rival.measurement),
+    by: logbook.records[rival.measurement].author,
+    taken_at: logbook.measured(rival.measurement).taken_at,
+    result: frame.describe(rival.pose),
+    gap: rival.gap,
+  })
+
+  Clash { place: format.Flat(place_name(survey, id)), measurements }
 }

@@ -4,7 +4,7 @@
 // place at that time to its reference's. So when a reference is moved later, what was measured from
 // it stays put, and when its measurement is corrected, what was measured from it follows.
 import error
-import ./convention { Pose }
+import ./convention { Gap, gap_between, Pose }
 import ./logbook { Logbook }
 import ./mounts { Item, ship, Timeline }
 import ./standing { Proposal }
@@ -49,6 +49,7 @@ pub data Fix { pose: Pose, link: Link?, length: Int }
 pub type Solution {
   pub readonly timeline: Timeline,
   pub readonly places: List<Place> = [],
+  located: List<PlaceId> = [],  // each after those that it needs
   place_ids: Map<(Item, Moment), PlaceId> = Map(),
 }
 
@@ -149,6 +150,7 @@ fn Solution.locate(edit self, logbook: Logbook) {
       link = @places[id].links[index]
       pose = @pose_by(link, logbook) else panic("a link with a length has all that it needs")
       @places[id].fix = Fix { pose, link, length }
+      @located.push(id)
     }
   }
 }
@@ -160,7 +162,7 @@ fn Solution.length_by(self, link: Link) -> Int? {
 }
 
 // Returns where a link puts its place, or none if it needs one that isn't located.
-pub fn Solution.pose_by(self, link: Link, logbook: Logbook) -> Pose? {
+fn Solution.pose_by(self, link: Link, logbook: Logbook) -> Pose? {
   pose = (try @pose(link.origin)).times(logbook.measured(link.proposal.measurement).pose)
   carry = link.carry else return pose
   on_mount = (try @pose(carry.measured)).inverse().times(pose)
@@ -174,4 +176,28 @@ pub fn Solution.missing_for(self, id: PlaceId) -> List<PlaceId> {
   if @places[id].fix is not none { return [] }
   needs = Set.of(@places[id].links.flat_map(link => link.needs()))
   needs.keys().filter(needed => @places[needed].fix is none)
+}
+
+// Where one standing measurement puts a place, and how far that is from the pose in use.
+pub data Rival { measurement: Size, pose: Pose, gap: Gap }
+
+// Includes the measurement in use, and leaves out any whose reference isn't located.
+pub fn Solution.rivals(self, id: PlaceId, logbook: Logbook) -> List<Rival> {
+  in_use = @pose(id) else return []
+  @places[id].links.filter_map(link => {
+    pose = try @pose_by(link, logbook)
+    Rival { measurement: link.proposal.measurement, pose, gap: gap_between(in_use, pose) }
+  })
+}
+
+// Returns these places, and all that were located by way of them.
+pub fn Solution.resting_on(self, ids: [PlaceId]) -> Set<PlaceId> {
+  var found = Set.of(ids)
+  for id in @located {
+    if @places[id].fix?.link is some(link) and link.needs().any(needed => found.has(needed)) {
+      found.add(id)
+    }
+  }
+
+  found
 }

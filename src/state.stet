@@ -7,6 +7,7 @@ import json { Json }
 import server/http { SignedIn }
 import server/saved_state { Tx }
 import server/store
+import ./convention { Tolerance }
 import ./entry { Entry, Fact, Record }
 import ./logbook { Logbook }
 import ./survey { Survey }
@@ -19,6 +20,7 @@ pub type VesselName = Text
 
 pub data Vessel {
   name: VesselName,
+  tolerance: Tolerance,
   created_by: Text,
   crew: Map<Text, Role>,  // by account id
 }

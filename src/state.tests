@@ -20,7 +20,7 @@ fn record_by(author: Str, take entry: Entry = item("mast", "ship")) -> Record {
 }
 
 fn vessel_with(crew: [(Text, Role)]) -> Vessel {
-  Vessel { name: "Petrel", created_by: "eve", crew: Map.of_pairs(crew) }
+  Vessel { name: "Petrel", tolerance: Tolerance {}, created_by: "eve", crew: Map.of_pairs(crew) }
 }
 
 test "only its engineers can change a vessel's crew" {
@@ -47,6 +47,6 @@ test "only the crew add entries, each in their own name" {
 
 test "an account can create 50 vessels" {
   var state = State {}, tx = saved_state.fake_tx("eve", Moment.epoch())
-  for _ in 0..50 { _ = state.add_vessel(edit tx, "Petrel") }
-  expect state.add_vessel(edit tx, "Petrel") fails error.Error { status: 409, .. }
+  for _ in 0..50 { _ = state.add_vessel(edit tx, "Petrel", Tolerance {}) }
+  expect state.add_vessel(edit tx, "Petrel", Tolerance {}) fails error.Error { status: 409, .. }
 }

@@ -1,16 +1,28 @@
 // A vessel's logbook, with all that follows from it.
 import error
 import json { Json }
-import ./convention { Convention, Description }
+import ./convention { Convention, Description, Pose, Tolerance }
 import ./logbook { Logbook }
 import ./mounts { Item }
 import ./solver { PlaceId, Solution }
 
-pub type Survey { pub readonly logbook: Logbook, pub readonly solution: Solution }
+pub type Survey {
+  pub readonly logbook: Logbook,
+  pub readonly tolerance: Tolerance,
+  pub readonly solution: Solution,
+  pub readonly clashes: List<PlaceId>,
+  provisional: Set<PlaceId>,
+}
 
-pub fn Survey.new(take logbook: Logbook) -> Survey {
+pub fn Survey.new(take logbook: Logbook, tolerance: Tolerance) -> Survey {
   solution = solver.solve(logbook)
-  Survey { logbook, solution }
+  places = List.filled_by(solution.places.size, id => PlaceId(id))
+  clashes = places.filter(id => {
+    solution.rivals(id, logbook).any(rival => not tolerance.allows(rival.gap))
+  })
+
+  provisional = solution.resting_on(clashes)
+  Survey { logbook, tolerance, solution, clashes, provisional }
 }
 
 // The number of entries, which identifies this version of the survey.
@@ -23,14 +35,18 @@ pub fn Survey.fitted_items(self) -> List<Item> {
   List.filled_by(@logbook.items.size - 1, index => Item(index + 1))
 }
 
+// A `provisional` item has a position, but there's a clash somewhere in its chain.
 // A `moved` item hasn't been measured since its move. One that's `waiting` has been measured, but
 // from something that isn't located, or it's on a mount that has moved and isn't.
-pub type Status = located | unmeasured | moved | waiting
+pub type Status = located | provisional | unmeasured | moved | waiting
 pub Status is Json
 
 pub fn Survey.status(self, id: PlaceId) -> Status {
   place = @solution.places[id]
-  if place.fix is not none { return :located }
+  if place.fix is not none {
+    return if @provisional.has(id) { :provisional } else { :located }
+  }
+
   if not place.links.is_empty() { return :waiting }
 
   has_moved = @solution.timeline.shifts[place.item].any(shift => shift.height == 0)
@@ -49,19 +65,21 @@ pub fn Survey.changed_since(self, earlier: Survey) -> List<Text> {
 }
 
 // The mark that items are described from, and the convention that they're described in.
-pub data Frame { reference: Item, convention: Convention }
+pub data Frame { reference: Item, origin: Pose, convention: Convention }
+
+pub fn Frame.describe(self, pose: Pose) -> Description {
+  @convention.describe(@origin.inverse().times(pose))
+}
 
 pub fn Survey.frame(self, reference: Str, convention: Str) -> Frame {
   item = @logbook.item(reference, "reference")
-  if @solution.pose(item) is none {
-    fail error.with_field(error.conflict("isn't located yet", code: "unlocated"), "reference")
-  }
+  origin = @solution.pose(item)
+    else fail error.with_field(error.conflict("isn't located yet", code: "unlocated"), "reference")
 
-  Frame { reference: item, convention: @logbook.convention(convention) }
+  Frame { reference: item, origin, convention: @logbook.convention(convention) }
 }
 
 // Returns none if the place isn't located.
 pub fn Survey.describe(self, id: PlaceId, frame: Frame) -> Description? {
-  origin = @solution.pose(frame.reference) else panic("a frame's reference is located")
-  frame.convention.describe(origin.inverse().times(try @solution.pose(id)))
+  frame.describe(try @solution.pose(id))
 }

@@ -2,9 +2,9 @@ import random
 import ./convention { gap_between, Offset, Rotation }
 import ./entry { Entry, Id, Measurement }
 import ./model { item_count, Ship }
-import ./samples { entry_of, item, logbook_of, measured, minute, moved }
+import ./samples { corrected, entry_of, item, logbook_of, measured, minute, moved }
 
-fn survey_of(entries: [Entry]) -> Survey { Survey(logbook_of(entries)) }
+fn survey_of(entries: [Entry]) -> Survey { Survey(logbook_of(entries), Tolerance {}) }
 
 test "an item's status says why it isn't located" {
   var entries: List<Entry> = [item("mast", "ship"), item("gps", "mast", :antenna)]
@@ -17,6 +17,60 @@ test "an item's status says why it isn't located" {
 
   entries.push(moved("move", "mast", 5))
   expect [1, 2].map(item => survey_of(entries).status(item)) == [:moved, :waiting]
+}
+
+// Returns the statuses of a mast, a bracket on it, an antenna on that and a sensor on the deck,
+// each measured from its mount, after these entries are added.
+fn statuses(entries: [Entry]) -> Text {
+  var all = List<Entry>()
+  for (name, mount) in [
+    ("mast", "ship"),
+    ("bracket", "mast"),
+    ("gps", "bracket"),
+    ("mru", "ship"),
+  ] {
+    all.extend([item(name, mount), measured("{name}-1", name, mount, 1, [1.0, 0.0, 0.0])])
+  }
+
+  survey = survey_of(all + entries)
+  survey.fitted_items().map(item => Text(survey.status(item).name)).join(" ")
+}
+
+const all_located = "located located located located"
+const mast_in_doubt = "provisional provisional provisional located"
+
+fn mast_again(x: F64, yaw: F64 = 0.0) -> Entry {
+  measured("mast-2", "mast", "ship", 2, [x, 0.0, 0.0], yaw)
+}
+
+test "measurements clash when they differ by more than the tolerance, in position or direction" {
+  expect statuses([mast_again(each(1.005, 0.995), each(0.05, 359.95))]) == all_located
+  expect statuses([each(mast_again(1.00501), mast_again(1.0, 0.0501))]) == mast_in_doubt
+}
+
+test "measurements from different marks are compared in the ship frame" {
+  expect statuses([measured("u", "gps", "mru", 2, [2.0, 0.0, 0.0])]) == all_located
+  expect statuses([measured("u", "gps", "mru", 2, [1.0, 0.0, 0.0])])
+    == "located located provisional located"
+}
+
+test "a new position isn't a clash if it's a correction, or follows a move" {
+  expect statuses([corrected("fix", "mast-1", "ship", [5.0; 3])]) == all_located
+  expect statuses([mast_again(5.0), moved("move", "mast", 2)]) == all_located
+
+  fixes = [corrected("a", "mast-1", "ship", [5.0; 3]), corrected("b", "mast-1", "ship", [6.0; 3])]
+  expect statuses(fixes) == mast_in_doubt
+}
+
+test "a clash from before a move matters only to what was worked out from the old position" {
+  history = [
+    mast_again(5.0),
+    moved("move", "mast", 5),
+    measured("new", "mast", "ship", 6, [9.0; 3]),
+  ]
+  expect statuses(history) == all_located
+  expect statuses(history + [corrected("fix", "mru-1", "mast", [1.0; 3])])
+    == "located located located provisional"
 }
 
 test "a sensor that's entered as described from another mark doesn't move" (

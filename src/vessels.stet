@@ -2,6 +2,7 @@
 import json { Json }
 import server/http { Created, Reply, Request, Response, SignedIn }
 import server/verbs { Verbs }
+import ./convention { Tolerance }
 import ./state { database, Role, VesselName, VesselSummary }
 
 pub fn add_routes(edit router: http.Router<Text>) {
@@ -12,11 +13,11 @@ pub fn add_routes(edit router: http.Router<Text>) {
   router.write("DELETE /vessels/:vessel/crew/:name", take_off_crew)
 }
 
-data NewVessel is Json { name: VesselName }
+data NewVessel is Json { name: VesselName, tolerance: Tolerance = Tolerance {} }
 
 fn create(caller: SignedIn<Text>, request: Request, new: NewVessel) -> Response {
   database.write(request, caller, (state, tx) => {
-    id = state.add_vessel(edit tx, new.name)
+    id = state.add_vessel(edit tx, new.name, new.tolerance)
     Created(VesselSummary { id, name: new.name, role: :engineer }).respond()
   })
 }
@@ -32,7 +33,7 @@ fn list(caller: SignedIn<Text>, request: Request, query: Cursor) -> VesselList {
 }
 
 data CrewMember { name: Text, role: Role }
-data VesselDetails is Json { id: Text, name: Text, crew: List<CrewMember> }
+data VesselDetails is Json { id: Text, name: Text, tolerance: Tolerance, crew: List<CrewMember> }
 
 fn show(caller: SignedIn<Text>, request: Request, vessel: Str) -> VesselDetails {
   found = database.read(request, state => state.vessel(state.viewer(caller, vessel)))
@@ -41,7 +42,12 @@ fn show(caller: SignedIn<Text>, request: Request, vessel: Str) -> VesselDetails 
     CrewMember { name: accounts.get(id)?.name else panic("an account is never removed"), role }
   })
 
-  VesselDetails { id: vessel, name: found.name, crew: crew.sorted_by(member => member.name[..]) }
+  VesselDetails {
+    id: vessel,
+    name: found.name,
+    tolerance: found.tolerance,
+    crew: crew.sorted_by(member => member.name[..]),
+  }
 }
 
 data NewRole is Json { role: Role }
