@@ -122,18 +122,27 @@ pub fn State.add_entries(edit self, tx: Tx, vessel_id: Str, entries: [Entry]) ->
     @records.insert((vessel_id, logbook.records.size), record)
   }
 
-  (before, Survey(logbook, before.tolerance))
+  after = Survey(logbook, before.tolerance)
+  for index, entry in entries {
+    if entry.fact.value is :settlement(settlement) and not before.logbook.has(entry) {
+      after.check_settlement(settlement) catch e { fail in_entry(index, e) }
+    }
+  }
+
+  (before, after)
 }
 
 // A surveyor can't overrule anyone else. They enter a measurement of their own instead.
 fn needs_engineer(fact: Fact, author_id: Str, logbook: Logbook) -> Bool {
   overruled = match fact {
     :convention(_) | :item(_) | :measurement(_) | :move(_) => return false
+    :settlement(_) => return true
     :correction(correction) => correction.corrects
     :withdrawal(withdrawal) => withdrawal.withdraws
   }
 
-  logbook.find_record(overruled) is some(record) and record.author_id != author_id
+  record = logbook.find_record(overruled) else return false
+  record.author_id != author_id or record.entry.fact.value is :settlement(_)
 }
 
 // Says which entry of an upload was refused.

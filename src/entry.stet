@@ -22,6 +22,7 @@ pub type Fact =
   | measurement(Measurement)
   | correction(Correction)
   | move(Move)
+  | settlement(Settlement)
   | withdrawal(Withdrawal)
 
 pub Fact is Json { tag = :member("type") }
@@ -55,6 +56,11 @@ pub data Correction {
 // The item was physically moved, along with everything attached beneath it. `onto` is its new
 // mount, if that changed. Where it went is unknown until it's measured again.
 pub data Move { item: Id, moved_at: Moment, onto: Id? = none }
+
+// An engineer's choice among measurements of one item. It names each that it overrules, so one that
+// the engineer hadn't seen still counts.
+pub data Settlement { keep: Id, over: Overruled }
+pub type Overruled = List<Id> where 1 <= it.size <= 50, "must have 1 to 50 ids"
 
 // Takes back an entry that was a mistake, along with any corrections of it.
 pub data Withdrawal { withdraws: Id }

@@ -19,13 +19,7 @@ const clock_allowance = 5m
 pub data Declared { name: Text, kind: Kind, first_mount: Item }
 
 // A measurement or a correction. `pose` is in the frame of the reference.
-pub data Measured {
-  item: Item,
-  reference: Item,
-  taken_at: Moment,
-  pose: Pose,
-  corrects: Size? = none,
-}
+pub data Measured { item: Item, reference: Item, taken_at: Moment, pose: Pose }
 
 // An entry's position is its index in `records`.
 pub type Logbook {
@@ -33,6 +27,7 @@ pub type Logbook {
   pub readonly items: List<Declared> = [
     Declared { name: ship_name, kind: :mark, first_mount: ship },
   ],
+  all_proposals: List<Proposal> = [],
   withdrawn: Set<Size> = Set(),
   corrections: Map<Size, List<Size>> = Map(),  // by the position of what they correct
   all_moves: Map<Size, mounts.Move> = Map(),   // by position
@@ -67,39 +62,69 @@ pub fn Logbook.add(edit self, take record: Record) {
   position = @records.size
   match record.entry.fact.value {
     :convention(_) => {}
-    :item(declaration) => {
-      first_mount = @item(declaration.mount, "mount")
-      check_quota(@item_numbers.size, max_items, "items")
-      @item_numbers[id] = @items.size
-      @items.push(Declared { name: id, kind: declaration.kind, first_mount })
-    }
-    :measurement(measurement) => {
-      item = @fitted_item(measurement.item, "item")
-      check_not_ahead(measurement.taken_at, record.entered_at, "taken_at")
-      @measurements[position] = Measured {
-        item,
-        reference: @other_item(measurement.reference, item, "reference"),
-        taken_at: measurement.taken_at,
-        pose: @convention(measurement.convention).pose(measurement.offset, measurement.rotation),
-      }
-    }
-    :correction(correction) => {
-      (corrects, original) = @live_measurement(correction.corrects, "corrects")
-      @measurements[position] = Measured {
-        ..original,
-        reference: @other_item(correction.reference, original.item, "reference"),
-        pose: @convention(correction.convention).pose(correction.offset, correction.rotation),
-        corrects,
-      }
-
-      @corrections.get_or_insert(corrects, []).push(position)
-    }
+    :item(declaration) => @declare(id, declaration)
+    :measurement(measurement) => @measure(position, measurement, record.entered_at)
+    :correction(correction) => @correct(position, correction)
     :move(move) => @all_moves[position] = @checked_move(id, move, record.entered_at)
+    :settlement(settlement) => @settle(position, settlement)
     :withdrawal(withdrawal) => @withdraw(withdrawal.withdraws)
   }
 
   @positions[id] = position
   @records.push(record)
+}
+
+fn Logbook.declare(edit self, name: Str, declaration: entry.Declaration) {
+  first_mount = @item(declaration.mount, "mount")
+  check_quota(@item_numbers.size, max_items, "items")
+  @item_numbers[name] = @items.size
+  @items.push(Declared { name, kind: declaration.kind, first_mount })
+}
+
+fn Logbook.measure(edit self, position: Size, measurement: entry.Measurement, now: Moment) {
+  taken_at = measurement.taken_at
+  check_not_ahead(taken_at, now, "taken_at")
+  item = @fitted_item(measurement.item, "item")
+  @measurements[position] = Measured {
+    item,
+    reference: @other_item(measurement.reference, item, "reference"),
+    taken_at,
+    pose: @convention(measurement.convention).pose(measurement.offset, measurement.rotation),
+  }
+
+  @all_proposals.push(Proposal { entry: position, measurement: position, taken_at })
+}
+
+fn Logbook.correct(edit self, position: Size, correction: entry.Correction) {
+  (original, Measured { item, taken_at, .. }) = @live_measurement(correction.corrects, "corrects")
+  @measurements[position] = Measured {
+    item,
+    reference: @other_item(correction.reference, item, "reference"),
+    taken_at,
+    pose: @convention(correction.convention).pose(correction.offset, correction.rotation),
+  }
+
+  @corrections.get_or_insert(original, []).push(position)
+  @all_proposals.push(Proposal {
+    entry: position,
+    measurement: position,
+    taken_at,
+    replaces: [original],
+  })
+}
+
+fn Logbook.settle(edit self, position: Size, settlement: entry.Settlement) {
+  (kept, Measured { item, taken_at, .. }) = @live_measurement(settlement.keep, "keep")
+  replaces = settlement.over.map(id => {
+    (overruled, measured) = @live_measurement(id, "over")
+    if overruled == kept or measured.item != item {
+      fail invalid("over", "has to name other measurements of the same item")
+    }
+
+    overruled
+  })
+
+  @all_proposals.push(Proposal { entry: position, measurement: kept, taken_at, replaces })
 }
 
 fn Logbook.checked_move(self, id: Str, move: entry.Move, now: Moment) -> mounts.Move {
@@ -124,7 +149,7 @@ fn Logbook.checked_move(self, id: Str, move: entry.Move, now: Moment) -> mounts.
 fn Logbook.withdraw(edit self, id: Str) {
   position = @positions.get(id) else fail invalid("withdraws", "isn't an entry on this vessel")
   match @fact(position) {
-    :measurement(_) | :correction(_) => {}
+    :measurement(_) | :correction(_) | :settlement(_) => {}
     :move(_) => _ = @all_moves.swap_remove(position)
     :convention(_) | :item(_) | :withdrawal(_) => fail invalid("withdraws", "can't be withdrawn")
   }
@@ -141,14 +166,13 @@ fn Logbook.withdraw(edit self, id: Str) {
 
 pub fn Logbook.moves(self) -> List<mounts.Move> { @all_moves.values() }
 
-// Returns each item's proposals that haven't been withdrawn, in the order that they were entered.
+// Returns each item's proposals, in the order that they were entered. A settlement lapses if the
+// measurement that it kept is withdrawn.
 pub fn Logbook.proposals(self) -> List<List<Proposal>> {
   var by_item = List.filled(@items.size, List<Proposal>())
-  for position, measured in @measurements {
-    if @withdrawn.has(position) { continue }
-    var proposal = Proposal { entry: position, measurement: position, taken_at: measured.taken_at }
-    if measured.corrects is some(original) { proposal.replaces.push(original) }
-    by_item[measured.item].push(proposal)
+  for proposal in @all_proposals {
+    if @withdrawn.has(proposal.entry) or @withdrawn.has(proposal.measurement) { continue }
+    by_item[@measured(proposal.measurement).item].push(proposal)
   }
 
   by_item
@@ -156,6 +180,10 @@ pub fn Logbook.proposals(self) -> List<List<Proposal>> {
 
 pub fn Logbook.measured(self, position: Size) -> Measured {
   @measurements.get(position) else panic("a proposal is of a measurement")
+}
+
+pub fn Logbook.measured_as(self, id: Str) -> Measured {
+  @measured(@positions.get(id) else panic("an accepted entry's ids are known"))
 }
 
 pub fn Logbook.id(self, position: Size) -> Str { @records[position].entry.id }

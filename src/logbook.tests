@@ -1,5 +1,5 @@
 import json
-import ./samples { corrected, item, logbook_of, measured, moved, now, record, withdrawn }
+import ./samples { corrected, item, logbook_of, measured, moved, now, record, settled, withdrawn }
 
 // Returns the field that the last of these entries is refused for, on a vessel that has a mast.
 fn refused_field(entries: [Entry]) -> Text? {
@@ -42,6 +42,19 @@ test "only a live measurement can be corrected, and an item can't be withdrawn" 
   expect refused_field([first, corrected("fix", "m1", "mast", [1.0; 3])]) == "reference"
   expect refused_field([first, withdrawn("w", "m1"), fix]) == "corrects"
   expect refused_field([withdrawn("w", each("m1", "mast"))]) == "withdraws"
+}
+
+test "a settlement is between different measurements of one item" {
+  entries = [
+    item("rail", "ship"),
+    measured("m1", "mast", "ship", 1, [0.0; 3]),
+    measured("m2", "mast", "ship", 1, [1.0; 3]),
+    measured("r1", "rail", "ship", 1, [0.0; 3]),
+  ]
+
+  expect refused_field(entries + [settled("s", "m1", "m2")]) is none
+  expect refused_field(entries + [settled("s", "m1", each("m1", "r1", "rail"))]) == "over"
+  expect refused_field(entries + [settled("s", "m3", "m1")]) == "keep"
 }
 
 test "two reports of one move have to agree on the new mount" {

@@ -5,7 +5,7 @@ import server/access_test { Customer }
 import server/request_search
 import server/scenarios { Reply, TestClient, anonymous, as_user, kill, start }
 import ./entry { Entry }
-import ./samples { corrected, item, measured, moved, withdrawn }
+import ./samples { corrected, item, measured, moved, settled, withdrawn }
 
 fn with_server(scenario: fn()) { scenarios.run(main, scenario) }
 
@@ -188,6 +188,26 @@ test "a vessel's own tolerance decides what clashes" with scenarios {
     expect sheet.text_at("clashes.0.measurements.2.id") == "m1"
     expect sheet.json_at("clashes.0.measurements.2.gap.mm") == "30.000000"
     expect sheet.text_at("items.1.status") == "provisional"
+  })
+}
+
+test "an engineer settles a clash, but not across a move" with scenarios {
+  with_rigged_vessel((eve, sam, vessel) => {
+    _ = upload(sam, vessel, [measured("g2", "gps", "mast", 2, [0.0, 3.0, -1.0])])
+    expect upload(sam, vessel, [settled("s", "g1", "g2")]).status() == 403
+    expect upload(eve, vessel, [settled("s", "g1", "g2")]).json_at("changed") == `["gps"]`
+    sheet = sam.get("{vessel}/sheet")
+    expect sheet.int_at("clashes.size") == 0 and sheet.json_at("items.1.offset.y") == "2.000000"
+
+    _ = upload(sam, vessel, [moved("move", "mast", 5), measured("g3", "gps", "ship", 6, [0.0; 3])])
+    refused = upload(eve, vessel, [settled("s2", "g1", "g3")])
+    expect refused.text_at("error") == "across_move"
+      and refused.text_at("field") == "entries[0].over"
+
+    // Someone who is no longer an engineer can't take back their own settlement.
+    _ = hire(eve, vessel, "ida", "engineer")
+    expect eve.put("{vessel}/crew/eve", `{"role":"surveyor"}`).status() == 204
+    expect upload(eve, vessel, [withdrawn("w", "s")]).status() == 403
   })
 }
 

@@ -2,7 +2,7 @@
 import format
 import ./convention { Offset, Rotation }
 import ./entry {
-  Correction, Declaration, Entry, Fact, Id, Kind, Measurement, Move, Record, Withdrawal,
+  Correction, Declaration, Entry, Fact, Id, Kind, Measurement, Move, Record, Settlement, Withdrawal,
 }
 import ./logbook { Logbook }
 
@@ -43,6 +43,10 @@ pub fn corrected(id: Str, original: Str, reference: Str, xyz: [F64; 3]) -> Entry
     offset: Offset { x: xyz[0], y: xyz[1], z: xyz[2] },
     rotation: Rotation { roll: 0.0, pitch: 0.0, yaw: 0.0 },
   }))
+}
+
+pub fn settled(id: Str, keep: Str, over: Str) -> Entry {
+  entry_of(id, :settlement(Settlement { keep: Id(keep), over: [Id(over)] }))
 }
 
 pub fn withdrawn(id: Str, mistake: Str) -> Entry {

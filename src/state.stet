@@ -76,5 +76,16 @@ pub State is saved_state.Stored {
 
     kept_by_crew = tx.keeps_rule("only the crew add entries, each in their own name", by_crew)
     proved require kept_by_crew
+
+    settled_by_engineer = records.all_changes(before.records, ((vessel_id, _), _, record) => {
+      record is not some(added)
+        or added.entry.fact.value is not :settlement(_)
+        or (before.vessels.get(vessel_id) is some(vessel)
+          and vessel.crew.get(tx.user_id) == :engineer)
+    })
+
+    kept_settled_by_engineer =
+      tx.keeps_rule("only an engineer settles a clash", settled_by_engineer)
+    proved require kept_settled_by_engineer
   }
 }

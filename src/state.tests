@@ -1,7 +1,7 @@
 // These tests break each rule in `State.rules` on purpose. The routes never do, so nothing else
 // would notice if a rule were weakened or removed.
 
-import ./samples { item }
+import ./samples { item, settled }
 
 // Returns whether the rules let `user_id` make this edit. Eve is the engineer of the vessel "v",
 // and Sam is its surveyor, who has made one entry.
@@ -43,6 +43,12 @@ test "only the crew add entries, each in their own name" {
   expect is_allowed("sam", state => state.records.put(("v", 2), record_by("sam")))
   expect not is_allowed("sam", state => state.records.put(("v", 2), record_by("eve")))
   expect not is_allowed("bo", state => state.records.put(("v", 2), record_by("bo")))
+}
+
+test "only an engineer settles a clash" {
+  choice = settled("s", "m1", "m2")
+  expect is_allowed("eve", state => state.records.put(("v", 2), record_by("eve", choice)))
+  expect not is_allowed("sam", state => state.records.put(("v", 2), record_by("sam", choice)))
 }
 
 test "an account can create 50 vessels" {

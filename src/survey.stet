@@ -2,8 +2,9 @@
 import error
 import json { Json }
 import ./convention { Convention, Description, Pose, Tolerance }
+import ./entry { Settlement }
 import ./logbook { Logbook }
-import ./mounts { Item }
+import ./mounts { Item, ship }
 import ./solver { PlaceId, Solution }
 
 pub type Survey {
@@ -23,6 +24,19 @@ pub fn Survey.new(take logbook: Logbook, tolerance: Tolerance) -> Survey {
 
   provisional = solution.resting_on(clashes)
   Survey { logbook, tolerance, solution, clashes, provisional }
+}
+
+// Refuses a settlement between measurements that a move separates. It would have no effect, and the
+// engineer should know that. Only the whole survey can tell, since the move may be of any mount.
+pub fn Survey.check_settlement(self, settlement: Settlement) {
+  kept = @logbook.measured_as(settlement.keep)
+  for id in settlement.over {
+    overruled = @logbook.measured_as(id)
+    if @solution.timeline.carrier(kept.item, kept.taken_at, overruled.taken_at) != ship {
+      refusal = error.conflict("was taken on the other side of a move", code: "across_move")
+      fail error.with_field(refusal, "over")
+    }
+  }
 }
 
 // The number of entries, which identifies this version of the survey.

@@ -2,7 +2,9 @@ import random
 import ./convention { gap_between, Offset, Rotation }
 import ./entry { Entry, Id, Measurement }
 import ./model { item_count, Ship }
-import ./samples { corrected, entry_of, item, logbook_of, measured, minute, moved }
+import ./samples {
+  corrected, entry_of, item, logbook_of, measured, minute, moved, settled, withdrawn,
+}
 
 fn survey_of(entries: [Entry]) -> Survey { Survey(logbook_of(entries), Tolerance {}) }
 
@@ -60,6 +62,30 @@ test "a new position isn't a clash if it's a correction, or follows a move" {
 
   fixes = [corrected("a", "mast-1", "ship", [5.0; 3]), corrected("b", "mast-1", "ship", [6.0; 3])]
   expect statuses(fixes) == mast_in_doubt
+}
+
+test "a settlement ends a clash, until it lapses or something new disagrees" {
+  clash = [mast_again(5.0), settled("s", "mast-1", "mast-2")]
+  expect statuses(clash) == all_located
+  expect statuses(clash + [settled("second-thoughts", "mast-2", "mast-1")]) == all_located
+  expect statuses(clash + [corrected("fix", "mast-1", "ship", [2.0; 3])]) == all_located
+  expect statuses(clash + [withdrawn("w", "mast-1")]) == all_located
+
+  expect statuses(clash + [withdrawn("w", "s")]) == mast_in_doubt
+  expect statuses(clash + [corrected("fix", "mast-2", "ship", [2.0; 3])]) == mast_in_doubt
+  expect statuses([measured("unseen", "mast", "ship", 2, [7.0; 3])] + clash) == mast_in_doubt
+}
+
+test "a settlement for the older measurement gives way to a move that's reported later" {
+  survey = survey_of([
+    item("mast", "ship"),
+    measured("older", "mast", "ship", 1, [1.0; 3]),
+    measured("newer", "mast", "ship", 9, [2.0; 3]),
+    settled("s", "older", "newer"),
+    moved("move", "mast", 5),
+  ])
+
+  expect survey.solution.pose(1)?.at.x == 2.0
 }
 
 test "a clash from before a move matters only to what was worked out from the old position" {
