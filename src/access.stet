@@ -135,7 +135,7 @@ pub fn State.add_entries(edit self, tx: Tx, vessel_id: Str, entries: [Entry]) ->
 // A surveyor can't overrule anyone else. They enter a measurement of their own instead.
 fn needs_engineer(fact: Fact, author_id: Str, logbook: Logbook) -> Bool {
   overruled = match fact {
-    :convention(_) | :item(_) | :measurement(_) | :move(_) => return false
+    :convention(_) | :item(_) | :measurement(_) | :move(_) | :check(_) => return false
     :settlement(_) => return true
     :correction(correction) => correction.corrects
     :withdrawal(withdrawal) => withdrawal.withdraws

@@ -1,7 +1,7 @@
 // What the crew enters in a vessel's logbook. An entry is stored as it was sent, and never changes.
 import format
 import json { Json }
-import ./convention { Convention, Offset, Rotation }
+import ./convention { Convention, Millimetres, Offset, Rotation, Unit }
 
 const id_characters = ascii_set("abcdefghijklmnopqrstuvwxyz0123456789-_")
 
@@ -22,6 +22,7 @@ pub type Fact =
   | measurement(Measurement)
   | correction(Correction)
   | move(Move)
+  | check(Check)
   | settlement(Settlement)
   | withdrawal(Withdrawal)
 
@@ -56,6 +57,18 @@ pub data Correction {
 // The item was physically moved, along with everything attached beneath it. `onto` is its new
 // mount, if that changed. Where it went is unknown until it's measured again.
 pub data Move { item: Id, moved_at: Moment, onto: Id? = none }
+
+// A straight distance between two items, measured independently. Without a tolerance of its own, it
+// has the vessel's.
+pub data Check {
+  between: [Id; 2],
+  taken_at: Moment,
+  distance: Distance,
+  unit: Unit,
+  tolerance_mm: Millimetres? = none,
+}
+
+pub type Distance = F64 where 0.0 <= it <= 1_000_000.0, "must be from 0 to 1,000,000"
 
 // An engineer's choice among measurements of one item. It names each that it overrules, so one that
 // the engineer hadn't seen still counts.

@@ -1,7 +1,7 @@
 // A vessel's entries, in the order that they arrived, with the names in them looked up. Everything
 // that the service reports is worked out from these.
 import error
-import ./convention { Convention, Pose, ship_convention }
+import ./convention { Convention, Millimetres, Pose, ship_convention }
 import ./entry { Entry, Fact, Kind, Record }
 import ./mounts { Item, ship }
 import ./standing { Proposal }
@@ -21,6 +21,15 @@ pub data Declared { name: Text, kind: Kind, first_mount: Item }
 // A measurement or a correction. `pose` is in the frame of the reference.
 pub data Measured { item: Item, reference: Item, taken_at: Moment, pose: Pose }
 
+pub data Checked {
+  position: Size,
+  first: Item,
+  second: Item,
+  taken_at: Moment,
+  metres: F64,
+  tolerance_mm: Millimetres?,
+}
+
 // An entry's position is its index in `records`.
 pub type Logbook {
   pub readonly records: List<Record> = [],
@@ -28,6 +37,7 @@ pub type Logbook {
     Declared { name: ship_name, kind: :mark, first_mount: ship },
   ],
   all_proposals: List<Proposal> = [],
+  all_checks: List<Checked> = [],
   withdrawn: Set<Size> = Set(),
   corrections: Map<Size, List<Size>> = Map(),  // by the position of what they correct
   all_moves: Map<Size, mounts.Move> = Map(),   // by position
@@ -66,6 +76,7 @@ pub fn Logbook.add(edit self, take record: Record) {
     :measurement(measurement) => @measure(position, measurement, record.entered_at)
     :correction(correction) => @correct(position, correction)
     :move(move) => @all_moves[position] = @checked_move(id, move, record.entered_at)
+    :check(check) => @add_check(position, check, record.entered_at)
     :settlement(settlement) => @settle(position, settlement)
     :withdrawal(withdrawal) => @withdraw(withdrawal.withdraws)
   }
@@ -113,6 +124,19 @@ fn Logbook.correct(edit self, position: Size, correction: entry.Correction) {
   })
 }
 
+fn Logbook.add_check(edit self, position: Size, check: entry.Check, now: Moment) {
+  check_not_ahead(check.taken_at, now, "taken_at")
+  first = @item(check.between[0], "between")
+  @all_checks.push(Checked {
+    position,
+    first,
+    second: @other_item(check.between[1], first, "between"),
+    taken_at: check.taken_at,
+    metres: check.distance * check.unit.metres,
+    tolerance_mm: check.tolerance_mm,
+  })
+}
+
 fn Logbook.settle(edit self, position: Size, settlement: entry.Settlement) {
   (kept, Measured { item, taken_at, .. }) = @live_measurement(settlement.keep, "keep")
   replaces = settlement.over.map(id => {
@@ -149,7 +173,7 @@ fn Logbook.checked_move(self, id: Str, move: entry.Move, now: Moment) -> mounts.
 fn Logbook.withdraw(edit self, id: Str) {
   position = @positions.get(id) else fail invalid("withdraws", "isn't an entry on this vessel")
   match @fact(position) {
-    :measurement(_) | :correction(_) | :settlement(_) => {}
+    :measurement(_) | :correction(_) | :check(_) | :settlement(_) => {}
     :move(_) => _ = @all_moves.swap_remove(position)
     :convention(_) | :item(_) | :withdrawal(_) => fail invalid("withdraws", "can't be withdrawn")
   }
@@ -165,6 +189,10 @@ fn Logbook.withdraw(edit self, id: Str) {
 // ## What the solver works from
 
 pub fn Logbook.moves(self) -> List<mounts.Move> { @all_moves.values() }
+
+pub fn Logbook.checks(self) -> List<Checked> {
+  @all_checks.filter(check => not @withdrawn.has(check.position))
+}
 
 // Returns each item's proposals, in the order that they were entered. A settlement lapses if the
 // measurement that it kept is withdrawn.

@@ -1,5 +1,7 @@
 import json
-import ./samples { corrected, item, logbook_of, measured, moved, now, record, settled, withdrawn }
+import ./samples {
+  checked, corrected, item, logbook_of, measured, moved, now, record, settled, withdrawn,
+}
 
 // Returns the field that the last of these entries is refused for, on a vessel that has a mast.
 fn refused_field(entries: [Entry]) -> Text? {
@@ -19,6 +21,7 @@ test "an entry refers only to what's already there" {
   expect refused_field([measured("m", "gps", "mast", 1, [0.0; 3])]) == "item"
   expect refused_field([measured("m", "ship", "mast", 1, [0.0; 3])]) == "item"
   expect refused_field([measured("m", "mast", each("mast", "keel"), 1, [0.0; 3])]) == "reference"
+  expect refused_field([checked("c", "mast", each("mast", "keel"), 1, 1.0)]) == "between"
   expect logbook_of([item("mast", "ship")]).convention("mast") fails error.Error { status: 400, .. }
 }
 
@@ -32,6 +35,7 @@ test "a time can be five minutes ahead of the server's clock" {
   expect refused_field([measured("m", "mast", "ship", now + 5, [0.0; 3])]) is none
   expect refused_field([measured("m", "mast", "ship", now + 6, [0.0; 3])]) == "taken_at"
   expect refused_field([moved("m", "mast", now + 6)]) == "moved_at"
+  expect refused_field([checked("c", "mast", "ship", now + 6, 1.0)]) == "taken_at"
 }
 
 test "only a live measurement can be corrected, and an item can't be withdrawn" {

@@ -2,7 +2,8 @@
 import format
 import ./convention { Offset, Rotation }
 import ./entry {
-  Correction, Declaration, Entry, Fact, Id, Kind, Measurement, Move, Record, Settlement, Withdrawal,
+  Check, Correction, Declaration, Entry, Fact, Id, Kind, Measurement, Move, Record, Settlement,
+  Withdrawal,
 }
 import ./logbook { Logbook }
 
@@ -43,6 +44,11 @@ pub fn corrected(id: Str, original: Str, reference: Str, xyz: [F64; 3]) -> Entry
     offset: Offset { x: xyz[0], y: xyz[1], z: xyz[2] },
     rotation: Rotation { roll: 0.0, pitch: 0.0, yaw: 0.0 },
   }))
+}
+
+pub fn checked(id: Str, first: Str, second: Str, at: u16, metres: F64) -> Entry {
+  between = [Id(first), Id(second)]
+  entry_of(id, :check(Check { between, taken_at: minute(at), distance: metres, unit: :m }))
 }
 
 pub fn settled(id: Str, keep: Str, over: Str) -> Entry {

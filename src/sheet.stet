@@ -1,6 +1,7 @@
 // The survey sheet, as the crew sees it.
 import format
 import json { Json }
+import ./checks { Comparison }
 import ./convention { Convention, Description, Gap, RoundedOffset, RoundedRotation }
 import ./entry { Kind }
 import ./mounts { Item }
@@ -13,6 +14,7 @@ pub data Sheet {
   convention: Convention,
   items: List<Row>,
   clashes: List<Clash>,
+  checks: List<Comparison>,
 }
 
 pub Sheet is Json
@@ -24,6 +26,7 @@ pub fn sheet(survey: Survey, frame: Frame) -> Sheet {
     convention: frame.convention,
     items: survey.fitted_items().map(item => row(survey, item, frame)),
     clashes: survey.clashes.map(id => clash(survey, id, frame)),
+    checks: checks.compare_all(survey),
   }
 }
 

@@ -5,7 +5,7 @@
 // it stays put, and when its measurement is corrected, what was measured from it follows.
 import error
 import ./convention { Gap, gap_between, Pose }
-import ./logbook { Logbook }
+import ./logbook { Checked, Logbook }
 import ./mounts { Item, ship, Timeline }
 import ./standing { Proposal }
 
@@ -46,9 +46,13 @@ pub data Carry { measured: PlaceId, wanted: PlaceId }
 // has no link.
 pub data Fix { pose: Pose, link: Link?, length: Int }
 
+// The two places whose distance a check is compared with.
+pub data CheckEnds { check: Checked, first: PlaceId, second: PlaceId, is_current: Bool }
+
 pub type Solution {
   pub readonly timeline: Timeline,
   pub readonly places: List<Place> = [],
+  pub readonly check_ends: List<CheckEnds> = [],
   located: List<PlaceId> = [],  // each after those that it needs
   place_ids: Map<(Item, Moment), PlaceId> = Map(),
 }
@@ -64,6 +68,7 @@ pub fn solve(logbook: Logbook) -> Solution {
 
   var solution = Solution { timeline }
   for item in 0..logbook.items.size { _ = solution.place_at(item, dusk) }
+  for check in logbook.checks() { solution.add_check(check) }
   solution.add_links(logbook)
   solution.locate(logbook)
   solution
@@ -77,6 +82,15 @@ fn Solution.place_at(edit self, item: Item, at: Moment) -> PlaceId {
   until = @timeline.shifts[item].first_where(shift => shift.at > at)?.at
   @places.push(Place { item, since, until })
   @places.size - 1
+}
+
+// For as long as its ends have only moved together, a check tests their current places.
+fn Solution.add_check(edit self, check: Checked) {
+  is_current = @timeline.carrier(check.first, check.taken_at, dusk)
+    == @timeline.carrier(check.second, check.taken_at, dusk)
+  at = if is_current { dusk } else { check.taken_at }
+  (first, second) = (@place_at(check.first, at), @place_at(check.second, at))
+  @check_ends.push(CheckEnds { check, first, second, is_current })
 }
 
 // Links each place to those that it was measured from, which may add earlier places to the list.

@@ -1,0 +1,56 @@
+import ./convention { Tolerance }
+import ./entry { Check, Entry }
+import ./samples { checked, entry_of, item, logbook_of, measured, minute, moved, withdrawn }
+
+// The antenna is 5 m from the foot of its mast, and 13 m from the sensor on the deck.
+fn comparisons(entries: [Entry]) -> List<Comparison> {
+  rigging: List<Entry> = [
+    item("mast", "ship"),
+    item("gps", "mast", :antenna),
+    item("mru", "ship", :sensor),
+    measured("m1", "mast", "ship", 1, [12.0, 0.0, 0.0]),
+    measured("g1", "gps", "mast", 1, [0.0, 3.0, -4.0]),
+    measured("u1", "mru", "ship", 1, [0.0; 3]),
+  ]
+
+  compare_all(Survey(logbook_of(rigging + entries), Tolerance {}))
+}
+
+fn outcomes(entries: [Entry]) -> List<(Outcome, Bool)> {
+  comparisons(entries).map(comparison => (comparison.outcome, comparison.is_current))
+}
+
+test "a check passes up to the vessel's tolerance, too long or too short" {
+  expect outcomes([checked("c", "gps", "mru", 2, each(13.005, 12.995))]) == [(:passed, true)]
+  expect outcomes([checked("c", "gps", "mru", 2, each(13.0051, 12.9949))]) == [(:failed, true)]
+  expect outcomes([checked("c", "gps", "mru", 2, 1.0), withdrawn("w", "c")]) == []
+}
+
+test "a check has its own unit, and may have its own tolerance" {
+  tape = Check {
+    between: ["ship", "gps"],
+    taken_at: minute(2),
+    distance: 1302.0,
+    unit: :cm,
+    tolerance_mm: 25,
+  }
+
+  found = comparisons([entry_of("tape", :check(tape))])[0]
+  expect found.measured_m == 13.02 and found.computed_m == 13 and found.difference_mm == 20
+  expect found.outcome == :passed
+}
+
+test "after a move, a check is current only if its ends moved together" {
+  history: List<Entry> = [
+    checked("on-mast", "gps", "mast", 2, 5.0),
+    checked("to-deck", "gps", "mru", 2, 13.0),
+    checked("wrong", "gps", "mru", 2, 14.0),
+    moved("move", "mast", 5),
+    checked("after", "gps", "mru", 6, 5.0),
+  ]
+
+  expect outcomes(history)
+    == [(:waiting, true), (:passed, false), (:failed, false), (:waiting, true)]
+  expect outcomes(history + [measured("m2", "mast", "ship", 6, [0.0; 3])])
+    == [(:passed, true), (:passed, false), (:failed, false), (:passed, true)]
+}
