@@ -139,6 +139,15 @@ test "the sheet describes items from any mark, in any convention" with scenarios
   })
 }
 
+test "an item is shown with its chain" with scenarios {
+  with_rigged_vessel((_, sam, vessel) => {
+    gps = sam.get("{vessel}/items/gps?reference=mru")
+    expect gps.text_at("status") == "located" and gps.json_at("offset.x") == "3.000000"
+    expect gps.text_at("chain.0.item") == "mast" and gps.text_at("chain.1.by") == "sam"
+    expect sam.get("{vessel}/items/keel").status() == 404
+  })
+}
+
 test "a move changes what's attached, and an older measurement doesn't undo it" with scenarios {
   with_rigged_vessel((_, sam, vessel) => {
     expect upload(sam, vessel, [moved("move", "mast", 5)]).json_at("changed") == `["mast","gps"]`

@@ -1,13 +1,18 @@
 // The routes that show what follows from a vessel's logbook.
+import error
+import format
+import json { Json }
 import server/http { Request, SignedIn }
 import server/verbs { Verbs }
+import ./chain { Step }
 import ./logbook { ship_name }
-import ./sheet { Sheet }
+import ./sheet { Row, Sheet }
 import ./state { database }
 
 pub fn add_routes(edit router: http.Router<Text>) {
   router.with(http.Options { cpu: 2s }, group => {
     group.read("GET /vessels/:vessel/sheet", show_sheet)
+    group.read("GET /vessels/:vessel/items/:item", show_item)
   })
 }
 
@@ -18,5 +23,26 @@ fn show_sheet(caller: SignedIn<Text>, request: Request, vessel: Str, wanted: Wan
   database.read(request, state => {
     survey = state.survey(state.viewer(caller, vessel))
     sheet.sheet(survey, survey.frame(wanted.reference, wanted.convention))
+  })
+}
+
+data ItemDetails is Json { revision: Int, row: format.Flat<Row>, chain: List<Step> }
+
+fn show_item(
+  caller: SignedIn<Text>,
+  request: Request,
+  vessel: Str,
+  item: Str,
+  wanted: Wanted,
+) -> ItemDetails {
+  database.read(request, state => {
+    survey = state.survey(state.viewer(caller, vessel))
+    found = error.found(survey.logbook.find_item(item))
+    frame = survey.frame(wanted.reference, wanted.convention)
+    ItemDetails {
+      revision: survey.revision(),
+      row: format.Flat(sheet.row(survey, found, frame)),
+      chain: chain.chain(survey, found, frame),
+    }
   })
 }

@@ -1,0 +1,78 @@
+// The measurements behind an item's position, in enough detail to work it out again by hand.
+import format
+import json { Json }
+import ./convention { Description, Offset, Rotation }
+import ./sheet { place_name, PlaceName }
+import ./solver { Link, PlaceId }
+import ./survey { Frame, Survey }
+
+// One measurement, and the `result` that it gives. `settlement` is the one that kept it, if any.
+pub data Step {
+  place: format.Flat<PlaceName>,
+  reference: PlaceName,
+  measurement: Text,
+  corrects: Text?,
+  settlement: Text?,
+  by: Text,
+  taken_at: Moment,
+  reading: Reading,
+  carried: Carried?,
+  result: Description,
+}
+
+pub Step is Json
+
+// The numbers as they were entered.
+pub data Reading { convention: Text, offset: Offset, rotation: Rotation }
+
+// The item was taken along as its mount went from one place to another.
+pub data Carried { from: PlaceName, to: PlaceName }
+
+// Returns the steps from the ship outward, so that each needs only those before it. There are none
+// for a place that isn't located.
+pub fn chain(survey: Survey, id: PlaceId, frame: Frame) -> List<Step> {
+  var links = Map<PlaceId, Link>()
+  collect_links(survey, id, edit links)
+  links.map((place, link) => step(survey, place, link, frame))
+}
+
+fn collect_links(survey: Survey, id: PlaceId, edit links: Map<PlaceId, Link>) {
+  if links.has(id) { return }
+  link = survey.solution.places[id].fix?.link else return
+  for needed in link.needs() { collect_links(survey, needed, edit links) }
+  links[id] = link
+}
+
+fn step(survey: Survey, id: PlaceId, link: Link, frame: Frame) -> Step {
+  (logbook, proposal) = (survey.logbook, link.proposal)
+  var corrects: Text? = none
+  reading = match logbook.fact(proposal.measurement) {
+    :measurement(given) => {
+      Reading { convention: given.convention, offset: given.offset, rotation: given.rotation }
+    }
+    :correction(given) => {
+      corrects = given.corrects
+      Reading { convention: given.convention, offset: given.offset, rotation: given.rotation }
+    }
+    else => panic("a proposal is of a measurement")
+  }
+
+  Step {
+    place: format.Flat(place_name(survey, id)),
+    reference: place_name(survey, link.origin),
+    measurement: logbook.id(proposal.measurement),
+    corrects,
+    settlement: if proposal.entry == proposal.measurement {
+      none
+    } else {
+      Text(logbook.id(proposal.entry))
+    },
+    by: logbook.records[proposal.measurement].author,
+    taken_at: proposal.taken_at,
+    reading,
+    carried: link.carry.map(carry => {
+      Carried { from: place_name(survey, carry.measured), to: place_name(survey, carry.wanted) }
+    }),
+    result: survey.describe(id, frame) else panic("a place with a link in use is located"),
+  }
+}
