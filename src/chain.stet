@@ -39,6 +39,8 @@ pub fn chain(survey: Survey, id: PlaceId, frame: Frame) -> List<Step> {
 fn collect_links(survey: Survey, id: PlaceId, edit links: Map<PlaceId, Link>) {
   if links.has(id) { return }
   link = survey.solution.places[id].fix?.link else return
+
+  // allow(may-not-terminate): each place needs only shorter chains, and the solver limits those.
   for needed in link.needs() { collect_links(survey, needed, edit links) }
   links[id] = link
 }

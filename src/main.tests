@@ -5,7 +5,7 @@ import server/access_test { Customer }
 import server/request_search
 import server/scenarios { Reply, TestClient, anonymous, as_user, kill, start }
 import ./entry { Entry }
-import ./samples { corrected, item, measured, moved, settled, withdrawn }
+import ./samples { checked, corrected, item, measured, moved, settled, withdrawn }
 
 fn with_server(scenario: fn()) { scenarios.run(main, scenario) }
 
@@ -220,6 +220,24 @@ test "an engineer settles a clash, but not across a move" with scenarios {
   })
 }
 
+test "an engineer exports once the checks pass" with scenarios {
+  with_rigged_vessel((eve, sam, vessel) => {
+    expect sam.get("{vessel}/export").status() == 403
+    _ = upload(sam, vessel, [checked("tape", "gps", "mru", 2, 9.0)])
+    expect sam.get("{vessel}/sheet").json_at("checks.0.difference_mm") == "2000.000000"
+    refused = eve.get("{vessel}/export")
+    expect refused.status() == 409 and refused.json_at("failed_checks") == `["tape"]`
+
+    _ = upload(sam, vessel, [corrected("fix", "g1", "mast", [0.0, 6.0, -1.0])])
+    _ = sam.post("{vessel}/entries", total_station)
+    exported = eve.get("{vessel}/export?reference=mru&convention=station")
+    expect exported.json_at("sensors.0.offset")
+      == `{"x":6000.000000,"y":3000.000000,"z":6000.000000}`
+    expect exported.text_at("sensors.0.chain.1.corrects") == "g1"
+    expect exported.text_at("checks.0.outcome") == "passed"
+  })
+}
+
 // Everyone declares the same mast, and measures it.
 fn upload_share(client: TestClient, vessel: Str, share: Int) -> Reply {
   entries = [item("mast", "ship"), measured("share-{share}", "mast", "ship", 1, [0.1, 0.2, 0.3])]
@@ -254,7 +272,10 @@ fn set_up_customer(name: Str) -> Customer {
   expect upload(surveyor, vessel, survey).status() == 200
   Customer {
     people: [engineer, surveyor],
-    refused: [(surveyor, "PUT DELETE /vessels/:vessel/crew/:name")],
+    refused: [
+      (surveyor, "PUT DELETE /vessels/:vessel/crew/:name"),
+      (surveyor, "GET /vessels/:vessel/export"),
+    ],
     leavers: [(spare, engineer.new_request("DELETE", "{vessel}/crew/{name}-spare", ""))],
   }
 }

@@ -2,9 +2,10 @@
 import error
 import format
 import json { Json }
-import server/http { Request, SignedIn }
+import server/http { Request, Response, SignedIn }
 import server/verbs { Verbs }
 import ./chain { Step }
+import ./export { NotReady }
 import ./logbook { ship_name }
 import ./sheet { Row, Sheet }
 import ./state { database }
@@ -13,6 +14,7 @@ pub fn add_routes(edit router: http.Router<Text>) {
   router.with(http.Options { cpu: 2s }, group => {
     group.read("GET /vessels/:vessel/sheet", show_sheet)
     group.read("GET /vessels/:vessel/items/:item", show_item)
+    group.read("GET /vessels/:vessel/export", export_offsets)
   })
 }
 
@@ -45,4 +47,27 @@ fn show_item(
       chain: chain.chain(survey, found, frame),
     }
   })
+}
+
+// This is the usual body of an error, with what has to be put right.
+data Refusal is Json { error: Text, message: Text, reasons: format.Flat<NotReady> }
+
+fn export_offsets(
+  caller: SignedIn<Text>,
+  request: Request,
+  vessel: Str,
+  wanted: Wanted,
+) -> Response {
+  exported = database.read(request, state => {
+    viewer = state.viewer(caller, vessel)
+    viewer.require_engineer()
+    survey = state.survey(viewer)
+    export.export(survey, survey.frame(wanted.reference, wanted.convention))
+  }) catch NotReady(reasons) {
+    message = "Some offsets are still in doubt."
+    refusal = Refusal { error: "not_ready", message, reasons: format.Flat(reasons) }
+    return http.json(409, json.encode(refusal))
+  }
+
+  http.json_of(200, exported)
 }

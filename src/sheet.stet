@@ -46,7 +46,7 @@ pub fn row(survey: Survey, item: Item, frame: Frame) -> Row {
   Row {
     name: survey.name(item),
     kind: survey.logbook.items[item].kind,
-    mounts: survey.solution.timeline.mounts_above(item).map(mount => Text(survey.name(mount))),
+    mounts: survey.mount_names(item),
     status: survey.status(item),
     offset: description?.offset,
     rotation: description?.rotation,

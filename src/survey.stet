@@ -49,6 +49,16 @@ pub fn Survey.fitted_items(self) -> List<Item> {
   List.filled_by(@logbook.items.size - 1, index => Item(index + 1))
 }
 
+// The antennas and sensors, which are what the positioning system needs.
+pub fn Survey.equipment(self) -> List<Item> {
+  @fitted_items().filter(item => @logbook.items[item].kind is :antenna | :sensor)
+}
+
+// From the item's own mount up to the ship.
+pub fn Survey.mount_names(self, item: Item) -> List<Text> {
+  @solution.timeline.mounts_above(item).map(mount => Text(@name(mount)))
+}
+
 // A `provisional` item has a position, but there's a clash somewhere in its chain.
 // A `moved` item hasn't been measured since its move. One that's `waiting` has been measured, but
 // from something that isn't located, or it's on a mount that has moved and isn't.

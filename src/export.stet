@@ -1,0 +1,95 @@
+// The final offsets, for the ship's positioning system.
+import json { Json }
+import ./chain { Step }
+import ./checks { Comparison }
+import ./convention { Convention, RoundedOffset, RoundedRotation, Tolerance }
+import ./entry { Kind }
+import ./mounts { Item }
+import ./survey { Frame, Survey }
+
+// `convention` is that of the offsets, and `conventions` has those that the chains' readings name.
+pub data Export {
+  revision: Int,
+  reference: Text,
+  convention: Convention,
+  tolerance: Tolerance,
+  sensors: List<Sensor>,
+  reference_chain: List<Step>,
+  conventions: Map<Text, Convention>,
+  checks: List<Comparison>,
+}
+
+pub Export is Json
+
+pub data Sensor {
+  name: Text,
+  kind: Kind,
+  mounts: List<Text>,
+  offset: RoundedOffset,
+  rotation: RoundedRotation,
+  chain: List<Step>,
+}
+
+// What has to be put right first.
+pub data NotReady { unsettled_items: List<Text>, failed_checks: List<Text> }
+pub NotReady is Json
+
+pub fn export(survey: Survey, frame: Frame) -> Export {
+  // Offsets are refused only when one of them is in doubt, and always then.
+  claim succeeds == is_ready(survey, frame)
+
+  equipment = survey.equipment()
+  var needed = copy equipment
+  needed.push_unique(frame.reference)
+  unsettled = needed.filter(item => survey.status(item) != :located)
+  comparisons = checks.compare_all(survey)
+  failed = comparisons.filter(comparison => comparison.outcome == :failed)
+  if not unsettled.is_empty() or not failed.is_empty() {
+    fail NotReady {
+      unsettled_items: unsettled.map(item => Text(survey.name(item))),
+      failed_checks: failed.map(comparison => comparison.id),
+    }
+  }
+
+  sensors = equipment.map(item => sensor(survey, item, frame))
+  reference_chain = chain.chain(survey, frame.reference, frame)
+  var conventions = Map<Text, Convention>()
+  add_conventions(edit conventions, reference_chain, survey)
+  for each_sensor in sensors { add_conventions(edit conventions, each_sensor.chain, survey) }
+
+  Export {
+    revision: survey.revision(),
+    reference: survey.name(frame.reference),
+    convention: frame.convention,
+    tolerance: survey.tolerance,
+    sensors,
+    reference_chain,
+    conventions,
+    checks: comparisons,
+  }
+}
+
+spec fn is_ready(survey: Survey, frame: Frame) -> Bool {
+  survey.status(frame.reference) == :located
+    and (every item in survey.equipment() { survey.status(item) == :located })
+    and every comparison in checks.compare_all(survey) { comparison.outcome != :failed }
+}
+
+fn sensor(survey: Survey, item: Item, frame: Frame) -> Sensor {
+  description = survey.describe(item, frame) else panic("every sensor is located")
+  Sensor {
+    name: survey.name(item),
+    kind: survey.logbook.items[item].kind,
+    mounts: survey.mount_names(item),
+    offset: description.offset,
+    rotation: description.rotation,
+    chain: chain.chain(survey, item, frame),
+  }
+}
+
+fn add_conventions(edit conventions: Map<Text, Convention>, steps: [Step], survey: Survey) {
+  for step in steps {
+    name = step.reading.convention
+    conventions[name] = survey.logbook.convention(name) catch _ { panic("its entry was accepted") }
+  }
+}

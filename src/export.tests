@@ -1,0 +1,47 @@
+import ./entry { Entry }
+import ./samples { checked, item, logbook_of, measured, moved }
+
+fn export_after(entries: [Entry], reference: Str = "ship") -> Export {
+  rigging: List<Entry> = [
+    item("mast", "ship"),
+    item("gps", "mast", :antenna),
+    item("mru", "ship", :sensor),
+    item("stud", "ship", :mark),
+    measured("m1", "mast", "ship", 1, [10.0, 0.0, 0.0]),
+    measured("g1", "gps", "mast", 1, [1.0, 0.0, 0.0]),
+    measured("u1", "mru", "ship", 1, [3.0, 0.0, 0.0]),
+  ]
+
+  survey = Survey(logbook_of(rigging + entries), Tolerance {})
+  export(survey, survey.frame(reference, "ship"))
+}
+
+fn refusal(entries: [Entry], reference: Str = "ship") -> (List<Text>, List<Text>)? {
+  _ = export_after(entries, reference) catch e {
+    NotReady(not_ready) = e else panic("the reference is located")
+    return (not_ready.unsettled_items, not_ready.failed_checks)
+  }
+
+  none
+}
+
+test "an export has each antenna and sensor with its chain, and the reference's" {
+  found = export_after([checked("c", "gps", "mru", 2, 8.0)], reference: "mru")
+  expect found.sensors.map(sensor => (sensor.name, sensor.offset.x)) == [("gps", 8), ("mru", 0)]
+  expect found.sensors[0].chain.map(step => step.measurement) == ["m1", "g1"]
+  expect found.reference_chain.map(step => step.measurement) == ["u1"]
+  expect found.conventions.keys() == ["ship"] and found.checks[0].outcome == :passed
+}
+
+test "nothing is exported while a sensor is in doubt, or a check fails" {
+  expect refusal([item("sonar", "ship", :sensor)]) == (["sonar"], [])
+  expect refusal([moved("move", "mast", 5)]) == (["gps"], [])
+  expect refusal([measured("m2", "mast", "ship", 2, [0.0; 3])]) == (["gps"], [])
+  expect refusal([checked("c", "gps", "mru", 2, 8.1)]) == ([], ["c"])
+}
+
+test "a mark that's in doubt matters only if the export depends on it" {
+  clash = [measured("s1", "stud", "ship", 1, [0.0; 3]), measured("s2", "stud", "ship", 1, [1.0; 3])]
+  expect refusal(clash) is none
+  expect refusal(clash, reference: "stud") == (["stud"], [])
+}
