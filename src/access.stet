@@ -136,7 +136,7 @@ pub fn State.add_entries(edit self, tx: Tx, vessel_id: Str, entries: [Entry]) ->
 fn needs_engineer(fact: Fact, author_id: Str, logbook: Logbook) -> Bool {
   overruled = match fact {
     :convention(_) | :item(_) | :measurement(_) | :move(_) | :check(_) => return false
-    :settlement(_) => return true
+    :amendment(_) | :settlement(_) => return true
     :correction(correction) => correction.corrects
     :withdrawal(withdrawal) => withdrawal.withdraws
   }

@@ -19,6 +19,7 @@ pub Entry is Json
 pub type Fact =
   | convention(Convention)
   | item(Declaration)
+  | amendment(Amendment)
   | measurement(Measurement)
   | correction(Correction)
   | move(Move)
@@ -33,6 +34,10 @@ pub Kind is Json
 
 // An item's name is the id of this entry. `mount` is what it's physically attached to.
 pub data Declaration { kind: Kind, mount: Id }
+
+// An engineer's fix to a declaration. `mount` is where the item was before any move. A retired item
+// isn't exported, but what was measured from it still stands.
+pub data Amendment { item: Id, kind: Kind? = none, mount: Id? = none, is_retired: Bool? = none }
 
 // Where an item was at a time, as seen from a reference, which needn't be its mount.
 pub data Measurement {

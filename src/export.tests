@@ -1,5 +1,5 @@
-import ./entry { Entry }
-import ./samples { checked, item, logbook_of, measured, moved }
+import ./entry { Amendment, Entry }
+import ./samples { checked, entry_of, item, logbook_of, measured, moved }
 
 fn export_after(entries: [Entry], reference: Str = "ship") -> Export {
   rigging: List<Entry> = [
@@ -44,4 +44,14 @@ test "a mark that's in doubt matters only if the export depends on it" {
   clash = [measured("s1", "stud", "ship", 1, [0.0; 3]), measured("s2", "stud", "ship", 1, [1.0; 3])]
   expect refusal(clash) is none
   expect refusal(clash, reference: "stud") == (["stud"], [])
+}
+
+test "a retired sensor is left out, and what was measured from it stays" {
+  found = export_after([
+    measured("s1", "stud", "mru", 2, [1.0, 0.0, 0.0]),
+    entry_of("a", :amendment(Amendment { item: "mru", is_retired: true })),
+    entry_of("b", :amendment(Amendment { item: "stud", kind: :sensor })),
+  ])
+
+  expect found.sensors.map(sensor => (sensor.name, sensor.offset.x)) == [("gps", 11), ("stud", 4)]
 }

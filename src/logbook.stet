@@ -16,7 +16,7 @@ const max_moves = 500
 // How far ahead of the server's clock a surveyor's may be.
 const clock_allowance = 5m
 
-pub data Declared { name: Text, kind: Kind, first_mount: Item }
+pub data Declared { name: Text, kind: Kind, first_mount: Item, is_retired: Bool = false }
 
 // A measurement or a correction. `pose` is in the frame of the reference.
 pub data Measured { item: Item, reference: Item, taken_at: Moment, pose: Pose }
@@ -73,6 +73,7 @@ pub fn Logbook.add(edit self, take record: Record) {
   match record.entry.fact.value {
     :convention(_) => {}
     :item(declaration) => @declare(id, declaration)
+    :amendment(amendment) => @amend(amendment)
     :measurement(measurement) => @measure(position, measurement, record.entered_at)
     :correction(correction) => @correct(position, correction)
     :move(move) => @all_moves[position] = @checked_move(id, move, record.entered_at)
@@ -90,6 +91,13 @@ fn Logbook.declare(edit self, name: Str, declaration: entry.Declaration) {
   check_quota(@item_numbers.size, max_items, "items")
   @item_numbers[name] = @items.size
   @items.push(Declared { name, kind: declaration.kind, first_mount })
+}
+
+fn Logbook.amend(edit self, amendment: entry.Amendment) {
+  item = @fitted_item(amendment.item, "item")
+  if amendment.mount is some(mount) { @items[item].first_mount = @other_item(mount, item, "mount") }
+  if amendment.kind is some(kind) { @items[item].kind = kind }
+  if amendment.is_retired is some(is_retired) { @items[item].is_retired = is_retired }
 }
 
 fn Logbook.measure(edit self, position: Size, measurement: entry.Measurement, now: Moment) {
@@ -175,7 +183,8 @@ fn Logbook.withdraw(edit self, id: Str) {
   match @fact(position) {
     :measurement(_) | :correction(_) | :check(_) | :settlement(_) => {}
     :move(_) => _ = @all_moves.swap_remove(position)
-    :convention(_) | :item(_) | :withdrawal(_) => fail invalid("withdraws", "can't be withdrawn")
+    :convention(_) | :item(_) | :amendment(_) | :withdrawal(_) =>
+      fail invalid("withdraws", "can't be withdrawn")
   }
 
   var pending: List<Size> = [position]

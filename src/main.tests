@@ -238,6 +238,19 @@ test "an engineer exports once the checks pass" with scenarios {
   })
 }
 
+test "an engineer fixes an item that was declared on the wrong mount" with scenarios {
+  with_rigged_vessel((eve, sam, vessel) => {
+    fix = `{"entries":[{"type":"amendment","id":"fix","item":"mru","mount":"mast"}]}`
+    expect sam.post("{vessel}/entries", fix).status() == 403
+    expect eve.post("{vessel}/entries", fix).json_at("changed") == "[]"
+    expect upload(sam, vessel, [moved("move", "mast", 5)]).json_at("changed")
+      == `["mast","gps","mru"]`
+
+    circle = `{"entries":[{"type":"amendment","id":"circle","item":"mast","mount":"gps"}]}`
+    expect eve.post("{vessel}/entries", circle).text_at("error") == "tangled_mounts"
+  })
+}
+
 // Everyone declares the same mast, and measures it.
 fn upload_share(client: TestClient, vessel: Str, share: Int) -> Reply {
   entries = [item("mast", "ship"), measured("share-{share}", "mast", "ship", 1, [0.1, 0.2, 0.3])]

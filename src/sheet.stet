@@ -34,6 +34,7 @@ pub fn sheet(survey: Survey, frame: Frame) -> Sheet {
 pub data Row {
   name: Text,
   kind: Kind,
+  is_retired: Bool,
   mounts: List<Text>,
   status: Status,
   offset: RoundedOffset?,
@@ -46,6 +47,7 @@ pub fn row(survey: Survey, item: Item, frame: Frame) -> Row {
   Row {
     name: survey.name(item),
     kind: survey.logbook.items[item].kind,
+    is_retired: survey.logbook.items[item].is_retired,
     mounts: survey.mount_names(item),
     status: survey.status(item),
     offset: description?.offset,

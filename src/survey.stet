@@ -49,9 +49,12 @@ pub fn Survey.fitted_items(self) -> List<Item> {
   List.filled_by(@logbook.items.size - 1, index => Item(index + 1))
 }
 
-// The antennas and sensors, which are what the positioning system needs.
+// The antennas and sensors in service, which are what the positioning system needs.
 pub fn Survey.equipment(self) -> List<Item> {
-  @fitted_items().filter(item => @logbook.items[item].kind is :antenna | :sensor)
+  @fitted_items().filter(item => {
+    declared = @logbook.items[item]
+    declared.kind is :antenna | :sensor and not declared.is_retired
+  })
 }
 
 // From the item's own mount up to the ship.
