@@ -76,7 +76,7 @@ pub fn Logbook.add(edit self, take record: Record) {
     :amendment(amendment) => @amend(amendment)
     :measurement(measurement) => @measure(position, measurement, record.entered_at)
     :correction(correction) => @correct(position, correction)
-    :move(move) => @all_moves[position] = @checked_move(id, move, record.entered_at)
+    :move(move) => @add_move(position, move, record.entered_at)
     :check(check) => @add_check(position, check, record.entered_at)
     :settlement(settlement) => @settle(position, settlement)
     :withdrawal(withdrawal) => @withdraw(withdrawal.withdraws)
@@ -159,7 +159,7 @@ fn Logbook.settle(edit self, position: Size, settlement: entry.Settlement) {
   @all_proposals.push(Proposal { entry: position, measurement: kept, taken_at, replaces })
 }
 
-fn Logbook.checked_move(self, id: Str, move: entry.Move, now: Moment) -> mounts.Move {
+fn Logbook.add_move(edit self, position: Size, move: entry.Move, now: Moment) {
   item = @fitted_item(move.item, "item")
   onto: Item? = if move.onto is some(mount) { @other_item(mount, item, "onto") } else { none }
   check_not_ahead(move.moved_at, now, "moved_at")
@@ -175,7 +175,7 @@ fn Logbook.checked_move(self, id: Str, move: entry.Move, now: Moment) -> mounts.
     fail error.with_field(refusal, "onto")
   }
 
-  mounts.Move { id, item, at: move.moved_at, onto }
+  @all_moves[position] = mounts.Move { item, at: move.moved_at, onto }
 }
 
 fn Logbook.withdraw(edit self, id: Str) {

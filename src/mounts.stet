@@ -8,7 +8,7 @@ pub const ship: Item = 0
 pub const max_depth = 20
 
 // `onto` is the item's new mount, if it changed.
-pub data Move { id: Text, item: Item, at: Moment, onto: Item? = none }
+pub data Move { item: Item, at: Moment, onto: Item? = none }
 
 // A move, as it affected one item. `height` is how many mounts above that item the `moved` one was,
 // so it's 0 for the item's own move.

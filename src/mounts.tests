@@ -7,7 +7,7 @@ const rigging: List<Item> = [ship, ship, mast, bracket, ship]
 fn at(second: u16) -> Moment { Moment.from_seconds(second) }
 
 fn moved(item: Item, second: u16, onto: Item? = none) -> Move {
-  Move { id: "move", item, at: at(second), onto }
+  Move { item, at: at(second), onto }
 }
 
 fn shift_counts(moves: [Move]) -> List<Int> {
