@@ -134,15 +134,12 @@ pub fn State.add_entries(edit self, tx: Tx, vessel_id: Str, entries: [Entry]) ->
 
 // A surveyor can't overrule anyone else. They enter a measurement of their own instead.
 fn needs_engineer(fact: Fact, author_id: Str, logbook: Logbook) -> Bool {
-  overruled = match fact {
-    :convention(_) | :item(_) | :measurement(_) | :move(_) | :check(_) => return false
-    :amendment(_) | :settlement(_) => return true
-    :correction(correction) => correction.corrects
-    :withdrawal(withdrawal) => withdrawal.withdraws
+  match fact {
+    :convention(_) | :item(_) | :measurement(_) | :move(_) | :check(_) => false
+    :amendment(_) | :settlement(_) => true
+    :correction(correction) => logbook.involves_others(correction.corrects, author_id)
+    :withdrawal(withdrawal) => logbook.involves_others(withdrawal.withdraws, author_id)
   }
-
-  record = logbook.find_record(overruled) else return false
-  record.author_id != author_id or record.entry.fact.value is :settlement(_)
 }
 
 // Says which entry of an upload was refused.

@@ -39,6 +39,7 @@ pub type Logbook {
   all_proposals: List<Proposal> = [],
   all_checks: List<Checked> = [],
   withdrawn: Set<Size> = Set(),
+  settled: Set<Size> = Set(),                  // settlements, and the measurements that they kept
   corrections: Map<Size, List<Size>> = Map(),  // by the position of what they correct
   all_moves: Map<Size, mounts.Move> = Map(),   // by position
   measurements: Map<Size, Measured> = Map(),   // by position
@@ -156,6 +157,7 @@ fn Logbook.settle(edit self, position: Size, settlement: entry.Settlement) {
     overruled
   })
 
+  @settled.extend([position, kept])
   @all_proposals.push(Proposal { entry: position, measurement: kept, taken_at, replaces })
 }
 
@@ -187,12 +189,27 @@ fn Logbook.withdraw(edit self, id: Str) {
       fail invalid("withdraws", "can't be withdrawn")
   }
 
-  var pending: List<Size> = [position]
+  @withdrawn.extend(@with_corrections(position))
+}
+
+// Returns an entry, its corrections, and theirs in turn, leaving out any that are withdrawn.
+fn Logbook.with_corrections(self, position: Size) -> List<Size> {
+  var found = List<Size>(), pending: List<Size> = [position]
   while pending.pop() is some(next) {
     if @withdrawn.has(next) { continue }
-    @withdrawn.add(next)
+    found.push(next)
     if @corrections.get(next) is some(corrections) { pending.extend(corrections) }
   }
+
+  found
+}
+
+// Whether correcting or withdrawing this entry would undo a settlement, or someone else's work.
+pub fn Logbook.involves_others(self, id: Str, author_id: Str) -> Bool {
+  position = @positions.get(id) else return false
+  @with_corrections(position).any(affected => {
+    @records[affected].author_id != author_id or @settled.has(affected)
+  })
 }
 
 // ## What the solver works from
@@ -264,8 +281,6 @@ fn Logbook.live_measurement(self, id: Str, field: Str) -> (Size, Measured) {
 
   fail invalid(field, "isn't a measurement on this vessel")
 }
-
-pub fn Logbook.find_record(self, id: Str) -> read Record? { @records[try @positions.get(id)] }
 
 pub fn Logbook.fact(self, position: Size) -> read Fact { @records[position].entry.fact.value }
 

@@ -183,6 +183,24 @@ test "only its author or an engineer can correct or withdraw an entry" with scen
   })
 }
 
+test "a surveyor can't take back what an engineer has kept or corrected" with scenarios {
+  with_rigged_vessel((eve, sam, vessel) => {
+    reviewed = [
+      measured("g2", "gps", "mast", 2, [0.0; 3]),
+      settled("s", "g1", "g2"),
+      corrected("fix", "m1", "ship", [11.0, 0.0, -5.0]),
+    ]
+
+    expect upload(eve, vessel, reviewed).status() == 200
+    for id in ["g1", "m1"] {
+      expect upload(sam, vessel, [withdrawn("w", id)]).status() == 403
+      expect upload(sam, vessel, [corrected("c", id, "ship", [0.0; 3])]).status() == 403
+    }
+
+    expect upload(sam, vessel, [withdrawn("w", "u1")]).json_at("changed") == `["mru"]`
+  })
+}
+
 test "a vessel's own tolerance decides what clashes" with scenarios {
   with_server(() => {
     eve = sign_up("eve")
