@@ -2,7 +2,6 @@
 //
 // The ship frame has x forward, y to starboard and z down, in metres. Every item has a frame of its
 // own, with its own forward, starboard and down, and a reading is in the frame of its reference.
-import arrays
 import json { Json }
 import vectors { vec3 }
 import extra/space
@@ -90,9 +89,14 @@ pub fn rounded(value: F64) -> Rounded {
 pub fn Convention.pose(self, offset: Offset, rotation: Rotation) -> Pose {
   [forward, starboard, down] = @axes.to_ship([offset.x, offset.y, offset.z])
   angles = @with_senses([rotation.roll, rotation.pitch, rotation.yaw])
-  [first, second, third] = arrays.map(@order.axes, axis => angles[axis].to_radians())
+  [first, second, third] = @order.axes
   Pose {
-    turn: space.Quat.from_euler(@order.euler, first, second, third),
+    turn: space.Quat.from_euler(
+      @order.euler,
+      angles[first].to_radians(),
+      angles[second].to_radians(),
+      angles[third].to_radians(),
+    ),
     at: vec3(forward, starboard, down) * @unit.metres,
   }
 }
@@ -100,14 +104,17 @@ pub fn Convention.pose(self, offset: Offset, rotation: Rotation) -> Pose {
 // Returns the reading that gives `pose`.
 pub fn Convention.describe(self, pose: Pose) -> Description {
   at = pose.at / @unit.metres
-  [x, y, z] = arrays.map(@axes.from_ship([at.x, at.y, at.z]), rounded)
+  [x, y, z] = @axes.from_ship([at.x, at.y, at.z])
 
   (first, second, third) = pose.turn.to_euler(@order.euler)
   var angles = [0.0; 3]
   for turn, angle in [first, second, third] { angles[@order.axes[turn]] = angle.to_degrees() }
-  [roll, pitch, yaw] = arrays.map(@with_senses(angles), rounded)
+  [roll, pitch, yaw] = @with_senses(angles)
 
-  Description { offset: RoundedOffset { x, y, z }, rotation: RoundedRotation { roll, pitch, yaw } }
+  Description {
+    offset: RoundedOffset { x: rounded(x), y: rounded(y), z: rounded(z) },
+    rotation: RoundedRotation { roll: rounded(roll), pitch: rounded(pitch), yaw: rounded(yaw) },
+  }
 }
 
 fn Axes.to_ship(self, xyz: [F64; 3]) -> [F64; 3] {
