@@ -1,13 +1,19 @@
-// Runs the built server, on real sockets and files.
+// Fills a vessel to every limit at once in the built server, and then kills it and reads it back.
 import exec
 import json { Json }
 import settings
 import unix
 import web
 
-data Login is Json { name: Text, password: Text }
 data Joined is Json { token: Text }
-data Vessel is Json { id: Text, name: Text }
+data Vessel is Json { id: Text }
+data Receipt is Json { revision: Int }
+
+const items = 500
+const moves = 500
+const max_entries = 10_000
+const max_depth = 20
+const max_chain = 64
 
 // Starts the server, and waits until it says that it's ready.
 fn start() -> exec.Child {
@@ -18,14 +24,82 @@ fn start() -> exec.Child {
   server
 }
 
+fn name(item: Int) -> Text {
+  if item == 0 { "ship" } else { "{item}".pad_start(64, 'i') }
+}
+
+fn time(minute: Int) -> Text { "{Moment.from_seconds(minute * 60)}" }
+
+// Each entry has the longest id and note.
+fn entry(kind: Str, id: Str, fields: Str) -> Text {
+  note = "n".repeat(1000)
+  "\{\"type\":\"{kind}\",\"id\":\"{id.pad_start(64, 'e')}\",\"note\":\"{note}\",{fields}}"
+}
+
+// Puts the item `x` metres forward of the one before it, up to the end of the longest chain.
+fn measurement(number: Int, item: Int, minute: Int, x: Int) -> Text {
+  reference = name(min(item, max_chain) - 1)
+  fields =
+    "\"item\":\"{name(item)}\",\"reference\":\"{reference}\",\"taken_at\":\"{time(minute)}\","
+      + "\"convention\":\"ship\",\"offset\":\{\"x\":{x},\"y\":0,\"z\":0},"
+      + `"rotation":{"roll":0,"pitch":0,"yaw":0}`
+  entry("measurement", "{number}", fields)
+}
+
+// Everything rides on the first item, which is moved a metre forward again and again.
+fn largest_survey() -> List<Text> {
+  var entries = List<Text>()
+  for item in 1..=items {
+    mount = name(min(item, max_depth) - 1)
+    entries.push(entry("item", name(item), "\"kind\":\"sensor\",\"mount\":\"{mount}\""))
+    entries.push(measurement(entries.size, item, 0, 1))
+  }
+
+  for move in 1..=moves {
+    fields = "\"item\":\"{name(1)}\",\"moved_at\":\"{time(move)}\""
+    entries.push(entry("move", "{entries.size}", fields))
+    entries.push(measurement(entries.size, 1, move, 1 + move))
+  }
+
+  while entries.size < max_entries {
+    item = 2 + entries.size / 2 % (items - 1)
+    entries.push(measurement(entries.size, item, 0, 1))
+    fields = "\"between\":[\"{name(1)}\",\"{name(item)}\"],\"taken_at\":\"{time(0)}\","
+      + "\"distance\":{min(item, max_chain) - 1},\"unit\":\"m\""
+    entries.push(entry("check", "{entries.size}", fields))
+  }
+
+  entries
+}
+
 fn main() {
   url = settings.url("URL") else panic("URL isn't set")
   var api = web.Client { site: web.site(url) }, server = start()
-  login = Login { name: "ann", password: "a long password" }
-  token = api.post_json<Joined>("/join", json.encode(login)).token
+  token = api.post_json<Joined>("/join", `{"name":"eve","password":"a long password"}`).token
   api.auth = web.bearer_from_secret(copy token, url)
-  vessel = api.post_json<Vessel>("/vessels", `{"name":"Petrel"}`)
-  if vessel.name != "Petrel" { panic("the vessel wasn't created") }
+  vessel = api.post_json<Vessel>("/vessels", `{"name":"Petrel"}`).id
+
+  var revision = 0
+  for batch in largest_survey().chunks(1250) {
+    body = json.parse("\{\"entries\":[{batch.join(",")}]}").root().tree()
+    revision = api.post_json<Receipt>("/vessels/{vessel}/entries", json.encode(body)).revision
+  }
+
+  if revision != max_entries { panic("not every entry was added") }
+
+  _ = exec.stop(server, :kill, 0s)
+  server = start()
+
+  sheet = api.get_json<json.Tree>("/vessels/{vessel}/sheet")
+  if sheet.at("checks").items().count() != 4000 { panic("the checks are lost") }
+
+  last = api.get_json<json.Tree>("/vessels/{vessel}/items/{name(items)}")
+  if last.at("chain").items().count() != max_chain { panic("the chain is incomplete") }
+
+  download = api.request("/vessels/{vessel}/export", web.Request { max_body: 100_000_000 })
+  exported = json.parse(download.body)
+  x = exported.at("sensors").item(items - 1).at("offset").at("x").float()
+  if x != F64(moves + max_chain) { panic("the last sensor didn't follow its mount") }
 
   // On Windows, :term is a kill.
   stopped = exec.stop(server, :term, 10s)
