@@ -4,8 +4,8 @@ import tasks
 import server/access_test { Customer }
 import server/request_search
 import server/scenarios { Reply, TestClient, anonymous, as_user, kill, start }
-import ./entry { Entry }
-import ./samples { checked, corrected, item, measured, moved, settled, withdrawn }
+import ./entry { Amendment, Entry, Id }
+import ./samples { checked, corrected, entry_of, item, measured, moved, settled, withdrawn }
 
 fn with_server(scenario: fn()) { scenarios.run(main, scenario) }
 
@@ -299,8 +299,27 @@ fn set_up_customer(name: Str) -> Customer {
   vessel = add_vessel(engineer, name)
   surveyor = hire(engineer, vessel, "{name}-surveyor", "surveyor")
   spare = hire(engineer, vessel, "{name}-spare", "engineer")
-  survey = [item(name, "ship", :sensor), measured("{name}-1", name, "ship", 1, [1.0, 2.0, 3.0])]
+
+  // Every kind of entry, for the request search to vary.
+  survey = [
+    item(name, "ship", :sensor),
+    measured("{name}-1", name, "ship", 1, [1.0, 2.0, 3.0]),
+    moved("{name}-move", name, 2, onto: "ship"),
+    measured("{name}-2", name, "ship", 3, [3.0, 4.0, 0.0]),
+    measured("{name}-3", name, "ship", 3, [4.0, 4.0, 0.0]),
+    corrected("{name}-fix", "{name}-3", "ship", [5.0, 4.0, 0.0]),
+    checked("{name}-check", name, "ship", 4, 5.0),
+  ]
+
   expect upload(surveyor, vessel, survey).status() == 200
+  expect surveyor.post("{vessel}/entries", total_station).status() == 200
+  review = [
+    settled("{name}-choice", "{name}-2", "{name}-fix"),
+    withdrawn("{name}-mistake", "{name}-1"),
+    entry_of("{name}-kind", :amendment(Amendment { item: Id(name), kind: :antenna })),
+  ]
+
+  expect upload(engineer, vessel, review).status() == 200
   Customer {
     people: [engineer, surveyor],
     refused: [

@@ -3,7 +3,7 @@ import vectors { vec3 }
 import ./convention { ship_convention }
 import ./entry { Entry }
 import ./model { item_count, Ship }
-import ./samples { corrected, item, logbook_of, measured, moved, withdrawn }
+import ./samples { checked, corrected, item, logbook_of, measured, moved, withdrawn }
 
 // The mast faces starboard, so the bracket that's 2 m in front of it is 2 m to starboard.
 fn rigging() -> List<Entry> {
@@ -137,6 +137,17 @@ test "a chain can have 64 measurements, and mounts can't form a loop" {
   expect position("p64", traverse(64)) == "6.4 6.4 6.4 0"
   expect position("p65", traverse(65)) fails error.Error { status: 409, .. }
   expect position("gps", [moved("move", "mast", 5, "gps")]) fails error.Error { status: 409, .. }
+}
+
+test "a history that would take too much work is refused" {
+  var entries = List.filled_by(300, n => measured("g{n}", "gps", "bracket", 1, [0.0; 3]))
+  for n in 1..=100 {
+    at = u16(n + 1)
+    entries.extend([moved("move{n}", "mast", at), checked("check{n}", "gps", "ship", at, 1.0)])
+  }
+
+  expect position("gps", entries[..480]) == "unlocated"
+  expect position("gps", entries) fails error.Error { status: 409, .. }
 }
 
 // ## Against a model of a real ship
