@@ -24,3 +24,50 @@
 5. No offsets are exported while a sensor is unlocated, rests on a clash, or a check distance fails.
 6. What I've entered is never lost, changed or entered twice.
 7. Only a vessel's crew can see or add to its survey, and only its engineers settle and export.
+
+## Other rules
+Time and moves
+- Everything goes by `taken_at` and `moved_at`, and not by when it was uploaded, so surveyors' clocks
+  have to agree. A time more than five minutes ahead of the server's is refused.
+- What's measured at the very moment of a move counts as measured afterward.
+- A moved item has no position until it's measured again, and nor has what's beneath it, unless that
+  has been measured since from something that's located. An old position is never shown in its place.
+- Once an item has been measured after its mount's move, its earlier measurements no longer count for
+  its current position, and don't clash. They still count for what was measured from it back then.
+- Two reports of one item's move at the same moment have to give the same `onto`.
+- A correction keeps the item and time of what it corrects. To fix either, withdraw and enter it anew.
+
+Clashes
+- Of several standing measurements, the one with the shortest chain is used, then the latest, and then
+  the first by id. They're never averaged.
+- They clash if another is further from that one than the vessel's tolerance, in position or direction.
+  One whose reference isn't located isn't compared until it is.
+- Measurements that only lead around a loop are accepted, and leave their items `waiting`.
+- A settlement overrules only the measurements that it names. It's refused if a move separates them
+  from the one that it keeps, and it lapses if that one is withdrawn. A later one can reverse it.
+- A vessel's tolerance is fixed when it's created.
+
+Checks and exports
+- A check never changes a position. If one end has since moved without the other, it's compared with
+  where they were at the time.
+- Any failed check stops the export, even an old one, until the cause is corrected or it's withdrawn.
+  A check with an unlocated end is exported as `waiting`, and doesn't stop it.
+- A mark or a mount that's in doubt stops the export only if the offsets depend on it.
+- Results are rounded to six decimal places of their unit. An export isn't stored, and its `revision`
+  is the number of entries that it was worked out from.
+
+Entries and people
+- An entry that's identical to the one with its id is skipped, whoever sends it. A different one gets 409.
+- A measurement always has a rotation. For a plain mark, enter zeros.
+- A surveyor can correct or withdraw only their own entry, and not once a settlement has kept it or
+  someone else has corrected it.
+- Withdrawing a measurement withdraws its corrections. A withdrawal can't be undone.
+- Anyone can sign up, and an engineer can put any account on their crew. Accounts and vessels can't
+  be deleted. Someone's entries stay after they leave a crew.
+
+Limits
+- An account can create 50 vessels. A vessel has up to 100 crew, 500 items, 500 moves and 10,000
+  entries. An upload has up to 2 MB, a note 1,000 bytes, and a settlement's `over` 50 ids.
+- Mounts stack up to 20 deep, and can never form a loop. A chain has up to 64 measurements.
+- An upload is refused if solving the survey would take over 30,000 steps, counting one for each
+  present or past position that's needed, and one for each measurement or settlement in force there.
