@@ -13,7 +13,7 @@
   corrected, since nothing moved and its own measurement is as good as before.
 - **Whether describing is saved.** We take "describing a sensor from a different reference mark" to
   be a way of reading the sheet. It saves nothing. Its numbers can be entered as a measurement,
-  which puts the sensor in the same place.
+  which puts the sensor in the same place, unless that makes a loop (see Clashes).
 
 ## Rules that must always hold
 1. Describing a sensor from a different mark, or in other axes, never moves it beyond rounding.
@@ -42,7 +42,8 @@ Clashes
   the first by id. They're never averaged.
 - They clash if another is further from that one than the vessel's tolerance, in position or direction.
   One whose reference isn't located isn't compared until it is.
-- Measurements that only lead around a loop are accepted, and leave their items `waiting`.
+- Measurements that only lead around a loop are accepted, and leave their items `waiting`. That
+  includes a mount whose only measurement since a move is from something that the mount carried there.
 - A settlement overrules only the measurements that it names. It's refused if a move separates them
   from the one that it keeps, and it lapses if that one is withdrawn. A later one can reverse it.
 - A vessel's tolerance is fixed when it's created.

@@ -55,6 +55,8 @@ pub type Solution {
   pub readonly check_ends: List<CheckEnds> = [],
   located: List<PlaceId> = [],  // each after those that it needs
   place_ids: Map<(Item, Moment), PlaceId> = Map(),
+  linked: Size = 0,  // how many of the places have their links
+  work: Int = 0,
 }
 
 // Fails if the entries don't make sense together, in which case they mustn't be saved.
@@ -69,9 +71,13 @@ pub fn solve(logbook: Logbook) -> Solution {
   var solution = Solution { timeline }
   for item in 0..logbook.items.size { _ = solution.place_at(item, dusk) }
   for check in logbook.checks() { solution.add_check(check) }
-  solution.add_links(logbook)
-  solution.locate(logbook)
-  solution
+  solution.places[ship].fix = Fix { pose: Pose.identity(), link: none, length: 0 }
+  proposals = logbook.proposals()
+  loop {
+    solution.add_links(logbook, proposals)
+    solution.locate(logbook)
+    if not solution.reroute(logbook) { return solution }
+  }
 }
 
 // Returns the item's place at a time, and adds it if it's new.
@@ -94,14 +100,13 @@ fn Solution.add_check(edit self, check: Checked) {
 }
 
 // Links each place to those that it was measured from, which may add earlier places to the list.
-fn Solution.add_links(edit self, logbook: Logbook) {
-  proposals = logbook.proposals()
-  var id = 0, work = 0
-  while id < @places.size {
+fn Solution.add_links(edit self, logbook: Logbook, proposals: [List<Proposal>]) {
+  while @linked < @places.size {
+    id = @linked
     (item, since) = (@places[id].item, @places[id].since)
     in_force = standing.in_force(proposals[item], @timeline.shifts[item], since)
-    work += 1 + in_force.size
-    if work > max_work {
+    @work += 1 + in_force.size
+    if @work > max_work {
       fail error.conflict("The survey's history is too intricate to work out.", code: "quota")
     }
 
@@ -115,7 +120,7 @@ fn Solution.add_links(edit self, logbook: Logbook) {
       @places[id].links.push(link)
     }
 
-    id += 1
+    @linked += 1
   }
 }
 
@@ -137,14 +142,48 @@ fn Solution.link(
     return Link { proposal, origin: @place_at(reference, since) }
   }
 
+  @carried_link(carrier, since, reference, proposal)
+}
+
+fn Solution.carried_link(
+  edit self,
+  carrier: Item,
+  since: Moment,
+  reference: Item,
+  proposal: Proposal,
+) -> Link {
+  taken_at = proposal.taken_at
   carry = Carry { measured: @place_at(carrier, taken_at), wanted: @place_at(carrier, since) }
   Link { proposal, origin: @place_at(reference, taken_at), carry }
+}
+
+// An item that traveled with its reference is stuck if the reference's new place can't be found, as
+// when that was measured from this very item. If their carrier is located, go by way of that
+// instead. Returns whether there's more to link or locate.
+fn Solution.reroute(edit self, logbook: Logbook) -> Bool {
+  var has_rerouted = false
+  for id in 0..@linked {
+    if @places[id].fix is not none { continue }
+    (item, since) = (@places[id].item, @places[id].since)
+    for index, link in copy @places[id].links {
+      carrier = @timeline.carrier(item, link.proposal.taken_at, since)
+      if carrier == ship or link.carry is not none { continue }
+      wanted = @place_at(carrier, since)
+      if @pose(wanted) is none { continue }
+
+      reference = logbook.measured(link.proposal.measurement).reference
+      rerouted = @carried_link(carrier, since, reference, link.proposal)
+      @places[id].links[index] = rerouted
+      has_rerouted = true
+    }
+  }
+
+  has_rerouted or @linked < @places.size
 }
 
 // Spreads out from the ship, locating each place by its shortest chain, which has the least error.
 // Measurements that only lead around a loop locate nothing.
 fn Solution.locate(edit self, logbook: Logbook) {
-  @places[ship].fix = Fix { pose: Pose.identity(), link: none, length: 0 }
   loop {
     var offers = List<(PlaceId, Size, Int)>()
     for id, place in @places {

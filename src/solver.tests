@@ -122,6 +122,13 @@ test "measurements that only lead around a loop locate nothing" {
   expect position("gps", circle + [measured("u2", "mru", "ship", 2, [0.0; 3])]) == "1 1 1 0"
 }
 
+test "after a move, an item can be measured from one that was measured from it" {
+  gps = measured("g1", "gps", "bracket", 2, [0.0, 1.0, 0.0])
+  entries = [gps] + mast_moved_aft() + [measured("b2", "bracket", "gps", 7, [0.0, -2.0, 0.0])]
+  expect position("gps", entries) == "-8 1 -6 0"
+  expect position("bracket", entries) == "-8 -1 -6 0"
+}
+
 // Marks in a row, each measured from the one before.
 fn traverse(marks: Int) -> List<Entry> {
   var entries = List<Entry>()
@@ -209,6 +216,30 @@ test "a move affects exactly what's beneath it, and one measurement puts all of 
           expect unmeasured[item] == before[item] and after[item] == before[item]
         }
       }
+    }
+  }
+}
+
+test "measuring an item again leaves everything located, unless that only makes a loop" {
+  for seed in 0..300 {
+    var rng = random.new(u64(seed))
+    var real = Ship(edit rng)
+    for item in 1..item_count { real.measure(item, rng.below(item)) }
+    for _ in 0..4 {
+      mount = 1 + rng.below(item_count - 1)
+      real.move(mount, edit rng)
+      real.measure(mount, 0)
+      item = 1 + rng.below(item_count - 1)
+      reference = (item + 1 + rng.below(item_count - 1)) % item_count
+      real.measure(item, reference)
+      expect_true_to(real)
+      if poses(real.entries).all(pose => pose is not none) { continue }
+
+      // A mount was measured from something that it had itself carried there. That displaces its
+      // measurements from before the move, and can't locate it, until it's measured from elsewhere.
+      expect real.is_on_or_under(reference, item)
+      real.measure(item, 0)
+      expect poses(real.entries).all(pose => pose is not none)
     }
   }
 }
