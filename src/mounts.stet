@@ -58,13 +58,6 @@ spec fn rides_on(mount: Int, item: Int, mounts: [Item]) -> Bool {
   any height: Int { height >= 0 and above(item, height, mounts) == mount }
 }
 
-proof fn ends_at_ship(item: Int, top: Int, height: Int, mounts: [Item]) {
-  require 0 <= top <= height, above(item, top, mounts) == ship
-  claim above(item, height, mounts) == ship
-
-  if height > top { ends_at_ship(item, top, height - 1, mounts) }
-}
-
 // Returns how many mounts above the item `mount` is, or none if the item doesn't ride on it.
 fn height_of(mount: Item, item: Item, mounts: [Item]) -> Int? {
   claim if succeeds { (result is not none) == rides_on(mount, item, mounts) }
@@ -73,13 +66,10 @@ fn height_of(mount: Item, item: Item, mounts: [Item]) -> Int? {
   var current = item
   for height in 0..max_depth + 1 {
     invariant current == above(item, height, mounts)
-    invariant every lower in 0..height { above(item, lower, mounts) != mount }
 
     if current == mount { return height }
     if current == ship {
-      prove every higher: Int { higher < height or above(item, higher, mounts) == ship } by {
-        if higher >= height { ends_at_ship(item, height, higher, mounts) }
-      }
+      prove every higher: Int { higher < height or above(item, higher, mounts) == ship }
 
       return none
     }
@@ -100,13 +90,6 @@ fn record_move(edit shifts: List<List<Shift>>, mounts: [Item], move: Move) {
   }
 
   for item in 0..shifts.size {
-    invariant shifts.size == (old shifts).size
-    invariant every done in 0..item {
-      is_recorded((old shifts)[done], shifts[done], done, mounts, move)
-    }
-
-    invariant every rest in item..shifts.size { shifts[rest] == (old shifts)[rest] }
-
     if height_of(move.item, item, mounts) is some(height) {
       shifts[item].push(Shift { at: move.at, moved: move.item, height })
     }

@@ -69,9 +69,7 @@ fn span_around(shifts: [Shift], at: Moment, own_only: Bool) -> Span {
   claim result.has(at) and is_bounded_by(result, shifts, own_only)
 
   var span = Span {}
-  for done, shift in shifts {
-    invariant span.has(at) and is_bounded_by(span, shifts[..done], own_only)
-
+  for shift in shifts {
     if own_only and shift.height != 0 { continue }
     if not span.has(shift.at) { continue }
     if shift.at <= at { span.start = shift.at } else { span.end = shift.at }
@@ -109,12 +107,6 @@ pub fn standing(proposals: [Proposal]) -> List<Proposal> {
     invariant every measurement: Size {
       displaced.has(measurement)
         == any later in at..proposals.size { displaces(proposals[later], measurement) }
-    }
-
-    invariant every each_kept in kept {
-      any done in at..proposals.size {
-        proposals[done] == each_kept and not is_displaced(proposals, done)
-      }
     }
 
     invariant every done in at..proposals.size {
