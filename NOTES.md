@@ -40,7 +40,8 @@ Time and moves
 Clashes
 - Of several standing measurements, the one with the shortest chain is used, then the latest, and then
   the first by id. They're never averaged.
-- They clash if another is further from that one than the vessel's tolerance, in position or direction.
+- They clash if any two are further apart than the vessel's tolerance, in position or direction, even
+  if the one in use is close to both. The `gap` that's listed for each is from the one in use.
   One whose reference isn't located isn't compared until it is.
 - Measurements that only lead around a loop are accepted, and leave their items `waiting`. That
   includes a mount whose only measurement since a move is from something that the mount carried there.

@@ -168,5 +168,3 @@ pub type AngleTolerance = Rounded where 0.0001 <= it <= 180, "must be from 0.000
 // How far apart two measurements of one item can be, and still agree.
 pub data Tolerance { mm: Millimetres = 5, degrees: AngleTolerance = 0.05 }
 pub Tolerance is Json
-
-pub fn Tolerance.allows(self, gap: Gap) -> Bool { gap.mm <= @mm and gap.degrees <= @degrees }

@@ -40,6 +40,11 @@ test "nothing is exported while a sensor is in doubt, or a check fails" {
   expect refusal([checked("c", "gps", "mru", 2, 8.1)]) == ([], ["c"])
 }
 
+test "a later reading between two that clash doesn't let the export through" {
+  far = measured("u2", "mru", "ship", 2, [3.008, 0.0, 0.0])
+  expect refusal([far, measured("u3", "mru", "ship", 3, [3.004, 0.0, 0.0])]) == (["mru"], [])
+}
+
 test "a mark that's in doubt matters only if the export depends on it" {
   clash = [measured("s1", "stud", "ship", 1, [0.0; 3]), measured("s2", "stud", "ship", 1, [1.0; 3])]
   expect refusal(clash) is none

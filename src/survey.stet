@@ -1,6 +1,7 @@
 // A vessel's logbook, with all that follows from it.
 import error
 import json { Json }
+import ./agreement { Reach }
 import ./convention { Convention, Description, Pose, Tolerance }
 import ./entry { Settlement }
 import ./logbook { Logbook }
@@ -17,9 +18,10 @@ pub type Survey {
 
 pub fn Survey.new(take logbook: Logbook, tolerance: Tolerance) -> Survey {
   solution = solver.solve(logbook)
+  reach = Reach(tolerance)
   places = List.filled_by(solution.places.size, id => PlaceId(id))
   clashes = places.filter(id => {
-    solution.rivals(id, logbook).any(rival => not tolerance.allows(rival.gap))
+    not reach.all_agree(solution.rivals(id, logbook).map(rival => rival.pose))
   })
 
   provisional = solution.resting_on(clashes)

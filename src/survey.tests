@@ -50,6 +50,15 @@ test "measurements clash when they differ by more than the tolerance, in positio
   expect statuses([each(mast_again(1.00501), mast_again(1.0, 0.0501))]) == mast_in_doubt
 }
 
+test "a reading between two that clash doesn't end their clash" {
+  between = measured("mast-3", "mast", "ship", each(0, 3), [1.004, 0.0, 0.0])
+  expect statuses([mast_again(1.008), between]) == mast_in_doubt
+  expect statuses([mast_again(1.008), between, settled("s", "mast-3", "mast-1")]) == all_located
+
+  half_turned = measured("mast-3", "mast", "ship", 3, [1.0, 0.0, 0.0], yaw: 0.04)
+  expect statuses([mast_again(1.0, 0.08), half_turned]) == mast_in_doubt
+}
+
 test "measurements from different marks are compared in the ship frame" {
   expect statuses([measured("u", "gps", "mru", 2, [2.0, 0.0, 0.0])]) == all_located
   expect statuses([measured("u", "gps", "mru", 2, [1.0, 0.0, 0.0])])

@@ -37,7 +37,7 @@ fn entry(kind: Str, id: Str, fields: Str) -> Text {
 }
 
 // Puts the item `x` metres forward of the one before it, up to the end of the longest chain.
-fn measurement(number: Int, item: Int, minute: Int, x: Int) -> Text {
+fn measurement(number: Int, item: Int, minute: Int, x: F64) -> Text {
   reference = name(min(item, max_chain) - 1)
   fields =
     "\"item\":\"{name(item)}\",\"reference\":\"{reference}\",\"taken_at\":\"{time(minute)}\","
@@ -52,18 +52,18 @@ fn largest_survey() -> List<Text> {
   for item in 1..=items {
     mount = name(min(item, max_depth) - 1)
     entries.push(entry("item", name(item), "\"kind\":\"sensor\",\"mount\":\"{mount}\""))
-    entries.push(measurement(entries.size, item, 0, 1))
+    entries.push(measurement(entries.size, item, 0, 1.0))
   }
 
   for move in 1..=moves {
     fields = "\"item\":\"{name(1)}\",\"moved_at\":\"{time(move)}\""
     entries.push(entry("move", "{entries.size}", fields))
-    entries.push(measurement(entries.size, 1, move, 1 + move))
+    entries.push(measurement(entries.size, 1, move, F64(1 + move)))
   }
 
   while entries.size < max_entries {
     item = 2 + entries.size / 2 % (items - 1)
-    entries.push(measurement(entries.size, item, 0, 1))
+    entries.push(measurement(entries.size, item, 0, 1.0))
     fields = "\"between\":[\"{name(1)}\",\"{name(item)}\"],\"taken_at\":\"{time(0)}\","
       + "\"distance\":{min(item, max_chain) - 1},\"unit\":\"m\""
     entries.push(entry("check", "{entries.size}", fields))
@@ -72,20 +72,38 @@ fn largest_survey() -> List<Text> {
   entries
 }
 
-fn main() {
-  url = settings.url("URL") else panic("URL isn't set")
-  var api = web.Client { site: web.site(url) }, server = start()
-  token = api.post_json<Joined>("/join", `{"name":"eve","password":"a long password"}`).token
-  api.auth = web.bearer_from_secret(copy token, url)
-  vessel = api.post_json<Vessel>("/vessels", `{"name":"Petrel"}`).id
+// One sensor has nearly every entry. They all agree, but for the last one and those furthest from
+// it.
+fn crowded_survey() -> List<Text> {
+  var entries: List<Text> = [entry("item", name(1), `"kind":"sensor","mount":"ship"`)]
+  while entries.size < max_entries - 1 {
+    entries.push(measurement(entries.size, 1, 0, F64(entries.size) * 0.000_000_4))
+  }
 
+  entries + [measurement(entries.size, 1, 0, -0.001_002)]
+}
+
+// Returns the id of a new vessel that has these entries.
+fn fill_vessel(api: web.Client, entries: [Text]) -> Text {
+  vessel = api.post_json<Vessel>("/vessels", `{"name":"Petrel"}`).id
   var revision = 0
-  for batch in largest_survey().chunks(1250) {
+  for batch in entries.chunks(1250) {
     body = json.parse("\{\"entries\":[{batch.join(",")}]}").root().tree()
     revision = api.post_json<Receipt>("/vessels/{vessel}/entries", json.encode(body)).revision
   }
 
   if revision != max_entries { panic("not every entry was added") }
+  vessel
+}
+
+fn main() {
+  url = settings.url("URL") else panic("URL isn't set")
+  var api = web.Client { site: web.site(url) }, server = start()
+  token = api.post_json<Joined>("/join", `{"name":"eve","password":"a long password"}`).token
+  api.auth = web.bearer_from_secret(copy token, url)
+  vessel = fill_vessel(api, largest_survey())
+  crowded = api.get_json<json.Tree>("/vessels/{fill_vessel(api, crowded_survey())}/sheet")
+  if crowded.at("clashes").items().count() != 1 { panic("a clash is lost in the crowd") }
 
   _ = exec.stop(server, :kill, 0s)
   server = start()
