@@ -2,7 +2,7 @@
 // error, so whatever the service locates has to be where the model has it. It uses none of the
 // service's geometry.
 import random { Rng }
-import ./convention { Offset, Rotation }
+import ./convention { Convention, Direction, Offset, Rotation, ship_convention, Unit }
 import ./entry { Entry, Id, Measurement }
 import ./samples { entry_of, item, minute, moved }
 
@@ -53,6 +53,50 @@ fn random_pose(edit rng: Rng) -> Matrix {
   matrix
 }
 
+table units_per_metre(unit: Unit) -> F64 {
+  :m    => 1.0
+  :cm   => 100.0
+  :mm   => 1000.0
+  :inch => 1000.0 / 25.4
+  :ft   => 1000.0 / 25.4 / 12.0
+}
+
+fn metres_toward(direction: Direction, seen: Matrix) -> F64 {
+  match direction {
+    :forward => seen[0][3]
+    :aft => -seen[0][3]
+    :starboard => seen[1][3]
+    :port => -seen[1][3]
+    :down => seen[2][3]
+    :up => -seen[2][3]
+  }
+}
+
+// Returns what a surveyor who uses this convention writes down.
+fn written(seen: Matrix, convention: Convention) -> (Offset, Rotation) {
+  scale = units_per_metre(convention.unit)
+  offset = Offset {
+    x: metres_toward(convention.axes.x, seen) * scale,
+    y: metres_toward(convention.axes.y, seen) * scale,
+    z: metres_toward(convention.axes.z, seen) * scale,
+  }
+
+  [i, j, k] = convention.order.name.split('_').filter_map(turn => ["roll", "pitch", "yaw"].find(turn))
+    else panic("an order names three turns")
+  sign = if (i + 1) % 3 == j { 1.0 } else { -1.0 }
+  var angles = [0.0; 3]
+  angles[i] = (-sign * seen[j][k]).atan2(seen[k][k]).to_degrees()
+  angles[j] = (sign * seen[i][k]).asin().to_degrees()
+  angles[k] = (-sign * seen[i][j]).atan2(seen[i][i]).to_degrees()
+  rotation = Rotation {
+    roll: if convention.roll is :port_up { angles[0] } else { -angles[0] },
+    pitch: if convention.pitch is :bow_up { angles[1] } else { -angles[1] },
+    yaw: if convention.yaw is :to_starboard { angles[2] } else { -angles[2] },
+  }
+
+  (offset, rotation)
+}
+
 pub const item_count = 6  // counting the ship, which is number 0
 
 pub fn name(number: Int) -> Text {
@@ -60,7 +104,7 @@ pub fn name(number: Int) -> Text {
 }
 
 // `bolted` is each item's pose on its mount. Mounts have lower numbers than what's on them.
-pub data Ship { mounts: List<Int>, bolted: List<Matrix>, entries: List<Entry> = [], clock: u16 = 0 }
+pub data Ship { mounts: List<Int>, bolted: List<Matrix>, entries: List<Entry> = [], clock: u16 = 0, convention_id: Id = "ship", convention: Convention = ship_convention }
 
 pub fn Ship.new(edit rng: Rng) -> Ship {
   var ship = Ship { mounts: [0], bolted: [identity()] }
@@ -94,20 +138,23 @@ pub fn Ship.move(edit self, number: Int, edit rng: Rng) {
   @entries.push(moved("e{@clock}", name(number), @clock, onto))
 }
 
+// The surveyors write in this convention from now on.
+pub fn Ship.adopt(edit self, convention: Convention) {
+  (@convention_id, @convention) = (Id("c{@entries.size}"), convention)
+  @entries.push(entry_of(@convention_id, :convention(convention)))
+}
+
 pub fn Ship.measure(edit self, number: Int, reference: Int) {
   @clock += 1
   seen = product(inverse(@truth(reference)), @truth(number))
+  (offset, rotation) = written(seen, @convention)
   measurement = Measurement {
     item: Id(name(number)),
     reference: Id(name(reference)),
     taken_at: minute(@clock),
-    convention: "ship",
-    offset: Offset { x: seen[0][3], y: seen[1][3], z: seen[2][3] },
-    rotation: Rotation {
-      roll: seen[2][1].atan2(seen[2][2]).to_degrees(),
-      pitch: -seen[2][0].asin().to_degrees(),
-      yaw: seen[1][0].atan2(seen[0][0]).to_degrees(),
-    },
+    convention: @convention_id,
+    offset,
+    rotation,
   }
 
   @entries.push(entry_of("e{@clock}", :measurement(measurement)))

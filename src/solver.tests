@@ -1,6 +1,6 @@
 import random
 import vectors { vec3 }
-import ./convention { ship_convention }
+import ./convention { Convention, ship_convention }
 import ./entry { Entry }
 import ./model { item_count, Ship }
 import ./samples { checked, corrected, item, logbook_of, measured, moved, withdrawn }
@@ -192,6 +192,21 @@ test "whatever is measured and moved, nothing is ever shown in a wrong place" {
     rng.shuffle(edit shuffled[item_count - 1..])
     expect poses(shuffled) == poses(real.entries)
   }
+}
+
+test "a ship that's measured in a mix of conventions is found where it is" (
+  seed: u64,
+  conventions: [Convention; 5],
+) {
+  var rng = random.new(seed)
+  var real = Ship(edit rng)
+  for item in 1..item_count {
+    real.adopt(conventions[item - 1])
+    real.measure(item, rng.below(item))
+  }
+
+  expect poses(real.entries).all(pose => pose is not none)
+  expect_true_to(real)
 }
 
 test "a move affects exactly what's beneath it, and one measurement puts all of that right" {

@@ -1,5 +1,5 @@
 import random
-import ./convention { gap_between, Offset, Rotation }
+import ./convention { Gap, gap_between, Offset, Rotation }
 import ./entry { Entry, Id, Measurement }
 import ./model { item_count, Ship }
 import ./samples {
@@ -108,6 +108,34 @@ test "a clash from before a move matters only to what was worked out from the ol
     == "located located located provisional"
 }
 
+// ## Describing a sensor from another mark
+
+// Returns the sensor's description from a mark, as a measurement that's taken now.
+fn as_described(real: Ship, sensor: Item, mark: Item) -> Entry {
+  survey = survey_of(real.entries)
+  frame = survey.frame(model.name(mark), real.convention_id)
+  Description { offset, rotation } = survey.describe(sensor, frame) else panic("it's located")
+  entry_of("described", :measurement(Measurement {
+    item: Id(model.name(sensor)),
+    reference: Id(model.name(mark)),
+    taken_at: minute(real.clock),
+    convention: real.convention_id,
+    offset: Offset { x: F64(offset.x), y: F64(offset.y), z: F64(offset.z) },
+    rotation: Rotation {
+      roll: F64(rotation.roll),
+      pitch: F64(rotation.pitch),
+      yaw: F64(rotation.yaw),
+    },
+  }))
+}
+
+fn distance_moved(item: Item, before: Survey, after: Survey) -> Gap {
+  gap_between(
+    before.solution.pose(item) else panic("it was located"),
+    after.solution.pose(item) else panic("it's still located"),
+  )
+}
+
 test "a sensor that's entered as described from another mark doesn't move" (
   seed: u64,
   convention: Convention,
@@ -118,36 +146,83 @@ test "a sensor that's entered as described from another mark doesn't move" (
   mount = 1 + rng.below(item_count - 1)
   real.move(mount, edit rng)
   real.measure(mount, 0)
-  real.entries.push(entry_of("theirs", :convention(convention)))
+  real.adopt(convention)
 
-  // The last item has nothing measured from it, so its own measurements can be left out.
+  // The last item has nothing measured from it, so its own measurements can be left out. That makes
+  // sure that the description is the one in use.
   sensor = Item(item_count - 1)
-  before = survey_of(real.entries)
-  mark = model.name(rng.below(sensor))
-  Description { offset, rotation } =
-    before.describe(sensor, before.frame(mark, "theirs")) else panic("everything is measured")
-  described = Measurement {
-    item: Id(model.name(sensor)),
-    reference: Id(mark),
-    taken_at: minute(real.clock),
-    convention: "theirs",
-    offset: Offset { x: F64(offset.x), y: F64(offset.y), z: F64(offset.z) },
-    rotation: Rotation {
-      roll: F64(rotation.roll),
-      pitch: F64(rotation.pitch),
-      yaw: F64(rotation.yaw),
-    },
-  }
-
   others = real.entries.filter(entry => {
-    entry.fact.value is not :measurement(earlier) or earlier.item != described.item
+    entry.fact.value is not :measurement(earlier) or earlier.item != model.name(sensor)
   })
 
-  after = survey_of(others + [entry_of("described", :measurement(described))])
-  gap = gap_between(
-    before.solution.pose(sensor) else panic("it was located"),
-    after.solution.pose(sensor) else panic("it's still located"),
-  )
-
+  after = survey_of(others + [as_described(real, sensor, rng.below(sensor))])
+  gap = distance_moved(sensor, survey_of(real.entries), after)
   expect gap.mm <= 0.001 and gap.degrees <= 0.000002
+}
+
+// Whether any place of the sensor, now or in the past, is in this place's chain.
+fn is_found_from(survey: Survey, id: PlaceId, sensor: Item) -> Bool {
+  place = survey.solution.places[id]
+  place.item == sensor
+    or (place.fix?.link is some(link)
+      and link.needs().any(needed => is_found_from(survey, needed, sensor)))
+}
+
+// Whether its mount has moved since it was last measured.
+fn was_carried(survey: Survey, sensor: Item) -> Bool {
+  place = survey.solution.places[sensor]
+  place.links.all(link => link.proposal.taken_at < place.since)
+}
+
+test "a description that's entered beside the sensor's own measurements changes nothing" (
+  seed: u64,
+  convention: Convention,
+) {
+  var rng = random.new(seed)
+  var real = Ship(edit rng)
+  for _ in 0..20 {
+    item = 1 + rng.below(item_count - 1)
+    match rng.below(6) {
+      0 => real.move(item, edit rng)
+      1 | 2 => real.measure(item, rng.below(item))
+      else => real.measure(item, (item + 1 + rng.below(item_count - 1)) % item_count)
+    }
+  }
+
+  real.adopt(convention)
+  before = survey_of(real.entries)
+  located = before.fitted_items().filter(item => before.status(item) == :located)
+  for sensor in located {
+    for mark in [ship] + located {
+      if mark == sensor { continue }
+      after = survey_of(real.entries + [as_described(real, sensor, mark)])
+      expect after.clashes.is_empty()
+      makes_loop = is_found_from(before, mark, sensor) and was_carried(before, sensor)
+      for item in located {
+        if makes_loop and after.status(item) == :waiting { continue }  // See the next test.
+        gap = distance_moved(item, before, after)
+        if item == sensor { expect gap.mm <= 0.001 and gap.degrees <= 0.000002 }
+
+        // The rounding of its angles reaches what's measured from it, up to 200 m away.
+        expect gap.mm <= 0.007 and gap.degrees <= 0.000002
+      }
+    }
+  }
+}
+
+// This is where rules 1 and 3 meet. NOTES.md asks the owner about it.
+test "a description from a mark that was found from the sensor displaces what located them both" {
+  entries = [
+    item("mast", "ship"),
+    item("gps", "mast", :antenna),
+    item("stud", "ship", :mark),
+    measured("g1", "gps", "mast", 1, [1.0, 0.0, 0.0]),
+    moved("move", "mast", 5),
+    measured("m1", "mast", "ship", 6, [10.0, 0.0, 0.0]),
+    measured("s1", "stud", "gps", 7, [2.0, 0.0, 0.0]),
+    measured("described", "gps", "stud", 8, [-2.0, 0.0, 0.0]),
+  ]
+
+  expect [2, 3].map(item => survey_of(entries).status(item)) == [:waiting, :waiting]
+  expect survey_of(entries + [withdrawn("w", "described")]).solution.pose(2)?.at.x == 11.0
 }
