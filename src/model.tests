@@ -1,6 +1,6 @@
-// A plain model of a real ship, which knows where everything truly is. Surveyors measure it without
-// error, so whatever the service locates has to be where the model has it. It uses none of the
-// service's geometry.
+// A plain model of a real ship, which knows where everything truly is. Whatever the service locates
+// by readings without error has to be where the model has it. It uses none of the service's
+// geometry.
 import random { Rng }
 import ./convention { Convention, Direction, Offset, Rotation, ship_convention, Unit }
 import ./entry { Entry, Id, Measurement }
@@ -40,17 +40,18 @@ fn inverse(a: Matrix) -> Matrix {
 fn random_pose(edit rng: Rng) -> Matrix {
   var matrix = identity()
   for i in 0..3 { matrix[i][3] = rng.float() * 40.0 - 20.0 }
-  for (a, b) in [(0, 1), (2, 0), (1, 2)] {
-    angle = rng.float() * 6.28
-    var turn = identity()
-    turn[a][a] = angle.cos()
-    turn[b][b] = angle.cos()
-    turn[b][a] = angle.sin()
-    turn[a][b] = -angle.sin()
-    matrix = product(matrix, turn)
-  }
-
+  for (a, b) in [(0, 1), (2, 0), (1, 2)] { matrix = turned(matrix, a, b, rng.float() * 6.28) }
   matrix
+}
+
+// Turns a pose where it stands, from its axis `a` toward its axis `b`.
+pub fn turned(pose: Matrix, a: Int, b: Int, radians: F64) -> Matrix {
+  var turn = identity()
+  turn[a][a] = radians.cos()
+  turn[b][b] = radians.cos()
+  turn[b][a] = radians.sin()
+  turn[a][b] = -radians.sin()
+  product(pose, turn)
 }
 
 table units_per_metre(unit: Unit) -> F64 {
@@ -73,7 +74,7 @@ fn metres_toward(direction: Direction, seen: Matrix) -> F64 {
 }
 
 // Returns what a surveyor who uses this convention writes down.
-fn written(seen: Matrix, convention: Convention) -> (Offset, Rotation) {
+pub fn written(seen: Matrix, convention: Convention) -> (Offset, Rotation) {
   scale = units_per_metre(convention.unit)
   offset = Offset {
     x: metres_toward(convention.axes.x, seen) * scale,
@@ -146,7 +147,15 @@ pub fn Ship.adopt(edit self, convention: Convention) {
 
 pub fn Ship.measure(edit self, number: Int, reference: Int) {
   @clock += 1
-  seen = product(inverse(@truth(reference)), @truth(number))
+  @enter("e{@clock}", number, reference, @seen(number, reference))
+}
+
+pub fn Ship.seen(self, number: Int, reference: Int) -> Matrix {
+  product(inverse(@truth(reference)), @truth(number))
+}
+
+// Enters a reading that's taken now, whether or not it's true.
+pub fn Ship.enter(edit self, id: Str, number: Int, reference: Int, seen: Matrix) {
   (offset, rotation) = written(seen, @convention)
   measurement = Measurement {
     item: Id(name(number)),
@@ -157,5 +166,5 @@ pub fn Ship.measure(edit self, number: Int, reference: Int) {
     rotation,
   }
 
-  @entries.push(entry_of("e{@clock}", :measurement(measurement)))
+  @entries.push(entry_of(id, :measurement(measurement)))
 }
