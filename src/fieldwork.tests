@@ -62,7 +62,8 @@ pub fn Fieldwork.step(edit self) {
 }
 
 fn is_same_move(a: Entry, b: Entry) -> Bool {
-  a.fact.value is :move(first) and b.fact.value is :move(second)
+  a.fact.value is :move(first)
+    and b.fact.value is :move(second)
     and (first.item, first.moved_at) == (second.item, second.moved_at)
 }
 
@@ -75,7 +76,10 @@ fn Fieldwork.other_than(edit self, item: Int) -> Int {
 fn Fieldwork.take_reading(edit self, take reading: Reading) -> (Int, Matrix) {
   reference = @other_than(reading.item)
   var seen = reading.views[reference]
-  for axis in 0..3 { seen[axis][3] += (@rng.float() * 2.0 - 1.0) * @noise_mm / 1000.0 }
+  for axis in 0..3 {
+    seen[axis][3] += (@rng.float() * 2.0 - 1.0) * @noise_mm / 1000.0
+  }
+
   if @rng.below(7) == 0 {
     (axis, error) = (@rng.below(3), 0.02 + @rng.float())
     if @rng.below(2) == 0 {
@@ -147,7 +151,9 @@ pub fn Fieldwork.uploaded_late(edit self) -> List<Entry> {
   arrived
 }
 
-fn is_observation(entry: Entry) -> Bool { entry.fact.value is :measurement(_) | :move(_) | :check(_) }
+fn is_observation(entry: Entry) -> Bool {
+  entry.fact.value is :measurement(_) | :move(_) | :check(_)
+}
 
 fn is_named(id: Id, by: Entry) -> Bool {
   match by.fact.value {

@@ -2,8 +2,9 @@
 // by readings without error has to be where the model has it. It uses none of the service's
 // geometry.
 import random { Rng }
-import ./convention { Convention, Direction, Offset, Rotation, ship_convention, Unit }
-import ./entry { Entry, Id, Measurement }
+import vectors { vec3 }
+import ./convention { Convention, Direction, Offset, Pose, Rotation, ship_convention, Unit }
+import ./entry { Entry, Id, Kind, Measurement }
 import ./samples { entry_of, item, minute, moved }
 
 pub type Matrix = [[F64; 4]; 4]
@@ -82,7 +83,8 @@ pub fn written(seen: Matrix, convention: Convention) -> (Offset, Rotation) {
     z: metres_toward(convention.axes.z, seen) * scale,
   }
 
-  [i, j, k] = convention.order.name.split('_').filter_map(turn => ["roll", "pitch", "yaw"].find(turn))
+  [i, j, k] = convention.order.name.split('_')
+      .filter_map(turn => ["roll", "pitch", "yaw"].find(turn))
     else panic("an order names three turns")
   sign = if (i + 1) % 3 == j { 1.0 } else { -1.0 }
   var angles = [0.0; 3]
@@ -99,13 +101,21 @@ pub fn written(seen: Matrix, convention: Convention) -> (Offset, Rotation) {
 }
 
 pub const item_count = 6  // counting the ship, which is number 0
+const kinds: List<Kind> = [:mark, :mount, :mount, :mark, :antenna, :sensor]
 
 pub fn name(number: Int) -> Text {
   if number == 0 { "ship" } else { "i{number}" }
 }
 
 // `bolted` is each item's pose on its mount. Mounts have lower numbers than what's on them.
-pub data Ship { mounts: List<Int>, bolted: List<Matrix>, entries: List<Entry> = [], clock: u16 = 0, convention_id: Id = "ship", convention: Convention = ship_convention }
+pub data Ship {
+  mounts: List<Int>,
+  bolted: List<Matrix>,
+  entries: List<Entry> = [],
+  clock: u16 = 0,
+  convention_id: Id = "ship",
+  convention: Convention = ship_convention,
+}
 
 pub fn Ship.new(edit rng: Rng) -> Ship {
   var ship = Ship { mounts: [0], bolted: [identity()] }
@@ -113,7 +123,7 @@ pub fn Ship.new(edit rng: Rng) -> Ship {
     mount = rng.below(number)
     ship.mounts.push(mount)
     ship.bolted.push(random_pose(edit rng))
-    ship.entries.push(item(name(number), name(mount)))
+    ship.entries.push(item(name(number), name(mount), kinds[number]))
   }
 
   ship
@@ -121,6 +131,17 @@ pub fn Ship.new(edit rng: Rng) -> Ship {
 
 pub fn Ship.truth(self, number: Int) -> Matrix {
   if number == 0 { identity() } else { product(@truth(@mounts[number]), @bolted[number]) }
+}
+
+// Three points that aren't in a line pin down both position and direction.
+pub fn Ship.has_at(self, number: Int, pose: Pose, within_metres: F64 = 1e-7) -> Bool {
+  truth = @truth(number)
+  for axis, point in [vec3(1.0, 0.0, 0.0), vec3(0.0, 1.0, 0.0), vec3(0.0, 0.0, 1.0)] {
+    [x, y, z] = [0, 1, 2].map(row => truth[row][axis] + truth[row][3]) else panic("three rows")
+    if not (pose.transform_point(point) - vec3(x, y, z)).length() < within_metres { return false }
+  }
+
+  true
 }
 
 pub fn Ship.is_on_or_under(self, number: Int, mount: Int) -> Bool {

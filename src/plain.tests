@@ -48,7 +48,8 @@ fn is_overruled(id: Str, live: [Entry], is_in_stretch: fn(Str) -> Bool) -> Bool 
     match entry.fact.value {
       :correction(given) if given.corrects == id => return true
       :settlement(given) if given.keep == id => return false
-      :settlement(given) if given.over.any(it => it == id) and is_in_stretch(given.keep) => return true
+      :settlement(given) if given.over.any(it => it == id) and is_in_stretch(given.keep) =>
+        return true
       else => {}
     }
   }

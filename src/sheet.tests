@@ -1,9 +1,12 @@
 // The sheet that comes of drawn fieldwork, which mixes every kind of entry with moves.
-import ./convention { Tolerance }
-import ./entry { Entry }
-import ./fieldwork
+import ./chain
+import ./convention { gap_between, Offset, Rotation, ship_convention, Tolerance }
+import ./entry { Entry, Fact }
+import ./export
+import ./fieldwork { Fieldwork }
 import ./plain
 import ./samples { logbook_of }
+import ./solver { Link }
 
 fn survey_of(entries: [Entry]) -> Survey { Survey(logbook_of(entries), Tolerance {}) }
 
@@ -37,4 +40,106 @@ fn sorted_sheet(entries: [Entry]) -> Sheet {
 test "late uploads give the same sheet as timely ones" (seed: u64, conventions: [Convention; 2]) {
   var work = fieldwork.drawn(seed, 2.5, conventions)
   expect sorted_sheet(work.uploaded_late()) == sorted_sheet(work.real.entries)
+}
+
+// ## Against the truth
+
+// Whether there's no blunder in this link, nor in the chains of what it needs.
+fn is_sound(link: Link, survey: Survey, work: Fieldwork) -> Bool {
+  not work.blunders.has(survey.logbook.id(link.proposal.measurement))
+    and link.needs().all(needed => is_soundly_located(needed, survey, work))
+}
+
+fn is_soundly_located(id: PlaceId, survey: Survey, work: Fieldwork) -> Bool {
+  fix = survey.solution.places[id].fix else return false
+  fix.link is not some(link) or is_sound(link, survey, work)
+}
+
+test "good readings give the truth, and a blunder beside one is always a clash" (
+  seed: u64,
+  conventions: [Convention; 3],
+) {
+  work = fieldwork.drawn(seed, 0.0, conventions)
+  survey = survey_of(work.real.entries)
+  for id, place in survey.solution.places {
+    if place.until is none and is_soundly_located(id, survey, work) {
+      expect survey.solution.pose(id) is some(pose) and work.real.has_at(place.item, pose)
+    }
+
+    from_good_marks = place.links.filter(link => {
+      link.needs().all(needed => is_soundly_located(needed, survey, work))
+    })
+
+    good = from_good_marks.count(link => is_sound(link, survey, work))
+    if good == place.links.size { expect not survey.clashes.has(id) }
+    if 0 < good < from_good_marks.size { expect survey.clashes.has(id) }
+  }
+
+  for index, comparison in checks.compare_all(survey) {
+    ends = survey.solution.check_ends[index]
+    if [ends.first, ends.second].all(end => is_soundly_located(end, survey, work)) {
+      expect comparison.outcome == if work.blunders.has(comparison.id) { :failed } else { :passed }
+    }
+  }
+}
+
+test "a clash reaches exactly the items whose chains pass through it, and stops the export" (
+  seed: u64,
+) {
+  var work = Fieldwork(seed, 1.0)
+  for _ in 0..40 {
+    work.step()
+    survey = survey_of(work.real.entries)
+    frame = survey.frame("ship", "ship")
+    shown = sheet(survey, frame)
+    var is_ready = shown.checks.all(check => check.outcome != :failed)
+    for index, listed in shown.items {
+      steps = chain.chain(survey, index + 1, frame)
+      has_clash = steps.any(step => shown.clashes.any(clash => clash.place == step.place))
+      expect (listed.status == :provisional) == has_clash
+      if listed.kind is :antenna | :sensor and (has_clash or steps.is_empty()) { is_ready = false }
+    }
+
+    if is_ready {
+      expect export.export(survey, frame).sensors
+          .map(sensor => (sensor.name, some(sensor.offset), some(sensor.rotation)))
+        == shown.items.last_items(2).map(listed => (listed.name, listed.offset, listed.rotation))
+    } else {
+      expect export.export(survey, frame) fails export.NotReady { .. }
+    }
+  }
+}
+
+// ## What one more entry may change
+// These readings have noise, so that it shows if an item goes over to another of its measurements.
+
+fn after_each_entry(seed: u64, check: fn(Fieldwork, Fact, Survey, Survey)) {
+  var work = Fieldwork(seed, 3.0)
+  var before = survey_of(work.real.entries)
+  for _ in 0..60 {
+    work.step()
+    after = survey_of(work.real.entries)
+    if after.revision() > before.revision() {
+      check(work, after.logbook.fact(after.revision() - 1), before, after)
+    }
+
+    before = after
+  }
+}
+
+test "a check changes nothing, and a move only what's beneath it" (seed: u64) {
+  after_each_entry(seed, (work, fact, before, after) => {
+    if fact is :check(_) { expect after.changed_since(before).is_empty() }
+    if fact is :move(move) {
+      mount = after.logbook.item(move.item, "item")
+      for item in after.fitted_items() {
+        if work.real.is_on_or_under(item, mount) {
+          expect after.solution.pose(item) is none
+        } else {
+          expect after.solution.pose(item) == before.solution.pose(item)
+          expect after.status(item) == before.status(item)
+        }
+      }
+    }
+  })
 }

@@ -1,5 +1,4 @@
 import random
-import vectors { vec3 }
 import ./convention { Convention, ship_convention }
 import ./entry { Entry }
 import ./model { item_count, Ship }
@@ -164,15 +163,9 @@ fn poses(entries: [Entry]) -> List<Pose?> {
   List.filled_by(item_count, item => solution.pose(item))
 }
 
-// Three points that aren't in a line pin down both position and direction.
 fn expect_true_to(real: Ship) {
   for item, found in poses(real.entries) {
-    pose = found else continue
-    truth = real.truth(item)
-    for axis, point in [vec3(1.0, 0.0, 0.0), vec3(0.0, 1.0, 0.0), vec3(0.0, 0.0, 1.0)] {
-      [x, y, z] = [0, 1, 2].map(row => truth[row][axis] + truth[row][3]) else panic("three rows")
-      expect (pose.transform_point(point) - vec3(x, y, z)).length() < 1e-7
-    }
+    if found is some(pose) { expect real.has_at(item, pose) }
   }
 }
 
