@@ -42,7 +42,9 @@ Clashes
   the first by id. They're never averaged.
 - They clash if any two are further apart than the vessel's tolerance, in position or direction, even
   if the one in use is close to both. The `gap` that's listed for each is from the one in use.
-  One whose reference isn't located isn't compared until it is.
+- A measurement can't be compared while its reference isn't located, or the place that its mount has
+  since been moved from. Its item is then `provisional`, until that's located or the measurement is
+  overruled, corrected or withdrawn. But it's ignored if its reference has no measurement at all.
 - Measurements that only lead around a loop are accepted, and leave their items `waiting`. That
   includes a mount whose only measurement since a move is from something that the mount carried there.
 - A settlement overrules only the measurements that it names. It's refused if a move separates them
@@ -54,7 +56,8 @@ Checks and exports
   where they were at the time.
 - Any failed check stops the export, even an old one, until the cause is corrected or it's withdrawn.
   A check with an unlocated end is exported as `waiting`, and doesn't stop it.
-- A mark or a mount that's in doubt stops the export only if the offsets depend on it.
+- A mark or a mount that's in doubt stops the export only if the offsets depend on it, or if it
+  keeps a measurement in their chains from being compared.
 - Results are rounded to six decimal places of their unit. An export isn't stored, and its `revision`
   is the number of entries that it was worked out from.
 

@@ -5,7 +5,7 @@ import ./entry { Entry, Fact }
 import ./export
 import ./fieldwork { Fieldwork }
 import ./plain
-import ./samples { logbook_of }
+import ./samples { corrected, item, logbook_of, measured, minute, moved, settled }
 import ./solver { Link }
 
 fn survey_of(entries: [Entry]) -> Survey { Survey(logbook_of(entries), Tolerance {}) }
@@ -83,7 +83,25 @@ test "good readings give the truth, and a blunder beside one is always a clash" 
   }
 }
 
-test "a clash reaches exactly the items whose chains pass through it, and stops the export" (
+// The places with a measurement that isn't compared, though its reference has been measured.
+fn pending_places(survey: Survey) -> List<PlaceName> {
+  proposals = survey.logbook.proposals()
+  var found = List<PlaceName>()
+  for id, place in survey.solution.places {
+    expected = place.links.count(link => {
+      reference = survey.logbook.measured(link.proposal.measurement).reference
+      reference == 0 or not proposals[reference].is_empty()
+    })
+
+    if survey.solution.rivals(id, survey.logbook).size < expected {
+      found.push(place_name(survey, id))
+    }
+  }
+
+  found
+}
+
+test "a doubt reaches exactly the items whose chains pass through it, and stops the export" (
   seed: u64,
 ) {
   var work = Fieldwork(seed, 1.0)
@@ -92,12 +110,13 @@ test "a clash reaches exactly the items whose chains pass through it, and stops 
     survey = survey_of(work.real.entries)
     frame = survey.frame("ship", "ship")
     shown = sheet(survey, frame)
+    doubted = shown.clashes.map(clash => clash.place.value) + pending_places(survey)
     var is_ready = shown.checks.all(check => check.outcome != :failed)
     for index, listed in shown.items {
       steps = chain.chain(survey, index + 1, frame)
-      has_clash = steps.any(step => shown.clashes.any(clash => clash.place == step.place))
-      expect (listed.status == :provisional) == has_clash
-      if listed.kind is :antenna | :sensor and (has_clash or steps.is_empty()) { is_ready = false }
+      has_doubt = steps.any(step => doubted.has(step.place.value))
+      expect (listed.status == :provisional) == has_doubt
+      if listed.kind is :antenna | :sensor and (has_doubt or steps.is_empty()) { is_ready = false }
     }
 
     if is_ready {
@@ -142,4 +161,78 @@ test "a check changes nothing, and a move only what's beneath it" (seed: u64) {
       }
     }
   })
+}
+
+test "measurements that once clashed are never let through without being compared" (seed: u64) {
+  var clashed = Set<Size>()
+  after_each_entry(seed, (_, fact, _, survey) => {
+    if fact is :withdrawal(_) { clashed.clear() }  // It may be all that located a reference.
+    for item in survey.fitted_items() {
+      compared = survey.solution.rivals(item, survey.logbook).map(rival => rival.measurement)
+      if survey.clashes.has(item) { clashed.extend(compared) }
+      if survey.status(item) != :located { continue }
+      counting = survey.solution.places[item].links.map(link => link.proposal.measurement)
+      expect counting.all(measurement => compared.has(measurement) or not clashed.has(measurement))
+    }
+  })
+}
+
+fn row_of(name: Str, entries: [Entry]) -> (Status, List<PlaceName>) {
+  listed =
+    sorted_sheet(entries).items.first_where(it => it.name == name) else panic("it's declared")
+  (listed.status, listed.waiting_for)
+}
+
+test "a clash doesn't end because a new reading leaves its reference waiting" {
+  entries = [
+    item("mast", "ship"),
+    item("bracket", "mast"),
+    item("mru", "ship", :sensor),
+    item("stud", "ship", :mark),
+    measured("b1", "bracket", "mast", 1, [1.0, 0.0, 0.0]),
+    moved("move", "mast", 5),
+    measured("m1", "mast", "ship", 6, [10.0, 0.0, 0.0]),
+    measured("u1", "mru", "ship", 7, [12.0, 0.0, 0.0]),
+    measured("u2", "mru", "bracket", 7, [2.0, 0.0, 0.0]),
+    measured("b2", "bracket", "stud", 8, [0.0; 3]),
+  ]
+
+  expect row_of("mru", entries) == (:provisional, [PlaceName { item: "bracket", before: none }])
+  expect row_of("mru", entries + [settled("s", "u1", "u2")]) == (:located, [])
+
+  // A mark that nobody has measured can't have been part of a clash.
+  expect row_of("mru", entries + [corrected("fix", "u2", "stud", [0.0; 3])]) == (:located, [])
+}
+
+test "a clash doesn't end because its mount is moved from a place that nobody measured" {
+  entries = [
+    item("mast", "ship"),
+    item("bracket", "mast"),
+    item("gps", "mast", :antenna),
+    measured("b1", "bracket", "ship", 1, [10.0, 0.0, 0.0]),
+    measured("g1", "gps", "bracket", 1, [1.0, 0.0, 0.0]),
+    measured("g2", "gps", "ship", 1, [12.0, 0.0, 0.0]),
+    moved("move", "mast", 5),
+    measured("m1", "mast", "ship", 6, [20.0, 0.0, 0.0]),
+    measured("b2", "bracket", "mast", 6, [0.0; 3]),
+  ]
+
+  expect row_of("gps", entries) == (:provisional, [PlaceName { item: "mast", before: minute(5) }])
+  expect row_of("gps", entries + [settled("s", "g1", "g2")]) == (:located, [])
+}
+
+test "a clash doesn't end because its reference is moved, and hasn't been measured since" {
+  entries = [
+    item("mast", "ship"),
+    item("bracket", "mast"),
+    item("gps", "mast", :antenna),
+    measured("m1", "mast", "ship", 1, [10.0, 0.0, 0.0]),
+    measured("b1", "bracket", "mast", 1, [0.0; 3]),
+    measured("g1", "gps", "bracket", 1, [1.0, 0.0, 0.0]),
+    measured("g2", "gps", "mast", 1, [2.0, 0.0, 0.0]),
+    moved("move", "mast", 5),
+    measured("b2", "bracket", "ship", 6, [20.0, 0.0, 0.0]),
+  ]
+
+  expect row_of("gps", entries) == (:provisional, [PlaceName { item: "mast", before: none }])
 }

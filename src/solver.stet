@@ -51,6 +51,7 @@ pub data CheckEnds { check: Checked, first: PlaceId, second: PlaceId, is_current
 
 pub type Solution {
   pub readonly timeline: Timeline,
+  pub readonly proposals: List<List<Proposal>>,  // by item
   pub readonly places: List<Place> = [],
   pub readonly check_ends: List<CheckEnds> = [],
   located: List<PlaceId> = [],  // each after those that it needs
@@ -68,13 +69,12 @@ pub fn solve(logbook: Logbook) -> Solution {
     )
   }
 
-  var solution = Solution { timeline }
+  var solution = Solution { timeline, proposals: logbook.proposals() }
   for item in 0..logbook.items.size { _ = solution.place_at(item, dusk) }
   for check in logbook.checks() { solution.add_check(check) }
   solution.places[ship].fix = Fix { pose: Pose.identity(), link: none, length: 0 }
-  proposals = logbook.proposals()
   loop {
-    solution.add_links(logbook, proposals)
+    solution.add_links(logbook)
     solution.locate(logbook)
     if not solution.reroute(logbook) { return solution }
   }
@@ -100,11 +100,11 @@ fn Solution.add_check(edit self, check: Checked) {
 }
 
 // Links each place to those that it was measured from, which may add earlier places to the list.
-fn Solution.add_links(edit self, logbook: Logbook, proposals: [List<Proposal>]) {
+fn Solution.add_links(edit self, logbook: Logbook) {
   while @linked < @places.size {
     id = @linked
     (item, since) = (@places[id].item, @places[id].since)
-    in_force = standing.in_force(proposals[item], @timeline.shifts[item], since)
+    in_force = standing.in_force(@proposals[item], @timeline.shifts[item], since)
     @work += 1 + in_force.size
     if @work > max_work {
       fail error.conflict("The survey's history is too intricate to work out.", code: "quota")
@@ -224,10 +224,19 @@ fn Solution.pose_by(self, link: Link, logbook: Logbook) -> Pose? {
 
 pub fn Solution.pose(self, id: PlaceId) -> Pose? { @places[id].fix?.pose }
 
-// Returns the places that keep this one from being located, or none of them if it is.
+// Whether a measurement can't be compared with the others, though its reference has been measured.
+// It may have clashed with them before a move or a later reading left it without a chain.
+pub fn Solution.is_pending(self, link: Link) -> Bool {
+  reference = @places[link.origin].item
+  @length_by(link) is none and (reference == ship or not @proposals[reference].is_empty())
+}
+
+// Returns the places that keep this one from being located, or if it is, that keep one of its
+// measurements pending.
 pub fn Solution.missing_for(self, id: PlaceId) -> List<PlaceId> {
-  if @places[id].fix is not none { return [] }
-  needs = Set.of(@places[id].links.flat_map(link => link.needs()))
+  place = @places[id]
+  stuck = place.links.filter(link => place.fix is none or @is_pending(link))
+  needs = Set.of(stuck.flat_map(link => link.needs()))
   needs.keys().filter(needed => @places[needed].fix is none)
 }
 

@@ -24,7 +24,8 @@ pub fn Survey.new(take logbook: Logbook, tolerance: Tolerance) -> Survey {
     not reach.all_agree(solution.rivals(id, logbook).map(rival => rival.pose))
   })
 
-  provisional = solution.resting_on(clashes)
+  pending = places.filter(id => solution.places[id].links.any(link => solution.is_pending(link)))
+  provisional = solution.resting_on(clashes + pending)
   Survey { logbook, tolerance, solution, clashes, provisional }
 }
 
@@ -64,7 +65,8 @@ pub fn Survey.mount_names(self, item: Item) -> List<Text> {
   @solution.timeline.mounts_above(item).map(mount => Text(@name(mount)))
 }
 
-// A `provisional` item has a position, but there's a clash somewhere in its chain.
+// A `provisional` item has a position, but somewhere in its chain there's a clash, or a measurement
+// that's pending.
 // A `moved` item hasn't been measured since its move. One that's `waiting` has been measured, but
 // from something that isn't located, or it's on a mount that has moved and isn't.
 pub type Status = located | provisional | unmeasured | moved | waiting
