@@ -58,6 +58,7 @@ pub type Solution {
   place_ids: Map<(Item, Moment), PlaceId> = Map(),
   linked: Size = 0,  // how many of the places have their links
   work: Int = 0,
+  has_detours: Bool = false,
 }
 
 // Fails if the entries don't make sense together, in which case they mustn't be saved.
@@ -161,7 +162,7 @@ fn Solution.carried_link(
 // when that was measured from this very item. If their carrier is located, go by way of that
 // instead. Returns whether there's more to link or locate.
 fn Solution.reroute(edit self, logbook: Logbook) -> Bool {
-  var has_rerouted = false
+  var detours = List<(PlaceId, Size, Link)>()
   for id in 0..@linked {
     if @places[id].fix is not none { continue }
     (item, since) = (@places[id].item, @places[id].since)
@@ -172,13 +173,35 @@ fn Solution.reroute(edit self, logbook: Logbook) -> Bool {
       if @pose(wanted) is none { continue }
 
       reference = logbook.measured(link.proposal.measurement).reference
-      rerouted = @carried_link(carrier, since, reference, link.proposal)
-      @places[id].links[index] = rerouted
-      has_rerouted = true
+      detour = @carried_link(carrier, since, reference, link.proposal)
+      if @length_by(detour) is not none { detours.push((id, index, detour)) }
     }
   }
 
-  has_rerouted or @linked < @places.size
+  // Every place has to be there before the first detour is taken. Otherwise the first would be
+  // those whose places something else happened to need, and a check or a move could change a
+  // position.
+  if @linked < @places.size {
+    if @has_detours { @start_again() }
+    return true
+  }
+
+  for (id, index, detour) in detours {
+    @places[id].links[index] = detour
+    @has_detours = true
+  }
+
+  not detours.is_empty()
+}
+
+// Keeps the list of places, and forgets what was worked out about them.
+fn Solution.start_again(edit self) {
+  for id in 0..@places.size {
+    @places[id].links.clear()
+    if id != ship { @places[id].fix = none }
+  }
+
+  (@located, @linked, @work, @has_detours) = ([], 0, 0, false)
 }
 
 // Spreads out from the ship, locating each place by its shortest chain, which has the least error.

@@ -128,6 +128,51 @@ test "after a move, an item can be measured from one that was measured from it" 
   expect position("bracket", entries) == "-8 -1 -6 0"
 }
 
+test "an item follows its reference, even if their mount wasn't measured at the time" {
+  entries = [
+    item("light", "bracket"),
+    measured("g1", "gps", "bracket", 2, [0.0, 1.0, 0.0]),
+    moved("unmeasured", "mast", 3),
+    measured("l1", "light", "gps", 4, [0.0, 0.0, -1.0]),
+    measured("b2", "bracket", "gps", 7, [0.0, -1.0, 0.0]),
+  ]
+
+  expect position("gps", entries + mast_moved_aft()) == "-8 1 -6 0"
+  expect position("light", entries + mast_moved_aft()) == "-8 1 -7 0"
+}
+
+// A mount that's measured from one mark, moved, and measured from another. Its foot and its top are
+// measured from each other, so they can only be found by a detour through the mount's two places.
+fn needing_detour(mount: Str, first_mark: Str, second_mark: Str, at: u16) -> List<Entry> {
+  (foot, top) = ("{mount}-foot", "{mount}-top")
+  [
+    item(mount, "ship"),
+    item(foot, mount),
+    item(top, mount),
+    measured("{mount}-1", mount, first_mark, at, [0.0; 3]),
+    measured("{foot}-1", foot, "ship", at, [0.0; 3]),
+    measured("{top}-1", top, foot, at, [0.0; 3]),
+    moved("{mount}-move", mount, at + 1),
+    measured("{mount}-2", mount, second_mark, at + 1, [0.0; 3]),
+    measured("{foot}-2", foot, top, at + 1, [0.0; 3]),
+  ]
+}
+
+test "neither another item's move nor a check changes which measurement is used" {
+  (earlier, later) = each(("a", "b"), ("c", "d"))  // The second two need a detour within a detour.
+  entries = needing_detour("a", "ship", "ship", 1)
+    + needing_detour("b", "ship", "ship", 1)
+    + needing_detour("c", "a-top", "a-top", 3)
+    + needing_detour("d", "b-top", "a-top", 3)
+    + [
+      measured("u1", "mru", "{earlier}-top", 5, [3.0, 0.0, 0.0]),
+      measured("u2", "mru", "{later}-top", 6, [3.004, 0.0, 0.0]),
+    ]
+
+  afterward = [moved("again", "b", 9), checked("tape", "b-top", "ship", 7, 0.0)]
+  expect position("mru", entries + afterward[..each(0, 1, 2)]) == "3.004 0 0 0"
+}
+
 // Marks in a row, each measured from the one before.
 fn traverse(marks: Int) -> List<Entry> {
   var entries = List<Entry>()
