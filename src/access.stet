@@ -91,7 +91,7 @@ pub fn State.set_role(edit self, edit tx: Tx, vessel_id: Str, name: Str, role: R
 
 pub fn State.survey(self, viewer: Viewer) -> Survey {
   logbook = Logbook(@records.all().under(viewer.vessel_id).values())
-  Survey(logbook, @vessel(viewer).tolerance) catch _ {
+  Survey(logbook, @vessel(viewer).tolerance, no_limits) catch _ {
     panic("entries are saved only if they can be solved")
   }
 }

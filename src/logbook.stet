@@ -46,11 +46,20 @@ pub type Logbook {
   positions: Map<Text, Size> = Map(),          // by id
   item_numbers: Map<Text, Item> = Map(),       // by name
 }
+  // No id is entered twice.
+  claim every position, record in @records { @positions.get(record.entry.id) == position }
+  claim every id, position in @positions {
+    position < @records.size and @records[position].entry.id == id
+  }
 
 // Rebuilds a logbook from the records that it has accepted before.
 pub fn Logbook.new(take records: List<Record>) -> Logbook {
+  claim identical(result.records, old records)
+
   var logbook = Logbook {}
-  for record in take records {
+  for done, record in take records {
+    invariant identical(logbook.records, (old records)[..done])
+
     logbook.add(record) catch _ { panic("a stored entry was accepted once") }
   }
 
@@ -59,11 +68,17 @@ pub fn Logbook.new(take records: List<Record>) -> Logbook {
 
 // Whether this very entry is here already, as it is when an upload is sent again.
 pub fn Logbook.has(self, entry: Entry) -> Bool {
+  claim result == any record in @records { record.entry == entry }
+
   @positions.get(entry.id) is some(position) and @records[position].entry == entry
 }
 
 // An entry can refer only to those before it. If it's refused, the error names the field at fault.
 pub fn Logbook.add(edit self, take record: Record) {
+  spec given = (old record).entry.fact.value
+  claim identical(@records, if succeeds { old @records + [old record] } else { old @records })
+  claim if succeeds { @follows(old self, given) }
+
   id = record.entry.id
   if id == ship_name or @positions.has(id) {
     fail error.with_field(error.conflict("is the id of a different entry", code: "id_taken"), "id")
@@ -85,6 +100,38 @@ pub fn Logbook.add(edit self, take record: Record) {
 
   @positions[id] = position
   @records.push(record)
+}
+
+// Only a correction or a settlement replaces a measurement, and only one that it names. Neither has
+// a time of its own. Only a withdrawal withdraws anything.
+spec fn Logbook.follows(self, was: Logbook, fact: Fact) -> Bool {
+  position = was.records.size
+  if fact is not :withdrawal(_) and @withdrawn != was.withdrawn { return false }
+  if fact is not :measurement(_) | :correction(_) | :settlement(_) {
+    return @all_proposals == was.all_proposals
+  }
+
+  added = @all_proposals.last() else return false
+  measured = @measurements.get(added.measurement) else return false
+  @all_proposals == was.all_proposals + [added]
+    and added.entry == position
+    and added.taken_at == measured.taken_at
+    and match fact {
+      :measurement(given) => added.measurement == position
+        and added.replaces.is_empty()
+        and was.item_numbers.get(given.item) == measured.item
+        and added.taken_at == given.taken_at
+      :correction(given) => added.measurement == position
+        and was.positions.get(given.corrects) is some(corrected)
+        and added.replaces == [corrected]
+        and was.measurements.get(corrected) is some(original)
+        and (measured.item, measured.taken_at) == (original.item, original.taken_at)
+      :settlement(given) => was.positions.get(given.keep) == added.measurement
+        and identical(@measurements, was.measurements)
+        and added.replaces.size == given.over.size
+        and every index, id in given.over { was.positions.get(id) == added.replaces[index] }
+      else => false
+    }
 }
 
 fn Logbook.declare(edit self, name: Str, declaration: entry.Declaration) {
@@ -148,14 +195,18 @@ fn Logbook.add_check(edit self, position: Size, check: entry.Check, now: Moment)
 
 fn Logbook.settle(edit self, position: Size, settlement: entry.Settlement) {
   (kept, Measured { item, taken_at, .. }) = @live_measurement(settlement.keep, "keep")
-  replaces = settlement.over.map(id => {
+  var replaces = List<Size>()
+  for done, id in settlement.over {
+    invariant replaces.size == done
+    invariant every index in 0..done { @positions.get(settlement.over[index]) == replaces[index] }
+
     (overruled, measured) = @live_measurement(id, "over")
     if overruled == kept or measured.item != item {
       fail invalid("over", "has to name other measurements of the same item")
     }
 
-    overruled
-  })
+    replaces.push(overruled)
+  }
 
   @settled.extend([position, kept])
   @all_proposals.push(Proposal { entry: position, measurement: kept, taken_at, replaces })
@@ -223,13 +274,30 @@ pub fn Logbook.checks(self) -> List<Checked> {
 // Returns each item's proposals, in the order that they were entered. A settlement lapses if the
 // measurement that it kept is withdrawn.
 pub fn Logbook.proposals(self) -> List<List<Proposal>> {
+  claim result.size == @items.size
+  claim every item in 0..result.size {
+    result[item] == @all_proposals.filter(proposal => @is_live_for(item, proposal))
+  }
+
   var by_item = List.filled(@items.size, List<Proposal>())
-  for proposal in @all_proposals {
+  for done, proposal in @all_proposals {
+    invariant by_item.size == @items.size
+    invariant every item in 0..by_item.size {
+      by_item[item] == @all_proposals[..done].filter(earlier => @is_live_for(item, earlier))
+    }
+
     if @withdrawn.has(proposal.entry) or @withdrawn.has(proposal.measurement) { continue }
     by_item[@measured(proposal.measurement).item].push(proposal)
   }
 
   by_item
+}
+
+spec fn Logbook.is_live_for(self, item: Int, proposal: Proposal) -> Bool {
+  @measurements.get(proposal.measurement) is some(measured)
+    and measured.item == item
+    and not @withdrawn.has(proposal.entry)
+    and not @withdrawn.has(proposal.measurement)
 }
 
 pub fn Logbook.measured(self, position: Size) -> Measured {
@@ -274,6 +342,8 @@ pub fn Logbook.convention(self, name: Str) -> Convention {
 }
 
 fn Logbook.live_measurement(self, id: Str, field: Str) -> (Size, Measured) {
+  claim if succeeds { @positions.get(id) == result.0 }
+
   if @positions.get(id) is some(position) and @measurements.get(position) is some(measured) {
     if not @withdrawn.has(position) { return (position, measured) }
     fail error.with_field(error.conflict("has been withdrawn", code: "withdrawn"), field)

@@ -1,5 +1,6 @@
 // What is attached to what, and which items each physical move took along. There's no geometry
 // here.
+part proofs/mounts
 
 // Items are numbered, and the ship itself is the first.
 pub type Item = Size
@@ -22,28 +23,113 @@ pub type Timeline {
   pub readonly shifts: List<List<Shift>>,  // each item's shifts, earliest first
 }
 
-// `mounts` has each item's mount before any move. The moves may be in any order.
-pub fn Timeline.new(take mounts: List<Item>, moves: [Move]) -> Timeline {
-  var timeline = Timeline { shifts: List.filled(mounts.size, List<Shift>()), mounts }
-  for item in 0..timeline.mounts.size { _ = height_of(ship, item, timeline.mounts) }
+// `first` has each item's mount before any move. The moves may be in any order.
+pub fn Timeline.new(first: [Item], moves: [Move]) -> Timeline {
+  claim if succeeds { result.is_history_of(first, moves) }
 
-  // Moves at the same moment are made together, so that two items can swap places in a stack.
+  var mounts = copy first, shifts = List.filled(first.size, List<Shift>())
+  check_untangled(mounts)
   in_order = moves.sorted_by(move => move.at)
-  for together in in_order.chunks_by(move => move.at) {
-    for move in together {
-      if move.onto is some(mount) { timeline.mounts[move.item] = mount }
+  for done, move in in_order {
+    invariant shifts.size == first.size
+    invariant every item in 0..first.size {
+      every shift in shifts[item] { is_caused(shift, item, first, moves) }
     }
 
-    for move in together {
-      if move.onto is not none {
-        for item in 0..timeline.mounts.size { _ = height_of(ship, item, timeline.mounts) }
+    invariant every item in 0..first.size {
+      every at in 0..done { is_noted(in_order[at], shifts[item], item, first, moves) }
+    }
+
+    invariant every item in 0..first.size { is_in_order(shifts[item]) }
+    invariant every item in 0..first.size {
+      every shift in shifts[item] {
+        every at in done..in_order.size { shift.at <= in_order[at].at }
       }
-
-      record_move(edit timeline.shifts, timeline.mounts, move)
     }
+
+    mounts = mounts_at(move.at, first, moves)
+    if move.onto is not none { check_untangled(mounts) }
+    record_move(edit shifts, mounts, move)
   }
 
-  timeline
+  Timeline { mounts, shifts }
+}
+
+// An item's shifts are exactly the moves of what it rode on at the time, in order of time.
+pub spec fn Timeline.is_history_of(self, first: [Item], moves: [Move]) -> Bool {
+  @shifts.size == first.size and every item in 0..first.size {
+    is_in_order(@shifts[item])
+      and (every shift in @shifts[item] { is_caused(shift, item, first, moves) })
+      and every move in moves { is_noted(move, @shifts[item], item, first, moves) }
+  }
+}
+
+pub spec fn is_in_order(shifts: [Shift]) -> Bool {
+  every later in 0..shifts.size {
+    every earlier in 0..later { shifts[earlier].at <= shifts[later].at }
+  }
+}
+
+spec fn is_caused(shift: Shift, item: Int, first: [Item], moves: [Move]) -> Bool {
+  shift.height >= 0
+    and above(item, shift.height, attached_at(shift.at, first, moves)) == shift.moved
+    and any move in moves { move.at == shift.at and move.item == shift.moved }
+}
+
+spec fn is_noted(move: Move, shifts: [Shift], item: Int, first: [Item], moves: [Move]) -> Bool {
+  not takes_along(move, item, first, moves) or any shift in shifts {
+    is_shift_for(shift, move, item, attached_at(move.at, first, moves))
+  }
+}
+
+// Whether the item is the one that's moved, or is attached beneath it at that time.
+pub spec fn takes_along(move: Move, item: Int, first: [Item], moves: [Move]) -> Bool {
+  rides_on(move.item, item, attached_at(move.at, first, moves))
+}
+
+// Each item is on the mount that it was last moved onto, or else on its first. Moves at the same
+// moment are made together, so that two items can swap places in a stack.
+spec fn attached_at(at: Moment, first: [Item], moves: [Move]) -> [Item] {
+  range_list(0, first.size)
+    .map(item => last_remount(item, at, moves)?.onto else first.get(item) else ship)
+}
+
+spec fn last_remount(item: Int, at: Moment, moves: [Move]) -> Move? {
+  claim if result is some(found) { moves.has(found) and remounts(found, item, at) }
+  claim every move in moves {
+    if remounts(move, item, at) { result is some(found) and move.at <= found.at }
+  }
+
+  move = moves.last() else return none
+  found = last_remount(item, at, moves[..moves.size - 1])
+  if remounts(move, item, at) and (found is not some(other) or other.at < move.at) {
+    move
+  } else {
+    found
+  }
+}
+
+spec fn remounts(move: Move, item: Int, by: Moment) -> Bool {
+  move.item == item and move.at <= by and move.onto is not none
+}
+
+fn mounts_at(at: Moment, first: [Item], moves: [Move]) -> List<Item> {
+  claim result == attached_at(at, first, moves)
+
+  var latest: List<Move?> = List.filled(first.size, none)
+  for done, move in moves {
+    invariant latest.size == first.size
+    invariant every item in 0..first.size { latest[item] == last_remount(item, at, moves[..done]) }
+
+    if move.at > at or move.onto is none { continue }
+    if latest[move.item] is not some(other) or other.at < move.at { latest[move.item] = move }
+  }
+
+  List.filled_by(first.size, item => latest[item]?.onto else first[item])
+}
+
+fn check_untangled(mounts: [Item]) {
+  for item in 0..mounts.size { _ = height_of(ship, item, mounts) }
 }
 
 // The item that's `height` mounts above this one. Above the ship, there's only the ship.
@@ -62,10 +148,12 @@ spec fn rides_on(mount: Int, item: Int, mounts: [Item]) -> Bool {
 fn height_of(mount: Item, item: Item, mounts: [Item]) -> Int? {
   claim if succeeds { (result is not none) == rides_on(mount, item, mounts) }
   claim if succeeds and result is some(height) { (height == 0) == (item == mount) }
+  claim if succeeds and result is some(height) { is_height_of(height, mount, item, mounts) }
 
   var current = item
   for height in 0..max_depth + 1 {
     invariant current == above(item, height, mounts)
+    invariant every lower in 0..height { above(item, lower, mounts) != mount }
 
     if current == mount { return height }
     if current == ship {
@@ -78,6 +166,12 @@ fn height_of(mount: Item, item: Item, mounts: [Item]) -> Int? {
   }
 
   fail Tangled {}
+}
+
+spec fn is_height_of(height: Int, mount: Int, item: Int, mounts: [Item]) -> Bool {
+  height >= 0
+    and above(item, height, mounts) == mount
+    and every lower in 0..height { above(item, lower, mounts) != mount }
 }
 
 fn record_move(edit shifts: List<List<Shift>>, mounts: [Item], move: Move) {
@@ -98,11 +192,14 @@ fn record_move(edit shifts: List<List<Shift>>, mounts: [Item], move: Move) {
 
 spec fn is_recorded(was: [Shift], now: [Shift], item: Int, mounts: [Item], move: Move) -> Bool {
   if not rides_on(move.item, item, mounts) { return now == was }
-  now.last() is some(shift)
-    and now == was + [shift]
-    and shift.at == move.at
+  now.last() is some(shift) and now == was + [shift] and is_shift_for(shift, move, item, mounts)
+}
+
+spec fn is_shift_for(shift: Shift, move: Move, item: Int, mounts: [Item]) -> Bool {
+  shift.at == move.at
     and shift.moved == move.item
     and (shift.height == 0) == (item == move.item)
+    and is_height_of(shift.height, move.item, item, mounts)
 }
 
 // Whether a shift comes between two times, in either order. What's measured at the very moment of a
@@ -113,8 +210,26 @@ pub fn Shift.is_between(self, a: Moment, b: Moment) -> Bool { (a < @at) != (b < 
 // between. That's the item itself if it was moved, and the ship if nothing took it along. So two
 // items with the same carrier kept their positions relative to each other.
 pub fn Timeline.carrier(self, item: Item, a: Moment, b: Moment) -> Item {
+  claim if every shift in @shifts[item] { not separates(shift.at, a, b) } {
+    result == ship
+  } else {
+    any shift in @shifts[item] {
+      shift.moved == result and is_lowest(shift, @shifts[item], a, b)
+    }
+  }
+
   between = @shifts[item].filter(shift => shift.is_between(a, b))
   between.min_by(shift => shift.height)?.moved else ship
+}
+
+pub spec fn separates(move_at: Moment, a: Moment, b: Moment) -> Bool {
+  a < move_at <= b or b < move_at <= a
+}
+
+spec fn is_lowest(shift: Shift, shifts: [Shift], a: Moment, b: Moment) -> Bool {
+  separates(shift.at, a, b) and every other in shifts {
+    not separates(other.at, a, b) or shift.height <= other.height
+  }
 }
 
 // Returns the item's mounts as they are now, from its own up to the ship.

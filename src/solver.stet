@@ -3,6 +3,8 @@
 // An item has a new *place* each time that it's moved or taken along. A measurement ties the item's
 // place at that time to its reference's. So when a reference is moved later, what was measured from
 // it stays put, and when its measurement is corrected, what was measured from it follows.
+part proofs/solver
+
 import error
 import ./convention { Gap, gap_between, Pose }
 import ./logbook { Checked, Logbook }
@@ -10,8 +12,11 @@ import ./mounts { Item, ship, Timeline }
 import ./standing { Proposal }
 
 // These keep one vessel from tying up the server. Real surveys come nowhere near them.
-const max_chain = 64
-const max_work = 30_000
+pub data Limits { chain: Int = 64, work: Int = 30_000 }
+
+// A stored survey has to stay readable, even if this version finds longer chains in it than the one
+// that accepted it.
+pub const no_limits: Limits = Limits { chain: Int.max_value(), work: Int.max_value() }
 
 // Earlier and later than any time that can be entered.
 const dawn: Moment = Moment.from_seconds(-500_000_000_000)
@@ -60,9 +65,44 @@ pub type Solution {
   work: Int = 0,
   has_detours: Bool = false,
 }
+  claim @linked <= @places.size
+  claim every id in 0..@linked { has_right_links(@places[id], @proposals, @timeline) }
+  claim every id in @linked..@places.size { @places[id].links.is_empty() }
+  claim every key, id in @place_ids { id < @places.size and @places[id].item == key.0 }
+  // Only the ship is located without one of its own links.
+  claim every id, place in @places {
+    place.fix is not some(fix)
+      or if fix.link is some(link) { place.links.has(link) } else { id == ship }
+  }
+  claim every method { keeps_places((old self).places, @places) }
+
+spec fn keeps_places(was: [Place], now: [Place]) -> Bool {
+  was.size <= now.size
+    and every id, place in was { now[id].item == place.item and now[id].since == place.since }
+}
+
+spec fn has_right_links(place: Place, proposals: [List<Proposal>], timeline: Timeline) -> Bool {
+  proposals.get(place.item) is some(own)
+    and timeline.shifts.get(place.item) is some(shifts)
+    and if every shift in shifts { shift.at <= place.since } {
+      standing.is_current_choice(place.links.map(link => link.proposal), own, shifts)
+    } else {
+      true
+    }
+}
+
+// Whether the place with the item's number is where it has been since its last shift.
+pub spec fn Solution.has_current_place(self, item: Int) -> Bool {
+  @places.get(item) is some(place)
+    and place.item == item
+    and @timeline.shifts.get(item) is some(shifts)
+    and every shift in shifts { shift.at <= place.since or shift.at > dusk }
+}
 
 // Fails if the entries don't make sense together, in which case they mustn't be saved.
-pub fn solve(logbook: Logbook) -> Solution {
+pub fn solve(logbook: Logbook, limits: Limits = Limits {}) -> Solution {
+  claim if succeeds { result.solves(logbook) }
+
   timeline = Timeline(logbook.items.map(item => item.first_mount), logbook.moves()) catch _ {
     fail error.conflict(
       "Mounts can't form a loop, or be stacked more than {mounts.max_depth} deep.",
@@ -71,18 +111,34 @@ pub fn solve(logbook: Logbook) -> Solution {
   }
 
   var solution = Solution { timeline, proposals: logbook.proposals() }
-  for item in 0..logbook.items.size { _ = solution.place_at(item, dusk) }
+  for item in 0..logbook.items.size {
+    invariant solution.places.size == item
+    invariant every done in 0..item { solution.has_current_place(done) }
+
+    _ = solution.place_at(item, dusk)
+  }
+
   for check in logbook.checks() { solution.add_check(check) }
   solution.places[ship].fix = Fix { pose: Pose.identity(), link: none, length: 0 }
   loop {
-    solution.add_links(logbook)
-    solution.locate(logbook)
+    solution.add_links(logbook, limits.work)
+    solution.locate(logbook, limits.chain)
     if not solution.reroute(logbook) { return solution }
   }
 }
 
+pub spec fn Solution.solves(self, logbook: Logbook) -> Bool {
+  @timeline.is_history_of(logbook.items.map(item => item.first_mount), logbook.moves())
+    and @proposals == logbook.proposals()
+    and @linked == @places.size
+    and every item in 0..logbook.items.size { @has_current_place(item) }
+}
+
 // Returns the item's place at a time, and adds it if it's new.
 fn Solution.place_at(edit self, item: Item, at: Moment) -> PlaceId {
+  claim result < @places.size and @places[result].item == item
+  claim identical(@places[..old @places.size], old @places)
+
   since = @timeline.shifts[item].last_where(shift => shift.at <= at)?.at else dawn
   if @place_ids.get((item, since)) is some(id) { return id }
   @place_ids[(item, since)] = @places.size
@@ -101,7 +157,9 @@ fn Solution.add_check(edit self, check: Checked) {
 }
 
 // Links each place to those that it was measured from, which may add earlier places to the list.
-fn Solution.add_links(edit self, logbook: Logbook) {
+fn Solution.add_links(edit self, logbook: Logbook, max_work: Int) {
+  claim if succeeds { @linked == @places.size }
+
   while @linked < @places.size {
     id = @linked
     (item, since) = (@places[id].item, @places[id].since)
@@ -116,11 +174,25 @@ fn Solution.add_links(edit self, logbook: Logbook) {
       (-proposal.taken_at.micros(), logbook.id(proposal.measurement))
     })
 
-    for proposal in latest_first {
-      link = @link(item, since, logbook.measured(proposal.measurement).reference, proposal)
-      @places[id].links.push(link)
+    spec (own, shifts) = (@proposals[item], @timeline.shifts[item])
+    prove if every shift in shifts { shift.at <= since } {
+      standing.is_current_choice(latest_first, own, shifts)
+    } by {
+      standing.choice_is_current(own, shifts, in_force, latest_first)
     }
 
+    spec earlier = @places
+    var links = List<Link>()
+    for done, proposal in latest_first {
+      invariant links.map(link => link.proposal) == latest_first[..done]
+      invariant earlier.size <= @places.size and identical(@places[..earlier.size], earlier)
+
+      links.push(@link(item, since, logbook.measured(proposal.measurement).reference, proposal))
+    }
+
+    prove links.map(link => link.proposal) == latest_first
+    @places[id].links = links
+    prove has_right_links(@places[id], @proposals, @timeline)
     @linked += 1
   }
 }
@@ -132,6 +204,8 @@ fn Solution.link(
   reference: Item,
   proposal: Proposal,
 ) -> Link {
+  claim result.proposal == proposal and identical(@places[..old @places.size], old @places)
+
   taken_at = proposal.taken_at
   carrier = @timeline.carrier(item, taken_at, since)
   if carrier == ship {
@@ -153,6 +227,8 @@ fn Solution.carried_link(
   reference: Item,
   proposal: Proposal,
 ) -> Link {
+  claim result.proposal == proposal and identical(@places[..old @places.size], old @places)
+
   taken_at = proposal.taken_at
   carry = Carry { measured: @place_at(carrier, taken_at), wanted: @place_at(carrier, since) }
   Link { proposal, origin: @place_at(reference, taken_at), carry }
@@ -162,11 +238,20 @@ fn Solution.carried_link(
 // when that was measured from this very item. If their carrier is located, go by way of that
 // instead. Returns whether there's more to link or locate.
 fn Solution.reroute(edit self, logbook: Logbook) -> Bool {
+  claim result or @linked == @places.size
+
   var detours = List<(PlaceId, Size, Link)>()
   for id in 0..@linked {
+    invariant every detour in detours { is_detour(detour, @places) }
+
     if @places[id].fix is not none { continue }
     (item, since) = (@places[id].item, @places[id].since)
-    for index, link in copy @places[id].links {
+    links = copy @places[id].links
+    for index, link in links {
+      invariant id < @places.size and @places[id].links == links
+      invariant every detour in detours { is_detour(detour, @places) }
+      invariant @places[id].fix is none
+
       carrier = @timeline.carrier(item, link.proposal.taken_at, since)
       if carrier == ship or link.carry is not none { continue }
       wanted = @place_at(carrier, since)
@@ -187,18 +272,30 @@ fn Solution.reroute(edit self, logbook: Logbook) -> Bool {
   }
 
   for (id, index, detour) in detours {
+    invariant every planned in detours { is_detour(planned, @places) }
+
+    spec chosen = @places[id].links.map(link => link.proposal)
     @places[id].links[index] = detour
+    prove @places[id].links.map(link => link.proposal) == chosen
     @has_detours = true
   }
 
   not detours.is_empty()
 }
 
+// A detour is another way to apply a measurement that an unlocated place already has.
+spec fn is_detour(planned: (PlaceId, Size, Link), places: [Place]) -> Bool {
+  (id, index, detour) = planned
+  places.get(id) is some(place)
+    and place.fix is none
+    and place.links.get(index)?.proposal == detour.proposal
+}
+
 // Keeps the list of places, and forgets what was worked out about them.
 fn Solution.start_again(edit self) {
   for id in 0..@places.size {
     @places[id].links.clear()
-    if id != ship { @places[id].fix = none }
+    if @places[id].fix?.link is not none { @places[id].fix = none }
   }
 
   (@located, @linked, @work, @has_detours) = ([], 0, 0, false)
@@ -206,7 +303,7 @@ fn Solution.start_again(edit self) {
 
 // Spreads out from the ship, locating each place by its shortest chain, which has the least error.
 // Measurements that only lead around a loop locate nothing.
-fn Solution.locate(edit self, logbook: Logbook) {
+fn Solution.locate(edit self, logbook: Logbook, max_chain: Int) {
   loop {
     var offers = List<(PlaceId, Size, Int)>()
     for id, place in @places {

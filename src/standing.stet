@@ -1,5 +1,5 @@
 // Decides which of an item's measurements count at a given time. There's no geometry here.
-import ./mounts { Shift }
+import ./mounts { separates, Shift }
 
 // A measurement, a correction and an engineer's settlement each put one measurement forward, in
 // place of any that it `replaces`. The numbers are positions in the logbook, and `entry` is the
@@ -32,6 +32,10 @@ pub fn in_force(proposals: [Proposal], shifts: [Shift], at: Moment) -> List<Prop
     }
   }
 
+  claim if every shift in shifts { shift.at <= at } {
+    every given in proposals { result.has(given) != is_outdated(given, proposals, shifts) }
+  }
+
   stay = span_around(shifts, at, own_only: true)
   usable = proposals.filter(proposal => stay.has(proposal.taken_at))
   stretch = span_around(shifts, at, own_only: false)
@@ -42,10 +46,6 @@ pub fn in_force(proposals: [Proposal], shifts: [Shift], at: Moment) -> List<Prop
 
   chosen = span_around(shifts, nearest.taken_at, own_only: false)
   usable.filter(proposal => chosen.has(proposal.taken_at))
-}
-
-spec fn separates(move_at: Moment, a: Moment, b: Moment) -> Bool {
-  a < move_at <= b or b < move_at <= a
 }
 
 // The item itself wasn't moved between these times, though its mount may have been.
@@ -101,6 +101,9 @@ pub fn standing(proposals: [Proposal]) -> List<Proposal> {
   }
 
   claim every at in 0..proposals.size { is_displaced(proposals, at) or result.has(proposals[at]) }
+  claim every given in proposals {
+    is_replaced(given, proposals) or has_measurement(result, given.measurement)
+  }
 
   var kept = List<Proposal>(), displaced = Set<Size>()
   for at, proposal in reverse proposals {
@@ -111,6 +114,11 @@ pub fn standing(proposals: [Proposal]) -> List<Proposal> {
 
     invariant every done in at..proposals.size {
       is_displaced(proposals, done) or kept.has(proposals[done])
+    }
+
+    invariant every measurement in displaced {
+      has_measurement(kept, measurement)
+        or any other in proposals { other.replaces.has(measurement) }
     }
 
     if not displaced.has(proposal.measurement) { kept.push(proposal) }
@@ -128,4 +136,49 @@ spec fn is_displaced(proposals: [Proposal], at: Int) -> Bool {
 
 spec fn displaces(later: Proposal, measurement: Size) -> Bool {
   later.measurement == measurement or later.replaces.has(measurement)
+}
+
+// Whether a correction or a settlement names this measurement as one to replace.
+pub spec fn is_replaced(given: Proposal, proposals: [Proposal]) -> Bool {
+  any other in proposals { other.replaces.has(given.measurement) }
+}
+
+spec fn has_measurement(proposals: [Proposal], measurement: Size) -> Bool {
+  any proposal in proposals { proposal.measurement == measurement }
+}
+
+// Whether the item has been moved since this was taken, or has been taken along and then measured.
+pub spec fn is_outdated(given: Proposal, proposals: [Proposal], shifts: [Shift]) -> Bool {
+  any shift in shifts {
+    given.taken_at < shift.at
+      and (shift.height == 0 or any other in proposals { shift.at <= other.taken_at })
+  }
+}
+
+// What counts for an item's current place: nothing outdated, and all else that nobody has replaced.
+pub spec fn is_current_choice(chosen: [Proposal], proposals: [Proposal], shifts: [Shift]) -> Bool {
+  (every used in chosen {
+    proposals.has(used) and not is_outdated(used, proposals, shifts)
+  })
+    and every given in proposals {
+      is_outdated(given, proposals, shifts)
+        or is_replaced(given, proposals)
+        or has_measurement(chosen, given.measurement)
+    }
+}
+
+pub proof fn choice_is_current(
+  proposals: [Proposal],
+  shifts: [Shift],
+  usable: [Proposal],
+  chosen: [Proposal],
+) {
+  require every given in proposals { usable.has(given) != is_outdated(given, proposals, shifts) }
+  require every given in usable { proposals.has(given) }
+  require every used in chosen { usable.has(used) }
+  require every given in usable {
+    is_replaced(given, usable) or has_measurement(chosen, given.measurement)
+  }
+
+  claim is_current_choice(chosen, proposals, shifts)
 }

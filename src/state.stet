@@ -10,6 +10,7 @@ import server/store
 import ./convention { Tolerance }
 import ./entry { Entry, Fact, Record }
 import ./logbook { Logbook }
+import ./solver { no_limits }
 import ./survey { Survey }
 
 pub type Role = engineer | surveyor

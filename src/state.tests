@@ -1,7 +1,7 @@
 // These tests break each rule in `State.rules` on purpose. The routes never do, so nothing else
 // would notice if a rule were weakened or removed.
 
-import ./samples { item, settled }
+import ./samples { item, measured, settled }
 
 // Returns whether the rules let `user_id` make this edit. Eve is the engineer of the vessel "v",
 // and Sam is its surveyor, who has made one entry.
@@ -55,4 +55,19 @@ test "an account can create 50 vessels" {
   var state = State {}, tx = saved_state.fake_tx("eve", Moment.epoch())
   for _ in 0..50 { _ = state.add_vessel(edit tx, "Petrel", Tolerance {}) }
   expect state.add_vessel(edit tx, "Petrel", Tolerance {}) fails error.Error { status: 409, .. }
+}
+
+test "a stored survey is read even if a chain in it is now too long" {
+  var state = State {}
+  state.vessels.put("v", vessel_with([("eve", :engineer)]))
+  for n in 1..=65 {
+    reference: Text = if n == 1 { "ship" } else { "p{n - 1}" }
+    state.records.put(("v", 2 * n - 1), record_by("eve", item("p{n}", "ship")))
+    state.records.put(
+      ("v", 2 * n),
+      record_by("eve", measured("m{n}", "p{n}", reference, 1, [0.1; 3])),
+    )
+  }
+
+  expect state.survey(state.crew_member("eve", "v")).status(65) == :located
 }

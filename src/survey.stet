@@ -6,7 +6,7 @@ import ./convention { Convention, Description, Pose, Tolerance }
 import ./entry { Settlement }
 import ./logbook { Logbook }
 import ./mounts { Item, ship }
-import ./solver { PlaceId, Solution }
+import ./solver { Limits, PlaceId, Solution }
 
 pub type Survey {
   pub readonly logbook: Logbook,
@@ -16,8 +16,12 @@ pub type Survey {
   provisional: Set<PlaceId>,
 }
 
-pub fn Survey.new(take logbook: Logbook, tolerance: Tolerance) -> Survey {
-  solution = solver.solve(logbook)
+pub fn Survey.new(
+  take logbook: Logbook,
+  tolerance: Tolerance,
+  limits: Limits = Limits {},
+) -> Survey {
+  solution = solver.solve(logbook, limits)
   reach = Reach(tolerance)
   places = List.filled_by(solution.places.size, id => PlaceId(id))
   clashes = places.filter(id => {
