@@ -26,10 +26,26 @@ pub data Comparison {
 pub Comparison is Json
 
 pub fn compare_all(survey: Survey) -> List<Comparison> {
+  claim result.size == survey.solution.check_ends.size
+  claim every index, ends in survey.solution.check_ends {
+    (result[index].outcome == :failed) == is_contradicted(survey, ends)
+  }
+
   survey.solution.check_ends.map(ends => compare(survey, ends))
 }
 
+// Both ends are located, and their distance is further from the measured one than is tolerated.
+pub spec fn is_contradicted(survey: Survey, ends: CheckEnds) -> Bool {
+  first = survey.solution.places.get(ends.first)?.fix else return false
+  second = survey.solution.places.get(ends.second)?.fix else return false
+  error_mm = rounded((ends.check.metres - (first.pose.at - second.pose.at).length()) * 1000.0)
+  allowed_mm = ends.check.tolerance_mm else survey.tolerance.mm
+  error_mm > allowed_mm or error_mm < -allowed_mm
+}
+
 fn compare(survey: Survey, ends: CheckEnds) -> Comparison {
+  claim (result.outcome == :failed) == is_contradicted(survey, ends)
+
   check = ends.check
   computed = distance_between(survey, ends)
   difference_mm = computed.map(metres => rounded((check.metres - metres) * 1000.0))

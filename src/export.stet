@@ -1,10 +1,13 @@
 // The final offsets, for the ship's positioning system.
+part proofs/export
+
 import json { Json }
 import ./chain { Step }
 import ./checks { Comparison }
 import ./convention { Convention, RoundedOffset, RoundedRotation, Tolerance }
 import ./entry { Kind }
 import ./mounts { Item }
+import ./solver { PlaceId }
 import ./survey { Frame, Survey }
 
 // `convention` is that of the offsets, and `conventions` has those that the chains' readings name.
@@ -69,10 +72,11 @@ pub fn export(survey: Survey, frame: Frame) -> Export {
   }
 }
 
+// proofs/export.stet follows this through to the measurements in each chain.
 spec fn is_ready(survey: Survey, frame: Frame) -> Bool {
-  survey.status(frame.reference) == :located
-    and (every item in survey.equipment() { survey.status(item) == :located })
-    and every comparison in checks.compare_all(survey) { comparison.outcome != :failed }
+  survey.is_final(frame.reference)
+    and (every item: Item { not survey.is_in_service(item) or survey.is_final(item) })
+    and every ends in survey.solution.check_ends { not checks.is_contradicted(survey, ends) }
 }
 
 fn sensor(survey: Survey, item: Item, frame: Frame) -> Sensor {

@@ -77,7 +77,9 @@ pub fn Logbook.has(self, entry: Entry) -> Bool {
 pub fn Logbook.add(edit self, take record: Record) {
   spec given = (old record).entry.fact.value
   claim identical(@records, if succeeds { old @records + [old record] } else { old @records })
-  claim if succeeds { @follows(old self, given) }
+  claim if succeeds { @proposals_follow(old self, given) }
+  claim if succeeds { @moves_follow(old self, given) }
+  claim if succeeds { @checks_follow(old self, given) }
 
   id = record.entry.id
   if id == ship_name or @positions.has(id) {
@@ -100,38 +102,6 @@ pub fn Logbook.add(edit self, take record: Record) {
 
   @positions[id] = position
   @records.push(record)
-}
-
-// Only a correction or a settlement replaces a measurement, and only one that it names. Neither has
-// a time of its own. Only a withdrawal withdraws anything.
-spec fn Logbook.follows(self, was: Logbook, fact: Fact) -> Bool {
-  position = was.records.size
-  if fact is not :withdrawal(_) and @withdrawn != was.withdrawn { return false }
-  if fact is not :measurement(_) | :correction(_) | :settlement(_) {
-    return @all_proposals == was.all_proposals
-  }
-
-  added = @all_proposals.last() else return false
-  measured = @measurements.get(added.measurement) else return false
-  @all_proposals == was.all_proposals + [added]
-    and added.entry == position
-    and added.taken_at == measured.taken_at
-    and match fact {
-      :measurement(given) => added.measurement == position
-        and added.replaces.is_empty()
-        and was.item_numbers.get(given.item) == measured.item
-        and added.taken_at == given.taken_at
-      :correction(given) => added.measurement == position
-        and was.positions.get(given.corrects) is some(corrected)
-        and added.replaces == [corrected]
-        and was.measurements.get(corrected) is some(original)
-        and (measured.item, measured.taken_at) == (original.item, original.taken_at)
-      :settlement(given) => was.positions.get(given.keep) == added.measurement
-        and identical(@measurements, was.measurements)
-        and added.replaces.size == given.over.size
-        and every index, id in given.over { was.positions.get(id) == added.replaces[index] }
-      else => false
-    }
 }
 
 fn Logbook.declare(edit self, name: Str, declaration: entry.Declaration) {
@@ -268,6 +238,10 @@ pub fn Logbook.involves_others(self, id: Str, author_id: Str) -> Bool {
 pub fn Logbook.moves(self) -> List<mounts.Move> { @all_moves.values() }
 
 pub fn Logbook.checks(self) -> List<Checked> {
+  claim every check in @all_checks {
+    @withdrawn.has(check.position) or any kept in result { identical(kept, check) }
+  }
+
   @all_checks.filter(check => not @withdrawn.has(check.position))
 }
 
@@ -299,6 +273,8 @@ spec fn Logbook.is_live_for(self, item: Int, proposal: Proposal) -> Bool {
     and not @withdrawn.has(proposal.entry)
     and not @withdrawn.has(proposal.measurement)
 }
+
+pub spec fn Logbook.find_measured(self, position: Size) -> Measured? { @measurements.get(position) }
 
 pub fn Logbook.measured(self, position: Size) -> Measured {
   @measurements.get(position) else panic("a proposal is of a measurement")
@@ -369,4 +345,67 @@ fn check_quota(used: Int, limit: Int, things: Literal) {
   if used >= limit {
     fail error.conflict("A vessel can have {limit} {things}.", code: "quota")
   }
+}
+
+// ## What adding an entry is proved to do
+
+// Only a correction or a settlement replaces a measurement, and only one that it names. Neither has
+// a time of its own. Only a withdrawal withdraws anything.
+spec fn Logbook.proposals_follow(self, was: Logbook, fact: Fact) -> Bool {
+  position = was.records.size
+  if fact is not :withdrawal(_) and @withdrawn != was.withdrawn { return false }
+  if fact is not :measurement(_) | :correction(_) | :settlement(_) {
+    return @all_proposals == was.all_proposals
+  }
+
+  added = @all_proposals.last() else return false
+  measured = @measurements.get(added.measurement) else return false
+  @all_proposals == was.all_proposals + [added]
+    and added.entry == position
+    and added.taken_at == measured.taken_at
+    and match fact {
+      :measurement(given) => added.measurement == position
+        and added.replaces.is_empty()
+        and was.item_numbers.get(given.item) == measured.item
+        and added.taken_at == given.taken_at
+      :correction(given) => added.measurement == position
+        and was.positions.get(given.corrects) is some(corrected)
+        and added.replaces == [corrected]
+        and was.measurements.get(corrected) is some(original)
+        and (measured.item, measured.taken_at) == (original.item, original.taken_at)
+      :settlement(given) => was.positions.get(given.keep) == added.measurement
+        and identical(@measurements, was.measurements)
+        and added.replaces.size == given.over.size
+        and every index, id in given.over { was.positions.get(id) == added.replaces[index] }
+      else => false
+    }
+}
+
+// A move is kept as it was reported, until a withdrawal names it.
+spec fn Logbook.moves_follow(self, was: Logbook, fact: Fact) -> Bool {
+  every position: Size {
+    match fact {
+      :move(given) if position == was.records.size => @all_moves.get(position) is some(move)
+        and was.item_numbers.get(given.item) == move.item
+        and move.at == given.moved_at
+        and move.onto == if given.onto is some(mount) { was.find_item(mount) } else { none }
+      :withdrawal(given) if was.is_move_named(position, given.withdraws) =>
+        not @all_moves.has(position)
+      else => @all_moves.get(position) == was.all_moves.get(position)
+    }
+  }
+}
+
+spec fn Logbook.is_move_named(self, position: Size, id: Str) -> Bool {
+  @records.get(position)?.entry is some(entry) and entry.id == id and entry.fact.value is :move(_)
+}
+
+spec fn Logbook.checks_follow(self, was: Logbook, fact: Fact) -> Bool {
+  :check(given) = fact else return identical(@all_checks, was.all_checks)
+  @all_checks.last() is some(added)
+    and identical(@all_checks, was.all_checks + [added])
+    and added.position == was.records.size
+    and was.find_item(given.between[0]) == added.first
+    and was.find_item(given.between[1]) == added.second
+    and (added.taken_at, added.tolerance_mm) == (given.taken_at, given.tolerance_mm)
 }

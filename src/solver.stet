@@ -72,7 +72,18 @@ pub type Solution {
   // Only the ship is located without one of its own links.
   claim every id, place in @places {
     place.fix is not some(fix)
-      or if fix.link is some(link) { place.links.has(link) } else { id == ship }
+      or if fix.link is some(link) { id != ship and place.links.has(link) } else { id == ship }
+  }
+  claim every id, place in @places { place.fix?.link is none or @located.has(id) }
+  claim every rank, id in @located {
+    @places.get(id)?.fix?.link is some(link)
+      and not @located[..rank].has(id)
+      and every needed in link.needs() { needed == ship or @located[..rank].has(needed) }
+  }
+  claim (every place in @places { place.fix is none }) or @places[ship].fix is not none
+  claim every ends in @check_ends {
+    @places.get(ends.first)?.item == ends.check.first
+      and @places.get(ends.second)?.item == ends.check.second
   }
   claim every method { keeps_places((old self).places, @places) }
 
@@ -118,7 +129,13 @@ pub fn solve(logbook: Logbook, limits: Limits = Limits {}) -> Solution {
     _ = solution.place_at(item, dusk)
   }
 
-  for check in logbook.checks() { solution.add_check(check) }
+  checks = logbook.checks()
+  for done, check in checks {
+    invariant identical(solution.check_ends.map(ends => ends.check), checks[..done])
+
+    solution.add_check(check)
+  }
+
   solution.places[ship].fix = Fix { pose: Pose.identity(), link: none, length: 0 }
   loop {
     solution.add_links(logbook, limits.work)
@@ -131,6 +148,7 @@ pub spec fn Solution.solves(self, logbook: Logbook) -> Bool {
   @timeline.is_history_of(logbook.items.map(item => item.first_mount), logbook.moves())
     and @proposals == logbook.proposals()
     and @linked == @places.size
+    and identical(@check_ends.map(ends => ends.check), logbook.checks())
     and every item in 0..logbook.items.size { @has_current_place(item) }
 }
 
@@ -336,10 +354,20 @@ fn Solution.length_by(self, link: Link) -> Int? {
 
 // Returns where a link puts its place, or none if it needs one that isn't located.
 fn Solution.pose_by(self, link: Link, logbook: Logbook) -> Pose? {
+  claim identical(result, @pose_given(link, logbook))
+
   pose = (try @pose(link.origin)).times(logbook.measured(link.proposal.measurement).pose)
   carry = link.carry else return pose
   on_mount = (try @pose(carry.measured)).inverse().times(pose)
   (try @pose(carry.wanted)).times(on_mount)
+}
+
+pub spec fn Solution.pose_given(self, link: Link, logbook: Logbook) -> Pose? {
+  origin = try @places.get(link.origin)?.fix
+  pose = origin.pose.times((try logbook.find_measured(link.proposal.measurement)).pose)
+  carry = link.carry else return pose
+  (was, now) = (try @places.get(carry.measured)?.fix, try @places.get(carry.wanted)?.fix)
+  now.pose.times(was.pose.inverse().times(pose))
 }
 
 pub fn Solution.pose(self, id: PlaceId) -> Pose? { @places[id].fix?.pose }
@@ -347,8 +375,21 @@ pub fn Solution.pose(self, id: PlaceId) -> Pose? { @places[id].fix?.pose }
 // Whether a measurement can't be compared with the others, though its reference has been measured.
 // It may have clashed with them before a move or a later reading left it without a chain.
 pub fn Solution.is_pending(self, link: Link) -> Bool {
+  claim result == (@lacks_chain(link) and not @starts_from_nowhere(link))
+
   reference = @places[link.origin].item
   @length_by(link) is none and (reference == ship or not @proposals[reference].is_empty())
+}
+
+pub spec fn Solution.lacks_chain(self, link: Link) -> Bool {
+  any needed in link.needs() { @places.get(needed)?.fix is none }
+}
+
+// Whether the link starts from an item that has no measurement at all.
+pub spec fn Solution.starts_from_nowhere(self, link: Link) -> Bool {
+  @places.get(link.origin) is some(origin)
+    and origin.item != ship
+    and @proposals.get(origin.item)?.size == 0
 }
 
 // Returns the places that keep this one from being located, or if it is, that keep one of its
@@ -358,6 +399,17 @@ pub fn Solution.missing_for(self, id: PlaceId) -> List<PlaceId> {
   stuck = place.links.filter(link => place.fix is none or @is_pending(link))
   needs = Set.of(stuck.flat_map(link => link.needs()))
   needs.keys().filter(needed => @places[needed].fix is none)
+}
+
+// Returns where each standing measurement puts a place, leaving out any that lacks a chain.
+pub fn Solution.candidates(self, id: PlaceId, logbook: Logbook) -> List<Pose> {
+  claim identical(result, @poses_given(@places[id], logbook))
+
+  @places[id].links.filter_map(link => @pose_by(link, logbook))
+}
+
+pub spec fn Solution.poses_given(self, place: Place, logbook: Logbook) -> [Pose] {
+  place.links.filter_map(link => @pose_given(link, logbook))
 }
 
 // Where one standing measurement puts a place, and how far that is from the pose in use.
@@ -374,12 +426,32 @@ pub fn Solution.rivals(self, id: PlaceId, logbook: Logbook) -> List<Rival> {
 
 // Returns these places, and all that were located by way of them.
 pub fn Solution.resting_on(self, ids: [PlaceId]) -> Set<PlaceId> {
+  claim @is_spread_from(ids, result)
+
   var found = Set.of(ids)
-  for id in @located {
+  for done, id in @located {
+    invariant every given in ids { found.has(given) }
+    invariant every doubted in found {
+      ids.has(doubted) or (@located[..done].has(doubted) and @needs_any(doubted, found))
+    }
+
+    invariant every rank in 0..done {
+      found.has(@located[rank]) or not @needs_any(@located[rank], found)
+    }
+
     if @places[id].fix?.link is some(link) and link.needs().any(needed => found.has(needed)) {
       found.add(id)
     }
   }
 
   found
+}
+
+// A place is among those found exactly if it's one of `ids`, or was located from one that's found.
+pub spec fn Solution.is_spread_from(self, ids: [PlaceId], found: Set<PlaceId>) -> Bool {
+  every id: PlaceId { found.has(id) == (ids.has(id) or @needs_any(id, found)) }
+}
+
+pub spec fn Solution.needs_any(self, id: PlaceId, others: Set<PlaceId>) -> Bool {
+  @places.get(id)?.fix?.link is some(link) and any needed in link.needs() { others.has(needed) }
 }

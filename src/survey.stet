@@ -1,4 +1,6 @@
 // A vessel's logbook, with all that follows from it.
+part proofs/survey
+
 import error
 import json { Json }
 import ./agreement { Reach }
@@ -21,16 +23,40 @@ pub fn Survey.new(
   tolerance: Tolerance,
   limits: Limits = Limits {},
 ) -> Survey {
+  claim if succeeds {
+    identical(result.logbook, old logbook) and result.tolerance == tolerance
+  }
+
+  claim if succeeds { result.is_worked_out() }
+
   solution = solver.solve(logbook, limits)
   reach = Reach(tolerance)
   places = List.filled_by(solution.places.size, id => PlaceId(id))
-  clashes = places.filter(id => {
-    not reach.all_agree(solution.rivals(id, logbook).map(rival => rival.pose))
-  })
-
+  clashes = places.filter(id => not reach.all_agree(solution.candidates(id, logbook)))
   pending = places.filter(id => solution.places[id].links.any(link => solution.is_pending(link)))
   provisional = solution.resting_on(clashes + pending)
+  prove every id in 0..places.size { places[id] == id and places.has(id) }
   Survey { logbook, tolerance, solution, clashes, provisional }
+}
+
+pub spec fn Survey.is_worked_out(self) -> Bool {
+  @solution.solves(@logbook)
+    and (every id, place in @solution.places {
+      place.links.size > 200
+        or @clashes.has(id)
+          != Reach(@tolerance).each_pair_agrees(@solution.poses_given(place, @logbook))
+    })
+    and every id in 0..@solution.places.size {
+      @provisional.has(id) == (@has_own_doubt(id) or @solution.needs_any(id, @provisional))
+    }
+}
+
+// Whether a place's own measurements clash, or one of them is pending.
+pub spec fn Survey.has_own_doubt(self, id: PlaceId) -> Bool {
+  @clashes.has(id)
+    or (@solution.places.get(id) is some(place) and any link in place.links {
+      @solution.lacks_chain(link) and not @solution.starts_from_nowhere(link)
+    })
 }
 
 // Refuses a settlement between measurements that a move separates. It would have no effect, and the
@@ -53,15 +79,28 @@ pub fn Survey.name(self, item: Item) -> Str { @logbook.items[item].name }
 
 // Every item but the ship itself.
 pub fn Survey.fitted_items(self) -> List<Item> {
-  List.filled_by(@logbook.items.size - 1, index => Item(index + 1))
+  claim every item: Item { result.has(item) == (ship < item < @logbook.items.size) }
+
+  items = List.filled_by(@logbook.items.size - 1, index => Item(index + 1))
+  prove every item in 1..@logbook.items.size { items[item - 1] == item }
+  items
 }
 
 // The antennas and sensors in service, which are what the positioning system needs.
 pub fn Survey.equipment(self) -> List<Item> {
+  claim every item: Item { result.has(item) == @is_in_service(item) }
+
   @fitted_items().filter(item => {
     declared = @logbook.items[item]
     declared.kind is :antenna | :sensor and not declared.is_retired
   })
+}
+
+pub spec fn Survey.is_in_service(self, item: Item) -> Bool {
+  item != ship
+    and @logbook.items.get(item) is some(declared)
+    and (declared.kind == :antenna or declared.kind == :sensor)
+    and not declared.is_retired
 }
 
 // From the item's own mount up to the ship.
@@ -77,6 +116,9 @@ pub type Status = located | provisional | unmeasured | moved | waiting
 pub Status is Json
 
 pub fn Survey.status(self, id: PlaceId) -> Status {
+  claim (result is :located | :provisional) == (@solution.places[id].fix is not none)
+  claim (result == :located) == @is_final(id)
+
   place = @solution.places[id]
   if place.fix is not none {
     return if @provisional.has(id) { :provisional } else { :located }
@@ -86,6 +128,10 @@ pub fn Survey.status(self, id: PlaceId) -> Status {
 
   has_moved = @solution.timeline.shifts[place.item].any(shift => shift.height == 0)
   if has_moved { :moved } else { :unmeasured }
+}
+
+pub spec fn Survey.is_final(self, id: PlaceId) -> Bool {
+  @solution.places.get(id)?.fix is not none and not @provisional.has(id)
 }
 
 // Returns the items whose pose or status is different than in an earlier version of this survey.

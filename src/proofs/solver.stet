@@ -36,3 +36,24 @@ pub proof fn current_place_is_right(logbook: Logbook, solution: Solution, item: 
 
   prove every shift in solution.timeline.shifts[item] { shift.at <= dusk }
 }
+
+pub spec fn Solution.is_self_contained(self, ids: Set<PlaceId>) -> Bool {
+  every id in ids {
+    @places.get(id)?.fix is some(fix)
+      and (fix.link is not some(link) or every needed in link.needs() { ids.has(needed) })
+  }
+}
+
+// Chains have no loops, so places can't be in doubt only because of each other.
+pub proof fn Solution.doubt_has_a_source(self, ids: Set<PlaceId>, doubted: Set<PlaceId>) {
+  require @is_self_contained(ids)
+  require every id in ids { not doubted.has(id) or @needs_any(id, doubted) }
+
+  claim every id in ids { not doubted.has(id) }
+
+  prove every count in 0..=@located.size {
+    every rank in 0..count {
+      not (ids.has(@located[rank]) and doubted.has(@located[rank]))
+    }
+  }
+}
