@@ -95,6 +95,7 @@ spec fn keeps_places(was: [Place], now: [Place]) -> Bool {
 spec fn has_right_links(place: Place, proposals: [List<Proposal>], timeline: Timeline) -> Bool {
   proposals.get(place.item) is some(own)
     and timeline.shifts.get(place.item) is some(shifts)
+    and (every link in place.links { own.has(link.proposal) })
     and if every shift in shifts { shift.at <= place.since } {
       standing.is_current_choice(place.links.map(link => link.proposal), own, shifts)
     } else {
@@ -147,6 +148,9 @@ pub fn solve(logbook: Logbook, limits: Limits = Limits {}) -> Solution {
 pub spec fn Solution.solves(self, logbook: Logbook) -> Bool {
   @timeline.is_history_of(logbook.items.map(item => item.first_mount), logbook.moves())
     and @proposals == logbook.proposals()
+    and (every own in @proposals {
+      every given in own { logbook.find_measured(given.measurement) is not none }
+    })
     and @linked == @places.size
     and identical(@check_ends.map(ends => ends.check), logbook.checks())
     and every item in 0..logbook.items.size { @has_current_place(item) }

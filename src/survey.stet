@@ -8,7 +8,8 @@ import ./convention { Convention, Description, Pose, Tolerance }
 import ./entry { Settlement }
 import ./logbook { Logbook }
 import ./mounts { Item, ship }
-import ./solver { Limits, PlaceId, Solution }
+import ./solver { Limits, Link, PlaceId, Solution }
+import ./standing { Proposal }
 
 pub type Survey {
   pub readonly logbook: Logbook,

@@ -65,6 +65,14 @@ test "measurements from different marks are compared in the ship frame" {
     == "located located provisional located"
 }
 
+// NOTES.md asks the owner about this.
+test "a clash ends if a new reading of a reference brings the two together" {
+  clash = measured("direct", "bracket", "ship", 2, [2.008, 0.0, 0.0])
+  expect statuses([clash]) == "located provisional provisional located"
+  expect statuses([clash, mast_again(1.004)]) == all_located
+  expect statuses([clash, mast_again(1.008)]) == "provisional located located located"
+}
+
 test "a new position isn't a clash if it's a correction, or follows a move" {
   expect statuses([corrected("fix", "mast-1", "ship", [5.0; 3])]) == all_located
   expect statuses([mast_again(5.0), moved("move", "mast", 2)]) == all_located

@@ -13,3 +13,57 @@ pub proof fn Survey.sound_places_are_final(self, trusted: Set<PlaceId>) {
 
   @solution.doubt_has_a_source(trusted, @provisional)
 }
+
+// These are the only ways that a clash can end, short of a withdrawal. If an item's position is
+// final, then of any two of its measurements:
+// - a correction or a settlement has named one as the one to replace,
+// - a move has outdated one,
+// - one is from a reference that has no measurement at all, or
+// - the two have been compared, and now agree.
+pub proof fn ways_a_clash_can_end(survey: Survey, item: Item, first: Proposal, second: Proposal) {
+  require survey.is_worked_out(), solver.has_plausible_times(survey.logbook)
+  require item < survey.logbook.items.size, survey.is_final(item)
+  require survey.solution.places[item].links.size <= 200
+  require survey.solution.proposals[item].has(first), survey.solution.proposals[item].has(second)
+
+  spec (own, shifts) = (survey.solution.proposals[item], survey.solution.timeline.shifts[item])
+  spec links = survey.solution.places[item].links
+  claim standing.is_replaced(first, own)
+    or standing.is_replaced(second, own)
+    or standing.is_outdated(first, own, shifts)
+    or standing.is_outdated(second, own, shifts)
+    or any a in links {
+      any b in links {
+        a.proposal.measurement == first.measurement
+          and b.proposal.measurement == second.measurement
+          and survey.are_reconciled(a, b)
+      }
+    }
+
+  solver.current_place_is_right(survey.logbook, survey.solution, item)
+  undoubted_links_agree(survey, item)
+}
+
+// This holds for past places too, and so for every place in an exported chain.
+pub proof fn undoubted_links_agree(survey: Survey, id: PlaceId) {
+  require survey.is_worked_out(), not survey.has_own_doubt(id)
+  require id < survey.solution.places.size, survey.solution.places[id].links.size <= 200
+
+  spec place = survey.solution.places[id]
+  claim every a in place.links {
+    every b in place.links { survey.are_reconciled(a, b) }
+  }
+
+  poses = survey.solution.poses_given(place, survey.logbook)
+  prove every link in place.links {
+    survey.solution.pose_given(link, survey.logbook) is not some(pose)
+      or any at in 0..poses.size { identical(poses[at], pose) }
+  }
+}
+
+spec fn Survey.are_reconciled(self, a: Link, b: Link) -> Bool {
+  if @solution.starts_from_nowhere(a) or @solution.starts_from_nowhere(b) { return true }
+  p = @solution.pose_given(a, @logbook) else return false
+  q = @solution.pose_given(b, @logbook) else return false
+  identical(p, q) or Reach(@tolerance).agree(p, q) or Reach(@tolerance).agree(q, p)
+}
