@@ -22,7 +22,16 @@ fn State.crew_member(self, user_id: Str, vessel_id: Str) -> Viewer {
 }
 
 pub fn State.viewer(self, caller: SignedIn<Text>, vessel_id: Str) -> Viewer {
+  claim succeeds == (@vessels.row(vessel_id) is some(vessel) and vessel.crew.has(caller.id))
+  claim if succeeds { result.id == caller.id and result.vessel_id == vessel_id and @admits(result) }
+  claim if fails refusal { identical(refusal, error.not_found()) }
+
   @crew_member(caller.id, vessel_id)
+}
+
+// Whether they're on the crew in this very state, so a Viewer from an earlier read won't do.
+spec fn State.admits(self, viewer: Viewer) -> Bool {
+  @vessels.row(viewer.vessel_id) is some(vessel) and vessel.crew.get(viewer.id) == viewer.role
 }
 
 pub fn Viewer.require_engineer(self) {
@@ -36,6 +45,8 @@ pub fn Viewer.require_engineer(self) {
 // ## Vessels
 
 pub fn State.vessel(self, viewer: Viewer) -> Vessel {
+  proved require @admits(viewer)
+
   @vessels.get(viewer.vessel_id) else panic("a vessel is never removed")
 }
 
@@ -90,6 +101,8 @@ pub fn State.set_role(edit self, edit tx: Tx, vessel_id: Str, name: Str, role: R
 // ## Entries
 
 pub fn State.survey(self, viewer: Viewer) -> Survey {
+  proved require @admits(viewer)
+
   logbook = Logbook(@records.all().under(viewer.vessel_id).values())
   Survey(logbook, @vessel(viewer).tolerance, no_limits) catch _ {
     panic("entries are saved only if they can be solved")
@@ -98,6 +111,8 @@ pub fn State.survey(self, viewer: Viewer) -> Survey {
 
 // Returns up to `limit` records, with their numbers.
 pub fn State.records_after(self, viewer: Viewer, after: Int, limit: Int) -> List<(Int, Record)> {
+  proved require @admits(viewer)
+
   rows = @records.all().under(viewer.vessel_id).after((viewer.vessel_id, after)).limit(limit)
   rows.to_list().map((((_, number), record)) => (number, record))
 }

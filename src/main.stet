@@ -9,10 +9,18 @@ import server/http
 import server/members
 import server/saved_state
 import ./accounts
+import ./export
 import ./reports
-import ./state { database }
+import ./state { database, State }
 import ./uploads
 import ./vessels
+
+// Whichever route makes an export, it's of a survey that was just read for one of its engineers.
+claim before export.export(exported, _) {
+  any State.survey(_, viewer) returned survey {
+    viewer.role == :engineer and identical(survey, exported)
+  }
+}
 
 fn add_routes(edit router: http.Router<Text>) {
   accounts.add_routes(edit router)
