@@ -23,7 +23,10 @@ fn State.crew_member(self, user_id: Str, vessel_id: Str) -> Viewer {
 
 pub fn State.viewer(self, caller: SignedIn<Text>, vessel_id: Str) -> Viewer {
   claim succeeds == (@vessels.row(vessel_id) is some(vessel) and vessel.crew.has(caller.id))
-  claim if succeeds { result.id == caller.id and result.vessel_id == vessel_id and @admits(result) }
+  claim if succeeds {
+    result.id == caller.id and result.vessel_id == vessel_id and @admits(result)
+  }
+
   claim if fails refusal { identical(refusal, error.not_found()) }
 
   @crew_member(caller.id, vessel_id)

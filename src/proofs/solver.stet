@@ -51,9 +51,24 @@ pub proof fn Solution.doubt_has_a_source(self, ids: Set<PlaceId>, doubted: Set<P
 
   claim every id in ids { not doubted.has(id) }
 
-  prove every count in 0..=@located.size {
-    every rank in 0..count {
-      not (ids.has(@located[rank]) and doubted.has(@located[rank]))
-    }
+  @first_located_are_undoubted(ids, doubted, @located.size)
+}
+
+proof fn Solution.first_located_are_undoubted(
+  self,
+  ids: Set<PlaceId>,
+  doubted: Set<PlaceId>,
+  count: Size,
+) {
+  require @is_self_contained(ids), count <= @located.size
+  require every id in ids { not doubted.has(id) or @needs_any(id, doubted) }
+  decreases count
+
+  claim every id in @located[..count] { not (ids.has(id) and doubted.has(id)) }
+
+  if count > 0 {
+    @first_located_are_undoubted(ids, doubted, count - 1)
+    prove not (ids.has(ship) and doubted.has(ship))
+    prove not (ids.has(@located[count - 1]) and @needs_any(@located[count - 1], doubted))
   }
 }
