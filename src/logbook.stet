@@ -57,9 +57,7 @@ pub fn Logbook.new(take records: List<Record>) -> Logbook {
   claim identical(result.records, old records)
 
   var logbook = Logbook {}
-  for done, record in take records {
-    invariant identical(logbook.records, (old records)[..done])
-
+  for record in take records {
     logbook.add(record) catch _ { panic("a stored entry was accepted once") }
   }
 

@@ -118,7 +118,6 @@ fn mounts_at(at: Moment, first: [Item], moves: [Move]) -> List<Item> {
 
   var latest: List<Move?> = List.filled(first.size, none)
   for done, move in moves {
-    invariant latest.size == first.size
     invariant every item in 0..first.size { latest[item] == last_remount(item, at, moves[..done]) }
 
     if move.at > at or move.onto is none { continue }
@@ -153,7 +152,6 @@ fn height_of(mount: Item, item: Item, mounts: [Item]) -> Int? {
   var current = item
   for height in 0..max_depth + 1 {
     invariant current == above(item, height, mounts)
-    invariant every lower in 0..height { above(item, lower, mounts) != mount }
 
     if current == mount { return height }
     if current == ship {

@@ -203,16 +203,13 @@ fn Solution.add_links(edit self, logbook: Logbook, max_work: Int) {
       standing.choice_is_current(own, shifts, in_force, latest_first)
     }
 
-    spec earlier = @places
     var links = List<Link>()
     for done, proposal in latest_first {
       invariant links.map(link => link.proposal) == latest_first[..done]
-      invariant earlier.size <= @places.size and identical(@places[..earlier.size], earlier)
 
       links.push(@link(item, since, logbook.measured(proposal.measurement).reference, proposal))
     }
 
-    prove links.map(link => link.proposal) == latest_first
     @places[id].links = links
     prove has_right_links(@places[id], @proposals, @timeline)
     @linked += 1
@@ -264,16 +261,10 @@ fn Solution.reroute(edit self, logbook: Logbook) -> Bool {
 
   var detours = List<(PlaceId, Size, Link)>()
   for id in 0..@linked {
-    invariant every detour in detours { is_detour(detour, @places) }
-
     if @places[id].fix is not none { continue }
     (item, since) = (@places[id].item, @places[id].since)
     links = copy @places[id].links
     for index, link in links {
-      invariant id < @places.size and @places[id].links == links
-      invariant every detour in detours { is_detour(detour, @places) }
-      invariant @places[id].fix is none
-
       carrier = @timeline.carrier(item, link.proposal.taken_at, since)
       if carrier == ship or link.carry is not none { continue }
       wanted = @place_at(carrier, since)

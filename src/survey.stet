@@ -83,7 +83,6 @@ pub fn Survey.fitted_items(self) -> List<Item> {
   claim every item: Item { result.has(item) == (ship < item < @logbook.items.size) }
 
   items = List.filled_by(@logbook.items.size - 1, index => Item(index + 1))
-  prove every item in 1..@logbook.items.size { items[item - 1] == item }
   items
 }
 

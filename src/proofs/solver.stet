@@ -33,8 +33,6 @@ pub proof fn current_place_is_right(logbook: Logbook, solution: Solution, item: 
     solution.proposals[item],
     solution.timeline.shifts[item],
   )
-
-  prove every shift in solution.timeline.shifts[item] { shift.at <= dusk }
 }
 
 pub spec fn Solution.is_self_contained(self, ids: Set<PlaceId>) -> Bool {
@@ -66,9 +64,5 @@ proof fn Solution.first_located_are_undoubted(
 
   claim every id in @located[..count] { not (ids.has(id) and doubted.has(id)) }
 
-  if count > 0 {
-    @first_located_are_undoubted(ids, doubted, count - 1)
-    prove not (ids.has(ship) and doubted.has(ship))
-    prove not (ids.has(@located[count - 1]) and @needs_any(@located[count - 1], doubted))
-  }
+  if count > 0 { @first_located_are_undoubted(ids, doubted, count - 1) }
 }
