@@ -13,7 +13,16 @@
   corrected, since nothing moved and its own measurement is as good as before.
 - **Whether describing is saved.** We take "describing a sensor from a different reference mark" to
   be a way of reading the sheet. It saves nothing. Its numbers can be entered as a measurement,
-  which puts the sensor in the same place, unless that makes a loop (see Clashes).
+  which puts the sensor in the same place, with one exception where rules 1 and 3 pull apart. If the
+  sensor's mount has moved since it was last measured, that entry displaces its older measurements.
+  A mark that was itself found from the sensor loses that chain, so both are `waiting`, or follow the
+  mark's other measurements. We keep rule 3. Withdrawing the entry undoes it.
+- **A measurement that can't be compared.** A move, or a reading of another item, can leave one side
+  of a clash without a chain. We keep the item `provisional`, so rule 4 holds. The order of uploads
+  mustn't matter, so this also holds up an export for a measurement that never was in a clash.
+- **A clash that a reference's new reading resolves.** Two measurements from different marks clash,
+  and one mark is then measured again, so that they agree. We list no clash for them, though nobody
+  settled it. If the mark's own readings clash, that's listed, and holds up what's located from it.
 
 ## Rules that must always hold
 1. Describing a sensor from a different mark, or in other axes, never moves it beyond rounding.

@@ -15,7 +15,7 @@ import ./state { database, State }
 import ./uploads
 import ./vessels
 
-// Whichever route makes an export, it's of a survey that was just read for one of its engineers.
+// Whichever route makes an export, it's of a survey that was read for one of its engineers.
 claim before export.export(exported, _) {
   any State.survey(_, viewer) returned survey {
     viewer.role == :engineer and identical(survey, exported)
