@@ -60,3 +60,45 @@ test "a retired sensor is left out, and what was measured from it stays" {
 
   expect found.sensors.map(sensor => (sensor.name, sensor.offset.x)) == [("gps", 11), ("stud", 4)]
 }
+
+test "a failed check still stops the export after both of its ends are moved together" {
+  // The pin is left waiting, while the radar is located by the same wrong reading as before.
+  unlocated_end = [
+    item("pin", "mast", :mark),
+    item("arm", "mast"),
+    item("radar", "arm", :antenna),
+    measured("p1", "pin", "mast", 1, [1.0, 0.0, 0.0]),
+    measured("a1", "arm", "mast", 1, [2.0, 0.0, 0.0]),
+    measured("wrong", "radar", "arm", 1, [2.0, 0.0, 0.0]),
+    checked("c", "radar", "pin", 2, 2.0),
+    moved("move", "mast", 5),
+    measured("a2", "arm", "ship", 6, [22.0, 0.0, 0.0]),
+    measured("g2", "gps", "ship", 6, [21.0, 0.0, 0.0]),
+  ]
+
+  // The antenna is measured again, while the sonar is located by way of its wrong reading.
+  measured_again = [
+    item("sonar", "ship", :sensor),
+    measured("n1", "sonar", "gps", 1, [2.0, 0.0, 0.0]),
+    checked("c", "gps", "mast", 2, 2.0),
+    moved("move", "mast", 5),
+    measured("m2", "mast", "ship", 6, [20.0, 0.0, 0.0]),
+    measured("g2", "gps", "mast", 6, [2.0, 0.0, 0.0]),
+  ]
+
+  expect refusal(each(unlocated_end, measured_again)) == ([], ["c"])
+}
+
+test "a failed check still stops the export after its other end is moved away" {
+  entries = [
+    item("pin", "mast", :mark),
+    measured("p1", "pin", "mast", 1, [3.0, 0.0, 0.0]),
+    checked("c", "gps", "pin", 2, 2.0),
+    moved("move", "mast", 5),
+    measured("m2", "mast", "ship", 6, [20.0, 0.0, 0.0]),
+    measured("wrong", "gps", "mast", 6, [9.0, 0.0, 0.0]),
+  ]
+
+  expect refusal(entries) == ([], ["c"])
+  expect refusal(entries + [moved("away", "pin", 7)]) == ([], ["c"])
+}
