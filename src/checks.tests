@@ -1,5 +1,7 @@
+import random { Rng }
 import ./convention { Tolerance }
 import ./entry { Check, Entry }
+import ./model { item_count, name, Ship }
 import ./samples { checked, entry_of, item, logbook_of, measured, minute, moved, withdrawn }
 
 // The antenna is 5 m from the foot of its mast, and 13 m from the sensor on the deck.
@@ -53,4 +55,54 @@ test "after a move, a check is current only if its ends moved together" {
     == [(:waiting, true), (:passed, false), (:failed, false), (:waiting, true)]
   expect outcomes(history + [measured("m2", "mast", "ship", 6, [0.0; 3])])
     == [(:passed, true), (:passed, false), (:failed, false), (:passed, true)]
+}
+
+// ## Against a model of a real ship
+
+// One reading in three is a metre out.
+fn measure_carelessly(edit real: Ship, item: Int, edit rng: Rng) {
+  reference = rng.below(item)
+  var seen = real.seen(item, reference)
+  if rng.below(3) == 0 { seen[0][3] += 1.0 }
+  real.enter("r{real.entries.size}", item, reference, seen)
+}
+
+fn failing(real: Ship) -> List<Text> {
+  found = compare_all(Survey(logbook_of(real.entries), Tolerance {}))
+  found.filter(comparison => comparison.outcome == :failed).map(comparison => comparison.id)
+}
+
+// Readings from after a move say nothing about a mistake from before it. Only the places between
+// two moves of both ends are let off, and NOTES.md asks the owner about those.
+test "no move, and no reading after it, clears a check that had failed" (seed: u64) {
+  var rng = random.new(seed)
+  var real = Ship(edit rng), tapes = Map<Text, (Int, Int)>()
+  for item in 1..item_count {
+    measure_carelessly(edit real, item, edit rng)
+    for other in 0..item {
+      tapes["{item}-{other}"] = (item, other)
+      real.entries.push(
+        checked("{item}-{other}", name(item), name(other), 0, real.metres_between(item, other))
+      )
+    }
+  }
+
+  var for_good = failing(real)
+  for _ in 0..6 {
+    (mount, failed) = (1 + rng.below(item_count - 1), failing(real))
+    real.move(mount, edit rng)
+    for id, (first, second) in tapes {
+      is_parted = real.is_on_or_under(first, mount) != real.is_on_or_under(second, mount)
+      if is_parted and failed.has(id) { for_good.push(id) }
+    }
+
+    for item in 1..item_count {
+      if real.is_on_or_under(item, mount) and rng.below(3) != 0 {
+        measure_carelessly(edit real, item, edit rng)
+      }
+    }
+
+    still_failed = failing(real)
+    expect for_good.filter(id => not still_failed.has(id)) == []
+  }
 }

@@ -127,8 +127,7 @@ fn Fieldwork.withdraw(edit self, id: Str) {
 
 fn Fieldwork.check(edit self, id: Str, item: Int) {
   other = @other_than(item)
-  seen = @real.seen(item, other)
-  var metres = (seen[0][3].powi(2) + seen[1][3].powi(2) + seen[2][3].powi(2)).sqrt()
+  var metres = @real.metres_between(item, other)
   if @rng.below(5) == 0 {
     metres += 0.006
     @blunders.add(id)

@@ -175,6 +175,11 @@ pub fn Ship.seen(self, number: Int, reference: Int) -> Matrix {
   product(inverse(@truth(reference)), @truth(number))
 }
 
+pub fn Ship.metres_between(self, first: Int, second: Int) -> F64 {
+  seen = @seen(first, second)
+  (seen[0][3].powi(2) + seen[1][3].powi(2) + seen[2][3].powi(2)).sqrt()
+}
+
 // Enters a reading that's taken now, whether or not it's true.
 pub fn Ship.enter(edit self, id: Str, number: Int, reference: Int, seen: Matrix) {
   (offset, rotation) = written(seen, @convention)
