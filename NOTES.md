@@ -23,6 +23,11 @@
 - **A clash that a reference's new reading resolves.** Two measurements from different marks clash,
   and one mark is then measured again, so that they agree. We list no clash for them, though nobody
   settled it. If the mark's own readings clash, that's listed, and holds up what's located from it.
+- **A check that can't be compared, or that several moves have followed.** A check with an unlocated
+  end doesn't stop the export, even if it failed before a withdrawal or a new reading left that end
+  unlocated. And if its ends are moved together more than once, it isn't compared with the places in
+  between, though something may have been measured from those. We could hold up the export in both
+  cases, which would need more measurements, and would lower the limit on moves.
 
 ## Rules that must always hold
 1. Describing a sensor from a different mark, or in other axes, never moves it beyond rounding.
@@ -61,8 +66,8 @@ Clashes
 - A vessel's tolerance is fixed when it's created.
 
 Checks and exports
-- A check never changes a position. If one end has since moved without the other, it's compared with
-  where they were at the time.
+- A check never changes a position. It's compared with where its ends were when it was taken, and
+  with where they are now, or last were before one moved without the other. It fails if either does.
 - Any failed check stops the export, even an old one, until the cause is corrected or it's withdrawn.
   A check with an unlocated end is exported as `waiting`, and doesn't stop it.
 - A mark or a mount that's in doubt stops the export only if the offsets depend on it, or if it

@@ -2,20 +2,22 @@
 // changes a position.
 import json { Json }
 import ./convention { Millimetres, Rounded, rounded }
-import ./solver { CheckEnds }
+import ./logbook { Checked }
+import ./solver { CheckEnds, Pair }
 import ./survey { Survey }
 
 // A check is `waiting` while either of its ends is unlocated.
 pub type Outcome = passed | failed | waiting
 
-// `is_current` is false if one end has since moved without the other. The check is then compared
-// with where they were when it was taken. The difference is measured minus computed.
+// Unless it `is_current`, this compares the check with where its ends were `before` a move at that
+// time. The difference is measured minus computed.
 pub data Comparison {
   id: Text,
   between: [Text; 2],
   by: Text,
   taken_at: Moment,
   is_current: Bool,
+  before: Moment?,
   measured_m: Rounded,
   computed_m: Rounded?,
   difference_mm: Rounded?,
@@ -34,20 +36,35 @@ pub fn compare_all(survey: Survey) -> List<Comparison> {
   survey.solution.check_ends.map(ends => compare(survey, ends))
 }
 
-// Both ends are located, and their distance is further from the measured one than is tolerated.
 pub spec fn is_contradicted(survey: Survey, ends: CheckEnds) -> Bool {
-  first = survey.solution.places.get(ends.first)?.fix else return false
-  second = survey.solution.places.get(ends.second)?.fix else return false
-  error_mm = rounded((ends.check.metres - (first.pose.at - second.pose.at).length()) * 1000.0)
-  allowed_mm = ends.check.tolerance_mm else survey.tolerance.mm
+  contradicts(survey, ends.when_taken, ends.check) or contradicts(survey, ends.latest, ends.check)
+}
+
+// Both places are located, and their distance is further from the measured one than is tolerated.
+spec fn contradicts(survey: Survey, pair: Pair, check: Checked) -> Bool {
+  first = survey.solution.places.get(pair.first)?.fix else return false
+  second = survey.solution.places.get(pair.second)?.fix else return false
+  error_mm = rounded((check.metres - (first.pose.at - second.pose.at).length()) * 1000.0)
+  allowed_mm = check.tolerance_mm else survey.tolerance.mm
   error_mm > allowed_mm or error_mm < -allowed_mm
 }
 
+// Returns a comparison that fails, if either does. Otherwise it's the one with present positions,
+// or if the ends have parted, with those from when the check was taken.
 fn compare(survey: Survey, ends: CheckEnds) -> Comparison {
   claim (result.outcome == :failed) == is_contradicted(survey, ends)
 
-  check = ends.check
-  computed = distance_between(survey, ends)
+  latest = compare_with(survey, ends.latest, ends.check)
+  if latest.outcome == :failed { return latest }
+  when_taken = compare_with(survey, ends.when_taken, ends.check)
+  if when_taken.outcome == :failed or not latest.is_current { when_taken } else { latest }
+}
+
+fn compare_with(survey: Survey, pair: Pair, check: Checked) -> Comparison {
+  claim (result.outcome == :failed) == contradicts(survey, pair, check)
+
+  before = [pair.first, pair.second].filter_map(id => survey.solution.places[id].until).min()
+  computed = distance_between(survey, pair)
   difference_mm = computed.map(metres => rounded((check.metres - metres) * 1000.0))
   tolerance_mm = check.tolerance_mm else survey.tolerance.mm
   Comparison {
@@ -55,7 +72,8 @@ fn compare(survey: Survey, ends: CheckEnds) -> Comparison {
     between: [Text(survey.name(check.first)), Text(survey.name(check.second))],
     by: survey.logbook.records[check.position].author,
     taken_at: check.taken_at,
-    is_current: ends.is_current,
+    is_current: before is none,
+    before,
     measured_m: rounded(check.metres),
     computed_m: computed.map(rounded),
     difference_mm,
@@ -64,8 +82,8 @@ fn compare(survey: Survey, ends: CheckEnds) -> Comparison {
   }
 }
 
-fn distance_between(survey: Survey, ends: CheckEnds) -> F64? {
-  (first, second) = (try survey.solution.pose(ends.first), try survey.solution.pose(ends.second))
+fn distance_between(survey: Survey, pair: Pair) -> F64? {
+  (first, second) = (try survey.solution.pose(pair.first), try survey.solution.pose(pair.second))
   (first.at - second.at).length()
 }
 

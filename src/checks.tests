@@ -57,6 +57,18 @@ test "after a move, a check is current only if its ends moved together" {
     == [(:passed, true), (:passed, false), (:failed, false), (:passed, true)]
 }
 
+test "a check that fails against past positions says which" {
+  found = comparisons([
+    checked("c", "gps", "mast", 2, 6.0),
+    moved("move", "mast", 5),
+    measured("m2", "mast", "ship", 6, [0.0; 3]),
+    measured("g2", "gps", "mast", 6, [6.0, 0.0, 0.0]),
+  ])[0]
+
+  expect found.outcome == :failed and not found.is_current
+  expect found.before == minute(5) and found.computed_m == 5
+}
+
 // ## Against a model of a real ship
 
 // One reading in three is a metre out.

@@ -230,6 +230,25 @@ spec fn is_lowest(shift: Shift, shifts: [Shift], a: Moment, b: Moment) -> Bool {
   }
 }
 
+// Returns the last moment before one of two items was moved without the other, looking forward from
+// `start`. That's none if they've only been moved together since then.
+pub fn Timeline.last_together(self, a: Item, b: Item, start: Moment) -> Moment? {
+  (of_a, of_b) = (shifts_after(@shifts[a], start), shifts_after(@shifts[b], start))
+  var shared = 0
+  while of_a.get(shared) is some(mine)
+      and of_b.get(shared) is some(theirs)
+      and (mine.at, mine.moved) == (theirs.at, theirs.moved) {
+    shared += 1
+  }
+
+  parting = try [of_a, of_b].filter_map(shifts => shifts.get(shared)?.at).min()
+  parting - 1us
+}
+
+fn shifts_after(shifts: [Shift], start: Moment) -> [Shift] {
+  shifts[shifts.partition_point(shift => shift.at <= start)..]
+}
+
 // Returns the item's mounts as they are now, from its own up to the ship.
 pub fn Timeline.mounts_above(self, item: Item) -> List<Item> {
   var found = List<Item>(), current = item

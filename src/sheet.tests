@@ -77,8 +77,15 @@ test "good readings give the truth, and a blunder beside one is always a clash" 
 
   for index, comparison in checks.compare_all(survey) {
     ends = survey.solution.check_ends[index]
-    if [ends.first, ends.second].all(end => is_soundly_located(end, survey, work)) {
-      expect comparison.outcome == if work.blunders.has(comparison.id) { :failed } else { :passed }
+    for pair in [ends.when_taken, ends.latest] {
+      both = [pair.first, pair.second]
+      if not both.all(end => is_soundly_located(end, survey, work)) { continue }
+      if work.blunders.has(comparison.id) {
+        expect comparison.outcome == :failed
+      } else if comparison.before
+          == both.filter_map(end => survey.solution.places[end].until).min() {
+        expect comparison.outcome == :passed
+      }
     }
   }
 }

@@ -51,8 +51,12 @@ pub data Carry { measured: PlaceId, wanted: PlaceId }
 // has no link.
 pub data Fix { pose: Pose, link: Link?, length: Int }
 
-// The two places whose distance a check is compared with.
-pub data CheckEnds { check: Checked, first: PlaceId, second: PlaceId, is_current: Bool }
+// The places of a check's two ends at one time.
+pub data Pair { first: PlaceId, second: PlaceId }
+
+// A check holds for as long as its ends only move together. It's compared with their places at the
+// start of that time and at its end, which may be now.
+pub data CheckEnds { check: Checked, when_taken: Pair, latest: Pair }
 
 pub type Solution {
   pub readonly timeline: Timeline,
@@ -82,10 +86,14 @@ pub type Solution {
   }
   claim (every place in @places { place.fix is none }) or @places[ship].fix is not none
   claim every ends in @check_ends {
-    @places.get(ends.first)?.item == ends.check.first
-      and @places.get(ends.second)?.item == ends.check.second
+    is_pair_for(ends.check, ends.when_taken, @places)
+      and is_pair_for(ends.check, ends.latest, @places)
   }
   claim every method { keeps_places((old self).places, @places) }
+
+spec fn is_pair_for(check: Checked, pair: Pair, places: [Place]) -> Bool {
+  places.get(pair.first)?.item == check.first and places.get(pair.second)?.item == check.second
+}
 
 spec fn keeps_places(was: [Place], now: [Place]) -> Bool {
   was.size <= now.size
@@ -169,13 +177,12 @@ fn Solution.place_at(edit self, item: Item, at: Moment) -> PlaceId {
   @places.size - 1
 }
 
-// For as long as its ends have only moved together, a check tests their current places.
 fn Solution.add_check(edit self, check: Checked) {
-  is_current = @timeline.carrier(check.first, check.taken_at, dusk)
-    == @timeline.carrier(check.second, check.taken_at, dusk)
-  at = if is_current { dusk } else { check.taken_at }
-  (first, second) = (@place_at(check.first, at), @place_at(check.second, at))
-  @check_ends.push(CheckEnds { check, first, second, is_current })
+  Checked { first, second, taken_at, .. } = check
+  last = @timeline.last_together(first, second, taken_at) else dusk
+  when_taken = Pair { first: @place_at(first, taken_at), second: @place_at(second, taken_at) }
+  latest = Pair { first: @place_at(first, last), second: @place_at(second, last) }
+  @check_ends.push(CheckEnds { check, when_taken, latest })
 }
 
 // Links each place to those that it was measured from, which may add earlier places to the list.
