@@ -141,6 +141,34 @@ test "an item follows its reference, even if their mount wasn't measured at the 
   expect position("light", entries + mast_moved_aft()) == "-8 1 -7 0"
 }
 
+test "a move doesn't bring back a reading that was outdated by an earlier move" {
+  entries = [item("light", "mast"), measured("l1", "light", "bracket", 2, [1.0, 0.0, 0.0])]
+    + mast_moved_aft()
+    + [measured("b2", "bracket", "mast", 6, [2.1, 0.0, 0.0]), moved("off", "bracket", 7)]
+  expect position("light", entries) == "-6.9 0 -5 0"
+
+  again = [moved("again", "mast", 8), measured("m3", "mast", "ship", 9, [0.0, 0.0, -5.0])]
+  expect position("light", entries + again) == "3.1 0 -5 0"
+}
+
+test "what was measured ashore, and has been located since, follows its mount" {
+  entries = [
+    item("pole", "ship"),
+    item("pin", "pole", :mark),
+    item("arm", "pole"),
+    item("radar", "arm", :antenna),
+    measured("p1", "pin", "pole", 1, [1.0, 0.0, 0.0]),
+    measured("a1", "arm", "pole", 1, [2.0, 0.0, 0.0]),
+    measured("r1", "radar", "pin", 1, [2.0, 0.0, 0.0]),
+    moved("aboard", "pole", 3),
+    measured("o1", "pole", "ship", 4, [20.0, 0.0, 0.0]),
+  ]
+
+  expect position("radar", entries) == "23 0 0 0"
+  slid = [moved("slid", "arm", 5), measured("a2", "arm", "pole", 6, [5.0, 0.0, 0.0])]
+  expect position("radar", entries[..] + slid) == "26 0 0 0"
+}
+
 // A mount that's measured from one mark, moved, and measured from another. Its foot and its top are
 // measured from each other, so they can only be found by a detour through the mount's two places.
 fn needing_detour(mount: Str, first_mark: Str, second_mark: Str, at: u16) -> List<Entry> {
