@@ -1,4 +1,4 @@
-import random
+import random { Rng }
 import ./convention { Convention, ship_convention }
 import ./entry { Entry }
 import ./model { item_count, Ship }
@@ -321,6 +321,48 @@ test "measuring an item again leaves everything located, unless that only makes 
       expect real.is_on_or_under(reference, item)
       real.measure(item, 0)
       expect poses(real.entries).all(pose => pose is not none)
+    }
+  }
+}
+
+// No two readings are alike, so it shows if a position goes over to another of them.
+fn measure_roughly(edit real: Ship, item: Int, reference: Int, edit rng: Rng) {
+  var seen = real.seen(item, reference)
+  seen[0][3] += rng.float()
+  real.enter("r{real.entries.size}", item, reference, seen)
+}
+
+fn pose_on(mount: Item, item: Item, solution: Solution) -> Pose? {
+  (try solution.pose(mount)).inverse().times(try solution.pose(item))
+}
+
+test "whatever had a place on a mount has it again once the mount is moved and measured" {
+  for seed in 0..1000 {
+    var rng = random.new(u64(seed))
+    var real = Ship(edit rng)
+    for item in 1..item_count {
+      is_ashore = real.mounts[item] == 0 and rng.below(2) == 0
+      if not is_ashore { measure_roughly(edit real, item, rng.below(item), edit rng) }
+    }
+
+    for _ in 0..5 {
+      before = solve(logbook_of(real.entries))
+      mount = 1 + rng.below(item_count - 1)
+      real.move(mount, edit rng)
+      real.measure(mount, 0)
+      after = solve(logbook_of(real.entries))
+      beneath = List
+        .filled_by(item_count, item => item)
+        .filter(item => item != mount and real.is_on_or_under(item, mount))
+      for item in beneath {
+        was = pose_on(mount, item, before) else continue
+        carried = pose_on(mount, item, after) else panic("seed {seed}: item {item} is lost")
+        expect gap_between(was, carried) == Gap { mm: 0, degrees: 0 }
+      }
+
+      for item in beneath {
+        if rng.below(3) == 0 { measure_roughly(edit real, item, rng.below(item), edit rng) }
+      }
     }
   }
 }
