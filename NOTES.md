@@ -47,7 +47,10 @@ Time and moves
 - A moved item has no position until it's measured again, and nor has what's beneath it, unless that
   has been measured since from something that's located. An old position is never shown in its place.
 - Once an item has been measured after its mount's move, its earlier measurements no longer count for
-  its current position, and don't clash. They still count for what was measured from it back then.
+  its current position, and don't clash. They still count for what was measured from it back then,
+  unless that traveled with it.
+- A move carries an item from where it was just before. If that place can't be found, the item is
+  carried straight from where it was measured.
 - Two reports of one item's move at the same moment have to give the same `onto`.
 - A correction keeps the item and time of what it corrects. To fix either, withdraw and enter it anew.
 

@@ -16,7 +16,7 @@ pub data Step {
   by: Text,
   taken_at: Moment,
   reading: Reading,
-  carried: Carried?,
+  carried: List<Carried>,
   result: Description,
 }
 
@@ -25,7 +25,8 @@ pub Step is Json
 // The numbers as they were entered.
 pub data Reading { convention: Text, offset: Offset, rotation: Rotation }
 
-// The item was taken along as its mount went from one place to another.
+// The item was taken along as its mount went from one place to another. A step lists these in
+// order.
 pub data Carried { from: PlaceName, to: PlaceName }
 
 // Returns the steps from the ship outward, so that each needs only those before it. There are none
@@ -72,8 +73,8 @@ fn step(survey: Survey, id: PlaceId, link: Link, frame: Frame) -> Step {
     by: logbook.records[proposal.measurement].author,
     taken_at: proposal.taken_at,
     reading,
-    carried: link.carry.map(carry => {
-      Carried { from: place_name(survey, carry.measured), to: place_name(survey, carry.wanted) }
+    carried: link.carries.map(carry => {
+      Carried { from: place_name(survey, carry.from), to: place_name(survey, carry.to) }
     }),
     result: survey.describe(id, frame) else panic("a place with a link in use is located"),
   }

@@ -1,6 +1,6 @@
 import ./convention { Tolerance }
-import ./entry { Entry }
-import ./samples { corrected, item, logbook_of, measured, minute, moved, settled }
+import ./entry { Amendment, Entry }
+import ./samples { corrected, entry_of, item, logbook_of, measured, minute, moved, settled }
 
 // Returns the chain of an antenna on a mast, after these entries.
 fn chain_after(entries: [Entry]) -> List<Step> {
@@ -37,7 +37,25 @@ test "the chain of an item that was carried has both of its mount's places" {
   ])
 
   expect steps.map(step => step.measurement) == ["m1", "m2", "g1"]
-  expect steps[2].carried == Carried { from: steps[0].place.value, to: steps[1].place.value }
+  expect steps[2].carried == [Carried { from: steps[0].place.value, to: steps[1].place.value }]
   expect steps[0].place.value == PlaceName { item: "mast", before: minute(5) }
   expect steps[2].result.offset.x == 31
+}
+
+test "a chain lists each mount that has carried the item, in order" {
+  steps = chain_after([
+    item("deck", "ship"),
+    entry_of("on-deck", :amendment(Amendment { item: "mast", mount: "deck" })),
+    measured("d1", "deck", "ship", 1, [0.0; 3]),
+    measured("g1", "gps", "ship", 2, [11.0, 0.0, 0.0]),
+    moved("deck-move", "deck", 3),
+    measured("d2", "deck", "ship", 4, [5.0, 0.0, 0.0]),
+    moved("mast-move", "mast", 5),
+    measured("m2", "mast", "ship", 6, [30.0, 0.0, 0.0]),
+  ])
+
+  expect steps.last() is some(last)
+    and last.result.offset.x == 31
+    and last.carried.map(leg => (leg.from.item, leg.from.before))
+      == [("deck", some(minute(3))), ("mast", some(minute(5)))]
 }

@@ -230,6 +230,26 @@ spec fn is_lowest(shift: Shift, shifts: [Shift], a: Moment, b: Moment) -> Bool {
   }
 }
 
+// A time for which an item rode on one carrier.
+pub data Leg { carrier: Item, from: Moment, to: Moment }
+
+// Splits an item's travels between two times, in order. Each leg starts just before a move of a
+// lower mount than any that had moved until then.
+pub fn Timeline.legs(self, item: Item, start: Moment, end: Moment) -> List<Leg> {
+  require start <= end
+
+  var legs = List<Leg>(), to = end
+  loop {
+    carrier = @carrier(item, start, to)
+    if carrier == ship { return legs }
+    first_move = shifts_after(@shifts[item], start).first_where(shift => shift.moved == carrier)
+      else panic("a carrier is something that moved")
+    from = first_move.at - 1us
+    legs.insert(0, Leg { carrier, from, to })
+    to = from
+  }
+}
+
 // Returns the last moment before one of two items was moved without the other, looking forward from
 // `start`. That's none if they've only been moved together since then.
 pub fn Timeline.last_together(self, a: Item, b: Item, start: Moment) -> Moment? {

@@ -8,7 +8,7 @@ part proofs/solver
 import error
 import ./convention { Gap, gap_between, Pose }
 import ./logbook { Checked, Logbook }
-import ./mounts { Item, ship, Timeline }
+import ./mounts { Item, Leg, ship, Timeline }
 import ./standing { Proposal }
 
 // These keep one vessel from tying up the server. Real surveys come nowhere near them.
@@ -35,17 +35,23 @@ pub data Place {
   fix: Fix? = none,
 }
 
-// `origin` is the place that the measurement is applied from.
-pub data Link { proposal: Proposal, origin: PlaceId, carry: Carry? = none }
+// `origin` is the place that the measurement is applied from, and the `carries` follow in order.
+pub data Link { proposal: Proposal, origin: PlaceId, carries: List<Carry> = [] }
 
 // The places that have to be located before a link can be used.
 pub fn Link.needs(self) -> List<PlaceId> {
-  if @carry is some(carry) { [@origin, carry.measured, carry.wanted] } else { [@origin] }
+  claim result == @needed()
+
+  [@origin] + @carries.map(carry => carry.from) + @carries.map(carry => carry.to)
+}
+
+pub spec fn Link.needed(self) -> [PlaceId] {
+  [@origin] + @carries.map(carry => carry.from) + @carries.map(carry => carry.to)
 }
 
 // The item's mount has moved without the reference, so the item keeps its pose on that mount. These
-// are the mount's places when the item was measured, and at the time that's wanted.
-pub data Carry { measured: PlaceId, wanted: PlaceId }
+// are the mount's places at each end of that leg.
+pub data Carry { from: PlaceId, to: PlaceId }
 
 // Where a place is, and by which link. `length` counts the measurements that it took. Only the ship
 // has no link.
@@ -82,7 +88,7 @@ pub type Solution {
   claim every rank, id in @located {
     @places.get(id)?.fix?.link is some(link)
       and not @located[..rank].has(id)
-      and every needed in link.needs() { needed == ship or @located[..rank].has(needed) }
+      and every needed in link.needed() { needed == ship or @located[..rank].has(needed) }
   }
   claim (every place in @places { place.fix is none }) or @places[ship].fix is not none
   claim every ends in @check_ends {
@@ -233,52 +239,68 @@ fn Solution.link(
   claim result.proposal == proposal and identical(@places[..old @places.size], old @places)
 
   taken_at = proposal.taken_at
+  if taken_at < since {
+    // The reading holds for as long as the two travel together. From then on, each mount takes the
+    // item from where it was just before. Going back any further would bring back readings that
+    // have been outdated, or need places that were never measured.
+    applied_at = min(@timeline.last_together(item, reference, taken_at) else since, since)
+    return @link_by(proposal, reference, applied_at, @timeline.legs(item, applied_at, since))
+  }
+
+  // The item was measured at this place, or not until its mount had moved on from there.
   carrier = @timeline.carrier(item, taken_at, since)
-  if carrier == ship {
-    return Link { proposal, origin: @place_at(reference, taken_at) }
-  }
-
-  // If they traveled together, the reading still holds, wherever their carrier used to be.
+  if carrier == ship { return @link_by(proposal, reference, taken_at, []) }
   if @timeline.carrier(reference, taken_at, since) == carrier {
-    return Link { proposal, origin: @place_at(reference, since) }
+    return @link_by(proposal, reference, since, [])
   }
 
-  @carried_link(carrier, since, reference, proposal)
+  @link_by(proposal, reference, taken_at, [Leg { carrier, from: taken_at, to: since }])
 }
 
-fn Solution.carried_link(
+// Applies a measurement to where its reference was at a time, and carries the item on from there.
+fn Solution.link_by(
   edit self,
-  carrier: Item,
-  since: Moment,
-  reference: Item,
   proposal: Proposal,
+  reference: Item,
+  applied_at: Moment,
+  legs: [Leg],
 ) -> Link {
   claim result.proposal == proposal and identical(@places[..old @places.size], old @places)
 
-  taken_at = proposal.taken_at
-  carry = Carry { measured: @place_at(carrier, taken_at), wanted: @place_at(carrier, since) }
-  Link { proposal, origin: @place_at(reference, taken_at), carry }
+  var carries = List<Carry>()
+  for Leg { carrier, from, to } in legs {
+    carries.push(Carry { from: @place_at(carrier, from), to: @place_at(carrier, to) })
+  }
+
+  Link { proposal, origin: @place_at(reference, applied_at), carries }
 }
 
-// An item that traveled with its reference is stuck if the reference's new place can't be found, as
-// when that was measured from this very item. If their carrier is located, go by way of that
-// instead. Returns whether there's more to link or locate.
+// A link is stuck if a place along its way can't be found, as when the reference's new place was
+// measured from this very item. If the item's carrier is located, go straight from where things
+// were when the measurement was taken instead. Returns whether there's more to link or locate.
 fn Solution.reroute(edit self, logbook: Logbook) -> Bool {
   claim result or @linked == @places.size
 
   var detours = List<(PlaceId, Size, Link)>()
   for id in 0..@linked {
-    if @places[id].fix is not none { continue }
     (item, since) = (@places[id].item, @places[id].since)
     links = copy @places[id].links
     for index, link in links {
-      carrier = @timeline.carrier(item, link.proposal.taken_at, since)
-      if carrier == ship or link.carry is not none { continue }
+      is_in_use = @places[id].fix?.link?.proposal == link.proposal
+      if is_in_use or @length_by(link) is not none { continue }
+
+      // If the item is located, this reading waits to be compared by way of its own reference.
+      if @places[id].fix is not none and link.carries.is_empty() { continue }
+
+      taken_at = link.proposal.taken_at
+      carrier = @timeline.carrier(item, taken_at, since)
+      if carrier == ship { continue }
       wanted = @place_at(carrier, since)
       if @pose(wanted) is none { continue }
 
       reference = logbook.measured(link.proposal.measurement).reference
-      detour = @carried_link(carrier, since, reference, link.proposal)
+      leg = Leg { carrier, from: taken_at, to: since }
+      detour = @link_by(link.proposal, reference, taken_at, [leg])
       if @length_by(detour) is not none { detours.push((id, index, detour)) }
     }
   }
@@ -303,12 +325,12 @@ fn Solution.reroute(edit self, logbook: Logbook) -> Bool {
   not detours.is_empty()
 }
 
-// A detour is another way to apply a measurement that an unlocated place already has.
+// A detour is another way to apply a measurement that a place already has, and isn't located by.
 spec fn is_detour(planned: (PlaceId, Size, Link), places: [Place]) -> Bool {
   (id, index, detour) = planned
   places.get(id) is some(place)
-    and place.fix is none
     and place.links.get(index)?.proposal == detour.proposal
+    and place.fix?.link?.proposal != detour.proposal
 }
 
 // Keeps the list of places, and forgets what was worked out about them.
@@ -349,27 +371,49 @@ fn Solution.locate(edit self, logbook: Logbook, max_chain: Int) {
 }
 
 fn Solution.length_by(self, link: Link) -> Int? {
-  length = 1 + try @places[link.origin].fix?.length
-  carry = link.carry else return length
-  length + (try @places[carry.measured].fix?.length) + try @places[carry.wanted].fix?.length
+  claim (result is none) == @lacks_chain(link)
+
+  var length = 1 + try @places[link.origin].fix?.length
+  for carry in link.carries {
+    length += (try @places[carry.from].fix?.length) + try @places[carry.to].fix?.length
+  }
+
+  length
 }
 
 // Returns where a link puts its place, or none if it needs one that isn't located.
 fn Solution.pose_by(self, link: Link, logbook: Logbook) -> Pose? {
   claim identical(result, @pose_given(link, logbook))
 
-  pose = (try @pose(link.origin)).times(logbook.measured(link.proposal.measurement).pose)
-  carry = link.carry else return pose
-  on_mount = (try @pose(carry.measured)).inverse().times(pose)
-  (try @pose(carry.wanted)).times(on_mount)
+  applied = (try @pose(link.origin)).times(logbook.measured(link.proposal.measurement).pose)
+  var pose = applied
+  for done, carry in link.carries {
+    invariant identical(@carried(applied, link.carries[..done]), some(pose))
+
+    on_mount = (try @pose(carry.from)).inverse().times(pose)
+    pose = (try @pose(carry.to)).times(on_mount)
+  }
+
+  pose
 }
 
 pub spec fn Solution.pose_given(self, link: Link, logbook: Logbook) -> Pose? {
   origin = try @places.get(link.origin)?.fix
-  pose = origin.pose.times((try logbook.find_measured(link.proposal.measurement)).pose)
-  carry = link.carry else return pose
-  (was, now) = (try @places.get(carry.measured)?.fix, try @places.get(carry.wanted)?.fix)
-  now.pose.times(was.pose.inverse().times(pose))
+  reading = try logbook.find_measured(link.proposal.measurement)
+  @carried(origin.pose.times(reading.pose), link.carries)
+}
+
+spec fn Solution.carried(self, pose: Pose, carries: [Carry]) -> Pose? {
+  claim (result is none) == any carry in carries { @lacks_an_end(carry) }
+
+  last = carries.last() else return pose
+  so_far = try @carried(pose, carries[..carries.size - 1])
+  (was, now) = (try @places.get(last.from)?.fix, try @places.get(last.to)?.fix)
+  now.pose.times(was.pose.inverse().times(so_far))
+}
+
+spec fn Solution.lacks_an_end(self, carry: Carry) -> Bool {
+  @places.get(carry.from)?.fix is none or @places.get(carry.to)?.fix is none
 }
 
 pub fn Solution.pose(self, id: PlaceId) -> Pose? { @places[id].fix?.pose }
@@ -384,7 +428,7 @@ pub fn Solution.is_pending(self, link: Link) -> Bool {
 }
 
 pub spec fn Solution.lacks_chain(self, link: Link) -> Bool {
-  any needed in link.needs() { @places.get(needed)?.fix is none }
+  any needed in link.needed() { @places.get(needed)?.fix is none }
 }
 
 // Whether the link starts from an item that has no measurement at all.
@@ -455,5 +499,5 @@ pub spec fn Solution.is_spread_from(self, ids: [PlaceId], found: Set<PlaceId>) -
 }
 
 pub spec fn Solution.needs_any(self, id: PlaceId, others: Set<PlaceId>) -> Bool {
-  @places.get(id)?.fix?.link is some(link) and any needed in link.needs() { others.has(needed) }
+  @places.get(id)?.fix?.link is some(link) and any needed in link.needed() { others.has(needed) }
 }

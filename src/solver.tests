@@ -169,6 +169,22 @@ test "what was measured ashore, and has been located since, follows its mount" {
   expect position("radar", entries[..] + slid) == "26 0 0 0"
 }
 
+test "a reading is applied as it was taken, if its mount wasn't measured when the two parted" {
+  entries = [
+    item("light", "mast"),
+    measured("l1", "light", "bracket", 2, [1.0, 0.0, 0.0]),
+    moved("unmeasured", "mast", 3),
+    moved("off", "bracket", 4),
+  ]
+
+  expect position("light", entries + mast_moved_aft()) == "-7 0 -6 0"
+
+  // It's still compared with another that locates the item.
+  other = measured("l2", "light", "mast", 2, [3.0, 0.0, -1.0])
+  logbook = logbook_of(rigging() + entries + mast_moved_aft() + [other])
+  expect solve(logbook).candidates(logbook.item("light", "item"), logbook).size == 2
+}
+
 // A mount that's measured from one mark, moved, and measured from another. Its foot and its top are
 // measured from each other, so they can only be found by a detour through the mount's two places.
 fn needing_detour(mount: Str, first_mark: Str, second_mark: Str, at: u16) -> List<Entry> {

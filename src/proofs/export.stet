@@ -14,7 +14,7 @@ pub proof fn nothing_exported_rests_on_a_doubt(survey: Survey, frame: Frame, pat
 }
 
 spec fn is_located_from(survey: Survey, id: PlaceId, needed: PlaceId) -> Bool {
-  survey.solution.places.get(id)?.fix?.link is some(link) and link.needs().has(needed)
+  survey.solution.places.get(id)?.fix?.link is some(link) and link.needed().has(needed)
 }
 
 // `trusted` has the sensors and the reference, with all that they were located from. If nothing

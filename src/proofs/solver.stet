@@ -38,7 +38,7 @@ pub proof fn current_place_is_right(logbook: Logbook, solution: Solution, item: 
 pub spec fn Solution.is_self_contained(self, ids: Set<PlaceId>) -> Bool {
   every id in ids {
     @places.get(id)?.fix is some(fix)
-      and (fix.link is not some(link) or every needed in link.needs() { ids.has(needed) })
+      and (fix.link is not some(link) or every needed in link.needed() { ids.has(needed) })
   }
 }
 
