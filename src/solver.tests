@@ -234,6 +234,19 @@ test "a chain can have 64 measurements, and mounts can't form a loop" {
   expect position("gps", [moved("move", "mast", 5, "gps")]) fails error.Error { status: 409, .. }
 }
 
+test "a mount at the end of a long traverse can be moved and measured again" {
+  entries = traverse(21) + [
+    item("pole", "ship"),
+    item("radar", "pole", :antenna),
+    measured("o1", "pole", "p21", 1, [1.0, 0.0, 0.0]),
+    measured("r1", "radar", "p21", 1, [2.0, 0.0, 0.0]),
+    moved("move", "pole", 3),
+    measured("o2", "pole", "p21", 4, [5.0, 0.0, 0.0]),
+  ]
+
+  expect position("radar", entries) == "8.1 2.1 2.1 0"
+}
+
 test "a history that would take too much work is refused" {
   var entries = List.filled_by(300, n => measured("g{n}", "gps", "bracket", 1, [0.0; 3]))
   for n in 1..=100 {
