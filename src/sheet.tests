@@ -1,4 +1,5 @@
 // The sheet that comes of drawn fieldwork, which mixes every kind of entry with moves.
+import error
 import ./chain
 import ./convention { gap_between, Offset, Rotation, ship_convention, Tolerance }
 import ./entry { Entry, Fact }
@@ -6,7 +7,7 @@ import ./export
 import ./fieldwork { Fieldwork }
 import ./plain
 import ./samples { corrected, item, logbook_of, measured, minute, moved, settled }
-import ./solver { Link }
+import ./solver { Limits, Link }
 
 fn survey_of(entries: [Entry]) -> Survey { Survey(logbook_of(entries), Tolerance {}) }
 
@@ -40,6 +41,21 @@ fn sorted_sheet(entries: [Entry]) -> Sheet {
 test "late uploads give the same sheet as timely ones" (seed: u64, conventions: [Convention; 2]) {
   var work = fieldwork.drawn(seed, 2.5, conventions)
   expect sorted_sheet(work.uploaded_late()) == sorted_sheet(work.real.entries)
+}
+
+test "the limit on a chain is a limit on the steps that it shows" (seed: u64) {
+  entries = fieldwork.drawn(seed, 0.0, [ship_convention; 3]).real.entries
+  survey = survey_of(entries)
+  frame = survey.frame("ship", "ship")
+  sizes = List.filled_by(survey.solution.places.size, id => chain.chain(survey, id, frame).size)
+  longest = sizes.max() else panic("the ship has a place")
+  _ = solver.solve(survey.logbook, Limits { chain: longest })
+  if longest > 0 {
+    expect solver.solve(survey.logbook, Limits { chain: longest - 1 }) fails error.Error {
+      status: 409,
+      ..,
+    }
+  }
 }
 
 // ## Against the truth
