@@ -90,6 +90,8 @@ Entries and people
 Limits
 - An account can create 50 vessels. A vessel has up to 100 crew, 500 items, 500 moves and 10,000
   entries. An upload has up to 2 MB, a note 1,000 bytes, and a settlement's `over` 50 ids.
-- Mounts stack up to 20 deep, and can never form a loop. A chain has up to 64 measurements.
+- Mounts stack up to 20 deep, and can never form a loop. A chain has up to 64 steps, which it may
+  use 1,000 times in all. A step counts again for each place that's found from it, here and in
+  choosing the shortest chain.
 - An upload is refused if solving the survey would take over 30,000 steps, counting one for each
   present or past position that's needed, and one for each measurement or settlement in force there.

@@ -32,18 +32,7 @@ pub data Carried { from: PlaceName, to: PlaceName }
 // Returns the steps from the ship outward, so that each needs only those before it. There are none
 // for a place that isn't located.
 pub fn chain(survey: Survey, id: PlaceId, frame: Frame) -> List<Step> {
-  var links = Map<PlaceId, Link>()
-  collect_links(survey, id, edit links)
-  links.map((place, link) => step(survey, place, link, frame))
-}
-
-fn collect_links(survey: Survey, id: PlaceId, edit links: Map<PlaceId, Link>) {
-  if links.has(id) { return }
-  link = survey.solution.places[id].fix?.link else return
-
-  // allow(may-not-terminate): each place needs only shorter chains, and the solver limits those.
-  for needed in link.needs() { collect_links(survey, needed, edit links) }
-  links[id] = link
+  survey.solution.chain(id).map((place, link) => step(survey, place, link, frame))
 }
 
 fn step(survey: Survey, id: PlaceId, link: Link, frame: Frame) -> Step {

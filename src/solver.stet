@@ -11,12 +11,17 @@ import ./logbook { Checked, Logbook }
 import ./mounts { Item, Leg, ship, Timeline }
 import ./standing { Proposal }
 
-// These keep one vessel from tying up the server. Real surveys come nowhere near them.
-pub data Limits { chain: Int = 64, work: Int = 30_000 }
+// These keep one vessel from tying up the server. Real surveys come nowhere near them. A carry can
+// use a chain's measurements several times each, and `uses` keeps the result small enough to show.
+pub data Limits { chain: Int = 64, uses: Int = 1000, work: Int = 30_000 }
 
 // A stored survey has to stay readable, even if this version finds longer chains in it than the one
 // that accepted it.
-pub const no_limits: Limits = Limits { chain: Int.max_value(), work: Int.max_value() }
+pub const no_limits: Limits = Limits {
+  chain: Int.max_value(),
+  uses: Int.max_value(),
+  work: Int.max_value(),
+}
 
 // Earlier and later than any time that can be entered.
 const dawn: Moment = Moment.from_seconds(-500_000_000_000)
@@ -53,8 +58,8 @@ pub spec fn Link.needed(self) -> [PlaceId] {
 // are the mount's places at each end of that leg.
 pub data Carry { from: PlaceId, to: PlaceId }
 
-// Where a place is, and by which link. `length` counts the measurements that it took. Only the ship
-// has no link.
+// Where a place is, and by which link. `length` counts each use of a measurement that it took. Only
+// the ship has no link.
 pub data Fix { pose: Pose, link: Link?, length: Int }
 
 // The places of a check's two ends at one time.
@@ -154,9 +159,12 @@ pub fn solve(logbook: Logbook, limits: Limits = Limits {}) -> Solution {
   solution.places[ship].fix = Fix { pose: Pose.identity(), link: none, length: 0 }
   loop {
     solution.add_links(logbook, limits.work)
-    solution.locate(logbook, limits.chain)
-    if not solution.reroute(logbook) { return solution }
+    solution.locate(logbook, limits.uses)
+    if not solution.reroute(logbook) { break }
   }
+
+  solution.check_chains(limits)
+  solution
 }
 
 pub spec fn Solution.solves(self, logbook: Logbook) -> Bool {
@@ -345,7 +353,7 @@ fn Solution.start_again(edit self) {
 
 // Spreads out from the ship, locating each place by its shortest chain, which has the least error.
 // Measurements that only lead around a loop locate nothing.
-fn Solution.locate(edit self, logbook: Logbook, max_chain: Int) {
+fn Solution.locate(edit self, logbook: Logbook, max_uses: Int) {
   loop {
     var offers = List<(PlaceId, Size, Int)>()
     for id, place in @places {
@@ -356,9 +364,7 @@ fn Solution.locate(edit self, logbook: Logbook, max_chain: Int) {
     }
 
     shortest = offers.map(offer => offer.2).min() else return
-    if shortest > max_chain {
-      fail error.conflict("A chain can have {max_chain} measurements.", code: "chain_too_long")
-    }
+    check_uses(shortest, max_uses)
 
     for (id, index, length) in offers {
       if length > shortest or @places[id].fix is not none { continue }
@@ -368,6 +374,46 @@ fn Solution.locate(edit self, logbook: Logbook, max_chain: Int) {
       @located.push(id)
     }
   }
+}
+
+fn Solution.check_chains(self, limits: Limits) {
+  for id, place in @places {
+    fix = place.fix else continue
+    if fix.length > limits.chain and @chain(id).size > limits.chain {
+      fail error.conflict("A chain can have {limits.chain} measurements.", code: "chain_too_long")
+    }
+
+    // The links that aren't in use are shown too, if they clash.
+    for link in place.links {
+      if @length_by(link) is some(length) { check_uses(length, limits.uses) }
+    }
+  }
+}
+
+fn check_uses(length: Int, max_uses: Int) {
+  if length > max_uses {
+    fail error.conflict(
+      "A chain can use its measurements {max_uses} times.",
+      code: "chain_too_long",
+    )
+  }
+}
+
+// Returns a place and all that it was located from, each with its link, and after those that it
+// needs. That's empty for the ship, and for a place that isn't located.
+pub fn Solution.chain(self, id: PlaceId) -> Map<PlaceId, Link> {
+  var links = Map<PlaceId, Link>()
+  @collect_links(id, edit links)
+  links
+}
+
+fn Solution.collect_links(self, id: PlaceId, edit links: Map<PlaceId, Link>) {
+  if links.has(id) { return }
+  link = @places[id].fix?.link else return
+
+  // allow(may-not-terminate): each place needs only shorter chains, and `locate` limits those.
+  for needed in link.needs() { @collect_links(needed, edit links) }
+  links[id] = link
 }
 
 fn Solution.length_by(self, link: Link) -> Int? {

@@ -247,6 +247,34 @@ test "a mount at the end of a long traverse can be moved and measured again" {
   expect position("radar", entries) == "8.1 2.1 2.1 0"
 }
 
+// Each level is on the deck, and is found from the one before by way of a mount that carried it. So
+// it adds three steps to the chain, and triples its uses.
+fn levels(count: Int) -> List<Entry> {
+  var entries = List<Entry>()
+  for n in 1..=count {
+    (mark, at) = (if n == 1 { Text("ship") } else { "top{n - 1}" }, u16(2 * n))
+    entries.extend([
+      item("base{n}", "ship"),
+      item("top{n}", "base{n}"),
+      measured("old{n}", "base{n}", mark, at, [0.0; 3]),
+      measured("t{n}", "top{n}", mark, at, [1.0, 0.0, 0.0]),
+      moved("move{n}", "base{n}", at + 1),
+      measured("new{n}", "base{n}", mark, at + 1, [0.0; 3]),
+    ])
+  }
+
+  entries
+}
+
+test "a chain can use its measurements 1,000 times, even if it isn't the one in use" {
+  expect position("top5", levels(5)) == "5 0 0 0"
+  direct = measured("direct", "top6", "ship", 12, [6.0, 0.0, 0.0])
+  expect position("top6", levels(6) + each(List<Entry>(), [direct])) fails error.Error {
+    status: 409,
+    ..,
+  }
+}
+
 test "a history that would take too much work is refused" {
   var entries = List.filled_by(300, n => measured("g{n}", "gps", "bracket", 1, [0.0; 3]))
   for n in 1..=100 {
