@@ -259,3 +259,16 @@ test "a clash doesn't end because its reference is moved, and hasn't been measur
 
   expect row_of("gps", entries) == (:provisional, [PlaceName { item: "mast", before: none }])
 }
+
+test "an item isn't shown as final from a mark that's in doubt" {
+  survey = survey_of([
+    item("stud", "ship", :mark),
+    item("mru", "ship", :sensor),
+    measured("s1", "stud", "ship", 1, [1.0, 0.0, 0.0]),
+    measured("s2", "stud", "ship", 2, [4.0, 0.0, 0.0]),
+    measured("u1", "mru", "ship", 1, [10.0, 0.0, 0.0]),
+  ])
+
+  expect row(survey, 2, survey.frame("ship", "ship")).status == :located
+  expect row(survey, 2, survey.frame("stud", "ship")).status == :provisional
+}
