@@ -43,6 +43,9 @@ pub data Row {
 }
 
 pub fn row(survey: Survey, item: Item, frame: Frame) -> Row {
+  // An offset is between two items, so it's final only if both are.
+  claim (result.status == :located) == (survey.is_final(item) and survey.is_final(frame.reference))
+
   description = survey.describe(item, frame)
   Row {
     name: survey.name(item),
