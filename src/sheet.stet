@@ -46,13 +46,15 @@ pub fn row(survey: Survey, item: Item, frame: Frame) -> Row {
   // An offset is between two items, so it's final only if both are.
   claim (result.status == :located) == (survey.is_final(item) and survey.is_final(frame.reference))
 
+  var status = survey.status(item)
+  if status == :located and survey.status(frame.reference) != :located { status = :provisional }
   description = survey.describe(item, frame)
   Row {
     name: survey.name(item),
     kind: survey.logbook.items[item].kind,
     is_retired: survey.logbook.items[item].is_retired,
     mounts: survey.mount_names(item),
-    status: survey.status(item),
+    status,
     offset: description?.offset,
     rotation: description?.rotation,
     waiting_for: survey.solution.missing_for(item).map(id => place_name(survey, id)),
