@@ -272,3 +272,23 @@ test "an item isn't shown as final from a mark that's in doubt" {
   expect row(survey, 2, survey.frame("ship", "ship")).status == :located
   expect row(survey, 2, survey.frame("stud", "ship")).status == :provisional
 }
+
+// The stud's old place was never measured, so one reading of the mast's old place can't be
+// compared.
+test "the sheet says what holds up a sensor that was measured from a mast's old place" {
+  shown = sorted_sheet([
+    item("mast", "ship"),
+    item("stud", "ship", :mark),
+    item("mru", "ship", :sensor),
+    measured("m1", "mast", "ship", 1, [10.0, 0.0, 0.0]),
+    measured("from-stud", "mast", "stud", 1, [9.0, 0.0, 0.0]),
+    measured("u1", "mru", "mast", 1, [2.0, 0.0, 0.0]),
+    moved("stud-move", "stud", 2),
+    measured("s1", "stud", "ship", 3, [1.0, 0.0, 0.0]),
+    moved("mast-move", "mast", 4),
+    measured("m2", "mast", "ship", 5, [20.0, 0.0, 0.0]),
+  ])
+
+  expect shown.items.map(listed => listed.status) == [:located, :located, :provisional]
+  expect json.encode(shown).contains("from-stud")
+}
