@@ -292,3 +292,22 @@ test "the sheet says what holds up a sensor that was measured from a mast's old 
   expect shown.items.map(listed => listed.status) == [:located, :located, :provisional]
   expect json.encode(shown).contains("from-stud")
 }
+
+test "for every provisional item, the sheet shows a cause somewhere in its chain" {
+  for seed in 0..200 {
+    survey = survey_of(fieldwork.drawn(u64(seed), 1.0, [ship_convention; 2]).real.entries)
+    shown = sheet(survey, survey.frame("ship", "ship"))
+    text = json.encode(shown)
+    for index, listed in shown.items {
+      if listed.status != :provisional { continue }
+      has_cause = survey.solution.chain(index + 1).any((id, _) => {
+        is_waiting = shown.items.get(id - 1) is some(own) and not own.waiting_for.is_empty()
+        is_waiting or survey.solution.places[id].links.any(link => {
+          text.contains(json.quote(survey.logbook.id(link.proposal.measurement)))
+        })
+      })
+
+      expect has_cause
+    }
+  }
+}
