@@ -14,6 +14,7 @@ pub data Sheet {
   convention: Convention,
   items: List<Row>,
   clashes: List<Clash>,
+  pending: List<Pending>,
   checks: List<Comparison>,
 }
 
@@ -26,6 +27,7 @@ pub fn sheet(survey: Survey, frame: Frame) -> Sheet {
     convention: frame.convention,
     items: survey.fitted_items().map(item => row(survey, item, frame)),
     clashes: survey.clashes.map(id => clash(survey, id, frame)),
+    pending: pending(survey),
     checks: checks.compare_all(survey),
   }
 }
@@ -85,4 +87,26 @@ fn clash(survey: Survey, id: PlaceId, frame: Frame) -> Clash {
   })
 
   Clash { place: format.Flat(place_name(survey, id)), measurements }
+}
+
+// A measurement of a located place that can't be compared with the one in use.
+pub data Pending { place: format.Flat<PlaceName>, measurement: Text, waiting_for: List<PlaceName> }
+
+// This has past places too, which can keep an item provisional though they have no row.
+fn pending(survey: Survey) -> List<Pending> {
+  solution = survey.solution
+  var found = List<Pending>()
+  for id, place in solution.places {
+    if place.fix is none { continue }
+    for link in place.links {
+      if not solution.is_pending(link) { continue }
+      found.push(Pending {
+        place: format.Flat(place_name(survey, id)),
+        measurement: survey.logbook.id(link.proposal.measurement),
+        waiting_for: solution.unlocated(link.needs()).map(needed => place_name(survey, needed)),
+      })
+    }
+  }
+
+  found
 }

@@ -35,6 +35,7 @@ fn sorted_sheet(entries: [Entry]) -> Sheet {
   found.clashes.sort_by(
     clash => (clash.place.value.item[..], clash.place.value.before?.seconds() else -1)
   )
+  found.pending.sort_by(it => (it.measurement[..], it.place.value.before?.seconds() else -1))
   found
 }
 
@@ -290,24 +291,24 @@ test "the sheet says what holds up a sensor that was measured from a mast's old 
   ])
 
   expect shown.items.map(listed => listed.status) == [:located, :located, :provisional]
-  expect json.encode(shown).contains("from-stud")
+  expect shown.pending == [
+    Pending {
+      place: format.Flat(PlaceName { item: "mast", before: minute(4) }),
+      measurement: "from-stud",
+      waiting_for: [PlaceName { item: "stud", before: minute(2) }],
+    },
+  ]
 }
 
 test "for every provisional item, the sheet shows a cause somewhere in its chain" {
   for seed in 0..200 {
     survey = survey_of(fieldwork.drawn(u64(seed), 1.0, [ship_convention; 2]).real.entries)
-    shown = sheet(survey, survey.frame("ship", "ship"))
-    text = json.encode(shown)
+    frame = survey.frame("ship", "ship")
+    shown = sheet(survey, frame)
+    causes = shown.clashes.map(clash => clash.place.value) + shown.pending.map(it => it.place.value)
     for index, listed in shown.items {
-      if listed.status != :provisional { continue }
-      has_cause = survey.solution.chain(index + 1).any((id, _) => {
-        is_waiting = shown.items.get(id - 1) is some(own) and not own.waiting_for.is_empty()
-        is_waiting or survey.solution.places[id].links.any(link => {
-          text.contains(json.quote(survey.logbook.id(link.proposal.measurement)))
-        })
-      })
-
-      expect has_cause
+      has_cause = chain.chain(survey, index + 1, frame).any(step => causes.has(step.place.value))
+      expect has_cause == (listed.status == :provisional)
     }
   }
 }

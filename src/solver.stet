@@ -489,8 +489,12 @@ pub spec fn Solution.starts_from_nowhere(self, link: Link) -> Bool {
 pub fn Solution.missing_for(self, id: PlaceId) -> List<PlaceId> {
   place = @places[id]
   stuck = place.links.filter(link => place.fix is none or @is_pending(link))
-  needs = Set.of(stuck.flat_map(link => link.needs()))
-  needs.keys().filter(needed => @places[needed].fix is none)
+  @unlocated(stuck.flat_map(link => link.needs()))
+}
+
+// Returns those of these places that aren't located, once each.
+pub fn Solution.unlocated(self, ids: [PlaceId]) -> List<PlaceId> {
+  Set.of(ids).keys().filter(id => @places[id].fix is none)
 }
 
 // Returns where each standing measurement puts a place, leaving out any that lacks a chain.
