@@ -185,6 +185,22 @@ test "a reading is applied as it was taken, if its mount wasn't measured when th
   expect solve(logbook).candidates(logbook.item("light", "item"), logbook).size == 2
 }
 
+test "a detour around one place doesn't bring back an outdated reading of another" {
+  entries = [
+    item("pin", "mast", :mark),
+    item("nowhere", "ship", :mark),
+    measured("p1", "pin", "mast", 1, [1.0, 0.0, -1.0]),
+    measured("g1", "gps", "pin", 2, [2.0, 0.0, 0.0]),
+    measured("p2", "pin", "nowhere", 7, [0.0; 3]),
+    measured("b2", "bracket", "mast", 7, [2.1, 0.0, -1.0]),
+  ] + mast_moved_aft()
+  expect position("gps", entries) == "-7 0 -6 0"
+
+  // The bracket is slid a metre along the mast.
+  slid = [moved("slid", "bracket", 8), measured("b3", "bracket", "mast", 9, [3.1, 0.0, -1.0])]
+  expect position("gps", entries + slid) == "-6 0 -6 0"
+}
+
 // A mount that's measured from one mark, moved, and measured from another. Its foot and its top are
 // measured from each other, so they can only be found by a detour through the mount's two places.
 fn needing_detour(mount: Str, first_mark: Str, second_mark: Str, at: u16) -> List<Entry> {
@@ -394,7 +410,9 @@ fn pose_on(mount: Item, item: Item, solution: Solution) -> Pose? {
 }
 
 test "whatever had a place on a mount has it again once the mount is moved and measured" {
-  for seed in 0..1000 {
+  // With these, the item needs a detour around one leg, and has to keep the others.
+  rare_seeds = [5152, 13712, 34805, 38786, 43008, 56564]
+  for seed in List.filled_by(1000, n => n) + rare_seeds {
     var rng = random.new(u64(seed))
     var real = Ship(edit rng)
     for item in 1..item_count {
