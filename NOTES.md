@@ -50,7 +50,7 @@ Time and moves
   its current position, and don't clash. They still count for what was measured from it back then,
   unless that traveled with it.
 - A move carries an item from where it was just before. If that place can't be found, the item is
-  carried straight from where it was measured.
+  carried from an earlier one, as far back as where it was measured.
 - Two reports of one item's move at the same moment have to give the same `onto`.
 - A correction keeps the item and time of what it corrects. To fix either, withdraw and enter it anew.
 

@@ -250,9 +250,9 @@ pub fn Timeline.legs(self, item: Item, start: Moment, end: Moment) -> List<Leg> 
   }
 }
 
-// Returns the last moment before one of two items was moved without the other, looking forward from
-// `start`. That's none if they've only been moved together since then.
-pub fn Timeline.last_together(self, a: Item, b: Item, start: Moment) -> Moment? {
+// Returns the last moment from `start` to `end` before one of two items was moved without the
+// other.
+pub fn Timeline.together_until(self, a: Item, b: Item, start: Moment, end: Moment) -> Moment {
   (of_a, of_b) = (shifts_after(@shifts[a], start), shifts_after(@shifts[b], start))
   var shared = 0
   while of_a.get(shared) is some(mine)
@@ -261,8 +261,8 @@ pub fn Timeline.last_together(self, a: Item, b: Item, start: Moment) -> Moment? 
     shared += 1
   }
 
-  parting = try [of_a, of_b].filter_map(shifts => shifts.get(shared)?.at).min()
-  parting - 1us
+  parting = [of_a, of_b].filter_map(shifts => shifts.get(shared)?.at).min() else return end
+  min(parting - 1us, end)
 }
 
 fn shifts_after(shifts: [Shift], start: Moment) -> [Shift] {

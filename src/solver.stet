@@ -193,7 +193,7 @@ fn Solution.place_at(edit self, item: Item, at: Moment) -> PlaceId {
 
 fn Solution.add_check(edit self, check: Checked) {
   Checked { first, second, taken_at, .. } = check
-  last = @timeline.last_together(first, second, taken_at) else dusk
+  last = @timeline.together_until(first, second, taken_at, dusk)
   when_taken = Pair { first: @place_at(first, taken_at), second: @place_at(second, taken_at) }
   latest = Pair { first: @place_at(first, last), second: @place_at(second, last) }
   @check_ends.push(CheckEnds { check, when_taken, latest })
@@ -251,7 +251,7 @@ fn Solution.link(
     // The reading holds for as long as the two travel together. From then on, each mount takes the
     // item from where it was just before. Going back any further would bring back readings that
     // have been outdated, or need places that were never measured.
-    applied_at = min(@timeline.last_together(item, reference, taken_at) else since, since)
+    applied_at = @timeline.together_until(item, reference, taken_at, since)
     return @link_by(proposal, reference, applied_at, @timeline.legs(item, applied_at, since))
   }
 
@@ -284,8 +284,86 @@ fn Solution.link_by(
 }
 
 // A link is stuck if a place along its way can't be found, as when the reference's new place was
-// measured from this very item. If the item's carrier is located, go straight from where things
-// were when the measurement was taken instead. Returns whether there's more to link or locate.
+// measured from this very item. Returns a way around that, by places that are located.
+fn Solution.detour(
+  edit self,
+  item: Item,
+  since: Moment,
+  reference: Item,
+  proposal: Proposal,
+) -> Link? {
+  claim result is not some(found) or found.proposal == proposal
+  claim identical(@places[..old @places.size], old @places)
+
+  taken_at = proposal.taken_at
+  if taken_at < since {
+    route = try @located_route(item, reference, taken_at, since)
+    return @link_by(proposal, reference, route.start, route.legs)
+  }
+
+  carrier = @timeline.carrier(item, taken_at, since)
+  is_open = carrier != ship
+    and @is_located(carrier, since)
+    and @is_located(carrier, taken_at)
+    and @is_located(reference, taken_at)
+  if not is_open { return none }
+  @link_by(proposal, reference, taken_at, [Leg { carrier, from: taken_at, to: since }])
+}
+
+// When a measurement is applied, and how its item is carried from then to the `end`.
+data Route { start: Moment, end: Moment, legs: List<Leg> = [] }
+
+// A route starts when the measurement was taken, or when the item and its reference parted. Each
+// carrier takes over from the latest route that it can, so a move only adds to the route in use.
+fn Solution.located_route(
+  edit self,
+  item: Item,
+  reference: Item,
+  taken_at: Moment,
+  end: Moment,
+) -> Route? {
+  claim identical(@places[..old @places.size], old @places)
+
+  // The item was on a leg's carrier during the earlier legs too.
+  starts = [taken_at, @timeline.together_until(item, reference, taken_at, end)]
+  var rides = List<Leg>(), can_end = false
+  for start in starts {
+    for leg in @timeline.legs(item, start, end) {
+      rides.push(Leg { ..leg, from: start })
+      if leg.to == end and @is_located(leg.carrier, end) { can_end = true }
+    }
+  }
+
+  if not can_end { return none }
+
+  var routes = List<Route>()
+  for start in starts {
+    if @is_located(reference, start) { routes.push(Route { start, end: start }) }
+  }
+
+  for ride in rides.sorted_by(ride => ride.to) {
+    if not @is_located(ride.carrier, ride.to) { continue }
+    so_far = routes.filter(route => ride.from <= route.end < ride.to)
+    for route in reverse so_far.sorted_by(route => (route.end, route.start)) {
+      if not @is_located(ride.carrier, route.end) { continue }
+      legs = route.legs + [Leg { ..ride, from: route.end }]
+      routes.push(Route { start: route.start, end: ride.to, legs })
+      break
+    }
+  }
+
+  try routes.last_where(route => route.end == end)
+}
+
+// A place that's new isn't located yet, but it's added, so `reroute` will ask again.
+fn Solution.is_located(edit self, item: Item, at: Moment) -> Bool {
+  claim identical(@places[..old @places.size], old @places)
+
+  id = @place_at(item, at)
+  @pose(id) is not none
+}
+
+// Gives stuck links their detours. Returns whether there's more to link or locate.
 fn Solution.reroute(edit self, logbook: Logbook) -> Bool {
   claim result or @linked == @places.size
 
@@ -300,16 +378,10 @@ fn Solution.reroute(edit self, logbook: Logbook) -> Bool {
       // If the item is located, this reading waits to be compared by way of its own reference.
       if @places[id].fix is not none and link.carries.is_empty() { continue }
 
-      taken_at = link.proposal.taken_at
-      carrier = @timeline.carrier(item, taken_at, since)
-      if carrier == ship { continue }
-      wanted = @place_at(carrier, since)
-      if @pose(wanted) is none { continue }
-
       reference = logbook.measured(link.proposal.measurement).reference
-      leg = Leg { carrier, from: taken_at, to: since }
-      detour = @link_by(link.proposal, reference, taken_at, [leg])
-      if @length_by(detour) is not none { detours.push((id, index, detour)) }
+      if @detour(item, since, reference, link.proposal) is some(detour) {
+        detours.push((id, index, detour))
+      }
     }
   }
 

@@ -411,7 +411,7 @@ fn pose_on(mount: Item, item: Item, solution: Solution) -> Pose? {
 
 test "whatever had a place on a mount has it again once the mount is moved and measured" {
   // With these, the item needs a detour around one leg, and has to keep the others.
-  rare_seeds = [5152, 13712, 34805, 38786, 43008, 56564]
+  rare_seeds = [5152, 13712, 34805, 38786, 43008, 56564, 68415, 137114, 398867, 457778]
   for seed in List.filled_by(1000, n => n) + rare_seeds {
     var rng = random.new(u64(seed))
     var real = Ship(edit rng)
