@@ -28,6 +28,17 @@
   unlocated. And if its ends are moved together more than once, it isn't compared with the places in
   between, though something may have been measured from those. We could hold up the export in both
   cases, which would need more measurements, and would lower the limit on moves.
+- **A new reading after a mount's move.** A bracket that only rode along on its mast is measured
+  again, 100 mm from where it should be. By rule 3 the new reading wins, and we list no clash. What was
+  measured from the bracket follows it, but an antenna on it that was measured from the deck doesn't.
+  We could list the two readings as a clash, for an engineer to settle.
+- **Two readings that agree.** A move can lengthen the chain of the one in use, so that the other
+  takes over. The item then shifts on its mount, by no more than the tolerance.
+- **A vessel that's full.** At 10,000 entries, even a settlement or a withdrawal is refused, for good.
+  One surveyor can bring that about. We could keep some room for engineers.
+- **Who can sign up.** Anyone can, and can fill 50 vessels, or build one that holds up other uploads
+  for two seconds at a time. They can also put any account on their crew, which it can't leave, and
+  taking it off again turns its retries by idempotency key into 409s. We could require invitations.
 
 ## Rules that must always hold
 1. Describing a sensor from a different mark, or in other axes, never moves it beyond rounding.
@@ -72,7 +83,7 @@ Checks and exports
 - A check never changes a position. It's compared with where its ends were when it was taken, and
   with where they are now, or last were before one moved without the other. It fails if either does.
 - Any failed check stops the export, even an old one, until the cause is corrected or it's withdrawn.
-  A check with an unlocated end is exported as `waiting`, and doesn't stop it.
+  One that can't be compared is exported as `waiting`, and doesn't stop it. See the question above.
 - A mark or a mount that's in doubt stops the export only if the offsets depend on it, or if it
   keeps a measurement in their chains from being compared.
 - Results are rounded to six decimal places of their unit. An export isn't stored, and its `revision`
