@@ -258,6 +258,77 @@ test "an engineer exports once the checks pass" with scenarios {
   })
 }
 
+// An antenna that's 5 m from the foot of its mast.
+fn antenna_on_mast() -> List<Entry> {
+  [
+    item("mast", "ship"),
+    item("gps", "mast", :antenna),
+    measured("m1", "mast", "ship", 0, [10.0, 0.0, -5.0]),
+    measured("g1", "gps", "mast", 1, [0.0, 3.0, -4.0]),
+  ]
+}
+
+fn mast_moved() -> List<Entry> {
+  [moved("move", "mast", 60), measured("m2", "mast", "ship", 61, [12.0, 0.0, -5.0])]
+}
+
+test "a check whose end is withdrawn stops the export, until that's located again" with scenarios {
+  with_server(() => {
+    eve = sign_up("eve")
+    vessel = add_vessel(eve)
+    _ = upload(
+      eve,
+      vessel,
+      antenna_on_mast() + [
+        item("k", "ship", :mark),
+        measured("k1", "k", "ship", 0, [10.0, 0.0, -5.0]),
+        checked("c", "k", "gps", 2, 6.0),
+      ],
+    )
+
+    expect eve.get("{vessel}/sheet").json_at("checks.0.difference_mm") == "1000.000000"
+    _ = upload(eve, vessel, [withdrawn("w", "k1")])
+    refused = eve.get("{vessel}/export")
+    expect refused.status() == 409 and refused.text_at("error") == "not_ready"
+    expect refused.json_at("waiting_checks") == `["c"]`
+    expect refused.json_at("failed_checks") == "[]" and refused.json_at("unsettled_items") == "[]"
+
+    _ = upload(eve, vessel, [measured("k2", "k", "ship", 5, [10.0, 3.0, -3.0])])
+    expect eve.get("{vessel}/export").text_at("checks.0.outcome") == "passed"
+  })
+}
+
+test "a check whose end is read from nowhere stops the export, until it's withdrawn"
+    with scenarios {
+  with_server(() => {
+    eve = sign_up("eve")
+    vessel = add_vessel(eve)
+    _ = upload(
+      eve,
+      vessel,
+      antenna_on_mast() + mast_moved() + [
+        item("k", "mast", :mark),
+        item("stn", "ship", :mark),
+        measured("k1", "k", "mast", 2, [0.0, 3.0, 0.0]),
+        checked("c", "k", "gps", 62, 5.0),
+      ],
+    )
+
+    failed = eve.get("{vessel}/export")
+    _ = upload(eve, vessel, [measured("k2", "k", "stn", 63, [1.0, 0.0, 0.0])])
+    sheet = eve.get("{vessel}/sheet")
+    expect sheet.text_at("items.2.status") == "waiting"
+    expect sheet.text_at("checks.0.outcome") == "waiting"
+    waiting = eve.get("{vessel}/export")
+    expect waiting.status() == 409 and waiting.json_at("waiting_checks") == `["c"]`
+    expect failed.json_at("failed_checks") == `["c"]` and failed.json_at("waiting_checks") == "[]"
+
+    _ = upload(eve, vessel, [withdrawn("w", "c")])
+    expect eve.get("{vessel}/export").json_at("sensors.0.offset")
+      == `{"x":12.000000,"y":3.000000,"z":-9.000000}`
+  })
+}
+
 test "an engineer fixes an item that was declared on the wrong mount" with scenarios {
   with_rigged_vessel((eve, sam, vessel) => {
     fix = `{"entries":[{"type":"amendment","id":"fix","item":"mru","mount":"mast"}]}`
