@@ -41,6 +41,12 @@ pub fn export(survey: Survey, frame: Frame) -> Export {
   // Offsets are refused only when one of them is in doubt, and always then.
   claim succeeds == is_ready(survey, frame)
 
+  // Nothing is exported that a check has yet to confirm.
+  claim if succeeds {
+    result.checks.size == survey.solution.check_ends.size
+      and every check in result.checks { check.outcome == :passed }
+  }
+
   equipment = survey.equipment()
   var needed = copy equipment
   needed.push_unique(frame.reference)

@@ -135,7 +135,7 @@ test "a doubt reaches exactly the items whose chains pass through it, and stops 
     frame = survey.frame("ship", "ship")
     shown = sheet(survey, frame)
     doubted = shown.clashes.map(clash => clash.place.value) + pending_places(survey)
-    var is_ready = shown.checks.all(check => check.outcome != :failed)
+    var is_ready = shown.checks.all(check => check.outcome == :passed)
     for index, listed in shown.items {
       steps = chain.chain(survey, index + 1, frame)
       has_doubt = steps.any(step => doubted.has(step.place.value))
