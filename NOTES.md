@@ -23,11 +23,6 @@
 - **A clash that a reference's new reading resolves.** Two measurements from different marks clash,
   and one mark is then measured again, so that they agree. We list no clash for them, though nobody
   settled it. If the mark's own readings clash, that's listed, and holds up what's located from it.
-- **A check that can't be compared, or that several moves have followed.** A check with an unlocated
-  end doesn't stop the export, even if it failed before a withdrawal or a new reading left that end
-  unlocated. And if its ends are moved together more than once, it isn't compared with the places in
-  between, though something may have been measured from those. We could hold up the export in both
-  cases, which would need more measurements, and would lower the limit on moves.
 - **A new reading after a mount's move.** A bracket that only rode along on its mast is measured
   again, 100 mm from where it should be. By rule 3 the new reading wins, and we list no clash. What was
   measured from the bracket follows it, but an antenna on it that was measured from the deck doesn't.
@@ -46,7 +41,8 @@
 3. A measurement taken before a physical move never overwrites one taken afterward, whichever is
    uploaded first, and even if it's corrected or an engineer prefers it.
 4. When two measurements clash, only a person decides which is right.
-5. No offsets are exported while a sensor is unlocated, rests on a clash, or a check distance fails.
+5. No offsets are exported while a sensor is unlocated, rests on a clash, or a check has failed or is
+   waiting.
 6. What I've entered is never lost, changed or entered twice.
 7. Only a vessel's crew can see or add to its survey, and only its engineers settle and export.
 
@@ -80,10 +76,10 @@ Clashes
 - A vessel's tolerance is fixed when it's created.
 
 Checks and exports
-- A check never changes a position. It's compared with where its ends were when it was taken, and
-  with where they are now, or last were before one moved without the other. It fails if either does.
+- A check never changes a position.
 - Any failed check stops the export, even an old one, until the cause is corrected or it's withdrawn.
-  One that can't be compared is exported as `waiting`, and doesn't stop it. See the question above.
+  So does one that's `waiting`, whether or not it ever failed, until its ends are located or it's
+  withdrawn.
 - A mark or a mount that's in doubt stops the export only if the offsets depend on it, or if it
   keeps a measurement in their chains from being compared.
 - Results are rounded to six decimal places of their unit. An export isn't stored, and its `revision`

@@ -31,6 +31,7 @@ pub fn compare_all(survey: Survey) -> List<Comparison> {
   claim result.size == survey.solution.check_ends.size
   claim every index, ends in survey.solution.check_ends {
     (result[index].outcome == :failed) == is_contradicted(survey, ends)
+      and (result[index].outcome == :passed) == is_confirmed(survey, ends)
   }
 
   survey.solution.check_ends.map(ends => compare(survey, ends))
@@ -38,6 +39,23 @@ pub fn compare_all(survey: Survey) -> List<Comparison> {
 
 pub spec fn is_contradicted(survey: Survey, ends: CheckEnds) -> Bool {
   contradicts(survey, ends.when_taken, ends.check) or contradicts(survey, ends.latest, ends.check)
+}
+
+// Nothing contradicts the check, and its ends are located: where they are now, or if they have
+// parted, where they were when it was taken.
+pub spec fn is_confirmed(survey: Survey, ends: CheckEnds) -> Bool {
+  pair = if is_present(survey, ends.latest) { ends.latest } else { ends.when_taken }
+  is_located(survey, pair) and not is_contradicted(survey, ends)
+}
+
+spec fn is_present(survey: Survey, pair: Pair) -> Bool {
+  places = survey.solution.places
+  places.get(pair.first)?.until is none and places.get(pair.second)?.until is none
+}
+
+spec fn is_located(survey: Survey, pair: Pair) -> Bool {
+  places = survey.solution.places
+  places.get(pair.first)?.fix is not none and places.get(pair.second)?.fix is not none
 }
 
 // Both places are located, and their distance is further from the measured one than is tolerated.
@@ -53,6 +71,7 @@ spec fn contradicts(survey: Survey, pair: Pair, check: Checked) -> Bool {
 // or if the ends have parted, with those from when the check was taken.
 fn compare(survey: Survey, ends: CheckEnds) -> Comparison {
   claim (result.outcome == :failed) == is_contradicted(survey, ends)
+  claim (result.outcome == :passed) == is_confirmed(survey, ends)
 
   latest = compare_with(survey, ends.latest, ends.check)
   if latest.outcome == :failed { return latest }
@@ -62,6 +81,8 @@ fn compare(survey: Survey, ends: CheckEnds) -> Comparison {
 
 fn compare_with(survey: Survey, pair: Pair, check: Checked) -> Comparison {
   claim (result.outcome == :failed) == contradicts(survey, pair, check)
+  claim (result.outcome != :waiting) == is_located(survey, pair)
+  claim result.is_current == is_present(survey, pair)
 
   before = [pair.first, pair.second].filter_map(id => survey.solution.places[id].until).min()
   computed = distance_between(survey, pair)

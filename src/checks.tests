@@ -85,7 +85,7 @@ fn failing(real: Ship) -> List<Text> {
 }
 
 // Readings from after a move say nothing about a mistake from before it. Only the places between
-// two moves of both ends are let off, and NOTES.md asks the owner about those.
+// two moves of both ends are let off, as README.md says.
 test "no move, and no reading after it, clears a check that had failed" (seed: u64) {
   var rng = random.new(seed)
   var real = Ship(edit rng), tapes = Map<Text, (Int, Int)>()

@@ -34,7 +34,12 @@ pub data Sensor {
 }
 
 // What has to be put right first.
-pub data NotReady { unsettled_items: List<Text>, failed_checks: List<Text> }
+pub data NotReady {
+  unsettled_items: List<Text>,
+  failed_checks: List<Text>,
+  waiting_checks: List<Text>,
+}
+
 pub NotReady is Json
 
 pub fn export(survey: Survey, frame: Frame) -> Export {
@@ -53,10 +58,12 @@ pub fn export(survey: Survey, frame: Frame) -> Export {
   unsettled = needed.filter(item => survey.status(item) != :located)
   comparisons = checks.compare_all(survey)
   failed = comparisons.filter(comparison => comparison.outcome == :failed)
-  if not unsettled.is_empty() or not failed.is_empty() {
+  waiting = comparisons.filter(comparison => comparison.outcome == :waiting)
+  if not unsettled.is_empty() or not failed.is_empty() or not waiting.is_empty() {
     fail NotReady {
       unsettled_items: unsettled.map(item => Text(survey.name(item))),
       failed_checks: failed.map(comparison => comparison.id),
+      waiting_checks: waiting.map(comparison => comparison.id),
     }
   }
 
@@ -82,7 +89,7 @@ pub fn export(survey: Survey, frame: Frame) -> Export {
 spec fn is_ready(survey: Survey, frame: Frame) -> Bool {
   survey.is_final(frame.reference)
     and (every item: Item { not survey.is_in_service(item) or survey.is_final(item) })
-    and every ends in survey.solution.check_ends { not checks.is_contradicted(survey, ends) }
+    and every ends in survey.solution.check_ends { checks.is_confirmed(survey, ends) }
 }
 
 fn sensor(survey: Survey, item: Item, frame: Frame) -> Sensor {

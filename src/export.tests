@@ -40,6 +40,14 @@ test "nothing is exported while a sensor is in doubt, or a check fails" {
   expect refusal([checked("c", "gps", "mru", 2, 8.1)]) == ([], ["c"])
 }
 
+test "nothing is exported while a check is waiting, even if it never failed" {
+  expect export_after([checked("c", "gps", "stud", 2, 8.0)]) fails NotReady {
+    unsettled_items: [],
+    failed_checks: [],
+    waiting_checks: ["c"],
+  }
+}
+
 test "a later reading between two that clash doesn't let the export through" {
   far = measured("u2", "mru", "ship", 2, [3.008, 0.0, 0.0])
   expect refusal([far, measured("u3", "mru", "ship", 3, [3.004, 0.0, 0.0])]) == (["mru"], [])

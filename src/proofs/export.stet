@@ -18,11 +18,11 @@ spec fn is_located_from(survey: Survey, id: PlaceId, needed: PlaceId) -> Bool {
 }
 
 // `trusted` has the sensors and the reference, with all that they were located from. If nothing
-// there is in doubt and no check fails, a doubt elsewhere doesn't stop the export.
+// there is in doubt and every check passes, a doubt elsewhere doesn't stop the export.
 pub proof fn a_sound_survey_is_exported(survey: Survey, frame: Frame, trusted: Set<PlaceId>) {
   require survey.is_worked_out(), survey.is_sound(trusted), trusted.has(frame.reference)
   require every item: Item { not survey.is_in_service(item) or trusted.has(item) }
-  require every ends in survey.solution.check_ends { not checks.is_contradicted(survey, ends) }
+  require every ends in survey.solution.check_ends { checks.is_confirmed(survey, ends) }
 
   claim is_ready(survey, frame)
 
