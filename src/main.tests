@@ -329,6 +329,32 @@ test "a check whose end is read from nowhere stops the export, until it's withdr
   })
 }
 
+test "across a mount's move, an engineer can keep only the later reading" with scenarios {
+  with_server(() => {
+    eve = sign_up("eve")
+    vessel = add_vessel(eve)
+    _ = upload(
+      eve,
+      vessel,
+      antenna_on_mast() + mast_moved() + [
+        item("mru", "ship", :sensor),
+        measured("u1", "mru", "gps", 2, [0.0, 0.0, 9.0]),
+        measured("g2", "gps", "mast", 62, [0.0, 3.3, -4.0]),
+      ],
+    )
+
+    expect upload(eve, vessel, [settled("s", "g1", "g2")]).text_at("error") == "across_move"
+    across_own = [moved("own", "gps", 61), settled("s", "g2", "g1")]
+    expect upload(eve, vessel, across_own).text_at("error") == "across_move"
+
+    expect upload(eve, vessel, [settled("s", "g2", "g1")]).status() == 200
+    exported = eve.get("{vessel}/export")
+    expect exported.json_at("sensors.0.offset") == `{"x":12.000000,"y":3.300000,"z":-9.000000}`
+    expect exported.json_at("sensors.1.offset") == `{"x":10.000000,"y":3.300000,"z":0.000000}`
+    expect exported.text_at("sensors.1.chain.1.settlement") == "s"
+  })
+}
+
 test "an engineer fixes an item that was declared on the wrong mount" with scenarios {
   with_rigged_vessel((eve, sam, vessel) => {
     fix = `{"entries":[{"type":"amendment","id":"fix","item":"mru","mount":"mast"}]}`
