@@ -1,7 +1,9 @@
 // An item that's measured again after a mount above it has moved.
+import random { Rng }
 import ./convention { Tolerance }
 import ./entry { Entry }
 import ./export
+import ./model { item_count, name, Ship }
 import ./samples {
   checked, corrected, item, logbook_of, measured, minute, moved, settled, withdrawn,
 }
@@ -139,4 +141,112 @@ test "a move and a new reading don't end a clash that nobody settled" {
     == "gps provisional 12 3 -9, clash g2 0 other 8 g1 0: refused"
   expect summary(entries + [g2_from_mast(3.004)])
     == "gps provisional 12 3.004 -9, clash g2 0 other 4 g1 4: refused"
+}
+
+// ## Against a model of a real ship
+
+const sensor = item_count - 1
+
+// `stay` counts the sensor's own moves until then.
+data Reading { id: Text, stay: Int, is_good: Bool }
+
+// A stud on the deck, which was measured from the sensor at some time, and is truly at the origin.
+data Stud { name: Text, stay: Int }
+
+// Mounts and marks are moved, and are measured only now and then, but without error. Some of the
+// sensor's readings are wrong, each in its own way.
+data History { entries: List<Entry>, readings: List<Reading>, studs: List<Stud> }
+
+fn History.new(seed: u64) -> History {
+  var rng = random.new(seed)
+  var real = Ship(edit rng), readings = List<Reading>(), studs = List<Stud>(), stay = 0
+  diligence = 1 + rng.below(4)
+  for round in 0..7 {
+    for other in 1..sensor {
+      if rng.below(4) < diligence { real.measure(other, rng.below(other)) }
+    }
+
+    for _ in 0..rng.below(3) {
+      reading = Reading { id: "r{readings.size}", stay, is_good: rng.below(3) != 0 }
+      reference = rng.below(sensor)
+      var seen = real.seen(sensor, reference)
+      if not reading.is_good { seen[0][3] += F64(1 + readings.size) }
+      real.enter(reading.id, sensor, reference, seen)
+      readings.push(reading)
+    }
+
+    stud = item_count + round
+    real.entries.push(item(name(stud), "ship", :mark))
+    real.enter("stud{round}", stud, sensor, real.seen(0, sensor))
+    studs.push(Stud { name: name(stud), stay })
+
+    moving = if rng.below(2) == 0 { real.mounts[sensor] } else { rng.below(item_count) }
+    if moving == sensor { stay += 1 }
+    if moving != 0 { real.move(moving, edit rng) }
+  }
+
+  History { entries: real.entries, readings, studs }
+}
+
+// The times that a reading can be carried to, as shown by the studs that it locates on its own.
+fn History.reach(self, reading: Reading) -> Set<Text> {
+  others = @readings.filter(other => other != reading).map(other => other.id)
+  shown = sheet_of(@entries.filter(entry => not others.has(entry.id)))
+  placed = shown.items.filter(row => row.offset is not none).map(row => row.name)
+  Set.of(@studs.map(stud => stud.name).filter(stud => placed.has(stud)))
+}
+
+fn expect_every_disagreement_is_shown(seed: u64) {
+  history = History(seed)
+  survey = survey_of(history.entries)
+  clashes = sheet_of(history.entries).clashes.map(clash => clash.measurements.map(it => it.id))
+  reaches = history.readings.map(reading => history.reach(reading))
+  var contradicted = Set<Text>()
+  for i, a in history.readings {
+    for j, b in history.readings[..i] {
+      is_listed = clashes.any(ids => ids.has(a.id) and ids.has(b.id))
+      if a.stay != b.stay { expect not is_listed }
+      if not (a.is_good and b.is_good) and reaches[i].has_any(reaches[j]) {
+        expect is_listed
+        contradicted.extend([a.id, b.id])
+      }
+    }
+  }
+
+  for ids in clashes {
+    expect history.readings.any(it => ids.has(it.id) and not it.is_good)
+  }
+
+  for fitted in survey.fitted_items() {
+    rests_on = survey.solution.chain(fitted).values().map(link => link.proposal.measurement)
+    if rests_on.any(position => contradicted.has(survey.logbook.id(position))) {
+      expect survey.status(fitted) == :provisional
+    }
+  }
+}
+
+test "two readings that disagree at any moment clash, and nothing final rests on either" {
+  for seed in 0..400 { expect_every_disagreement_is_shown(u64(seed)) }
+}
+
+test "once a good reading is kept over the bad ones before it, what they located is put right" (
+  seed: u64,
+) {
+  history = History(seed)
+  kept = history.readings.last_where(reading => reading.is_good) else return
+  var entries = copy history.entries, is_earlier = true
+  for reading in history.readings {
+    if reading == kept { is_earlier = false }
+    if reading.is_good or reading.stay != kept.stay { continue }
+    id = "not-{reading.id}"
+    entries.push(
+      if is_earlier { settled(id, kept.id, reading.id) } else { withdrawn(id, reading.id) }
+    )
+  }
+
+  rows = sheet_of(entries).items
+  for stud in history.studs.filter(stud => stud.stay == kept.stay) {
+    at = rows.first_where(row => row.name == stud.name)?.offset else continue
+    expect at.x == 0 and at.y == 0 and at.z == 0
+  }
 }
