@@ -71,8 +71,12 @@ Clashes
   overruled, corrected or withdrawn. But it's ignored if its reference has no measurement at all.
 - Measurements that only lead around a loop are accepted, and leave their items `waiting`. That
   includes a mount whose only measurement since a move is from something that the mount carried there.
-- A settlement overrules only the measurements that it names. It's refused if a move separates them
-  from the one that it keeps, and it lapses if that one is withdrawn. A later one can reverse it.
+- A settlement overrules only the measurements that it names, and it lapses if the one that it keeps
+  is withdrawn. A later one can reverse it.
+- Across a mount's move, an engineer can keep only the later measurement. The earlier is then
+  overruled for its own time too, and if no other is left for that time, the kept one takes its place.
+  Keeping the earlier is refused with `across_move`, as is settling across the item's own move. If
+  the move is reported afterward, such a settlement stops overruling what's on the other side.
 - A vessel's tolerance is fixed when it's created.
 
 Checks and exports

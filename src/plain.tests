@@ -43,12 +43,12 @@ fn taken_at(entry: Entry, item: Str, live: [Entry]) -> Moment? {
 }
 
 // The last decision that names a measurement is the one that holds.
-fn is_overruled(id: Str, live: [Entry], is_in_stretch: fn(Str) -> Bool) -> Bool {
+fn is_overruled(id: Str, live: [Entry], can_overrule: fn(Str) -> Bool) -> Bool {
   for entry in reverse live {
     match entry.fact.value {
       :correction(given) if given.corrects == id => return true
       :settlement(given) if given.keep == id => return false
-      :settlement(given) if given.over.any(it => it == id) and is_in_stretch(given.keep) =>
+      :settlement(given) if given.over.any(it => it == id) and can_overrule(given.keep) =>
         return true
       else => {}
     }
@@ -69,4 +69,30 @@ pub fn counting_now(item: Str, entries: [Entry]) -> List<Text> {
 
   ids = readings.map(((id, _)) => id)
   ids.filter(id => not is_overruled(id, live, kept => ids.any(it => it == kept))).sorted()
+}
+
+// `stretch` counts the moves that had taken the item along by then, and `stay` just its own.
+data Reading { id: Text, stretch: Int, stay: Int }
+
+// Returns the ids of the measurements that count for where an item was at a time, in order of id.
+// That's none if they're all overruled, since the one that was kept then counts.
+pub fn counting_at(item: Str, at: Moment, entries: [Entry]) -> List<Text>? {
+  live = entries.filter(entry => not is_withdrawn(entry.id, entries))
+  shifts = moves(live).filter(move => takes_along(move, item, live))
+  now = reading_at("", at, item, shifts)
+  readings = live
+    .filter_map(entry => reading_at(entry.id, try taken_at(entry, item, live), item, shifts))
+    .filter(reading => reading.stay == now.stay)
+  stretches = readings.map(reading => reading.stretch)
+  stretch = stretches.filter(it => it <= now.stretch).max() else stretches.min() else return []
+
+  kept_later = readings.filter(reading => reading.stretch >= stretch).map(reading => reading.id)
+  ids = readings.filter(reading => reading.stretch == stretch).map(reading => reading.id)
+  left = ids.filter(id => not is_overruled(id, live, kept => kept_later.any(it => it == kept)))
+  if left.is_empty() { none } else { left.sorted() }
+}
+
+fn reading_at(id: Str, at: Moment, item: Str, shifts: [Move]) -> Reading {
+  past = shifts.filter(move => move.moved_at <= at)
+  Reading { id, stretch: past.size, stay: past.count(move => move.item == item) }
 }

@@ -27,6 +27,20 @@ test "at every point of a late upload, the measurements that count are those tha
   }
 }
 
+test "the measurements that count for each past place are those that should" (seed: u64) {
+  var work = fieldwork.drawn(seed, 0.0, [ship_convention; 3])
+  entries = work.uploaded_late()
+  survey = survey_of(entries)
+  for place in survey.solution.places {
+    if plain.counting_at(survey.name(place.item), place.since, entries) is some(expected) {
+      expect place.links.map(link => Text(survey.logbook.id(link.proposal.measurement))).sorted()
+        == expected
+    } else {
+      expect not place.links.is_empty() and place.until is not none
+    }
+  }
+}
+
 // Checks, and the past places that they bring in, are listed in the order of their upload.
 fn sorted_sheet(entries: [Entry]) -> Sheet {
   survey = survey_of(entries)

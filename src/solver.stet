@@ -9,7 +9,7 @@ import error
 import ./convention { Gap, gap_between, Pose }
 import ./logbook { Checked, Logbook }
 import ./mounts { Item, Leg, ship, Timeline }
-import ./standing { Proposal }
+import ./standing { Overruled, Proposal }
 
 // These keep one vessel from tying up the server. Real surveys come nowhere near them. A carry can
 // use a chain's measurements several times each, and `uses` keeps the result small enough to show.
@@ -74,6 +74,7 @@ pub type Solution {
   pub readonly proposals: List<List<Proposal>>,  // by item
   pub readonly places: List<Place> = [],
   pub readonly check_ends: List<CheckEnds> = [],
+  overruled: List<Overruled>,   // by item
   located: List<PlaceId> = [],  // each after those that it needs
   place_ids: Map<(Item, Moment), PlaceId> = Map(),
   linked: Size = 0,  // how many of the places have their links
@@ -141,7 +142,12 @@ pub fn solve(logbook: Logbook, limits: Limits = Limits {}) -> Solution {
     )
   }
 
-  var solution = Solution { timeline, proposals: logbook.proposals() }
+  proposals = logbook.proposals()
+  overruled = List.filled_by(proposals.size, item => {
+    standing.overruled_later(proposals[item], timeline.shifts[item])
+  })
+
+  var solution = Solution { timeline, proposals, overruled }
   for item in 0..logbook.items.size {
     invariant solution.places.size == item
     invariant every done in 0..item { solution.has_current_place(done) }
@@ -206,22 +212,21 @@ fn Solution.add_links(edit self, logbook: Logbook, max_work: Int) {
   while @linked < @places.size {
     id = @linked
     (item, since) = (@places[id].item, @places[id].since)
-    in_force = standing.in_force(@proposals[item], @timeline.shifts[item], since)
-    @work += 1 + in_force.size
+    (counting, looked_at) =
+      standing.counting(@proposals[item], @timeline.shifts[item], since, @overruled[item])
+    @work += 1 + looked_at
     if @work > max_work {
       fail error.conflict("The survey's history is too intricate to work out.", code: "quota")
     }
 
     // Ties go by id, so that the order of uploads makes no difference.
-    latest_first = standing.standing(in_force).sorted_by(proposal => {
+    latest_first = counting.sorted_by(proposal => {
       (-proposal.taken_at.micros(), logbook.id(proposal.measurement))
     })
 
     spec (own, shifts) = (@proposals[item], @timeline.shifts[item])
     prove if every shift in shifts { shift.at <= since } {
       standing.is_current_choice(latest_first, own, shifts)
-    } by {
-      standing.choice_is_current(own, shifts, in_force, latest_first)
     }
 
     var links = List<Link>()

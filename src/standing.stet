@@ -147,6 +147,62 @@ spec fn has_measurement(proposals: [Proposal], measurement: Size) -> Bool {
   any proposal in proposals { proposal.measurement == measurement }
 }
 
+// The measurements that an engineer has overruled in favor of one from after a mount's move, each
+// with the time of the one that was kept.
+pub type Overruled = Map<Size, Moment>
+
+// A settlement never reaches forward over a move, nor back over the item's own.
+pub fn overruled_later(proposals: [Proposal], shifts: [Shift]) -> Overruled {
+  var overruled = Overruled(), times = Map<Size, Moment>()
+  for proposal in proposals {
+    times[proposal.measurement] = proposal.taken_at
+    _ = overruled.swap_remove(proposal.measurement)
+    if proposal.replaces.is_empty() { continue }
+
+    stay = span_around(shifts, proposal.taken_at, own_only: true)
+    stretch = span_around(shifts, proposal.taken_at, own_only: false)
+    for replaced in proposal.replaces {
+      if times.get(replaced) is some(at) and stay.has(at) and not stretch.starts_by(at) {
+        overruled[replaced] = proposal.taken_at
+      }
+    }
+  }
+
+  overruled
+}
+
+// Returns the proposals that say where an item was at a time, and how many it had to look at. If
+// all that are in force have been overruled, those from the time of the kept one take their place.
+pub fn counting(
+  proposals: [Proposal],
+  shifts: [Shift],
+  at: Moment,
+  overruled: Overruled,
+) -> (List<Proposal>, Int) {
+  claim every used in result.0 { proposals.has(used) }
+  claim if every shift in shifts { shift.at <= at } {
+    is_current_choice(result.0, proposals, shifts)
+  }
+
+  var from = at, looked_at = 0
+  loop {
+    invariant from == at or not every shift in shifts { shift.at <= at }
+
+    usable = in_force(proposals, shifts, from)
+    looked_at += usable.size
+    chosen = standing(usable)
+    if shifts.all(shift => shift.at <= from) {
+      proof choice_is_current(proposals, shifts, usable, chosen)
+      return (chosen, looked_at)
+    }
+
+    left = chosen.filter(proposal => not overruled.has(proposal.measurement))
+    if chosen.is_empty() or not left.is_empty() { return (left, looked_at) }
+    from = chosen.filter_map(proposal => overruled.get(proposal.measurement)).max()
+      else panic("each was overruled")
+  }
+}
+
 // Whether the item has been moved since this was taken, or has been taken along and then measured.
 pub spec fn is_outdated(given: Proposal, proposals: [Proposal], shifts: [Shift]) -> Bool {
   any shift in shifts {
@@ -167,7 +223,7 @@ pub spec fn is_current_choice(chosen: [Proposal], proposals: [Proposal], shifts:
     }
 }
 
-pub proof fn choice_is_current(
+proof fn choice_is_current(
   proposals: [Proposal],
   shifts: [Shift],
   usable: [Proposal],

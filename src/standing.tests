@@ -41,3 +41,29 @@ test "a measurement stands until one replaces it, and an engineer can bring it b
   expect measurements_standing([(1, []), (2, []), (1, [2]), (3, [])]) == [1, 3]
   expect measurements_standing([(1, []), (2, []), (1, [2]), (2, [1])]) == [2]
 }
+
+fn reading(second: u16) -> Proposal {
+  Proposal { entry: second, measurement: second, taken_at: at(second) }
+}
+
+fn keeping(second: u16, over: u16) -> Proposal { Proposal { ..reading(second), replaces: [over] } }
+
+// Readings are taken at 1, 3, 5 and 7, and the mount is moved between each two unless it's given.
+fn counting_at(now: u16, decisions: [Proposal], middle: Shift = mount_move(4)) -> List<Size> {
+  proposals = [reading(1), reading(3), reading(5), reading(7)] + decisions
+  shifts = [mount_move(2), middle, mount_move(6)]
+  (found, _) = counting(proposals, shifts, at(now), overruled_later(proposals, shifts))
+  found.map(proposal => proposal.measurement)
+}
+
+test "a reading that's kept from after a mount's move takes the place of the one it overrules" {
+  expect counting_at(3, [keeping(7, 3)]) == [7]
+  expect counting_at(1, [keeping(7, 3)]) == [1]
+  expect counting_at(1, [keeping(3, 1), keeping(5, 3)]) == [5]
+}
+
+test "a settlement doesn't reach forward over a move, or back over the item's own" {
+  expect counting_at(5, [keeping(3, 5)]) == [5]
+  expect counting_at(3, [keeping(5, 3)], own_move(4)) == [3]
+  expect counting_at(3, [keeping(5, 3), keeping(3, 5)]) == [3]
+}

@@ -60,13 +60,15 @@ pub spec fn Survey.has_own_doubt(self, id: PlaceId) -> Bool {
     })
 }
 
-// Refuses a settlement between measurements that a move separates. It would have no effect, and the
-// engineer should know that. Only the whole survey can tell, since the move may be of any mount.
+// Refuses a settlement across the item's own move, or one that keeps a measurement over another
+// from after a mount's move. It would have no effect, and the engineer should know that. Only the
+// whole survey can tell, since the move may be of any mount.
 pub fn Survey.check_settlement(self, settlement: Settlement) {
   kept = @logbook.measured_as(settlement.keep)
   for id in settlement.over {
     overruled = @logbook.measured_as(id)
-    if @solution.timeline.carrier(kept.item, kept.taken_at, overruled.taken_at) != ship {
+    carrier = @solution.timeline.carrier(kept.item, kept.taken_at, overruled.taken_at)
+    if carrier == kept.item or (carrier != ship and kept.taken_at < overruled.taken_at) {
       refusal = error.conflict("was taken on the other side of a move", code: "across_move")
       fail error.with_field(refusal, "over")
     }
