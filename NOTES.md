@@ -23,10 +23,6 @@
 - **A clash that a reference's new reading resolves.** Two measurements from different marks clash,
   and one mark is then measured again, so that they agree. We list no clash for them, though nobody
   settled it. If the mark's own readings clash, that's listed, and holds up what's located from it.
-- **A new reading after a mount's move.** A bracket that only rode along on its mast is measured
-  again, 100 mm from where it should be. By rule 3 the new reading wins, and we list no clash. What was
-  measured from the bracket follows it, but an antenna on it that was measured from the deck doesn't.
-  We could list the two readings as a clash, for an engineer to settle.
 - **Two readings that agree.** A move can lengthen the chain of the one in use, so that the other
   takes over. The item then shifts on its mount, by no more than the tolerance.
 - **A vessel that's full.** At 10,000 entries, even a settlement or a withdrawal is refused, for good.
@@ -40,7 +36,8 @@
 2. Moving a mount affects exactly the items attached beneath it.
 3. A measurement taken before a physical move never overwrites one taken afterward, whichever is
    uploaded first, and even if it's corrected or an engineer prefers it.
-4. When two measurements clash, only a person decides which is right.
+4. When two measurements clash, only a person decides which is right. Moving a mount never settles
+   a disagreement about where something sits on it.
 5. No offsets are exported while a sensor is unlocated, rests on a clash, or a check has failed or is
    waiting.
 6. What I've entered is never lost, changed or entered twice.
@@ -53,9 +50,9 @@ Time and moves
 - What's measured at the very moment of a move counts as measured afterward.
 - A moved item has no position until it's measured again, and nor has what's beneath it, unless that
   has been measured since from something that's located. An old position is never shown in its place.
-- Once an item has been measured after its mount's move, its earlier measurements no longer count for
-  its current position, and don't clash. They still count for what was measured from it back then,
-  unless that traveled with it.
+- Once an item has been measured after its mount's move, its earlier measurements no longer give its
+  current position. They still count for what was measured from it back then, unless that traveled
+  with it.
 - A move carries an item from where it was just before. If that place can't be found, the item is
   carried from an earlier one, as far back as where it was measured.
 - Two reports of one item's move at the same moment have to give the same `onto`.
@@ -66,6 +63,11 @@ Clashes
   the first by id. They're never averaged.
 - They clash if any two are further apart than the vessel's tolerance, in position or direction, even
   if the one in use is close to both. The `gap` that's listed for each is from the one in use.
+- An item's measurements from either side of a mount's move are compared too, however many such moves
+  lie between, but never those from either side of its own. Whatever rests on any measurement that
+  such a clash lists is `provisional`.
+- That clash is listed for the last place that they can be carried to, which has `before` if it's a
+  past one. If the item has no position there, each `gap` is from the first that's listed.
 - A measurement can't be compared while its reference isn't located, or the place that its mount has
   since been moved from. Its item is then `provisional`, until that's located or the measurement is
   overruled, corrected or withdrawn. But it's ignored if its reference has no measurement at all.
@@ -105,4 +107,5 @@ Limits
   use 1,000 times in all. A step counts again for each place that's found from it, here and in
   choosing the shortest chain.
 - An upload is refused if solving the survey would take over 30,000 steps, counting one for each
-  present or past position that's needed, and one for each measurement or settlement in force there.
+  present or past position that's needed, and one for each measurement or settlement in force there
+  or carried there to be compared.

@@ -94,7 +94,8 @@ test "a failed check still stops the export after both of its ends are moved tog
     measured("g2", "gps", "mast", 6, [2.0, 0.0, 0.0]),
   ]
 
-  expect refusal(each(unlocated_end, measured_again)) == ([], ["c"])
+  expect refusal(unlocated_end) == ([], ["c"])
+  expect refusal(measured_again) == (["gps", "sonar"], ["c"])
 }
 
 test "a failed check still stops the export after its other end is moved away" {
@@ -107,6 +108,6 @@ test "a failed check still stops the export after its other end is moved away" {
     measured("wrong", "gps", "mast", 6, [9.0, 0.0, 0.0]),
   ]
 
-  expect refusal(entries) == ([], ["c"])
-  expect refusal(entries + [moved("away", "pin", 7)]) == ([], ["c"])
+  expect refusal(entries) == (["gps"], ["c"])
+  expect refusal(entries + [moved("away", "pin", 7)]) == (["gps"], ["c"])
 }

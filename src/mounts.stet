@@ -233,6 +233,9 @@ spec fn is_lowest(shift: Shift, shifts: [Shift], a: Moment, b: Moment) -> Bool {
 // A time for which an item rode on one carrier.
 pub data Leg { carrier: Item, from: Moment, to: Moment }
 
+pub fn Leg.has(self, at: Moment) -> Bool { @from <= at <= @to }
+pub fn Leg.overlaps(self, other: Leg) -> Bool { @from <= other.to and other.from <= @to }
+
 // Splits an item's travels between two times, in order. Each leg starts just before a move of a
 // lower mount than any that had moved until then.
 pub fn Timeline.legs(self, item: Item, start: Moment, end: Moment) -> List<Leg> {
@@ -263,6 +266,29 @@ pub fn Timeline.together_until(self, a: Item, b: Item, start: Moment, end: Momen
 
   parting = [of_a, of_b].filter_map(shifts => shifts.get(shared)?.at).min() else return end
   min(parting - 1us, end)
+}
+
+// Returns the part of a leg, around a moment, in which another item only moved together with its
+// carrier. That item is the result's carrier.
+pub fn Timeline.shared_leg(self, leg: Leg, other: Item, at: Moment) -> Leg {
+  (of_a, of_b) = (shifts_until(@shifts[leg.carrier], at), shifts_until(@shifts[other], at))
+  var shared = 0
+  while of_a.get(of_a.size - 1 - shared) is some(mine)
+      and of_b.get(of_b.size - 1 - shared) is some(theirs)
+      and (mine.at, mine.moved) == (theirs.at, theirs.moved) {
+    shared += 1
+  }
+
+  joining = [of_a, of_b].filter_map(shifts => shifts.get(shifts.size - 1 - shared)?.at).max()
+  Leg {
+    carrier: other,
+    from: max(joining else leg.from, leg.from),
+    to: @together_until(leg.carrier, other, at, leg.to),
+  }
+}
+
+fn shifts_until(shifts: [Shift], end: Moment) -> [Shift] {
+  shifts[..shifts.partition_point(shift => shift.at <= end)]
 }
 
 fn shifts_after(shifts: [Shift], start: Moment) -> [Shift] {

@@ -1,4 +1,5 @@
 // An item that's measured again after a mount above it has moved.
+import error
 import random { Rng }
 import ./convention { Tolerance }
 import ./entry { Entry }
@@ -8,6 +9,7 @@ import ./samples {
   checked, corrected, item, logbook_of, measured, minute, moved, settled, withdrawn,
 }
 import ./sheet { Sheet }
+import ./solver { Limits }
 import ./survey { Survey }
 
 fn survey_of(entries: [Entry]) -> Survey { Survey(logbook_of(entries), Tolerance {}) }
@@ -143,6 +145,61 @@ test "a move and a new reading don't end a clash that nobody settled" {
     == "gps provisional 12 3.004 -9, clash g2 0 other 4 g1 4: refused"
 }
 
+test "readings clash in direction too" {
+  turned = measured("g2", "gps", "mast", 62, [0.0, 3.0, -4.0], yaw: 0.06)
+  expect summary(rigging() + mast_moves() + [turned])
+    == "gps provisional 12 3 -9, clash g2 0 g1 0: refused"
+}
+
+test "a clash outlasts another move of the mount, or a later one of the item" {
+  expect summary(disputed() + [moved("again", "mast", 120)])
+    == "gps waiting, mru provisional 10 3 0, clash g2 0 g1 300: refused"
+
+  afterward = [moved("own", "gps", 120), measured("g3", "gps", "mast", 121, [0.0; 3])]
+  expect summary(disputed() + afterward)
+    == "gps located 12 0 -5, mru provisional 10 3 0, clash g2 0 g1 300: refused"
+}
+
+test "readings meet at the earlier moment, if only that is located" {
+  entries = rigging() + mru_from_gps() + [moved("move", "mast", 60), g2_from_mast(3.3)]
+  expect summary(entries) == "gps waiting, mru provisional 10 3 0, clash g1 0 g2 300: refused"
+  expect sheet_of(entries).clashes[0].place.value.before == minute(60)
+}
+
+test "readings from ashore are compared once their mount is located aboard" {
+  ashore = rigging() + [withdrawn("w", "m1"), moved("quay", "mast", 60), g2_from_mast(3.3)]
+  aboard = [moved("aboard", "mast", 120), measured("m3", "mast", "ship", 121, [14.0, 0.0, -5.0])]
+  expect summary(ashore) == "gps waiting: refused"
+  expect summary(ashore + aboard) == "gps provisional 14 3.3 -9, clash g2 0 g1 300: refused"
+}
+
+// The mast is moved again and again, and the antenna's readings creep by this much each time.
+fn creeping(moves: u16, metres: F64) -> List<Entry> {
+  var entries = rigging()
+  for n in 1..=moves {
+    entries.extend([
+      moved("move{n}", "mast", n + 1),
+      measured("mast{n}", "mast", "ship", n + 1, [10.0, 0.0, -5.0]),
+      measured("gps{n}", "gps", "mast", n + 1, [0.0, 3.0 + F64(n) * metres, -4.0]),
+    ])
+  }
+
+  entries
+}
+
+test "readings are compared however many moves lie between, and each adds one step of work" {
+  expect sheet_of(creeping(500, 0.000_01)).clashes.is_empty()
+  expect sheet_of(creeping(500, 0.000_010_01)).clashes.size == 1
+
+  work_for_places = 5
+  logbook = logbook_of(creeping(500, 0.0))
+  _ = solver.solve(logbook, Limits { work: work_for_places + 501 })
+  expect solver.solve(logbook, Limits { work: work_for_places + 500 }) fails error.Error {
+    status: 409,
+    ..,
+  }
+}
+
 // ## Against a model of a real ship
 
 const sensor = item_count - 1
@@ -226,7 +283,11 @@ fn expect_every_disagreement_is_shown(seed: u64) {
 }
 
 test "two readings that disagree at any moment clash, and nothing final rests on either" {
-  for seed in 0..400 { expect_every_disagreement_is_shown(u64(seed)) }
+  // With these, a reading gets there only by being handed from one mount to another.
+  rare_seeds = [1123, 4164, 20563, 43196, 56781]
+  for seed in List.filled_by(400, n => n) + rare_seeds {
+    expect_every_disagreement_is_shown(u64(seed))
+  }
 }
 
 test "once a good reading is kept over the bad ones before it, what they located is put right" (

@@ -97,12 +97,13 @@ test "good readings give the truth, and a blunder beside one is always a clash" 
       expect survey.solution.pose(id) is some(pose) and work.real.has_at(place.item, pose)
     }
 
-    from_good_marks = place.links.filter(link => {
+    links = place.links + place.visitors
+    from_good_marks = links.filter(link => {
       link.needs().all(needed => is_soundly_located(needed, survey, work))
     })
 
     good = from_good_marks.count(link => is_sound(link, survey, work))
-    if good == place.links.size { expect not survey.clashes.has(id) }
+    if good == links.size { expect not survey.clashes.has(id) }
     if 0 < good < from_good_marks.size { expect survey.clashes.has(id) }
   }
 
@@ -131,12 +132,23 @@ fn pending_places(survey: Survey) -> List<PlaceName> {
       reference == 0 or not proposals[reference].is_empty()
     })
 
-    if survey.solution.rivals(id, survey.logbook).size < expected {
+    if survey.solution.rivals(id, survey.logbook).size < expected + place.visitors.size {
       found.push(place_name(survey, id))
     }
   }
 
   found
+}
+
+// The measurements that the sheet lists in a clash across a mount's move.
+fn disputed(survey: Survey, shown: Sheet) -> List<Text> {
+  var ids = List<Text>()
+  for index, id in survey.clashes {
+    if survey.solution.places[id].visitors.is_empty() { continue }
+    ids.extend(shown.clashes[index].measurements.map(it => it.id))
+  }
+
+  ids
 }
 
 test "a doubt reaches exactly the items whose chains pass through it, and stops the export" (
@@ -149,10 +161,12 @@ test "a doubt reaches exactly the items whose chains pass through it, and stops 
     frame = survey.frame("ship", "ship")
     shown = sheet(survey, frame)
     doubted = shown.clashes.map(clash => clash.place.value) + pending_places(survey)
+    contested = disputed(survey, shown)
     var is_ready = shown.checks.all(check => check.outcome == :passed)
     for index, listed in shown.items {
       steps = chain.chain(survey, index + 1, frame)
-      has_doubt = steps.any(step => doubted.has(step.place.value))
+      has_doubt =
+        steps.any(step => doubted.has(step.place.value) or contested.has(step.measurement))
       expect (listed.status == :provisional) == has_doubt
       if listed.kind is :antenna | :sensor and (has_doubt or steps.is_empty()) { is_ready = false }
     }
@@ -320,8 +334,12 @@ test "for every provisional item, the sheet shows a cause somewhere in its chain
     frame = survey.frame("ship", "ship")
     shown = sheet(survey, frame)
     causes = shown.clashes.map(clash => clash.place.value) + shown.pending.map(it => it.place.value)
+    contested = disputed(survey, shown)
     for index, listed in shown.items {
-      has_cause = chain.chain(survey, index + 1, frame).any(step => causes.has(step.place.value))
+      has_cause = chain.chain(survey, index + 1, frame).any(step => {
+        causes.has(step.place.value) or contested.has(step.measurement)
+      })
+
       expect has_cause == (listed.status == :provisional)
     }
   }

@@ -3,7 +3,7 @@
 // An item has a new *place* each time that it's moved or taken along. A measurement ties the item's
 // place at that time to its reference's. So when a reference is moved later, what was measured from
 // it stays put, and when its measurement is corrected, what was measured from it follows.
-part proofs/solver
+part meetings, proofs/solver
 
 import error
 import ./convention { Gap, gap_between, Pose }
@@ -30,13 +30,14 @@ const dusk: Moment = Moment.from_seconds(500_000_000_000)
 // An index in `Solution.places`. An item's own number is also that of its current place.
 pub type PlaceId = Size
 
-// `links` has one way to locate the place for each standing measurement, latest first. A current
-// place has no `until`.
+// `links` has one way to locate the place for each standing measurement, latest first. `visitors`
+// are carried here from across a mount's move, only to be compared. A current place has no `until`.
 pub data Place {
   item: Item,
   since: Moment,
   until: Moment?,
   links: List<Link> = [],
+  visitors: List<Link> = [],
   fix: Fix? = none,
 }
 
@@ -77,6 +78,7 @@ pub type Solution {
   overruled: List<Overruled>,   // by item
   located: List<PlaceId> = [],  // each after those that it needs
   place_ids: Map<(Item, Moment), PlaceId> = Map(),
+  handovers: Map<(Item, Item, Moment, Moment), Moment?> = Map(),
   linked: Size = 0,  // how many of the places have their links
   work: Int = 0,
   has_detours: Bool = false,
@@ -163,10 +165,11 @@ pub fn solve(logbook: Logbook, limits: Limits = Limits {}) -> Solution {
   }
 
   solution.places[ship].fix = Fix { pose: Pose.identity(), link: none, length: 0 }
+  stays = solution.stays(logbook)
   loop {
     solution.add_links(logbook, limits.work)
     solution.locate(logbook, limits.uses)
-    if not solution.reroute(logbook) { break }
+    if not solution.reroute(logbook) and not solution.meet(stays, limits.work) { break }
   }
 
   solution.check_chains(limits)
@@ -215,9 +218,7 @@ fn Solution.add_links(edit self, logbook: Logbook, max_work: Int) {
     (counting, looked_at) =
       standing.counting(@proposals[item], @timeline.shifts[item], since, @overruled[item])
     @work += 1 + looked_at
-    if @work > max_work {
-      fail error.conflict("The survey's history is too intricate to work out.", code: "quota")
-    }
+    check_work(@work, max_work)
 
     // Ties go by id, so that the order of uploads makes no difference.
     latest_first = counting.sorted_by(proposal => {
@@ -239,6 +240,12 @@ fn Solution.add_links(edit self, logbook: Logbook, max_work: Int) {
     @places[id].links = links
     prove has_right_links(@places[id], @proposals, @timeline)
     @linked += 1
+  }
+}
+
+fn check_work(work: Int, max_work: Int) {
+  if work > max_work {
+    fail error.conflict("The survey's history is too intricate to work out.", code: "quota")
   }
 }
 
@@ -390,14 +397,7 @@ fn Solution.reroute(edit self, logbook: Logbook) -> Bool {
     }
   }
 
-  // Every place has to be there before the first detour is taken. Otherwise the first would be
-  // those whose places something else happened to need, and a check or a move could change a
-  // position.
-  if @linked < @places.size {
-    if @has_detours { @start_again() }
-    return true
-  }
-
+  if @needs_links() { return true }
   for (id, index, detour) in detours {
     invariant every planned in detours { is_detour(planned, @places) }
 
@@ -416,6 +416,17 @@ spec fn is_detour(planned: (PlaceId, Size, Link), places: [Place]) -> Bool {
   places.get(id) is some(place)
     and place.links.get(index)?.proposal == detour.proposal
     and place.fix?.link?.proposal != detour.proposal
+}
+
+// Whether there are new places. Every place has to be there before the first detour is taken.
+// Otherwise the first would be those whose places something else happened to need, and a check or a
+// move could change a position.
+fn Solution.needs_links(edit self) -> Bool {
+  claim result or (identical(self, old self) and @linked == @places.size)
+
+  if @linked == @places.size { return false }
+  if @has_detours { @start_again() }
+  true
 }
 
 // Keeps the list of places, and forgets what was worked out about them.
@@ -574,24 +585,33 @@ pub fn Solution.unlocated(self, ids: [PlaceId]) -> List<PlaceId> {
   Set.of(ids).keys().filter(id => @places[id].fix is none)
 }
 
-// Returns where each standing measurement puts a place, leaving out any that lacks a chain.
+// Returns where each standing measurement and each visitor puts a place, leaving out any that lacks
+// a chain.
 pub fn Solution.candidates(self, id: PlaceId, logbook: Logbook) -> List<Pose> {
   claim identical(result, @poses_given(@places[id], logbook))
 
   @places[id].links.filter_map(link => @pose_by(link, logbook))
+    + @places[id].visitors.filter_map(link => @pose_by(link, logbook))
 }
 
 pub spec fn Solution.poses_given(self, place: Place, logbook: Logbook) -> [Pose] {
   place.links.filter_map(link => @pose_given(link, logbook))
+    + place.visitors.filter_map(link => @pose_given(link, logbook))
+}
+
+// Returns the links and visitors that give a place its candidates.
+pub fn Solution.compared(self, id: PlaceId) -> List<Link> {
+  (@places[id].links + @places[id].visitors).filter(link => @length_by(link) is not none)
 }
 
 // Where one standing measurement puts a place, and how far that is from the pose in use.
 pub data Rival { measurement: Size, pose: Pose, gap: Gap }
 
-// Includes the measurement in use, and leaves out any whose reference isn't located.
+// Includes the measurement in use, and leaves out any whose reference isn't located. Visitors can
+// meet at a place that has no pose, and then the first of them stands in for it.
 pub fn Solution.rivals(self, id: PlaceId, logbook: Logbook) -> List<Rival> {
-  in_use = @pose(id) else return []
-  @places[id].links.filter_map(link => {
+  in_use = @pose(id) else @candidates(id, logbook).first() else return []
+  @compared(id).filter_map(link => {
     pose = try @pose_by(link, logbook)
     Rival { measurement: link.proposal.measurement, pose, gap: gap_between(in_use, pose) }
   })

@@ -203,6 +203,16 @@ pub fn counting(
   }
 }
 
+// Returns every proposal that stands for the time when it was taken.
+pub fn ever_standing(
+  proposals: [Proposal],
+  shifts: [Shift],
+  overruled: Overruled,
+) -> List<Proposal> {
+  stretches = proposals.group_by(it => shifts.partition_point(shift => shift.at <= it.taken_at))
+  stretches.values().flat_map(standing).filter(proposal => not overruled.has(proposal.measurement))
+}
+
 // Whether the item has been moved since this was taken, or has been taken along and then measured.
 pub spec fn is_outdated(given: Proposal, proposals: [Proposal], shifts: [Shift]) -> Bool {
   any shift in shifts {

@@ -35,15 +35,45 @@ pub fn Survey.new(
   places = List.filled_by(solution.places.size, id => PlaceId(id))
   clashes = places.filter(id => not reach.all_agree(solution.candidates(id, logbook)))
   pending = places.filter(id => solution.places[id].links.any(link => solution.is_pending(link)))
-  provisional = solution.resting_on(clashes + pending)
+  disputed = disputed_measurements(solution, clashes)
+  by_disputed = places.filter(id => {
+    solution.places[id].fix?.link is some(link) and disputed.has(link.proposal.measurement)
+  })
+
+  provisional = solution.resting_on(clashes + pending + by_disputed)
   prove every id in 0..places.size { places[id] == id and places.has(id) }
   Survey { logbook, tolerance, solution, clashes, provisional }
+}
+
+// A clash across a mount's move is listed at one place, but its measurements locate others too.
+fn disputed_measurements(solution: Solution, clashes: [PlaceId]) -> Set<Size> {
+  claim every measurement: Size {
+    result.has(measurement) == is_disputed(measurement, solution, clashes)
+  }
+
+  var disputed = Set<Size>()
+  for id in clashes {
+    if solution.places[id].visitors.is_empty() { continue }
+    for link in solution.compared(id) { disputed.add(link.proposal.measurement) }
+  }
+
+  disputed
+}
+
+pub spec fn is_disputed(measurement: Size, solution: Solution, clashes: [PlaceId]) -> Bool {
+  any id in clashes {
+    solution.places.get(id) is some(place)
+      and place.visitors.size > 0
+      and any link in place.links + place.visitors {
+        link.proposal.measurement == measurement and not solution.lacks_chain(link)
+      }
+  }
 }
 
 pub spec fn Survey.is_worked_out(self) -> Bool {
   @solution.solves(@logbook)
     and (every id, place in @solution.places {
-      place.links.size > 200
+      place.links.size + place.visitors.size > 200
         or @clashes.has(id)
           != Reach(@tolerance).each_pair_agrees(@solution.poses_given(place, @logbook))
     })
@@ -52,9 +82,12 @@ pub spec fn Survey.is_worked_out(self) -> Bool {
     }
 }
 
-// Whether a place's own measurements clash, or one of them is pending.
+// Whether a place's own measurements clash, one of them is pending, or the one in use is in a clash
+// across a mount's move.
 pub spec fn Survey.has_own_doubt(self, id: PlaceId) -> Bool {
   @clashes.has(id)
+    or (@solution.places.get(id)?.fix?.link is some(in_use)
+      and is_disputed(in_use.proposal.measurement, @solution, @clashes))
     or (@solution.places.get(id) is some(place) and any link in place.links {
       @solution.lacks_chain(link) and not @solution.starts_from_nowhere(link)
     })

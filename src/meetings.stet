@@ -1,0 +1,203 @@
+// Brings an item's readings from either side of its mounts' moves to one place, to be compared.
+//
+// They can meet wherever something that traveled with the item is located, which is a mount that
+// moved or a reference that rode along. Each of those is tried at the last moment that it's
+// located, so the work grows with the readings, and not with readings times moves.
+part of solver
+
+// A time between an item's own moves, in which it was read on both sides of a mount's move.
+data Stay { item: Item, batches: List<Batch>, mounts: List<Ride>, references: List<Ride> }
+
+// Readings from one reference, while that only moved together with the item. So they can all be
+// carried in the same way. The leg's carrier is that reference, and the latest reading is last.
+data Batch { leg: Leg, readings: List<Proposal> }
+
+// Readings can meet on this leg's carrier, from `earliest` on. For a mount that's its first move,
+// since it has carried nothing until then.
+data Ride { leg: Leg, earliest: Moment }
+
+fn Solution.stays(self, logbook: Logbook) -> List<Stay> {
+  var stays = List<Stay>()
+  for item, shifts in @timeline.shifts {
+    own_moves = shifts.filter(shift => shift.height == 0).map(shift => shift.at)
+    all = standing.ever_standing(@proposals[item], shifts, @overruled[item])
+      .sorted_by(proposal => (proposal.taken_at, logbook.id(proposal.measurement)))
+    for readings in all.chunks_by(it => own_moves.partition_point(at => at <= it.taken_at)) {
+      (first, last) = (readings[0].taken_at, readings[readings.size - 1].taken_at)
+      if @timeline.carrier(item, first, last) == ship { continue }
+
+      whole = Leg {
+        carrier: item,
+        from: own_moves.last_where(at => at <= first) else dawn,
+        to: own_moves.first_where(at => at > first).map(at => at - 1us) else dusk,
+      }
+
+      batches = @batches(whole, readings, logbook)
+      references = batches
+        .filter(batch => @timeline.carrier(item, batch.leg.from, batch.leg.to) != ship)
+        .map(batch => Ride { leg: batch.leg, earliest: batch.leg.from })
+      stays.push(Stay { item, batches, mounts: @mount_rides(whole), references })
+    }
+  }
+
+  stays
+}
+
+// The readings have to be in order of time.
+fn Solution.batches(self, stay: Leg, readings: [Proposal], logbook: Logbook) -> List<Batch> {
+  var batches = List<Batch>(), open = Map<Item, Size>()
+  for reading in readings {
+    reference = logbook.measured(reading.measurement).reference
+    if open.get(reference) is some(index) and reading.taken_at <= batches[index].leg.to {
+      batches[index].readings.push(reading)
+    } else {
+      open[reference] = batches.size
+      leg = @timeline.shared_leg(stay, reference, reading.taken_at)
+      batches.push(Batch { leg, readings: [reading] })
+    }
+  }
+
+  batches
+}
+
+// The lowest mount that moved comes first, since it was with the item for the whole stay.
+fn Solution.mount_rides(self, stay: Leg) -> List<Ride> {
+  shifts = @timeline.shifts[stay.carrier].filter(shift => shift.is_between(stay.from, stay.to))
+  var rides = List<Ride>()
+  for shift in shifts.sorted_by(shift => shift.height) {
+    if rides.last()?.leg is some(leg) and leg.carrier == shift.moved and leg.has(shift.at) {
+      continue
+    }
+
+    rides.push(Ride { leg: @timeline.shared_leg(stay, shift.moved, shift.at), earliest: shift.at })
+  }
+
+  rides
+}
+
+// Gives places their visitors. Returns whether that needs places that have yet to be linked, in
+// which case it has to be done again once they are.
+fn Solution.meet(edit self, stays: [Stay], max_work: Int) -> Bool {
+  claim if succeeds { result or @linked == @places.size }
+
+  @handovers.clear()
+  var arrivals = Map<PlaceId, List<Link>>(), work = @work
+  for stay in stays {
+    var met = Set<Size>()  // the most batches that have met so far, by index
+    for ride in stay.mounts + stay.references {
+      if met.size == stay.batches.size { break }
+      (at, routes) = @routes(stay, ride, met) else continue
+      if routes.size > met.size { met = Set.of(routes.keys()) }
+
+      var links = List<Link>()
+      for index, route in routes {
+        links.extend(stay.batches[index].readings.map(proposal => Link { ..route, proposal }))
+      }
+
+      work += links.size
+      check_work(work, max_work)
+      if links.size > 1 {
+        arrivals.get_or_insert(@place_at(stay.item, at), []).append(links)
+      }
+    }
+  }
+
+  if @needs_links() { return true }
+  for id, links in arrivals { @places[id].visitors = @not_compared_at(id, links) }
+  false
+}
+
+// Returns when batches can meet on a ride, and a way there for each that has one, by its index.
+// That's none unless it brings in one that hasn't `met` the others yet.
+fn Solution.routes(
+  edit self,
+  stay: Stay,
+  ride: Ride,
+  met: Set<Size>,
+) -> (Moment, Map<Size, Link>)? {
+  aboard = List
+    .filled_by(stay.batches.size, index => Size(index))
+    .filter(index => stay.batches[index].leg.overlaps(ride.leg))
+  if aboard.all(index => met.has(index)) { return none }
+
+  at = try @handover(Leg { ..ride.leg, from: ride.earliest }, ride.leg)
+  var routes = Map<Size, Link>()
+  for has_met in [false, true] {
+    for index in aboard.filter(index => met.has(index) == has_met) {
+      if @route(stay, stay.batches[index], ride, at) is some(link) { routes[index] = link }
+    }
+
+    if routes.is_empty() { return none }
+  }
+
+  (at, routes)
+}
+
+// A batch is carried as it would be to locate the item. Failing that, it's handed over from its
+// reference to the ride's carrier, either directly or by way of one of the item's mounts.
+fn Solution.route(edit self, stay: Stay, batch: Batch, ride: Ride, at: Moment) -> Link? {
+  (reference, proposal) = (batch.leg.carrier, batch.readings[batch.readings.size - 1])
+  usual = @link(stay.item, at, reference, proposal)
+  if usual.needs().all(id => @may_be_located(id)) { return usual }
+  if @detour(stay.item, at, reference, proposal) is some(detour) { return detour }
+
+  for between in [ride] + stay.mounts {
+    from = @handover(batch.leg, between.leg) else continue
+    to = @handover(between.leg, ride.leg) else continue
+    if max(from, to) < between.earliest { continue }
+    legs = [Leg { ..between.leg, from, to }, Leg { ..ride.leg, from: to, to: at }]
+    link = @link_by(proposal, reference, from, legs)
+    if @length_by(link) is not none { return link }
+  }
+
+  none
+}
+
+// Returns the last moment in both legs when both of their carriers are located. Every item on a
+// mount asks the same, so the answer is kept until more places are linked.
+fn Solution.handover(edit self, a: Leg, b: Leg) -> Moment? {
+  (start, end) = (max(a.from, b.from), min(a.to, b.to))
+  key = (a.carrier, b.carrier, start, end)
+  if not @handovers.has(key) {
+    @handovers[key] = @last_located([a.carrier, b.carrier], start, end)
+  }
+
+  @handovers[key]
+}
+
+// Hoping for the best from a place that's new keeps the ones that aren't needed from being added.
+fn Solution.may_be_located(self, id: PlaceId) -> Bool { id >= @linked or @pose(id) is not none }
+
+// Returns the last moment from `start` to `end` when all of these are located. They have to move
+// only together in that time. It's a guess if it adds places, and the further back it has had to
+// go, the more it adds at once, so that a long search doesn't solve the survey for every move.
+fn Solution.last_located(edit self, items: [Item], start: Moment, end: Moment) -> Moment? {
+  var at = end, spare = 0
+  while at >= start {
+    var ids = List<PlaceId>()
+    for item in items { ids.push(@place_at(item, at)) }
+    if not ids.all(id => @may_be_located(id)) {
+      spare += 4
+    } else if spare == 0 or ids.all(id => id < @linked) {
+      return at
+    } else {
+      spare -= 1
+    }
+
+    at = @places[ids[0]].since - 1us
+  }
+
+  none
+}
+
+// Returns the links whose measurements the place can't apply by itself, once each and latest first.
+fn Solution.not_compared_at(self, id: PlaceId, links: [Link]) -> List<Link> {
+  own = @places[id].links.filter(link => @length_by(link) is not none)
+  var seen = Set.of(own.map(link => link.proposal.measurement)), visitors = List<Link>()
+  for link in links {
+    if not seen.has(link.proposal.measurement) { visitors.push(link) }
+    seen.add(link.proposal.measurement)
+  }
+
+  visitors.sorted_by(link => -link.proposal.taken_at.micros())
+}
