@@ -97,7 +97,7 @@ test "good readings give the truth, and a blunder beside one is always a clash" 
       expect survey.solution.pose(id) is some(pose) and work.real.has_at(place.item, pose)
     }
 
-    links = place.links + place.visitors
+    links = place.contenders()
     from_good_marks = links.filter(link => {
       link.needs().all(needed => is_soundly_located(needed, survey, work))
     })

@@ -41,6 +41,9 @@ pub data Place {
   fix: Fix? = none,
 }
 
+// All that has to agree on where the place is.
+pub fn Place.contenders(self) -> List<Link> { @links + @visitors }
+
 // `origin` is the place that the measurement is applied from, and the `carries` follow in order.
 pub data Link { proposal: Proposal, origin: PlaceId, carries: List<Carry> = [] }
 
@@ -145,11 +148,7 @@ pub fn solve(logbook: Logbook, limits: Limits = Limits {}) -> Solution {
   }
 
   proposals = logbook.proposals()
-  overruled = List.filled_by(proposals.size, item => {
-    standing.overruled_later(proposals[item], timeline.shifts[item])
-  })
-
-  var solution = Solution { timeline, proposals, overruled }
+  var solution = Solution { timeline, proposals, overruled: overruled_by_item(proposals, timeline) }
   for item in 0..logbook.items.size {
     invariant solution.places.size == item
     invariant every done in 0..item { solution.has_current_place(done) }
@@ -174,6 +173,12 @@ pub fn solve(logbook: Logbook, limits: Limits = Limits {}) -> Solution {
 
   solution.check_chains(limits)
   solution
+}
+
+fn overruled_by_item(proposals: [List<Proposal>], timeline: Timeline) -> List<Overruled> {
+  List.filled_by(proposals.size, item => {
+    standing.overruled_later(proposals[item], timeline.shifts[item])
+  })
 }
 
 pub spec fn Solution.solves(self, logbook: Logbook) -> Bool {
@@ -201,6 +206,11 @@ fn Solution.place_at(edit self, item: Item, at: Moment) -> PlaceId {
 }
 
 fn Solution.add_check(edit self, check: Checked) {
+  claim identical(@places[..old @places.size], old @places)
+  claim @check_ends.last() is some(added)
+    and identical(@check_ends, old @check_ends + [added])
+    and identical(added.check, check)
+
   Checked { first, second, taken_at, .. } = check
   last = @timeline.together_until(first, second, taken_at, dusk)
   when_taken = Pair { first: @place_at(first, taken_at), second: @place_at(second, taken_at) }
@@ -590,18 +600,25 @@ pub fn Solution.unlocated(self, ids: [PlaceId]) -> List<PlaceId> {
 pub fn Solution.candidates(self, id: PlaceId, logbook: Logbook) -> List<Pose> {
   claim identical(result, @poses_given(@places[id], logbook))
 
-  @places[id].links.filter_map(link => @pose_by(link, logbook))
-    + @places[id].visitors.filter_map(link => @pose_by(link, logbook))
+  @places[id].contenders().filter_map(link => @pose_by(link, logbook))
 }
 
 pub spec fn Solution.poses_given(self, place: Place, logbook: Logbook) -> [Pose] {
-  place.links.filter_map(link => @pose_given(link, logbook))
-    + place.visitors.filter_map(link => @pose_given(link, logbook))
+  (place.links + place.visitors).filter_map(link => @pose_given(link, logbook))
 }
 
-// Returns the links and visitors that give a place its candidates.
-pub fn Solution.compared(self, id: PlaceId) -> List<Link> {
-  (@places[id].links + @places[id].visitors).filter(link => @length_by(link) is not none)
+// Returns the measurements that give a place its candidates.
+pub fn Solution.compared(self, id: PlaceId) -> List<Size> {
+  claim every measurement: Size { result.has(measurement) == @is_compared(measurement, id) }
+
+  with_chains = @places[id].contenders().filter(link => @length_by(link) is not none)
+  with_chains.map(link => link.proposal.measurement)
+}
+
+pub spec fn Solution.is_compared(self, measurement: Size, id: PlaceId) -> Bool {
+  @places.get(id) is some(place) and any link in place.links + place.visitors {
+    link.proposal.measurement == measurement and not @lacks_chain(link)
+  }
 }
 
 // Where one standing measurement puts a place, and how far that is from the pose in use.
@@ -611,7 +628,7 @@ pub data Rival { measurement: Size, pose: Pose, gap: Gap }
 // meet at a place that has no pose, and then the first of them stands in for it.
 pub fn Solution.rivals(self, id: PlaceId, logbook: Logbook) -> List<Rival> {
   in_use = @pose(id) else @candidates(id, logbook).first() else return []
-  @compared(id).filter_map(link => {
+  @places[id].contenders().filter_map(link => {
     pose = try @pose_by(link, logbook)
     Rival { measurement: link.proposal.measurement, pose, gap: gap_between(in_use, pose) }
   })

@@ -52,21 +52,22 @@ fn disputed_measurements(solution: Solution, clashes: [PlaceId]) -> Set<Size> {
   }
 
   var disputed = Set<Size>()
-  for id in clashes {
-    if solution.places[id].visitors.is_empty() { continue }
-    for link in solution.compared(id) { disputed.add(link.proposal.measurement) }
+  for done, id in clashes {
+    invariant every measurement: Size {
+      disputed.has(measurement) == is_disputed(measurement, solution, clashes[..done])
+    }
+
+    if not solution.places[id].visitors.is_empty() { disputed.extend(solution.compared(id)) }
   }
 
   disputed
 }
 
-pub spec fn is_disputed(measurement: Size, solution: Solution, clashes: [PlaceId]) -> Bool {
+spec fn is_disputed(measurement: Size, solution: Solution, clashes: [PlaceId]) -> Bool {
   any id in clashes {
     solution.places.get(id) is some(place)
       and place.visitors.size > 0
-      and any link in place.links + place.visitors {
-        link.proposal.measurement == measurement and not solution.lacks_chain(link)
-      }
+      and solution.is_compared(measurement, id)
   }
 }
 

@@ -23,7 +23,7 @@ pub proof fn Survey.sound_places_are_final(self, trusted: Set<PlaceId>) {
 pub proof fn ways_a_clash_can_end(survey: Survey, item: Item, first: Proposal, second: Proposal) {
   require survey.is_worked_out(), solver.has_plausible_times(survey.logbook)
   require item < survey.logbook.items.size, survey.is_final(item)
-  require survey.solution.places[item].links.size <= 200
+  require has_few_contenders(survey.solution.places[item])
   require survey.solution.proposals[item].has(first), survey.solution.proposals[item].has(second)
 
   spec (own, shifts) = (survey.solution.proposals[item], survey.solution.timeline.shifts[item])
@@ -47,7 +47,7 @@ pub proof fn ways_a_clash_can_end(survey: Survey, item: Item, first: Proposal, s
 // This holds for past places too, and so for every place in an exported chain.
 pub proof fn undoubted_links_agree(survey: Survey, id: PlaceId) {
   require survey.is_worked_out(), not survey.has_own_doubt(id)
-  require id < survey.solution.places.size, survey.solution.places[id].links.size <= 200
+  require id < survey.solution.places.size, has_few_contenders(survey.solution.places[id])
 
   spec place = survey.solution.places[id]
   claim every a in place.links {
@@ -61,9 +61,50 @@ pub proof fn undoubted_links_agree(survey: Survey, id: PlaceId) {
   }
 }
 
+// A measurement that disagrees with another across a mount's move gives no place a final position,
+// whether that's past or present, and wherever the two were compared.
+pub proof fn nothing_final_comes_of_a_disagreement(
+  survey: Survey,
+  meeting: PlaceId,
+  first: Link,
+  second: Link,
+  id: PlaceId,
+) {
+  require survey.is_worked_out(), meeting < survey.solution.places.size
+
+  spec place = survey.solution.places[meeting]
+
+  require has_few_contenders(place), place.visitors.size > 0
+  require (place.links + place.visitors).has(first), (place.links + place.visitors).has(second)
+  require survey.solution.pose_given(first, survey.logbook) is some(p)
+    and survey.solution.pose_given(second, survey.logbook) is some(q)
+    and not survey.are_alike(p, q)
+  require survey.solution.places.get(id)?.fix?.link?.proposal.measurement
+    == first.proposal.measurement
+
+  claim survey.clashes.has(meeting) and not survey.is_final(id)
+
+  poses = survey.solution.poses_given(place, survey.logbook)
+  prove every link in [first, second] {
+    survey.solution.pose_given(link, survey.logbook) is some(pose)
+      and any at in 0..poses.size { identical(poses[at], pose) }
+  }
+
+  prove survey.clashes.has(meeting)
+  prove survey.solution.is_compared(first.proposal.measurement, meeting)
+}
+
+spec fn has_few_contenders(place: solver.Place) -> Bool {
+  place.links.size + place.visitors.size <= 200
+}
+
 spec fn Survey.are_reconciled(self, a: Link, b: Link) -> Bool {
   if @solution.starts_from_nowhere(a) or @solution.starts_from_nowhere(b) { return true }
   p = @solution.pose_given(a, @logbook) else return false
   q = @solution.pose_given(b, @logbook) else return false
+  @are_alike(p, q)
+}
+
+spec fn Survey.are_alike(self, p: Pose, q: Pose) -> Bool {
   identical(p, q) or Reach(@tolerance).agree(p, q) or Reach(@tolerance).agree(q, p)
 }
