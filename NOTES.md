@@ -1,36 +1,5 @@
 # Notes
 
-## Open questions about the spec
-- **A move that's reported late.** The spec says that moving a mount affects exactly the items
-  beneath it. But suppose that a deck sensor was measured from a mast at 11:00, and only later does
-  someone report that the mast was moved at 10:00. The sensor's position was then worked out from a
-  place where the mast no longer stood. We recompute it, so that the sheet is what it would have
-  been had the reports come in order. Likewise, an item on the mast that was measured from the deck
-  at 11:00 stays where it was measured.
-- **What a correction recomputes.** A move carries what's *attached* to the item. A correction
-  recomputes what was *measured from* it. Those are usually the same items. But an antenna that's
-  on a mast, and was measured straight from the deck, doesn't change when the mast's measurement is
-  corrected, since nothing moved and its own measurement is as good as before.
-- **Whether describing is saved.** We take "describing a sensor from a different reference mark" to
-  be a way of reading the sheet. It saves nothing. Its numbers can be entered as a measurement,
-  which puts the sensor in the same place, with one exception where rules 1 and 3 pull apart. If the
-  sensor's mount has moved since it was last measured, that entry displaces its older measurements.
-  A mark that was itself found from the sensor loses that chain, so both are `waiting`, or follow the
-  mark's other measurements. We keep rule 3. Withdrawing the entry undoes it.
-- **A measurement that can't be compared.** A move, or a reading of another item, can leave one side
-  of a clash without a chain. We keep the item `provisional`, so rule 4 holds. The order of uploads
-  mustn't matter, so this also holds up an export for a measurement that never was in a clash.
-- **A clash that a reference's new reading resolves.** Two measurements from different marks clash,
-  and one mark is then measured again, so that they agree. We list no clash for them, though nobody
-  settled it. If the mark's own readings clash, that's listed, and holds up what's located from it.
-- **Two readings that agree.** A move can lengthen the chain of the one in use, so that the other
-  takes over. The item then shifts on its mount, by no more than the tolerance.
-- **A vessel that's full.** At 10,000 entries, even a settlement or a withdrawal is refused, for good.
-  One surveyor can bring that about. We could keep some room for engineers.
-- **Who can sign up.** Anyone can, and can fill 50 vessels, or build one that holds up other uploads
-  for two seconds at a time. They can also put any account on their crew, which it can't leave, and
-  taking it off again turns its retries by idempotency key into 409s. We could require invitations.
-
 ## Rules that must always hold
 1. Describing a sensor from a different mark, or in other axes, never moves it beyond rounding.
 2. Moving a mount affects exactly the items attached beneath it.
@@ -55,12 +24,25 @@ Time and moves
   with it.
 - A move carries an item from where it was just before. If that place can't be found, the item is
   carried from an earlier one, as far back as where it was measured.
+- A move that's reported late gives the sheet that it would have given in time. So a deck sensor that
+  was measured from a mast after its move is recomputed, and an item on the mast that was measured from
+  the deck after it stays where it was measured.
 - Two reports of one item's move at the same moment have to give the same `onto`.
 - A correction keeps the item and time of what it corrects. To fix either, withdraw and enter it anew.
+- A correction recomputes only what was measured from the item. An antenna on a mast that was measured
+  straight from the deck doesn't change when the mast's measurement is corrected.
+
+Describing
+- Describing a sensor from another mark saves nothing. Entering those numbers as a measurement puts it
+  in the same place, with one exception, where rule 3 outranks rule 1. If its mount has moved since it
+  was last measured, the entry displaces its older measurements. A mark that was itself found from the
+  sensor loses that chain, so both are `waiting`, or follow the mark's other measurements. Withdrawing
+  the entry undoes that.
 
 Clashes
 - Of several standing measurements, the one with the shortest chain is used, then the latest, and then
-  the first by id. They're never averaged.
+  the first by id. They're never averaged. A move can lengthen the chain of the one in use, so that
+  another that agrees takes over, and the item shifts on its mount by up to the tolerance.
 - They clash if any two are further apart than the vessel's tolerance, in position or direction, even
   if the one in use is close to both. The `gap` that's listed for each is from the one in use.
 - An item's measurements from either side of a mount's move are compared too, however many such moves
@@ -70,7 +52,10 @@ Clashes
   past one. If the item has no position there, each `gap` is from the first that's listed.
 - A measurement can't be compared while its reference isn't located, or the place that its mount has
   since been moved from. Its item is then `provisional`, until that's located or the measurement is
-  overruled, corrected or withdrawn. But it's ignored if its reference has no measurement at all.
+  overruled, corrected or withdrawn. That holds even if it never was in a clash. But it's ignored if
+  its reference has no measurement at all.
+- A clash between measurements from different marks ends if a new reading of one mark makes them agree.
+  If that mark's own readings clash, that's listed, and holds up what's located from it.
 - Measurements that only lead around a loop are accepted, and leave their items `waiting`. That
   includes a mount whose only measurement since a move is from something that the mount carried there.
 - A settlement overrules only the measurements that it names, and it lapses if the one that it keeps
@@ -97,15 +82,19 @@ Entries and people
 - A surveyor can correct or withdraw only their own entry, and not once a settlement has kept it or
   someone else has corrected it.
 - Withdrawing a measurement withdraws its corrections. A withdrawal can't be undone.
-- Anyone can sign up, and an engineer can put any account on their crew. Accounts and vessels can't
-  be deleted. Someone's entries stay after they leave a crew.
+- An engineer can put any account on their crew, and a surveyor can't leave one. Taking someone off a
+  crew turns their retries by idempotency key into 409s, and their entries stay.
+- Accounts and vessels can't be deleted.
 
 Limits
 - An account can create 50 vessels. A vessel has up to 100 crew, 500 items, 500 moves and 10,000
   entries. An upload has up to 2 MB, a note 1,000 bytes, and a settlement's `over` 50 ids.
+- At 10,000 entries, even a settlement or a withdrawal is refused, for good. One surveyor can bring
+  that about.
 - Mounts stack up to 20 deep, and can never form a loop. A chain has up to 64 steps, which it may
   use 1,000 times in all. A step counts again for each place that's found from it, here and in
   choosing the shortest chain.
 - An upload is refused if solving the survey would take over 30,000 steps, counting one for each
   present or past position that's needed, and one for each measurement or settlement in force there
-  or carried there to be compared.
+  or carried there to be compared. A stored survey that's over this still opens.
+- An upload to an intricate vessel can hold up other uploads for two seconds.

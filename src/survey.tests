@@ -65,7 +65,6 @@ test "measurements from different marks are compared in the ship frame" {
     == "located located provisional located"
 }
 
-// NOTES.md asks the owner about this.
 test "a clash ends if a new reading of a reference brings the two together" {
   clash = measured("direct", "bracket", "ship", 2, [2.008, 0.0, 0.0])
   expect statuses([clash]) == "located provisional provisional located"
@@ -218,7 +217,7 @@ test "a description that's entered beside the sensor's own measurements changes 
   }
 }
 
-// This is where rules 1 and 3 meet. NOTES.md asks the owner about it.
+// This is where rules 1 and 3 meet. NOTES.md says that rule 3 wins.
 test "a description from a mark that was found from the sensor displaces what located them both" {
   entries = [
     item("mast", "ship"),
