@@ -83,6 +83,28 @@ fn crowded_survey() -> List<Text> {
   entries + [measurement(entries.size, 1, 0, -0.001_002)]
 }
 
+// Every sensor on a mast is read again and again as that's moved. Only the first reading is out.
+fn remeasured_survey() -> List<Text> {
+  var entries = List<Text>()
+  for item in 1..=max_depth {
+    entries.push(entry("item", name(item), "\"kind\":\"sensor\",\"mount\":\"{name(item - 1)}\""))
+  }
+
+  entries.push(measurement(entries.size, 2, 0, 1.3))
+  for move in 1..=moves {
+    fields = "\"item\":\"{name(1)}\",\"moved_at\":\"{time(move)}\""
+    entries.push(entry("move", "{entries.size}", fields))
+    entries.push(measurement(entries.size, 1, move, F64(move)))
+  }
+
+  while entries.size < max_entries {
+    (item, minute) = (2 + entries.size % (max_depth - 1), 1 + entries.size % moves)
+    entries.push(measurement(entries.size, item, minute, 1.0))
+  }
+
+  entries
+}
+
 // Returns the id of a new vessel that has these entries.
 fn fill_vessel(api: web.Client, entries: [Text]) -> Text {
   vessel = api.post_json<Vessel>("/vessels", `{"name":"Petrel"}`).id
@@ -104,6 +126,8 @@ fn main() {
   vessel = fill_vessel(api, largest_survey())
   crowded = api.get_json<json.Tree>("/vessels/{fill_vessel(api, crowded_survey())}/sheet")
   if crowded.at("clashes").items().count() != 1 { panic("a clash is lost in the crowd") }
+  remeasured = api.get_json<json.Tree>("/vessels/{fill_vessel(api, remeasured_survey())}/sheet")
+  if remeasured.at("clashes").items().count() != 1 { panic("a clash is lost among the moves") }
 
   _ = exec.stop(server, :kill, 0s)
   server = start()
