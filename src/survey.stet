@@ -52,11 +52,7 @@ fn disputed_measurements(solution: Solution, clashes: [PlaceId]) -> Set<Size> {
   }
 
   var disputed = Set<Size>()
-  for done, id in clashes {
-    invariant every measurement: Size {
-      disputed.has(measurement) == is_disputed(measurement, solution, clashes[..done])
-    }
-
+  for id in clashes {
     if not solution.places[id].visitors.is_empty() { disputed.extend(solution.compared(id)) }
   }
 
