@@ -54,6 +54,8 @@ Clashes
   since been moved from. Its item is then `provisional`, until that's located or the measurement is
   overruled, corrected or withdrawn. That holds even if it never was in a clash. But it's ignored if
   its reference has no measurement at all.
+- The sheet lists clashes and pending measurements for every past place that's worked out, even one
+  that's needed only for a check or a comparison. Those hold up only what rests on them.
 - A clash between measurements from different marks ends if a new reading of one mark makes them agree.
   If that mark's own readings clash, that's listed, and holds up what's located from it.
 - Measurements that only lead around a loop are accepted, and leave their items `waiting`. That
@@ -96,5 +98,6 @@ Limits
   choosing the shortest chain.
 - An upload is refused if solving the survey would take over 30,000 steps, counting one for each
   present or past position that's needed, and one for each measurement or settlement in force there
-  or carried there to be compared. A stored survey that's over this still opens.
+  or carried there to be compared. A stored survey that's over this still opens, though that can take
+  seconds if its mounts were moved hundreds of times without being measured.
 - An upload to an intricate vessel can hold up other uploads for two seconds.

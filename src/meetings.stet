@@ -2,7 +2,7 @@
 //
 // They can meet wherever something that traveled with the item is located, which is a mount that
 // moved or a reference that rode along. Each of those is tried at the last moment that it's
-// located, so the work grows with the readings, and not with readings times moves.
+// located, and usually the first is enough, so a reading isn't carried once for every move.
 part of solver
 
 // A time between an item's own moves, in which it was read on both sides of a mount's move.
@@ -120,7 +120,10 @@ fn Solution.routes(
     .filter(index => stay.batches[index].leg.overlaps(ride.leg))
   if aboard.all(index => met.has(index)) { return none }
 
+  // With one carrier on both sides, this is the last moment that it's located.
   at = try @handover(Leg { ..ride.leg, from: ride.earliest }, ride.leg)
+
+  // The newcomers go first, so that the rest aren't carried for nothing.
   var routes = Map<Size, Link>()
   for has_met in [false, true] {
     for index in aboard.filter(index => met.has(index) == has_met) {

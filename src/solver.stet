@@ -81,7 +81,7 @@ pub type Solution {
   overruled: List<Overruled>,   // by item
   located: List<PlaceId> = [],  // each after those that it needs
   place_ids: Map<(Item, Moment), PlaceId> = Map(),
-  handovers: Map<(Item, Item, Moment, Moment), Moment?> = Map(),
+  handovers: Map<(Item, Item, Moment, Moment), Moment?> = Map(),  // see `Solution.handover`
   linked: Size = 0,  // how many of the places have their links
   work: Int = 0,
   has_detours: Bool = false,

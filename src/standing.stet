@@ -233,7 +233,7 @@ pub spec fn is_current_choice(chosen: [Proposal], proposals: [Proposal], shifts:
     }
 }
 
-proof fn choice_is_current(
+pub proof fn choice_is_current(
   proposals: [Proposal],
   shifts: [Shift],
   usable: [Proposal],
