@@ -115,9 +115,10 @@ fn Solution.routes(
   ride: Ride,
   met: Set<Size>,
 ) -> (Moment, Map<Size, Link>)? {
+  reach = @widened(ride.leg, stay.item)
   aboard = List
     .filled_by(stay.batches.size, index => Size(index))
-    .filter(index => stay.batches[index].leg.overlaps(ride.leg))
+    .filter(index => stay.batches[index].leg.overlaps(reach))
   if aboard.all(index => met.has(index)) { return none }
 
   // With one carrier on both sides, this is the last moment that it's located.
@@ -136,6 +137,14 @@ fn Solution.routes(
   (at, routes)
 }
 
+// Extends a leg at both ends, for as long as the item stood still.
+fn Solution.widened(self, leg: Leg, item: Item) -> Leg {
+  shifts = @timeline.shifts[item]
+  from = shifts.last_where(shift => shift.at <= leg.from)?.at else dawn
+  next = shifts.first_where(shift => shift.at > leg.to)
+  Leg { ..leg, from, to: next.map(shift => shift.at - 1us) else dusk }
+}
+
 // A batch is carried as it would be to locate the item. Failing that, it's handed over from its
 // reference to the ride's carrier, either directly or by way of one of the item's mounts.
 fn Solution.route(edit self, stay: Stay, batch: Batch, ride: Ride, at: Moment) -> Link? {
@@ -143,6 +152,13 @@ fn Solution.route(edit self, stay: Stay, batch: Batch, ride: Ride, at: Moment) -
   usual = @link(stay.item, at, reference, proposal)
   if usual.needs().all(id => @may_be_located(id)) { return usual }
   if @detour(stay.item, at, reference, proposal) is some(detour) { return detour }
+
+  // If one carrier left before the other came, the item stood still in between.
+  if not batch.leg.overlaps(ride.leg) {
+    onward = Leg { ..ride.leg, from: ride.leg.nearest(batch.leg.from), to: at }
+    link = @link_by(proposal, reference, batch.leg.nearest(ride.leg.from), [onward])
+    if @length_by(link) is not none { return link }
+  }
 
   for between in [ride] + stay.mounts {
     from = @handover(batch.leg, between.leg) else continue

@@ -235,6 +235,7 @@ pub data Leg { carrier: Item, from: Moment, to: Moment }
 
 pub fn Leg.has(self, at: Moment) -> Bool { @from <= at <= @to }
 pub fn Leg.overlaps(self, other: Leg) -> Bool { @from <= other.to and other.from <= @to }
+pub fn Leg.nearest(self, at: Moment) -> Moment { max(@from, min(at, @to)) }
 
 // Splits an item's travels between two times, in order. Each leg starts just before a move of a
 // lower mount than any that had moved until then.

@@ -283,8 +283,9 @@ fn expect_every_disagreement_is_shown(seed: u64) {
 }
 
 test "two readings that disagree at any moment clash, and nothing final rests on either" {
-  // With these, a reading gets there only by being handed from one mount to another.
-  rare_seeds = [1123, 4164, 20563, 43196, 56781]
+  // With the first five, a reading gets there only by being handed from one mount to another. With
+  // the rest, a reference is moved while the sensor stands still.
+  rare_seeds = [1123, 4164, 20563, 43196, 56781, 132191, 135656, 181032, 241654, 258531, 297989]
   for seed in List.filled_by(400, n => n) + rare_seeds {
     expect_every_disagreement_is_shown(u64(seed))
   }
