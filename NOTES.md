@@ -11,6 +11,10 @@
    waiting.
 6. What I've entered is never lost, changed or entered twice.
 7. Only a vessel's crew can see or add to its survey, and only its engineers settle and export.
+8. A direction is never invented. None is shown, used or exported unless a rotation or a fit gave it.
+9. Nothing that rests on a failed fit is exported.
+10. Where the instrument stood, its convention and the order of its points never move what's read from
+    it beyond rounding.
 
 ## Other rules
 Time and moves
@@ -68,6 +72,25 @@ Clashes
   the move is reported afterward, such a settlement stops overruling what's on the other side.
 - A vessel's tolerance is fixed when it's created.
 
+Points
+- Position and direction are each chosen by the rules above, among the readings that give them. After
+  a mount's move, a point displaces only the earlier position, though it's still compared with that.
+- A correction or a settlement replaces the whole of a measurement, even if what replaces it is a
+  point. The direction then comes from another reading, which may be from before a mount's move.
+- If a direction can't be carried across a mount's move, the item has none. That isn't a doubt.
+- A reference whose position and direction have different chains counts as the longer of them.
+
+Fits
+- A fit rests on its points' positions, and takes its length and its chain from those. A clash, a
+  pending measurement or a failed fit at a point holds it up. A doubt further up the chain of only
+  that point's direction doesn't. The ship can be a point.
+- A failed fit makes its place `provisional` even if another measurement is in use there.
+- A waiting fit is pending like any measurement, even if it's because its points' positions are in a
+  line. It's ignored if any of its points has no measurement at all.
+- A fit is made to where its points were at `taken_at`, and mounts carry the result. Only if that
+  can't be done is it made at another time, while its item and all of its points traveled together,
+  as for a mast that was surveyed ashore. If it fails at any time that's worked out, it has failed.
+
 Checks and exports
 - A check never changes a position.
 - Any failed check stops the export, even an old one, until the cause is corrected or it's withdrawn.
@@ -80,7 +103,6 @@ Checks and exports
 
 Entries and people
 - An entry that's identical to the one with its id is skipped, whoever sends it. A different one gets 409.
-- A measurement always has a rotation. For a plain mark, enter zeros.
 - A surveyor can correct or withdraw only their own entry, and not once a settlement has kept it or
   someone else has corrected it.
 - Withdrawing a measurement withdraws its corrections. A withdrawal can't be undone.
