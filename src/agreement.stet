@@ -1,7 +1,7 @@
-// Decides whether measurements of one place agree, given the poses that they would give it.
-import ./convention { Pose, Tolerance }
+// Decides whether measurements of one place agree, given the placements that they would give it.
+import ./convention { Placement, Tolerance }
 
-// Beyond this many poses, comparing every pair would slow a request down.
+// Beyond this many placements, comparing every pair would slow a request down.
 const few = 200
 
 // A tolerance in a form that's quick to test. A chord is the distance between two quaternions.
@@ -15,17 +15,20 @@ pub fn Reach.new(tolerance: Tolerance) -> Reach {
   Reach { metres_squared: metres * metres, chord_squared: chord * chord }
 }
 
-pub fn Reach.agree(self, a: Pose, b: Pose) -> Bool {
+pub fn Reach.agree(self, a: Placement, b: Placement) -> Bool {
   metres_squared(a, b) <= @metres_squared and chord_squared(a, b) <= @chord_squared
 }
 
-fn metres_squared(a: Pose, b: Pose) -> F64 { (a.at - b.at).length_squared() }
+fn metres_squared(a: Placement, b: Placement) -> F64 { (a.at - b.at).length_squared() }
 
-// A quaternion and its negative are the same turn, so this is the chord to the nearer of them.
-fn chord_squared(a: Pose, b: Pose) -> F64 {
+// A quaternion and its negative are the same turn, so this is the chord to the nearer of them. A
+// point has no direction to differ in.
+fn chord_squared(a: Placement, b: Placement) -> F64 {
+  first = a.turn else return 0.0
+  second = b.turn else return 0.0
   var direct = 0.0, opposite = 0.0
   for part in 0..4 {
-    (p, q) = (a.turn.parts[part], b.turn.parts[part])
+    (p, q) = (first.parts[part], second.parts[part])
     direct += (p - q) * (p - q)
     opposite += (p + q) * (p + q)
   }
@@ -33,55 +36,56 @@ fn chord_squared(a: Pose, b: Pose) -> F64 {
   if direct < opposite { direct } else { opposite }
 }
 
-// Every pair has to agree, since a pose that's between two others can be close to both.
-pub fn Reach.all_agree(self, poses: [Pose]) -> Bool {
-  claim if poses.size <= 200 { result == @each_pair_agrees(poses) }
+// Every pair has to agree, since a placement that's between two others can be close to both.
+pub fn Reach.all_agree(self, placements: [Placement]) -> Bool {
+  claim if placements.size <= 200 { result == @each_pair_agrees(placements) }
 
-  if poses.size > few { return @outermost_agree(poses) }
-  for later, pose in poses {
+  if placements.size > few { return @outermost_agree(placements) }
+  for later, placement in placements {
     for earlier in 0..later {
-      if not @agree(poses[earlier], pose) { return false }
+      if not @agree(placements[earlier], placement) { return false }
     }
   }
 
   true
 }
 
-pub spec fn Reach.each_pair_agrees(self, poses: [Pose]) -> Bool {
-  every later in 0..poses.size {
-    every earlier in 0..later { @agree(poses[earlier], poses[later]) }
+pub spec fn Reach.each_pair_agrees(self, placements: [Placement]) -> Bool {
+  every later in 0..placements.size {
+    every earlier in 0..later { @agree(placements[earlier], placements[later]) }
   }
 }
 
 // Gives the same answer, but skips a pair whose distances from the middle add up to less than the
 // tolerance, since they can't be further apart than that.
-fn Reach.outermost_agree(self, poses: [Pose]) -> Bool {
-  middle = middle_of(poses)
-  var ranked = poses.map(pose => (@share_used(middle, pose), pose))
+fn Reach.outermost_agree(self, placements: [Placement]) -> Bool {
+  middle = middle_of(placements)
+  var ranked = placements.map(placement => (@share_used(middle, placement), placement))
   ranked.sort_by(((share, _)) => -share)
   ranked.dedup()
-  for rank, (share, pose) in ranked {
+  for rank, (share, placement) in ranked {
     for (outer_share, outer) in ranked[..rank] {
       if share + outer_share < 0.999_999_999 { break }
-      if not @agree(outer, pose) { return false }
+      if not @agree(outer, placement) { return false }
     }
   }
 
   true
 }
 
-// How far apart two poses are, as a fraction of the tolerance.
-fn Reach.share_used(self, a: Pose, b: Pose) -> F64 {
+// How far apart two placements are, as a fraction of the tolerance.
+fn Reach.share_used(self, a: Placement, b: Placement) -> F64 {
   max(metres_squared(a, b) / @metres_squared, chord_squared(a, b) / @chord_squared).sqrt()
 }
 
-// A rough average. A poor one would cost time, but couldn't change an answer.
-fn middle_of(poses: [Pose]) -> Pose {
-  var middle = poses[0]
-  for index, pose in poses {
+// A rough average, which has a direction if any of them does. A poor one would cost time, but
+// couldn't change an answer.
+fn middle_of(placements: [Placement]) -> Placement {
+  var middle = placements[0]
+  for index, placement in placements {
     weight = 1.0 / F64(index + 1)
-    middle.turn = middle.turn.slerp(pose.turn, weight)
-    middle.at += (pose.at - middle.at) * weight
+    if placement.turn is some(turn) { middle.turn = (middle.turn else turn).slerp(turn, weight) }
+    middle.at += (placement.at - middle.at) * weight
   }
 
   middle

@@ -3,12 +3,14 @@ import format
 import json { Json }
 import ./convention { Description, Offset, Rotation }
 import ./sheet { place_name, PlaceName }
-import ./solver { Link, PlaceId }
+import ./solver { Aspect, Link, Part, PlaceId }
 import ./survey { Frame, Survey }
 
 // One measurement, and the `result` that it gives. `settlement` is the one that kept it, if any.
+// It has `gives` if it supplies only one of the place's parts.
 pub data Step {
   place: format.Flat<PlaceName>,
+  gives: Aspect?,
   reference: PlaceName,
   measurement: Text,
   corrects: Text?,
@@ -23,7 +25,7 @@ pub data Step {
 pub Step is Json
 
 // The numbers as they were entered.
-pub data Reading { convention: Text, offset: Offset, rotation: Rotation }
+pub data Reading { convention: Text, offset: Offset, rotation: Rotation? }
 
 // The item was taken along as its mount went from one place to another. A step lists these in
 // order.
@@ -32,11 +34,11 @@ pub data Carried { from: PlaceName, to: PlaceName }
 // Returns the steps from the ship outward, so that each needs only those before it. There are none
 // for a place that isn't located.
 pub fn chain(survey: Survey, id: PlaceId, frame: Frame) -> List<Step> {
-  survey.solution.chain(id).map((place, link) => step(survey, place, link, frame))
+  survey.solution.chain(id).map((found, link) => step(survey, found, link, frame))
 }
 
-fn step(survey: Survey, id: PlaceId, link: Link, frame: Frame) -> Step {
-  (logbook, proposal) = (survey.logbook, link.proposal)
+fn step(survey: Survey, found: Part, link: Link, frame: Frame) -> Step {
+  (logbook, proposal, id) = (survey.logbook, link.proposal, found.place)
   var corrects: Text? = none
   reading = match logbook.fact(proposal.measurement) {
     :measurement(given) => {
@@ -49,8 +51,13 @@ fn step(survey: Survey, id: PlaceId, link: Link, frame: Frame) -> Step {
     else => panic("a proposal is of a measurement")
   }
 
+  gives: Aspect? = if survey.solution.places[id].is_fixed_at_once() { none } else { found.aspect }
+  var described = survey.describe(id, frame) else panic("a place in a chain is located")
+  if gives == :position { described.rotation = none }
+
   Step {
     place: format.Flat(place_name(survey, id)),
+    gives,
     reference: place_name(survey, link.origin),
     measurement: logbook.id(proposal.measurement),
     corrects,
@@ -65,6 +72,6 @@ fn step(survey: Survey, id: PlaceId, link: Link, frame: Frame) -> Step {
     carried: link.carries.map(carry => {
       Carried { from: place_name(survey, carry.from), to: place_name(survey, carry.to) }
     }),
-    result: survey.describe(id, frame) else panic("a place with a link in use is located"),
+    result: described,
   }
 }

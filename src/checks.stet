@@ -55,14 +55,14 @@ spec fn is_present(survey: Survey, pair: Pair) -> Bool {
 
 spec fn is_located(survey: Survey, pair: Pair) -> Bool {
   places = survey.solution.places
-  places.get(pair.first)?.fix is not none and places.get(pair.second)?.fix is not none
+  places.get(pair.first)?.position is not none and places.get(pair.second)?.position is not none
 }
 
 // Both places are located, and their distance is further from the measured one than is tolerated.
 spec fn contradicts(survey: Survey, pair: Pair, check: Checked) -> Bool {
-  first = survey.solution.places.get(pair.first)?.fix else return false
-  second = survey.solution.places.get(pair.second)?.fix else return false
-  error_mm = rounded((check.metres - (first.pose.at - second.pose.at).length()) * 1000.0)
+  first = survey.solution.places.get(pair.first)?.position else return false
+  second = survey.solution.places.get(pair.second)?.position else return false
+  error_mm = rounded((check.metres - (first.placement.at - second.placement.at).length()) * 1000.0)
   allowed_mm = check.tolerance_mm else survey.tolerance.mm
   error_mm > allowed_mm or error_mm < -allowed_mm
 }
@@ -104,8 +104,9 @@ fn compare_with(survey: Survey, pair: Pair, check: Checked) -> Comparison {
 }
 
 fn distance_between(survey: Survey, pair: Pair) -> F64? {
-  (first, second) = (try survey.solution.pose(pair.first), try survey.solution.pose(pair.second))
-  (first.at - second.at).length()
+  (first, second) =
+    (try survey.solution.position(pair.first), try survey.solution.position(pair.second))
+  (first - second).length()
 }
 
 fn outcome_of(difference_mm: Rounded?, tolerance_mm: Millimetres) -> Outcome {

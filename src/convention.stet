@@ -7,6 +7,20 @@ import vectors { vec3 }
 import extra/space
 
 pub type Pose = space.Pose<F64>
+pub type Position = vectors.Vec3<F64>
+
+// A position, with a direction if a rotation or a fit has given it one.
+pub data Placement { at: Position, turn: space.Quat<F64>? = none }
+
+pub fn Placement.new(pose: Pose) -> Placement { Placement { at: pose.at, turn: pose.turn } }
+
+// Takes a placement that's in the frame of something with this pose out of that frame.
+pub fn Placement.out_of(self, frame: Pose) -> Placement {
+  claim (result.turn is none) == (@turn is none)
+
+  turn = @turn else return Placement { at: frame.transform_point(@at) }
+  Placement(frame.times(Pose { turn, at: @at }))
+}
 
 // `axis` is the ship frame's axis that a direction lies along.
 pub table Direction | axis: vectors.Axis | is_negative: Bool {
@@ -78,43 +92,54 @@ pub Rotation is Json
 pub type Rounded = Decimal(6)
 pub data RoundedOffset { x: Rounded, y: Rounded, z: Rounded }
 pub data RoundedRotation { roll: Rounded, pitch: Rounded, yaw: Rounded }
-pub data Description { offset: RoundedOffset, rotation: RoundedRotation }
+pub data Description { offset: RoundedOffset, rotation: RoundedRotation? }
 pub Description is Json
 
 pub fn rounded(value: F64) -> Rounded {
   Rounded.from_float(value, :half_even) else panic("lengths and chains are limited")
 }
 
-// Returns the pose that a reading gives an item, in the frame of its reference.
-pub fn Convention.pose(self, offset: Offset, rotation: Rotation) -> Pose {
+// Returns where a reading puts an item, in the frame of its reference.
+pub fn Convention.placement(self, offset: Offset, rotation: Rotation?) -> Placement {
+  claim (result.turn is none) == (rotation is none)
+
+  Placement { at: @position(offset), turn: rotation.map(given => @turn(given)) }
+}
+
+pub fn Convention.position(self, offset: Offset) -> Position {
   [forward, starboard, down] = @axes.to_ship([offset.x, offset.y, offset.z])
+  vec3(forward, starboard, down) * @unit.metres
+}
+
+fn Convention.turn(self, rotation: Rotation) -> space.Quat<F64> {
   angles = @with_senses([rotation.roll, rotation.pitch, rotation.yaw])
   [first, second, third] = @order.axes
-  Pose {
-    turn: space.Quat.from_euler(
-      @order.euler,
-      angles[first].to_radians(),
-      angles[second].to_radians(),
-      angles[third].to_radians(),
-    ),
-    at: vec3(forward, starboard, down) * @unit.metres,
+  space.Quat.from_euler(
+    @order.euler,
+    angles[first].to_radians(),
+    angles[second].to_radians(),
+    angles[third].to_radians(),
+  )
+}
+
+// Returns the reading that gives `placement`.
+pub fn Convention.describe(self, placement: Placement) -> Description {
+  claim (result.rotation is none) == (placement.turn is none)
+
+  at = placement.at / @unit.metres
+  [x, y, z] = @axes.from_ship([at.x, at.y, at.z])
+  Description {
+    offset: RoundedOffset { x: rounded(x), y: rounded(y), z: rounded(z) },
+    rotation: placement.turn.map(turn => @rotation(turn)),
   }
 }
 
-// Returns the reading that gives `pose`.
-pub fn Convention.describe(self, pose: Pose) -> Description {
-  at = pose.at / @unit.metres
-  [x, y, z] = @axes.from_ship([at.x, at.y, at.z])
-
-  (first, second, third) = pose.turn.to_euler(@order.euler)
+fn Convention.rotation(self, turn: space.Quat<F64>) -> RoundedRotation {
+  (first, second, third) = turn.to_euler(@order.euler)
   var angles = [0.0; 3]
-  for turn, angle in [first, second, third] { angles[@order.axes[turn]] = angle.to_degrees() }
+  for nth, angle in [first, second, third] { angles[@order.axes[nth]] = angle.to_degrees() }
   [roll, pitch, yaw] = @with_senses(angles)
-
-  Description {
-    offset: RoundedOffset { x: rounded(x), y: rounded(y), z: rounded(z) },
-    rotation: RoundedRotation { roll: rounded(roll), pitch: rounded(pitch), yaw: rounded(yaw) },
-  }
+  RoundedRotation { roll: rounded(roll), pitch: rounded(pitch), yaw: rounded(yaw) }
 }
 
 fn Axes.to_ship(self, xyz: [F64; 3]) -> [F64; 3] {
@@ -152,13 +177,17 @@ pub proof fn axes_lose_nothing(axes: Axes, offset: Offset) {
     == [offset.x, offset.y, offset.z]
 }
 
-// How far apart two poses are, in position and in direction.
-pub data Gap { mm: Rounded, degrees: Rounded }
+// How far apart two placements are in position, and in direction if both have one.
+pub data Gap { mm: Rounded, degrees: Rounded? }
 pub Gap is Json
 
-pub fn gap_between(a: Pose, b: Pose) -> Gap {
-  angle = a.turn.inverse().times(b.turn).to_rotation_vector().length()
-  Gap { mm: rounded((a.at - b.at).length() * 1000.0), degrees: rounded(angle.to_degrees()) }
+pub fn gap_between(a: Placement, b: Placement) -> Gap {
+  var gap = Gap { mm: rounded((a.at - b.at).length() * 1000.0), degrees: none }
+  if a.turn is some(p) and b.turn is some(q) {
+    gap.degrees = rounded(p.inverse().times(q).to_rotation_vector().length().to_degrees())
+  }
+
+  gap
 }
 
 // The least that these allow is well above the rounding in a description.

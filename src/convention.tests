@@ -2,7 +2,7 @@ const no_offset: Offset = Offset { x: 0.0, y: 0.0, z: 0.0 }
 const no_rotation: Rotation = Rotation { roll: 0.0, pitch: 0.0, yaw: 0.0 }
 
 fn in_ship_frame(convention: Convention, offset: Offset) -> RoundedOffset {
-  ship_convention.describe(convention.pose(offset, no_rotation)).offset
+  ship_convention.describe(convention.placement(offset, no_rotation)).offset
 }
 
 test "offsets are converted from other axes and units, even left-handed ones" {
@@ -28,7 +28,7 @@ test "axes have to be at right angles" {
 
 // Returns the way that one side of an item points after it's turned.
 fn pointing(convention: Convention, rotation: Rotation, side: Direction) -> Direction? {
-  turned = convention.pose(no_offset, rotation).turn.rotate(unit_vector(side))
+  turned = convention.turn(rotation).rotate(unit_vector(side))
   for direction in Direction.all {
     if (turned - unit_vector(direction)).length() < 1e-9 { return direction }
   }
@@ -61,7 +61,7 @@ test "a positive angle does what its sense says, whatever the axes and order" (b
 
 test "the turns are made in the order that's named, each about the item's own axis" {
   convention = Convention { ..ship_convention, order: each(Order.all) }
-  var expected = Pose.identity()
+  var expected = space.Quat<F64>.identity()
   for name in convention.order.name.split('_') {
     single = match name {
       "roll" => Rotation { ..no_rotation, roll: 10.0 }
@@ -69,22 +69,24 @@ test "the turns are made in the order that's named, each about the item's own ax
       else => Rotation { ..no_rotation, yaw: 30.0 }
     }
 
-    expected = expected.times(ship_convention.pose(no_offset, single))
+    expected = expected.times(ship_convention.turn(single))
   }
 
-  pose = convention.pose(no_offset, Rotation { roll: 10.0, pitch: 20.0, yaw: 30.0 })
-  expect gap_between(pose, expected) == Gap { mm: 0, degrees: 0 }
+  pose = convention.placement(no_offset, Rotation { roll: 10.0, pitch: 20.0, yaw: 30.0 })
+  expect gap_between(pose, Placement { at: vec3(0.0, 0.0, 0.0), turn: expected })
+    == Gap { mm: 0, degrees: 0 }
 }
 
-fn expect_same_when_entered(pose: Pose, convention: Convention) {
-  Description { offset, rotation } = convention.describe(pose)
-  entered = convention.pose(
+fn expect_same_when_entered(pose: Placement, convention: Convention) {
+  Description { offset, rotation: some(rotation) } =
+    convention.describe(pose) else panic("it has a direction")
+  entered = convention.placement(
     Offset { x: F64(offset.x), y: F64(offset.y), z: F64(offset.z) },
     Rotation { roll: F64(rotation.roll), pitch: F64(rotation.pitch), yaw: F64(rotation.yaw) },
   )
 
   gap = gap_between(pose, entered)
-  expect gap.mm <= 0.001 and gap.degrees <= 0.000002
+  expect gap.mm <= 0.001 and gap.degrees is some(degrees) and degrees <= 0.000002
 }
 
 test "a description in any convention gives the same pose" (
@@ -93,19 +95,19 @@ test "a description in any convention gives the same pose" (
   written_in: Convention,
   described_in: Convention,
 ) {
-  pose = Convention { ..written_in, unit: :mm }.pose(offset, rotation)
+  pose = Convention { ..written_in, unit: :mm }.placement(offset, rotation)
   expect_same_when_entered(pose, described_in)
 }
 
 test "a sensor that points straight up or down keeps its direction" {
   pitch = each(90.0, -90.0, 89.9999999, 89.99999, 89.999)
-  pose = ship_convention.pose(no_offset, Rotation { roll: 25.0, pitch, yaw: -70.0 })
+  pose = ship_convention.placement(no_offset, Rotation { roll: 25.0, pitch, yaw: -70.0 })
   expect_same_when_entered(pose, Convention { ..ship_convention, order: each(Order.all) })
 }
 
 test "a gap goes the short way around" {
-  a = ship_convention.pose(no_offset, Rotation { ..no_rotation, yaw: 359.0 })
-  b = ship_convention.pose(
+  a = ship_convention.placement(no_offset, Rotation { ..no_rotation, yaw: 359.0 })
+  b = ship_convention.placement(
     Offset { x: 0.003, y: 0.0, z: 0.004 },
     Rotation { ..no_rotation, yaw: 1.0 },
   )

@@ -39,14 +39,15 @@ pub data Declaration { kind: Kind, mount: Id }
 // isn't exported, but what was measured from it still stands.
 pub data Amendment { item: Id, kind: Kind? = none, mount: Id? = none, is_retired: Bool? = none }
 
-// Where an item was at a time, as seen from a reference, which needn't be its mount.
+// Where an item was at a time, as seen from a reference, which needn't be its mount. Without a
+// rotation it's a *point*, and gives only a position.
 pub data Measurement {
   item: Id,
   reference: Id,
   taken_at: Moment,
   convention: Id,
   offset: Offset,
-  rotation: Rotation,
+  rotation: Rotation? = none,
 }
 
 // What a measurement should have said. Nothing moved, so this keeps that measurement's item and
@@ -56,7 +57,7 @@ pub data Correction {
   reference: Id,
   convention: Id,
   offset: Offset,
-  rotation: Rotation,
+  rotation: Rotation? = none,
 }
 
 // The item was physically moved, along with everything attached beneath it. `onto` is its new

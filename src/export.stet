@@ -7,7 +7,7 @@ import ./checks { Comparison }
 import ./convention { Convention, RoundedOffset, RoundedRotation, Tolerance }
 import ./entry { Kind }
 import ./mounts { Item }
-import ./solver { PlaceId }
+import ./solver { Part }
 import ./survey { Frame, Survey }
 
 // `convention` is that of the offsets, and `conventions` has those that the chains' readings name.
@@ -29,7 +29,7 @@ pub data Sensor {
   kind: Kind,
   mounts: List<Text>,
   offset: RoundedOffset,
-  rotation: RoundedRotation,
+  rotation: RoundedRotation?,
   chain: List<Step>,
 }
 

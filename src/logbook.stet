@@ -1,7 +1,7 @@
 // A vessel's entries, in the order that they arrived, with the names in them looked up. Everything
 // that the service reports is worked out from these.
 import error
-import ./convention { Convention, Millimetres, Pose, ship_convention }
+import ./convention { Convention, Millimetres, Placement, ship_convention }
 import ./entry { Entry, Fact, Kind, Record }
 import ./mounts { Item, ship }
 import ./standing { Proposal }
@@ -18,8 +18,8 @@ const clock_allowance = 5m
 
 pub data Declared { name: Text, kind: Kind, first_mount: Item, is_retired: Bool = false }
 
-// A measurement or a correction. `pose` is in the frame of the reference.
-pub data Measured { item: Item, reference: Item, taken_at: Moment, pose: Pose }
+// A measurement or a correction. `placement` is in the frame of the reference.
+pub data Measured { item: Item, reference: Item, taken_at: Moment, placement: Placement }
 
 pub data Checked {
   position: Size,
@@ -124,10 +124,12 @@ fn Logbook.measure(edit self, position: Size, measurement: entry.Measurement, no
     item,
     reference: @other_item(measurement.reference, item, "reference"),
     taken_at,
-    pose: @convention(measurement.convention).pose(measurement.offset, measurement.rotation),
+    placement: @convention(measurement.convention)
+      .placement(measurement.offset, measurement.rotation),
   }
 
-  @all_proposals.push(Proposal { entry: position, measurement: position, taken_at })
+  has_direction = measurement.rotation is not none
+  @all_proposals.push(Proposal { entry: position, measurement: position, taken_at, has_direction })
 }
 
 fn Logbook.correct(edit self, position: Size, correction: entry.Correction) {
@@ -136,7 +138,7 @@ fn Logbook.correct(edit self, position: Size, correction: entry.Correction) {
     item,
     reference: @other_item(correction.reference, item, "reference"),
     taken_at,
-    pose: @convention(correction.convention).pose(correction.offset, correction.rotation),
+    placement: @convention(correction.convention).placement(correction.offset, correction.rotation),
   }
 
   @corrections.get_or_insert(original, []).push(position)
@@ -144,6 +146,7 @@ fn Logbook.correct(edit self, position: Size, correction: entry.Correction) {
     entry: position,
     measurement: position,
     taken_at,
+    has_direction: correction.rotation is not none,
     replaces: [original],
   })
 }
@@ -162,7 +165,7 @@ fn Logbook.add_check(edit self, position: Size, check: entry.Check, now: Moment)
 }
 
 fn Logbook.settle(edit self, position: Size, settlement: entry.Settlement) {
-  (kept, Measured { item, taken_at, .. }) = @live_measurement(settlement.keep, "keep")
+  (kept, Measured { item, taken_at, placement, .. }) = @live_measurement(settlement.keep, "keep")
   var replaces = List<Size>()
   for done, id in settlement.over {
     invariant replaces.size == done
@@ -177,7 +180,13 @@ fn Logbook.settle(edit self, position: Size, settlement: entry.Settlement) {
   }
 
   @settled.extend([position, kept])
-  @all_proposals.push(Proposal { entry: position, measurement: kept, taken_at, replaces })
+  @all_proposals.push(Proposal {
+    entry: position,
+    measurement: kept,
+    taken_at,
+    has_direction: placement.turn is not none,
+    replaces,
+  })
 }
 
 fn Logbook.add_move(edit self, position: Size, move: entry.Move, now: Moment) {

@@ -150,7 +150,7 @@ fn Solution.widened(self, leg: Leg, item: Item) -> Leg {
 fn Solution.route(edit self, stay: Stay, batch: Batch, ride: Ride, at: Moment) -> Link? {
   (reference, proposal) = (batch.leg.carrier, batch.readings[batch.readings.size - 1])
   usual = @link(stay.item, at, reference, proposal)
-  if usual.needs().all(id => @may_be_located(id)) { return usual }
+  if usual.needs().all(needed => @may_be_located(needed.place)) { return usual }
   if @detour(stay.item, at, reference, proposal) is some(detour) { return detour }
 
   // If one carrier left before the other came, the item stood still in between.

@@ -46,6 +46,19 @@ pub fn corrected(id: Str, original: Str, reference: Str, xyz: [F64; 3]) -> Entry
   }))
 }
 
+// The same measurement or correction, without its rotation.
+pub fn as_point(entry: Entry) -> Entry {
+  entry_of(entry.id, match entry.fact.value {
+    :measurement(given) => :measurement(Measurement { ..given, rotation: none })
+    :correction(given) => :correction(Correction { ..given, rotation: none })
+    else => panic("nothing else has a rotation")
+  })
+}
+
+pub fn point(id: Str, name: Str, reference: Str, at: u16, xyz: [F64; 3]) -> Entry {
+  as_point(measured(id, name, reference, at, xyz))
+}
+
 pub fn checked(id: Str, first: Str, second: Str, at: u16, metres: F64) -> Entry {
   between = [Id(first), Id(second)]
   entry_of(id, :check(Check { between, taken_at: minute(at), distance: metres, unit: :m }))

@@ -49,7 +49,10 @@ pub fn row(survey: Survey, item: Item, frame: Frame) -> Row {
   claim (result.status == :located) == (survey.is_final(item) and survey.is_final(frame.reference))
 
   var status = survey.status(item)
-  if status == :located and survey.status(frame.reference) != :located { status = :provisional }
+  if status is :located | :no_direction and survey.status(frame.reference) != :located {
+    status = :provisional
+  }
+
   description = survey.describe(item, frame)
   Row {
     name: survey.name(item),
@@ -82,7 +85,7 @@ fn clash(survey: Survey, id: PlaceId, frame: Frame) -> Clash {
     id: logbook.id(rival.measurement),
     by: logbook.records[rival.measurement].author,
     taken_at: logbook.measured(rival.measurement).taken_at,
-    result: frame.describe(rival.pose),
+    result: frame.describe(rival.placement),
     gap: rival.gap,
   })
 
@@ -97,7 +100,7 @@ fn pending(survey: Survey) -> List<Pending> {
   solution = survey.solution
   var found = List<Pending>()
   for id, place in solution.places {
-    if place.fix is none { continue }
+    if place.position is none { continue }
     for link in place.links {
       if not solution.is_pending(link) { continue }
       found.push(Pending {

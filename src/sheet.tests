@@ -7,7 +7,7 @@ import ./export
 import ./fieldwork { Fieldwork }
 import ./plain
 import ./samples { corrected, item, logbook_of, measured, minute, moved, settled }
-import ./solver { Limits, Link }
+import ./solver { Limits, Link, Part, position_of }
 
 fn survey_of(entries: [Entry]) -> Survey { Survey(logbook_of(entries), Tolerance {}) }
 
@@ -81,8 +81,8 @@ fn is_sound(link: Link, survey: Survey, work: Fieldwork) -> Bool {
     and link.needs().all(needed => is_soundly_located(needed, survey, work))
 }
 
-fn is_soundly_located(id: PlaceId, survey: Survey, work: Fieldwork) -> Bool {
-  fix = survey.solution.places[id].fix else return false
+fn is_soundly_located(given: Part, survey: Survey, work: Fieldwork) -> Bool {
+  fix = survey.solution.places[given.place].fix(given.aspect) else return false
   fix.link is not some(link) or is_sound(link, survey, work)
 }
 
@@ -93,7 +93,7 @@ test "good readings give the truth, and a blunder beside one is always a clash" 
   work = fieldwork.drawn(seed, 0.0, conventions)
   survey = survey_of(work.real.entries)
   for id, place in survey.solution.places {
-    if place.until is none and is_soundly_located(id, survey, work) {
+    if place.until is none and is_soundly_located(position_of(id), survey, work) {
       expect survey.solution.pose(id) is some(pose) and work.real.has_at(place.item, pose)
     }
 
@@ -111,7 +111,7 @@ test "good readings give the truth, and a blunder beside one is always a clash" 
     ends = survey.solution.check_ends[index]
     for pair in [ends.when_taken, ends.latest] {
       both = [pair.first, pair.second]
-      if not both.all(end => is_soundly_located(end, survey, work)) { continue }
+      if not both.all(end => is_soundly_located(position_of(end), survey, work)) { continue }
       if work.blunders.has(comparison.id) {
         expect comparison.outcome == :failed
       } else if comparison.before
@@ -173,7 +173,7 @@ test "a doubt reaches exactly the items whose chains pass through it, and stops 
 
     if is_ready {
       expect export.export(survey, frame).sensors
-          .map(sensor => (sensor.name, some(sensor.offset), some(sensor.rotation)))
+          .map(sensor => (sensor.name, some(sensor.offset), sensor.rotation))
         == shown.items.last_items(2).map(listed => (listed.name, listed.offset, listed.rotation))
     } else {
       expect export.export(survey, frame) fails export.NotReady { .. }

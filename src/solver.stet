@@ -3,10 +3,14 @@
 // An item has a new *place* each time that it's moved or taken along. A measurement ties the item's
 // place at that time to its reference's. So when a reference is moved later, what was measured from
 // it stays put, and when its measurement is corrected, what was measured from it follows.
+//
+// A place's position and its direction are its two *parts*, and each is found by a chain of its
+// own.
 part meetings, proofs/solver
 
 import error
-import ./convention { Gap, gap_between, Pose }
+import json { Json }
+import ./convention { Gap, gap_between, Placement, Pose, Position }
 import ./logbook { Checked, Logbook }
 import ./mounts { Item, Leg, ship, Timeline }
 import ./standing { Overruled, Proposal }
@@ -30,6 +34,14 @@ const dusk: Moment = Moment.from_seconds(500_000_000_000)
 // An index in `Solution.places`. An item's own number is also that of its current place.
 pub type PlaceId = Size
 
+pub type Aspect = position | direction
+pub Aspect is Json
+
+pub data Part { place: PlaceId, aspect: Aspect }
+
+pub fn position_of(place: PlaceId) -> Part { Part { place, aspect: :position } }
+pub fn direction_of(place: PlaceId) -> Part { Part { place, aspect: :direction } }
+
 // `links` has one way to locate the place for each standing measurement, latest first. `visitors`
 // are carried here from across a mount's move, only to be compared. A current place has no `until`.
 pub data Place {
@@ -38,7 +50,29 @@ pub data Place {
   until: Moment?,
   links: List<Link> = [],
   visitors: List<Link> = [],
-  fix: Fix? = none,
+  position: Fix? = none,
+  direction: Fix? = none,
+}
+
+pub fn Place.fix(self, aspect: Aspect) -> read Fix? {
+  if aspect == :position { @position } else { @direction }
+}
+
+// Whether one of its links could give the place a part that it doesn't have yet.
+fn Place.wants(self, index: Size, aspect: Aspect) -> Bool {
+  match aspect {
+    :position => @position is none
+    :direction => @direction is none and @links[index].proposal.has_direction
+  }
+}
+
+fn Place.has_use_for(self, index: Size) -> Bool {
+  @wants(index, :position) or @wants(index, :direction)
+}
+
+// Whether one measurement gives it both parts.
+pub fn Place.is_fixed_at_once(self) -> Bool {
+  @position?.link?.proposal.entry == @direction?.link?.proposal.entry
 }
 
 // All that has to agree on where the place is.
@@ -47,24 +81,26 @@ pub fn Place.contenders(self) -> List<Link> { @links + @visitors }
 // `origin` is the place that the measurement is applied from, and the `carries` follow in order.
 pub data Link { proposal: Proposal, origin: PlaceId, carries: List<Carry> = [] }
 
-// The places that have to be located before a link can be used.
-pub fn Link.needs(self) -> List<PlaceId> {
+// The parts that have to be located before a link can be used.
+pub fn Link.needs(self) -> List<Part> {
   claim result == @needed()
 
-  [@origin] + @carries.map(carry => carry.from) + @carries.map(carry => carry.to)
+  frames = [@origin] + @carries.map(carry => carry.from) + @carries.map(carry => carry.to)
+  frames.flat_map(id => [position_of(id), direction_of(id)])
 }
 
-pub spec fn Link.needed(self) -> [PlaceId] {
-  [@origin] + @carries.map(carry => carry.from) + @carries.map(carry => carry.to)
+pub spec fn Link.needed(self) -> [Part] {
+  frames = [@origin] + @carries.map(carry => carry.from) + @carries.map(carry => carry.to)
+  frames.flat_map(id => [position_of(id), direction_of(id)])
 }
 
 // The item's mount has moved without the reference, so the item keeps its pose on that mount. These
 // are the mount's places at each end of that leg.
 pub data Carry { from: PlaceId, to: PlaceId }
 
-// Where a place is, and by which link. `length` counts each use of a measurement that it took. Only
-// the ship has no link.
-pub data Fix { pose: Pose, link: Link?, length: Int }
+// The link that gives a place one of its parts, and where that puts it. `length` counts each use of
+// a measurement that it took. Only the ship has no link.
+pub data Fix { placement: Placement, link: Link?, length: Int }
 
 // The places of a check's two ends at one time.
 pub data Pair { first: PlaceId, second: PlaceId }
@@ -78,8 +114,8 @@ pub type Solution {
   pub readonly proposals: List<List<Proposal>>,  // by item
   pub readonly places: List<Place> = [],
   pub readonly check_ends: List<CheckEnds> = [],
-  overruled: List<Overruled>,   // by item
-  located: List<PlaceId> = [],  // each after those that it needs
+  overruled: List<Overruled>,  // by item
+  located: List<Part> = [],    // each after those that it needs
   place_ids: Map<(Item, Moment), PlaceId> = Map(),
   handovers: Map<(Item, Item, Moment, Moment), Moment?> = Map(),  // see `Solution.handover`
   linked: Size = 0,  // how many of the places have their links
@@ -92,21 +128,34 @@ pub type Solution {
   claim every key, id in @place_ids { id < @places.size and @places[id].item == key.0 }
   // Only the ship is located without one of its own links.
   claim every id, place in @places {
-    place.fix is not some(fix)
-      or if fix.link is some(link) { id != ship and place.links.has(link) } else { id == ship }
+    is_own_fix(place.position, id, place) and is_own_fix(place.direction, id, place)
   }
-  claim every id, place in @places { place.fix?.link is none or @located.has(id) }
-  claim every rank, id in @located {
-    @places.get(id)?.fix?.link is some(link)
-      and not @located[..rank].has(id)
-      and every needed in link.needed() { needed == ship or @located[..rank].has(needed) }
+  claim every id, place in @places {
+    (place.position?.link is none or @located.has(position_of(id)))
+      and (place.direction?.link is none or @located.has(direction_of(id)))
   }
-  claim (every place in @places { place.fix is none }) or @places[ship].fix is not none
+  claim every rank, found in @located {
+    fix_of(found, @places)?.link is some(link)
+      and not @located[..rank].has(found)
+      and every needed in link.needed() { needed.place == ship or @located[..rank].has(needed) }
+  }
+  claim (every place in @places { place.position is none and place.direction is none })
+    or (@places[ship].position is not none and @places[ship].direction is not none)
   claim every ends in @check_ends {
     is_pair_for(ends.check, ends.when_taken, @places)
       and is_pair_for(ends.check, ends.latest, @places)
   }
   claim every method { keeps_places((old self).places, @places) }
+
+pub spec fn fix_of(wanted: Part, places: [Place]) -> Fix? {
+  place = try places.get(wanted.place)
+  if wanted.aspect == :position { place.position } else { place.direction }
+}
+
+spec fn is_own_fix(fix: Fix?, id: Int, place: Place) -> Bool {
+  fix is not some(found)
+    or if found.link is some(link) { id != ship and place.links.has(link) } else { id == ship }
+}
 
 spec fn is_pair_for(check: Checked, pair: Pair, places: [Place]) -> Bool {
   places.get(pair.first)?.item == check.first and places.get(pair.second)?.item == check.second
@@ -163,7 +212,9 @@ pub fn solve(logbook: Logbook, limits: Limits = Limits {}) -> Solution {
     solution.add_check(check)
   }
 
-  solution.places[ship].fix = Fix { pose: Pose.identity(), link: none, length: 0 }
+  datum = Fix { placement: Placement(Pose.identity()), link: none, length: 0 }
+  solution.places[ship].position = datum
+  solution.places[ship].direction = datum
   stays = solution.stays(logbook)
   loop {
     solution.add_links(logbook, limits.work)
@@ -394,11 +445,12 @@ fn Solution.reroute(edit self, logbook: Logbook) -> Bool {
     (item, since) = (@places[id].item, @places[id].since)
     links = copy @places[id].links
     for index, link in links {
-      is_in_use = @places[id].fix?.link?.proposal == link.proposal
+      is_in_use = @places[id].position?.link?.proposal == link.proposal
+        or @places[id].direction?.link?.proposal == link.proposal
       if is_in_use or @length_by(link) is not none { continue }
 
       // If the item is located, this reading waits to be compared by way of its own reference.
-      if @places[id].fix is not none and link.carries.is_empty() { continue }
+      if not @places[id].has_use_for(index) and link.carries.is_empty() { continue }
 
       reference = logbook.measured(link.proposal.measurement).reference
       if @detour(item, since, reference, link.proposal) is some(detour) {
@@ -425,7 +477,8 @@ spec fn is_detour(planned: (PlaceId, Size, Link), places: [Place]) -> Bool {
   (id, index, detour) = planned
   places.get(id) is some(place)
     and place.links.get(index)?.proposal == detour.proposal
-    and place.fix?.link?.proposal != detour.proposal
+    and place.position?.link?.proposal != detour.proposal
+    and place.direction?.link?.proposal != detour.proposal
 }
 
 // Whether there are new places. Every place has to be there before the first detour is taken.
@@ -443,21 +496,24 @@ fn Solution.needs_links(edit self) -> Bool {
 fn Solution.start_again(edit self) {
   for id in 0..@places.size {
     @places[id].links.clear()
-    if @places[id].fix?.link is not none { @places[id].fix = none }
+    if @places[id].position?.link is not none { @places[id].position = none }
+    if @places[id].direction?.link is not none { @places[id].direction = none }
   }
 
   (@located, @linked, @work, @has_detours) = ([], 0, 0, false)
 }
 
-// Spreads out from the ship, locating each place by its shortest chain, which has the least error.
+// Spreads out from the ship, locating each part by its shortest chain, which has the least error.
 // Measurements that only lead around a loop locate nothing.
 fn Solution.locate(edit self, logbook: Logbook, max_uses: Int) {
   loop {
     var offers = List<(PlaceId, Size, Int)>()
     for id, place in @places {
-      if place.fix is not none { continue }
+      if place.position is not none and place.direction is not none { continue }
       for index, link in place.links {
-        if @length_by(link) is some(length) { offers.push((id, index, length)) }
+        if place.has_use_for(index) and @length_by(link) is some(length) {
+          offers.push((id, index, length))
+        }
       }
     }
 
@@ -465,19 +521,32 @@ fn Solution.locate(edit self, logbook: Logbook, max_uses: Int) {
     check_uses(shortest, max_uses)
 
     for (id, index, length) in offers {
-      if length > shortest or @places[id].fix is not none { continue }
-      link = @places[id].links[index]
-      pose = @pose_by(link, logbook) else panic("a link with a length has all that it needs")
-      @places[id].fix = Fix { pose, link, length }
-      @located.push(id)
+      if length > shortest or not @places[id].has_use_for(index) { continue }
+      placement = @placement_by(@places[id].links[index], logbook)
+        else panic("a link with a length has all that it needs")
+      @offer(position_of(id), index, placement, length)
+      @offer(direction_of(id), index, placement, length)
     }
   }
 }
 
+// Locates a part by one of its place's links, if the place wants that.
+fn Solution.offer(edit self, offered: Part, index: Size, placement: Placement, length: Int) {
+  id = offered.place
+  if not @places[id].wants(index, offered.aspect) { return }
+  fix = Fix { placement, link: @places[id].links[index], length }
+  match offered.aspect {
+    :position => @places[id].position = fix
+    :direction => @places[id].direction = fix
+  }
+
+  @located.push(offered)
+}
+
 fn Solution.check_chains(self, limits: Limits) {
   for id, place in @places {
-    fix = place.fix else continue
-    if fix.length > limits.chain and @chain(id).size > limits.chain {
+    longest = @pose_length(id) else place.position?.length else continue
+    if longest > limits.chain and @chain(id).size > limits.chain {
       fail error.conflict("A chain can have {limits.chain} measurements.", code: "chain_too_long")
     }
 
@@ -497,70 +566,90 @@ fn check_uses(length: Int, max_uses: Int) {
   }
 }
 
-// Returns a place and all that it was located from, each with its link, and after those that it
-// needs. That's empty for the ship, and for a place that isn't located.
-pub fn Solution.chain(self, id: PlaceId) -> Map<PlaceId, Link> {
-  var links = Map<PlaceId, Link>()
-  @collect_links(id, edit links)
+// Returns a place's parts and all that they were located from, each with its link, and after those
+// that it needs. A link that gives both parts is listed once, for the position. That's empty for
+// the ship, and for a place that isn't located.
+pub fn Solution.chain(self, id: PlaceId) -> Map<Part, Link> {
+  var links = Map<Part, Link>()
+  if @places[id].position is none { return links }
+  @collect_links(position_of(id), edit links)
+  @collect_links(direction_of(id), edit links)
   links
 }
 
-fn Solution.collect_links(self, id: PlaceId, edit links: Map<PlaceId, Link>) {
-  if links.has(id) { return }
-  link = @places[id].fix?.link else return
+// Whatever needs a direction has asked for that place's position first.
+fn Solution.collect_links(self, wanted: Part, edit links: Map<Part, Link>) {
+  place = @places[wanted.place]
+  if (wanted.aspect == :direction and place.is_fixed_at_once()) or links.has(wanted) { return }
+  link = place.fix(wanted.aspect)?.link else return
 
-  // allow(may-not-terminate): each place needs only shorter chains, and `locate` limits those.
+  // allow(may-not-terminate): each part needs only shorter chains, and `locate` limits those.
   for needed in link.needs() { @collect_links(needed, edit links) }
-  links[id] = link
+  links[wanted] = link
 }
 
 fn Solution.length_by(self, link: Link) -> Int? {
   claim (result is none) == @lacks_chain(link)
 
-  var length = 1 + try @places[link.origin].fix?.length
+  var length = 1 + try @pose_length(link.origin)
   for carry in link.carries {
-    length += (try @places[carry.from].fix?.length) + try @places[carry.to].fix?.length
+    length += (try @pose_length(carry.from)) + try @pose_length(carry.to)
   }
 
   length
 }
 
-// Returns where a link puts its place, or none if it needs one that isn't located.
-fn Solution.pose_by(self, link: Link, logbook: Logbook) -> Pose? {
-  claim identical(result, @pose_given(link, logbook))
+fn Solution.pose_length(self, id: PlaceId) -> Int? {
+  max(try @places[id].position?.length, try @places[id].direction?.length)
+}
 
-  applied = (try @pose(link.origin)).times(logbook.measured(link.proposal.measurement).pose)
-  var pose = applied
+// Returns where a link puts its place, or none if it needs a part that isn't located.
+fn Solution.placement_by(self, link: Link, logbook: Logbook) -> Placement? {
+  claim identical(result, @placement_given(link, logbook))
+
+  applied = logbook.measured(link.proposal.measurement).placement.out_of(try @pose(link.origin))
+  var placement = applied
   for done, carry in link.carries {
-    invariant identical(@carried(applied, link.carries[..done]), some(pose))
+    invariant identical(@carried(applied, link.carries[..done]), some(placement))
 
-    on_mount = (try @pose(carry.from)).inverse().times(pose)
-    pose = (try @pose(carry.to)).times(on_mount)
+    on_mount = placement.out_of((try @pose(carry.from)).inverse())
+    placement = on_mount.out_of(try @pose(carry.to))
   }
 
-  pose
+  placement
 }
 
-pub spec fn Solution.pose_given(self, link: Link, logbook: Logbook) -> Pose? {
-  origin = try @places.get(link.origin)?.fix
+pub spec fn Solution.placement_given(self, link: Link, logbook: Logbook) -> Placement? {
   reading = try logbook.find_measured(link.proposal.measurement)
-  @carried(origin.pose.times(reading.pose), link.carries)
+  @carried(reading.placement.out_of(try @known_pose(link.origin)), link.carries)
 }
 
-spec fn Solution.carried(self, pose: Pose, carries: [Carry]) -> Pose? {
+spec fn Solution.carried(self, placement: Placement, carries: [Carry]) -> Placement? {
   claim (result is none) == any carry in carries { @lacks_an_end(carry) }
 
-  last = carries.last() else return pose
-  so_far = try @carried(pose, carries[..carries.size - 1])
-  (was, now) = (try @places.get(last.from)?.fix, try @places.get(last.to)?.fix)
-  now.pose.times(was.pose.inverse().times(so_far))
+  last = carries.last() else return placement
+  so_far = try @carried(placement, carries[..carries.size - 1])
+  so_far.out_of((try @known_pose(last.from)).inverse()).out_of(try @known_pose(last.to))
 }
 
 spec fn Solution.lacks_an_end(self, carry: Carry) -> Bool {
-  @places.get(carry.from)?.fix is none or @places.get(carry.to)?.fix is none
+  @known_pose(carry.from) is none or @known_pose(carry.to) is none
 }
 
-pub fn Solution.pose(self, id: PlaceId) -> Pose? { @places[id].fix?.pose }
+spec fn Solution.known_pose(self, id: PlaceId) -> Pose? {
+  if id < @places.size { @pose(id) } else { none }
+}
+
+pub fn Solution.position(self, id: PlaceId) -> Position? { @places[id].position?.placement.at }
+
+pub fn Solution.placement(self, id: PlaceId) -> Placement? {
+  Placement { at: try @position(id), turn: @places[id].direction?.placement.turn }
+}
+
+// Returns none unless the place has both parts, as it must for anything to be in its frame.
+pub fn Solution.pose(self, id: PlaceId) -> Pose? {
+  Pose { at: try @position(id), turn: try @places[id].direction?.placement.turn }
+}
 
 // Whether a measurement can't be compared with the others, though its reference has been measured.
 // It may have clashed with them before a move or a later reading left it without a chain.
@@ -572,7 +661,7 @@ pub fn Solution.is_pending(self, link: Link) -> Bool {
 }
 
 pub spec fn Solution.lacks_chain(self, link: Link) -> Bool {
-  any needed in link.needed() { @places.get(needed)?.fix is none }
+  any needed in link.needed() { fix_of(needed, @places) is none }
 }
 
 // Whether the link starts from an item that has no measurement at all.
@@ -586,25 +675,26 @@ pub spec fn Solution.starts_from_nowhere(self, link: Link) -> Bool {
 // measurements pending.
 pub fn Solution.missing_for(self, id: PlaceId) -> List<PlaceId> {
   place = @places[id]
-  stuck = place.links.filter(link => place.fix is none or @is_pending(link))
+  stuck = place.links.filter(link => place.position is none or @is_pending(link))
   @unlocated(stuck.flat_map(link => link.needs()))
 }
 
-// Returns those of these places that aren't located, once each.
-pub fn Solution.unlocated(self, ids: [PlaceId]) -> List<PlaceId> {
-  Set.of(ids).keys().filter(id => @places[id].fix is none)
+// Returns the places that lack any of these parts, once each.
+pub fn Solution.unlocated(self, parts: [Part]) -> List<PlaceId> {
+  missing = parts.filter(it => @places[it.place].fix(it.aspect) is none)
+  Set.of(missing.map(it => it.place)).keys()
 }
 
 // Returns where each standing measurement and each visitor puts a place, leaving out any that lacks
 // a chain.
-pub fn Solution.candidates(self, id: PlaceId, logbook: Logbook) -> List<Pose> {
-  claim identical(result, @poses_given(@places[id], logbook))
+pub fn Solution.candidates(self, id: PlaceId, logbook: Logbook) -> List<Placement> {
+  claim identical(result, @placements_given(@places[id], logbook))
 
-  @places[id].contenders().filter_map(link => @pose_by(link, logbook))
+  @places[id].contenders().filter_map(link => @placement_by(link, logbook))
 }
 
-pub spec fn Solution.poses_given(self, place: Place, logbook: Logbook) -> [Pose] {
-  (place.links + place.visitors).filter_map(link => @pose_given(link, logbook))
+pub spec fn Solution.placements_given(self, place: Place, logbook: Logbook) -> [Placement] {
+  (place.links + place.visitors).filter_map(link => @placement_given(link, logbook))
 }
 
 // Returns the measurements that give a place its candidates.
@@ -621,47 +711,56 @@ pub spec fn Solution.is_compared(self, measurement: Size, id: PlaceId) -> Bool {
   }
 }
 
-// Where one standing measurement puts a place, and how far that is from the pose in use.
-pub data Rival { measurement: Size, pose: Pose, gap: Gap }
+// Where one standing measurement puts a place, and how far that is from the parts in use.
+pub data Rival { measurement: Size, placement: Placement, gap: Gap }
 
-// Includes the measurement in use, and leaves out any whose reference isn't located. Visitors can
-// meet at a place that has no pose, and then the first of them stands in for it.
+// Includes the measurements in use, and leaves out any whose reference isn't located. Visitors can
+// meet at a place that lacks a part, and then the first of them that gives it stands in.
 pub fn Solution.rivals(self, id: PlaceId, logbook: Logbook) -> List<Rival> {
-  in_use = @pose(id) else @candidates(id, logbook).first() else return []
+  candidates = @candidates(id, logbook)
+  var in_use = @placement(id) else copy candidates.first() else return []
+  if in_use.turn is none {
+    in_use.turn = candidates.first_where(it => it.turn is not none)?.turn
+  }
+
   @places[id].contenders().filter_map(link => {
-    pose = try @pose_by(link, logbook)
-    Rival { measurement: link.proposal.measurement, pose, gap: gap_between(in_use, pose) }
+    placement = try @placement_by(link, logbook)
+    Rival { measurement: link.proposal.measurement, placement, gap: gap_between(in_use, placement) }
   })
 }
 
-// Returns these places, and all that were located by way of them.
-pub fn Solution.resting_on(self, ids: [PlaceId]) -> Set<PlaceId> {
+// Returns both parts of these places, and all that were located by way of them.
+pub fn Solution.resting_on(self, ids: [PlaceId]) -> Set<Part> {
   claim @is_spread_from(ids, result)
 
-  var found = Set.of(ids)
-  for done, id in @located {
-    invariant every given in ids { found.has(given) }
+  var found = Set.of(ids.map(position_of) + ids.map(direction_of))
+  for done, next in @located {
+    invariant every given: Part { not ids.has(given.place) or found.has(given) }
     invariant every doubted in found {
-      ids.has(doubted) or (@located[..done].has(doubted) and @needs_any(doubted, found))
+      ids.has(doubted.place) or (@located[..done].has(doubted) and @needs_any(doubted, found))
     }
 
     invariant every rank in 0..done {
       found.has(@located[rank]) or not @needs_any(@located[rank], found)
     }
 
-    if @places[id].fix?.link is some(link) and link.needs().any(needed => found.has(needed)) {
-      found.add(id)
+    if @places[next.place].fix(next.aspect)?.link is some(link)
+        and link.needs().any(needed => found.has(needed)) {
+      found.add(next)
     }
   }
 
   found
 }
 
-// A place is among those found exactly if it's one of `ids`, or was located from one that's found.
-pub spec fn Solution.is_spread_from(self, ids: [PlaceId], found: Set<PlaceId>) -> Bool {
-  every id: PlaceId { found.has(id) == (ids.has(id) or @needs_any(id, found)) }
+// A part is among those found exactly if it's of one of `ids`, or was located from one that's
+// found.
+pub spec fn Solution.is_spread_from(self, ids: [PlaceId], found: Set<Part>) -> Bool {
+  every given: Part {
+    found.has(given) == (ids.has(given.place) or @needs_any(given, found))
+  }
 }
 
-pub spec fn Solution.needs_any(self, id: PlaceId, others: Set<PlaceId>) -> Bool {
-  @places.get(id)?.fix?.link is some(link) and any needed in link.needed() { others.has(needed) }
+pub spec fn Solution.needs_any(self, given: Part, others: Set<Part>) -> Bool {
+  fix_of(given, @places)?.link is some(link) and any needed in link.needed() { others.has(needed) }
 }

@@ -19,9 +19,10 @@ fn rigging() -> List<Entry> {
 // Returns the item's x, y, z and yaw after these entries are added to the rigging.
 fn position(name: Str, entries: [Entry]) -> Text {
   logbook = logbook_of(rigging() + entries)
-  pose = solve(logbook).pose(logbook.item(name, "item")) else return "unlocated"
+  pose = solve(logbook).placement(logbook.item(name, "item")) else return "unlocated"
   found = ship_convention.describe(pose)
-  numbers = [found.offset.x, found.offset.y, found.offset.z, found.rotation.yaw]
+  yaw = found.rotation?.yaw else panic("these readings have rotations")
+  numbers = [found.offset.x, found.offset.y, found.offset.z, yaw]
   numbers.map(number => number.text().without_trailing_zeros()).join(" ")
 }
 
@@ -432,7 +433,7 @@ test "whatever had a place on a mount has it again once the mount is moved and m
       for item in beneath {
         was = pose_on(mount, item, before) else continue
         carried = pose_on(mount, item, after) else panic("seed {seed}: item {item} is lost")
-        expect gap_between(was, carried) == Gap { mm: 0, degrees: 0 }
+        expect gap_between(Placement(was), Placement(carried)) == Gap { mm: 0, degrees: 0 }
       }
 
       for item in beneath {

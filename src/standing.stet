@@ -4,7 +4,13 @@ import ./mounts { separates, Shift }
 // A measurement, a correction and an engineer's settlement each put one measurement forward, in
 // place of any that it `replaces`. The numbers are positions in the logbook, and `entry` is the
 // proposal's own.
-pub data Proposal { entry: Size, measurement: Size, taken_at: Moment, replaces: List<Size> = [] }
+pub data Proposal {
+  entry: Size,
+  measurement: Size,
+  taken_at: Moment,
+  has_direction: Bool,
+  replaces: List<Size> = [],
+}
 
 // Returns the proposals that can say where an item was at a time. They come from the latest stretch
 // between shifts in which it was measured. If its mount was moved before anyone measured it, they

@@ -4,8 +4,13 @@ fn mount_move(second: u16) -> Shift { Shift { at: at(second), moved: 1, height: 
 
 // Returns which of the measurements that were taken at these times are in force at `now`.
 fn times_in_force(taken: [u16], shifts: [Shift], now: u16) -> List<Int> {
-  proposals =
-    taken.map(second => Proposal { entry: second, measurement: second, taken_at: at(second) })
+  proposals = taken.map(second => Proposal {
+    entry: second,
+    measurement: second,
+    taken_at: at(second),
+    has_direction: true,
+  })
+
   in_force(proposals, shifts, at(now)).map(proposal => proposal.taken_at.seconds())
 }
 
@@ -29,7 +34,7 @@ test "a later measurement says where the item was before its mount moved" {
 
 fn measurements_standing(entries: [(Size, List<Size>)]) -> List<Size> {
   proposals = entries.map(((measurement, replaces)) => {
-    Proposal { entry: measurement, measurement, taken_at: at(0), replaces }
+    Proposal { entry: measurement, measurement, taken_at: at(0), has_direction: true, replaces }
   })
 
   standing(proposals).map(proposal => proposal.measurement).sorted()
@@ -43,7 +48,7 @@ test "a measurement stands until one replaces it, and an engineer can bring it b
 }
 
 fn reading(second: u16) -> Proposal {
-  Proposal { entry: second, measurement: second, taken_at: at(second) }
+  Proposal { entry: second, measurement: second, taken_at: at(second), has_direction: true }
 }
 
 fn keeping(second: u16, over: u16) -> Proposal { Proposal { ..reading(second), replaces: [over] } }

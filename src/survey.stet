@@ -4,11 +4,11 @@ part proofs/survey
 import error
 import json { Json }
 import ./agreement { Reach }
-import ./convention { Convention, Description, Pose, Tolerance }
+import ./convention { Convention, Description, Placement, Pose, Tolerance }
 import ./entry { Settlement }
 import ./logbook { Logbook }
 import ./mounts { Item, ship }
-import ./solver { Limits, Link, PlaceId, Solution }
+import ./solver { direction_of, Limits, Link, Part, PlaceId, position_of, Solution }
 import ./standing { Proposal }
 
 pub type Survey {
@@ -16,7 +16,7 @@ pub type Survey {
   pub readonly tolerance: Tolerance,
   pub readonly solution: Solution,
   pub readonly clashes: List<PlaceId>,
-  provisional: Set<PlaceId>,
+  provisional: Set<Part>,
 }
 
 pub fn Survey.new(
@@ -37,7 +37,9 @@ pub fn Survey.new(
   pending = places.filter(id => solution.places[id].links.any(link => solution.is_pending(link)))
   disputed = disputed_measurements(solution, clashes)
   by_disputed = places.filter(id => {
-    solution.places[id].fix?.link is some(link) and disputed.has(link.proposal.measurement)
+    place = solution.places[id]
+    (place.position?.link is some(link) and disputed.has(link.proposal.measurement))
+      or (place.direction?.link is some(link) and disputed.has(link.proposal.measurement))
   })
 
   provisional = solution.resting_on(clashes + pending + by_disputed)
@@ -72,18 +74,22 @@ pub spec fn Survey.is_worked_out(self) -> Bool {
     and (every id, place in @solution.places {
       place.links.size + place.visitors.size > 200
         or @clashes.has(id)
-          != Reach(@tolerance).each_pair_agrees(@solution.poses_given(place, @logbook))
+          != Reach(@tolerance).each_pair_agrees(@solution.placements_given(place, @logbook))
     })
-    and every id in 0..@solution.places.size {
-      @provisional.has(id) == (@has_own_doubt(id) or @solution.needs_any(id, @provisional))
+    and every given: Part {
+      given.place >= @solution.places.size
+        or @provisional.has(given)
+          == (@has_own_doubt(given.place) or @solution.needs_any(given, @provisional))
     }
 }
 
-// Whether a place's own measurements clash, one of them is pending, or the one in use is in a clash
+// Whether a place's own measurements clash, one of them is pending, or one in use is in a clash
 // across a mount's move.
 pub spec fn Survey.has_own_doubt(self, id: PlaceId) -> Bool {
   @clashes.has(id)
-    or (@solution.places.get(id)?.fix?.link is some(in_use)
+    or (@solution.places.get(id)?.position?.link is some(in_use)
+      and is_disputed(in_use.proposal.measurement, @solution, @clashes))
+    or (@solution.places.get(id)?.direction?.link is some(in_use)
       and is_disputed(in_use.proposal.measurement, @solution, @clashes))
     or (@solution.places.get(id) is some(place) and any link in place.links {
       @solution.lacks_chain(link) and not @solution.starts_from_nowhere(link)
@@ -141,19 +147,26 @@ pub fn Survey.mount_names(self, item: Item) -> List<Text> {
 }
 
 // A `provisional` item has a position, but somewhere in its chain there's a clash, or a measurement
-// that's pending.
+// that's pending. A sensor with `no_direction` has a final position, but needs a direction too.
 // A `moved` item hasn't been measured since its move. One that's `waiting` has been measured, but
 // from something that isn't located, or it's on a mount that has moved and isn't.
-pub type Status = located | provisional | unmeasured | moved | waiting
+pub type Status = located | no_direction | provisional | unmeasured | moved | waiting
 pub Status is Json
 
 pub fn Survey.status(self, id: PlaceId) -> Status {
-  claim (result is :located | :provisional) == (@solution.places[id].fix is not none)
+  claim (result is :located | :no_direction | :provisional)
+    == (@solution.places[id].position is not none)
+  claim (result is :located | :no_direction) == @is_undoubted(id)
   claim (result == :located) == @is_final(id)
 
   place = @solution.places[id]
-  if place.fix is not none {
-    return if @provisional.has(id) { :provisional } else { :located }
+  if place.position is not none {
+    if @provisional.has(position_of(id)) or @provisional.has(direction_of(id)) {
+      return :provisional
+    }
+
+    is_sensor = @logbook.items[place.item].kind == :sensor
+    return if is_sensor and @solution.pose(id) is none { :no_direction } else { :located }
   }
 
   if not place.links.is_empty() { return :waiting }
@@ -163,15 +176,31 @@ pub fn Survey.status(self, id: PlaceId) -> Status {
 }
 
 pub spec fn Survey.is_final(self, id: PlaceId) -> Bool {
-  @solution.places.get(id)?.fix is not none and not @provisional.has(id)
+  @is_undoubted(id) and not @is_sensor_without_direction(id)
 }
 
-// Returns the items whose pose or status is different than in an earlier version of this survey.
+// The place has a position, and there's no doubt about either of its parts.
+pub spec fn Survey.is_undoubted(self, id: PlaceId) -> Bool {
+  @is_certain(position_of(id)) and not @provisional.has(direction_of(id))
+}
+
+pub spec fn Survey.is_certain(self, given: Part) -> Bool {
+  solver.fix_of(given, @solution.places) is not none and not @provisional.has(given)
+}
+
+pub spec fn Survey.is_sensor_without_direction(self, id: PlaceId) -> Bool {
+  @solution.places.get(id) is some(place)
+    and @logbook.items.get(place.item)?.kind == :sensor
+    and place.direction?.placement.turn is none
+}
+
+// Returns the items whose placement or status is different than in an earlier version of this
+// survey.
 pub fn Survey.changed_since(self, earlier: Survey) -> List<Text> {
   changed = @fitted_items().filter(item => {
     item >= earlier.logbook.items.size
       or @status(item) != earlier.status(item)
-      or @solution.pose(item) != earlier.solution.pose(item)
+      or @solution.placement(item) != earlier.solution.placement(item)
   })
 
   changed.map(item => Text(@name(item)))
@@ -180,8 +209,8 @@ pub fn Survey.changed_since(self, earlier: Survey) -> List<Text> {
 // The mark that items are described from, and the convention that they're described in.
 pub data Frame { reference: Item, origin: Pose, convention: Convention }
 
-pub fn Frame.describe(self, pose: Pose) -> Description {
-  @convention.describe(@origin.inverse().times(pose))
+pub fn Frame.describe(self, placement: Placement) -> Description {
+  @convention.describe(placement.out_of(@origin.inverse()))
 }
 
 pub fn Survey.frame(self, reference: Str, convention: Str) -> Frame {
@@ -194,5 +223,5 @@ pub fn Survey.frame(self, reference: Str, convention: Str) -> Frame {
 
 // Returns none if the place isn't located.
 pub fn Survey.describe(self, id: PlaceId, frame: Frame) -> Description? {
-  frame.describe(try @solution.pose(id))
+  frame.describe(try @solution.placement(id))
 }

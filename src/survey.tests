@@ -121,7 +121,8 @@ test "a clash from before a move matters only to what was worked out from the ol
 fn as_described(real: Ship, sensor: Item, mark: Item) -> Entry {
   survey = survey_of(real.entries)
   frame = survey.frame(model.name(mark), real.convention_id)
-  Description { offset, rotation } = survey.describe(sensor, frame) else panic("it's located")
+  some(Description { offset, rotation: some(rotation) }) =
+    survey.describe(sensor, frame) else panic("it's located")
   entry_of("described", :measurement(Measurement {
     item: Id(model.name(sensor)),
     reference: Id(model.name(mark)),
@@ -138,8 +139,8 @@ fn as_described(real: Ship, sensor: Item, mark: Item) -> Entry {
 
 fn distance_moved(item: Item, before: Survey, after: Survey) -> Gap {
   gap_between(
-    before.solution.pose(item) else panic("it was located"),
-    after.solution.pose(item) else panic("it's still located"),
+    before.solution.placement(item) else panic("it was located"),
+    after.solution.placement(item) else panic("it's still located"),
   )
 }
 
@@ -164,15 +165,15 @@ test "a sensor that's entered as described from another mark doesn't move" (
 
   after = survey_of(others + [as_described(real, sensor, rng.below(sensor))])
   gap = distance_moved(sensor, survey_of(real.entries), after)
-  expect gap.mm <= 0.001 and gap.degrees <= 0.000002
+  expect gap.mm <= 0.001 and gap.degrees is some(degrees) and degrees <= 0.000002
 }
 
 // Whether any place of the sensor, now or in the past, is in this place's chain.
 fn is_found_from(survey: Survey, id: PlaceId, sensor: Item) -> Bool {
   place = survey.solution.places[id]
   place.item == sensor
-    or (place.fix?.link is some(link)
-      and link.needs().any(needed => is_found_from(survey, needed, sensor)))
+    or (place.position?.link is some(link)
+      and link.needs().any(needed => is_found_from(survey, needed.place, sensor)))
 }
 
 // Whether its mount has moved since it was last measured.
@@ -208,10 +209,12 @@ test "a description that's entered beside the sensor's own measurements changes 
       for item in located {
         if makes_loop and after.status(item) == :waiting { continue }  // See the next test.
         gap = distance_moved(item, before, after)
-        if item == sensor { expect gap.mm <= 0.001 and gap.degrees <= 0.000002 }
+        if item == sensor {
+          expect gap.mm <= 0.001 and gap.degrees is some(degrees) and degrees <= 0.000002
+        }
 
         // The rounding of its angles reaches what's measured from it, up to 200 m away.
-        expect gap.mm <= 0.007 and gap.degrees <= 0.000002
+        expect gap.mm <= 0.007 and gap.degrees is some(degrees) and degrees <= 0.000002
       }
     }
   }

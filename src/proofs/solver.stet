@@ -14,7 +14,7 @@ pub proof fn earlier_measurement_never_wins(
   require logbook.moves().has(move)
   require mounts.takes_along(move, item, logbook.items.map(it => it.first_mount), logbook.moves())
 
-  claim if solution.places[item].fix?.link is some(link) and link.proposal.taken_at < move.at {
+  claim if solution.places[item].position?.link is some(link) and link.proposal.taken_at < move.at {
     move.item != item and every other in logbook.proposals()[item] { other.taken_at < move.at }
   }
 
@@ -35,34 +35,34 @@ pub proof fn current_place_is_right(logbook: Logbook, solution: Solution, item: 
   )
 }
 
-pub spec fn Solution.is_self_contained(self, ids: Set<PlaceId>) -> Bool {
-  every id in ids {
-    @places.get(id)?.fix is some(fix)
-      and (fix.link is not some(link) or every needed in link.needed() { ids.has(needed) })
+pub spec fn Solution.is_self_contained(self, parts: Set<Part>) -> Bool {
+  every given in parts {
+    fix_of(given, @places) is some(fix)
+      and (fix.link is not some(link) or every needed in link.needed() { parts.has(needed) })
   }
 }
 
-// Chains have no loops, so places can't be in doubt only because of each other.
-pub proof fn Solution.doubt_has_a_source(self, ids: Set<PlaceId>, doubted: Set<PlaceId>) {
-  require @is_self_contained(ids)
-  require every id in ids { not doubted.has(id) or @needs_any(id, doubted) }
+// Chains have no loops, so parts can't be in doubt only because of each other.
+pub proof fn Solution.doubt_has_a_source(self, parts: Set<Part>, doubted: Set<Part>) {
+  require @is_self_contained(parts)
+  require every given in parts { not doubted.has(given) or @needs_any(given, doubted) }
 
-  claim every id in ids { not doubted.has(id) }
+  claim every given in parts { not doubted.has(given) }
 
-  @first_located_are_undoubted(ids, doubted, @located.size)
+  @first_located_are_undoubted(parts, doubted, @located.size)
 }
 
 proof fn Solution.first_located_are_undoubted(
   self,
-  ids: Set<PlaceId>,
-  doubted: Set<PlaceId>,
+  parts: Set<Part>,
+  doubted: Set<Part>,
   count: Size,
 ) {
-  require @is_self_contained(ids), count <= @located.size
-  require every id in ids { not doubted.has(id) or @needs_any(id, doubted) }
+  require @is_self_contained(parts), count <= @located.size
+  require every given in parts { not doubted.has(given) or @needs_any(given, doubted) }
   decreases count
 
-  claim every id in @located[..count] { not (ids.has(id) and doubted.has(id)) }
+  claim every given in @located[..count] { not (parts.has(given) and doubted.has(given)) }
 
-  if count > 0 { @first_located_are_undoubted(ids, doubted, count - 1) }
+  if count > 0 { @first_located_are_undoubted(parts, doubted, count - 1) }
 }

@@ -1,15 +1,23 @@
 // Lemmas about which places are in doubt.
 part of survey
 
-// These places are located, from each other alone, and none has a doubt of its own.
-pub spec fn Survey.is_sound(self, trusted: Set<PlaceId>) -> Bool {
-  @solution.is_self_contained(trusted) and every id in trusted { not @has_own_doubt(id) }
+// These parts are located, from each other alone, and none of their places has a doubt of its own.
+pub spec fn Survey.is_sound(self, trusted: Set<Part>) -> Bool {
+  @solution.is_self_contained(trusted)
+    and every given in trusted { not @has_own_doubt(given.place) }
 }
 
-pub proof fn Survey.sound_places_are_final(self, trusted: Set<PlaceId>) {
+// `trusted` has the place's position, and its direction if it has or needs one.
+pub spec fn Survey.is_covered(self, id: PlaceId, trusted: Set<Part>) -> Bool {
+  trusted.has(position_of(id))
+    and (trusted.has(direction_of(id)) or @solution.places.get(id)?.direction is none)
+    and not @is_sensor_without_direction(id)
+}
+
+pub proof fn Survey.sound_places_are_final(self, trusted: Set<Part>) {
   require @is_worked_out(), @is_sound(trusted)
 
-  claim every id in trusted { @is_final(id) }
+  claim every id: PlaceId { not @is_covered(id, trusted) or @is_final(id) }
 
   @solution.doubt_has_a_source(trusted, @provisional)
 }
@@ -22,7 +30,7 @@ pub proof fn Survey.sound_places_are_final(self, trusted: Set<PlaceId>) {
 // - the two have been compared, and now agree.
 pub proof fn ways_a_clash_can_end(survey: Survey, item: Item, first: Proposal, second: Proposal) {
   require survey.is_worked_out(), solver.has_plausible_times(survey.logbook)
-  require item < survey.logbook.items.size, survey.is_final(item)
+  require item < survey.logbook.items.size, survey.is_undoubted(item)
   require has_few_contenders(survey.solution.places[item])
   require survey.solution.proposals[item].has(first), survey.solution.proposals[item].has(second)
 
@@ -54,10 +62,10 @@ pub proof fn undoubted_links_agree(survey: Survey, id: PlaceId) {
     every b in place.links { survey.are_reconciled(a, b) }
   }
 
-  poses = survey.solution.poses_given(place, survey.logbook)
+  placements = survey.solution.placements_given(place, survey.logbook)
   prove every link in place.links {
-    survey.solution.pose_given(link, survey.logbook) is not some(pose)
-      or any at in 0..poses.size { identical(poses[at], pose) }
+    survey.solution.placement_given(link, survey.logbook) is not some(placement)
+      or any at in 0..placements.size { identical(placements[at], placement) }
   }
 }
 
@@ -68,7 +76,7 @@ pub proof fn nothing_final_comes_of_a_disagreement(
   meeting: PlaceId,
   first: Link,
   second: Link,
-  id: PlaceId,
+  found: Part,
 ) {
   require survey.is_worked_out(), meeting < survey.solution.places.size
 
@@ -76,18 +84,18 @@ pub proof fn nothing_final_comes_of_a_disagreement(
 
   require has_few_contenders(place), place.visitors.size > 0
   require (place.links + place.visitors).has(first), (place.links + place.visitors).has(second)
-  require survey.solution.pose_given(first, survey.logbook) is some(p)
-    and survey.solution.pose_given(second, survey.logbook) is some(q)
+  require survey.solution.placement_given(first, survey.logbook) is some(p)
+    and survey.solution.placement_given(second, survey.logbook) is some(q)
     and not survey.are_alike(p, q)
-  require survey.solution.places.get(id)?.fix?.link?.proposal.measurement
+  require solver.fix_of(found, survey.solution.places)?.link?.proposal.measurement
     == first.proposal.measurement
 
-  claim survey.clashes.has(meeting) and not survey.is_final(id)
+  claim survey.clashes.has(meeting) and not survey.is_undoubted(found.place)
 
-  poses = survey.solution.poses_given(place, survey.logbook)
+  placements = survey.solution.placements_given(place, survey.logbook)
   prove every link in [first, second] {
-    survey.solution.pose_given(link, survey.logbook) is some(pose)
-      and any at in 0..poses.size { identical(poses[at], pose) }
+    survey.solution.placement_given(link, survey.logbook) is some(placement)
+      and any at in 0..placements.size { identical(placements[at], placement) }
   }
 
   prove survey.clashes.has(meeting)
@@ -100,11 +108,11 @@ spec fn has_few_contenders(place: solver.Place) -> Bool {
 
 spec fn Survey.are_reconciled(self, a: Link, b: Link) -> Bool {
   if @solution.starts_from_nowhere(a) or @solution.starts_from_nowhere(b) { return true }
-  p = @solution.pose_given(a, @logbook) else return false
-  q = @solution.pose_given(b, @logbook) else return false
+  p = @solution.placement_given(a, @logbook) else return false
+  q = @solution.placement_given(b, @logbook) else return false
   @are_alike(p, q)
 }
 
-spec fn Survey.are_alike(self, p: Pose, q: Pose) -> Bool {
+spec fn Survey.are_alike(self, p: Placement, q: Placement) -> Bool {
   identical(p, q) or Reach(@tolerance).agree(p, q) or Reach(@tolerance).agree(q, p)
 }

@@ -1,0 +1,60 @@
+// What the sheet and the export say after some entries, in a few words.
+import ./chain
+import ./convention { Rounded, RoundedOffset, RoundedRotation, Tolerance }
+import ./entry { Entry }
+import ./export { NotReady }
+import ./samples { logbook_of }
+import ./sheet { Sheet }
+import ./survey { Survey }
+
+pub fn survey_of(entries: [Entry]) -> Survey { Survey(logbook_of(entries), Tolerance {}) }
+
+pub fn sheet_of(entries: [Entry]) -> Sheet {
+  survey = survey_of(entries)
+  sheet.sheet(survey, survey.frame("ship", "ship"))
+}
+
+fn short(number: Rounded) -> Text { number.text().without_trailing_zeros() }
+
+fn numbers(offset: RoundedOffset?, rotation: RoundedRotation?) -> Text {
+  var text = ""
+  if offset is some(at) { text.add(" {short(at.x)} {short(at.y)} {short(at.z)}") }
+  if rotation is some(by) {
+    text.add(" facing {short(by.roll)} {short(by.pitch)} {short(by.yaw)}")
+  }
+
+  text
+}
+
+// An item's status, its numbers, and what it's waiting for.
+pub fn shown(name: Str, entries: [Entry]) -> Text {
+  rows = sheet_of(entries).items
+  row = rows.first_where(it => it.name == name) else panic("it's declared")
+  awaited = row.waiting_for.map(place => " for {place.item}").join("")
+  "{row.status.name}{numbers(row.offset, row.rotation)}{awaited}"
+}
+
+pub fn exported(entries: [Entry]) -> Text {
+  survey = survey_of(entries)
+  found = export.export(survey, survey.frame("ship", "ship")) catch NotReady(reasons) {
+    return "refused for {reasons.unsettled_items.join(" ")}"
+  }
+
+  found.sensors.map(it => "{it.name}{numbers(it.offset, it.rotation)}").join(", ")
+}
+
+// Each measurement in an item's chain, with what it `gives`.
+pub fn steps(name: Str, entries: [Entry]) -> Text {
+  survey = survey_of(entries)
+  found = chain.chain(survey, survey.logbook.item(name, "item"), survey.frame("ship", "ship"))
+  found.map(step => step.measurement + (step.gives.map(it => ":{it.name}") else "")).join(" ")
+}
+
+// Each measurement in a clash, with its gap.
+pub fn gaps(entries: [Entry]) -> Text {
+  listed = sheet_of(entries).clashes.flat_map(clash => clash.measurements).map(it => {
+    "{it.id} {short(it.gap.mm)}mm" + (it.gap.degrees.map(angle => " {short(angle)}deg") else "")
+  })
+
+  listed.join(", ")
+}
