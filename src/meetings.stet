@@ -103,7 +103,14 @@ fn Solution.meet(edit self, stays: [Stay], max_work: Int) -> Bool {
   }
 
   if @needs_links() { return true }
-  for id, links in arrivals { @places[id].visitors = @not_compared_at(id, links) }
+  for id, links in arrivals {
+    own = copy @places[id].links
+    from_afar = @not_compared_by(own[..@places[id].position_links], links)
+    if from_afar.is_empty() { continue }
+    @places[id].is_meeting = true
+    @places[id].visitors = @not_compared_by(own, from_afar)
+  }
+
   false
 }
 
@@ -209,10 +216,10 @@ fn Solution.last_located(edit self, items: [Item], start: Moment, end: Moment) -
   none
 }
 
-// Returns the links whose measurements the place can't apply by itself, once each and latest first.
-fn Solution.not_compared_at(self, id: PlaceId, links: [Link]) -> List<Link> {
-  own = @places[id].links.filter(link => @length_by(link) is not none)
-  var seen = Set.of(own.map(link => link.proposal.measurement)), visitors = List<Link>()
+// Returns the links whose measurements a place's `own` can't apply, once each and latest first.
+fn Solution.not_compared_by(self, own: [Link], links: [Link]) -> List<Link> {
+  applied = own.filter(link => @length_by(link) is not none)
+  var seen = Set.of(applied.map(link => link.proposal.measurement)), visitors = List<Link>()
   for link in links {
     if not seen.has(link.proposal.measurement) { visitors.push(link) }
     seen.add(link.proposal.measurement)

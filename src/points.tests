@@ -74,3 +74,86 @@ test "a direction goes with the measurement that a point corrects or overrules" 
   expect shown("mru", sensor_as_point() + [corrected("fix", "u1", "ship", [1.0; 3])])
     == "located 1 1 1 facing 0 0 0"
 }
+
+// ## Across moves, with minutes counted from 09:00
+
+fn gyro_on_mast() -> List<Entry> {
+  [
+    item("mast", "ship"),
+    item("gyro", "mast", :sensor),
+    measured("m1", "mast", "ship", 0, [10.0, 0.0, -5.0]),
+    measured("y1", "gyro", "mast", 1, [0.0, 3.0, -4.0], yaw: 10.0),
+    moved("move", "mast", 60),
+  ]
+}
+
+fn mast_turned() -> List<Entry> {
+  gyro_on_mast() + [measured("m3", "mast", "ship", 62, [12.0, 0.0, -5.0], yaw: 90.0)]
+}
+
+fn gyro_at(x: F64) -> Entry { point("y2", "gyro", "ship", 63, [x, 0.0, -9.0]) }
+
+test "a mount's move leaves an item its direction, and its own move doesn't" {
+  mast_as_point = point("m2", "mast", "ship", 61, [12.0, 0.0, -5.0])
+  expect shown("mast", gyro_on_mast() + [mast_as_point]) == "located 12 0 -5"
+  expect shown("gyro", gyro_on_mast() + [mast_as_point]) == "waiting for mast"
+
+  var entries = mast_turned() + [mast_as_point]
+  expect exported(entries) == "gyro 9 0 -9 facing 0 0 100"
+
+  entries.push(gyro_at(9.003))
+  expect exported(entries) == "gyro 9.003 0 -9 facing 0 0 100"
+  expect steps("gyro", entries) == "y2:position m3 y1:direction"
+
+  entries.extend([moved("own", "gyro", 120), point("y3", "gyro", "ship", 121, [9.0, 1.0, -9.0])])
+  expect shown("gyro", entries) == "no_direction 9 1 -9"
+  expect exported(entries) == "refused for gyro"
+}
+
+test "a direction that can't be carried is missing, and isn't a doubt" {
+  expect shown("gyro", gyro_on_mast() + [gyro_at(9.0)]) == "no_direction 9 0 -9 for mast"
+  antenna = [
+    item("gps", "mast", :antenna),
+    measured("g1", "gps", "mast", 1, [0.0; 3]),
+    point("g2", "gps", "ship", 61, [1.0; 3]),
+  ]
+
+  expect shown("gps", gyro_on_mast() + antenna) == "located 1 1 1"
+}
+
+test "the reading that keeps the direction never brings back its position" {
+  from_nowhere = [item("stn", "ship", :mark), point("y2", "gyro", "stn", 63, [0.0; 3])]
+  expect shown("gyro", mast_turned() + from_nowhere) == "waiting for stn"
+  expect steps("gyro", mast_turned() + from_nowhere) == ""
+}
+
+test "a point clashes with the position that it displaced, and holds up what rests on that" {
+  pin = [item("pin", "ship", :mark), point("p1", "pin", "gyro", 2, [0.0; 3])]
+  entries = mast_turned() + pin + [gyro_at(9.3)]
+  expect gaps(entries) == "y2 0mm, y1 300mm 0deg"
+  expect shown("pin", entries) == "provisional 10 3 -9"
+
+  decided = entries + [settled("s", "y2", "y1")]
+  expect shown("gyro", decided) == "no_direction 9.3 0 -9"
+  expect shown("pin", decided) == "waiting for gyro"
+}
+
+test "a rotation that's corrected away or overruled doesn't outdate an earlier direction" {
+  zeros = measured("zeros", "gyro", "ship", 62, [9.0, 0.0, -9.0])
+  again = [
+    moved("again", "mast", 70),
+    measured("m4", "mast", "ship", 71, [12.0, 0.0, -5.0], yaw: 90.0),
+    point("y3", "gyro", "ship", 72, [9.0, 0.0, -9.0]),
+  ]
+
+  entries = mast_turned() + [zeros, gyro_at(9.0)] + again
+  expect exported(entries) == "refused for gyro"
+
+  ending = each(
+    as_point(corrected("fix", "zeros", "ship", [9.0, 0.0, -9.0])),
+    settled("s", "y2", "zeros"),
+    settled("s", "y3", "zeros"),
+  )
+
+  expect exported(entries + [ending]) == "gyro 9 0 -9 facing 0 0 100"
+}

@@ -54,6 +54,7 @@ pub fn row(survey: Survey, item: Item, frame: Frame) -> Row {
   }
 
   description = survey.describe(item, frame)
+  missing = if survey.status(item) == :located { [] } else { survey.solution.missing_for(item) }
   Row {
     name: survey.name(item),
     kind: survey.logbook.items[item].kind,
@@ -62,7 +63,7 @@ pub fn row(survey: Survey, item: Item, frame: Frame) -> Row {
     status,
     offset: description?.offset,
     rotation: description?.rotation,
-    waiting_for: survey.solution.missing_for(item).map(id => place_name(survey, id)),
+    waiting_for: missing.map(id => place_name(survey, id)),
   }
 }
 
@@ -101,7 +102,7 @@ fn pending(survey: Survey) -> List<Pending> {
   var found = List<Pending>()
   for id, place in solution.places {
     if place.position is none { continue }
-    for link in place.links {
+    for link in place.links_to_compare() {
       if not solution.is_pending(link) { continue }
       found.push(Pending {
         place: format.Flat(place_name(survey, id)),

@@ -12,7 +12,7 @@ import error
 import json { Json }
 import ./convention { Gap, gap_between, Placement, Pose, Position }
 import ./logbook { Checked, Logbook }
-import ./mounts { Item, Leg, ship, Timeline }
+import ./mounts { Item, Leg, Shift, ship, Timeline }
 import ./standing { Overruled, Proposal }
 
 // These keep one vessel from tying up the server. Real surveys come nowhere near them. A carry can
@@ -42,13 +42,16 @@ pub data Part { place: PlaceId, aspect: Aspect }
 pub fn position_of(place: PlaceId) -> Part { Part { place, aspect: :position } }
 pub fn direction_of(place: PlaceId) -> Part { Part { place, aspect: :direction } }
 
-// `links` has one way to locate the place for each standing measurement, latest first. `visitors`
-// are carried here from across a mount's move, only to be compared. A current place has no `until`.
+// `links` has one way to locate the place for each standing measurement, latest first. If those
+// `position_links` are all points, the rest bring only a direction from across a mount's move.
+// `visitors` are carried to a meeting only to be compared. A current place has no `until`.
 pub data Place {
   item: Item,
   since: Moment,
   until: Moment?,
   links: List<Link> = [],
+  position_links: Size = 0,
+  is_meeting: Bool = false,
   visitors: List<Link> = [],
   position: Fix? = none,
   direction: Fix? = none,
@@ -61,13 +64,19 @@ pub fn Place.fix(self, aspect: Aspect) -> read Fix? {
 // Whether one of its links could give the place a part that it doesn't have yet.
 fn Place.wants(self, index: Size, aspect: Aspect) -> Bool {
   match aspect {
-    :position => @position is none
+    :position => @position is none and index < @position_links
     :direction => @direction is none and @links[index].proposal.has_direction
   }
 }
 
 fn Place.has_use_for(self, index: Size) -> Bool {
   @wants(index, :position) or @wants(index, :direction)
+}
+
+// The links that put the place in doubt if they can't be compared. One that brings only a direction
+// has nothing to contradict unless the place has one.
+pub fn Place.links_to_compare(self) -> [Link] {
+  if @direction is none { @links.first_items(@position_links) } else { @links }
 }
 
 // Whether one measurement gives it both parts.
@@ -111,7 +120,8 @@ pub data CheckEnds { check: Checked, when_taken: Pair, latest: Pair }
 
 pub type Solution {
   pub readonly timeline: Timeline,
-  pub readonly proposals: List<List<Proposal>>,  // by item
+  pub readonly proposals: List<List<Proposal>>,   // by item
+  pub readonly directions: List<List<Proposal>>,  // by item, those that can give a direction
   pub readonly places: List<Place> = [],
   pub readonly check_ends: List<CheckEnds> = [],
   overruled: List<Overruled>,  // by item
@@ -123,12 +133,18 @@ pub type Solution {
   has_detours: Bool = false,
 }
   claim @linked <= @places.size
-  claim every id in 0..@linked { has_right_links(@places[id], @proposals, @timeline) }
+  claim @directions.size == @proposals.size
+  claim every item, own in @proposals { standing.are_directions_of(@directions[item], own) }
+  claim every id in 0..@linked {
+    has_right_links(@places[id], @proposals, @directions, @timeline)
+  }
   claim every id in @linked..@places.size { @places[id].links.is_empty() }
+  claim every place in @places { place.is_meeting or place.visitors.is_empty() }
   claim every key, id in @place_ids { id < @places.size and @places[id].item == key.0 }
   // Only the ship is located without one of its own links.
   claim every id, place in @places {
-    is_own_fix(place.position, id, place) and is_own_fix(place.direction, id, place)
+    is_own_fix(place.position, id, place.links.first_items(place.position_links))
+      and is_own_fix(place.direction, id, place.links)
   }
   claim every id, place in @places {
     (place.position?.link is none or @located.has(position_of(id)))
@@ -152,9 +168,9 @@ pub spec fn fix_of(wanted: Part, places: [Place]) -> Fix? {
   if wanted.aspect == :position { place.position } else { place.direction }
 }
 
-spec fn is_own_fix(fix: Fix?, id: Int, place: Place) -> Bool {
+spec fn is_own_fix(fix: Fix?, id: Int, links: [Link]) -> Bool {
   fix is not some(found)
-    or if found.link is some(link) { id != ship and place.links.has(link) } else { id == ship }
+    or if found.link is some(link) { id != ship and links.has(link) } else { id == ship }
 }
 
 spec fn is_pair_for(check: Checked, pair: Pair, places: [Place]) -> Bool {
@@ -166,15 +182,36 @@ spec fn keeps_places(was: [Place], now: [Place]) -> Bool {
     and every id, place in was { now[id].item == place.item and now[id].since == place.since }
 }
 
-spec fn has_right_links(place: Place, proposals: [List<Proposal>], timeline: Timeline) -> Bool {
+spec fn has_right_links(
+  place: Place,
+  proposals: [List<Proposal>],
+  directions: [List<Proposal>],
+  timeline: Timeline,
+) -> Bool {
   proposals.get(place.item) is some(own)
+    and directions.get(place.item) is some(facing)
     and timeline.shifts.get(place.item) is some(shifts)
-    and (every link in place.links { own.has(link.proposal) })
-    and if every shift in shifts { shift.at <= place.since } {
-      standing.is_current_choice(place.links.map(link => link.proposal), own, shifts)
+    and place.position_links <= place.links.size
+    and is_choice_at(place.since, place.for_position(), own, shifts)
+    and if any used in place.for_position() { used.has_direction } {
+      place.position_links == place.links.size
     } else {
-      true
+      is_choice_at(place.since, place.for_direction_only(), facing, shifts)
     }
+}
+
+pub spec fn Place.for_position(self) -> [Proposal] {
+  @links.map(link => link.proposal)[..min(@position_links, @links.size)]
+}
+
+pub spec fn Place.for_direction_only(self) -> [Proposal] {
+  @links.map(link => link.proposal)[min(@position_links, @links.size)..]
+}
+
+spec fn is_choice_at(at: Moment, chosen: [Proposal], among: [Proposal], shifts: [Shift]) -> Bool {
+  (every used in chosen { among.has(used) })
+    and ((any shift in shifts { shift.at > at })
+      or standing.is_current_choice(chosen, among, shifts))
 }
 
 // Whether the place with the item's number is where it has been since its last shift.
@@ -197,7 +234,12 @@ pub fn solve(logbook: Logbook, limits: Limits = Limits {}) -> Solution {
   }
 
   proposals = logbook.proposals()
-  var solution = Solution { timeline, proposals, overruled: overruled_by_item(proposals, timeline) }
+  overruled = overruled_by_item(proposals, timeline)
+  directions = List.filled_by(proposals.size, item => {
+    standing.with_direction(proposals[item], timeline.shifts[item], overruled[item])
+  })
+
+  var solution = Solution { timeline, proposals, directions, overruled }
   for item in 0..logbook.items.size {
     invariant solution.places.size == item
     invariant every done in 0..item { solution.has_current_place(done) }
@@ -276,32 +318,46 @@ fn Solution.add_links(edit self, logbook: Logbook, max_work: Int) {
   while @linked < @places.size {
     id = @linked
     (item, since) = (@places[id].item, @places[id].since)
-    (counting, looked_at) =
-      standing.counting(@proposals[item], @timeline.shifts[item], since, @overruled[item])
+    (for_position, looked_at) = @counting(@proposals[item], item, since, logbook)
     @work += 1 + looked_at
-    check_work(@work, max_work)
 
-    // Ties go by id, so that the order of uploads makes no difference.
-    latest_first = counting.sorted_by(proposal => {
-      (-proposal.taken_at.micros(), logbook.id(proposal.measurement))
-    })
-
-    spec (own, shifts) = (@proposals[item], @timeline.shifts[item])
-    prove if every shift in shifts { shift.at <= since } {
-      standing.is_current_choice(latest_first, own, shifts)
+    var chosen = copy for_position
+    if not for_position.any(it => it.has_direction) {
+      (for_direction, also_looked_at) = @counting(@directions[item], item, since, logbook)
+      @work += also_looked_at
+      chosen.append(for_direction)
     }
 
+    check_work(@work, max_work)
+
     var links = List<Link>()
-    for done, proposal in latest_first {
-      invariant links.map(link => link.proposal) == latest_first[..done]
+    for done, proposal in chosen {
+      invariant links.map(link => link.proposal) == chosen[..done]
 
       links.push(@link(item, since, logbook.measured(proposal.measurement).reference, proposal))
     }
 
     @places[id].links = links
-    prove has_right_links(@places[id], @proposals, @timeline)
+    @places[id].position_links = for_position.size
+    prove has_right_links(@places[id], @proposals, @directions, @timeline)
     @linked += 1
   }
+}
+
+// Returns those of an item's proposals that count at a time, latest first, and the work that took.
+fn Solution.counting(
+  self,
+  among: [Proposal],
+  item: Item,
+  at: Moment,
+  logbook: Logbook,
+) -> (List<Proposal>, Int) {
+  claim is_choice_at(at, result.0, among, @timeline.shifts[item])
+
+  (found, looked_at) = standing.counting(among, @timeline.shifts[item], at, @overruled[item])
+
+  // Ties go by id, so that the order of uploads makes no difference.
+  (found.sorted_by(it => (-it.taken_at.micros(), logbook.id(it.measurement))), looked_at)
 }
 
 fn check_work(work: Int, max_work: Int) {
@@ -672,10 +728,15 @@ pub spec fn Solution.starts_from_nowhere(self, link: Link) -> Bool {
 }
 
 // Returns the places that keep this one from being located, or if it is, that keep one of its
-// measurements pending.
+// measurements pending or its direction unknown.
 pub fn Solution.missing_for(self, id: PlaceId) -> List<PlaceId> {
   place = @places[id]
-  stuck = place.links.filter(link => place.position is none or @is_pending(link))
+  stuck = place.links.filter(link => {
+    place.position is none
+      or (place.direction is none and link.proposal.has_direction)
+      or @is_pending(link)
+  })
+
   @unlocated(stuck.flat_map(link => link.needs()))
 }
 

@@ -215,8 +215,46 @@ pub fn ever_standing(
   shifts: [Shift],
   overruled: Overruled,
 ) -> List<Proposal> {
-  stretches = proposals.group_by(it => shifts.partition_point(shift => shift.at <= it.taken_at))
+  stretches = proposals.group_by(it => stretch_at(it.taken_at, shifts))
   stretches.values().flat_map(standing).filter(proposal => not overruled.has(proposal.measurement))
+}
+
+// Stretches are numbered by the shifts before them.
+fn stretch_at(at: Moment, shifts: [Shift]) -> Size {
+  shifts.partition_point(shift => shift.at <= at)
+}
+
+// Returns the proposals that a direction is chosen among. One that a point has replaced is left
+// out, so that it doesn't outdate an earlier direction with nothing to put in its place.
+pub fn with_direction(
+  proposals: [Proposal],
+  shifts: [Shift],
+  overruled: Overruled,
+) -> List<Proposal> {
+  claim are_directions_of(result, proposals)
+
+  var lost = Set.of(proposals.flat_map(it => it.replaces)), with_one = Set<Size>()
+  stretches = proposals.group_by(it => stretch_at(it.taken_at, shifts))
+  for stretch in reverse stretches.keys().sorted() {
+    for proposal in standing(stretches[stretch]).filter(it => it.has_direction) {
+      if overruled.get(proposal.measurement) is some(kept_at)
+          and not with_one.has(stretch_at(kept_at, shifts)) {
+        continue
+      }
+
+      _ = lost.swap_remove(proposal.measurement)
+      with_one.add(stretch)
+    }
+  }
+
+  proposals.filter(it => it.has_direction and not lost.has(it.measurement))
+}
+
+pub spec fn are_directions_of(directions: [Proposal], proposals: [Proposal]) -> Bool {
+  (every kept in directions { proposals.has(kept) and kept.has_direction })
+    and every given in proposals {
+      directions.has(given) or not given.has_direction or is_replaced(given, proposals)
+    }
 }
 
 // Whether the item has been moved since this was taken, or has been taken along and then measured.

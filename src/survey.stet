@@ -34,7 +34,9 @@ pub fn Survey.new(
   reach = Reach(tolerance)
   places = List.filled_by(solution.places.size, id => PlaceId(id))
   clashes = places.filter(id => not reach.all_agree(solution.candidates(id, logbook)))
-  pending = places.filter(id => solution.places[id].links.any(link => solution.is_pending(link)))
+  pending = places.filter(
+    id => solution.places[id].links_to_compare().any(link => solution.is_pending(link))
+  )
   disputed = disputed_measurements(solution, clashes)
   by_disputed = places.filter(id => {
     place = solution.places[id]
@@ -55,7 +57,7 @@ fn disputed_measurements(solution: Solution, clashes: [PlaceId]) -> Set<Size> {
 
   var disputed = Set<Size>()
   for id in clashes {
-    if not solution.places[id].visitors.is_empty() { disputed.extend(solution.compared(id)) }
+    if solution.places[id].is_meeting { disputed.extend(solution.compared(id)) }
   }
 
   disputed
@@ -64,7 +66,7 @@ fn disputed_measurements(solution: Solution, clashes: [PlaceId]) -> Set<Size> {
 spec fn is_disputed(measurement: Size, solution: Solution, clashes: [PlaceId]) -> Bool {
   any id in clashes {
     solution.places.get(id) is some(place)
-      and place.visitors.size > 0
+      and place.is_meeting
       and solution.is_compared(measurement, id)
   }
 }
@@ -91,7 +93,7 @@ pub spec fn Survey.has_own_doubt(self, id: PlaceId) -> Bool {
       and is_disputed(in_use.proposal.measurement, @solution, @clashes))
     or (@solution.places.get(id)?.direction?.link is some(in_use)
       and is_disputed(in_use.proposal.measurement, @solution, @clashes))
-    or (@solution.places.get(id) is some(place) and any link in place.links {
+    or (@solution.places.get(id) is some(place) and any link in place.links_to_compare() {
       @solution.lacks_chain(link) and not @solution.starts_from_nowhere(link)
     })
 }

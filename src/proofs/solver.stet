@@ -29,7 +29,7 @@ pub spec fn has_plausible_times(logbook: Logbook) -> Bool {
 pub proof fn current_place_is_right(logbook: Logbook, solution: Solution, item: Item) {
   require solution.solves(logbook), has_plausible_times(logbook), item < logbook.items.size
   claim standing.is_current_choice(
-    solution.places[item].links.map(link => link.proposal),
+    solution.places[item].for_position(),
     solution.proposals[item],
     solution.timeline.shifts[item],
   )

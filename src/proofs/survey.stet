@@ -35,7 +35,7 @@ pub proof fn ways_a_clash_can_end(survey: Survey, item: Item, first: Proposal, s
   require survey.solution.proposals[item].has(first), survey.solution.proposals[item].has(second)
 
   spec (own, shifts) = (survey.solution.proposals[item], survey.solution.timeline.shifts[item])
-  spec links = survey.solution.places[item].links
+  spec links = survey.solution.places[item].links_to_compare()
   claim standing.is_replaced(first, own)
     or standing.is_replaced(second, own)
     or standing.is_outdated(first, own, shifts)
@@ -58,8 +58,8 @@ pub proof fn undoubted_links_agree(survey: Survey, id: PlaceId) {
   require id < survey.solution.places.size, has_few_contenders(survey.solution.places[id])
 
   spec place = survey.solution.places[id]
-  claim every a in place.links {
-    every b in place.links { survey.are_reconciled(a, b) }
+  claim every a in place.links_to_compare() {
+    every b in place.links_to_compare() { survey.are_reconciled(a, b) }
   }
 
   placements = survey.solution.placements_given(place, survey.logbook)
@@ -82,7 +82,7 @@ pub proof fn nothing_final_comes_of_a_disagreement(
 
   spec place = survey.solution.places[meeting]
 
-  require has_few_contenders(place), place.visitors.size > 0
+  require has_few_contenders(place), place.is_meeting or place.visitors.size > 0
   require (place.links + place.visitors).has(first), (place.links + place.visitors).has(second)
   require survey.solution.placement_given(first, survey.logbook) is some(p)
     and survey.solution.placement_given(second, survey.logbook) is some(q)
