@@ -153,7 +153,7 @@ pub fn State.add_entries(edit self, tx: Tx, vessel_id: Str, entries: [Entry]) ->
 // A surveyor can't overrule anyone else. They enter a measurement of their own instead.
 fn needs_engineer(fact: Fact, author_id: Str, logbook: Logbook) -> Bool {
   match fact {
-    :convention(_) | :item(_) | :measurement(_) | :move(_) | :check(_) => false
+    :convention(_) | :item(_) | :measurement(_) | :fit(_) | :move(_) | :check(_) => false
     :amendment(_) | :settlement(_) => true
     :correction(correction) => logbook.involves_others(correction.corrects, author_id)
     :withdrawal(withdrawal) => logbook.involves_others(withdrawal.withdraws, author_id)

@@ -2,22 +2,26 @@
 import format
 import json { Json }
 import ./convention { Description, Offset, Rotation }
+import ./entry { Fact, FitPoint }
 import ./sheet { place_name, PlaceName }
 import ./solver { Aspect, Link, Part, PlaceId }
 import ./survey { Frame, Survey }
 
 // One measurement, and the `result` that it gives. `settlement` is the one that kept it, if any.
-// It has `gives` if it supplies only one of the place's parts.
+// It has `gives` if it supplies only one of the place's parts. A fit has `convention` and `points`
+// in place of `reference` and `reading`.
 pub data Step {
   place: format.Flat<PlaceName>,
   gives: Aspect?,
-  reference: PlaceName,
+  reference: PlaceName?,
   measurement: Text,
   corrects: Text?,
   settlement: Text?,
   by: Text,
   taken_at: Moment,
-  reading: Reading,
+  reading: Reading?,
+  convention: Text?,
+  points: List<FitPoint>?,
   carried: List<Carried>,
   result: Description,
 }
@@ -39,18 +43,8 @@ pub fn chain(survey: Survey, id: PlaceId, frame: Frame) -> List<Step> {
 
 fn step(survey: Survey, found: Part, link: Link, frame: Frame) -> Step {
   (logbook, proposal, id) = (survey.logbook, link.proposal, found.place)
-  var corrects: Text? = none
-  reading = match logbook.fact(proposal.measurement) {
-    :measurement(given) => {
-      Reading { convention: given.convention, offset: given.offset, rotation: given.rotation }
-    }
-    :correction(given) => {
-      corrects = given.corrects
-      Reading { convention: given.convention, offset: given.offset, rotation: given.rotation }
-    }
-    else => panic("a proposal is of a measurement")
-  }
-
+  fact = logbook.fact(proposal.measurement)
+  fit = logbook.fit(proposal.measurement)
   gives: Aspect? = if survey.solution.places[id].is_fixed_at_once() { none } else { found.aspect }
   var described = survey.describe(id, frame) else panic("a place in a chain is located")
   if gives == :position { described.rotation = none }
@@ -58,9 +52,9 @@ fn step(survey: Survey, found: Part, link: Link, frame: Frame) -> Step {
   Step {
     place: format.Flat(place_name(survey, id)),
     gives,
-    reference: place_name(survey, link.origin),
+    reference: if link.origin is :reference(origin) { place_name(survey, origin) } else { none },
     measurement: logbook.id(proposal.measurement),
-    corrects,
+    corrects: if fact is :correction(given) { Text(given.corrects) } else { none },
     settlement: if proposal.entry == proposal.measurement {
       none
     } else {
@@ -68,10 +62,24 @@ fn step(survey: Survey, found: Part, link: Link, frame: Frame) -> Step {
     },
     by: logbook.records[proposal.measurement].author,
     taken_at: proposal.taken_at,
-    reading,
+    reading: reading_in(fact),
+    convention: fit.map(it => Text(it.convention)),
+    points: fit?.points,
     carried: link.carries.map(carry => {
       Carried { from: place_name(survey, carry.from), to: place_name(survey, carry.to) }
     }),
     result: described,
+  }
+}
+
+fn reading_in(fact: Fact) -> Reading? {
+  match fact {
+    :measurement(given) => {
+      Reading { convention: given.convention, offset: given.offset, rotation: given.rotation }
+    }
+    :correction(given) => {
+      Reading { convention: given.convention, offset: try given.offset, rotation: given.rotation }
+    }
+    else => none
   }
 }

@@ -25,7 +25,7 @@ test "a chain goes from the ship outward, and shows corrections and settlements"
   expect steps.map(step => step.measurement) == ["fix", "g1"]
   expect steps[0].corrects == "m1" and steps[0].settlement is none
   expect steps[1].corrects is none and steps[1].settlement == "choice"
-  expect steps[1].reading.offset.x == 1.0 and steps[1].result.offset.x == 21
+  expect steps[1].reading?.offset.x == 1.0 and steps[1].result.offset.x == 21
   expect chain_after([]).is_empty()
 }
 

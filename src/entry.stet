@@ -26,6 +26,7 @@ pub type Fact =
   | check(Check)
   | settlement(Settlement)
   | withdrawal(Withdrawal)
+  | fit(Fit)
 
 pub Fact is Json { tag = :member("type") }
 
@@ -50,14 +51,22 @@ pub data Measurement {
   rotation: Rotation? = none,
 }
 
+// A measurement of an item by where others lie in its own frame, as a station's sights of known
+// marks do, or the marks on a sensor's case.
+pub data Fit { item: Id, taken_at: Moment, convention: Id, points: FitPoints }
+pub data FitPoint { item: Id, offset: Offset }
+pub type FitPoints = List<FitPoint> where 3 <= it.size <= 20, "must have 3 to 20 points"
+
 // What a measurement should have said. Nothing moved, so this keeps that measurement's item and
 // time. With a time of its own, a typo that's fixed after a move would pass for the new position.
+// That of a fit has `points`, and any other has `reference` and `offset`.
 pub data Correction {
   corrects: Id,
-  reference: Id,
+  reference: Id? = none,
   convention: Id,
-  offset: Offset,
+  offset: Offset? = none,
   rotation: Rotation? = none,
+  points: FitPoints? = none,
 }
 
 // The item was physically moved, along with everything attached beneath it. `onto` is its new

@@ -106,7 +106,7 @@ fn sensor(survey: Survey, item: Item, frame: Frame) -> Sensor {
 
 fn add_conventions(edit conventions: Map<Text, Convention>, steps: [Step], survey: Survey) {
   for step in steps {
-    name = step.reading.convention
+    name = step.reading?.convention else step.convention else panic("a step is a reading or a fit")
     conventions[name] = survey.logbook.convention(name) catch _ { panic("its entry was accepted") }
   }
 }

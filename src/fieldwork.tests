@@ -151,12 +151,13 @@ pub fn Fieldwork.uploaded_late(edit self) -> List<Entry> {
 }
 
 fn is_observation(entry: Entry) -> Bool {
-  entry.fact.value is :measurement(_) | :move(_) | :check(_)
+  entry.fact.value is :measurement(_) | :fit(_) | :move(_) | :check(_)
 }
 
 fn is_named(id: Id, by: Entry) -> Bool {
   match by.fact.value {
     :measurement(given) => [given.item, given.reference, given.convention].has(id)
+    :fit(given) => [given.item, given.convention].has(id) or given.points.any(it => it.item == id)
     :move(given) => given.item == id or given.onto == id
     :check(given) => given.between.has(id)
     :correction(given) => given.corrects == id

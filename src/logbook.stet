@@ -1,8 +1,9 @@
 // A vessel's entries, in the order that they arrived, with the names in them looked up. Everything
 // that the service reports is worked out from these.
 import error
-import ./convention { Convention, Millimetres, Placement, ship_convention }
-import ./entry { Entry, Fact, Kind, Record }
+import ./convention { Convention, Millimetres, Placement, Position, ship_convention }
+import ./entry { Entry, Fact, FitPoint, Kind, Record }
+import ./fitting
 import ./mounts { Item, ship }
 import ./standing { Proposal }
 
@@ -18,8 +19,24 @@ const clock_allowance = 5m
 
 pub data Declared { name: Text, kind: Kind, first_mount: Item, is_retired: Bool = false }
 
-// A measurement or a correction. `placement` is in the frame of the reference.
-pub data Measured { item: Item, reference: Item, taken_at: Moment, placement: Placement }
+// A measurement, a fit or a correction.
+pub data Measured { item: Item, taken_at: Moment, sighting: Sighting }
+
+// The item's placement in the frame of a reference, or a fit's points in the frame of the item.
+pub type Sighting = seen_from(reference: Item, placement: Placement) | fitted_to(List<Point>)
+
+pub data Point { item: Item, at: Position }
+
+pub fn Sighting.references(self) -> List<Item> {
+  match self {
+    :seen_from(reference, _) => [reference]
+    :fitted_to(points) => points.map(point => point.item)
+  }
+}
+
+pub fn Sighting.has_direction(self) -> Bool {
+  self is not :seen_from(_, placement) or placement.turn is not none
+}
 
 pub data Checked {
   position: Size,
@@ -91,6 +108,7 @@ pub fn Logbook.add(edit self, take record: Record) {
     :item(declaration) => @declare(id, declaration)
     :amendment(amendment) => @amend(amendment)
     :measurement(measurement) => @measure(position, measurement, record.entered_at)
+    :fit(fit) => @add_fit(position, fit, record.entered_at)
     :correction(correction) => @correct(position, correction)
     :move(move) => @add_move(position, move, record.entered_at)
     :check(check) => @add_check(position, check, record.entered_at)
@@ -120,35 +138,82 @@ fn Logbook.measure(edit self, position: Size, measurement: entry.Measurement, no
   taken_at = measurement.taken_at
   check_not_ahead(taken_at, now, "taken_at")
   item = @fitted_item(measurement.item, "item")
-  @measurements[position] = Measured {
-    item,
-    reference: @other_item(measurement.reference, item, "reference"),
-    taken_at,
-    placement: @convention(measurement.convention)
-      .placement(measurement.offset, measurement.rotation),
+  sighting: Sighting = :seen_from(
+    @other_item(measurement.reference, item, "reference"),
+    @convention(measurement.convention).placement(measurement.offset, measurement.rotation),
+  )
+
+  @propose(position, Measured { item, taken_at, sighting }, [])
+}
+
+fn Logbook.add_fit(edit self, position: Size, fit: entry.Fit, now: Moment) {
+  check_not_ahead(fit.taken_at, now, "taken_at")
+  item = @fitted_item(fit.item, "item")
+  points = @points(item, fit.points, @convention(fit.convention))
+  @propose(position, Measured { item, taken_at: fit.taken_at, sighting: :fitted_to(points) }, [])
+}
+
+// Returns a fit's points in order of name, so that the order of entry can't change its result.
+fn Logbook.points(self, fitted: Item, given: [FitPoint], convention: Convention) -> List<Point> {
+  var points = List<Point>()
+  for index, point in given {
+    item = @other_item(point.item, fitted, "item") catch e {
+      fail error.with_field(e, "points[{index}].item")
+    }
+
+    if points.any(earlier => earlier.item == item) {
+      fail invalid("points[{index}].item", "is listed twice")
+    }
+
+    points.push(Point { item, at: convention.position(point.offset) })
   }
 
-  has_direction = measurement.rotation is not none
-  @all_proposals.push(Proposal { entry: position, measurement: position, taken_at, has_direction })
+  if fitting.are_in_line(points.map(point => point.at)) {
+    fail invalid("points", "can't all be within 10 mm of a line")
+  }
+
+  points.sorted_by(point => @items[point.item].name[..])
 }
 
 fn Logbook.correct(edit self, position: Size, correction: entry.Correction) {
-  (original, Measured { item, taken_at, .. }) = @live_measurement(correction.corrects, "corrects")
-  @measurements[position] = Measured {
-    item,
-    reference: @other_item(correction.reference, item, "reference"),
-    taken_at,
-    placement: @convention(correction.convention).placement(correction.offset, correction.rotation),
+  (original, was) = @live_measurement(correction.corrects, "corrects")
+  sighting = match was.sighting {
+    :seen_from(_, _) => @corrected_reading(was.item, correction)
+    :fitted_to(_) => @corrected_fit(was.item, correction)
   }
 
   @corrections.get_or_insert(original, []).push(position)
+  @propose(position, Measured { ..was, sighting }, [original])
+}
+
+fn Logbook.corrected_reading(self, item: Item, correction: entry.Correction) -> Sighting {
+  if correction.points is not none { fail invalid("points", "are only for correcting a fit") }
+  reference = correction.reference else fail invalid("reference", "is missing")
+  offset = correction.offset else fail invalid("offset", "is missing")
+  :seen_from(
+    @other_item(reference, item, "reference"),
+    @convention(correction.convention).placement(offset, correction.rotation),
+  )
+}
+
+fn Logbook.corrected_fit(self, item: Item, correction: entry.Correction) -> Sighting {
+  points = correction.points else fail invalid("points", "are needed to correct a fit")
+  if correction.reference is not none { fail invalid("reference", "isn't part of a fit") }
+  if correction.offset is not none { fail invalid("offset", "isn't part of a fit") }
+  if correction.rotation is not none { fail invalid("rotation", "isn't part of a fit") }
+  :fitted_to(@points(item, points, @convention(correction.convention)))
+}
+
+fn Logbook.propose(edit self, position: Size, take measured: Measured, take replaces: List<Size>) {
   @all_proposals.push(Proposal {
     entry: position,
     measurement: position,
-    taken_at,
-    has_direction: correction.rotation is not none,
-    replaces: [original],
+    taken_at: measured.taken_at,
+    has_direction: measured.sighting.has_direction(),
+    replaces,
   })
+
+  @measurements[position] = measured
 }
 
 fn Logbook.add_check(edit self, position: Size, check: entry.Check, now: Moment) {
@@ -165,7 +230,7 @@ fn Logbook.add_check(edit self, position: Size, check: entry.Check, now: Moment)
 }
 
 fn Logbook.settle(edit self, position: Size, settlement: entry.Settlement) {
-  (kept, Measured { item, taken_at, placement, .. }) = @live_measurement(settlement.keep, "keep")
+  (kept, Measured { item, taken_at, sighting }) = @live_measurement(settlement.keep, "keep")
   var replaces = List<Size>()
   for done, id in settlement.over {
     invariant replaces.size == done
@@ -184,7 +249,7 @@ fn Logbook.settle(edit self, position: Size, settlement: entry.Settlement) {
     entry: position,
     measurement: kept,
     taken_at,
-    has_direction: placement.turn is not none,
+    has_direction: sighting.has_direction(),
     replaces,
   })
 }
@@ -211,7 +276,7 @@ fn Logbook.add_move(edit self, position: Size, move: entry.Move, now: Moment) {
 fn Logbook.withdraw(edit self, id: Str) {
   position = @positions.get(id) else fail invalid("withdraws", "isn't an entry on this vessel")
   match @fact(position) {
-    :measurement(_) | :correction(_) | :check(_) | :settlement(_) => {}
+    :measurement(_) | :fit(_) | :correction(_) | :check(_) | :settlement(_) => {}
     :move(_) => _ = @all_moves.swap_remove(position)
     :convention(_) | :item(_) | :amendment(_) | :withdrawal(_) =>
       fail invalid("withdraws", "can't be withdrawn")
@@ -283,7 +348,7 @@ spec fn Logbook.is_live_for(self, item: Int, proposal: Proposal) -> Bool {
 
 pub spec fn Logbook.find_measured(self, position: Size) -> Measured? { @measurements.get(position) }
 
-pub fn Logbook.measured(self, position: Size) -> Measured {
+pub fn Logbook.measured(self, position: Size) -> read Measured {
   @measurements.get(position) else panic("a proposal is of a measurement")
 }
 
@@ -337,6 +402,23 @@ fn Logbook.live_measurement(self, id: Str, field: Str) -> (Size, Measured) {
 
 pub fn Logbook.fact(self, position: Size) -> read Fact { @records[position].entry.fact.value }
 
+// Returns the entry at this position if it's a fit, or if it corrects one, the fit as it should be.
+pub fn Logbook.fit(self, position: Size) -> entry.Fit? {
+  match @fact(position) {
+    :fit(given) => given
+    :correction(given) => {
+      Measured { item, taken_at, .. } = @measured(position)
+      entry.Fit {
+        item: entry.Id(@items[item].name),
+        taken_at,
+        convention: given.convention,
+        points: try given.points,
+      }
+    }
+    else => none
+  }
+}
+
 // ## Refusals
 
 fn invalid(field: Str, take reason: error.Sentence) -> error.Error {
@@ -357,11 +439,12 @@ fn check_quota(used: Int, limit: Int, things: Literal) {
 // ## What adding an entry is proved to do
 
 // Only a correction or a settlement replaces a measurement, and only one that it names. Neither has
-// a time of its own. Only a withdrawal withdraws anything.
+// a time of its own. Only a withdrawal withdraws anything, and only a rotation or a fit has a
+// direction.
 spec fn Logbook.proposals_follow(self, was: Logbook, fact: Fact) -> Bool {
   position = was.records.size
   if fact is not :withdrawal(_) and @withdrawn != was.withdrawn { return false }
-  if fact is not :measurement(_) | :correction(_) | :settlement(_) {
+  if fact is not :measurement(_) | :fit(_) | :correction(_) | :settlement(_) {
     return @all_proposals == was.all_proposals
   }
 
@@ -370,8 +453,14 @@ spec fn Logbook.proposals_follow(self, was: Logbook, fact: Fact) -> Bool {
   @all_proposals == was.all_proposals + [added]
     and added.entry == position
     and added.taken_at == measured.taken_at
+    and added.has_direction == measured.sighting.has_direction()
     and match fact {
       :measurement(given) => added.measurement == position
+        and added.replaces.is_empty()
+        and was.item_numbers.get(given.item) == measured.item
+        and added.taken_at == given.taken_at
+        and added.has_direction == (given.rotation is not none)
+      :fit(given) => added.measurement == position
         and added.replaces.is_empty()
         and was.item_numbers.get(given.item) == measured.item
         and added.taken_at == given.taken_at
@@ -380,6 +469,7 @@ spec fn Logbook.proposals_follow(self, was: Logbook, fact: Fact) -> Bool {
         and added.replaces == [corrected]
         and was.measurements.get(corrected) is some(original)
         and (measured.item, measured.taken_at) == (original.item, original.taken_at)
+        and added.has_direction == (given.rotation is not none or given.points is not none)
       :settlement(given) => was.positions.get(given.keep) == added.measurement
         and identical(@measurements, was.measurements)
         and added.replaces.size == given.over.size

@@ -10,7 +10,8 @@ data Stay { item: Item, batches: List<Batch>, mounts: List<Ride>, references: Li
 
 // Readings from one reference, while that only moved together with the item. So they can all be
 // carried in the same way. The leg's carrier is that reference, and the latest reading is last.
-data Batch { leg: Leg, readings: List<Proposal> }
+// A fit is in a batch of its own.
+data Batch { leg: Leg, sighting: Sighting, readings: List<Proposal> }
 
 // Readings can meet on this leg's carrier, from `earliest` on. For a mount that's its first move,
 // since it has carried nothing until then.
@@ -47,13 +48,19 @@ fn Solution.stays(self, logbook: Logbook) -> List<Stay> {
 fn Solution.batches(self, stay: Leg, readings: [Proposal], logbook: Logbook) -> List<Batch> {
   var batches = List<Batch>(), open = Map<Item, Size>()
   for reading in readings {
-    reference = logbook.measured(reading.measurement).reference
+    sighting = logbook.measured(reading.measurement).sighting
+    :seen_from(reference, _) = sighting else {
+      leg = @timeline.shared_leg(stay, ship, reading.taken_at)
+      batches.push(Batch { leg, sighting, readings: [reading] })
+      continue
+    }
+
     if open.get(reference) is some(index) and reading.taken_at <= batches[index].leg.to {
       batches[index].readings.push(reading)
     } else {
       open[reference] = batches.size
       leg = @timeline.shared_leg(stay, reference, reading.taken_at)
-      batches.push(Batch { leg, readings: [reading] })
+      batches.push(Batch { leg, sighting, readings: [reading] })
     }
   }
 
@@ -155,15 +162,15 @@ fn Solution.widened(self, leg: Leg, item: Item) -> Leg {
 // A batch is carried as it would be to locate the item. Failing that, it's handed over from its
 // reference to the ride's carrier, either directly or by way of one of the item's mounts.
 fn Solution.route(edit self, stay: Stay, batch: Batch, ride: Ride, at: Moment) -> Link? {
-  (reference, proposal) = (batch.leg.carrier, batch.readings[batch.readings.size - 1])
-  usual = @link(stay.item, at, reference, proposal)
+  (sighting, proposal) = (batch.sighting, batch.readings[batch.readings.size - 1])
+  usual = @link(stay.item, at, sighting, proposal)
   if usual.needs().all(needed => @may_be_located(needed.place)) { return usual }
-  if @detour(stay.item, at, reference, proposal) is some(detour) { return detour }
+  if @detour(stay.item, at, sighting, proposal) is some(detour) { return detour }
 
   // If one carrier left before the other came, the item stood still in between.
   if not batch.leg.overlaps(ride.leg) {
     onward = Leg { ..ride.leg, from: ride.leg.nearest(batch.leg.from), to: at }
-    link = @link_by(proposal, reference, batch.leg.nearest(ride.leg.from), [onward])
+    link = @link_by(proposal, sighting, batch.leg.nearest(ride.leg.from), [onward])
     if @length_by(link) is not none { return link }
   }
 
@@ -172,7 +179,7 @@ fn Solution.route(edit self, stay: Stay, batch: Batch, ride: Ride, at: Moment) -
     to = @handover(between.leg, ride.leg) else continue
     if max(from, to) < between.earliest { continue }
     legs = [Leg { ..between.leg, from, to }, Leg { ..ride.leg, from: to, to: at }]
-    link = @link_by(proposal, reference, from, legs)
+    link = @link_by(proposal, sighting, from, legs)
     if @length_by(link) is not none { return link }
   }
 

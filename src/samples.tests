@@ -2,8 +2,8 @@
 import format
 import ./convention { Offset, Rotation }
 import ./entry {
-  Check, Correction, Declaration, Entry, Fact, Id, Kind, Measurement, Move, Record, Settlement,
-  Withdrawal,
+  Check, Correction, Declaration, Entry, Fact, Fit, FitPoint, FitPoints, Id, Kind, Measurement,
+  Move, Record, Settlement, Withdrawal,
 }
 import ./logbook { Logbook }
 
@@ -57,6 +57,45 @@ pub fn as_point(entry: Entry) -> Entry {
 
 pub fn point(id: Str, name: Str, reference: Str, at: u16, xyz: [F64; 3]) -> Entry {
   as_point(measured(id, name, reference, at, xyz))
+}
+
+pub data Sight { name: Text, xyz: [F64; 3] }
+
+pub fn sight(name: Str, x: F64, y: F64, z: F64) -> Sight { Sight { name, xyz: [x, y, z] } }
+
+fn fit_points(sights: [Sight]) -> FitPoints {
+  FitPoints(sights.map(it => FitPoint {
+    item: Id(it.name),
+    offset: Offset { x: it.xyz[0], y: it.xyz[1], z: it.xyz[2] },
+  }))
+}
+
+pub fn fitted(id: Str, name: Str, at: u16, sights: [Sight]) -> Entry {
+  points = fit_points(sights)
+  entry_of(id, :fit(Fit { item: Id(name), taken_at: minute(at), convention: "ship", points }))
+}
+
+pub fn refitted(id: Str, original: Str, sights: [Sight]) -> Entry {
+  points = fit_points(sights)
+  entry_of(id, :correction(Correction { corrects: Id(original), convention: "ship", points }))
+}
+
+// The deck's marks as its station sees them, which is truly with 3 and 4.
+pub fn corners(x: F64 = 3.0, y: F64 = 4.0) -> List<Sight> {
+  [sight("a", -x, y, 2.0), sight("b", -x, -y, 2.0), sight("c", x, -y, 2.0), sight("d", x, y, 2.0)]
+}
+
+// Four marks, a station that's fitted to them, and an antenna that it reads.
+pub fn deck(sights: [Sight]) -> List<Entry> {
+  ["a", "b", "c", "d", "stn"].map(name => item(name, "ship", :mark)) + [
+    item("gps", "ship", :antenna),
+    point("a1", "a", "ship", 0, [0.0, 0.0, 0.0]),
+    point("b1", "b", "ship", 0, [8.0, 0.0, 0.0]),
+    point("c1", "c", "ship", 0, [8.0, 6.0, 0.0]),
+    point("d1", "d", "ship", 0, [0.0, 6.0, 0.0]),
+    fitted("f1", "stn", 10, sights),
+    point("g1", "gps", "stn", 11, [0.0, -6.0, -7.0]),
+  ]
 }
 
 pub fn checked(id: Str, first: Str, second: Str, at: u16, metres: F64) -> Entry {

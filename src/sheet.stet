@@ -54,7 +54,12 @@ pub fn row(survey: Survey, item: Item, frame: Frame) -> Row {
   }
 
   description = survey.describe(item, frame)
-  missing = if survey.status(item) == :located { [] } else { survey.solution.missing_for(item) }
+  missing = if survey.status(item) == :located {
+    []
+  } else {
+    survey.solution.missing_for(item, survey.logbook)
+  }
+
   Row {
     name: survey.name(item),
     kind: survey.logbook.items[item].kind,
@@ -103,7 +108,7 @@ fn pending(survey: Survey) -> List<Pending> {
   for id, place in solution.places {
     if place.position is none { continue }
     for link in place.links_to_compare() {
-      if not solution.is_pending(link) { continue }
+      if not solution.is_pending(link, survey.logbook) { continue }
       found.push(Pending {
         place: format.Flat(place_name(survey, id)),
         measurement: survey.logbook.id(link.proposal.measurement),

@@ -128,8 +128,8 @@ fn pending_places(survey: Survey) -> List<PlaceName> {
   var found = List<PlaceName>()
   for id, place in survey.solution.places {
     expected = place.links.count(link => {
-      reference = survey.logbook.measured(link.proposal.measurement).reference
-      reference == 0 or not proposals[reference].is_empty()
+      references = survey.logbook.measured(link.proposal.measurement).sighting.references()
+      references.all(reference => reference == 0 or not proposals[reference].is_empty())
     })
 
     if survey.solution.rivals(id, survey.logbook).size < expected + place.visitors.size {

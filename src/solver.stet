@@ -11,7 +11,8 @@ part meetings, proofs/solver
 import error
 import json { Json }
 import ./convention { Gap, gap_between, Placement, Pose, Position }
-import ./logbook { Checked, Logbook }
+import ./fitting
+import ./logbook { Checked, Logbook, Sighting }
 import ./mounts { Item, Leg, Shift, ship, Timeline }
 import ./standing { Overruled, Proposal }
 
@@ -41,6 +42,7 @@ pub data Part { place: PlaceId, aspect: Aspect }
 
 pub fn position_of(place: PlaceId) -> Part { Part { place, aspect: :position } }
 pub fn direction_of(place: PlaceId) -> Part { Part { place, aspect: :direction } }
+fn both_parts(place: PlaceId) -> [Part; 2] { [position_of(place), direction_of(place)] }
 
 // `links` has one way to locate the place for each standing measurement, latest first. If those
 // `position_links` are all points, the rest bring only a direction from across a mount's move.
@@ -87,20 +89,33 @@ pub fn Place.is_fixed_at_once(self) -> Bool {
 // All that has to agree on where the place is.
 pub fn Place.contenders(self) -> List<Link> { @links + @visitors }
 
-// `origin` is the place that the measurement is applied from, and the `carries` follow in order.
-pub data Link { proposal: Proposal, origin: PlaceId, carries: List<Carry> = [] }
+// The measurement is applied from its `origin`, and the `carries` follow in order.
+pub data Link { proposal: Proposal, origin: Origin, carries: List<Carry> = [] }
+
+// The place of a reference, or that of each of a fit's points.
+pub type Origin = reference(PlaceId) | points(List<PlaceId>)
 
 // The parts that have to be located before a link can be used.
 pub fn Link.needs(self) -> List<Part> {
-  claim result == @needed()
+  claim every given: Part { result.has(given) == @has_need(given) }
 
-  frames = [@origin] + @carries.map(carry => carry.from) + @carries.map(carry => carry.to)
-  frames.flat_map(id => [position_of(id), direction_of(id)])
+  var parts = List<Part>()
+  match @origin {
+    :reference(id) => parts.extend(both_parts(id))
+    :points(ids) => parts.append(ids.map(position_of))
+  }
+
+  for carry in @carries { parts.extend(both_parts(carry.from)) }
+  for carry in @carries { parts.extend(both_parts(carry.to)) }
+  parts
 }
 
-pub spec fn Link.needed(self) -> [Part] {
-  frames = [@origin] + @carries.map(carry => carry.from) + @carries.map(carry => carry.to)
-  frames.flat_map(id => [position_of(id), direction_of(id)])
+pub spec fn Link.has_need(self, given: Part) -> Bool {
+  (any carry in @carries { given.place == carry.from or given.place == carry.to })
+    or match @origin {
+      :reference(id) => given.place == id
+      :points(ids) => given.aspect == :position and ids.has(given.place)
+    }
 }
 
 // The item's mount has moved without the reference, so the item keeps its pose on that mount. These
@@ -153,7 +168,9 @@ pub type Solution {
   claim every rank, found in @located {
     fix_of(found, @places)?.link is some(link)
       and not @located[..rank].has(found)
-      and every needed in link.needed() { needed.place == ship or @located[..rank].has(needed) }
+      and every needed: Part {
+        not link.has_need(needed) or needed.place == ship or @located[..rank].has(needed)
+      }
   }
   claim (every place in @places { place.position is none and place.direction is none })
     or (@places[ship].position is not none and @places[ship].direction is not none)
@@ -334,7 +351,7 @@ fn Solution.add_links(edit self, logbook: Logbook, max_work: Int) {
     for done, proposal in chosen {
       invariant links.map(link => link.proposal) == chosen[..done]
 
-      links.push(@link(item, since, logbook.measured(proposal.measurement).reference, proposal))
+      links.push(@link(item, since, logbook.measured(proposal.measurement).sighting, proposal))
     }
 
     @places[id].links = links
@@ -370,35 +387,57 @@ fn Solution.link(
   edit self,
   item: Item,
   since: Moment,
-  reference: Item,
+  sighting: Sighting,
   proposal: Proposal,
 ) -> Link {
   claim result.proposal == proposal and identical(@places[..old @places.size], old @places)
 
-  taken_at = proposal.taken_at
+  // A fit is made to where its points were when it was taken, even if they traveled with the item.
+  // Otherwise a new reading of one point would turn the item, and change the residuals.
+  (taken_at, is_fit) = (proposal.taken_at, sighting is :fitted_to(_))
   if taken_at < since {
-    // The reading holds for as long as the two travel together. From then on, each mount takes the
-    // item from where it was just before. Going back any further would bring back readings that
-    // have been outdated, or need places that were never measured.
-    applied_at = @timeline.together_until(item, reference, taken_at, since)
-    return @link_by(proposal, reference, applied_at, @timeline.legs(item, applied_at, since))
+    // Any other reading holds for as long as the two travel together. From then on, each mount
+    // takes the item from where it was just before. Going back any further would bring back
+    // readings that have been outdated, or need places that were never measured.
+    applied_at = if is_fit { taken_at } else { @together_until(item, sighting, taken_at, since) }
+    return @link_by(proposal, sighting, applied_at, @timeline.legs(item, applied_at, since))
   }
 
   // The item was measured at this place, or not until its mount had moved on from there.
   carrier = @timeline.carrier(item, taken_at, since)
-  if carrier == ship { return @link_by(proposal, reference, taken_at, []) }
-  if @timeline.carrier(reference, taken_at, since) == carrier {
-    return @link_by(proposal, reference, since, [])
+  if carrier == ship { return @link_by(proposal, sighting, taken_at, []) }
+  if not is_fit and @all_rode_on(carrier, sighting, taken_at, since) {
+    return @link_by(proposal, sighting, since, [])
   }
 
-  @link_by(proposal, reference, taken_at, [Leg { carrier, from: taken_at, to: since }])
+  @link_by(proposal, sighting, taken_at, [Leg { carrier, from: taken_at, to: since }])
 }
 
-// Applies a measurement to where its reference was at a time, and carries the item on from there.
+// Returns the last moment from `start` to `end` before the item and any of its references parted.
+fn Solution.together_until(
+  self,
+  item: Item,
+  sighting: Sighting,
+  start: Moment,
+  end: Moment,
+) -> Moment {
+  var last = end
+  for reference in sighting.references() {
+    last = @timeline.together_until(item, reference, start, last)
+  }
+
+  last
+}
+
+fn Solution.all_rode_on(self, carrier: Item, sighting: Sighting, a: Moment, b: Moment) -> Bool {
+  sighting.references().all(reference => @timeline.carrier(reference, a, b) == carrier)
+}
+
+// Applies a measurement to where its references were at a time, and carries the item on from there.
 fn Solution.link_by(
   edit self,
   proposal: Proposal,
-  reference: Item,
+  sighting: Sighting,
   applied_at: Moment,
   legs: [Leg],
 ) -> Link {
@@ -409,7 +448,20 @@ fn Solution.link_by(
     carries.push(Carry { from: @place_at(carrier, from), to: @place_at(carrier, to) })
   }
 
-  Link { proposal, origin: @place_at(reference, applied_at), carries }
+  Link { proposal, origin: @origin_at(sighting, applied_at), carries }
+}
+
+fn Solution.origin_at(edit self, sighting: Sighting, at: Moment) -> Origin {
+  claim identical(@places[..old @places.size], old @places)
+
+  match sighting {
+    :seen_from(reference, _) => :reference(@place_at(reference, at))
+    :fitted_to(points) => {
+      var ids = List<PlaceId>()
+      for point in points { ids.push(@place_at(point.item, at)) }
+      :points(ids)
+    }
+  }
 }
 
 // A link is stuck if a place along its way can't be found, as when the reference's new place was
@@ -418,7 +470,7 @@ fn Solution.detour(
   edit self,
   item: Item,
   since: Moment,
-  reference: Item,
+  sighting: Sighting,
   proposal: Proposal,
 ) -> Link? {
   claim result is not some(found) or found.proposal == proposal
@@ -426,17 +478,24 @@ fn Solution.detour(
 
   taken_at = proposal.taken_at
   if taken_at < since {
-    route = try @located_route(item, reference, taken_at, since)
-    return @link_by(proposal, reference, route.start, route.legs)
+    route = try @located_route(item, sighting, taken_at, since)
+    return @link_by(proposal, sighting, route.start, route.legs)
   }
 
   carrier = @timeline.carrier(item, taken_at, since)
-  is_open = carrier != ship
-    and @is_located(carrier, since)
+  if carrier == ship { return none }
+
+  is_open = @is_located(carrier, since)
     and @is_located(carrier, taken_at)
-    and @is_located(reference, taken_at)
-  if not is_open { return none }
-  @link_by(proposal, reference, taken_at, [Leg { carrier, from: taken_at, to: since }])
+    and @can_apply(sighting, taken_at)
+  if is_open {
+    return @link_by(proposal, sighting, taken_at, [Leg { carrier, from: taken_at, to: since }])
+  }
+
+  // For anything but a fit, this was the first choice.
+  has_same_shape = sighting is :fitted_to(_) and @all_rode_on(carrier, sighting, taken_at, since)
+  if not (has_same_shape and @can_apply(sighting, since)) { return none }
+  @link_by(proposal, sighting, since, [])
 }
 
 // When a measurement is applied, and how its item is carried from then to the `end`.
@@ -447,14 +506,14 @@ data Route { start: Moment, end: Moment, legs: List<Leg> = [] }
 fn Solution.located_route(
   edit self,
   item: Item,
-  reference: Item,
+  sighting: Sighting,
   taken_at: Moment,
   end: Moment,
 ) -> Route? {
   claim identical(@places[..old @places.size], old @places)
 
   // The item was on a leg's carrier during the earlier legs too.
-  starts = [taken_at, @timeline.together_until(item, reference, taken_at, end)]
+  starts = [taken_at, @together_until(item, sighting, taken_at, end)]
   var rides = List<Leg>(), can_end = false
   for start in starts {
     for leg in @timeline.legs(item, start, end) {
@@ -467,7 +526,7 @@ fn Solution.located_route(
 
   var routes = List<Route>()
   for start in starts {
-    if @is_located(reference, start) { routes.push(Route { start, end: start }) }
+    if @can_apply(sighting, start) { routes.push(Route { start, end: start }) }
   }
 
   for ride in rides.sorted_by(ride => ride.to) {
@@ -492,6 +551,13 @@ fn Solution.is_located(edit self, item: Item, at: Moment) -> Bool {
   @pose(id) is not none
 }
 
+fn Solution.can_apply(edit self, sighting: Sighting, at: Moment) -> Bool {
+  claim identical(@places[..old @places.size], old @places)
+
+  origin = @origin_at(sighting, at)
+  @origin_length(origin) is not none
+}
+
 // Gives stuck links their detours. Returns whether there's more to link or locate.
 fn Solution.reroute(edit self, logbook: Logbook) -> Bool {
   claim result or @linked == @places.size
@@ -508,8 +574,8 @@ fn Solution.reroute(edit self, logbook: Logbook) -> Bool {
       // If the item is located, this reading waits to be compared by way of its own reference.
       if not @places[id].has_use_for(index) and link.carries.is_empty() { continue }
 
-      reference = logbook.measured(link.proposal.measurement).reference
-      if @detour(item, since, reference, link.proposal) is some(detour) {
+      sighting = logbook.measured(link.proposal.measurement).sighting
+      if @detour(item, since, sighting, link.proposal) is some(detour) {
         detours.push((id, index, detour))
       }
     }
@@ -560,14 +626,17 @@ fn Solution.start_again(edit self) {
 }
 
 // Spreads out from the ship, locating each part by its shortest chain, which has the least error.
-// Measurements that only lead around a loop locate nothing.
+// Measurements that only lead around a loop locate nothing, and nor does a fit to points in a line.
 fn Solution.locate(edit self, logbook: Logbook, max_uses: Int) {
+  var in_line = Set<(PlaceId, Size)>()
   loop {
     var offers = List<(PlaceId, Size, Int)>()
     for id, place in @places {
       if place.position is not none and place.direction is not none { continue }
       for index, link in place.links {
-        if place.has_use_for(index) and @length_by(link) is some(length) {
+        if place.has_use_for(index)
+            and @length_by(link) is some(length)
+            and not in_line.has((id, index)) {
           offers.push((id, index, length))
         }
       }
@@ -578,8 +647,11 @@ fn Solution.locate(edit self, logbook: Logbook, max_uses: Int) {
 
     for (id, index, length) in offers {
       if length > shortest or not @places[id].has_use_for(index) { continue }
-      placement = @placement_by(@places[id].links[index], logbook)
-        else panic("a link with a length has all that it needs")
+      placement = @placement_by(@places[id].links[index], logbook) else {
+        in_line.add((id, index))
+        continue
+      }
+
       @offer(position_of(id), index, placement, length)
       @offer(direction_of(id), index, placement, length)
     }
@@ -647,7 +719,7 @@ fn Solution.collect_links(self, wanted: Part, edit links: Map<Part, Link>) {
 fn Solution.length_by(self, link: Link) -> Int? {
   claim (result is none) == @lacks_chain(link)
 
-  var length = 1 + try @pose_length(link.origin)
+  var length = 1 + try @origin_length(link.origin)
   for carry in link.carries {
     length += (try @pose_length(carry.from)) + try @pose_length(carry.to)
   }
@@ -655,15 +727,27 @@ fn Solution.length_by(self, link: Link) -> Int? {
   length
 }
 
+fn Solution.origin_length(self, origin: Origin) -> Int? {
+  match origin {
+    :reference(id) => @pose_length(id)
+    :points(ids) => {
+      var longest = 0
+      for id in ids { longest = max(longest, try @places[id].position?.length) }
+      longest
+    }
+  }
+}
+
 fn Solution.pose_length(self, id: PlaceId) -> Int? {
   max(try @places[id].position?.length, try @places[id].direction?.length)
 }
 
-// Returns where a link puts its place, or none if it needs a part that isn't located.
+// Returns where a link puts its place, or none if it needs a part that isn't located, or is a fit
+// whose points' positions are in a line.
 fn Solution.placement_by(self, link: Link, logbook: Logbook) -> Placement? {
   claim identical(result, @placement_given(link, logbook))
 
-  applied = logbook.measured(link.proposal.measurement).placement.out_of(try @pose(link.origin))
+  applied = try @applied(logbook.measured(link.proposal.measurement).sighting, link.origin)
   var placement = applied
   for done, carry in link.carries {
     invariant identical(@carried(applied, link.carries[..done]), some(placement))
@@ -675,9 +759,21 @@ fn Solution.placement_by(self, link: Link, logbook: Logbook) -> Placement? {
   placement
 }
 
+fn Solution.applied(self, sighting: Sighting, origin: Origin) -> Placement? {
+  match (sighting, origin) {
+    (:seen_from(_, placement), :reference(id)) => placement.out_of(try @pose(id))
+    (:fitted_to(points), :points(ids)) => {
+      targets = ids.filter_map(id => @position(id))
+      if targets.size < ids.size or fitting.are_in_line(targets) { return none }
+      Placement(fitting.best_pose(points.map(point => point.at), targets))
+    }
+    else => panic("an origin is made for its sighting")
+  }
+}
+
 pub spec fn Solution.placement_given(self, link: Link, logbook: Logbook) -> Placement? {
   reading = try logbook.find_measured(link.proposal.measurement)
-  @carried(reading.placement.out_of(try @known_pose(link.origin)), link.carries)
+  @carried(try @applied(reading.sighting, link.origin), link.carries)
 }
 
 spec fn Solution.carried(self, placement: Placement, carries: [Carry]) -> Placement? {
@@ -707,34 +803,51 @@ pub fn Solution.pose(self, id: PlaceId) -> Pose? {
   Pose { at: try @position(id), turn: try @places[id].direction?.placement.turn }
 }
 
-// Whether a measurement can't be compared with the others, though its reference has been measured.
-// It may have clashed with them before a move or a later reading left it without a chain.
-pub fn Solution.is_pending(self, link: Link) -> Bool {
-  claim result == (@lacks_chain(link) and not @starts_from_nowhere(link))
+fn Solution.is_usable(self, link: Link, logbook: Logbook) -> Bool {
+  claim result == (@placement_given(link, logbook) is not none)
 
-  reference = @places[link.origin].item
-  @length_by(link) is none and (reference == ship or not @proposals[reference].is_empty())
+  @placement_by(link, logbook) is not none
+}
+
+// Whether a measurement can't be compared with the others, though its references have been
+// measured. It may have clashed with them before a move or a later reading left it without a chain.
+pub fn Solution.is_pending(self, link: Link, logbook: Logbook) -> Bool {
+  claim result == (@placement_given(link, logbook) is none and not @starts_from_nowhere(link))
+
+  not @is_usable(link, logbook) and match link.origin {
+    :reference(id) => @was_ever_measured(@places[id].item)
+    :points(ids) => ids.all(id => @was_ever_measured(@places[id].item))
+  }
+}
+
+fn Solution.was_ever_measured(self, item: Item) -> Bool {
+  item == ship or not @proposals[item].is_empty()
 }
 
 pub spec fn Solution.lacks_chain(self, link: Link) -> Bool {
-  any needed in link.needed() { fix_of(needed, @places) is none }
+  any needed: Part { link.has_need(needed) and fix_of(needed, @places) is none }
 }
 
 // Whether the link starts from an item that has no measurement at all.
 pub spec fn Solution.starts_from_nowhere(self, link: Link) -> Bool {
-  @places.get(link.origin) is some(origin)
-    and origin.item != ship
-    and @proposals.get(origin.item)?.size == 0
+  match link.origin {
+    :reference(id) => @is_nowhere(id)
+    :points(ids) => any id in ids { @is_nowhere(id) }
+  }
+}
+
+spec fn Solution.is_nowhere(self, id: PlaceId) -> Bool {
+  @places.get(id) is some(origin) and origin.item != ship and @proposals.get(origin.item)?.size == 0
 }
 
 // Returns the places that keep this one from being located, or if it is, that keep one of its
 // measurements pending or its direction unknown.
-pub fn Solution.missing_for(self, id: PlaceId) -> List<PlaceId> {
+pub fn Solution.missing_for(self, id: PlaceId, logbook: Logbook) -> List<PlaceId> {
   place = @places[id]
   stuck = place.links.filter(link => {
     place.position is none
       or (place.direction is none and link.proposal.has_direction)
-      or @is_pending(link)
+      or @is_pending(link, logbook)
   })
 
   @unlocated(stuck.flat_map(link => link.needs()))
@@ -759,16 +872,18 @@ pub spec fn Solution.placements_given(self, place: Place, logbook: Logbook) -> [
 }
 
 // Returns the measurements that give a place its candidates.
-pub fn Solution.compared(self, id: PlaceId) -> List<Size> {
-  claim every measurement: Size { result.has(measurement) == @is_compared(measurement, id) }
+pub fn Solution.compared(self, id: PlaceId, logbook: Logbook) -> List<Size> {
+  claim every measurement: Size {
+    result.has(measurement) == @is_compared(measurement, id, logbook)
+  }
 
-  with_chains = @places[id].contenders().filter(link => @length_by(link) is not none)
+  with_chains = @places[id].contenders().filter(link => @is_usable(link, logbook))
   with_chains.map(link => link.proposal.measurement)
 }
 
-pub spec fn Solution.is_compared(self, measurement: Size, id: PlaceId) -> Bool {
+pub spec fn Solution.is_compared(self, measurement: Size, id: PlaceId, logbook: Logbook) -> Bool {
   @places.get(id) is some(place) and any link in place.links + place.visitors {
-    link.proposal.measurement == measurement and not @lacks_chain(link)
+    link.proposal.measurement == measurement and @placement_given(link, logbook) is not none
   }
 }
 
@@ -823,5 +938,5 @@ pub spec fn Solution.is_spread_from(self, ids: [PlaceId], found: Set<Part>) -> B
 }
 
 pub spec fn Solution.needs_any(self, given: Part, others: Set<Part>) -> Bool {
-  fix_of(given, @places)?.link is some(link) and any needed in link.needed() { others.has(needed) }
+  fix_of(given, @places)?.link is some(link) and any needed in others { link.has_need(needed) }
 }

@@ -35,9 +35,9 @@ pub fn Survey.new(
   places = List.filled_by(solution.places.size, id => PlaceId(id))
   clashes = places.filter(id => not reach.all_agree(solution.candidates(id, logbook)))
   pending = places.filter(
-    id => solution.places[id].links_to_compare().any(link => solution.is_pending(link))
+    id => solution.places[id].links_to_compare().any(link => solution.is_pending(link, logbook))
   )
-  disputed = disputed_measurements(solution, clashes)
+  disputed = disputed_measurements(solution, clashes, logbook)
   by_disputed = places.filter(id => {
     place = solution.places[id]
     (place.position?.link is some(link) and disputed.has(link.proposal.measurement))
@@ -50,24 +50,29 @@ pub fn Survey.new(
 }
 
 // A clash across a mount's move is listed at one place, but its measurements locate others too.
-fn disputed_measurements(solution: Solution, clashes: [PlaceId]) -> Set<Size> {
+fn disputed_measurements(solution: Solution, clashes: [PlaceId], logbook: Logbook) -> Set<Size> {
   claim every measurement: Size {
-    result.has(measurement) == is_disputed(measurement, solution, clashes)
+    result.has(measurement) == is_disputed(measurement, solution, clashes, logbook)
   }
 
   var disputed = Set<Size>()
   for id in clashes {
-    if solution.places[id].is_meeting { disputed.extend(solution.compared(id)) }
+    if solution.places[id].is_meeting { disputed.extend(solution.compared(id, logbook)) }
   }
 
   disputed
 }
 
-spec fn is_disputed(measurement: Size, solution: Solution, clashes: [PlaceId]) -> Bool {
+spec fn is_disputed(
+  measurement: Size,
+  solution: Solution,
+  clashes: [PlaceId],
+  logbook: Logbook,
+) -> Bool {
   any id in clashes {
     solution.places.get(id) is some(place)
       and place.is_meeting
-      and solution.is_compared(measurement, id)
+      and solution.is_compared(measurement, id, logbook)
   }
 }
 
@@ -90,11 +95,11 @@ pub spec fn Survey.is_worked_out(self) -> Bool {
 pub spec fn Survey.has_own_doubt(self, id: PlaceId) -> Bool {
   @clashes.has(id)
     or (@solution.places.get(id)?.position?.link is some(in_use)
-      and is_disputed(in_use.proposal.measurement, @solution, @clashes))
+      and is_disputed(in_use.proposal.measurement, @solution, @clashes, @logbook))
     or (@solution.places.get(id)?.direction?.link is some(in_use)
-      and is_disputed(in_use.proposal.measurement, @solution, @clashes))
+      and is_disputed(in_use.proposal.measurement, @solution, @clashes, @logbook))
     or (@solution.places.get(id) is some(place) and any link in place.links_to_compare() {
-      @solution.lacks_chain(link) and not @solution.starts_from_nowhere(link)
+      @solution.placement_given(link, @logbook) is none and not @solution.starts_from_nowhere(link)
     })
 }
 

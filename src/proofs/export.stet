@@ -18,7 +18,7 @@ pub proof fn nothing_exported_rests_on_a_doubt(survey: Survey, frame: Frame, pat
 }
 
 spec fn is_located_from(survey: Survey, given: Part, needed: Part) -> Bool {
-  solver.fix_of(given, survey.solution.places)?.link is some(link) and link.needed().has(needed)
+  solver.fix_of(given, survey.solution.places)?.link is some(link) and link.has_need(needed)
 }
 
 // `trusted` has the sensors and the reference, with all that they were located from. If nothing

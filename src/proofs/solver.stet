@@ -38,7 +38,8 @@ pub proof fn current_place_is_right(logbook: Logbook, solution: Solution, item: 
 pub spec fn Solution.is_self_contained(self, parts: Set<Part>) -> Bool {
   every given in parts {
     fix_of(given, @places) is some(fix)
-      and (fix.link is not some(link) or every needed in link.needed() { parts.has(needed) })
+      and (fix.link is not some(link)
+        or every needed: Part { not link.has_need(needed) or parts.has(needed) })
   }
 }
 

@@ -99,7 +99,7 @@ pub proof fn nothing_final_comes_of_a_disagreement(
   }
 
   prove survey.clashes.has(meeting)
-  prove survey.solution.is_compared(first.proposal.measurement, meeting)
+  prove survey.solution.is_compared(first.proposal.measurement, meeting, survey.logbook)
 }
 
 spec fn has_few_contenders(place: solver.Place) -> Bool {

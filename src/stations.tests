@@ -1,0 +1,136 @@
+// Surveys that are made with a total station. Minutes are counted from 09:00.
+import error
+import ./entry { Entry }
+import ./readout { exported, gaps, sheet_of, shown, steps, survey_of }
+import ./samples {
+  as_point, checked, corners, corrected, deck, fitted, item, logbook_of, measured, moved, point,
+  refitted, settled, Sight, sight, withdrawn,
+}
+
+fn good_deck() -> List<Entry> { deck(corners()) }
+
+const station = "4 3 -2 facing 0 0 90"
+const marks = "a1:position b1:position c1:position d1:position"
+
+test "a station is found from its marks, and an antenna from the station" {
+  expect shown("stn", good_deck()) == "located {station}"
+  expect exported(good_deck() + [checked("tape", "a", "c", 12, 10.0)]) == "gps 10 3 -9"
+  expect steps("gps", good_deck()) == "{marks} f1 g1:position"
+
+  expect shown("gps", good_deck() + [point("g2", "gps", "ship", 12, [10.0, 3.004, -9.0])])
+    == "located 10 3.004 -9"
+  expect gaps(good_deck() + [point("g2", "gps", "ship", 12, [10.0, 3.3, -9.0])])
+    == "g2 0mm, g1 300mm"
+}
+
+// Marks on a sensor's case, as they're read and as its drawing has them.
+fn case_marks(reference: Str) -> List<Entry> {
+  ["p", "q", "r"].map(name => item(name, "mru", :mark)) + [
+    point("p1", "p", reference, 13, [1.0, 1.0, 1.0]),
+    point("q1", "q", reference, 13, [1.0, 0.7, 1.0]),
+    point("r1", "r", reference, 13, [1.0, 1.0, 1.2]),
+  ]
+}
+
+fn drawing() -> List<Sight> {
+  [sight("p", 0.0, 0.0, 0.0), sight("q", 0.3, 0.0, 0.0), sight("r", 0.0, 0.2, 0.0)]
+}
+
+fn sensor_as_point() -> List<Entry> {
+  good_deck() + [item("mru", "ship", :sensor), point("u1", "mru", "stn", 12, [1.0; 3])]
+}
+
+test "a sensor gets its direction from marks on its case" {
+  expect shown("mru", sensor_as_point()) == "no_direction 3 4 -1"
+  expect exported(sensor_as_point()) == "refused for mru"
+
+  entries = sensor_as_point() + case_marks("stn") + [fitted("f2", "mru", 14, drawing())]
+  expect exported(entries) == "gps 10 3 -9, mru 3 4 -1 facing 90 0 0"
+  expect steps("mru", entries)
+    == "{marks} f1 u1:position p1:position q1:position r1:position f2:direction"
+}
+
+test "a station can give a direction to one of its own points" {
+  entries = good_deck() + [measured("a2", "a", "stn", 12, [-3.0, 4.0, 2.0])]
+  expect shown("a", entries) == "located 0 0 0 facing 0 0 90"
+  expect steps("a", entries) == "{marks} f1 a2:direction"
+  expect steps("gps", entries) == "{marks} f1 g1:position"
+}
+
+test "a fit follows a correction of its points, but not their later moves" {
+  lowered = [
+    corrected("a2", "a1", "ship", [0.0, 0.0, -1.0]),
+    corrected("b2", "b1", "ship", [8.0, 0.0, -1.0]),
+    corrected("c2", "c1", "ship", [8.0, 6.0, -1.0]),
+    corrected("d2", "d1", "ship", [0.0, 6.0, -1.0]),
+  ]
+
+  expect exported(good_deck() + lowered.map(as_point)) == "gps 10 3 -10"
+
+  later = good_deck() + [moved("move", "a", 60), point("a2", "a", "ship", 61, [1.0, 0.0, 0.0])]
+  expect shown("stn", later) == "located {station}" and exported(later) == "gps 10 3 -9"
+}
+
+test "a fit gives nothing while a point is unlocated" {
+  entries = good_deck() + [each(moved("move", "a", 5), withdrawn("w", "a1"))]
+  expect shown("stn", entries) == "waiting for a" and shown("gps", entries) == "waiting for stn"
+}
+
+fn by_hand(yaw: F64) -> Entry { measured("s1", "stn", "ship", 10, [4.0, 3.0, -2.0], yaw) }
+
+fn marks_in_line() -> List<Entry> {
+  [corrected("c2", "c1", "ship", [6.0, 0.01, 0.0]), corrected("d2", "d1", "ship", [2.0, 0.0, 0.0])]
+}
+
+test "a fit gives nothing while its points' positions are in a line" {
+  expect shown("stn", good_deck() + marks_in_line()) == "waiting"
+}
+
+test "a waiting fit is pending, unless one of its points was never measured" {
+  entries = good_deck() + [by_hand(90.0)]
+  stuck = entries + each(marks_in_line(), [moved("move", "a", 5)])
+  expect sheet_of(stuck).pending.map(it => it.measurement) == ["f1"]
+  expect exported(stuck) == "refused for gps"
+  expect exported(entries + [withdrawn("w", "a1")]) == "gps 10 3 -9"
+}
+
+test "a fit clashes, and is settled or withdrawn, like any measurement" {
+  entries = good_deck() + [by_hand(91.0)]
+  expect gaps(entries) == "f1 0mm 1deg, s1 0mm 0deg" and exported(entries) == "refused for gps"
+  expect exported(entries + [settled("s", "f1", "s1")]) == "gps 10 3 -9"
+  expect shown("stn", entries + [withdrawn("w", "f1")]) == "located 4 3 -2 facing 0 0 91"
+}
+
+test "a clash at one of a fit's points holds up what's found from it" {
+  expect exported(good_deck() + [point("d2", "d", "ship", 0, [1.0; 3])]) == "refused for gps"
+}
+
+fn refused_field(entry: Entry) -> Text? {
+  _ = logbook_of(good_deck() + [entry]) catch e { return error.field_of(e) }
+  none
+}
+
+fn nearly_in_line(y: F64) -> Entry {
+  fitted("f2", "stn", 20, [
+    sight("a", 0.0, 0.0, 0.0),
+    sight("b", 1.0, y, 0.0),
+    sight("c", 2.0, 0.0, 0.0),
+  ])
+}
+
+test "a fit's points are other items, each listed once, and not in a line" {
+  sights = corners() + [sight(each("a", "stn", "keel"), 0.0, 0.0, 0.0)]
+  expect refused_field(each(fitted("f2", "stn", 20, sights), refitted("f2", "f1", sights)))
+    == "points[4].item"
+  expect refused_field(nearly_in_line(0.009)) == "points"
+  expect refused_field(nearly_in_line(0.011)) is none
+  expect refused_field(fitted("f2", "ship", 20, corners())) == "item"
+  expect refused_field(fitted("f2", "stn", samples.now + 6, corners())) == "taken_at"
+}
+
+test "a correction has the form of what it corrects" {
+  expect refused_field(corrected("f2", "f1", "ship", [0.0; 3])) == "points"
+  expect refused_field(refitted("g2", "g1", corners())) == "points"
+  expect steps("stn", good_deck() + [refitted("f2", "f1", corners()[1..])])
+    == "b1:position c1:position d1:position f2"
+}
