@@ -2,7 +2,8 @@
 import format
 import json { Json }
 import ./convention { Description, Offset, Rotation }
-import ./entry { Fact, FitPoint }
+import ./entry { Fact }
+import ./fits { ListedPoint }
 import ./sheet { place_name, PlaceName }
 import ./solver { Aspect, Link, Part, PlaceId }
 import ./survey { Frame, Survey }
@@ -21,7 +22,7 @@ pub data Step {
   taken_at: Moment,
   reading: Reading?,
   convention: Text?,
-  points: List<FitPoint>?,
+  points: List<ListedPoint>?,
   carried: List<Carried>,
   result: Description,
 }
@@ -64,7 +65,7 @@ fn step(survey: Survey, found: Part, link: Link, frame: Frame) -> Step {
     taken_at: proposal.taken_at,
     reading: reading_in(fact),
     convention: fit.map(it => Text(it.convention)),
-    points: fit?.points,
+    points: fit.map(it => fits.points(survey, proposal.measurement, it)),
     carried: link.carries.map(carry => {
       Carried { from: place_name(survey, carry.from), to: place_name(survey, carry.to) }
     }),

@@ -6,7 +6,7 @@ import ./logbook { Checked }
 import ./solver { CheckEnds, Pair }
 import ./survey { Survey }
 
-// A check is `waiting` while either of its ends is unlocated.
+// A check is `waiting` while either of its ends is unlocated, and a fit while it can't be made.
 pub type Outcome = passed | failed | waiting
 
 // Unless it `is_current`, this compares the check with where its ends were `before` a move at that

@@ -352,6 +352,10 @@ pub fn Logbook.measured(self, position: Size) -> read Measured {
   @measurements.get(position) else panic("a proposal is of a measurement")
 }
 
+pub fn Logbook.is_fit(self, position: Size) -> Bool {
+  @measured(position).sighting is :fitted_to(_)
+}
+
 pub fn Logbook.measured_as(self, id: Str) -> Measured {
   @measured(@positions.get(id) else panic("an accepted entry's ids are known"))
 }

@@ -7,7 +7,10 @@ import server/scenarios { Reply, TestClient, anonymous, as_user, kill, start }
 import server/two_worlds
 import ./convention { Axes, Convention, Direction, Order, Unit }
 import ./entry { Amendment, Check, Entry, Id, Kind }
-import ./samples { checked, corrected, entry_of, item, measured, minute, moved, settled, withdrawn }
+import ./samples {
+  checked, corners, corrected, deck, entry_of, fitted, item, measured, minute, moved, point,
+  refitted, settled, sight, withdrawn,
+}
 
 fn with_server(scenario: fn()) { scenarios.run(main, scenario) }
 
@@ -368,6 +371,70 @@ test "an engineer fixes an item that was declared on the wrong mount" with scena
   })
 }
 
+// Runs a scene with the engineer and the path of a vessel that has the deck.
+fn with_deck(scene: fn(TestClient, Str)) {
+  with_server(() => {
+    eve = sign_up("eve")
+    vessel = add_vessel(eve)
+    expect upload(eve, vessel, deck(corners())).status() == 200
+    scene(eve, vessel)
+  })
+}
+
+test "a station's survey is kept, and is shown with its fit" with scenarios {
+  with_deck((eve, vessel) => {
+    kill()
+    start([])
+
+    first_point = `{"item":"a","offset":{"x":-3,"y":4,"z":2},"residual_mm":0.000000}`
+    expect eve.get("{vessel}/sheet")
+      .json_at("fits")
+      .starts_with(`[{"id":"f1","item":"stn","outcome":"passed","points":[` + first_point)
+    expect eve.get("{vessel}/sheet?reference=a").text_at("error") == "unlocated"
+
+    exported = eve.get("{vessel}/export")
+    fit = exported.json_at("sensors.0.chain.4")
+    expect fit.contains(`"convention":"ship","points":[` + first_point)
+    expect not ["reference", "reading", "gives"].any(name => fit.contains(name))
+    expect not exported.json_at("sensors.0").replace(fit, "").contains("rotation")
+    expect exported.text_at("sensors.0.chain.5.gives") == "position"
+
+    sam = hire(eve, vessel, "sam", "surveyor")
+    expect upload(sam, vessel, [refitted("f2", "f1", corners())]).status() == 403
+    expect upload(sam, vessel, [withdrawn("w", "f1")]).status() == 403
+  })
+}
+
+test "a fit or a correction of the wrong form is refused" with scenarios {
+  with_deck((eve, vessel) => {
+    offset = `"offset":{"x":0,"y":0,"z":0}`
+    fit = `"type":"fit","item":"stn","taken_at":"2026-05-04T09:10:00Z"`
+    points = eve.get("{vessel}/entries").json_at("entries.10.entry.points")
+    refit = `"type":"correction","corrects":"f1","points":` + points
+    fix = `"type":"correction","corrects":"g1"`
+    var refusals: List<(Text, Text)> = [
+      ("{refit},\"reference\":\"ship\"", "reference"),
+      ("{refit},{offset}", "offset"),
+      (refit + `,"rotation":{"roll":0,"pitch":0,"yaw":0}`, "rotation"),
+      ("{fix},{offset}", "reference"),
+      ("{fix},\"reference\":\"ship\"", "offset"),
+    ]
+
+    for count in [2, 21] {
+      listed = List.filled_by(count, n => "\{\"item\":\"k{n}\",{offset}}").join(",")
+      refusals.push(("{fit},\"points\":[{listed}]", "points"))
+    }
+
+    for (fields, at_fault) in refusals {
+      body = `{"entries":[{"id":"bad","convention":"ship",` + fields + "}]}"
+      refused = eve.post("{vessel}/entries", body)
+      expect refused.status() == 400 and refused.text_at("field") == "entries[0].{at_fault}"
+    }
+
+    expect eve.get("{vessel}/entries").int_at("entries.size") == 12
+  })
+}
+
 // Everyone declares the same mast, and measures it.
 fn upload_share(client: TestClient, vessel: Str, share: Int) -> Reply {
   entries = [item("mast", "ship"), measured("share-{share}", "mast", "ship", 1, [0.1, 0.2, 0.3])]
@@ -429,12 +496,20 @@ test "every kind of entry is taken from the crew, and from nobody else" with sce
       tolerance_mm: 9,
     }
 
+    sights = [
+      sight("ship", 0.0, 0.0, 0.0),
+      sight("mast", 1.0, 0.0, 0.0),
+      sight("mru", 0.0, 1.0, 0.0),
+    ]
     for_crew = every_choice() + [
       measured("g2", "gps", "mast", 2, [0.0; 3]),
       corrected("fix", "g2", "mast", [1.0; 3]),
       entry_of("tape", :check(tape)),
       moved("move", "mru", 5, onto: "mast"),
       withdrawn("mistake", "move"),
+      point("u2", "mru", "mast", 2, [0.0; 3]),
+      fitted("fit", "gps", 2, sights),
+      refitted("refit", "fit", sights),
     ]
 
     for_engineers = [

@@ -58,3 +58,13 @@ pub fn gaps(entries: [Entry]) -> Text {
 
   listed.join(", ")
 }
+
+// Each fit on the sheet, with its outcome and residuals.
+pub fn outcomes(entries: [Entry]) -> Text {
+  listed = sheet_of(entries).fits.map(fit => {
+    residuals = fit.points.filter_map(point => " {short(try point.residual_mm)}")
+    "{fit.id} {fit.outcome.name}{residuals.join("")}"
+  })
+
+  listed.join(", ")
+}

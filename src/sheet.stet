@@ -4,6 +4,7 @@ import json { Json }
 import ./checks { Comparison }
 import ./convention { Convention, Description, Gap, RoundedOffset, RoundedRotation }
 import ./entry { Kind }
+import ./fits { ListedFit }
 import ./mounts { Item }
 import ./solver { PlaceId }
 import ./survey { Frame, Status, Survey }
@@ -16,6 +17,7 @@ pub data Sheet {
   clashes: List<Clash>,
   pending: List<Pending>,
   checks: List<Comparison>,
+  fits: List<ListedFit>,
 }
 
 pub Sheet is Json
@@ -29,6 +31,7 @@ pub fn sheet(survey: Survey, frame: Frame) -> Sheet {
     clashes: survey.clashes.map(id => clash(survey, id, frame)),
     pending: pending(survey),
     checks: checks.compare_all(survey),
+    fits: fits.list_all(survey),
   }
 }
 

@@ -138,6 +138,7 @@ pub type Solution {
   pub readonly proposals: List<List<Proposal>>,   // by item
   pub readonly directions: List<List<Proposal>>,  // by item, those that can give a direction
   pub readonly places: List<Place> = [],
+  pub readonly fits: List<Size> = [],  // those that stand, in order of entry
   pub readonly check_ends: List<CheckEnds> = [],
   overruled: List<Overruled>,  // by item
   located: List<Part> = [],    // each after those that it needs
@@ -271,6 +272,8 @@ pub fn solve(logbook: Logbook, limits: Limits = Limits {}) -> Solution {
     solution.add_check(check)
   }
 
+  solution.add_fits(logbook)
+
   datum = Fix { placement: Placement(Pose.identity()), link: none, length: 0 }
   solution.places[ship].position = datum
   solution.places[ship].direction = datum
@@ -326,6 +329,22 @@ fn Solution.add_check(edit self, check: Checked) {
   when_taken = Pair { first: @place_at(first, taken_at), second: @place_at(second, taken_at) }
   latest = Pair { first: @place_at(first, last), second: @place_at(second, last) }
   @check_ends.push(CheckEnds { check, when_taken, latest })
+}
+
+// The sheet shows how every fit came out, so the place that it measures is always worked out.
+fn Solution.add_fits(edit self, logbook: Logbook) {
+  claim identical(@places[..old @places.size], old @places)
+
+  for item in 0..@proposals.size {
+    if not @proposals[item].any(it => logbook.is_fit(it.measurement)) { continue }
+    readings = standing.ever_standing(@proposals[item], @timeline.shifts[item], @overruled[item])
+    for fit in readings.filter(it => logbook.is_fit(it.measurement)) {
+      _ = @place_at(item, fit.taken_at)
+      @fits.push(fit.measurement)
+    }
+  }
+
+  @fits.sort()
 }
 
 // Links each place to those that it was measured from, which may add earlier places to the list.
@@ -763,12 +782,26 @@ fn Solution.applied(self, sighting: Sighting, origin: Origin) -> Placement? {
   match (sighting, origin) {
     (:seen_from(_, placement), :reference(id)) => placement.out_of(try @pose(id))
     (:fitted_to(points), :points(ids)) => {
-      targets = ids.filter_map(id => @position(id))
-      if targets.size < ids.size or fitting.are_in_line(targets) { return none }
-      Placement(fitting.best_pose(points.map(point => point.at), targets))
+      Placement(fitting.best_pose(points.map(point => point.at), try @targets(ids)))
     }
     else => panic("an origin is made for its sighting")
   }
+}
+
+// Returns the distance that's left at each point, unless the link isn't a fit or can't be applied.
+pub fn Solution.residuals(self, link: Link, logbook: Logbook) -> List<F64>? {
+  :points(ids) = link.origin else return none
+  :fitted_to(points) = logbook.measured(link.proposal.measurement).sighting
+    else panic("an origin is made for its sighting")
+  targets = try @targets(ids)
+  pose = fitting.best_pose(points.map(point => point.at), targets)
+  List.filled_by(points.size, i => (pose.transform_point(points[i].at) - targets[i]).length())
+}
+
+// Returns the positions of a fit's points, unless one is unlocated or they're in a line.
+fn Solution.targets(self, ids: [PlaceId]) -> List<Position>? {
+  found = ids.filter_map(id => @position(id))
+  if found.size < ids.size or fitting.are_in_line(found) { none } else { found }
 }
 
 pub spec fn Solution.placement_given(self, link: Link, logbook: Logbook) -> Placement? {

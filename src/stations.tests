@@ -1,7 +1,7 @@
 // Surveys that are made with a total station. Minutes are counted from 09:00.
 import error
 import ./entry { Entry }
-import ./readout { exported, gaps, sheet_of, shown, steps, survey_of }
+import ./readout { exported, gaps, outcomes, sheet_of, shown, steps, survey_of }
 import ./samples {
   as_point, checked, corners, corrected, deck, fitted, item, logbook_of, measured, moved, point,
   refitted, settled, Sight, sight, withdrawn,
@@ -14,6 +14,7 @@ const marks = "a1:position b1:position c1:position d1:position"
 
 test "a station is found from its marks, and an antenna from the station" {
   expect shown("stn", good_deck()) == "located {station}"
+  expect outcomes(good_deck()) == "f1 passed 0 0 0 0"
   expect exported(good_deck() + [checked("tape", "a", "c", 12, 10.0)]) == "gps 10 3 -9"
   expect steps("gps", good_deck()) == "{marks} f1 g1:position"
 
@@ -69,11 +70,13 @@ test "a fit follows a correction of its points, but not their later moves" {
 
   later = good_deck() + [moved("move", "a", 60), point("a2", "a", "ship", 61, [1.0, 0.0, 0.0])]
   expect shown("stn", later) == "located {station}" and exported(later) == "gps 10 3 -9"
+  expect outcomes(later) == "f1 passed 0 0 0 0"
 }
 
 test "a fit gives nothing while a point is unlocated" {
   entries = good_deck() + [each(moved("move", "a", 5), withdrawn("w", "a1"))]
   expect shown("stn", entries) == "waiting for a" and shown("gps", entries) == "waiting for stn"
+  expect outcomes(entries) == "f1 waiting"
 }
 
 fn by_hand(yaw: F64) -> Entry { measured("s1", "stn", "ship", 10, [4.0, 3.0, -2.0], yaw) }
@@ -84,6 +87,7 @@ fn marks_in_line() -> List<Entry> {
 
 test "a fit gives nothing while its points' positions are in a line" {
   expect shown("stn", good_deck() + marks_in_line()) == "waiting"
+  expect outcomes(good_deck() + marks_in_line()) == "f1 waiting"
 }
 
 test "a waiting fit is pending, unless one of its points was never measured" {
@@ -123,7 +127,7 @@ test "a fit's points are other items, each listed once, and not in a line" {
   expect refused_field(each(fitted("f2", "stn", 20, sights), refitted("f2", "f1", sights)))
     == "points[4].item"
   expect refused_field(nearly_in_line(0.009)) == "points"
-  expect refused_field(nearly_in_line(0.011)) is none
+  expect sheet_of(good_deck() + [nearly_in_line(0.011)]).fits[1].outcome == :failed
   expect refused_field(fitted("f2", "ship", 20, corners())) == "item"
   expect refused_field(fitted("f2", "stn", samples.now + 6, corners())) == "taken_at"
 }
@@ -133,4 +137,61 @@ test "a correction has the form of what it corrects" {
   expect refused_field(refitted("g2", "g1", corners())) == "points"
   expect steps("stn", good_deck() + [refitted("f2", "f1", corners()[1..])])
     == "b1:position c1:position d1:position f2"
+}
+
+// ## Failed fits
+
+fn stretched_deck() -> List<Entry> { deck(corners(3.006, 4.008)) }
+
+test "a fit never scales, and what rests on a failed one waits for its correction" {
+  entries = stretched_deck()
+  expect outcomes(entries) == "f1 failed 10 10 10 10"
+  expect shown("stn", entries) == "provisional {station}" and shown("a", entries) == "located 0 0 0"
+  expect shown("gps", entries) == "provisional 10 3 -9" and exported(entries) == "refused for gps"
+
+  mended = entries + [refitted("f2", "f1", corners(3.003, 4.004))]
+  expect outcomes(mended) == "f2 passed 5 5 5 5" and exported(mended) == "gps 10 3 -9"
+  expect sheet_of(deck(corners(3.003, 4.004_000_01))).fits[0].outcome == :failed
+}
+
+test "a fit never mirrors, which a point off the plane reveals" {
+  fifth = [item("e", "ship", :mark), point("e1", "e", "ship", 0, [4.0, 3.0, -6.0])]
+  above = sight("e", 0.0, 0.0, -4.0)
+  expect outcomes(fifth + deck(corners() + [above])) == "f1 passed 0 0 0 0 0"
+  expect shown("stn", fifth + deck(corners() + [above])) == "located {station}"
+
+  mirrored = fifth + deck(corners(3.0, -4.0) + [above])
+  expect sheet_of(mirrored).fits[0].outcome == :failed and exported(mirrored) == "refused for gps"
+
+  // README.md warns of this.
+  expect exported(deck(corners(3.0, -4.0))) == "gps -2 3 9"
+}
+
+test "each residual is listed with its own point, in the order of entry" {
+  sights = [
+    sight("c", 3.003, -4.004, 2.0),
+    sight("a", -3.003, 4.004, 2.0),
+    corners()[3],
+    corners()[1],
+  ]
+  expect outcomes(deck(sights)) == "f1 passed 5 5 0 0"
+  expect sheet_of(deck(sights)).fits[0].points.map(it => it.item) == ["c", "a", "d", "b"]
+}
+
+test "a failed fit is a doubt even if it isn't in use, until it's overruled" {
+  entries = stretched_deck() + [by_hand(90.0)]
+  expect gaps(entries) == "" and exported(entries) == "refused for gps"
+  expect exported(entries + [settled("s", "f1", "s1")]) == "refused for gps"
+
+  ended = entries + [each(settled("s", "s1", "f1"), withdrawn("w", "f1"))]
+  expect outcomes(ended) == "" and exported(ended) == "gps 10 3 -9"
+}
+
+test "a failed fit of a past place is listed, and holds up only what rests on that place" {
+  entries = stretched_deck() + [moved("move", "stn", 20), fitted("f2", "stn", 21, corners())]
+  expect shown("stn", entries) == "located {station}" and exported(entries) == "refused for gps"
+
+  read_again = entries + [withdrawn("w", "g1"), point("g2", "gps", "stn", 22, [0.0, -6.0, -7.0])]
+  expect outcomes(read_again) == "f1 failed 10 10 10 10, f2 passed 0 0 0 0"
+  expect exported(read_again) == "gps 10 3 -9"
 }

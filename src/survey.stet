@@ -8,6 +8,7 @@ import ./convention { Convention, Description, Placement, Pose, Tolerance }
 import ./entry { Settlement }
 import ./logbook { Logbook }
 import ./mounts { Item, ship }
+import ./residuals { Verdict }
 import ./solver { direction_of, Limits, Link, Part, PlaceId, position_of, Solution }
 import ./standing { Proposal }
 
@@ -16,6 +17,7 @@ pub type Survey {
   pub readonly tolerance: Tolerance,
   pub readonly solution: Solution,
   pub readonly clashes: List<PlaceId>,
+  pub readonly verdicts: Map<Size, Verdict>,  // by the fit's position
   provisional: Set<Part>,
 }
 
@@ -44,9 +46,16 @@ pub fn Survey.new(
       or (place.direction?.link is some(link) and disputed.has(link.proposal.measurement))
   })
 
-  provisional = solution.resting_on(clashes + pending + by_disputed)
+  verdicts = residuals.verdicts(solution, logbook, tolerance)
+  misfitted = places.filter(id => {
+    solution.places[id].links.any(
+      link => verdicts.get(link.proposal.measurement)?.has_failed == true
+    )
+  })
+
+  provisional = solution.resting_on(clashes + pending + by_disputed + misfitted)
   prove every id in 0..places.size { places[id] == id and places.has(id) }
-  Survey { logbook, tolerance, solution, clashes, provisional }
+  Survey { logbook, tolerance, solution, clashes, verdicts, provisional }
 }
 
 // A clash across a mount's move is listed at one place, but its measurements locate others too.
@@ -90,10 +99,12 @@ pub spec fn Survey.is_worked_out(self) -> Bool {
     }
 }
 
-// Whether a place's own measurements clash, one of them is pending, or one in use is in a clash
-// across a mount's move.
+// Whether a place's own measurements clash, one of them is pending or is a failed fit, or one in
+// use is in a clash across a mount's move.
 pub spec fn Survey.has_own_doubt(self, id: PlaceId) -> Bool {
   @clashes.has(id)
+    or (@solution.places.get(id) is some(place)
+      and any link in place.links { @has_failed(link.proposal.measurement) })
     or (@solution.places.get(id)?.position?.link is some(in_use)
       and is_disputed(in_use.proposal.measurement, @solution, @clashes, @logbook))
     or (@solution.places.get(id)?.direction?.link is some(in_use)
@@ -102,6 +113,8 @@ pub spec fn Survey.has_own_doubt(self, id: PlaceId) -> Bool {
       @solution.placement_given(link, @logbook) is none and not @solution.starts_from_nowhere(link)
     })
 }
+
+pub spec fn Survey.has_failed(self, fit: Size) -> Bool { @verdicts.get(fit)?.has_failed == true }
 
 // Refuses a settlement across the item's own move, or one that keeps a measurement over another
 // from after a mount's move. It would have no effect, and the engineer should know that. Only the
@@ -153,10 +166,10 @@ pub fn Survey.mount_names(self, item: Item) -> List<Text> {
   @solution.timeline.mounts_above(item).map(mount => Text(@name(mount)))
 }
 
-// A `provisional` item has a position, but somewhere in its chain there's a clash, or a measurement
-// that's pending. A sensor with `no_direction` has a final position, but needs a direction too.
-// A `moved` item hasn't been measured since its move. One that's `waiting` has been measured, but
-// from something that isn't located, or it's on a mount that has moved and isn't.
+// A `provisional` item has a position, but somewhere in its chain there's a clash, a failed fit or
+// a pending measurement. A sensor with `no_direction` has a final position, but needs a direction
+// too. A `moved` item hasn't been measured since its move. One that's `waiting` has been measured,
+// but from something that isn't located, or it's on a mount that has moved and isn't.
 pub type Status = located | no_direction | provisional | unmeasured | moved | waiting
 pub Status is Json
 
