@@ -702,6 +702,13 @@ fn Solution.check_chains(self, limits: Limits) {
       if @length_by(link) is some(length) { check_uses(length, limits.uses) }
     }
   }
+
+  // A fit's length is only that of its longest branch, but a chain shows them all, and every point.
+  for item in 0..@proposals.size {
+    shown =
+      @chain(item).values().sum(link => if link.origin is :points(ids) { 1 + ids.size } else { 1 })
+    check_uses(shown, limits.uses)
+  }
 }
 
 fn check_uses(length: Int, max_uses: Int) {

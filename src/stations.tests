@@ -6,6 +6,7 @@ import ./samples {
   as_point, checked, corners, corrected, deck, fitted, item, logbook_of, measured, moved, point,
   refitted, settled, Sight, sight, withdrawn,
 }
+import ./solver
 
 fn good_deck() -> List<Entry> { deck(corners()) }
 
@@ -194,4 +195,72 @@ test "a failed fit of a past place is listed, and holds up only what rests on th
   read_again = entries + [withdrawn("w", "g1"), point("g2", "gps", "stn", 22, [0.0, -6.0, -7.0])]
   expect outcomes(read_again) == "f1 failed 10 10 10 10, f2 passed 0 0 0 0"
   expect exported(read_again) == "gps 10 3 -9"
+}
+
+// ## Mounts that move
+
+fn sensor_on_mast() -> List<Entry> {
+  [item("mast", "ship"), item("mru", "mast", :sensor)] + case_marks("mast") + [
+    fitted("f2", "mru", 14, drawing()),
+    moved("move", "mast", 60),
+    measured("m2", "mast", "ship", 61, [20.0, 0.0, 0.0], yaw: 90.0),
+  ]
+}
+
+test "a mount carries a fit's result, which a later reading of one point doesn't turn" {
+  entries = sensor_on_mast()
+    + [measured("m1", "mast", "ship", 0, [0.0; 3]), point("q2", "q", "mast", 62, [1.003, 0.7, 1.0])]
+
+  expect exported(entries) == "mru 19 1 1 facing 90 0 0" and outcomes(entries) == "f2 passed 0 0 0"
+  expect gaps(entries + [measured("u2", "mru", "ship", 62, [19.0, 1.0, 1.0])])
+    == "u2 0mm 0deg, f2 0mm 90deg"
+  expect shown("mru", entries + [moved("own", "mru", 70)]) == "moved"
+}
+
+test "a fit from ashore is made once its mount is located aboard" {
+  expect exported(sensor_on_mast()) == "mru 19 1 1 facing 90 0 0"
+  expect outcomes(sensor_on_mast()) == "f2 passed 0 0 0"
+
+  wrong = sensor_on_mast() + [corrected("q2", "q1", "mast", [1.0, 0.6, 1.0])]
+  expect sheet_of(wrong).fits[0].outcome == :failed and exported(wrong) == "refused for mru"
+}
+
+// ## Long chains
+
+fn ring(number: Int, size: Int, x: F64) -> List<Sight> {
+  List.filled_by(size, n => sight("k{number}-{n}", x, [3.0, -3.0][n % 2], F64(n / 2) * -2.0))
+}
+
+// Each station is fitted to the ring of marks behind it, and reads the ring ahead.
+fn leapfrog(stations: Int, ring_size: Int) -> List<Entry> {
+  var entries = List<Entry>()
+  for n in 0..=stations {
+    name = if n == 0 { Text("ship") } else { "s{n}" }
+    if n > 0 {
+      entries.extend([
+        item(name, "ship", :mark),
+        fitted("f{n}", name, u16(n), ring(n - 1, ring_size, -5.0)),
+      ])
+    }
+
+    for mark in ring(n, ring_size, 5.0) {
+      entries.extend([
+        item(mark.name, "ship", :mark),
+        point("r-{mark.name}", mark.name, name, u16(n), mark.xyz),
+      ])
+    }
+  }
+
+  entries + [item("gps", "ship", :antenna), point("g1", "gps", "s{stations}", 99, [1.0, 0.0, -4.0])]
+}
+
+test "stations can follow each other, until the chain is too long or shows too much" {
+  expect exported(leapfrog(20, each(4, 20))) == "gps 201 0 -4"
+  expect exported(leapfrog(31, 4)) == "gps 311 0 -4"
+  expect survey_of(leapfrog(32, 4)) fails error.Error { status: 409, .. }
+
+  // That's 101 steps and 80 points.
+  logbook = logbook_of(leapfrog(20, 4))
+  _ = solver.solve(logbook, solver.Limits { uses: 181 })
+  expect solver.solve(logbook, solver.Limits { uses: 180 }) fails error.Error { status: 409, .. }
 }
