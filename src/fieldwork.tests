@@ -2,9 +2,9 @@
 // moves and withdrawals, and an order for all of that to be uploaded in.
 import random { Rng }
 import ./convention { Convention }
-import ./entry { Correction, Entry, Id }
+import ./entry { Correction, Entry, Fit, FitPoint, FitPoints, Id }
 import ./model { item_count, Matrix, name, Ship }
-import ./samples { checked, entry_of, moved, settled, withdrawn }
+import ./samples { as_point, checked, entry_of, minute, moved, settled, withdrawn }
 
 // A measurement or a correction, with the item's true pose from every other when it was taken.
 data Reading { id: Text, item: Int, views: List<Matrix>, corrects: List<Text> = [] }
@@ -59,6 +59,41 @@ pub fn Fieldwork.step(edit self) {
       @real.enter(id, item, reference, seen)
     }
   }
+}
+
+// The same work with a total station, so that some readings are points and some are fits.
+pub fn Fieldwork.station_step(edit self) {
+  if @rng.below(6) == 0 { return @fit() }
+  next = @real.entries.size
+  @step()
+  is_reading = @real.entries.get(next)?.fact.value is some(:measurement(_) | :correction(_))
+  if is_reading and @rng.below(2) == 0 { @real.entries[next] = as_point(@real.entries[next]) }
+}
+
+// A blunder stretches every offset.
+fn Fieldwork.fit(edit self) {
+  (id, item) = ("r{@real.entries.size}", 1 + @rng.below(item_count - 1))
+  var others = List.filled_by(item_count, n => n).filter(n => n != item)
+  @rng.shuffle(edit others)
+  if @rng.below(7) == 0 { @blunders.add(id) }
+  count = 3 + @rng.below(2)
+  points = others[..count].map(other => {
+    var seen = @real.seen(other, item)
+    if @blunders.has(id) {
+      for axis in 0..3 { seen[axis][3] *= 1.1 }
+    }
+
+    FitPoint { item: Id(name(other)), offset: model.written(seen, @real.convention).0 }
+  })
+
+  @real.entries.push(entry_of(id, :fit(Fit {
+    item: Id(name(item)),
+    taken_at: minute(@real.clock),
+    convention: @real.convention_id,
+    points: FitPoints(points),
+  })))
+
+  @withdrawable.push(id)
 }
 
 fn is_same_move(a: Entry, b: Entry) -> Bool {

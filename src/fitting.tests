@@ -85,3 +85,21 @@ test "a tie for the furthest pair doesn't make the order matter" (seed: u64) {
   seen_from = drawn_pose(edit rng, 10.0)
   expect are_in_line(points.map(it => seen_from.transform_point(it)))
 }
+
+test "where the station stood doesn't move what's read from it, even with noisy marks" (seed: u64) {
+  var rng = random.new(seed)
+  antenna = drawn_position(edit rng, 30.0)
+  var marks = List.filled_by(4 + rng.below(17), _ => {
+    truly = drawn_position(edit rng, 30.0)
+    (truly, truly + drawn_position(edit rng, 0.003))
+  })
+
+  results = List.filled_by(2, _ => {
+    rng.shuffle(edit marks)
+    view = drawn_pose(edit rng, 30.0)
+    station = best_pose(marks.map(it => view.transform_point(it.0)), marks.map(it => it.1))
+    station.transform_point(view.transform_point(antenna))
+  })
+
+  expect (results[0] - results[1]).length() < 1e-9
+}

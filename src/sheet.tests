@@ -41,11 +41,12 @@ test "the measurements that count for each past place are those that should" (se
   }
 }
 
-// Checks, and the past places that they bring in, are listed in the order of their upload.
+// Checks and fits, and the past places that they bring in, are listed in the order of their upload.
 fn sorted_sheet(entries: [Entry]) -> Sheet {
   survey = survey_of(entries)
   var found = sheet(survey, survey.frame("ship", "ship"))
   found.checks.sort_by(check => check.id[..])
+  found.fits.sort_by(fit => fit.id[..])
   found.clashes.sort_by(
     clash => (clash.place.value.item[..], clash.place.value.before?.seconds() else -1)
   )
@@ -341,6 +342,71 @@ test "for every provisional item, the sheet shows a cause somewhere in its chain
       })
 
       expect has_cause == (listed.status == :provisional)
+    }
+  }
+}
+
+// ## With points and fits
+
+fn station_work(seed: u64, noise_mm: F64, conventions: [Convention]) -> Fieldwork {
+  var work = Fieldwork(seed, noise_mm)
+  for convention in conventions {
+    work.real.adopt(convention)
+    for _ in 0..20 { work.station_step() }
+  }
+
+  work
+}
+
+test "points and fits give the truth, invent no direction, and hide no failed fit" (
+  seed: u64,
+  conventions: [Convention; 3],
+) {
+  work = station_work(seed, 0.0, conventions)
+  survey = survey_of(work.real.entries)
+  frame = survey.frame("ship", "ship")
+  shown = sheet(survey, frame)
+  failed = shown.fits.filter(fit => fit.outcome == :failed).map(fit => fit.id)
+  for index, listed in shown.items {
+    (id, truth) = (index + 1, work.real.truth(index + 1))
+    steps = chain.chain(survey, id, frame)
+    if steps.any(step => failed.has(step.measurement)) { expect listed.status == :provisional }
+
+    own = steps.filter(step => step.place.value == PlaceName { item: listed.name, before: none })
+    expect (listed.rotation is not none)
+      == own.any(step => step.points is not none or step.reading?.rotation is not none)
+
+    if steps.any(step => work.blunders.has(step.measurement)) { continue }
+    if survey.solution.pose(id) is some(pose) { expect work.real.has_at(id, pose) }
+    if survey.solution.position(id) is some(at) {
+      for axis, metres in [at.x, at.y, at.z] { expect (metres - truth[axis][3]).abs() < 1e-7 }
+    }
+  }
+}
+
+test "points and fits give the same sheet when they're uploaded late" (seed: u64) {
+  var work = station_work(seed, 2.5, [ship_convention; 3])
+  expect sorted_sheet(work.uploaded_late()) == sorted_sheet(work.real.entries)
+}
+
+test "among points and fits too, a check changes nothing, and a move only what's beneath it" {
+  for seed in 0..300 {
+    var work = Fieldwork(u64(seed), 2.0)
+    var before = survey_of(work.real.entries)
+    for _ in 0..50 {
+      work.station_step()
+      after = survey_of(work.real.entries)
+      changed = after.changed_since(before).map(name => after.logbook.item(name, "item"))
+      match after.logbook.fact(after.revision() - 1) {
+        :check(_) => expect (seed, changed) == (seed, [])
+        :move(move) => {
+          mount = after.logbook.item(move.item, "item")
+          expect (seed, changed.filter(it => not work.real.is_on_or_under(it, mount))) == (seed, [])
+        }
+        else => {}
+      }
+
+      before = after
     }
   }
 }
