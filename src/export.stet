@@ -93,6 +93,8 @@ spec fn is_ready(survey: Survey, frame: Frame) -> Bool {
 }
 
 fn sensor(survey: Survey, item: Item, frame: Frame) -> Sensor {
+  claim result.rotation is none or survey.solution.places[item].direction is not none
+
   description = survey.describe(item, frame) else panic("every sensor is located")
   Sensor {
     name: survey.name(item),

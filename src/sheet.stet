@@ -51,6 +51,9 @@ pub fn row(survey: Survey, item: Item, frame: Frame) -> Row {
   // An offset is between two items, so it's final only if both are.
   claim (result.status == :located) == (survey.is_final(item) and survey.is_final(frame.reference))
 
+  // A rotation is shown only for an item that has been given a direction.
+  claim result.rotation is none or survey.solution.places[item].direction is not none
+
   var status = survey.status(item)
   if status is :located | :no_direction and survey.status(frame.reference) != :located {
     status = :provisional

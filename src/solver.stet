@@ -105,8 +105,18 @@ pub fn Link.needs(self) -> List<Part> {
     :points(ids) => parts.append(ids.map(position_of))
   }
 
-  for carry in @carries { parts.extend(both_parts(carry.from)) }
-  for carry in @carries { parts.extend(both_parts(carry.to)) }
+  ends = @carries.map(carry => carry.from) + @carries.map(carry => carry.to)
+  spec of_origin = parts
+  for done, id in ends {
+    invariant every given: Part {
+      parts.has(given) == (of_origin.has(given) or ends[..done].has(given.place))
+    }
+
+    parts.push(position_of(id))
+    parts.push(direction_of(id))
+  }
+
+  prove every carry in @carries { ends.has(carry.from) and ends.has(carry.to) }
   parts
 }
 
@@ -165,6 +175,10 @@ pub type Solution {
   claim every id, place in @places {
     (place.position?.link is none or @located.has(position_of(id)))
       and (place.direction?.link is none or @located.has(direction_of(id)))
+  }
+  // A direction comes only from a reading that has one.
+  claim every place in @places {
+    place.direction?.link is not some(link) or link.proposal.has_direction
   }
   claim every rank, found in @located {
     fix_of(found, @places)?.link is some(link)
@@ -649,45 +663,47 @@ fn Solution.start_again(edit self) {
 fn Solution.locate(edit self, logbook: Logbook, max_uses: Int) {
   var in_line = Set<(PlaceId, Size)>()
   loop {
-    var offers = List<(PlaceId, Size, Int)>()
+    var offers = List<(Part, Size, Int)>()
     for id, place in @places {
       if place.position is not none and place.direction is not none { continue }
       for index, link in place.links {
-        if place.has_use_for(index)
-            and @length_by(link) is some(length)
-            and not in_line.has((id, index)) {
-          offers.push((id, index, length))
-        }
+        if not place.has_use_for(index) { continue }
+        length = @length_by(link) else continue
+        if in_line.has((id, index)) { continue }
+        for offered in both_parts(id) { offers.push((offered, index, length)) }
       }
     }
 
     shortest = offers.map(offer => offer.2).min() else return
     check_uses(shortest, max_uses)
 
-    for (id, index, length) in offers {
-      if length > shortest or not @places[id].has_use_for(index) { continue }
-      placement = @placement_by(@places[id].links[index], logbook) else {
-        in_line.add((id, index))
-        continue
-      }
-
-      @offer(position_of(id), index, placement, length)
-      @offer(direction_of(id), index, placement, length)
+    for (offered, index, length) in offers {
+      if length > shortest or not @places[offered.place].wants(index, offered.aspect) { continue }
+      if not @fix_part(offered, index, logbook) { in_line.add((offered.place, index)) }
     }
   }
 }
 
-// Locates a part by one of its place's links, if the place wants that.
-fn Solution.offer(edit self, offered: Part, index: Size, placement: Placement, length: Int) {
-  id = offered.place
-  if not @places[id].wants(index, offered.aspect) { return }
-  fix = Fix { placement, link: @places[id].links[index], length }
-  match offered.aspect {
-    :position => @places[id].position = fix
-    :direction => @places[id].direction = fix
+// Locates a part by one of its place's links. Returns false if that gives nothing.
+fn Solution.fix_part(edit self, wanted: Part, index: Size, logbook: Logbook) -> Bool {
+  require wanted.place < @places.size, index < @places[wanted.place].links.size
+  require @places[ship].position is not none, @places[wanted.place].wants(index, wanted.aspect)
+
+  link = copy @places[wanted.place].links[index]
+  length = @length_by(link) else return false
+  placement = @placement_by(link, logbook) else return false
+  prove wanted.place != ship and not @located.has(wanted)
+  prove every needed: Part {
+    not link.has_need(needed) or needed.place == ship or @located.has(needed)
   }
 
-  @located.push(offered)
+  match wanted.aspect {
+    :position => @places[wanted.place].position = Fix { placement, link, length }
+    :direction => @places[wanted.place].direction = Fix { placement, link, length }
+  }
+
+  @located.push(wanted)
+  true
 }
 
 fn Solution.check_chains(self, limits: Limits) {
@@ -864,8 +880,16 @@ fn Solution.was_ever_measured(self, item: Item) -> Bool {
   item == ship or not @proposals[item].is_empty()
 }
 
-pub spec fn Solution.lacks_chain(self, link: Link) -> Bool {
-  any needed: Part { link.has_need(needed) and fix_of(needed, @places) is none }
+spec fn Solution.lacks_a_part(self, id: PlaceId) -> Bool {
+  @places.get(id)?.position is none or @places.get(id)?.direction is none
+}
+
+spec fn Solution.lacks_chain(self, link: Link) -> Bool {
+  (any carry in link.carries { @lacks_a_part(carry.from) or @lacks_a_part(carry.to) })
+    or match link.origin {
+      :reference(id) => @lacks_a_part(id)
+      :points(ids) => any id in ids { @places.get(id)?.position is none }
+    }
 }
 
 // Whether the link starts from an item that has no measurement at all.

@@ -233,10 +233,15 @@ pub fn with_direction(
 ) -> List<Proposal> {
   claim are_directions_of(result, proposals)
 
-  var lost = Set.of(proposals.flat_map(it => it.replaces)), with_one = Set<Size>()
+  var lost = replaced_among(proposals), with_one = Set<Size>()
   stretches = proposals.group_by(it => stretch_at(it.taken_at, shifts))
+  spec named = lost
   for stretch in reverse stretches.keys().sorted() {
+    invariant every measurement in lost { named.has(measurement) }
+
     for proposal in standing(stretches[stretch]).filter(it => it.has_direction) {
+      invariant every measurement in lost { named.has(measurement) }
+
       if overruled.get(proposal.measurement) is some(kept_at)
           and not with_one.has(stretch_at(kept_at, shifts)) {
         continue
@@ -248,6 +253,16 @@ pub fn with_direction(
   }
 
   proposals.filter(it => it.has_direction and not lost.has(it.measurement))
+}
+
+fn replaced_among(proposals: [Proposal]) -> Set<Size> {
+  claim every measurement in result {
+    any other in proposals { other.replaces.has(measurement) }
+  }
+
+  var replaced = Set<Size>()
+  for proposal in proposals { replaced.extend(proposal.replaces) }
+  replaced
 }
 
 pub spec fn are_directions_of(directions: [Proposal], proposals: [Proposal]) -> Bool {

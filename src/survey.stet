@@ -36,26 +36,31 @@ pub fn Survey.new(
   reach = Reach(tolerance)
   places = List.filled_by(solution.places.size, id => PlaceId(id))
   clashes = places.filter(id => not reach.all_agree(solution.candidates(id, logbook)))
-  pending = places.filter(
-    id => solution.places[id].links_to_compare().any(link => solution.is_pending(link, logbook))
-  )
   disputed = disputed_measurements(solution, clashes, logbook)
-  by_disputed = places.filter(id => {
-    place = solution.places[id]
-    (place.position?.link is some(link) and disputed.has(link.proposal.measurement))
-      or (place.direction?.link is some(link) and disputed.has(link.proposal.measurement))
-  })
-
   verdicts = residuals.verdicts(solution, logbook, tolerance)
-  misfitted = places.filter(id => {
-    solution.places[id].links.any(
-      link => verdicts.get(link.proposal.measurement)?.has_failed == true
-    )
-  })
-
-  provisional = solution.resting_on(clashes + pending + by_disputed + misfitted)
+  var survey = Survey { logbook, tolerance, solution, clashes, verdicts, provisional: Set() }
+  doubted = places.filter(id => survey.doubts(id, disputed))
   prove every id in 0..places.size { places[id] == id and places.has(id) }
-  Survey { logbook, tolerance, solution, clashes, verdicts, provisional }
+  prove every id in 0..places.size { doubted.has(id) == survey.has_own_doubt(id) }
+
+  survey.provisional = survey.solution.resting_on(doubted)
+  prove every id in 0..places.size { doubted.has(id) == survey.has_own_doubt(id) }
+  survey
+}
+
+fn Survey.doubts(self, id: PlaceId, disputed: Set<Size>) -> Bool {
+  proved require every measurement: Size {
+    disputed.has(measurement) == is_disputed(measurement, @solution, @clashes, @logbook)
+  }
+
+  claim result == @has_own_doubt(id)
+
+  place = @solution.places[id]
+  @clashes.has(id)
+    or place.links.any(link => @verdicts.get(link.proposal.measurement)?.has_failed == true)
+    or (place.position?.link is some(link) and disputed.has(link.proposal.measurement))
+    or (place.direction?.link is some(link) and disputed.has(link.proposal.measurement))
+    or place.links_to_compare().any(link => @solution.is_pending(link, @logbook))
 }
 
 // A clash across a mount's move is listed at one place, but its measurements locate others too.

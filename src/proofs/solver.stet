@@ -21,6 +21,33 @@ pub proof fn earlier_measurement_never_wins(
   current_place_is_right(logbook, solution, item)
 }
 
+// The same goes for its direction, except that a later point leaves it standing, as does a later
+// direction that someone has replaced.
+pub proof fn earlier_direction_never_wins(
+  logbook: Logbook,
+  solution: Solution,
+  item: Item,
+  move: mounts.Move,
+) {
+  require solution.solves(logbook), has_plausible_times(logbook), item < logbook.items.size
+  require logbook.moves().has(move)
+  require mounts.takes_along(move, item, logbook.items.map(it => it.first_mount), logbook.moves())
+
+  spec own = logbook.proposals()[item]
+  claim if solution.places[item].direction?.link is some(link)
+      and link.proposal.taken_at < move.at {
+    move.item != item and every other in own {
+      other.taken_at < move.at or not other.has_direction or standing.is_replaced(other, own)
+    }
+  }
+
+  current_place_is_right(logbook, solution, item)
+  place = solution.places[item]
+  prove place.direction?.link is not some(link)
+    or place.for_position().has(link.proposal)
+    or place.for_direction_only().has(link.proposal)
+}
+
 // No move is dated after the year 17,000.
 pub spec fn has_plausible_times(logbook: Logbook) -> Bool {
   every move in logbook.moves() { move.at <= dusk }
