@@ -1,5 +1,11 @@
 # Notes
 
+## Open questions
+- Should a fit be held up when one of its points is `provisional` only because of the chain of that
+  point's direction? It isn't, since a position is enough for a point.
+- Should a fit whose points were unlocated at `taken_at` stay `waiting`, even once they have been
+  located after traveling with its item? It doesn't, since a measurement's reference is treated so.
+
 ## Rules that must always hold
 1. Describing a sensor from a different mark, or in other axes, never moves it beyond rounding.
 2. Moving a mount affects exactly the items attached beneath it.
@@ -117,7 +123,9 @@ Limits
   that about.
 - Mounts stack up to 20 deep, and can never form a loop. A chain has up to 64 steps, which it may
   use 1,000 times in all. A step counts again for each place that's found from it, here and in
-  choosing the shortest chain.
+  choosing the shortest chain. Where it branches, at a fit or between a position and a direction, only
+  the longest branch counts toward those. But all of an item's steps and their fits' points together
+  can't be over 1,000.
 - An upload is refused if solving the survey would take over 30,000 steps, counting one for each
   present or past position that's needed, and one for each measurement or settlement in force there
   or carried there to be compared. A stored survey that's over this still opens, though that can take
