@@ -14,6 +14,7 @@ const moves = 500
 const max_entries = 10_000
 const max_depth = 20
 const max_chain = 64
+const max_points = 20
 
 // Starts the server, and waits until it says that it's ready.
 fn start() -> exec.Child {
@@ -105,11 +106,39 @@ fn remeasured_survey() -> List<Text> {
   entries
 }
 
+// The first twenty items are marks in two rows, and this is where each is, less `back` metres.
+fn mark_offset(mark: Int, back: Int) -> Text {
+  "\"offset\":\{\"x\":{mark - back},\"y\":{mark % 2},\"z\":0}"
+}
+
+// Every other item is fitted to all of the marks, again and again.
+fn fitted_survey() -> List<Text> {
+  var entries = List<Text>()
+  taken = "\"taken_at\":\"{time(0)}\",\"convention\":\"ship\""
+  for item in 1..=items {
+    kind = if item <= max_points { "mark" } else { "sensor" }
+    entries.push(entry("item", name(item), "\"kind\":\"{kind}\",\"mount\":\"ship\""))
+    if item > max_points { continue }
+    fields = "\"item\":\"{name(item)}\",\"reference\":\"ship\",{taken},{mark_offset(item, 0)}"
+    entries.push(entry("measurement", "{entries.size}", fields))
+  }
+
+  while entries.size < max_entries {
+    item = items - entries.size % (items - max_points)
+    points =
+      List.filled_by(max_points, n => "\{\"item\":\"{name(n + 1)}\",{mark_offset(n + 1, item)}}")
+    fields = "\"item\":\"{name(item)}\",{taken},\"points\":[{points.join(",")}]"
+    entries.push(entry("fit", "{entries.size}", fields))
+  }
+
+  entries
+}
+
 // Returns the id of a new vessel that has these entries.
-fn fill_vessel(api: web.Client, entries: [Text]) -> Text {
+fn fill_vessel(api: web.Client, entries: [Text], per_upload: Int = 1250) -> Text {
   vessel = api.post_json<Vessel>("/vessels", `{"name":"Petrel"}`).id
   var revision = 0
-  for batch in entries.chunks(1250) {
+  for batch in entries.chunks(per_upload) {
     body = json.parse("\{\"entries\":[{batch.join(",")}]}").root().tree()
     revision = api.post_json<Receipt>("/vessels/{vessel}/entries", json.encode(body)).revision
   }
@@ -128,6 +157,7 @@ fn main() {
   if crowded.at("clashes").items().count() != 1 { panic("a clash is lost in the crowd") }
   remeasured = api.get_json<json.Tree>("/vessels/{fill_vessel(api, remeasured_survey())}/sheet")
   if remeasured.at("clashes").items().count() != 1 { panic("a clash is lost among the moves") }
+  fitted = fill_vessel(api, fitted_survey(), per_upload: 550)
 
   _ = exec.stop(server, :kill, 0s)
   server = start()
@@ -142,6 +172,13 @@ fn main() {
   exported = json.parse(download.body)
   x = exported.at("sensors").item(items - 1).at("offset").at("x").float()
   if x != F64(moves + max_chain) { panic("the last sensor didn't follow its mount") }
+
+  listing = api.request("/vessels/{fitted}/sheet", web.Request { max_body: 100_000_000 })
+  fits = json.parse(listing.body)
+  if fits.at("fits").items().count() != max_entries - items - max_points { panic("a fit is lost") }
+  if fits.at("items").item(items - 1).at("offset").at("x").float() != F64(items) {
+    panic("the last sensor isn't where it was fitted")
+  }
 
   // On Windows, :term is a kill.
   stopped = exec.stop(server, :term, 10s)
