@@ -14,8 +14,8 @@ data Stay { item: Item, batches: List<Batch>, mounts: List<Ride>, references: Li
 data Batch { leg: Leg, sighting: Sighting, readings: List<Proposal> }
 
 // Readings can meet on this leg's carrier, from `earliest` on. For a mount that's its first move,
-// since it has carried nothing until then.
-data Ride { leg: Leg, earliest: Moment }
+// since it has carried nothing until then. A fit's `points` can stand in for a carrier.
+data Ride { leg: Leg, earliest: Moment, points: List<Item> = [] }
 
 fn Solution.stays(self, logbook: Logbook) -> List<Stay> {
   var stays = List<Stay>()
@@ -35,9 +35,14 @@ fn Solution.stays(self, logbook: Logbook) -> List<Stay> {
 
       batches = @batches(whole, readings, logbook)
       references = batches
-        .filter(batch => @timeline.carrier(item, batch.leg.from, batch.leg.to) != ship)
-        .map(batch => Ride { leg: batch.leg, earliest: batch.leg.from })
-      stays.push(Stay { item, batches, mounts: @mount_rides(whole), references })
+        .map(batch => @reference_ride(whole, batch))
+        .filter(ride => @timeline.carrier(item, ride.leg.from, ride.leg.to) != ship)
+      stays.push(Stay {
+        item,
+        batches,
+        mounts: @mount_rides(whole),
+        references: Set.of(references).keys(),
+      })
     }
   }
 
@@ -65,6 +70,20 @@ fn Solution.batches(self, stay: Leg, readings: [Proposal], logbook: Logbook) -> 
   }
 
   batches
+}
+
+fn Solution.reference_ride(self, stay: Leg, batch: Batch) -> Ride {
+  if batch.sighting is not :fitted_to(_) {
+    return Ride { leg: batch.leg, earliest: batch.leg.from }
+  }
+
+  points = batch.sighting.references()
+  var leg = stay
+  for point in points {
+    leg = @timeline.shared_leg(leg, point, batch.readings[0].taken_at)
+  }
+
+  Ride { leg, earliest: leg.from, points }
 }
 
 // The lowest mount that moved comes first, since it was with the item for the whole stay.
@@ -136,7 +155,11 @@ fn Solution.routes(
   if aboard.all(index => met.has(index)) { return none }
 
   // With one carrier on both sides, this is the last moment that it's located.
-  at = try @handover(Leg { ..ride.leg, from: ride.earliest }, ride.leg)
+  at = if ride.points.is_empty() {
+    try @handover(Leg { ..ride.leg, from: ride.earliest }, ride.leg)
+  } else {
+    try @last_located(ride.points, [:position], ride.earliest, ride.leg.to)
+  }
 
   // The newcomers go first, so that the rest aren't carried for nothing.
   var routes = Map<Size, Link>()
@@ -164,8 +187,9 @@ fn Solution.widened(self, leg: Leg, item: Item) -> Leg {
 fn Solution.route(edit self, stay: Stay, batch: Batch, ride: Ride, at: Moment) -> Link? {
   (sighting, proposal) = (batch.sighting, batch.readings[batch.readings.size - 1])
   usual = @link(stay.item, at, sighting, proposal)
-  if usual.needs().all(needed => @may_be_located(needed.place)) { return usual }
+  if usual.needs().all(needed => @may_be_located(needed)) { return usual }
   if @detour(stay.item, at, sighting, proposal) is some(detour) { return detour }
+  if not ride.points.is_empty() { return none }  // Points have no frame to carry anything in.
 
   // If one carrier left before the other came, the item stood still in between.
   if not batch.leg.overlaps(ride.leg) {
@@ -192,24 +216,32 @@ fn Solution.handover(edit self, a: Leg, b: Leg) -> Moment? {
   (start, end) = (max(a.from, b.from), min(a.to, b.to))
   key = (a.carrier, b.carrier, start, end)
   if not @handovers.has(key) {
-    @handovers[key] = @last_located([a.carrier, b.carrier], start, end)
+    @handovers[key] = @last_located([a.carrier, b.carrier], Aspect.all, start, end)
   }
 
   @handovers[key]
 }
 
 // Hoping for the best from a place that's new keeps the ones that aren't needed from being added.
-fn Solution.may_be_located(self, id: PlaceId) -> Bool { id >= @linked or @pose(id) is not none }
+fn Solution.may_be_located(self, wanted: Part) -> Bool {
+  wanted.place >= @linked or @places[wanted.place].fix(wanted.aspect) is not none
+}
 
 // Returns the last moment from `start` to `end` when all of these are located. They have to move
 // only together in that time. It's a guess if it adds places, and the further back it has had to
 // go, the more it adds at once, so that a long search doesn't solve the survey for every move.
-fn Solution.last_located(edit self, items: [Item], start: Moment, end: Moment) -> Moment? {
+fn Solution.last_located(
+  edit self,
+  items: [Item],
+  aspects: [Aspect],
+  start: Moment,
+  end: Moment,
+) -> Moment? {
   var at = end, spare = 0
   while at >= start {
     var ids = List<PlaceId>()
     for item in items { ids.push(@place_at(item, at)) }
-    if not ids.all(id => @may_be_located(id)) {
+    if not ids.all(place => aspects.all(aspect => @may_be_located(Part { place, aspect }))) {
       spare += 4
     } else if spare == 0 or ids.all(id => id < @linked) {
       return at

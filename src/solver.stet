@@ -555,7 +555,8 @@ fn Solution.located_route(
     }
   }
 
-  if not can_end { return none }
+  // A fit needs no carrier if its points came all the way. Anything else has tried that already.
+  if not can_end and not (sighting is :fitted_to(_) and starts[1] == end) { return none }
 
   var routes = List<Route>()
   for start in starts {

@@ -225,6 +225,18 @@ test "a fit from ashore is made once its mount is located aboard" {
   expect sheet_of(wrong).fits[0].outcome == :failed and exported(wrong) == "refused for mru"
 }
 
+test "a fit is compared by way of points that traveled with it, though their mount has no place" {
+  entries = [item("mast", "ship"), item("mru", "mast", :sensor)] + case_marks("ship") + [
+    fitted("f2", "mru", 1, drawing()),
+    moved("move", "mast", 5),
+    measured("u2", "mru", "ship", 20, [1.0; 3]),
+  ]
+
+  expect gaps(entries) == "u2 0mm 0deg, f2 0mm 120deg" and exported(entries) == "refused for mru"
+  expect exported(entries + [withdrawn("w", "u2")]) == "mru 1 1 1 facing 90 0 -90"
+  expect exported(entries + [settled("s", "u2", "f2")]) == "mru 1 1 1 facing 0 0 0"
+}
+
 // ## Long chains
 
 fn ring(number: Int, size: Int, x: F64) -> List<Sight> {
