@@ -116,7 +116,6 @@ pub fn Link.needs(self) -> List<Part> {
     parts.push(direction_of(id))
   }
 
-  prove every carry in @carries { ends.has(carry.from) and ends.has(carry.to) }
   parts
 }
 

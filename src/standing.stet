@@ -192,8 +192,6 @@ pub fn counting(
 
   var from = at, looked_at = 0
   loop {
-    invariant from == at or not every shift in shifts { shift.at <= at }
-
     usable = in_force(proposals, shifts, from)
     looked_at += usable.size
     chosen = standing(usable)
@@ -240,8 +238,6 @@ pub fn with_direction(
     invariant every measurement in lost { named.has(measurement) }
 
     for proposal in standing(stretches[stretch]).filter(it => it.has_direction) {
-      invariant every measurement in lost { named.has(measurement) }
-
       if overruled.get(proposal.measurement) is some(kept_at)
           and not with_one.has(stretch_at(kept_at, shifts)) {
         continue

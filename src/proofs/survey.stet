@@ -92,12 +92,6 @@ pub proof fn nothing_final_comes_of_a_disagreement(
 
   claim survey.clashes.has(meeting) and not survey.is_undoubted(found.place)
 
-  placements = survey.solution.placements_given(place, survey.logbook)
-  prove every link in [first, second] {
-    survey.solution.placement_given(link, survey.logbook) is some(placement)
-      and any at in 0..placements.size { identical(placements[at], placement) }
-  }
-
   prove survey.clashes.has(meeting)
   prove survey.solution.is_compared(first.proposal.measurement, meeting, survey.logbook)
 }
