@@ -1,11 +1,5 @@
 # Notes
 
-## Open questions
-- Should a fit be held up when one of its points is `provisional` only because of the chain of that
-  point's direction? It isn't, since a position is enough for a point.
-- Should a fit whose points were unlocated at `taken_at` stay `waiting`, even once they have been
-  located after traveling with its item? It doesn't, since a measurement's reference is treated so.
-
 ## Rules that must always hold
 1. Describing a sensor from a different mark, or in other axes, never moves it beyond rounding.
 2. Moving a mount affects exactly the items attached beneath it.
@@ -21,6 +15,8 @@
 9. Nothing that rests on a failed fit is exported.
 10. Where the instrument stood, its convention and the order of its points never move what's read from
     it beyond rounding.
+11. The difference between two items' offsets is the same from every origin, apart from rounding.
+12. Choosing an origin changes no rotation, and stores nothing.
 
 ## Other rules
 Time and moves
@@ -48,6 +44,13 @@ Describing
   was last measured, the entry displaces its older measurements. A mark that was itself found from the
   sensor loses that chain, so both are `waiting`, or follow the mark's other measurements. Withdrawing
   the entry undoes that.
+
+Origins
+- Offsets rest on their origin's position, as a fit does on a point's. While that's in doubt, whatever
+  has an offset is `provisional`, and the export is refused with the origin in `unsettled_items`.
+- A doubt further up the chain of only the origin's direction holds nothing up. `origin_chain` then
+  has just the steps behind its position, so that nothing in doubt is exported.
+- An empty `?origin=` is an unknown name. A fault in the origin is reported before one in the convention.
 
 Clashes
 - Of several standing measurements, the one with the shortest chain is used, then the latest, and then
@@ -89,13 +92,15 @@ Points
 Fits
 - A fit rests on its points' positions, and takes its length and its chain from those. A clash, a
   pending measurement or a failed fit at a point holds it up. A doubt further up the chain of only
-  that point's direction doesn't. The ship can be a point.
+  that point's direction doesn't, though it makes the point `provisional`. The ship can be a point.
 - A failed fit makes its place `provisional` even if another measurement is in use there.
 - A waiting fit is pending like any measurement, even if it's because its points' positions are in a
   line. It's ignored if any of its points has no measurement at all.
 - A fit is made to where its points were at `taken_at`, and mounts carry the result. Only if that
   can't be done is it made at another time, while its item and all of its points traveled together,
   as for a mast that was surveyed ashore. If it fails at any time that's worked out, it has failed.
+- So a fit whose points were unlocated at `taken_at` stops `waiting` once they have been located after
+  traveling with its item, just as a measurement does with its reference.
 
 Checks and exports
 - A check never changes a position.
