@@ -8,8 +8,8 @@ import server/two_worlds
 import ./convention { Axes, Convention, Direction, Order, Unit }
 import ./entry { Amendment, Check, Entry, Id, Kind }
 import ./samples {
-  checked, corners, corrected, deck, entry_of, fitted, item, measured, minute, moved, point,
-  refitted, settled, sight, withdrawn,
+  checked, corners, corrected, deck, entry_of, fitted, item, lever_arms, measured, minute, moved,
+  point, refitted, settled, sight, withdrawn,
 }
 
 fn with_server(scenario: fn()) { scenarios.run(main, scenario) }
@@ -432,6 +432,58 @@ test "a fit or a correction of the wrong form is refused" with scenarios {
     }
 
     expect eve.get("{vessel}/entries").int_at("entries.size") == 12
+  })
+}
+
+// Runs a scene with the engineer and the path of a vessel that has a centre of gravity.
+fn with_lever_arms(scene: fn(TestClient, Str)) {
+  with_server(() => {
+    eve = sign_up("eve")
+    vessel = add_vessel(eve)
+    expect upload(eve, vessel, lever_arms()).status() == 200
+    scene(eve, vessel)
+  })
+}
+
+test "the sheet and an item are shown from an origin, with readings as entered" with scenarios {
+  with_lever_arms((eve, vessel) => {
+    sheet = eve.get("{vessel}/sheet?origin=cog")
+    mast = `{"x":8.000000,"y":0.000000,"z":-6.000000}`
+    expect sheet.text_at("origin") == "cog" and sheet.text_at("reference") == "ship"
+    expect sheet.json_at("items.0.offset") == `{"x":0.000000,"y":0.000000,"z":0.000000}`
+    expect sheet.json_at("items.2.offset") == mast
+    expect not eve.get("{vessel}/sheet").body.contains("origin")
+
+    gps = eve.get("{vessel}/items/gps?origin=cog")
+    expect gps.json_at("offset") == `{"x":8.000000,"y":3.000000,"z":-10.000000}`
+    expect gps.text_at("chain.0.measurement") == "m1"
+    expect gps.json_at("chain.0.result.offset") == mast
+    expect gps.json_at("chain.0.reading.offset") == `{"x":10,"y":0,"z":-5}`
+  })
+}
+
+test "an unknown or unlocated origin is refused, after any fault of the reference" with scenarios {
+  with_lever_arms((eve, vessel) => {
+    expect upload(eve, vessel, [moved("move", "cog", 60)]).status() == 200
+    refusals = [
+      ("origin=cog", 409, "origin"),
+      ("origin=nobody", 400, "origin"),
+      ("origin=", 400, "origin"),
+      ("origin=nobody&reference=cog", 409, "reference"),
+      ("origin=cog&reference=nobody", 400, "reference"),
+      ("origin=mru&reference=gps", 409, "reference"),
+      ("origin=cog&convention=mine", 409, "origin"),
+    ]
+
+    for route in ["sheet", "items/gps"] {
+      for (query, status, at_fault) in refusals {
+        refused = eve.get("{vessel}/{route}?{query}")
+        expect refused.status() == status and refused.text_at("field") == at_fault
+        if status == 409 { expect refused.text_at("error") == "unlocated" }
+      }
+
+      expect eve.get("{vessel}/{route}").status() == 200
+    }
   })
 }
 

@@ -9,9 +9,9 @@ import ./survey { Survey }
 
 pub fn survey_of(entries: [Entry]) -> Survey { Survey(logbook_of(entries), Tolerance {}) }
 
-pub fn sheet_of(entries: [Entry]) -> Sheet {
+pub fn sheet_of(entries: [Entry], origin: Str? = none) -> Sheet {
   survey = survey_of(entries)
-  sheet.sheet(survey, survey.frame("ship", "ship"))
+  sheet.sheet(survey, survey.frame("ship", "ship", origin))
 }
 
 fn short(number: Rounded) -> Text { number.text().without_trailing_zeros() }
@@ -27,8 +27,8 @@ fn numbers(offset: RoundedOffset?, rotation: RoundedRotation?) -> Text {
 }
 
 // An item's status, its numbers, and what it's waiting for.
-pub fn shown(name: Str, entries: [Entry]) -> Text {
-  rows = sheet_of(entries).items
+pub fn shown(name: Str, entries: [Entry], origin: Str? = none) -> Text {
+  rows = sheet_of(entries, origin).items
   row = rows.first_where(it => it.name == name) else panic("it's declared")
   awaited = row.waiting_for.map(place => " for {place.item}").join("")
   "{row.status.name}{numbers(row.offset, row.rotation)}{awaited}"

@@ -18,13 +18,15 @@ pub fn add_routes(edit router: http.Router<Text>) {
   })
 }
 
-data Wanted { reference: Text = ship_name, convention: Text = ship_name }
-Wanted is http.Query
+data Wanted { reference: Text = ship_name, convention: Text = ship_name, origin: Text? }
+
+// A blank origin is refused, or offsets from the reference could be taken for lever arms.
+Wanted is http.Query { null_is_none = false }
 
 fn show_sheet(caller: SignedIn<Text>, request: Request, vessel: Str, wanted: Wanted) -> Sheet {
   database.read(request, state => {
     survey = state.survey(state.viewer(caller, vessel))
-    sheet.sheet(survey, survey.frame(wanted.reference, wanted.convention))
+    sheet.sheet(survey, survey.frame(wanted.reference, wanted.convention, wanted.origin))
   })
 }
 
@@ -40,7 +42,7 @@ fn show_item(
   database.read(request, state => {
     survey = state.survey(state.viewer(caller, vessel))
     found = error.found(survey.logbook.find_item(item))
-    frame = survey.frame(wanted.reference, wanted.convention)
+    frame = survey.frame(wanted.reference, wanted.convention, wanted.origin)
     ItemDetails {
       revision: survey.revision(),
       row: format.Flat(sheet.row(survey, found, frame)),

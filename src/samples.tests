@@ -98,6 +98,20 @@ pub fn deck(sights: [Sight]) -> List<Entry> {
   ]
 }
 
+// A centre of gravity and an antenna that are read as points, and a sensor that faces starboard.
+pub fn lever_arms() -> List<Entry> {
+  [
+    item("cog", "ship", :mark),
+    item("mru", "ship", :sensor),
+    item("mast", "ship"),
+    item("gps", "mast", :antenna),
+    point("c1", "cog", "ship", 0, [2.0, 0.0, 1.0]),
+    measured("u1", "mru", "ship", 0, [3.0, 4.0, -1.0], yaw: 90.0),
+    measured("m1", "mast", "ship", 0, [10.0, 0.0, -5.0]),
+    point("g1", "gps", "mast", 0, [0.0, 3.0, -4.0]),
+  ]
+}
+
 pub fn checked(id: Str, first: Str, second: Str, at: u16, metres: F64) -> Entry {
   between = [Id(first), Id(second)]
   entry_of(id, :check(Check { between, taken_at: minute(at), distance: metres, unit: :m }))

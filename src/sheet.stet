@@ -12,6 +12,7 @@ import ./survey { Frame, Status, Survey }
 pub data Sheet {
   revision: Int,
   reference: Text,
+  origin: Text?,
   convention: Convention,
   items: List<Row>,
   clashes: List<Clash>,
@@ -26,6 +27,7 @@ pub fn sheet(survey: Survey, frame: Frame) -> Sheet {
   Sheet {
     revision: survey.revision(),
     reference: survey.name(frame.reference),
+    origin: frame.origin.map(origin => Text(survey.name(origin))),
     convention: frame.convention,
     items: survey.fitted_items().map(item => row(survey, item, frame)),
     clashes: survey.clashes.map(id => clash(survey, id, frame)),
@@ -48,16 +50,19 @@ pub data Row {
 }
 
 pub fn row(survey: Survey, item: Item, frame: Frame) -> Row {
-  // An offset is between two items, so it's final only if both are.
-  claim (result.status == :located) == (survey.is_final(item) and survey.is_final(frame.reference))
+  // An offset is final only if the item, the reference and any origin's position are.
+  claim (result.status == :located)
+    == (survey.is_final(item)
+      and survey.is_final(frame.reference)
+      and survey.has_certain_origin(frame))
 
   // A rotation is shown only for an item that has been given a direction.
   claim result.rotation is none or survey.solution.places[item].direction is not none
 
   var status = survey.status(item)
-  if status is :located | :no_direction and survey.status(frame.reference) != :located {
-    status = :provisional
-  }
+  is_frame_final =
+    survey.status(frame.reference) == :located and survey.unsettled_origin(frame) is none
+  if status is :located | :no_direction and not is_frame_final { status = :provisional }
 
   description = survey.describe(item, frame)
   missing = if survey.status(item) == :located {

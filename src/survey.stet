@@ -231,19 +231,41 @@ pub fn Survey.changed_since(self, earlier: Survey) -> List<Text> {
   changed.map(item => Text(@name(item)))
 }
 
-// The mark that items are described from, and the convention that they're described in.
-pub data Frame { reference: Item, origin: Pose, convention: Convention }
+// How items are described. `pose` faces as the reference does. It stands at the origin if one was
+// chosen, and otherwise at the reference.
+pub data Frame { reference: Item, origin: Item?, pose: Pose, convention: Convention }
 
 pub fn Frame.describe(self, placement: Placement) -> Description {
-  @convention.describe(placement.out_of(@origin.inverse()))
+  @convention.describe(placement.out_of(@pose.inverse()))
 }
 
-pub fn Survey.frame(self, reference: Str, convention: Str) -> Frame {
+pub fn Survey.frame(self, reference: Str, convention: Str, origin: Str? = none) -> Frame {
   item = @logbook.item(reference, "reference")
-  origin = @solution.pose(item)
-    else fail error.with_field(error.conflict("isn't located yet", code: "unlocated"), "reference")
+  var pose = @solution.pose(item) else fail unlocated("reference")
+  origin_item = origin.map(name => @logbook.item(name, "origin"))
+  if origin_item is some(chosen) {
+    pose.at = @solution.position(chosen) else fail unlocated("origin")
+  }
 
-  Frame { reference: item, origin, convention: @logbook.convention(convention) }
+  Frame { reference: item, origin: origin_item, pose, convention: @logbook.convention(convention) }
+}
+
+fn unlocated(field: Str) -> error.Error {
+  error.with_field(error.conflict("isn't located yet", code: "unlocated"), field)
+}
+
+// Returns the frame's origin if its position isn't final. Its status wouldn't tell, since that
+// depends on its direction too.
+pub fn Survey.unsettled_origin(self, frame: Frame) -> Item? {
+  claim (result is none) == @has_certain_origin(frame)
+
+  origin = try frame.origin
+  is_settled = @solution.position(origin) is not none and not @provisional.has(position_of(origin))
+  if is_settled { none } else { origin }
+}
+
+pub spec fn Survey.has_certain_origin(self, frame: Frame) -> Bool {
+  frame.origin is not some(origin) or @is_certain(position_of(origin))
 }
 
 // Returns none if the place isn't located.
