@@ -42,6 +42,12 @@ pub fn chain(survey: Survey, id: PlaceId, frame: Frame) -> List<Step> {
   survey.solution.chain(id).map((found, link) => step(survey, found, link, frame))
 }
 
+// An origin needs no direction, so one that's in doubt is left out of its chain.
+pub fn origin_chain(survey: Survey, origin: PlaceId, frame: Frame) -> List<Step> {
+  if survey.status(origin) != :provisional { return chain(survey, origin, frame) }
+  survey.solution.position_chain(origin).map((found, link) => step(survey, found, link, frame))
+}
+
 fn step(survey: Survey, found: Part, link: Link, frame: Frame) -> Step {
   (logbook, proposal, id) = (survey.logbook, link.proposal, found.place)
   fact = logbook.fact(proposal.measurement)

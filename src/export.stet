@@ -14,10 +14,12 @@ import ./survey { Frame, Survey }
 pub data Export {
   revision: Int,
   reference: Text,
+  origin: Text?,
   convention: Convention,
   tolerance: Tolerance,
   sensors: List<Sensor>,
   reference_chain: List<Step>,
+  origin_chain: List<Step>?,
   conventions: Map<Text, Convention>,
   checks: List<Comparison>,
 }
@@ -55,7 +57,8 @@ pub fn export(survey: Survey, frame: Frame) -> Export {
   equipment = survey.equipment()
   var needed = copy equipment
   needed.push_unique(frame.reference)
-  unsettled = needed.filter(item => survey.status(item) != :located)
+  var unsettled = needed.filter(item => survey.status(item) != :located)
+  if survey.unsettled_origin(frame) is some(origin) { unsettled.push_unique(origin) }
   comparisons = checks.compare_all(survey)
   failed = comparisons.filter(comparison => comparison.outcome == :failed)
   waiting = comparisons.filter(comparison => comparison.outcome == :waiting)
@@ -69,17 +72,21 @@ pub fn export(survey: Survey, frame: Frame) -> Export {
 
   sensors = equipment.map(item => sensor(survey, item, frame))
   reference_chain = chain.chain(survey, frame.reference, frame)
+  origin_chain = frame.origin.map(origin => chain.origin_chain(survey, origin, frame))
   var conventions = Map<Text, Convention>()
   add_conventions(edit conventions, reference_chain, survey)
+  if origin_chain is some(steps) { add_conventions(edit conventions, steps, survey) }
   for each_sensor in sensors { add_conventions(edit conventions, each_sensor.chain, survey) }
 
   Export {
     revision: survey.revision(),
     reference: survey.name(frame.reference),
+    origin: frame.origin.map(origin => Text(survey.name(origin))),
     convention: frame.convention,
     tolerance: survey.tolerance,
     sensors,
     reference_chain,
+    origin_chain,
     conventions,
     checks: comparisons,
   }
@@ -88,6 +95,7 @@ pub fn export(survey: Survey, frame: Frame) -> Export {
 // proofs/export.stet follows this through to the measurements in each chain.
 spec fn is_ready(survey: Survey, frame: Frame) -> Bool {
   survey.is_final(frame.reference)
+    and survey.has_certain_origin(frame)
     and (every item: Item { not survey.is_in_service(item) or survey.is_final(item) })
     and every ends in survey.solution.check_ends { checks.is_confirmed(survey, ends) }
 }

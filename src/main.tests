@@ -462,6 +462,49 @@ test "the sheet and an item are shown from an origin, with readings as entered" 
   })
 }
 
+test "an export names its origin, with its chain, only if one was chosen" with scenarios {
+  with_lever_arms((eve, vessel) => {
+    arms = eve.get("{vessel}/export?origin=mru")
+    expect arms.text_at("origin") == "mru" and arms.text_at("reference") == "ship"
+    expect arms.int_at("origin_chain.size") == 1 and arms.int_at("reference_chain.size") == 0
+    expect arms.text_at("origin_chain.0.measurement") == "u1"
+
+    from_ship = eve.get("{vessel}/export?origin=ship")
+    expect from_ship.text_at("origin") == "ship" and from_ship.json_at("origin_chain") == "[]"
+
+    plain = eve.get("{vessel}/export?reference=mru")
+    expect plain.status() == 200 and not plain.body.contains("origin")
+  })
+}
+
+test "lever arms are in any convention, and list those of the origin's chain" with scenarios {
+  with_lever_arms((eve, vessel) => {
+    expect eve.post("{vessel}/entries", total_station).status() == 200
+    arms = eve.get("{vessel}/export?origin=cog&convention=station")
+    expect arms.json_at("sensors.0.offset") == `{"x":4000.000000,"y":1000.000000,"z":2000.000000}`
+    expect arms.json_at("sensors.0.rotation")
+      == `{"roll":0.000000,"pitch":0.000000,"yaw":-90.000000}`
+    expect arms.json_at("sensors.1.offset") == `{"x":3000.000000,"y":8000.000000,"z":10000.000000}`
+
+    fix = `{"entries":[{"type":"correction","id":"fix","corrects":"c1","reference":"ship",`
+      + `"convention":"station","offset":{"x":0,"y":2000,"z":-1500}}]}`
+    expect eve.post("{vessel}/entries", fix).status() == 200
+    expect eve.get("{vessel}/export?origin=cog").text_at("conventions.station.unit") == "mm"
+  })
+}
+
+test "choosing an origin stores nothing" with scenarios {
+  with_lever_arms((eve, vessel) => {
+    routes = ["entries", "sheet", "items/gps", "export"]
+    before = routes.map(route => eve.get("{vessel}/{route}").body)
+    for route in routes[1..] {
+      expect eve.get("{vessel}/{route}?origin=cog").status() == 200
+    }
+
+    expect routes.map(route => eve.get("{vessel}/{route}").body) == before
+  })
+}
+
 test "an unknown or unlocated origin is refused, after any fault of the reference" with scenarios {
   with_lever_arms((eve, vessel) => {
     expect upload(eve, vessel, [moved("move", "cog", 60)]).status() == 200
@@ -475,7 +518,7 @@ test "an unknown or unlocated origin is refused, after any fault of the referenc
       ("origin=cog&convention=mine", 409, "origin"),
     ]
 
-    for route in ["sheet", "items/gps"] {
+    for route in ["sheet", "items/gps", "export"] {
       for (query, status, at_fault) in refusals {
         refused = eve.get("{vessel}/{route}?{query}")
         expect refused.status() == status and refused.text_at("field") == at_fault
@@ -670,7 +713,11 @@ test "neither an outsider nor someone who has left can tell what a survey has in
     ]))
     expect upload(sam, vessel, [item("mast", "ship", :mark)]).status() == 404
     expect upload(bo, other, [item("mast", "ship")]).int_at("added") == 1
-    worlds.also_get(["{vessel}/items/mast", "{vessel}/export?reference=mast"])
+    worlds.also_get([
+      "{vessel}/items/mast",
+      "{vessel}/export?reference=mast",
+      "{vessel}/sheet?origin=mast",
+    ])
   })
 }
 

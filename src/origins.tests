@@ -1,7 +1,39 @@
 // Lever arms, which are offsets from a chosen origin. Minutes are counted from 09:00.
-import ./entry { Entry }
-import ./readout { sheet_of, shown }
-import ./samples { checked, corners, deck, item, lever_arms, measured, point, withdrawn }
+import ./entry { Amendment, Entry }
+import ./readout { exported, origin_steps, sheet_of, shown }
+import ./samples {
+  as_point, checked, corners, corrected, deck, entry_of, item, lever_arms, measured, moved, point,
+  refitted, withdrawn,
+}
+
+test "an origin moves the offsets, and doesn't turn the axes" {
+  expect exported(lever_arms(), origin: "mru") == "mru 0 0 0 facing 0 0 90, gps 7 -1 -8"
+  expect exported(lever_arms(), origin: "cog") == "mru 1 4 -2 facing 0 0 90, gps 8 3 -10"
+  expect origin_steps("cog", lever_arms()) == "c1:position"
+}
+
+test "the axes and rotations are still the reference's" {
+  entries = lever_arms()
+  expect exported(entries, reference: "mru") == "mru 0 0 0 facing 0 0 0, gps -1 -7 -8"
+  expect exported(entries, origin: "cog", reference: "mru")
+    == "mru 4 -1 -2 facing 0 0 0, gps 3 -8 -10"
+  expect exported(entries, origin: "ship", reference: "mru")
+    == "mru 4 -3 -1 facing 0 0 0, gps 3 -10 -9"
+}
+
+test "an origin is where its item is now, after a move or a correction" {
+  expect exported(lever_arms(), origin: "mast") == "mru -7 4 4 facing 0 0 90, gps 0 3 -4"
+
+  turned = [
+    moved("move", "mast", 60),
+    measured("m2", "mast", "ship", 61, [12.0, 0.0, -5.0], yaw: 90.0),
+  ]
+  expect exported(lever_arms() + turned, origin: "mast") == "mru -9 4 4 facing 0 0 90, gps -3 0 -4"
+
+  fix = as_point(corrected("fix", "c1", "ship", [2.0, 0.0, 1.5]))
+  expect exported(lever_arms() + [fix], origin: "cog")
+    == "mru 1 4 -2.5 facing 0 0 90, gps 8 3 -10.5"
+}
 
 // The station's fit has failed, but the antenna no longer rests on it. `cog` is yet to be read.
 fn beside_a_failed_fit() -> List<Entry> {
@@ -24,22 +56,38 @@ fn doubts_about_cog() -> List<List<Entry>> {
   ]
 }
 
-test "nothing is final from an origin whose position is in doubt" {
+test "nothing is final or exported from an origin whose position is in doubt" {
   entries = beside_a_failed_fit() + each(doubts_about_cog())
   expect shown("gps", entries) == "located 10 3 -9"
   expect shown("gps", entries, origin: "cog") == "provisional 8 3 -10"
+  expect exported(entries) == "gps 10 3 -9"
+  expect exported(entries, origin: "cog") == "refused for cog"
 }
 
-test "a doubt about only the origin's direction holds nothing up" {
+test "a refusal lists the origin once, even if it's a sensor and the reference" {
+  entries = lever_arms() + [point("u2", "mru", "ship", 1, [0.0; 3])]
+  expect exported(entries, origin: "mru", reference: "mru") == "refused for mru"
+}
+
+test "a doubt about only the origin's direction holds nothing up, and isn't exported" {
   entries = beside_a_failed_fit() + [cog_from_ship(), cog_from_station()]
   expect shown("cog", entries, origin: "cog") == "provisional 0 0 0 facing 0 0 90"
   expect shown("gps", entries, origin: "cog") == "located 8 3 -10"
+  expect exported(entries, origin: "cog") == "gps 8 3 -10"
+  expect origin_steps("cog", entries) == "o1:position"
+
+  expect origin_steps("cog", entries + [refitted("f2", "f1", corners())])
+    == "o1:position a1:position b1:position c1:position d1:position f2 o2:direction"
 }
 
-test "a sensor needs no direction to be the origin" {
+test "a sensor needs no direction to be the origin, but still does to be exported" {
   entries = lever_arms() + [item("imu", "ship", :sensor), point("i1", "imu", "ship", 0, [1.0; 3])]
   expect shown("imu", entries, origin: "imu") == "no_direction 0 0 0"
   expect shown("gps", entries, origin: "imu") == "located 9 2 -10"
+  expect exported(entries, origin: "imu") == "refused for imu"
+
+  retired = entry_of("retire", :amendment(Amendment { item: "imu", is_retired: true }))
+  expect exported(entries + [retired], origin: "imu") == "mru 2 3 -2 facing 0 0 90, gps 9 2 -10"
 }
 
 test "an origin shifts a clash's results, but no gap, residual or check" {

@@ -34,9 +34,9 @@ pub fn shown(name: Str, entries: [Entry], origin: Str? = none) -> Text {
   "{row.status.name}{numbers(row.offset, row.rotation)}{awaited}"
 }
 
-pub fn exported(entries: [Entry]) -> Text {
+pub fn exported(entries: [Entry], origin: Str? = none, reference: Str = "ship") -> Text {
   survey = survey_of(entries)
-  found = export.export(survey, survey.frame("ship", "ship")) catch NotReady(reasons) {
+  found = export.export(survey, survey.frame(reference, "ship", origin)) catch NotReady(reasons) {
     return "refused for {reasons.unsettled_items.join(" ")}"
   }
 
@@ -46,7 +46,19 @@ pub fn exported(entries: [Entry]) -> Text {
 // Each measurement in an item's chain, with what it `gives`.
 pub fn steps(name: Str, entries: [Entry]) -> Text {
   survey = survey_of(entries)
-  found = chain.chain(survey, survey.logbook.item(name, "item"), survey.frame("ship", "ship"))
+  measurements_in(
+    chain.chain(survey, survey.logbook.item(name, "item"), survey.frame("ship", "ship"))
+  )
+}
+
+// The same for an export's `origin_chain`.
+pub fn origin_steps(origin: Str, entries: [Entry]) -> Text {
+  survey = survey_of(entries)
+  found = export.export(survey, survey.frame("ship", "ship", origin))
+  measurements_in(found.origin_chain else panic("it has an origin"))
+}
+
+fn measurements_in(found: [chain.Step]) -> Text {
   found.map(step => step.measurement + (step.gives.map(it => ":{it.name}") else "")).join(" ")
 }
 

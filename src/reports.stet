@@ -64,7 +64,7 @@ fn export_offsets(
     viewer = state.viewer(caller, vessel)
     viewer.require_engineer()
     survey = state.survey(viewer)
-    export.export(survey, survey.frame(wanted.reference, wanted.convention))
+    export.export(survey, survey.frame(wanted.reference, wanted.convention, wanted.origin))
   }) catch NotReady(reasons) {
     message = "Some offsets are still in doubt."
     refusal = Refusal { error: "not_ready", message, reasons: format.Flat(reasons) }

@@ -740,10 +740,15 @@ fn check_uses(length: Int, max_uses: Int) {
 // that it needs. A link that gives both parts is listed once, for the position. That's empty for
 // the ship, and for a place that isn't located.
 pub fn Solution.chain(self, id: PlaceId) -> Map<Part, Link> {
+  var links = @position_chain(id)
+  if @places[id].position is not none { @collect_links(direction_of(id), edit links) }
+  links
+}
+
+// Returns the start of a place's chain, as far as its position.
+pub fn Solution.position_chain(self, id: PlaceId) -> Map<Part, Link> {
   var links = Map<Part, Link>()
-  if @places[id].position is none { return links }
   @collect_links(position_of(id), edit links)
-  @collect_links(direction_of(id), edit links)
   links
 }
 
