@@ -36,6 +36,17 @@ pub fn drawn(seed: u64, noise_mm: F64, conventions: [Convention]) -> Fieldwork {
   work
 }
 
+// The same, with points and fits.
+pub fn station_work(seed: u64, noise_mm: F64, conventions: [Convention]) -> Fieldwork {
+  var work = Fieldwork(seed, noise_mm)
+  for convention in conventions {
+    work.real.adopt(convention)
+    for _ in 0..20 { work.station_step() }
+  }
+
+  work
+}
+
 pub fn Fieldwork.step(edit self) {
   id = "r{@real.entries.size}"
   item = 1 + @rng.below(item_count - 1)

@@ -175,6 +175,13 @@ pub fn Ship.seen(self, number: Int, reference: Int) -> Matrix {
   product(inverse(@truth(reference)), @truth(number))
 }
 
+// The same, less the origin's offset, as an engineer would subtract it by hand.
+pub fn Ship.lever_arm(self, number: Int, reference: Int, origin: Int) -> Matrix {
+  var seen = @seen(number, reference)
+  for axis in 0..3 { seen[axis][3] -= @seen(origin, reference)[axis][3] }
+  seen
+}
+
 pub fn Ship.metres_between(self, first: Int, second: Int) -> F64 {
   seen = @seen(first, second)
   (seen[0][3].powi(2) + seen[1][3].powi(2) + seen[2][3].powi(2)).sqrt()

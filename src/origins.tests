@@ -1,10 +1,16 @@
 // Lever arms, which are offsets from a chosen origin. Minutes are counted from 09:00.
+import random
+import ./chain
+import ./convention { Convention, RoundedOffset }
 import ./entry { Amendment, Entry }
-import ./readout { exported, origin_steps, sheet_of, shown }
+import ./fieldwork
+import ./model { item_count, name, Ship }
+import ./readout { exported, origin_steps, sheet_of, shown, survey_of }
 import ./samples {
   as_point, checked, corners, corrected, deck, entry_of, item, lever_arms, measured, moved, point,
   refitted, withdrawn,
 }
+import ./sheet
 
 test "an origin moves the offsets, and doesn't turn the axes" {
   expect exported(lever_arms(), origin: "mru") == "mru 0 0 0 facing 0 0 90, gps 7 -1 -8"
@@ -98,4 +104,90 @@ test "an origin shifts a clash's results, but no gap, residual or check" {
   expect rivals.map(it => (it.result.offset.x, it.result.offset.y)) == [(2, -2.7), (2, -3)]
   expect rivals.map(it => it.gap) == plain.clashes[0].measurements.map(it => it.gap)
   expect shifted.fits == plain.fits and shifted.checks == plain.checks
+}
+
+// ## On the model ship
+
+fn xyz(offset: RoundedOffset) -> [F64; 3] { [F64(offset.x), F64(offset.y), F64(offset.z)] }
+
+test "every lever arm is the model's, from any origin and reference" (
+  seed: u64,
+  convention: Convention,
+) {
+  var rng = random.new(seed)
+  var real = Ship(edit rng)
+  real.adopt(convention)
+  for number in 1..item_count { real.measure(number, rng.below(number)) }
+  mover = 1 + rng.below(item_count - 1)
+  real.move(mover, edit rng)
+  real.measure(mover, 0)
+
+  (survey, reference) = (survey_of(real.entries), rng.below(item_count))
+  for origin in 0..item_count {
+    frame = survey.frame(name(reference), real.convention_id, name(origin))
+    for index, row in sheet.sheet(survey, frame).items {
+      (truth, _) = model.written(real.lever_arm(index + 1, reference, origin), convention)
+      found = xyz(row.offset else panic("every item has been measured"))
+      for axis, length in [truth.x, truth.y, truth.z] { expect (found[axis] - length).abs() < 1e-6 }
+    }
+  }
+}
+
+test "no origin changes a rotation, or the difference between two offsets" (
+  seed: u64,
+  conventions: [Convention; 3],
+) {
+  work = fieldwork.station_work(seed, 2.5, conventions)
+  survey = survey_of(work.real.entries)
+  items = List.filled_by(item_count, number => number)
+  for reference in items.filter(it => survey.solution.pose(it) is not none) {
+    plain = sheet.sheet(survey, survey.frame(name(reference), work.real.convention_id)).items
+    for origin in items.filter(it => survey.solution.position(it) is not none) {
+      frame = survey.frame(name(reference), work.real.convention_id, name(origin))
+      shifted = sheet.sheet(survey, frame).items
+      expect shifted.map(row => row.rotation) == plain.map(row => row.rotation)
+
+      // Each comparison is of four numbers that were rounded to six places.
+      (before, after) = (differences(plain), differences(shifted))
+      expect after.size == before.size
+      for index, length in before { expect (after[index] - length).abs() < 2.1e-6 }
+    }
+  }
+}
+
+// Between every two offsets, along each axis.
+fn differences(rows: [sheet.Row]) -> List<F64> {
+  offsets = rows.filter_map(row => xyz(try row.offset))
+  offsets.flat_map(a => offsets.flat_map(b => List.filled_by(3, axis => a[axis] - b[axis])))
+}
+
+test "an origin is unsettled exactly when its chain has a step that's in doubt" (
+  seed: u64,
+  conventions: [Convention; 3],
+) {
+  survey = survey_of(fieldwork.station_work(seed, 1.0, conventions).real.entries)
+  listed = sheet.sheet(survey, survey.frame("ship", "ship"))
+  failed = listed.fits.filter(fit => fit.outcome == :failed).map(fit => fit.id)
+  var places = listed.clashes.map(it => it.place.value) + listed.pending.map(it => it.place.value)
+  var disputed = List<Text>()
+  for index, id in survey.clashes {
+    if survey.solution.places[id].is_meeting {
+      disputed.extend(listed.clashes[index].measurements.map(it => it.id))
+    }
+  }
+
+  for id, place in survey.solution.places {
+    if place.links.any(link => failed.has(survey.logbook.id(link.proposal.measurement))) {
+      places.push(sheet.place_name(survey, id))
+    }
+  }
+
+  for origin in survey.fitted_items().filter(it => survey.solution.position(it) is not none) {
+    frame = survey.frame("ship", "ship", name(origin))
+    has_doubt = chain.origin_chain(survey, origin, frame).any(step => {
+      places.has(step.place.value) or disputed.has(step.measurement)
+    })
+
+    expect has_doubt == (survey.unsettled_origin(frame) is not none)
+  }
 }

@@ -348,21 +348,11 @@ test "for every provisional item, the sheet shows a cause somewhere in its chain
 
 // ## With points and fits
 
-fn station_work(seed: u64, noise_mm: F64, conventions: [Convention]) -> Fieldwork {
-  var work = Fieldwork(seed, noise_mm)
-  for convention in conventions {
-    work.real.adopt(convention)
-    for _ in 0..20 { work.station_step() }
-  }
-
-  work
-}
-
 test "points and fits give the truth, invent no direction, and hide no failed fit" (
   seed: u64,
   conventions: [Convention; 3],
 ) {
-  work = station_work(seed, 0.0, conventions)
+  work = fieldwork.station_work(seed, 0.0, conventions)
   survey = survey_of(work.real.entries)
   frame = survey.frame("ship", "ship")
   shown = sheet(survey, frame)
@@ -385,7 +375,7 @@ test "points and fits give the truth, invent no direction, and hide no failed fi
 }
 
 test "points and fits give the same sheet when they're uploaded late" (seed: u64) {
-  var work = station_work(seed, 2.5, [ship_convention; 3])
+  var work = fieldwork.station_work(seed, 2.5, [ship_convention; 3])
   expect sorted_sheet(work.uploaded_late()) == sorted_sheet(work.real.entries)
 }
 
