@@ -59,6 +59,9 @@ pub fn export(survey: Survey, frame: Frame) -> Export {
   needed.push_unique(frame.reference)
   var unsettled = needed.filter(item => survey.status(item) != :located)
   if survey.unsettled_origin(frame) is some(origin) { unsettled.push_unique(origin) }
+  prove unsettled.is_empty()
+    == (survey.has_certain_origin(frame) and every item in needed { survey.is_final(item) })
+
   comparisons = checks.compare_all(survey)
   failed = comparisons.filter(comparison => comparison.outcome == :failed)
   waiting = comparisons.filter(comparison => comparison.outcome == :waiting)

@@ -240,6 +240,14 @@ pub fn Frame.describe(self, placement: Placement) -> Description {
 }
 
 pub fn Survey.frame(self, reference: Str, convention: Str, origin: Str? = none) -> Frame {
+  // An origin that's asked for is never ignored, and the frame stands at its position.
+  claim if succeeds and origin is some(name) {
+    result.origin is some(chosen)
+      and @logbook.find_item(name) == chosen
+      and @solution.position(chosen) is some(at)
+      and identical(result.pose.at, at)
+  }
+
   item = @logbook.item(reference, "reference")
   var pose = @solution.pose(item) else fail unlocated("reference")
   origin_item = origin.map(name => @logbook.item(name, "origin"))

@@ -1,12 +1,14 @@
 // What an export means for the measurements and checks behind it.
 part of export
 
-// `path` starts at an exported sensor or at the reference, and each part in it was located from
-// the next. However far it goes, it finds nothing in doubt.
+// `path` starts at an exported sensor, the reference or the origin's position, and each part in it
+// was located from the next. However far it goes, it finds nothing in doubt.
 pub proof fn nothing_exported_rests_on_a_doubt(survey: Survey, frame: Frame, path: [Part]) {
   require survey.is_worked_out(), is_ready(survey, frame)
   require path.first()?.place is some(item)
-    and (survey.is_in_service(item) or item == frame.reference)
+    and (survey.is_in_service(item)
+      or item == frame.reference
+      or (frame.origin == item and path[0].aspect == :position))
   require solver.fix_of(path[0], survey.solution.places) is not none
   require every step in 1..path.size { is_located_from(survey, path[step - 1], path[step]) }
 
@@ -27,12 +29,14 @@ spec fn is_located_from(survey: Survey, given: Part, needed: Part) -> Bool {
   solver.fix_of(given, survey.solution.places)?.link is some(link) and link.has_need(needed)
 }
 
-// `trusted` has the sensors and the reference, with all that they were located from. If nothing
-// there is in doubt and every check passes, a doubt elsewhere doesn't stop the export.
+// `trusted` has the sensors, the reference and the origin's position, with all that they were
+// located from. If nothing there is in doubt and every check passes, a doubt elsewhere doesn't stop
+// the export.
 pub proof fn a_sound_survey_is_exported(survey: Survey, frame: Frame, trusted: Set<Part>) {
   require survey.is_worked_out(),
     survey.is_sound(trusted),
     survey.is_covered(frame.reference, trusted)
+  require frame.origin is not some(origin) or trusted.has(solver.position_of(origin))
   require every item: Item {
     not survey.is_in_service(item) or survey.is_covered(item, trusted)
   }

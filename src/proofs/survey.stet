@@ -18,6 +18,7 @@ pub proof fn Survey.sound_places_are_final(self, trusted: Set<Part>) {
   require @is_worked_out(), @is_sound(trusted)
 
   claim every id: PlaceId { not @is_covered(id, trusted) or @is_final(id) }
+  claim every given in trusted { @is_certain(given) }
 
   @solution.doubt_has_a_source(trusted, @provisional)
 }
@@ -109,4 +110,21 @@ spec fn Survey.are_reconciled(self, a: Link, b: Link) -> Bool {
 
 spec fn Survey.are_alike(self, p: Placement, q: Placement) -> Bool {
   identical(p, q) or Reach(@tolerance).agree(p, q) or Reach(@tolerance).agree(q, p)
+}
+
+// `shifted` and `plain` describe one placement, with an origin and without.
+pub proof fn an_origin_changes_no_rotation(
+  survey: Survey,
+  reference: Str,
+  convention: Str,
+  origin: Str,
+  placement: Placement,
+  shifted: Description,
+  plain: Description,
+) {
+  require survey.frame(reference, convention, origin) succeeds
+  require shifted == survey.frame(reference, convention, origin).describe(placement)
+  require plain == survey.frame(reference, convention).describe(placement)
+
+  claim shifted.rotation == plain.rotation
 }
