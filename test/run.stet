@@ -147,6 +147,25 @@ fn fill_vessel(api: web.Client, entries: [Text], per_upload: Int = 1250) -> Text
   vessel
 }
 
+// Reads a vessel's first sensor by each route, with its last sensor as the origin.
+fn check_lever_arms(api: web.Client, vessel: Str, first_sensor: Int, behind_last: Int) {
+  origin = name(items)
+  sheet = get_large(api, "/vessels/{vessel}/sheet?origin={origin}")
+  item = get_large(api, "/vessels/{vessel}/items/{name(first_sensor)}?origin={origin}")
+  exported = get_large(api, "/vessels/{vessel}/export?origin={origin}")
+  for shown in [
+    sheet.at("items").item(first_sensor - 1),
+    item.root(),
+    exported.at("sensors").item(0),
+  ] {
+    if shown.at("offset").at("x").float() != F64(-behind_last) { panic("a lever arm is wrong") }
+  }
+}
+
+fn get_large(api: web.Client, path: Url) -> json.Doc {
+  json.parse(api.request(path, web.Request { max_body: 100_000_000 }).body)
+}
+
 fn main() {
   url = settings.url("URL") else panic("URL isn't set")
   var api = web.Client { site: web.site(url) }, server = start()
@@ -168,13 +187,14 @@ fn main() {
   last = api.get_json<json.Tree>("/vessels/{vessel}/items/{name(items)}")
   if last.at("chain").items().count() != max_chain { panic("the chain is incomplete") }
 
-  download = api.request("/vessels/{vessel}/export", web.Request { max_body: 100_000_000 })
-  exported = json.parse(download.body)
+  exported = get_large(api, "/vessels/{vessel}/export")
   x = exported.at("sensors").item(items - 1).at("offset").at("x").float()
   if x != F64(moves + max_chain) { panic("the last sensor didn't follow its mount") }
 
-  listing = api.request("/vessels/{fitted}/sheet", web.Request { max_body: 100_000_000 })
-  fits = json.parse(listing.body)
+  check_lever_arms(api, vessel, first_sensor: 1, behind_last: max_chain - 1)
+  check_lever_arms(api, fitted, first_sensor: max_points + 1, behind_last: items - max_points - 1)
+
+  fits = get_large(api, "/vessels/{fitted}/sheet")
   if fits.at("fits").items().count() != max_entries - items - max_points { panic("a fit is lost") }
   if fits.at("items").item(items - 1).at("offset").at("x").float() != F64(items) {
     panic("the last sensor isn't where it was fitted")
