@@ -5,6 +5,7 @@ import server/access_test { Customer }
 import server/request_search
 import server/scenarios { Reply, TestClient, anonymous, as_user, kill, start }
 import server/two_worlds
+import server/verbs { Verbs }
 import ./convention { Axes, Convention, Direction, Order, Unit }
 import ./entry { Amendment, Check, Entry, Id, Kind }
 import ./samples {
@@ -73,6 +74,80 @@ test "when two engineers remove each other at once, one of them stays" with scen
     }))
 
     expect statuses.sorted() == [204, 404]
+  })
+}
+
+fn credentials(name: Str) -> Text {
+  json.object().put("name", name).put("password", "a long password").finish()
+}
+
+fn crew_path(vessel: Str, name: Str) -> Text { "{vessel}/crew/{name.percent_encode()}" }
+
+// The server, with one more route that makes accounts as earlier builds did, by any name.
+fn main_with_old_sign_up() {
+  with saved_state.Store = database.open() {
+    http.serve(
+      "127.0.0.1",
+      8090,
+      http.Config {},
+      sign_in,
+      http.coded_errors,
+      add_routes_with_old_sign_up,
+      store: database.upkeep(),
+    )
+  }
+}
+
+fn with_old_sign_up(scene: fn()) {
+  scenarios.run(() => {
+    main_with_old_sign_up() catch _ { return 1 }
+    0
+  }, scene)
+}
+
+fn add_routes_with_old_sign_up(edit router: http.Router<Text>) {
+  add_routes(edit router)
+  router.with(members.slow, group => {
+    group.write("POST /old-join", (_: http.Anyone<http.NoLimit>, request: http.Request) => {
+      members.sign_up_by_name(request, database)
+    })
+  })
+}
+
+test "sign-up refuses an email address, and takes other names" with scenarios {
+  with_server(() => {
+    for name in ["sam@example.com", "sam@petrel"] {
+      refused = anonymous().post("/join", credentials(name))
+      expect refused.status() == 400 and refused.text_at("error") == "bad_name"
+      expect refused.text_at("message").contains("email address")
+    }
+
+    eve = sign_up("eve")
+    vessel = add_vessel(eve)
+    for name in ["@sam", "sam smith"] {
+      expect anonymous().post("/join", credentials(name)).status() == 200
+      expect eve.put(crew_path(vessel, name), `{"role":"surveyor"}`).status() == 204
+    }
+  })
+}
+
+test "an old account with an email address keeps its vessel, until it's removed" with scenarios {
+  with_old_sign_up(() => {
+    name = "sam@example.com"
+    expect anonymous().post("/old-join", credentials(name)).status() == 200
+    sam = as_user("sam").with_login(anonymous().post("/login", credentials(name)))
+    vessel = add_vessel(sam)
+    eve = hire(sam, vessel, "eve", "engineer")
+    expect sam.get("{vessel}/export").status() == 200
+
+    expect eve.put("{vessel}/crew/{name}", `{"role":"surveyor"}`).status() == 204
+    expect sam.get("{vessel}/export").status() == 403
+    expect eve.delete("{vessel}/crew/{name}").status() == 204
+    expect sam.get(vessel).status() == 404
+
+    // Nobody has confirmed that the address is his.
+    expect eve.put("{vessel}/crew/{name}", `{"role":"surveyor"}`).status() == 404
+    expect anonymous().post("/join", credentials(name)).text_at("error") == "bad_name"
   })
 }
 
