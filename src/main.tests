@@ -1,5 +1,6 @@
 // These tests run the real server on a simulated network, disk and clock.
 import json
+import random
 import tasks
 import server/access_test { Customer }
 import server/request_search
@@ -148,6 +149,53 @@ test "an old account with an email address keeps its vessel, until it's removed"
     // Nobody has confirmed that the address is his.
     expect eve.put("{vessel}/crew/{name}", `{"role":"surveyor"}`).status() == 404
     expect anonymous().post("/join", credentials(name)).text_at("error") == "bad_name"
+  })
+}
+
+// Mixes letters with what's special in an address or a path, or has no simple lower case.
+fn odd_names(seed: u64) -> List<Text> {
+  pieces = ["a", "B", "@", "@", ".", " ", "/", "%2f", "?", "#", "+", "\\", ":", "é", "İ", "＠"]
+  var rng = random.new(seed), names = Set<Text>()
+  for _ in 0..12 {
+    names.add(List.filled_by(1 + rng.below(4), _ => Text(pieces[rng.below(pieces.size)])).join(""))
+  }
+
+  names.keys()
+}
+
+test "whoever can sign up can be put on a crew" (seed: u64) with scenarios {
+  with_server(() => {
+    eve = sign_up("eve")
+    vessel = add_vessel(eve)
+    for name in odd_names(seed) {
+      joined = anonymous().post("/join", credentials(name))
+      if joined.status() == 200 {
+        expect eve.put(crew_path(vessel, name), `{"role":"surveyor"}`).status() == 204
+      } else {
+        expect joined.status() == 400 and joined.text_at("error") == "bad_name"
+      }
+    }
+  })
+}
+
+test "an engineer can demote and remove anyone on the crew, except its last engineer" (seed: u64)
+    with scenarios {
+  with_old_sign_up(() => {
+    eve = sign_up("eve")
+    for name in odd_names(seed) {
+      joined = anonymous().post("/old-join", credentials(name))
+      if joined.status() != 200 { continue }
+      founder = as_user("founder").with_login(joined)
+      vessel = add_vessel(founder)
+      listed = crew_path(vessel, founder.get(vessel).text_at("crew.0.name"))
+      expect founder.delete(listed).text_at("error") == "last_engineer"
+      expect founder.put(listed, `{"role":"surveyor"}`).text_at("error") == "last_engineer"
+
+      expect founder.put("{vessel}/crew/eve", `{"role":"engineer"}`).status() == 204
+      expect eve.put(listed, `{"role":"surveyor"}`).status() == 204
+      expect founder.get("{vessel}/export").status() == 403
+      expect eve.delete(listed).status() == 204 and founder.get(vessel).status() == 404
+    }
   })
 }
 
