@@ -17,6 +17,7 @@
     it beyond rounding.
 11. The difference between two items' offsets is the same from every origin, apart from rounding.
 12. Choosing an origin changes no rotation, and stores nothing.
+13. An engineer can remove anyone from the crew, except its last engineer.
 
 ## Other rules
 Time and moves
@@ -117,8 +118,11 @@ Entries and people
 - A surveyor can correct or withdraw only their own entry, and not once a settlement has kept it or
   someone else has corrected it.
 - Withdrawing a measurement withdraws its corrections. A withdrawal can't be undone.
-- An engineer can put any account on their crew, and a surveyor can't leave one. Taking someone off a
-  crew turns their retries by idempotency key into 409s, and their entries stay.
+- Sign-up refuses a name with `bad_name` if it couldn't be put on a crew. That includes any with an `@`,
+  unless it starts with one.
+- An engineer can put any account on their crew, except an old one with such a name. A surveyor can't
+  leave a crew. Taking someone off one turns their retries by idempotency key into 409s, and their
+  entries stay.
 - Accounts and vessels can't be deleted.
 
 Limits

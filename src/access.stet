@@ -80,8 +80,11 @@ pub fn State.add_vessel(edit self, edit tx: Tx, name: VesselName, tolerance: Tol
 pub fn State.set_role(edit self, edit tx: Tx, vessel_id: Str, name: Str, role: Role?) {
   viewer = @crew_member(tx.user_id, vessel_id)
   viewer.require_engineer()
-  member = error.found(tx.members.by_name(name))
   var vessel = @vessel(viewer)
+
+  // `by_name` wouldn't find an old account on the crew that's named by an email address.
+  crew = vessel.crew.keys().filter_map(id => tx.members.get(id))
+  member = error.found(copy crew.first_where(it => it.name == name) else tx.members.by_name(name))
   if role is some(new_role) {
     vessel.crew[member.id] = new_role
   } else {
