@@ -276,3 +276,46 @@ test "stations can follow each other, until the chain is too long or shows too m
   _ = solver.solve(logbook, solver.Limits { uses: 181 })
   expect solver.solve(logbook, solver.Limits { uses: 180 }) fails error.Error { status: 409, .. }
 }
+
+// Each setup has new marks, which the station before reads, and a new station that's fitted to
+// them.
+fn setup(number: Int, mark_count: Int) -> List<Entry> {
+  sights = List.filled_by(mark_count, j => sight("k{number}-{j}", -5.0, F64(j), F64(j % 2)))
+  var entries: List<Entry> = [item(station_name(number), "ship", :mark)]
+  for Sight { name, xyz } in sights {
+    entries.push(item(name, "ship", :mark))
+    entries.push(point("r-{name}", name, station_name(number - 1), 0, [5.0, xyz[1], xyz[2]]))
+  }
+
+  entries + [fitted("f{number}", station_name(number), 0, sights)]
+}
+
+fn station_name(number: Int) -> Text {
+  if number == 0 { "ship" } else { "s{number}" }
+}
+
+// An antenna on a stack of mounts, all read from one station. Each mount is moved 2 m forward of
+// where the one below took it, and is read again.
+fn moved_stack(mounts: Int, from: Str) -> List<Entry> {
+  var entries = List<Entry>()
+  for n in 1..=mounts {
+    (name, at) = ("mount{n}", u16(60 * n))
+    entries.extend([
+      item(name, if n == 1 { "ship" } else { "mount{n - 1}" }),
+      measured("{name}-1", name, from, 10, [2.0, 0.0, -5.0]),
+      moved("{name}-move", name, at),
+      measured("{name}-2", name, from, at + 1, [2.0 + 2.0 * F64(n), 0.0, -5.0]),
+    ])
+  }
+
+  entries + [item("gps", "mount{mounts}", :antenna), point("g1", "gps", from, 11, [2.0, 3.0, -9.0])]
+}
+
+fn traverse(setups: Int, mark_count: Int) -> List<Entry> {
+  List.filled_by(setups, n => setup(n + 1, mark_count)).flat_map(entries => entries)
+}
+
+test "mounts at the end of a traverse with fits can be moved and read again" {
+  expect exported(traverse(11, 5) + moved_stack(1, "s11")) == "gps 114 3 -9"
+  expect exported(traverse(5, 11) + moved_stack(2, "s5")) == "gps 56 3 -9"
+}
