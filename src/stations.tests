@@ -1,5 +1,6 @@
 // Surveys that are made with a total station. Minutes are counted from 09:00.
 import error
+import random
 import ./entry { Entry }
 import ./readout { exported, gaps, outcomes, sheet_of, shown, steps, survey_of }
 import ./samples {
@@ -318,4 +319,40 @@ fn traverse(setups: Int, mark_count: Int) -> List<Entry> {
 test "mounts at the end of a traverse with fits can be moved and read again" {
   expect exported(traverse(11, 5) + moved_stack(1, "s11")) == "gps 114 3 -9"
   expect exported(traverse(5, 11) + moved_stack(2, "s5")) == "gps 56 3 -9"
+}
+
+// Two steps from the station before, by way of one mark.
+fn plain_setup(number: Int) -> List<Entry> {
+  (mark, name) = ("k{number}", station_name(number))
+  [
+    item(mark, "ship", :mark),
+    item(name, "ship", :mark),
+    measured("r-{mark}", mark, station_name(number - 1), 0, [5.0, 0.0, 0.0]),
+    measured("r-{name}", name, mark, 0, [5.0, 0.0, 0.0]),
+  ]
+}
+
+// The same, with a shorter branch for the station's position.
+fn split_setup(number: Int) -> List<Entry> {
+  shortcut = point("p{number}", station_name(number), station_name(number - 1), 0, [10.0, 0.0, 0.0])
+  plain_setup(number) + [shortcut]
+}
+
+test "a chain that branches counts as many steps as its longest branch would alone" (seed: u64) {
+  var rng = random.new(seed)
+  setups = 1 + rng.below(8)
+  stack = moved_stack(1 + rng.below(3), station_name(setups))
+  var branching = List<Entry>(), plain = List<Entry>()
+  for n in 1..=setups {
+    branching.extend(if rng.below(3) == 0 { split_setup(n) } else { setup(n, 3 + rng.below(9)) })
+    plain.extend(plain_setup(n))
+  }
+
+  count = steps("gps", plain + stack).words().count()
+  logbook = logbook_of(branching + stack)
+  _ = solver.solve(logbook, solver.Limits { chain: count })
+  expect solver.solve(logbook, solver.Limits { chain: count - 1 }) fails error.Error {
+    status: 409,
+    ..,
+  }
 }
