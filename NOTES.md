@@ -133,8 +133,8 @@ Limits
 - Mounts stack up to 20 deep, and can never form a loop. A chain has up to 64 steps, which it may
   use 1,000 times in all. A step counts again for each place that's found from it, here and in
   choosing the shortest chain. Where it branches, at a fit or between a position and a direction, only
-  the longest branch counts toward those. But all of an item's steps and their fits' points together
-  can't be over 1,000.
+  the longest branch counts toward those. A carry isn't a branch, so the steps to both of the mount's
+  places count. But all of an item's steps and their fits' points together can't be over 1,000.
 - An upload is refused if solving the survey would take over 30,000 steps, counting one for each
   present or past position that's needed, and one for each measurement or settlement in force there
   or carried there to be compared. A stored survey that's over this still opens, though that can take

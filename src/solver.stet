@@ -707,9 +707,10 @@ fn Solution.fix_part(edit self, wanted: Part, index: Size, logbook: Logbook) -> 
 }
 
 fn Solution.check_chains(self, limits: Limits) {
+  var known = Map<Part, Set<Part>>()
   for id, place in @places {
     longest = @pose_length(id) else place.position?.length else continue
-    if longest > limits.chain and @chain(id).size > limits.chain {
+    if longest > limits.chain and @longest_branch(both_parts(id), edit known).size > limits.chain {
       fail error.conflict("A chain can have {limits.chain} measurements.", code: "chain_too_long")
     }
 
@@ -725,6 +726,31 @@ fn Solution.check_chains(self, limits: Limits) {
       @chain(item).values().sum(link => if link.origin is :points(ids) { 1 + ids.size } else { 1 })
     check_uses(shown, limits.uses)
   }
+}
+
+// Returns the steps of whichever of these parts has the most, each once however often it's used.
+// The chains of a mount that carried something aren't branches, so they add to its steps.
+fn Solution.longest_branch(self, ends: [Part], edit known: Map<Part, Set<Part>>) -> Set<Part> {
+  var longest = Set<Part>()
+  for end in ends {
+    place = @places[end.place]
+    if end.aspect == :direction and place.is_fixed_at_once() { continue }
+    link = place.fix(end.aspect)?.link else continue
+    if not known.has(end) {
+      // allow(may-not-terminate): each part needs only shorter chains, and `locate` limits those.
+      var steps = @longest_branch(Link { ..link, carries: [] }.needs(), edit known)
+      for id in link.carries.flat_map(carry => [carry.from, carry.to]) {
+        steps.add_all(@longest_branch(both_parts(id), edit known))
+      }
+
+      steps.add(end)
+      known[end] = steps
+    }
+
+    if known[end].size > longest.size { longest = known[end] }
+  }
+
+  longest
 }
 
 fn check_uses(length: Int, max_uses: Int) {
