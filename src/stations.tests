@@ -238,6 +238,40 @@ test "a fit is compared by way of points that traveled with it, though their mou
   expect exported(entries + [settled("s", "u2", "f2")]) == "mru 1 1 1 facing 0 0 0"
 }
 
+// The sensor is fitted to marks on `under`. Its mast is moved later, and it's read again.
+fn fitted_then_read(under: Str) -> List<Entry> {
+  sights = [sight("a", -10.0, -3.0, 9.0), sight("b", -2.0, -3.0, 9.0), sight("c", -2.0, 3.0, 9.0)]
+  ["a", "b", "c"].map(name => item(name, under, :mark)) + [
+    item("mast", "ship"),
+    item("mru", "mast", :sensor),
+    measured("m1", "mast", "ship", 0, [10.0, 0.0, -5.0]),
+    fitted("f1", "mru", 10, sights),
+    moved("move", "mast", 60),
+    measured("m2", "mast", "ship", 61, [12.0, 0.0, -5.0]),
+    measured("u2", "mru", "mast", 62, [0.0, 3.0, -4.0]),
+  ]
+}
+
+test "a fit keeps waiting if a point is only read after it has been moved" {
+  one_moved = fitted_then_read("ship") + [
+    point("a1", "a", "ship", 0, [0.0, 0.0, 0.0]),
+    point("b1", "b", "ship", 0, [8.0, 0.0, 0.0]),
+    moved("c-move", "c", 20),
+    point("c2", "c", "ship", 21, [0.0, 6.0, 0.0]),
+  ]
+
+  all_moved = [item("jig", "ship")] + fitted_then_read("jig") + [
+    moved("jig-move", "jig", 20),
+    point("a2", "a", "ship", 21, [1.0, 0.0, 0.0]),
+    point("b2", "b", "ship", 21, [9.0, 0.0, 0.0]),
+    point("c2", "c", "ship", 21, [9.0, 6.0, 0.0]),
+  ]
+
+  entries = each(one_moved, all_moved)
+  expect outcomes(entries) == "f1 waiting" and gaps(entries) == ""
+  expect exported(entries) == "mru 12 3 -9 facing 0 0 0"
+}
+
 // ## Long chains
 
 fn ring(number: Int, size: Int, x: F64) -> List<Sight> {
