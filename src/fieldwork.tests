@@ -14,6 +14,7 @@ pub data Fieldwork {
   real: Ship,
   rng: Rng,
   noise_mm: F64,
+  makes_blunders: Bool = true,
   blunders: Set<Text> = Set(),
   readings: List<Reading> = [],  // those that haven't been withdrawn
   withdrawable: List<Text> = [],
@@ -86,7 +87,7 @@ fn Fieldwork.fit(edit self) {
   (id, item) = ("r{@real.entries.size}", 1 + @rng.below(item_count - 1))
   var others = List.filled_by(item_count, n => n).filter(n => n != item)
   @rng.shuffle(edit others)
-  if @rng.below(7) == 0 { @blunders.add(id) }
+  if @makes_blunders and @rng.below(7) == 0 { @blunders.add(id) }
   count = 3 + @rng.below(2)
   points = others[..count].map(other => {
     var seen = @real.seen(other, item)
@@ -126,7 +127,7 @@ fn Fieldwork.take_reading(edit self, take reading: Reading) -> (Int, Matrix) {
     seen[axis][3] += (@rng.float() * 2.0 - 1.0) * @noise_mm / 1000.0
   }
 
-  if @rng.below(7) == 0 {
+  if @makes_blunders and @rng.below(7) == 0 {
     (axis, error) = (@rng.below(3), 0.02 + @rng.float())
     if @rng.below(2) == 0 {
       seen[axis][3] += error
@@ -174,7 +175,7 @@ fn Fieldwork.withdraw(edit self, id: Str) {
 fn Fieldwork.check(edit self, id: Str, item: Int) {
   other = @other_than(item)
   var metres = @real.metres_between(item, other)
-  if @rng.below(5) == 0 {
+  if @makes_blunders and @rng.below(5) == 0 {
     metres += 0.006
     @blunders.add(id)
   }

@@ -374,6 +374,19 @@ test "points and fits give the truth, invent no direction, and hide no failed fi
   }
 }
 
+test "if every reading is exact, nothing clashes and no fit or check fails" {
+  for seed in 0..1000 {
+    var work = Fieldwork { ..Fieldwork(u64(seed), 0.0), makes_blunders: false }
+    for _ in 0..6 {
+      for _ in 0..10 { work.station_step() }
+      shown = sorted_sheet(work.real.entries)
+      expect (seed, shown.clashes) == (seed, [])
+      expect (seed, shown.fits.filter(fit => fit.outcome == :failed)) == (seed, [])
+      expect (seed, shown.checks.filter(check => check.outcome == :failed)) == (seed, [])
+    }
+  }
+}
+
 test "points and fits give the same sheet when they're uploaded late" (seed: u64) {
   var work = fieldwork.station_work(seed, 2.5, [ship_convention; 3])
   expect sorted_sheet(work.uploaded_late()) == sorted_sheet(work.real.entries)
