@@ -18,6 +18,7 @@
 11. The difference between two items' offsets is the same from every origin, apart from rounding.
 12. Choosing an origin changes no rotation, and stores nothing.
 13. An engineer can remove anyone from the crew, except its last engineer.
+14. If every reading is exact and every move is reported, nothing clashes and no fit fails.
 
 ## Other rules
 Time and moves

@@ -10,8 +10,14 @@ data Stay { item: Item, batches: List<Batch>, mounts: List<Ride>, references: Li
 
 // Readings from one reference, while that only moved together with the item. So they can all be
 // carried in the same way. The leg's carrier is that reference, and the latest reading is last.
-// A fit is in a batch of its own.
+// A fit is in a batch of its own, whose leg is on the ship, for as long as the item stood still.
 data Batch { leg: Leg, sighting: Sighting, readings: List<Proposal> }
+
+// When to apply a batch that leaves its leg at this moment. A fit's points may have been moved
+// during the leg, so it's still made to where they were when it was taken.
+fn Batch.applied_at(self, leaving: Moment) -> Moment {
+  if @sighting is :fitted_to(_) { @readings[0].taken_at } else { leaving }
+}
 
 // Readings can meet on this leg's carrier, from `earliest` on. For a mount that's its first move,
 // since it has carried nothing until then. A fit's `points` can stand in for a carrier.
@@ -194,7 +200,8 @@ fn Solution.route(edit self, stay: Stay, batch: Batch, ride: Ride, at: Moment) -
   // If one carrier left before the other came, the item stood still in between.
   if not batch.leg.overlaps(ride.leg) {
     onward = Leg { ..ride.leg, from: ride.leg.nearest(batch.leg.from), to: at }
-    link = @link_by(proposal, sighting, batch.leg.nearest(ride.leg.from), [onward])
+    applied_at = batch.applied_at(batch.leg.nearest(ride.leg.from))
+    link = @link_by(proposal, sighting, applied_at, [onward])
     if @length_by(link) is not none { return link }
   }
 
@@ -203,7 +210,7 @@ fn Solution.route(edit self, stay: Stay, batch: Batch, ride: Ride, at: Moment) -
     to = @handover(between.leg, ride.leg) else continue
     if max(from, to) < between.earliest { continue }
     legs = [Leg { ..between.leg, from, to }, Leg { ..ride.leg, from: to, to: at }]
-    link = @link_by(proposal, sighting, from, legs)
+    link = @link_by(proposal, sighting, batch.applied_at(from), legs)
     if @length_by(link) is not none { return link }
   }
 
