@@ -10,8 +10,8 @@ import server/verbs { Verbs }
 import ./convention { Axes, Convention, Direction, Order, Unit }
 import ./entry { Amendment, Check, Entry, Id, Kind }
 import ./samples {
-  checked, corners, corrected, deck, entry_of, fitted, item, lever_arms, measured, minute, moved,
-  point, refitted, settled, sight, withdrawn,
+  as_point, checked, corners, corrected, deck, entry_of, fitted, item, lever_arms, measured, minute,
+  moved, point, refitted, settled, sight, withdrawn,
 }
 
 fn with_server(scenario: fn()) { scenarios.run(main, scenario) }
@@ -525,6 +525,80 @@ test "a station's survey is kept, and is shown with its fit" with scenarios {
     sam = hire(eve, vessel, "sam", "surveyor")
     expect upload(sam, vessel, [refitted("f2", "f1", corners())]).status() == 403
     expect upload(sam, vessel, [withdrawn("w", "f1")]).status() == 403
+  })
+}
+
+// Returns the five lists of an export's refusal, or the first sensor's offset.
+fn export_reply(engineer: TestClient, vessel: Str) -> Text {
+  reply = engineer.get("{vessel}/export")
+  if reply.status() == 200 {
+    return reply.json_at("sensors.0.offset").replace("00000", "")
+  }
+
+  expect reply.status() == 409 and reply.text_at("error") == "not_ready"
+  lists = ["unsettled_items", "clashing_items", "failed_fits", "failed_checks", "waiting_checks"]
+  lists.map(list => reply.json_at(list)).join(" ")
+}
+
+test "a mark's clash stops the export, even if the mark is retired" with scenarios {
+  with_server(() => {
+    eve = sign_up("eve")
+    misread_mast = [
+      item("mast", "ship"),
+      item("k", "mast", :mark),
+      item("gps", "mast", :antenna),
+      measured("m1", "mast", "ship", 0, [10.0, 0.0, -5.0]),
+      point("k1", "k", "ship", 1, [10.0, 1.0, -5.0]),
+      point("g1", "gps", "mast", 2, [0.0, 3.0, -4.0]),
+      moved("move", "mast", 60),
+      measured("m2", "mast", "ship", 61, [12.3, 0.0, -5.0]),
+      point("k2", "k", "ship", 62, [12.0, 1.0, -5.0]),
+    ]
+
+    for (entry, expected) in [
+      (
+        entry_of("retire", :amendment(Amendment { item: "k", is_retired: true })),
+        `[] ["k"] [] [] []`,
+      ),
+      (corrected("fix", "m2", "ship", [12.0, 0.0, -5.0]), `{"x":12.0,"y":3.0,"z":-9.0}`),
+      (settled("s", "k2", "k1"), `{"x":12.3,"y":3.0,"z":-9.0}`),
+    ] {
+      vessel = add_vessel(eve)
+      expect upload(eve, vessel, misread_mast).status() == 200
+      expect export_reply(eve, vessel) == `[] ["k"] [] [] []`
+      expect eve.get("{vessel}/items/gps").text_at("status") == "located"
+
+      expect upload(eve, vessel, [entry]).status() == 200
+      expect export_reply(eve, vessel) == expected
+    }
+  })
+}
+
+test "a failed fit stops the export, though nothing rests on it" with scenarios {
+  with_server(() => {
+    eve = sign_up("eve")
+    misread_antenna = deck(corners())[..10] + [
+      point("g1", "gps", "ship", 0, [10.0, 3.3, -9.0]),
+      fitted("f1", "stn", 10, [
+        sight("a", -4.0, -3.0, 2.0),
+        sight("b", 4.0, -3.0, 2.0),
+        sight("c", 4.0, 3.0, 2.0),
+        sight("d", -4.0, 3.0, 2.0),
+        sight("gps", 6.0, 0.0, -7.0),
+      ]),
+    ]
+
+    for (entry, expected) in [
+      (as_point(corrected("fix", "g1", "ship", [10.0, 3.0, -9.0])), `{"x":10.0,"y":3.0,"z":-9.0}`),
+      (withdrawn("w", "f1"), `{"x":10.0,"y":3.3,"z":-9.0}`),
+    ] {
+      vessel = add_vessel(eve)
+      expect upload(eve, vessel, misread_antenna).status() == 200
+      expect export_reply(eve, vessel) == `[] [] ["f1"] [] []`
+
+      expect upload(eve, vessel, [entry]).status() == 200
+      expect export_reply(eve, vessel) == expected
+    }
   })
 }
 

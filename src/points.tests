@@ -42,6 +42,22 @@ test "a position is enough for a check, but not for a reference" {
   expect sheet_of(entries + [checked("c", "gps", "aft", 3, 5.0)]).checks[0].outcome == :passed
 }
 
+test "a mark's pending reading doesn't stop the export" {
+  entries = [
+    item("a", "ship", :mark),
+    item("stn", "ship", :mark),
+    item("gps", "ship", :antenna),
+    point("a1", "a", "ship", 0, [0.0; 3]),
+    point("g1", "gps", "ship", 0, [10.0, 3.0, -9.0]),
+    measured("s1", "stn", "ship", 0, [4.0, 3.0, -2.0]),
+    moved("move", "stn", 5),
+    point("a2", "a", "stn", 6, [1.0, 0.0, 0.0]),
+  ]
+
+  expect sheet_of(entries).pending.map(it => it.measurement) == ["a2"]
+  expect shown("a", entries) == "provisional 0 0 0 for stn" and exported(entries) == "gps 10 3 -9"
+}
+
 fn sensor_as_point() -> List<Entry> {
   stations() + [item("mru", "ship", :sensor), point("u1", "mru", "ship", 3, [1.0; 3])]
 }
