@@ -7,6 +7,7 @@ import ./checks { Comparison }
 import ./convention { Convention, RoundedOffset, RoundedRotation, Tolerance }
 import ./entry { Kind }
 import ./mounts { Item }
+import ./sheet
 import ./solver { Part }
 import ./survey { Frame, Survey }
 
@@ -47,6 +48,12 @@ pub NotReady is Json
 pub fn export(survey: Survey, frame: Frame) -> Export {
   // Offsets are refused only when one of them is in doubt, and always then.
   claim succeeds == is_ready(survey, frame)
+
+  // Nothing is exported while the sheet lists a disagreement, since any reading may be the bad one.
+  claim if succeeds {
+    sheet.sheet(survey, frame).clashes.is_empty()
+      and every fit in sheet.sheet(survey, frame).fits { fit.outcome != :failed }
+  }
 
   // Nothing is exported that a check has yet to confirm.
   claim if succeeds {
