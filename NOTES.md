@@ -7,8 +7,8 @@
    uploaded first, and even if it's corrected or an engineer prefers it.
 4. When two measurements clash, only a person decides which is right. Moving a mount never settles
    a disagreement about where something sits on it.
-5. No offsets are exported while a sensor is unlocated, rests on a clash, or a check has failed or is
-   waiting.
+5. Nothing is exported while the sheet lists a clash or a failed fit, a sensor is unlocated or in doubt,
+   or a check has failed or is waiting.
 6. What I've entered is never lost, changed or entered twice.
 7. Only a vessel's crew can see or add to its survey, and only its engineers settle and export.
 8. A direction is never invented. None is shown, used or exported unless a rotation or a fit gave it.
@@ -50,8 +50,8 @@ Describing
 Origins
 - Offsets rest on their origin's position, as a fit does on a point's. While that's in doubt, whatever
   has an offset is `provisional`, and the export is refused with the origin in `unsettled_items`.
-- A doubt further up the chain of only the origin's direction holds nothing up. `origin_chain` then
-  has just the steps behind its position, so that nothing in doubt is exported.
+- A doubt further up the chain of only the origin's direction makes nothing else `provisional`. If it's
+  a pending reading, the export goes through, and `origin_chain` has just the steps behind the position.
 - An empty `?origin=` is an unknown name. A fault in the origin is reported before one in the convention.
 
 Clashes
@@ -70,7 +70,7 @@ Clashes
   overruled, corrected or withdrawn. That holds even if it never was in a clash. But it's ignored if
   its reference has no measurement at all.
 - The sheet lists clashes and pending measurements for every past place that's worked out, even one
-  that's needed only for a check or a comparison. Those hold up only what rests on them.
+  that's needed only for a check or a comparison. Only what rests on them is `provisional`.
 - A clash between measurements from different marks ends if a new reading of one mark makes them agree.
   If that mark's own readings clash, that's listed, and holds up what's located from it.
 - Measurements that only lead around a loop are accepted, and leave their items `waiting`. That
@@ -109,8 +109,9 @@ Checks and exports
 - Any failed check stops the export, even an old one, until the cause is corrected or it's withdrawn.
   So does one that's `waiting`, whether or not it ever failed, until its ends are located or it's
   withdrawn.
-- A mark or a mount that's in doubt stops the export only if the offsets depend on it, or if it
-  keeps a measurement in their chains from being compared.
+- Any clash or failed fit on the sheet stops the export, with any reference or origin, even if it's of a
+  mark, a retired item or a past place. That changes no status, and adds nothing to `unsettled_items`.
+- A pending reading of a mark or a mount stops the export only if the offsets depend on that item.
 - Results are rounded to six decimal places of their unit. An export isn't stored, and its `revision`
   is the number of entries that it was worked out from.
 

@@ -7,7 +7,6 @@ import ./checks { Comparison }
 import ./convention { Convention, RoundedOffset, RoundedRotation, Tolerance }
 import ./entry { Kind }
 import ./mounts { Item }
-import ./sheet
 import ./solver { Part }
 import ./survey { Frame, Survey }
 
@@ -39,6 +38,8 @@ pub data Sensor {
 // What has to be put right first.
 pub data NotReady {
   unsettled_items: List<Text>,
+  clashing_items: List<Text>,
+  failed_fits: List<Text>,
   failed_checks: List<Text>,
   waiting_checks: List<Text>,
 }
@@ -46,14 +47,11 @@ pub data NotReady {
 pub NotReady is Json
 
 pub fn export(survey: Survey, frame: Frame) -> Export {
-  // Offsets are refused only when one of them is in doubt, and always then.
+  // Offsets are refused only when something has to be put right, and always then.
   claim succeeds == is_ready(survey, frame)
 
   // Nothing is exported while the sheet lists a disagreement, since any reading may be the bad one.
-  claim if succeeds {
-    sheet.sheet(survey, frame).clashes.is_empty()
-      and every fit in sheet.sheet(survey, frame).fits { fit.outcome != :failed }
-  }
+  claim if succeeds { survey.has_no_disagreement() }
 
   // Nothing is exported that a check has yet to confirm.
   claim if succeeds {
@@ -72,9 +70,17 @@ pub fn export(survey: Survey, frame: Frame) -> Export {
   comparisons = checks.compare_all(survey)
   failed = comparisons.filter(comparison => comparison.outcome == :failed)
   waiting = comparisons.filter(comparison => comparison.outcome == :waiting)
-  if not unsettled.is_empty() or not failed.is_empty() or not waiting.is_empty() {
+  clashing = survey.clashes.map(id => survey.solution.places[id].item)
+  failed_fits = survey.failed_fits()
+  has_disagreement = not clashing.is_empty() or not failed_fits.is_empty()
+  if has_disagreement
+      or not unsettled.is_empty()
+      or not failed.is_empty()
+      or not waiting.is_empty() {
     fail NotReady {
       unsettled_items: unsettled.map(item => Text(survey.name(item))),
+      clashing_items: Set.of(clashing).keys().map(item => Text(survey.name(item))),
+      failed_fits: failed_fits.map(fit => Text(survey.logbook.id(fit))),
       failed_checks: failed.map(comparison => comparison.id),
       waiting_checks: waiting.map(comparison => comparison.id),
     }
@@ -104,7 +110,8 @@ pub fn export(survey: Survey, frame: Frame) -> Export {
 
 // proofs/export.stet follows this through to the measurements in each chain.
 spec fn is_ready(survey: Survey, frame: Frame) -> Bool {
-  survey.is_final(frame.reference)
+  survey.has_no_disagreement()
+    and survey.is_final(frame.reference)
     and survey.has_certain_origin(frame)
     and (every item: Item { not survey.is_in_service(item) or survey.is_final(item) })
     and every ends in survey.solution.check_ends { checks.is_confirmed(survey, ends) }

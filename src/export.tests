@@ -43,6 +43,8 @@ test "nothing is exported while a sensor is in doubt, or a check fails" {
 test "nothing is exported while a check is waiting, even if it never failed" {
   expect export_after([checked("c", "gps", "stud", 2, 8.0)]) fails NotReady {
     unsettled_items: [],
+    clashing_items: [],
+    failed_fits: [],
     failed_checks: [],
     waiting_checks: ["c"],
   }
@@ -53,9 +55,9 @@ test "a later reading between two that clash doesn't let the export through" {
   expect refusal([far, measured("u3", "mru", "ship", 3, [3.004, 0.0, 0.0])]) == (["mru"], [])
 }
 
-test "a mark that's in doubt matters only if the export depends on it" {
+test "a mark's clash stops the export, but it's unsettled only if the export depends on it" {
   clash = [measured("s1", "stud", "ship", 1, [0.0; 3]), measured("s2", "stud", "ship", 1, [1.0; 3])]
-  expect refusal(clash) is none
+  expect export_after(clash) fails NotReady { unsettled_items: [], clashing_items: ["stud"], .. }
   expect refusal(clash, reference: "stud") == (["stud"], [])
 }
 

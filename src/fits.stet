@@ -10,6 +10,11 @@ pub data ListedFit { id: Text, item: Text, outcome: Outcome, points: List<Listed
 pub data ListedPoint { item: Text, offset: Offset, residual_mm: Rounded? }
 
 pub fn list_all(survey: Survey) -> List<ListedFit> {
+  claim result.size == survey.solution.fits.size
+  claim every index, fit in survey.solution.fits {
+    (result[index].outcome == :failed) == survey.has_failed(fit)
+  }
+
   survey.solution.fits.map(position => list(survey, position))
 }
 

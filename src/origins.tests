@@ -5,10 +5,10 @@ import ./convention { Convention, RoundedOffset }
 import ./entry { Amendment, Entry }
 import ./fieldwork
 import ./model { item_count, name, Ship }
-import ./readout { exported, origin_steps, sheet_of, shown, survey_of }
+import ./readout { exported, gaps, origin_steps, sheet_of, shown, survey_of }
 import ./samples {
   as_point, checked, corners, corrected, deck, entry_of, item, lever_arms, measured, moved, point,
-  refitted, withdrawn,
+  refitted, Sight, withdrawn,
 }
 import ./sheet
 
@@ -41,13 +41,20 @@ test "an origin is where its item is now, after a move or a correction" {
     == "mru 1 4 -2.5 facing 0 0 90, gps 8 3 -10.5"
 }
 
-// The station's fit has failed, but the antenna no longer rests on it. `cog` is yet to be read.
-fn beside_a_failed_fit() -> List<Entry> {
-  deck(corners(3.006, 4.008)) + [
+// The antenna no longer rests on the station. `cog` is yet to be read.
+fn beside_a_station(sights: [Sight]) -> List<Entry> {
+  deck(sights) + [
     withdrawn("w", "g1"),
     point("g2", "gps", "ship", 12, [10.0, 3.0, -9.0]),
     item("cog", "ship", :mark),
   ]
+}
+
+fn beside_a_failed_fit() -> List<Entry> { beside_a_station(corners(3.006, 4.008)) }
+
+// `a` has no direction, so what's read from it is pending.
+fn beside_a_pending_reading() -> List<Entry> {
+  beside_a_station(corners()) + [point("s1", "stn", "a", 10, [4.0, 3.0, -2.0])]
 }
 
 fn cog_from_ship() -> Entry { point("o1", "cog", "ship", 12, [2.0, 0.0, 1.0]) }
@@ -66,6 +73,13 @@ test "nothing is final or exported from an origin whose position is in doubt" {
   entries = beside_a_failed_fit() + each(doubts_about_cog())
   expect shown("gps", entries) == "located 10 3 -9"
   expect shown("gps", entries, origin: "cog") == "provisional 8 3 -10"
+  expect exported(entries)
+    == if gaps(entries) == "" { "held up by f1" } else { "held up by cog f1" }
+  expect exported(entries, origin: "cog") == "refused for cog"
+}
+
+test "a pending reading behind a mark stops only an export from that origin" {
+  entries = beside_a_pending_reading() + [cog_from_station()]
   expect exported(entries) == "gps 10 3 -9"
   expect exported(entries, origin: "cog") == "refused for cog"
 }
@@ -75,14 +89,19 @@ test "a refusal lists the origin once, even if it's a sensor and the reference" 
   expect exported(entries, origin: "mru", reference: "mru") == "refused for mru"
 }
 
-test "a doubt about only the origin's direction holds nothing up, and isn't exported" {
-  entries = beside_a_failed_fit() + [cog_from_ship(), cog_from_station()]
-  expect shown("cog", entries, origin: "cog") == "provisional 0 0 0 facing 0 0 90"
-  expect shown("gps", entries, origin: "cog") == "located 8 3 -10"
-  expect exported(entries, origin: "cog") == "gps 8 3 -10"
-  expect origin_steps("cog", entries) == "o1:position"
+test "a doubt about only the origin's direction leaves it settled, and isn't exported" {
+  cog = [cog_from_ship(), cog_from_station()]
+  (pending, failed) = (beside_a_pending_reading() + cog, beside_a_failed_fit() + cog)
+  for entries in [pending, failed] {
+    expect shown("cog", entries, origin: "cog") == "provisional 0 0 0 facing 0 0 90"
+    expect shown("gps", entries, origin: "cog") == "located 8 3 -10"
+  }
 
-  expect origin_steps("cog", entries + [refitted("f2", "f1", corners())])
+  expect exported(pending, origin: "cog") == "gps 8 3 -10"
+  expect origin_steps("cog", pending) == "o1:position"
+
+  expect exported(failed, origin: "cog") == "held up by f1"
+  expect origin_steps("cog", failed + [refitted("f2", "f1", corners())])
     == "o1:position a1:position b1:position c1:position d1:position f2 o2:direction"
 }
 

@@ -37,7 +37,11 @@ pub fn shown(name: Str, entries: [Entry], origin: Str? = none) -> Text {
 pub fn exported(entries: [Entry], origin: Str? = none, reference: Str = "ship") -> Text {
   survey = survey_of(entries)
   found = export.export(survey, survey.frame(reference, "ship", origin)) catch NotReady(reasons) {
-    return "refused for {reasons.unsettled_items.join(" ")}"
+    if not reasons.unsettled_items.is_empty() {
+      return "refused for {reasons.unsettled_items.join(" ")}"
+    }
+
+    return "held up by {(reasons.clashing_items + reasons.failed_fits).join(" ")}"
   }
 
   found.sensors.map(it => "{it.name}{numbers(it.offset, it.rotation)}").join(", ")

@@ -24,6 +24,10 @@ pub data Sheet {
 pub Sheet is Json
 
 pub fn sheet(survey: Survey, frame: Frame) -> Sheet {
+  // What it lists is exactly what stops an export, from any reference or origin.
+  claim survey.has_no_disagreement()
+    == (result.clashes.is_empty() and every fit in result.fits { fit.outcome != :failed })
+
   Sheet {
     revision: survey.revision(),
     reference: survey.name(frame.reference),

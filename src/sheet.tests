@@ -8,6 +8,7 @@ import ./fieldwork { Fieldwork }
 import ./plain
 import ./samples { corrected, item, logbook_of, measured, minute, moved, settled }
 import ./solver { Limits, Link, Part, position_of }
+import ./model
 
 fn survey_of(entries: [Entry]) -> Survey { Survey(logbook_of(entries), Tolerance {}) }
 
@@ -163,7 +164,7 @@ test "a doubt reaches exactly the items whose chains pass through it, and stops 
     shown = sheet(survey, frame)
     doubted = shown.clashes.map(clash => clash.place.value) + pending_places(survey)
     contested = disputed(survey, shown)
-    var is_ready = shown.checks.all(check => check.outcome == :passed)
+    var is_ready = shown.clashes.is_empty() and shown.checks.all(check => check.outcome == :passed)
     for index, listed in shown.items {
       steps = chain.chain(survey, index + 1, frame)
       has_doubt =
@@ -371,6 +372,26 @@ test "points and fits give the truth, invent no direction, and hide no failed fi
     if survey.solution.position(id) is some(at) {
       for axis, metres in [at.x, at.y, at.z] { expect (metres - truth[axis][3]).abs() < 1e-7 }
     }
+  }
+}
+
+test "a refusal lists the sheet's clashing items and failed fits, from any origin" (seed: u64) {
+  var work = Fieldwork(seed, 1.0)
+  for _ in 0..40 {
+    work.station_step()
+    survey = survey_of(work.real.entries)
+    origin = work.rng.below(model.item_count)
+    frame = survey.frame("ship", "ship", model.name(origin)) catch _ { continue }
+    shown = sheet(survey, frame)
+    var clashing = List<Text>()
+    for listed in shown.clashes { clashing.push_unique(listed.place.value.item) }
+    failed = shown.fits.filter(fit => fit.outcome == :failed).map(fit => fit.id)
+    _ = export.export(survey, frame) catch export.NotReady(reasons) {
+      expect (reasons.clashing_items, reasons.failed_fits) == (clashing, failed)
+      continue
+    }
+
+    expect clashing.is_empty() and failed.is_empty()
   }
 }
 

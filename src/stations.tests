@@ -189,13 +189,14 @@ test "a failed fit is a doubt even if it isn't in use, until it's overruled" {
   expect outcomes(ended) == "" and exported(ended) == "gps 10 3 -9"
 }
 
-test "a failed fit of a past place is listed, and holds up only what rests on that place" {
+test "a failed fit of a past place stops the export, but puts in doubt only what rests on it" {
   entries = stretched_deck() + [moved("move", "stn", 20), fitted("f2", "stn", 21, corners())]
   expect shown("stn", entries) == "located {station}" and exported(entries) == "refused for gps"
 
   read_again = entries + [withdrawn("w", "g1"), point("g2", "gps", "stn", 22, [0.0, -6.0, -7.0])]
   expect outcomes(read_again) == "f1 failed 10 10 10 10, f2 passed 0 0 0 0"
-  expect exported(read_again) == "gps 10 3 -9"
+  expect exported(read_again) == "held up by f1"
+  expect exported(read_again + [withdrawn("not-f1", "f1")]) == "gps 10 3 -9"
 }
 
 // ## Mounts that move

@@ -121,6 +121,15 @@ pub spec fn Survey.has_own_doubt(self, id: PlaceId) -> Bool {
 
 pub spec fn Survey.has_failed(self, fit: Size) -> Bool { @verdicts.get(fit)?.has_failed == true }
 
+// Returns the positions of the fits that the sheet lists as failed.
+pub fn Survey.failed_fits(self) -> List<Size> {
+  @solution.fits.filter(fit => @verdicts.get(fit)?.has_failed == true)
+}
+
+pub spec fn Survey.has_no_disagreement(self) -> Bool {
+  @clashes.is_empty() and every fit in @solution.fits { not @has_failed(fit) }
+}
+
 // Refuses a settlement across the item's own move, or one that keeps a measurement over another
 // from after a mount's move. It would have no effect, and the engineer should know that. Only the
 // whole survey can tell, since the move may be of any mount.

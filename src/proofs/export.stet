@@ -30,10 +30,11 @@ spec fn is_located_from(survey: Survey, given: Part, needed: Part) -> Bool {
 }
 
 // `trusted` has the sensors, the reference and the origin's position, with all that they were
-// located from. If nothing there is in doubt and every check passes, a doubt elsewhere doesn't stop
-// the export.
+// located from. If nothing there is in doubt, nothing anywhere disagrees and every check passes, a
+// pending reading elsewhere doesn't stop the export.
 pub proof fn a_sound_survey_is_exported(survey: Survey, frame: Frame, trusted: Set<Part>) {
   require survey.is_worked_out(),
+    survey.has_no_disagreement(),
     survey.is_sound(trusted),
     survey.is_covered(frame.reference, trusted)
   require frame.origin is not some(origin) or trusted.has(solver.position_of(origin))
