@@ -1,7 +1,10 @@
 // A disagreement outlasts a mount's move. Minutes are counted from 09:00.
 import ./entry { Entry }
+import ./fieldwork { Fieldwork }
+import ./model { item_count }
 import ./readout { exported, gaps, sheet_of, shown }
 import ./samples { corrected, item, measured, moved, settled, withdrawn }
+import ./sheet { PlaceName, Sheet }
 
 fn mast_and_mark(k_from_mast: F64) -> List<Entry> {
   [
@@ -40,4 +43,50 @@ test "a clash outlasts a move that shifts one of its marks" {
   k1_kept = disputed() + [settled("s", "k1", "k2")]
   expect gaps(k1_kept) == "g2 300mm 0deg, g1 0mm 0deg" and exported(k1_kept) == "refused for gps"
   expect exported(k1_kept + [settled("t", "g2", "g1")]) == "gps {at("3")}"
+}
+
+// ## On the model ship
+
+// Whatever clashed where it sat on the mount still does, and no fit has stopped failing.
+fn expect_nothing_settled(seed: Int, beneath: [Text], before: Sheet, after: Sheet) {
+  for name in beneath {
+    if not before.clashes.any(it => it.place.value == PlaceName { item: name, before: none }) {
+      continue
+    }
+
+    is_listed = after.clashes.any(it => it.place.value.item == name)
+    is_final = after.items.any(row => row.name == name and row.status is :located | :no_direction)
+    expect (seed, name, is_listed, is_final) == (seed, name, true, false)
+  }
+
+  for index, fit in before.fits {
+    if fit.outcome == :failed { expect (seed, after.fits[index].outcome) == (seed, :failed) }
+  }
+}
+
+fn move_mounts_in(seed: Int) {
+  var work = Fieldwork(u64(seed), 2.0)
+  for round in 0..5 {
+    for _ in 0..work.rng.below(if round == 0 { 30 } else { 8 }) {
+      if seed % 2 == 0 { work.step() } else { work.station_step() }
+    }
+
+    before = sheet_of(work.real.entries)
+    mount = work.real.mounts[1 + work.rng.below(item_count - 1)]
+    if mount == 0 { continue }
+    beneath = List
+      .filled_by(item_count, number => number)
+      .filter(number => number != mount and work.real.is_on_or_under(number, mount))
+      .map(model.name)
+
+    work.real.move(mount, edit work.rng)
+    expect_nothing_settled(seed, beneath, before, sheet_of(work.real.entries))
+    if work.rng.below(4) == 0 { continue }
+    work.real.measure(mount, 0)
+    expect_nothing_settled(seed, beneath, before, sheet_of(work.real.entries))
+  }
+}
+
+test "moving a mount, and reading it again, never settles a disagreement" {
+  for seed in 0..1500 { move_mounts_in(seed) }
 }
