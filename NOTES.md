@@ -73,6 +73,11 @@ Clashes
   that's needed only for a check or a comparison. Only what rests on them is `provisional`.
 - A clash between measurements from different marks ends if a new reading of one mark makes them agree.
   If that mark's own readings clash, that's listed, and holds up what's located from it.
+- A clash stays listed if a mount's move leaves its readings with nothing to be compared by, or makes
+  them agree because another reading of a mark takes over. It then has `before`, its `result`s are from
+  that time, and each `gap` is from the first that's listed. The item isn't `located` until that ends.
+- A mark's reading from after the move doesn't end such a clash while the mark's earlier readings clash
+  with each other, or while another mark on the way has readings to choose between.
 - Measurements that only lead around a loop are accepted, and leave their items `waiting`. That
   includes a mount whose only measurement since a move is from something that the mount carried there.
 - A settlement overrules only the measurements that it names, and it lapses if the one that it keeps
@@ -100,7 +105,8 @@ Fits
   line. It's ignored if any of its points has no measurement at all.
 - A fit is made to where its points were at `taken_at`, and mounts carry the result. Only if that
   can't be done is it made at another time, while its item and all of its points traveled together,
-  as for a mast that was surveyed ashore. If it fails at any time that's worked out, it has failed.
+  as for a mast that was surveyed ashore. If it fails at any time that's worked out, it has failed,
+  and a mount's next move doesn't undo that.
 - So a fit whose points were unlocated at `taken_at` stops `waiting` once they have been located after
   traveling with its item, just as a measurement does with its reference.
 
@@ -139,6 +145,7 @@ Limits
   places count. But all of an item's steps and their fits' points together can't be over 1,000.
 - An upload is refused if solving the survey would take over 30,000 steps, counting one for each
   present or past position that's needed, and one for each measurement or settlement in force there
-  or carried there to be compared. A stored survey that's over this still opens, though that can take
-  seconds if its mounts were moved hundreds of times without being measured.
+  or carried there to be compared. That includes comparing again from before a move. A stored survey
+  that's over this still opens, though that can take seconds if its mounts were moved hundreds of times
+  without being measured.
 - An upload to an intricate vessel can hold up other uploads for two seconds.

@@ -70,7 +70,8 @@ pub fn export(survey: Survey, frame: Frame) -> Export {
   comparisons = checks.compare_all(survey)
   failed = comparisons.filter(comparison => comparison.outcome == :failed)
   waiting = comparisons.filter(comparison => comparison.outcome == :waiting)
-  clashing = survey.clashes.map(id => survey.solution.places[id].item)
+  clashing_places = survey.clashes + survey.earlier_clashes.map(recall => recall.place)
+  clashing = clashing_places.map(id => survey.solution.places[id].item)
   failed_fits = survey.failed_fits()
   has_disagreement = not clashing.is_empty() or not failed_fits.is_empty()
   if has_disagreement

@@ -27,8 +27,7 @@ fn Solution.stays(self, logbook: Logbook) -> List<Stay> {
   var stays = List<Stay>()
   for item, shifts in @timeline.shifts {
     own_moves = shifts.filter(shift => shift.height == 0).map(shift => shift.at)
-    all = standing.ever_standing(@proposals[item], shifts, @overruled[item])
-      .sorted_by(proposal => (proposal.taken_at, logbook.id(proposal.measurement)))
+    all = in_order(standing.ever_standing(@proposals[item], shifts, @overruled[item]), logbook)
     for readings in all.chunks_by(it => own_moves.partition_point(at => at <= it.taken_at)) {
       (first, last) = (readings[0].taken_at, readings[readings.size - 1].taken_at)
       if @timeline.carrier(item, first, last) == ship { continue }
@@ -39,23 +38,27 @@ fn Solution.stays(self, logbook: Logbook) -> List<Stay> {
         to: own_moves.first_where(at => at > first).map(at => at - 1us) else dusk,
       }
 
-      batches = @batches(whole, readings, logbook)
-      references = batches
-        .map(batch => @reference_ride(whole, batch))
-        .filter(ride => @timeline.carrier(item, ride.leg.from, ride.leg.to) != ship)
-      stays.push(Stay {
-        item,
-        batches,
-        mounts: @mount_rides(whole),
-        references: Set.of(references).keys(),
-      })
+      // Readings between which nothing moved are compared by their own place.
+      var stay = @stay(whole, readings, logbook)
+      stay.references.retain(ride => @timeline.carrier(item, ride.leg.from, ride.leg.to) != ship)
+      stays.push(stay)
     }
   }
 
   stays
 }
 
+fn in_order(readings: [Proposal], logbook: Logbook) -> List<Proposal> {
+  readings.sorted_by(proposal => (proposal.taken_at, logbook.id(proposal.measurement)))
+}
+
 // The readings have to be in order of time.
+fn Solution.stay(self, whole: Leg, readings: [Proposal], logbook: Logbook) -> Stay {
+  batches = @batches(whole, readings, logbook)
+  references = Set.of(batches.map(batch => @reference_ride(whole, batch))).keys()
+  Stay { item: whole.carrier, batches, mounts: @mount_rides(whole), references }
+}
+
 fn Solution.batches(self, stay: Leg, readings: [Proposal], logbook: Logbook) -> List<Batch> {
   var batches = List<Batch>(), open = Map<Item, Size>()
   for reading in readings {
@@ -115,19 +118,7 @@ fn Solution.meet(edit self, stays: [Stay], max_work: Int) -> Bool {
   @handovers.clear()
   var arrivals = Map<PlaceId, List<Link>>(), work = @work
   for stay in stays {
-    var met = Set<Size>()  // the most batches that have met so far, by index
-    for ride in stay.mounts + stay.references {
-      if met.size == stay.batches.size { break }
-      (at, routes) = @routes(stay, ride, met) else continue
-      if routes.size > met.size { met = Set.of(routes.keys()) }
-
-      var links = List<Link>()
-      for index, route in routes {
-        links.extend(stay.batches[index].readings.map(proposal => Link { ..route, proposal }))
-      }
-
-      work += links.size
-      check_work(work, max_work)
+    for Meeting { at, links } in @meetings(stay, edit work, max_work) {
       if links.size > 1 {
         arrivals.get_or_insert(@place_at(stay.item, at), []).append(links)
       }
@@ -144,6 +135,31 @@ fn Solution.meet(edit self, stays: [Stay], max_work: Int) -> Bool {
   }
 
   false
+}
+
+// The readings that were brought together at one moment.
+data Meeting { at: Moment, links: List<Link> }
+
+// Tries each ride until all of the batches have met, and counts the readings that it carries.
+fn Solution.meetings(edit self, stay: Stay, edit work: Int, max_work: Int) -> List<Meeting> {
+  var meetings = List<Meeting>()
+  var met = Set<Size>()  // the most batches that have met so far, by index
+  for ride in stay.mounts + stay.references {
+    if met.size == stay.batches.size { break }
+    (at, routes) = @routes(stay, ride, met) else continue
+    if routes.size > met.size { met = Set.of(routes.keys()) }
+
+    var links = List<Link>()
+    for index, route in routes {
+      links.extend(stay.batches[index].readings.map(proposal => Link { ..route, proposal }))
+    }
+
+    work += links.size
+    check_work(work, max_work)
+    meetings.push(Meeting { at, links })
+  }
+
+  meetings
 }
 
 // Returns when batches can meet on a ride, and a way there for each that has one, by its index.

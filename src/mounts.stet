@@ -288,6 +288,11 @@ pub fn Timeline.shared_leg(self, leg: Leg, other: Item, at: Moment) -> Leg {
   }
 }
 
+// Returns when the item was next moved or taken along.
+pub fn Timeline.next_move(self, item: Item, after: Moment) -> Moment? {
+  shifts_after(@shifts[item], after).first()?.at
+}
+
 fn shifts_until(shifts: [Shift], end: Moment) -> [Shift] {
   shifts[..shifts.partition_point(shift => shift.at <= end)]
 }

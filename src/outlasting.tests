@@ -3,7 +3,9 @@ import ./entry { Entry }
 import ./fieldwork { Fieldwork }
 import ./model { item_count }
 import ./readout { exported, gaps, sheet_of, shown }
-import ./samples { corrected, item, measured, moved, settled, withdrawn }
+import ./samples {
+  corrected, fitted, item, measured, minute, moved, point, settled, sight, withdrawn,
+}
 import ./sheet { PlaceName, Sheet }
 
 fn mast_and_mark(k_from_mast: F64) -> List<Entry> {
@@ -45,6 +47,79 @@ test "a clash outlasts a move that shifts one of its marks" {
   expect exported(k1_kept + [settled("t", "g2", "g1")]) == "gps {at("3")}"
 }
 
+test "it's listed with the move that it was last seen before" {
+  expect sheet_of(disputed()).clashes.map(it => it.place.value)
+    == [PlaceName { item: "k", before: none }, PlaceName { item: "gps", before: minute(60) }]
+}
+
+test "it outlasts more moves, and new readings that side with one of the two" {
+  k3 = measured("k3", "k", "mast", 62, [0.0, 1.3, 0.0])
+  g3 = measured("g3", "gps", "mast", 63, [0.0, 3.3, -4.0])
+  again = [moved("again", "mast", 120), measured("m3", "mast", "ship", 121, [12.0, 0.0, -5.0])]
+  entries = disputed() + each(List<Entry>(), [k3]) + each(List<Entry>(), [g3])
+  expect shown("gps", entries + again[..each(0, 2)]) == "provisional {at("3.3")}"
+}
+
+test "a reading that agrees takes over, but doesn't end a clash by doing so" {
+  expect exported(rigging(1.004, 3.004) + mast_moves()) == "gps {at("3.004")}"
+
+  entries = rigging(1.004, 3.008) + mast_moves()
+  expect shown("k", entries) == "located 12 1.004 -5 facing 0 0 0"
+  expect gaps(entries) == "g2 0mm 0deg, g1 8mm 0deg" and exported(entries) == "refused for gps"
+
+  ending = each(
+    settled("s", "g1", "g2"),
+    corrected("fix", "g2", "k", [0.0, 2.004, -4.0]),
+    withdrawn("w", "g2"),
+    measured("k3", "k", "mast", 62, [0.0, 1.004, 0.0]),
+  )
+
+  expect exported(entries + [ending]) == "gps {at("3.008")}"
+}
+
+test "a mark's clash doesn't put in doubt what never clashed" {
+  entries = rigging(1.0, 3.0) + [measured("k0", "k", "mast", 0, [0.0, 1.3, 0.0])] + mast_moves()
+  expect shown("gps", entries) == "located {at("3")}" and exported(entries) == "held up by k"
+}
+
+test "a clash stays on the sheet, once, while its mount is yet to be read" {
+  entries =
+    mast_and_mark(1.3) + [moved("move", "mast", 60), moved("again", "mast", 70)][..each(1, 2)]
+  expect gaps(entries) == "k2 0mm 0deg, k1 300mm 0deg" and exported(entries) == "held up by k"
+
+  mru = [item("mru", "ship", :sensor), measured("u1", "mru", "k", 5, [0.0; 3])]
+  expect sheet_of(entries + mru).clashes.size == 1
+}
+
+// README.md gives this limit.
+test "an item that's read after the move isn't compared while its mount is yet to be read" {
+  entries = mast_and_mark(1.0) + [
+    item("gps", "mast", :antenna),
+    measured("g1", "gps", "ship", 3, [10.0, 3.0, -9.0]),
+    measured("g2", "gps", "ship", 4, [10.0, 3.3, -9.0]),
+    moved("move", "mast", 60),
+    measured("g3", "gps", "ship", 62, [12.0, 4.0, -9.0]),
+  ]
+
+  expect exported(entries) == "gps {at("4")}"
+}
+
+test "a fit from ashore that failed aboard has still failed after another move" {
+  entries = ["p", "q", "r", "stn"].map(name => item(name, "mast", :mark)) + [
+    point("p1", "p", "mast", 0, [0.0, 0.0, 0.0]),
+    point("q1", "q", "mast", 0, [1.0, 0.0, 0.0]),
+    point("r1", "r", "mast", 0, [0.0, 1.3, 0.0]),
+    fitted("f1", "stn", 1, [
+      sight("p", 0.0, 0.0, 0.0),
+      sight("q", 1.0, 0.0, 0.0),
+      sight("r", 0.0, 1.0, 0.0),
+    ]),
+  ]
+
+  aboard = [item("mast", "ship")] + entries + mast_moves()
+  expect exported(aboard + [moved("again", "mast", 120)][..each(0, 1)]) == "held up by f1"
+}
+
 // ## On the model ship
 
 // Whatever clashed where it sat on the mount still does, and no fit has stopped failing.
@@ -55,7 +130,8 @@ fn expect_nothing_settled(seed: Int, beneath: [Text], before: Sheet, after: Shee
     }
 
     is_listed = after.clashes.any(it => it.place.value.item == name)
-    is_final = after.items.any(row => row.name == name and row.status is :located | :no_direction)
+    is_final = before.items.any(row => row.name == name and row.status == :provisional)
+      and after.items.any(row => row.name == name and row.status is :located | :no_direction)
     expect (seed, name, is_listed, is_final) == (seed, name, true, false)
   }
 
@@ -88,5 +164,7 @@ fn move_mounts_in(seed: Int) {
 }
 
 test "moving a mount, and reading it again, never settles a disagreement" {
-  for seed in 0..1500 { move_mounts_in(seed) }
+  // With these, it's a carrier that shifts, or the readings could only meet on a reference.
+  rare_seeds = [5970, 22156, 38845, 46400, 74261, 83366, 84737]
+  for seed in List.filled_by(1500, n => n) + rare_seeds { move_mounts_in(seed) }
 }

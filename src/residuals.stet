@@ -19,7 +19,13 @@ data Trial { fit: Size, verdict: Verdict, is_as_taken: Bool, since: Moment }
 
 // Returns a verdict for each fit that isn't waiting, by its position in the logbook. A detour can
 // make a fit again, to its points' places at another time. Then a failure is the one that counts.
-pub fn verdicts(solution: Solution, logbook: Logbook, tolerance: Tolerance) -> Map<Size, Verdict> {
+// So does one among the residuals that were `recalled` from before a mount's move.
+pub fn verdicts(
+  solution: Solution,
+  recalled: [(Size, List<F64>)],
+  logbook: Logbook,
+  tolerance: Tolerance,
+) -> Map<Size, Verdict> {
   var trials = List<Trial>()
   for place in solution.places {
     for link in place.contenders() {
@@ -37,5 +43,10 @@ pub fn verdicts(solution: Solution, logbook: Logbook, tolerance: Tolerance) -> M
   var found = Map<Size, Verdict>()
   trials.sort_by(it => (it.verdict.has_failed, it.is_as_taken, it.since))
   for trial in take trials { found[trial.fit] = trial.verdict }
+  for (fit, metres) in recalled {
+    verdict = Verdict(metres, tolerance)
+    if verdict.has_failed and found.get(fit)?.has_failed != true { found[fit] = verdict }
+  }
+
   found
 }

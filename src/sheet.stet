@@ -6,7 +6,7 @@ import ./convention { Convention, Description, Gap, RoundedOffset, RoundedRotati
 import ./entry { Kind }
 import ./fits { ListedFit }
 import ./mounts { Item }
-import ./solver { PlaceId }
+import ./solver { PlaceId, Rival }
 import ./survey { Frame, Status, Survey }
 
 pub data Sheet {
@@ -34,7 +34,7 @@ pub fn sheet(survey: Survey, frame: Frame) -> Sheet {
     origin: frame.origin.map(origin => Text(survey.name(origin))),
     convention: frame.convention,
     items: survey.fitted_items().map(item => row(survey, item, frame)),
-    clashes: survey.clashes.map(id => clash(survey, id, frame)),
+    clashes: clashes(survey, frame),
     pending: pending(survey),
     checks: checks.compare_all(survey),
     fits: fits.list_all(survey),
@@ -100,9 +100,22 @@ pub data Clash { place: format.Flat<PlaceName>, measurements: List<Contender> }
 // Where one measurement would put the item, and how far that is from its provisional position.
 pub data Contender { id: Text, by: Text, taken_at: Moment, result: Description, gap: Gap }
 
-fn clash(survey: Survey, id: PlaceId, frame: Frame) -> Clash {
+fn clashes(survey: Survey, frame: Frame) -> List<Clash> {
+  claim result.size == survey.clashes.size + survey.earlier_clashes.size
+
+  found = survey.clashes.map(id => {
+    clash(survey, place_name(survey, id), survey.solution.rivals(id, survey.logbook), frame)
+  })
+
+  found + survey.earlier_clashes.map(recall => {
+    name = PlaceName { ..place_name(survey, recall.place), before: recall.before }
+    clash(survey, name, recall.rivals, frame)
+  })
+}
+
+fn clash(survey: Survey, take name: PlaceName, rivals: [Rival], frame: Frame) -> Clash {
   logbook = survey.logbook
-  measurements = survey.solution.rivals(id, logbook).map(rival => Contender {
+  measurements = rivals.map(rival => Contender {
     id: logbook.id(rival.measurement),
     by: logbook.records[rival.measurement].author,
     taken_at: logbook.measured(rival.measurement).taken_at,
@@ -110,7 +123,7 @@ fn clash(survey: Survey, id: PlaceId, frame: Frame) -> Clash {
     gap: rival.gap,
   })
 
-  Clash { place: format.Flat(place_name(survey, id)), measurements }
+  Clash { place: format.Flat(name), measurements }
 }
 
 // A measurement of a located place that can't be compared with the one in use.

@@ -6,7 +6,7 @@
 //
 // A place's position and its direction are its two *parts*, and each is found by a chain of its
 // own.
-part meetings, proofs/solver
+part meetings, recalls, proofs/solver
 
 import error
 import json { Json }
@@ -988,13 +988,17 @@ pub data Rival { measurement: Size, placement: Placement, gap: Gap }
 // Includes the measurements in use, and leaves out any whose reference isn't located. Visitors can
 // meet at a place that lacks a part, and then the first of them that gives it stands in.
 pub fn Solution.rivals(self, id: PlaceId, logbook: Logbook) -> List<Rival> {
-  candidates = @candidates(id, logbook)
-  var in_use = @placement(id) else copy candidates.first() else return []
+  @rivals_among(@places[id].contenders(), @placement(id), logbook)
+}
+
+fn Solution.rivals_among(self, links: [Link], shown: Placement?, logbook: Logbook) -> List<Rival> {
+  candidates = links.filter_map(link => @placement_by(link, logbook))
+  var in_use = shown else copy candidates.first() else return []
   if in_use.turn is none {
     in_use.turn = candidates.first_where(it => it.turn is not none)?.turn
   }
 
-  @places[id].contenders().filter_map(link => {
+  links.filter_map(link => {
     placement = try @placement_by(link, logbook)
     Rival { measurement: link.proposal.measurement, placement, gap: gap_between(in_use, placement) }
   })

@@ -8,8 +8,9 @@ import ./convention { Convention, Description, Placement, Pose, Tolerance }
 import ./entry { Settlement }
 import ./logbook { Logbook }
 import ./mounts { Item, ship }
+import ./outlasting
 import ./residuals { Verdict }
-import ./solver { direction_of, Limits, Link, Part, PlaceId, position_of, Solution }
+import ./solver { direction_of, Limits, Link, Part, PlaceId, position_of, Recall, Solution }
 import ./standing { Proposal }
 
 pub type Survey {
@@ -17,7 +18,9 @@ pub type Survey {
   pub readonly tolerance: Tolerance,
   pub readonly solution: Solution,
   pub readonly clashes: List<PlaceId>,
-  pub readonly verdicts: Map<Size, Verdict>,  // by the fit's position
+  pub readonly earlier_clashes: List<Recall>,  // those that show only before a mount's move
+  pub readonly verdicts: Map<Size, Verdict>,   // by the fit's position
+  clashed_earlier: Set<PlaceId>,
   provisional: Set<Part>,
 }
 
@@ -37,8 +40,19 @@ pub fn Survey.new(
   places = List.filled_by(solution.places.size, id => PlaceId(id))
   clashes = places.filter(id => not reach.all_agree(solution.candidates(id, logbook)))
   disputed = disputed_measurements(solution, clashes, logbook)
-  verdicts = residuals.verdicts(solution, logbook, tolerance)
-  var survey = Survey { logbook, tolerance, solution, clashes, verdicts, provisional: Set() }
+  earlier = outlasting.find(solution, clashes, reach, logbook, limits)
+  verdicts = residuals.verdicts(solution, earlier.residuals, logbook, tolerance)
+  var survey = Survey {
+    logbook,
+    tolerance,
+    solution,
+    clashes,
+    earlier_clashes: earlier.clashes,
+    verdicts,
+    clashed_earlier: earlier.doubted,
+    provisional: Set(),
+  }
+
   doubted = places.filter(id => survey.doubts(id, disputed))
   prove every id in 0..places.size { places[id] == id and places.has(id) }
   prove every id in 0..places.size { doubted.has(id) == survey.has_own_doubt(id) }
@@ -57,6 +71,7 @@ fn Survey.doubts(self, id: PlaceId, disputed: Set<Size>) -> Bool {
 
   place = @solution.places[id]
   @clashes.has(id)
+    or @clashed_earlier.has(id)
     or place.links.any(link => @verdicts.get(link.proposal.measurement)?.has_failed == true)
     or (place.position?.link is some(link) and disputed.has(link.proposal.measurement))
     or (place.direction?.link is some(link) and disputed.has(link.proposal.measurement))
@@ -104,10 +119,11 @@ pub spec fn Survey.is_worked_out(self) -> Bool {
     }
 }
 
-// Whether a place's own measurements clash, one of them is pending or is a failed fit, or one in
-// use is in a clash across a mount's move.
+// Whether a place's own measurements clash or did before a mount's move, one of them is pending or
+// is a failed fit, or one in use is in a clash across a mount's move.
 pub spec fn Survey.has_own_doubt(self, id: PlaceId) -> Bool {
   @clashes.has(id)
+    or @clashed_earlier.has(id)
     or (@solution.places.get(id) is some(place)
       and any link in place.links { @has_failed(link.proposal.measurement) })
     or (@solution.places.get(id)?.position?.link is some(in_use)
@@ -127,7 +143,9 @@ pub fn Survey.failed_fits(self) -> List<Size> {
 }
 
 pub spec fn Survey.has_no_disagreement(self) -> Bool {
-  @clashes.is_empty() and every fit in @solution.fits { not @has_failed(fit) }
+  @clashes.is_empty()
+    and @earlier_clashes.is_empty()
+    and every fit in @solution.fits { not @has_failed(fit) }
 }
 
 // Refuses a settlement across the item's own move, or one that keeps a measurement over another
