@@ -39,7 +39,11 @@ fn entry(kind: Str, id: Str, fields: Str) -> Text {
 
 // Puts the item `x` metres forward of the one before it, up to the end of the longest chain.
 fn measurement(number: Int, item: Int, minute: Int, x: F64) -> Text {
-  reference = name(min(item, max_chain) - 1)
+  reading(number, item, min(item, max_chain) - 1, minute, x)
+}
+
+fn reading(number: Int, item: Int, from: Int, minute: Int, x: F64) -> Text {
+  reference = name(from)
   fields =
     "\"item\":\"{name(item)}\",\"reference\":\"{reference}\",\"taken_at\":\"{time(minute)}\","
       + "\"convention\":\"ship\",\"offset\":\{\"x\":{x},\"y\":0,\"z\":0},"
@@ -134,6 +138,32 @@ fn fitted_survey() -> List<Text> {
   entries
 }
 
+// The second item has two readings 300 mm apart on the first, which is moved again and again. The
+// rest are read from both. Their readings clash before the first move, and agree after it.
+fn disputed_survey() -> List<Text> {
+  var entries = List<Text>()
+  for item in 1..=items {
+    mount = name(min(item - 1, 1))
+    entries.push(entry("item", name(item), "\"kind\":\"sensor\",\"mount\":\"{mount}\""))
+  }
+
+  entries.push(reading(entries.size, 1, 0, 0, 0.0))
+  entries.push(reading(entries.size, 2, 0, 0, 1.0))
+  entries.push(reading(entries.size, 2, 1, 0, 1.3))
+  for move in 1..=moves {
+    fields = "\"item\":\"{name(1)}\",\"moved_at\":\"{time(move)}\""
+    entries.push(entry("move", "{entries.size}", fields))
+    entries.push(measurement(entries.size, 1, move, F64(move)))
+  }
+
+  while entries.size < max_entries {
+    (item, reference) = (3 + entries.size / 2 % (items - 2), 1 + entries.size % 2)
+    entries.push(reading(entries.size, item, reference, 0, if reference == 1 { 3.3 } else { 2.0 }))
+  }
+
+  entries
+}
+
 // Returns the id of a new vessel that has these entries.
 fn fill_vessel(api: web.Client, entries: [Text], per_upload: Int = 1250) -> Text {
   vessel = api.post_json<Vessel>("/vessels", `{"name":"Petrel"}`).id
@@ -176,6 +206,8 @@ fn main() {
   if crowded.at("clashes").items().count() != 1 { panic("a clash is lost in the crowd") }
   remeasured = api.get_json<json.Tree>("/vessels/{fill_vessel(api, remeasured_survey())}/sheet")
   if remeasured.at("clashes").items().count() != 1 { panic("a clash is lost among the moves") }
+  disputed = get_large(api, "/vessels/{fill_vessel(api, disputed_survey())}/sheet")
+  if disputed.at("clashes").items().count() != items - 1 { panic("a move has ended a clash") }
   fitted = fill_vessel(api, fitted_survey(), per_upload: 550)
 
   _ = exec.stop(server, :kill, 0s)
