@@ -1,5 +1,11 @@
 # Notes
 
+## Open questions
+- Should a mount's old and new readings count as two steps of a chain, or as branches? They count as two,
+  as "Limits" has it. So a moved mast's antenna after 11 setups has 25 steps, where the owner counted 24.
+- Should every clash be compared again at every move? That would close the rare exception to rule 4 in
+  README.md's "Limits on what's compared", but surveys with many moves would go over the limit on work.
+
 ## Rules that must always hold
 1. Describing a sensor from a different mark, or in other axes, never moves it beyond rounding.
 2. Moving a mount affects exactly the items attached beneath it.
