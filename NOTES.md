@@ -1,18 +1,13 @@
 # Notes
 
-## Open questions
-- Should a mount's old and new readings count as two steps of a chain, or as branches? They count as two,
-  as "Limits" has it. So a moved mast's antenna after 11 setups has 25 steps, where the owner counted 24.
-- Should every clash be compared again at every move? That would close the rare exception to rule 4 in
-  README.md's "Limits on what's compared", but surveys with many moves would go over the limit on work.
-
 ## Rules that must always hold
 1. Describing a sensor from a different mark, or in other axes, never moves it beyond rounding.
 2. Moving a mount affects exactly the items attached beneath it.
 3. A measurement taken before a physical move never overwrites one taken afterward, whichever is
    uploaded first, and even if it's corrected or an engineer prefers it.
 4. When two measurements clash, only a person decides which is right. Moving a mount never settles
-   a disagreement about where something sits on it.
+   a disagreement about where something sits on it, apart from the two exceptions in README.md's
+   "Limits on what's compared".
 5. Nothing is exported while the sheet lists a clash or a failed fit, a sensor is unlocated or in doubt,
    or a check has failed or is waiting.
 6. What I've entered is never lost, changed or entered twice.
