@@ -33,6 +33,16 @@ test "a vessel is created once for each idempotency key, even across a crash" wi
   })
 }
 
+test "logging out ends one of an account's sessions" with scenarios {
+  with_server(() => {
+    first = sign_up("ann")
+    logged_in = anonymous().post("/login", "name=ann&password=ann+password", :form)
+    second = as_user("ann").with_login(logged_in)
+    expect first.post("/logout", "").status() == 204
+    expect first.get("/vessels").status() == 401 and second.get("/vessels").status() == 200
+  })
+}
+
 // Returns the path of a new vessel.
 fn add_vessel(engineer: TestClient, name: Str = "Petrel") -> Text {
   created = engineer.post("/vessels", json.object().put("name", name).finish())
@@ -62,6 +72,30 @@ test "an engineer decides who is on the crew" with scenarios {
     expect eve.delete("{vessel}/crew/sam").status() == 204
     expect sam.get(vessel).status() == 404
     expect sam.get("/vessels").int_at("vessels.size") == 0
+  })
+}
+
+test "someone's vessels are listed 100 at a time" with scenarios {
+  with_server(() => {
+    ann = sign_up("ann")
+    var vessels = List<Text>()
+    for (name, count) in [("eve", 50), ("ida", 50), ("una", 1)] {
+      engineer = sign_up(name)
+      for _ in 0..count {
+        vessel = add_vessel(engineer)
+        expect engineer.put("{vessel}/crew/ann", `{"role":"surveyor"}`).status() == 204
+        vessels.push(vessel)
+      }
+    }
+
+    first = ann.get("/vessels")
+    expect first.int_at("vessels.size") == 100
+
+    last = ann.get("/vessels?cursor={first.text_at("next").percent_encode()}")
+    expect last.int_at("vessels.size") == 1 and not last.body.contains(`"next"`)
+
+    ids = List.filled_by(100, n => first.text_at("vessels.{n}.id")) + [last.text_at("vessels.0.id")]
+    expect ids.map(id => "/vessels/{id}").sorted() == vessels.sorted()
   })
 }
 
@@ -221,6 +255,20 @@ test "an upload is saved whole or not at all, and can be sent again" with scenar
     expect unseen.int_at("entries.size") == 1 and unseen.int_at("entries.0.number") == 2
     expect unseen.text_at("entries.0.entry.id") == "m1" and unseen.text_at("entries.0.by") == "eve"
     expect eve.get("{vessel}/entries?limit=1").int_at("entries.size") == 1
+  })
+}
+
+test "a vessel can have 500 moves, not counting those that are withdrawn" with scenarios {
+  with_server(() => {
+    eve = sign_up("eve")
+    vessel = add_vessel(eve)
+    moves = List.filled_by(500, n => moved("move{n}", "mast", u16(n)))
+    expect upload(eve, vessel, [item("mast", "ship")] + moves).status() == 200
+
+    extra = moved("extra", "mast", 500)
+    refused = upload(eve, vessel, [extra])
+    expect refused.status() == 409 and refused.text_at("error") == "quota"
+    expect upload(eve, vessel, [withdrawn("w", "move0"), extra]).int_at("added") == 2
   })
 }
 
@@ -599,6 +647,55 @@ test "a failed fit stops the export, though nothing rests on it" with scenarios 
       expect upload(eve, vessel, [entry]).status() == 200
       expect export_reply(eve, vessel) == expected
     }
+  })
+}
+
+test "a refusal gives all five kinds of reason at once" with scenarios {
+  with_server(() => {
+    eve = sign_up("eve")
+    vessel = add_vessel(eve)
+    entries = ["a", "b", "c", "k", "u", "stn"].map(name => item(name, "ship", :mark)) + [
+      item("gps", "ship", :antenna),
+      point("a1", "a", "ship", 0, [0.0, 0.0, 0.0]),
+      point("b1", "b", "ship", 0, [8.0, 0.0, 0.0]),
+      point("c1", "c", "ship", 0, [8.0, 6.0, 0.0]),
+      point("k1", "k", "ship", 0, [1.0, 1.0, 0.0]),
+      point("k2", "k", "ship", 0, [1.0, 2.0, 0.0]),
+      fitted("f1", "stn", 0, [
+        sight("a", 0.0, 0.0, 0.0),
+        sight("b", 9.0, 0.0, 0.0),
+        sight("c", 9.0, 6.0, 0.0),
+      ]),
+      checked("t1", "a", "b", 0, 8.1),
+      checked("t2", "a", "u", 0, 1.0),
+    ]
+
+    expect upload(eve, vessel, entries).status() == 200
+    expect export_reply(eve, vessel) == `["gps"] ["k"] ["f1"] ["t1"] ["t2"]`
+  })
+}
+
+test "a retirement can't be withdrawn, but another amendment ends it" with scenarios {
+  with_server(() => {
+    eve = sign_up("eve")
+    vessel = add_vessel(eve)
+    retired = [
+      item("gps", "ship", :antenna),
+      point("g1", "gps", "ship", 0, [10.0, 3.0, -9.0]),
+      entry_of("retire", :amendment(Amendment { item: "gps", is_retired: true })),
+    ]
+
+    expect upload(eve, vessel, retired).status() == 200
+    exported = eve.get("{vessel}/export")
+    expect exported.status() == 200 and exported.json_at("sensors") == "[]"
+
+    refused = upload(eve, vessel, [withdrawn("w", "retire")])
+    expect refused.status() == 400 and refused.text_at("error") == "invalid"
+    expect refused.text_at("field") == "entries[0].withdraws"
+
+    back = entry_of("back", :amendment(Amendment { item: "gps", is_retired: false }))
+    expect upload(eve, vessel, [back]).status() == 200
+    expect export_reply(eve, vessel) == `{"x":10.0,"y":3.0,"z":-9.0}`
   })
 }
 

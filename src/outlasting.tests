@@ -1,8 +1,9 @@
 // A disagreement outlasts a mount's move. Minutes are counted from 09:00.
 import ./entry { Entry }
+import ./export { NotReady }
 import ./fieldwork { Fieldwork }
 import ./model { item_count }
-import ./readout { exported, gaps, sheet_of, shown }
+import ./readout { exported, gaps, sheet_of, shown, survey_of }
 import ./samples {
   corrected, fitted, item, measured, minute, moved, point, settled, sight, withdrawn,
 }
@@ -50,6 +51,36 @@ test "a clash outlasts a move that shifts one of its marks" {
 test "it's listed with the move that it was last seen before" {
   expect sheet_of(disputed()).clashes.map(it => it.place.value)
     == [PlaceName { item: "k", before: none }, PlaceName { item: "gps", before: minute(60) }]
+}
+
+test "it follows the clashes that show now, on the sheet and in a refusal" {
+  survey = survey_of(
+    [
+      item("mast", "ship"),
+      item("gps", "mast", :antenna),
+      item("k", "mast", :mark),
+      measured("m1", "mast", "ship", 0, [10.0, 0.0, -5.0]),
+      measured("k1", "k", "ship", 1, [10.0, 1.0, -5.0]),
+      measured("k2", "k", "mast", 2, [0.0, 1.3, 0.0]),
+      measured("g1", "gps", "mast", 3, [0.0, 3.3, -4.0]),
+      measured("g2", "gps", "k", 4, [0.0, 2.0, -4.0]),
+    ] + mast_moves()
+  )
+
+  clashes = sheet.sheet(survey, survey.frame("ship", "ship", "mast")).clashes
+  expect clashes.map(it => it.place.value)
+    == [PlaceName { item: "k", before: none }, PlaceName { item: "gps", before: minute(60) }]
+
+  results = clashes.map(clash => clash.measurements.map(it => {
+    (it.id, it.result.offset.x, it.result.offset.y, it.result.offset.z, it.gap.mm)
+  }))
+
+  expect results[0] == [("k2", 0, 1.3, 0, 0), ("k1", 0, 1, 0, 300)]
+  expect results[1] == [("g2", -2, 3, -4, 0), ("g1", -2, 3.3, -4, 300)]
+  expect export.export(survey, survey.frame("ship", "ship")) fails NotReady {
+    clashing_items: ["k", "gps"],
+    ..,
+  }
 }
 
 test "it outlasts more moves, and new readings that side with one of the two" {
@@ -102,6 +133,35 @@ test "an item that's read after the move isn't compared while its mount is yet t
   ]
 
   expect exported(entries) == "gps {at("4")}"
+}
+
+// README.md gives this exception.
+test "a mount's move can end a clash from before the item's own move" {
+  entries = [
+    item("mast", "ship"),
+    item("gps", "mast", :antenna),
+    measured("m1", "mast", "ship", 0, [10.0, 0.0, -5.0]),
+    measured("g1", "gps", "mast", 1, [0.0, 3.0, -4.0]),
+    measured("g2", "gps", "mast", 2, [0.0, 3.3, -4.0]),
+    point("back", "mast", "gps", 3, [0.0, -3.3, 4.0]),
+    moved("own", "gps", 10),
+    measured("g3", "gps", "mast", 11, [0.0, 5.0, -4.0]),
+  ]
+
+  expect shown("gps", entries) == "located 10 5 -9 facing 0 0 0"
+  expect sheet_of(entries).clashes.map(it => it.place.value)
+    == [PlaceName { item: "gps", before: minute(10) }]
+
+  survey = survey_of(entries)
+  expect export.export(survey, survey.frame("ship", "ship")) fails NotReady {
+    unsettled_items: [],
+    clashing_items: ["gps"],
+    failed_fits: [],
+    failed_checks: [],
+    waiting_checks: [],
+  }
+
+  expect gaps(entries + mast_moves()) == "" and exported(entries + mast_moves()) == "gps {at("5")}"
 }
 
 test "a fit from ashore that failed aboard has still failed after another move" {

@@ -273,6 +273,36 @@ test "a fit keeps waiting if a point is only read after it has been moved" {
   expect exported(entries) == "mru 12 3 -9 facing 0 0 0"
 }
 
+// README.md warns of this.
+test "a station unlocates itself by reading one of its points that a mount has carried" {
+  entries = ["a", "b", "c", "stn"].map(name => item(name, "ship", :mark)) + [
+    item("gps", "ship", :antenna),
+    item("mast", "ship"),
+    item("k", "mast", :mark),
+    measured("m1", "mast", "ship", 0, [10.0, 0.0, -5.0]),
+    point("a1", "a", "ship", 0, [0.0, 0.0, 0.0]),
+    point("b1", "b", "ship", 0, [8.0, 0.0, 0.0]),
+    point("c1", "c", "ship", 0, [8.0, 6.0, 0.0]),
+    point("k1", "k", "mast", 1, [0.0, 1.0, 0.0]),
+    moved("move", "mast", 60),
+    measured("m2", "mast", "ship", 61, [12.0, 0.0, -5.0]),
+    fitted("f1", "stn", 70, [
+      sight("a", -4.0, -3.0, 2.0),
+      sight("b", 4.0, -3.0, 2.0),
+      sight("c", 4.0, 3.0, 2.0),
+      sight("k", 8.0, -2.0, -3.0),
+    ]),
+    point("g1", "gps", "stn", 71, [6.0, 0.0, -7.0]),
+  ]
+
+  expect exported(entries) == "gps 10 3 -9"
+
+  looped = entries + [point("k2", "k", "stn", 72, [8.0, -2.0, -3.0])]
+  expect shown("stn", looped) == "waiting for k"
+  expect shown(each("k", "gps"), looped) == "waiting for stn"
+  expect exported(looped + [withdrawn("w", "k2")]) == "gps 10 3 -9"
+}
+
 // ## Long chains
 
 fn ring(number: Int, size: Int, x: F64) -> List<Sight> {
