@@ -146,12 +146,12 @@ fn Solution.meetings(edit self, stay: Stay, edit work: Int, max_work: Int) -> Li
   var met = Set<Size>()  // the most batches that have met so far, by index
   for ride in stay.mounts + stay.references {
     if met.size == stay.batches.size { break }
-    (at, routes) = @routes(stay, ride, met) else continue
-    if routes.size > met.size { met = Set.of(routes.keys()) }
+    (at, ways) = @gather_on(stay, ride, met) else continue
+    if ways.size > met.size { met = Set.of(ways.keys()) }
 
     var links = List<Link>()
-    for index, route in routes {
-      links.extend(stay.batches[index].readings.map(proposal => Link { ..route, proposal }))
+    for index, way in ways {
+      links.extend(stay.batches[index].readings.map(proposal => Link { ..way, proposal }))
     }
 
     work += links.size
@@ -164,7 +164,7 @@ fn Solution.meetings(edit self, stay: Stay, edit work: Int, max_work: Int) -> Li
 
 // Returns when batches can meet on a ride, and a way there for each that has one, by its index.
 // That's none unless it brings in one that hasn't `met` the others yet.
-fn Solution.routes(
+fn Solution.gather_on(
   edit self,
   stay: Stay,
   ride: Ride,
@@ -184,16 +184,16 @@ fn Solution.routes(
   }
 
   // The newcomers go first, so that the rest aren't carried for nothing.
-  var routes = Map<Size, Link>()
+  var ways = Map<Size, Link>()
   for has_met in [false, true] {
     for index in aboard.filter(index => met.has(index) == has_met) {
-      if @route(stay, stay.batches[index], ride, at) is some(link) { routes[index] = link }
+      if @link_to_meeting(stay, stay.batches[index], ride, at) is some(link) { ways[index] = link }
     }
 
-    if routes.is_empty() { return none }
+    if ways.is_empty() { return none }
   }
 
-  (at, routes)
+  (at, ways)
 }
 
 // Extends a leg at both ends, for as long as the item stood still.
@@ -206,11 +206,11 @@ fn Solution.widened(self, leg: Leg, item: Item) -> Leg {
 
 // A batch is carried as it would be to locate the item. Failing that, it's handed over from its
 // reference to the ride's carrier, either directly or by way of one of the item's mounts.
-fn Solution.route(edit self, stay: Stay, batch: Batch, ride: Ride, at: Moment) -> Link? {
+fn Solution.link_to_meeting(edit self, stay: Stay, batch: Batch, ride: Ride, at: Moment) -> Link? {
   (sighting, proposal) = (batch.sighting, batch.readings[batch.readings.size - 1])
   usual = @link(stay.item, at, sighting, proposal)
   if usual.needs().all(needed => @may_be_located(needed)) { return usual }
-  if @detour(stay.item, at, sighting, proposal) is some(detour) { return detour }
+  if @find_detour(stay.item, at, sighting, proposal) is some(detour) { return detour }
   if not ride.points.is_empty() { return none }  // Points have no frame to carry anything in.
 
   // If one carrier left before the other came, the item stood still in between.

@@ -34,11 +34,7 @@ pub fn Solution.recall(
       return meetings.map(((place, meeting)) => past.recalled(place, meeting, logbook))
     }
 
-    loop {
-      past.add_links(logbook, limits.work)
-      past.locate(logbook, limits.uses)
-      if not past.reroute(logbook) { break }
-    }
+    past.work_out_places(logbook, limits)
   }
 }
 

@@ -292,13 +292,23 @@ pub fn solve(logbook: Logbook, limits: Limits = Limits {}) -> Solution {
   solution.places[ship].direction = datum
   stays = solution.stays(logbook)
   loop {
-    solution.add_links(logbook, limits.work)
-    solution.locate(logbook, limits.uses)
-    if not solution.reroute(logbook) and not solution.meet(stays, limits.work) { break }
+    solution.work_out_places(logbook, limits)
+    if not solution.meet(stays, limits.work) { break }
   }
 
   solution.check_chains(limits)
   solution
+}
+
+// Links every place that's new, and locates all that can be, by detours if need be.
+fn Solution.work_out_places(edit self, logbook: Logbook, limits: Limits) {
+  claim if succeeds { @linked == @places.size }
+
+  loop {
+    @add_links(logbook, limits.work)
+    @locate(logbook, limits.uses)
+    if not @take_detours(logbook) { return }
+  }
 }
 
 fn overruled_by_item(proposals: [List<Proposal>], timeline: Timeline) -> List<Overruled> {
@@ -498,7 +508,7 @@ fn Solution.origin_at(edit self, sighting: Sighting, at: Moment) -> Origin {
 
 // A link is stuck if a place along its way can't be found, as when the reference's new place was
 // measured from this very item. Returns a way around that, by places that are located.
-fn Solution.detour(
+fn Solution.find_detour(
   edit self,
   item: Item,
   since: Moment,
@@ -510,8 +520,8 @@ fn Solution.detour(
 
   taken_at = proposal.taken_at
   if taken_at < since {
-    route = try @located_route(item, sighting, taken_at, since)
-    return @link_by(proposal, sighting, route.start, route.legs)
+    journey = try @plan_journey(item, sighting, taken_at, since)
+    return @link_by(proposal, sighting, journey.start, journey.legs)
   }
 
   carrier = @timeline.carrier(item, taken_at, since)
@@ -531,17 +541,18 @@ fn Solution.detour(
 }
 
 // When a measurement is applied, and how its item is carried from then to the `end`.
-data Route { start: Moment, end: Moment, legs: List<Leg> = [] }
+data Journey { start: Moment, end: Moment, legs: List<Leg> = [] }
 
-// A route starts when the measurement was taken, or when the item and its reference parted. Each
-// carrier takes over from the latest route that it can, so a move only adds to the route in use.
-fn Solution.located_route(
+// A journey starts when the measurement was taken, or when the item and its reference parted. Each
+// carrier takes over from the latest journey that it can, so a move only adds to the journey in
+// use.
+fn Solution.plan_journey(
   edit self,
   item: Item,
   sighting: Sighting,
   taken_at: Moment,
   end: Moment,
-) -> Route? {
+) -> Journey? {
   claim identical(@places[..old @places.size], old @places)
 
   // The item was on a leg's carrier during the earlier legs too.
@@ -557,26 +568,26 @@ fn Solution.located_route(
   // A fit needs no carrier if its points came all the way. Anything else has tried that already.
   if not can_end and not (sighting is :fitted_to(_) and starts[1] == end) { return none }
 
-  var routes = List<Route>()
+  var journeys = List<Journey>()
   for start in starts {
-    if @can_apply(sighting, start) { routes.push(Route { start, end: start }) }
+    if @can_apply(sighting, start) { journeys.push(Journey { start, end: start }) }
   }
 
   for ride in rides.sorted_by(ride => ride.to) {
     if not @is_located(ride.carrier, ride.to) { continue }
-    so_far = routes.filter(route => ride.from <= route.end < ride.to)
-    for route in reverse so_far.sorted_by(route => (route.end, route.start)) {
-      if not @is_located(ride.carrier, route.end) { continue }
-      legs = route.legs + [Leg { ..ride, from: route.end }]
-      routes.push(Route { start: route.start, end: ride.to, legs })
+    so_far = journeys.filter(journey => ride.from <= journey.end < ride.to)
+    for journey in reverse so_far.sorted_by(journey => (journey.end, journey.start)) {
+      if not @is_located(ride.carrier, journey.end) { continue }
+      legs = journey.legs + [Leg { ..ride, from: journey.end }]
+      journeys.push(Journey { start: journey.start, end: ride.to, legs })
       break
     }
   }
 
-  try routes.last_where(route => route.end == end)
+  try journeys.last_where(journey => journey.end == end)
 }
 
-// A place that's new isn't located yet, but it's added, so `reroute` will ask again.
+// A place that's new isn't located yet, but it's added, so `take_detours` will ask again.
 fn Solution.is_located(edit self, item: Item, at: Moment) -> Bool {
   claim identical(@places[..old @places.size], old @places)
 
@@ -592,7 +603,7 @@ fn Solution.can_apply(edit self, sighting: Sighting, at: Moment) -> Bool {
 }
 
 // Gives stuck links their detours. Returns whether there's more to link or locate.
-fn Solution.reroute(edit self, logbook: Logbook) -> Bool {
+fn Solution.take_detours(edit self, logbook: Logbook) -> Bool {
   claim result or @linked == @places.size
 
   var detours = List<(PlaceId, Size, Link)>()
@@ -608,7 +619,7 @@ fn Solution.reroute(edit self, logbook: Logbook) -> Bool {
       if not @places[id].has_use_for(index) and link.carries.is_empty() { continue }
 
       sighting = logbook.measured(link.proposal.measurement).sighting
-      if @detour(item, since, sighting, link.proposal) is some(detour) {
+      if @find_detour(item, since, sighting, link.proposal) is some(detour) {
         detours.push((id, index, detour))
       }
     }
