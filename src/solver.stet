@@ -1,12 +1,5 @@
 // Works out where every item is in the ship frame, from a vessel's logbook.
-//
-// An item has a new *place* each time that it's moved or taken along. A measurement ties the item's
-// place at that time to its reference's. So when a reference is moved later, what was measured from
-// it stays put, and when its measurement is corrected, what was measured from it follows.
-//
-// A place's position and its direction are its two *parts*, and each is found by a chain of its
-// own.
-part meetings, recalls, proofs/solver
+part solver/places, solver/linking, solver/detours, solver/meetings, solver/recalls, proofs/solver
 
 import error
 import json { Json }
@@ -31,109 +24,6 @@ pub const no_limits: Limits = Limits {
 // Earlier and later than any time that can be entered.
 const dawn: Moment = Moment.from_seconds(-500_000_000_000)
 const dusk: Moment = Moment.from_seconds(500_000_000_000)
-
-// An index in `Solution.places`. An item's own number is also that of its current place.
-pub type PlaceId = Size
-
-pub type Aspect = position | direction
-pub Aspect is Json
-
-pub data Part { place: PlaceId, aspect: Aspect }
-
-pub fn position_of(place: PlaceId) -> Part { Part { place, aspect: :position } }
-pub fn direction_of(place: PlaceId) -> Part { Part { place, aspect: :direction } }
-fn both_parts(place: PlaceId) -> [Part; 2] { [position_of(place), direction_of(place)] }
-
-// `links` has one way to locate the place for each standing measurement, latest first. If those
-// `position_links` are all points, the rest bring only a direction from across a mount's move.
-// `visitors` are carried to a meeting only to be compared. A current place has no `until`.
-pub data Place {
-  item: Item,
-  since: Moment,
-  until: Moment?,
-  links: List<Link> = [],
-  position_links: Size = 0,
-  is_meeting: Bool = false,
-  visitors: List<Link> = [],
-  position: Fix? = none,
-  direction: Fix? = none,
-}
-
-pub fn Place.fix(self, aspect: Aspect) -> read Fix? {
-  if aspect == :position { @position } else { @direction }
-}
-
-// Whether one of its links could give the place a part that it doesn't have yet.
-fn Place.wants(self, index: Size, aspect: Aspect) -> Bool {
-  match aspect {
-    :position => @position is none and index < @position_links
-    :direction => @direction is none and @links[index].proposal.has_direction
-  }
-}
-
-fn Place.has_use_for(self, index: Size) -> Bool {
-  @wants(index, :position) or @wants(index, :direction)
-}
-
-// The links that put the place in doubt if they can't be compared. One that brings only a direction
-// has nothing to contradict unless the place has one.
-pub fn Place.links_to_compare(self) -> [Link] {
-  if @direction is none { @links.first_items(@position_links) } else { @links }
-}
-
-// Whether one measurement gives it both parts.
-pub fn Place.is_fixed_at_once(self) -> Bool {
-  @position?.link?.proposal.entry == @direction?.link?.proposal.entry
-}
-
-// All that has to agree on where the place is.
-pub fn Place.contenders(self) -> List<Link> { @links + @visitors }
-
-// The measurement is applied from its `origin`, and the `carries` follow in order.
-pub data Link { proposal: Proposal, origin: Origin, carries: List<Carry> = [] }
-
-// The place of a reference, or that of each of a fit's points.
-pub type Origin = reference(PlaceId) | points(List<PlaceId>)
-
-// The parts that have to be located before a link can be used.
-pub fn Link.needs(self) -> List<Part> {
-  claim every given: Part { result.has(given) == @has_need(given) }
-
-  var parts = List<Part>()
-  match @origin {
-    :reference(id) => parts.extend(both_parts(id))
-    :points(ids) => parts.append(ids.map(position_of))
-  }
-
-  ends = @carries.map(carry => carry.from) + @carries.map(carry => carry.to)
-  spec of_origin = parts
-  for done, id in ends {
-    invariant every given: Part {
-      parts.has(given) == (of_origin.has(given) or ends[..done].has(given.place))
-    }
-
-    parts.push(position_of(id))
-    parts.push(direction_of(id))
-  }
-
-  parts
-}
-
-pub spec fn Link.has_need(self, given: Part) -> Bool {
-  (any carry in @carries { given.place == carry.from or given.place == carry.to })
-    or match @origin {
-      :reference(id) => given.place == id
-      :points(ids) => given.aspect == :position and ids.has(given.place)
-    }
-}
-
-// The item's mount has moved without the reference, so the item keeps its pose on that mount. These
-// are the mount's places at each end of that leg.
-pub data Carry { from: PlaceId, to: PlaceId }
-
-// The link that gives a place one of its parts, and where that puts it. `length` counts each use of
-// a measurement that it took. Only the ship has no link.
-pub data Fix { placement: Placement, link: Link?, length: Int }
 
 // The places of a check's two ends at one time.
 pub data Pair { first: PlaceId, second: PlaceId }
@@ -194,11 +84,6 @@ pub type Solution {
   }
   claim every method { keeps_places((old self).places, @places) }
 
-pub spec fn fix_of(wanted: Part, places: [Place]) -> Fix? {
-  place = try places.get(wanted.place)
-  if wanted.aspect == :position { place.position } else { place.direction }
-}
-
 spec fn is_own_fix(fix: Fix?, id: Int, links: [Link]) -> Bool {
   fix is not some(found)
     or if found.link is some(link) { id != ship and links.has(link) } else { id == ship }
@@ -229,14 +114,6 @@ spec fn has_right_links(
     } else {
       is_choice_at(place.since, place.for_direction_only(), facing, shifts)
     }
-}
-
-pub spec fn Place.for_position(self) -> [Proposal] {
-  @links.map(link => link.proposal)[..min(@position_links, @links.size)]
-}
-
-pub spec fn Place.for_direction_only(self) -> [Proposal] {
-  @links.map(link => link.proposal)[min(@position_links, @links.size)..]
 }
 
 spec fn is_choice_at(at: Moment, chosen: [Proposal], among: [Proposal], shifts: [Shift]) -> Bool {
@@ -328,345 +205,10 @@ pub spec fn Solution.solves(self, logbook: Logbook) -> Bool {
     and every item in 0..logbook.items.size { @has_current_place(item) }
 }
 
-// Returns the item's place at a time, and adds it if it's new.
-fn Solution.place_at(edit self, item: Item, at: Moment) -> PlaceId {
-  claim result < @places.size and @places[result].item == item
-  claim identical(@places[..old @places.size], old @places)
-
-  since = @timeline.shifts[item].last_where(shift => shift.at <= at)?.at else dawn
-  if @place_ids.get((item, since)) is some(id) { return id }
-  @place_ids[(item, since)] = @places.size
-  until = @timeline.shifts[item].first_where(shift => shift.at > at)?.at
-  @places.push(Place { item, since, until })
-  @places.size - 1
-}
-
-fn Solution.add_check(edit self, check: Checked) {
-  claim identical(@places[..old @places.size], old @places)
-  claim @check_ends.last() is some(added)
-    and identical(@check_ends, old @check_ends + [added])
-    and identical(added.check, check)
-
-  Checked { first, second, taken_at, .. } = check
-  last = @timeline.together_until(first, second, taken_at, dusk)
-  when_taken = Pair { first: @place_at(first, taken_at), second: @place_at(second, taken_at) }
-  latest = Pair { first: @place_at(first, last), second: @place_at(second, last) }
-  @check_ends.push(CheckEnds { check, when_taken, latest })
-}
-
-// The sheet shows how every fit came out, so the place that it measures is always worked out.
-fn Solution.add_fits(edit self, logbook: Logbook) {
-  claim identical(@places[..old @places.size], old @places)
-
-  for item in 0..@proposals.size {
-    if not @proposals[item].any(it => logbook.is_fit(it.measurement)) { continue }
-    readings = standing.ever_standing(@proposals[item], @timeline.shifts[item], @overruled[item])
-    for fit in readings.filter(it => logbook.is_fit(it.measurement)) {
-      _ = @place_at(item, fit.taken_at)
-      @fits.push(fit.measurement)
-    }
-  }
-
-  @fits.sort()
-}
-
-// Links each place to those that it was measured from, which may add earlier places to the list.
-fn Solution.add_links(edit self, logbook: Logbook, max_work: Int) {
-  claim if succeeds { @linked == @places.size }
-
-  while @linked < @places.size {
-    id = @linked
-    (item, since) = (@places[id].item, @places[id].since)
-    (for_position, looked_at) = @counting(@proposals[item], item, since, logbook)
-    @work += 1 + looked_at
-
-    var chosen = copy for_position
-    if not for_position.any(it => it.has_direction) {
-      (for_direction, also_looked_at) = @counting(@directions[item], item, since, logbook)
-      @work += also_looked_at
-      chosen.append(for_direction)
-    }
-
-    check_work(@work, max_work)
-
-    var links = List<Link>()
-    for done, proposal in chosen {
-      invariant links.map(link => link.proposal) == chosen[..done]
-
-      links.push(@link(item, since, logbook.measured(proposal.measurement).sighting, proposal))
-    }
-
-    @places[id].links = links
-    @places[id].position_links = for_position.size
-    prove has_right_links(@places[id], @proposals, @directions, @timeline)
-    @linked += 1
-  }
-}
-
-// Returns those of an item's proposals that count at a time, latest first, and the work that took.
-fn Solution.counting(
-  self,
-  among: [Proposal],
-  item: Item,
-  at: Moment,
-  logbook: Logbook,
-) -> (List<Proposal>, Int) {
-  claim is_choice_at(at, result.0, among, @timeline.shifts[item])
-
-  (found, looked_at) = standing.counting(among, @timeline.shifts[item], at, @overruled[item])
-
-  // Ties go by id, so that the order of uploads makes no difference.
-  (found.sorted_by(it => (-it.taken_at.micros(), logbook.id(it.measurement))), looked_at)
-}
-
 fn check_work(work: Int, max_work: Int) {
   if work > max_work {
     fail error.conflict("The survey's history is too intricate to work out.", code: "quota")
   }
-}
-
-fn Solution.link(
-  edit self,
-  item: Item,
-  since: Moment,
-  sighting: Sighting,
-  proposal: Proposal,
-) -> Link {
-  claim result.proposal == proposal and identical(@places[..old @places.size], old @places)
-
-  // A fit is made to where its points were when it was taken, even if they traveled with the item.
-  // Otherwise a new reading of one point would turn the item, and change the residuals.
-  (taken_at, is_fit) = (proposal.taken_at, sighting is :fitted_to(_))
-  if taken_at < since {
-    // Any other reading holds for as long as the two travel together. From then on, each mount
-    // takes the item from where it was just before. Going back any further would bring back
-    // readings that have been outdated, or need places that were never measured.
-    applied_at = if is_fit { taken_at } else { @together_until(item, sighting, taken_at, since) }
-    return @link_by(proposal, sighting, applied_at, @timeline.legs(item, applied_at, since))
-  }
-
-  // The item was measured at this place, or not until its mount had moved on from there.
-  carrier = @timeline.carrier(item, taken_at, since)
-  if carrier == ship { return @link_by(proposal, sighting, taken_at, []) }
-  if not is_fit and @all_rode_on(carrier, sighting, taken_at, since) {
-    return @link_by(proposal, sighting, since, [])
-  }
-
-  @link_by(proposal, sighting, taken_at, [Leg { carrier, from: taken_at, to: since }])
-}
-
-// Returns the last moment from `start` to `end` before the item and any of its references parted.
-fn Solution.together_until(
-  self,
-  item: Item,
-  sighting: Sighting,
-  start: Moment,
-  end: Moment,
-) -> Moment {
-  var last = end
-  for reference in sighting.references() {
-    last = @timeline.together_until(item, reference, start, last)
-  }
-
-  last
-}
-
-fn Solution.all_rode_on(self, carrier: Item, sighting: Sighting, a: Moment, b: Moment) -> Bool {
-  sighting.references().all(reference => @timeline.carrier(reference, a, b) == carrier)
-}
-
-// Applies a measurement to where its references were at a time, and carries the item on from there.
-fn Solution.link_by(
-  edit self,
-  proposal: Proposal,
-  sighting: Sighting,
-  applied_at: Moment,
-  legs: [Leg],
-) -> Link {
-  claim result.proposal == proposal and identical(@places[..old @places.size], old @places)
-
-  var carries = List<Carry>()
-  for Leg { carrier, from, to } in legs {
-    carries.push(Carry { from: @place_at(carrier, from), to: @place_at(carrier, to) })
-  }
-
-  Link { proposal, origin: @origin_at(sighting, applied_at), carries }
-}
-
-fn Solution.origin_at(edit self, sighting: Sighting, at: Moment) -> Origin {
-  claim identical(@places[..old @places.size], old @places)
-
-  match sighting {
-    :seen_from(reference, _) => :reference(@place_at(reference, at))
-    :fitted_to(points) => {
-      var ids = List<PlaceId>()
-      for point in points { ids.push(@place_at(point.item, at)) }
-      :points(ids)
-    }
-  }
-}
-
-// A link is stuck if a place along its way can't be found, as when the reference's new place was
-// measured from this very item. Returns a way around that, by places that are located.
-fn Solution.find_detour(
-  edit self,
-  item: Item,
-  since: Moment,
-  sighting: Sighting,
-  proposal: Proposal,
-) -> Link? {
-  claim result is not some(found) or found.proposal == proposal
-  claim identical(@places[..old @places.size], old @places)
-
-  taken_at = proposal.taken_at
-  if taken_at < since {
-    journey = try @plan_journey(item, sighting, taken_at, since)
-    return @link_by(proposal, sighting, journey.start, journey.legs)
-  }
-
-  carrier = @timeline.carrier(item, taken_at, since)
-  if carrier == ship { return none }
-
-  is_open = @is_located(carrier, since)
-    and @is_located(carrier, taken_at)
-    and @can_apply(sighting, taken_at)
-  if is_open {
-    return @link_by(proposal, sighting, taken_at, [Leg { carrier, from: taken_at, to: since }])
-  }
-
-  // For anything but a fit, this was the first choice.
-  has_same_shape = sighting is :fitted_to(_) and @all_rode_on(carrier, sighting, taken_at, since)
-  if not (has_same_shape and @can_apply(sighting, since)) { return none }
-  @link_by(proposal, sighting, since, [])
-}
-
-// When a measurement is applied, and how its item is carried from then to the `end`.
-data Journey { start: Moment, end: Moment, legs: List<Leg> = [] }
-
-// A journey starts when the measurement was taken, or when the item and its reference parted. Each
-// carrier takes over from the latest journey that it can, so a move only adds to the journey in
-// use.
-fn Solution.plan_journey(
-  edit self,
-  item: Item,
-  sighting: Sighting,
-  taken_at: Moment,
-  end: Moment,
-) -> Journey? {
-  claim identical(@places[..old @places.size], old @places)
-
-  // The item was on a leg's carrier during the earlier legs too.
-  starts = [taken_at, @together_until(item, sighting, taken_at, end)]
-  var rides = List<Leg>(), can_end = false
-  for start in starts {
-    for leg in @timeline.legs(item, start, end) {
-      rides.push(Leg { ..leg, from: start })
-      if leg.to == end and @is_located(leg.carrier, end) { can_end = true }
-    }
-  }
-
-  // A fit needs no carrier if its points came all the way. Anything else has tried that already.
-  if not can_end and not (sighting is :fitted_to(_) and starts[1] == end) { return none }
-
-  var journeys = List<Journey>()
-  for start in starts {
-    if @can_apply(sighting, start) { journeys.push(Journey { start, end: start }) }
-  }
-
-  for ride in rides.sorted_by(ride => ride.to) {
-    if not @is_located(ride.carrier, ride.to) { continue }
-    so_far = journeys.filter(journey => ride.from <= journey.end < ride.to)
-    for journey in reverse so_far.sorted_by(journey => (journey.end, journey.start)) {
-      if not @is_located(ride.carrier, journey.end) { continue }
-      legs = journey.legs + [Leg { ..ride, from: journey.end }]
-      journeys.push(Journey { start: journey.start, end: ride.to, legs })
-      break
-    }
-  }
-
-  try journeys.last_where(journey => journey.end == end)
-}
-
-// A place that's new isn't located yet, but it's added, so `take_detours` will ask again.
-fn Solution.is_located(edit self, item: Item, at: Moment) -> Bool {
-  claim identical(@places[..old @places.size], old @places)
-
-  id = @place_at(item, at)
-  @pose(id) is not none
-}
-
-fn Solution.can_apply(edit self, sighting: Sighting, at: Moment) -> Bool {
-  claim identical(@places[..old @places.size], old @places)
-
-  origin = @origin_at(sighting, at)
-  @origin_length(origin) is not none
-}
-
-// Gives stuck links their detours. Returns whether there's more to link or locate.
-fn Solution.take_detours(edit self, logbook: Logbook) -> Bool {
-  claim result or @linked == @places.size
-
-  var detours = List<(PlaceId, Size, Link)>()
-  for id in 0..@linked {
-    (item, since) = (@places[id].item, @places[id].since)
-    links = copy @places[id].links
-    for index, link in links {
-      is_in_use = @places[id].position?.link?.proposal == link.proposal
-        or @places[id].direction?.link?.proposal == link.proposal
-      if is_in_use or @length_by(link) is not none { continue }
-
-      // If the item is located, this reading waits to be compared by way of its own reference.
-      if not @places[id].has_use_for(index) and link.carries.is_empty() { continue }
-
-      sighting = logbook.measured(link.proposal.measurement).sighting
-      if @find_detour(item, since, sighting, link.proposal) is some(detour) {
-        detours.push((id, index, detour))
-      }
-    }
-  }
-
-  if @needs_links() { return true }
-  for (id, index, detour) in detours {
-    invariant every planned in detours { is_detour(planned, @places) }
-
-    spec chosen = @places[id].links.map(link => link.proposal)
-    @places[id].links[index] = detour
-    prove @places[id].links.map(link => link.proposal) == chosen
-    @has_detours = true
-  }
-
-  not detours.is_empty()
-}
-
-// A detour is another way to apply a measurement that a place already has, and isn't located by.
-spec fn is_detour(planned: (PlaceId, Size, Link), places: [Place]) -> Bool {
-  (id, index, detour) = planned
-  places.get(id) is some(place)
-    and place.links.get(index)?.proposal == detour.proposal
-    and place.position?.link?.proposal != detour.proposal
-    and place.direction?.link?.proposal != detour.proposal
-}
-
-// Whether there are new places. Every place has to be there before the first detour is taken.
-// Otherwise the first would be those whose places something else happened to need, and a check or a
-// move could change a position.
-fn Solution.needs_links(edit self) -> Bool {
-  claim result or (identical(self, old self) and @linked == @places.size)
-
-  if @linked == @places.size { return false }
-  if @has_detours { @start_again() }
-  true
-}
-
-// Keeps the list of places, and forgets what was worked out about them.
-fn Solution.start_again(edit self) {
-  for id in 0..@places.size {
-    @places[id].links.clear()
-    if @places[id].position?.link is not none { @places[id].position = none }
-    if @places[id].direction?.link is not none { @places[id].direction = none }
-  }
-
-  (@located, @linked, @work, @has_detours) = ([], 0, 0, false)
 }
 
 // Spreads out from the ship, locating each part by its shortest chain, which has the least error.
