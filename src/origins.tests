@@ -119,9 +119,9 @@ test "an origin shifts a clash's results, but no gap, residual or check" {
   entries = deck(corners(3.003, 4.004))
     + [point("g2", "gps", "ship", 12, [10.0, 3.3, -9.0]), checked("tape", "a", "c", 12, 10.001)]
   (plain, shifted) = (sheet_of(entries), sheet_of(entries, origin: "c"))
-  rivals = shifted.clashes[0].measurements
-  expect rivals.map(it => (it.result.offset.x, it.result.offset.y)) == [(2, -2.7), (2, -3)]
-  expect rivals.map(it => it.gap) == plain.clashes[0].measurements.map(it => it.gap)
+  listed = shifted.clashes[0].measurements
+  expect listed.map(it => (it.result.offset.x, it.result.offset.y)) == [(2, -2.7), (2, -3)]
+  expect listed.map(it => it.gap) == plain.clashes[0].measurements.map(it => it.gap)
   expect shifted.fits == plain.fits and shifted.checks == plain.checks
 }
 

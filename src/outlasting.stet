@@ -38,14 +38,14 @@ pub fn find(
   var found = Outlasting {}
   if questions.is_empty() { return found }
 
-  var listed = clashes.map(id => Set.of(solution.compared(id, logbook)))
+  var listed = clashes.map(id => Set.of(solution.contenders(id, logbook).map(it => it.measurement)))
   for recall in solution.recall(questions, logbook, limits) {
     found.residuals.extend(recall.residuals)
     if clashes.has(recall.place) { continue }
-    if reach.all_agree(recall.rivals.map(it => it.placement)) { continue }
+    if reach.all_agree(recall.contenders.map(it => it.placement)) { continue }
 
     found.doubted.extend(places_doubted_by(recall, solution, logbook))
-    measurements = Set.of(recall.rivals.map(it => it.measurement))
+    measurements = Set.of(recall.contenders.map(it => it.measurement))
     if listed.any(others => others.has_all(measurements)) { continue }
     listed.push(measurements)
     found.clashes.push(recall)
@@ -65,12 +65,12 @@ fn moves_in_dispute(
   var moves = Map<Item, List<Moment>>()
   for id in clashes.filter(id => solution.places[id].is_meeting) {
     item = solution.places[id].item
-    by_next_move = solution.rivals(id, logbook).group_by(rival => {
-      solution.timeline.next_move(item, logbook.measured(rival.measurement).taken_at)
+    by_next_move = solution.contenders(id, logbook).group_by(it => {
+      solution.timeline.next_move(item, logbook.measured(it.measurement).taken_at)
     })
 
-    for next_move, rivals in by_next_move {
-      if next_move is some(at) and not reach.all_agree(rivals.map(it => it.placement)) {
+    for next_move, contenders in by_next_move {
+      if next_move is some(at) and not reach.all_agree(contenders.map(it => it.placement)) {
         moves.get_or_insert(item, []).push(at)
       }
     }
@@ -156,14 +156,14 @@ fn traveling_with(
 // As with any clash across a move, that includes each place where one of its readings is in use.
 fn places_doubted_by(recall: Recall, solution: Solution, logbook: Logbook) -> List<PlaceId> {
   item = solution.places[recall.place].item
-  times = recall.rivals.map(it => logbook.measured(it.measurement).taken_at)
+  times = recall.contenders.map(it => logbook.measured(it.measurement).taken_at)
   var doubted: List<PlaceId> = [recall.place]
   if times.all(at => solution.timeline.carrier(item, at, times[0]) == ship) { return doubted }
 
   for id, place in solution.places {
     if place.item != item { continue }
     in_use = [place.position, place.direction].filter_map(fix => fix?.link?.proposal.measurement)
-    if recall.rivals.any(it => in_use.has(it.measurement)) { doubted.push(id) }
+    if recall.contenders.any(it => in_use.has(it.measurement)) { doubted.push(id) }
   }
 
   doubted

@@ -28,7 +28,7 @@ pub fn verdicts(
 ) -> Map<Size, Verdict> {
   var trials = List<Trial>()
   for place in solution.places {
-    for link in place.contenders() {
+    for link in place.contender_links() {
       metres = solution.residuals(link, logbook) else continue
       taken_at = link.proposal.taken_at
       trials.push(Trial {

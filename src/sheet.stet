@@ -2,11 +2,13 @@
 import format
 import json { Json }
 import ./checks { Comparison }
-import ./convention { Convention, Description, Gap, RoundedOffset, RoundedRotation }
+import ./convention {
+  Convention, Description, Gap, gap_between, Placement, RoundedOffset, RoundedRotation,
+}
 import ./entry { Kind }
 import ./fits { ListedFit }
 import ./mounts { Item }
-import ./solver { PlaceId, Rival }
+import ./solver { Contender, PlaceId }
 import ./survey { Frame, Status, Survey }
 
 pub data Sheet {
@@ -95,32 +97,46 @@ pub fn place_name(survey: Survey, id: PlaceId) -> PlaceName {
   PlaceName { item: survey.name(place.item), before: place.until }
 }
 
-pub data Clash { place: format.Flat<PlaceName>, measurements: List<Contender> }
+pub data Clash { place: format.Flat<PlaceName>, measurements: List<ListedContender> }
 
-// Where one measurement would put the item, and how far that is from its provisional position.
-pub data Contender { id: Text, by: Text, taken_at: Moment, result: Description, gap: Gap }
+// Where one measurement would put the item. The `gap` is from the position and the direction in
+// use. It's from the first that's listed to give one if the place lacks that part, or if the clash
+// shows only before a mount's move.
+pub data ListedContender { id: Text, by: Text, taken_at: Moment, result: Description, gap: Gap }
 
 fn clashes(survey: Survey, frame: Frame) -> List<Clash> {
   claim result.size == survey.clashes.size + survey.earlier_clashes.size
 
   found = survey.clashes.map(id => {
-    clash(survey, place_name(survey, id), survey.solution.rivals(id, survey.logbook), frame)
+    contenders = survey.solution.contenders(id, survey.logbook)
+    clash(survey, place_name(survey, id), contenders, survey.solution.placement(id), frame)
   })
 
   found + survey.earlier_clashes.map(recall => {
     name = PlaceName { ..place_name(survey, recall.place), before: recall.before }
-    clash(survey, name, recall.rivals, frame)
+    clash(survey, name, recall.contenders, none, frame)
   })
 }
 
-fn clash(survey: Survey, take name: PlaceName, rivals: [Rival], frame: Frame) -> Clash {
+fn clash(
+  survey: Survey,
+  take name: PlaceName,
+  contenders: [Contender],
+  in_use: Placement?,
+  frame: Frame,
+) -> Clash {
+  var baseline = in_use else contenders[0].placement
+  if baseline.turn is none {
+    baseline.turn = contenders.first_where(it => it.placement.turn is not none)?.placement.turn
+  }
+
   logbook = survey.logbook
-  measurements = rivals.map(rival => Contender {
-    id: logbook.id(rival.measurement),
-    by: logbook.records[rival.measurement].author,
-    taken_at: logbook.measured(rival.measurement).taken_at,
-    result: frame.describe(rival.placement),
-    gap: rival.gap,
+  measurements = contenders.map(it => ListedContender {
+    id: logbook.id(it.measurement),
+    by: logbook.records[it.measurement].author,
+    taken_at: logbook.measured(it.measurement).taken_at,
+    result: frame.describe(it.placement),
+    gap: gap_between(baseline, it.placement),
   })
 
   Clash { place: format.Flat(name), measurements }

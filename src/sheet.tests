@@ -1,7 +1,7 @@
 // The sheet that comes of drawn fieldwork, which mixes every kind of entry with moves.
 import error
 import ./chain
-import ./convention { gap_between, Offset, Rotation, ship_convention, Tolerance }
+import ./convention { Offset, Rotation, ship_convention, Tolerance }
 import ./entry { Entry, Fact }
 import ./export
 import ./fieldwork { Fieldwork }
@@ -99,7 +99,7 @@ test "good readings give the truth, and a blunder beside one is always a clash" 
       expect survey.solution.pose(id) is some(pose) and work.real.has_at(place.item, pose)
     }
 
-    links = place.contenders()
+    links = place.contender_links()
     from_good_marks = links.filter(link => {
       link.needs().all(needed => is_soundly_located(needed, survey, work))
     })
@@ -134,7 +134,7 @@ fn pending_places(survey: Survey) -> List<PlaceName> {
       references.all(reference => reference == 0 or not proposals[reference].is_empty())
     })
 
-    if survey.solution.rivals(id, survey.logbook).size < expected + place.visitors.size {
+    if survey.solution.contenders(id, survey.logbook).size < expected + place.visitors.size {
       found.push(place_name(survey, id))
     }
   }
@@ -222,7 +222,7 @@ test "measurements that once clashed are never let through without being compare
   after_each_entry(seed, (_, fact, _, survey) => {
     if fact is :withdrawal(_) { clashed.clear() }  // It may be all that located a reference.
     for item in survey.fitted_items() {
-      compared = survey.solution.rivals(item, survey.logbook).map(rival => rival.measurement)
+      compared = survey.solution.contenders(item, survey.logbook).map(it => it.measurement)
       if survey.clashes.has(item) { clashed.extend(compared) }
       if survey.status(item) != :located { continue }
       counting = survey.solution.places[item].links.map(link => link.proposal.measurement)

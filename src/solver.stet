@@ -14,7 +14,7 @@ part proofs/solver
 
 import error
 import json { Json }
-import ./convention { Gap, gap_between, Placement, Pose, Position }
+import ./convention { Placement, Pose, Position }
 import ./fitting
 import ./logbook { Checked, Logbook, Sighting }
 import ./mounts { Item, Leg, Shift, ship, Timeline }

@@ -1,5 +1,5 @@
 import random { Rng }
-import ./convention { Convention, ship_convention }
+import ./convention { Convention, Gap, gap_between, ship_convention }
 import ./entry { Entry }
 import ./model { item_count, Ship }
 import ./samples { checked, corrected, item, logbook_of, measured, moved, withdrawn }
@@ -183,7 +183,7 @@ test "a reading is applied as it was taken, if its mount wasn't measured when th
   // It's still compared with another that locates the item.
   other = measured("l2", "light", "mast", 2, [3.0, 0.0, -1.0])
   logbook = logbook_of(rigging() + entries + mast_moved_aft() + [other])
-  expect solve(logbook).candidates(logbook.item("light", "item"), logbook).size == 2
+  expect solve(logbook).contenders(logbook.item("light", "item"), logbook).size == 2
 }
 
 test "a detour around one place doesn't bring back an outdated reading of another" {

@@ -38,7 +38,10 @@ pub fn Survey.new(
   solution = solver.solve(logbook, limits)
   reach = Reach(tolerance)
   places = List.filled_by(solution.places.size, id => PlaceId(id))
-  clashes = places.filter(id => not reach.all_agree(solution.candidates(id, logbook)))
+  clashes = places.filter(id => {
+    not reach.all_agree(solution.contenders(id, logbook).map(it => it.placement))
+  })
+
   disputed = disputed_measurements(solution, clashes, logbook)
   earlier = outlasting.find(solution, clashes, reach, logbook, limits)
   verdicts = residuals.verdicts(solution, earlier.residuals, logbook, tolerance)
@@ -86,7 +89,9 @@ fn disputed_measurements(solution: Solution, clashes: [PlaceId], logbook: Logboo
 
   var disputed = Set<Size>()
   for id in clashes {
-    if solution.places[id].is_meeting { disputed.extend(solution.compared(id, logbook)) }
+    if solution.places[id].is_meeting {
+      disputed.extend(solution.contenders(id, logbook).map(it => it.measurement))
+    }
   }
 
   disputed
@@ -101,7 +106,7 @@ spec fn is_disputed(
   any id in clashes {
     solution.places.get(id) is some(place)
       and place.is_meeting
-      and solution.is_compared(measurement, id, logbook)
+      and solution.is_contender(measurement, id, logbook)
   }
 }
 

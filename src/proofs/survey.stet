@@ -94,7 +94,7 @@ pub proof fn nothing_final_comes_of_a_disagreement(
   claim survey.clashes.has(meeting) and not survey.is_undoubted(found.place)
 
   prove survey.clashes.has(meeting)
-  prove survey.solution.is_compared(first.proposal.measurement, meeting, survey.logbook)
+  prove survey.solution.is_contender(first.proposal.measurement, meeting, survey.logbook)
 }
 
 spec fn has_few_contenders(place: solver.Place) -> Bool {

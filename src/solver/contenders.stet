@@ -1,52 +1,53 @@
 // The readings that have to agree on where a place is.
 part of solver
 
-// Returns where each standing measurement and each visitor puts a place, leaving out any that lacks
-// a chain.
-pub fn Solution.candidates(self, id: PlaceId, logbook: Logbook) -> List<Placement> {
-  claim identical(result, @placements_given(@places[id], logbook))
+// A measurement, and where it puts a place.
+pub data Contender { measurement: Size, placement: Placement }
 
-  @places[id].contenders().filter_map(link => @placement_by(link, logbook))
+// A place's standing measurements, and then its visitors.
+pub fn Place.contender_links(self) -> List<Link> { @links + @visitors }
+
+// Has one for each of `contender_links` that can be applied, including those in use.
+pub fn Solution.contenders(self, id: PlaceId, logbook: Logbook) -> List<Contender> {
+  claim identical(result.map(it => it.placement), @placements_given(@places[id], logbook))
+  claim every measurement: Size {
+    (any it in result { it.measurement == measurement }) == @is_contender(measurement, id, logbook)
+  }
+
+  @contenders_among(@places[id].contender_links(), logbook)
+}
+
+fn Solution.contenders_among(self, links: [Link], logbook: Logbook) -> List<Contender> {
+  var found = List<Contender>()
+  for done, link in links {
+    invariant identical(
+      found.map(it => it.placement),
+      links[..done].filter_map(earlier => @placement_given(earlier, logbook)),
+    )
+
+    invariant every measurement: Size {
+      (any it in found { it.measurement == measurement })
+        == @is_applied_by(measurement, links[..done], logbook)
+    }
+
+    placement = @placement_by(link, logbook) else continue
+    found.push(Contender { measurement: link.proposal.measurement, placement })
+  }
+
+  found
 }
 
 pub spec fn Solution.placements_given(self, place: Place, logbook: Logbook) -> [Placement] {
   (place.links + place.visitors).filter_map(link => @placement_given(link, logbook))
 }
 
-// Returns the measurements that give a place its candidates.
-pub fn Solution.compared(self, id: PlaceId, logbook: Logbook) -> List<Size> {
-  claim every measurement: Size {
-    result.has(measurement) == @is_compared(measurement, id, logbook)
-  }
-
-  with_chains = @places[id].contenders().filter(link => @is_usable(link, logbook))
-  with_chains.map(link => link.proposal.measurement)
+pub spec fn Solution.is_contender(self, measurement: Size, id: PlaceId, logbook: Logbook) -> Bool {
+  @places.get(id) is some(place)
+    and @is_applied_by(measurement, place.links + place.visitors, logbook)
 }
 
-pub spec fn Solution.is_compared(self, measurement: Size, id: PlaceId, logbook: Logbook) -> Bool {
-  @places.get(id) is some(place) and any link in place.links + place.visitors {
+spec fn Solution.is_applied_by(self, measurement: Size, links: [Link], logbook: Logbook) -> Bool {
+  any link in links {
     link.proposal.measurement == measurement and @placement_given(link, logbook) is not none
   }
-}
-
-// Where one standing measurement puts a place, and how far that is from the parts in use.
-pub data Rival { measurement: Size, placement: Placement, gap: Gap }
-
-// Includes the measurements in use, and leaves out any whose reference isn't located. Visitors can
-// meet at a place that lacks a part, and then the first of them that gives it stands in.
-pub fn Solution.rivals(self, id: PlaceId, logbook: Logbook) -> List<Rival> {
-  @rivals_among(@places[id].contenders(), @placement(id), logbook)
-}
-
-fn Solution.rivals_among(self, links: [Link], shown: Placement?, logbook: Logbook) -> List<Rival> {
-  candidates = links.filter_map(link => @placement_by(link, logbook))
-  var in_use = shown else copy candidates.first() else return []
-  if in_use.turn is none {
-    in_use.turn = candidates.first_where(it => it.turn is not none)?.turn
-  }
-
-  links.filter_map(link => {
-    placement = try @placement_by(link, logbook)
-    Rival { measurement: link.proposal.measurement, placement, gap: gap_between(in_use, placement) }
-  })
 }

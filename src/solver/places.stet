@@ -63,9 +63,6 @@ pub fn Place.is_fixed_at_once(self) -> Bool {
   @position?.link?.proposal.entry == @direction?.link?.proposal.entry
 }
 
-// All that has to agree on where the place is.
-pub fn Place.contenders(self) -> List<Link> { @links + @visitors }
-
 pub spec fn Place.for_position(self) -> [Proposal] {
   @links.map(link => link.proposal)[..min(@position_links, @links.size)]
 }

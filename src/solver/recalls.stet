@@ -8,7 +8,7 @@ pub data Question { place: PlaceId, before: Moment }
 pub data Recall {
   place: PlaceId,
   before: Moment,
-  rivals: List<Rival>,
+  contenders: List<Contender>,
   residuals: List<(Size, List<F64>)>,  // by the fit's position
 }
 
@@ -54,7 +54,7 @@ fn Solution.recalled(self, place: PlaceId, meeting: Meeting, logbook: Logbook) -
   Recall {
     place,
     before: next_move else panic("a question is about an earlier place"),
-    rivals: @rivals_among(links, none, logbook),
+    contenders: @contenders_among(links, logbook),
     residuals: links.filter_map(link => (link.proposal.measurement, try @residuals(link, logbook))),
   }
 }
