@@ -70,9 +70,8 @@ pub fn export(survey: Survey, frame: Frame) -> Export {
   comparisons = checks.compare_all(survey)
   failed = comparisons.filter(comparison => comparison.outcome == :failed)
   waiting = comparisons.filter(comparison => comparison.outcome == :waiting)
-  clashing_places = survey.clashes + survey.earlier_clashes.map(recall => recall.place)
-  clashing = clashing_places.map(id => survey.solution.places[id].item)
-  failed_fits = survey.failed_fits()
+  clashing = survey.disagreements.listed_clashes().map(it => survey.solution.places[it.place].item)
+  failed_fits = survey.disagreements.failed_fits(survey.solution)
   has_disagreement = not clashing.is_empty() or not failed_fits.is_empty()
   if has_disagreement
       or not unsettled.is_empty()

@@ -189,8 +189,8 @@ test "an origin is unsettled exactly when its chain has a step that's in doubt" 
   failed = listed.fits.filter(fit => fit.outcome == :failed).map(fit => fit.id)
   var places = listed.clashes.map(it => it.place.value) + listed.pending.map(it => it.place.value)
   var disputed = List<Text>()
-  for index, id in survey.clashes {
-    if survey.solution.places[id].is_meeting {
+  for index, clash in survey.disagreements.listed_clashes() {
+    if clash.only_before is none and survey.solution.places[clash.place].is_meeting {
       disputed.extend(listed.clashes[index].measurements.map(it => it.id))
     }
   }

@@ -4,27 +4,21 @@
 // mark is in use, and so shift what was read from that mark until it agrees with the rest. Where
 // either may have happened, the readings are compared again as they were before the move.
 import ./agreement { Reach }
+import ./disagreements { Clash }
 import ./logbook { Logbook }
-import ./mounts { Item, ship }
+import ./mounts { Item }
 import ./solver { Limits, Link, Place, PlaceId, Question, Recall, Solution }
 
-// `clashes` leaves out those that are listed already, though `doubted` has their places too.
-// `residuals` has each time that a fit was made.
-pub data Outlasting {
-  clashes: List<Recall> = [],
-  doubted: Set<PlaceId> = Set(),
-  residuals: List<(Size, List<F64>)> = [],
-}
-
-// `clashes` has the places whose readings disagree as they are.
-pub fn find(
+// Compares readings again from before each move that's suspect. `clashes` has those that show in
+// the solution as it is.
+pub fn recalls(
   solution: Solution,
-  clashes: [PlaceId],
+  clashes: [Clash],
   reach: Reach,
   logbook: Logbook,
   limits: Limits,
-) -> Outlasting {
-  if logbook.moves().is_empty() { return Outlasting {} }
+) -> List<Recall> {
+  if logbook.moves().is_empty() { return [] }
 
   disputes = moves_in_dispute(solution, clashes, reach, logbook)
   marks = solution.places.map(place => Mark(place, solution, disputes))
@@ -35,37 +29,22 @@ pub fn find(
     }
   }
 
-  var found = Outlasting {}
-  if questions.is_empty() { return found }
-
-  var listed = clashes.map(id => Set.of(solution.contenders(id, logbook).map(it => it.measurement)))
-  for recall in solution.recall(questions, logbook, limits) {
-    found.residuals.extend(recall.residuals)
-    if clashes.has(recall.place) { continue }
-    if reach.all_agree(recall.contenders.map(it => it.placement)) { continue }
-
-    found.doubted.extend(places_doubted_by(recall, solution, logbook))
-    measurements = Set.of(recall.contenders.map(it => it.measurement))
-    if listed.any(others => others.has_all(measurements)) { continue }
-    listed.push(measurements)
-    found.clashes.push(recall)
-  }
-
-  found
+  if questions.is_empty() { [] } else { solution.recall(questions, logbook, limits) }
 }
 
 // Returns the moves that took each item along just after two of its readings had clashed. This
 // finds them even if a later reading has displaced those two.
 fn moves_in_dispute(
   solution: Solution,
-  clashes: [PlaceId],
+  clashes: [Clash],
   reach: Reach,
   logbook: Logbook,
 ) -> Map<Item, List<Moment>> {
   var moves = Map<Item, List<Moment>>()
-  for id in clashes.filter(id => solution.places[id].is_meeting) {
-    item = solution.places[id].item
-    by_next_move = solution.contenders(id, logbook).group_by(it => {
+  for clash in clashes {
+    if not clash.is_across_move { continue }
+    item = solution.places[clash.place].item
+    by_next_move = clash.contenders.group_by(it => {
       solution.timeline.next_move(item, logbook.measured(it.measurement).taken_at)
     })
 
@@ -151,20 +130,4 @@ fn traveling_with(
   }
 
   found.keys()
-}
-
-// As with any clash across a move, that includes each place where one of its readings is in use.
-fn places_doubted_by(recall: Recall, solution: Solution, logbook: Logbook) -> List<PlaceId> {
-  item = solution.places[recall.place].item
-  times = recall.contenders.map(it => logbook.measured(it.measurement).taken_at)
-  var doubted: List<PlaceId> = [recall.place]
-  if times.all(at => solution.timeline.carrier(item, at, times[0]) == ship) { return doubted }
-
-  for id, place in solution.places {
-    if place.item != item { continue }
-    in_use = [place.position, place.direction].filter_map(fix => fix?.link?.proposal.measurement)
-    if recall.contenders.any(it => in_use.has(it.measurement)) { doubted.push(id) }
-  }
-
-  doubted
 }

@@ -2,13 +2,12 @@
 import format
 import json { Json }
 import ./checks { Comparison }
-import ./convention {
-  Convention, Description, Gap, gap_between, Placement, RoundedOffset, RoundedRotation,
-}
+import ./convention { Convention, Description, Gap, gap_between, RoundedOffset, RoundedRotation }
+import ./disagreements { Clash }
 import ./entry { Kind }
 import ./fits { ListedFit }
 import ./mounts { Item }
-import ./solver { Contender, PlaceId }
+import ./solver { PlaceId }
 import ./survey { Frame, Status, Survey }
 
 pub data Sheet {
@@ -17,7 +16,7 @@ pub data Sheet {
   origin: Text?,
   convention: Convention,
   items: List<Row>,
-  clashes: List<Clash>,
+  clashes: List<ListedClash>,
   pending: List<Pending>,
   checks: List<Comparison>,
   fits: List<ListedFit>,
@@ -36,7 +35,7 @@ pub fn sheet(survey: Survey, frame: Frame) -> Sheet {
     origin: frame.origin.map(origin => Text(survey.name(origin))),
     convention: frame.convention,
     items: survey.fitted_items().map(item => row(survey, item, frame)),
-    clashes: clashes(survey, frame),
+    clashes: survey.disagreements.listed_clashes().map(it => list_clash(survey, it, frame)),
     pending: pending(survey),
     checks: checks.compare_all(survey),
     fits: fits.list_all(survey),
@@ -97,41 +96,14 @@ pub fn place_name(survey: Survey, id: PlaceId) -> PlaceName {
   PlaceName { item: survey.name(place.item), before: place.until }
 }
 
-pub data Clash { place: format.Flat<PlaceName>, measurements: List<ListedContender> }
+pub data ListedClash { place: format.Flat<PlaceName>, measurements: List<ListedContender> }
 
-// Where one measurement would put the item. The `gap` is from the position and the direction in
-// use. It's from the first that's listed to give one if the place lacks that part, or if the clash
-// shows only before a mount's move.
+// Where one measurement would put the item, and how far that is from `Clash.baseline`.
 pub data ListedContender { id: Text, by: Text, taken_at: Moment, result: Description, gap: Gap }
 
-fn clashes(survey: Survey, frame: Frame) -> List<Clash> {
-  claim result.size == survey.clashes.size + survey.earlier_clashes.size
-
-  found = survey.clashes.map(id => {
-    contenders = survey.solution.contenders(id, survey.logbook)
-    clash(survey, place_name(survey, id), contenders, survey.solution.placement(id), frame)
-  })
-
-  found + survey.earlier_clashes.map(recall => {
-    name = PlaceName { ..place_name(survey, recall.place), before: recall.before }
-    clash(survey, name, recall.contenders, none, frame)
-  })
-}
-
-fn clash(
-  survey: Survey,
-  take name: PlaceName,
-  contenders: [Contender],
-  in_use: Placement?,
-  frame: Frame,
-) -> Clash {
-  var baseline = in_use else contenders[0].placement
-  if baseline.turn is none {
-    baseline.turn = contenders.first_where(it => it.placement.turn is not none)?.placement.turn
-  }
-
-  logbook = survey.logbook
-  measurements = contenders.map(it => ListedContender {
+fn list_clash(survey: Survey, clash: Clash, frame: Frame) -> ListedClash {
+  (logbook, baseline) = (survey.logbook, clash.baseline(survey.solution))
+  measurements = clash.contenders.map(it => ListedContender {
     id: logbook.id(it.measurement),
     by: logbook.records[it.measurement].author,
     taken_at: logbook.measured(it.measurement).taken_at,
@@ -139,7 +111,8 @@ fn clash(
     gap: gap_between(baseline, it.placement),
   })
 
-  Clash { place: format.Flat(name), measurements }
+  name = PlaceName { ..place_name(survey, clash.place), before: clash.before(survey.solution) }
+  ListedClash { place: format.Flat(name), measurements }
 }
 
 // A measurement of a located place that can't be compared with the one in use.

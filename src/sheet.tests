@@ -88,6 +88,11 @@ fn is_soundly_located(given: Part, survey: Survey, work: Fieldwork) -> Bool {
   fix.link is not some(link) or is_sound(link, survey, work)
 }
 
+// Whether the place's readings disagree as they are, and not only before a mount's move.
+fn has_clash(survey: Survey, id: PlaceId) -> Bool {
+  survey.disagreements.listed_clashes().any(it => it.place == id and it.only_before is none)
+}
+
 test "good readings give the truth, and a blunder beside one is always a clash" (
   seed: u64,
   conventions: [Convention; 3],
@@ -105,8 +110,8 @@ test "good readings give the truth, and a blunder beside one is always a clash" 
     })
 
     good = from_good_marks.count(link => is_sound(link, survey, work))
-    if good == links.size { expect not survey.clashes.has(id) }
-    if 0 < good < from_good_marks.size { expect survey.clashes.has(id) }
+    if good == links.size { expect not has_clash(survey, id) }
+    if 0 < good < from_good_marks.size { expect has_clash(survey, id) }
   }
 
   for index, comparison in checks.compare_all(survey) {
@@ -145,8 +150,9 @@ fn pending_places(survey: Survey) -> List<PlaceName> {
 // The measurements that the sheet lists in a clash across a mount's move.
 fn disputed(survey: Survey, shown: Sheet) -> List<Text> {
   var ids = List<Text>()
-  for index, id in survey.clashes {
-    if survey.solution.places[id].visitors.is_empty() { continue }
+  for index, clash in survey.disagreements.listed_clashes() {
+    has_visitors = not survey.solution.places[clash.place].visitors.is_empty()
+    if clash.only_before is not none or not has_visitors { continue }
     ids.extend(shown.clashes[index].measurements.map(it => it.id))
   }
 
@@ -223,7 +229,7 @@ test "measurements that once clashed are never let through without being compare
     if fact is :withdrawal(_) { clashed.clear() }  // It may be all that located a reference.
     for item in survey.fitted_items() {
       compared = survey.solution.contenders(item, survey.logbook).map(it => it.measurement)
-      if survey.clashes.has(item) { clashed.extend(compared) }
+      if has_clash(survey, item) { clashed.extend(compared) }
       if survey.status(item) != :located { continue }
       counting = survey.solution.places[item].links.map(link => link.proposal.measurement)
       expect counting.all(measurement => compared.has(measurement) or not clashed.has(measurement))

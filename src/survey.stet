@@ -5,22 +5,18 @@ import error
 import json { Json }
 import ./agreement { Reach }
 import ./convention { Convention, Description, Placement, Pose, Tolerance }
+import ./disagreements { are_clashes_of, Disagreements, shows_clash }
 import ./entry { Settlement }
 import ./logbook { Logbook }
 import ./mounts { Item, ship }
-import ./outlasting
-import ./residuals { Verdict }
-import ./solver { direction_of, Limits, Link, Part, PlaceId, position_of, Recall, Solution }
+import ./solver { direction_of, Limits, Link, Part, PlaceId, position_of, Solution }
 import ./standing { Proposal }
 
 pub type Survey {
   pub readonly logbook: Logbook,
   pub readonly tolerance: Tolerance,
   pub readonly solution: Solution,
-  pub readonly clashes: List<PlaceId>,
-  pub readonly earlier_clashes: List<Recall>,  // those that show only before a mount's move
-  pub readonly verdicts: Map<Size, Verdict>,   // by the fit's position
-  clashed_earlier: Set<PlaceId>,
+  pub readonly disagreements: Disagreements,
   provisional: Set<Part>,
 }
 
@@ -36,87 +32,28 @@ pub fn Survey.new(
   claim if succeeds { result.is_worked_out() }
 
   solution = solver.solve(logbook, limits)
-  reach = Reach(tolerance)
-  places = List.filled_by(solution.places.size, id => PlaceId(id))
-  clashes = places.filter(id => {
-    not reach.all_agree(solution.contenders(id, logbook).map(it => it.placement))
-  })
-
-  disputed = disputed_measurements(solution, clashes, logbook)
-  earlier = outlasting.find(solution, clashes, reach, logbook, limits)
-  verdicts = residuals.verdicts(solution, earlier.residuals, logbook, tolerance)
-  var survey = Survey {
-    logbook,
-    tolerance,
-    solution,
-    clashes,
-    earlier_clashes: earlier.clashes,
-    verdicts,
-    clashed_earlier: earlier.doubted,
-    provisional: Set(),
-  }
-
-  doubted = places.filter(id => survey.doubts(id, disputed))
-  prove every id in 0..places.size { places[id] == id and places.has(id) }
-  prove every id in 0..places.size { doubted.has(id) == survey.has_own_doubt(id) }
-
-  survey.provisional = survey.solution.resting_on(doubted)
-  prove every id in 0..places.size { doubted.has(id) == survey.has_own_doubt(id) }
+  disagreements = Disagreements(solution, logbook, tolerance, limits)
+  var survey = Survey { logbook, tolerance, solution, disagreements, provisional: Set() }
+  survey.provisional = survey.solution.resting_on(survey.doubted_places())
   survey
 }
 
-fn Survey.doubts(self, id: PlaceId, disputed: Set<Size>) -> Bool {
-  proved require every measurement: Size {
-    disputed.has(measurement) == is_disputed(measurement, @solution, @clashes, @logbook)
-  }
+fn Survey.doubted_places(self) -> List<PlaceId> {
+  claim every id in 0..@solution.places.size { result.has(id) == @has_own_doubt(id) }
 
-  claim result == @has_own_doubt(id)
-
-  place = @solution.places[id]
-  @clashes.has(id)
-    or @clashed_earlier.has(id)
-    or place.links.any(link => @verdicts.get(link.proposal.measurement)?.has_failed == true)
-    or (place.position?.link is some(link) and disputed.has(link.proposal.measurement))
-    or (place.direction?.link is some(link) and disputed.has(link.proposal.measurement))
-    or place.links_to_compare().any(link => @solution.is_pending(link, @logbook))
+  contradicted = @disagreements.doubted_places(@solution)
+  places = List.filled_by(@solution.places.size, id => PlaceId(id))
+  prove every id in 0..places.size { places[id] == id and places.has(id) }
+  places.filter(id => contradicted.has(id) or @has_pending(id))
 }
 
-// A clash across a mount's move is listed at one place, but its measurements locate others too.
-fn disputed_measurements(solution: Solution, clashes: [PlaceId], logbook: Logbook) -> Set<Size> {
-  claim every measurement: Size {
-    result.has(measurement) == is_disputed(measurement, solution, clashes, logbook)
-  }
-
-  var disputed = Set<Size>()
-  for id in clashes {
-    if solution.places[id].is_meeting {
-      disputed.extend(solution.contenders(id, logbook).map(it => it.measurement))
-    }
-  }
-
-  disputed
-}
-
-spec fn is_disputed(
-  measurement: Size,
-  solution: Solution,
-  clashes: [PlaceId],
-  logbook: Logbook,
-) -> Bool {
-  any id in clashes {
-    solution.places.get(id) is some(place)
-      and place.is_meeting
-      and solution.is_contender(measurement, id, logbook)
-  }
+fn Survey.has_pending(self, id: PlaceId) -> Bool {
+  @solution.places[id].links_to_compare().any(link => @solution.is_pending(link, @logbook))
 }
 
 pub spec fn Survey.is_worked_out(self) -> Bool {
   @solution.solves(@logbook)
-    and (every id, place in @solution.places {
-      place.links.size + place.visitors.size > 200
-        or @clashes.has(id)
-          != Reach(@tolerance).each_pair_agrees(@solution.placements_given(place, @logbook))
-    })
+    and are_clashes_of(@disagreements.clashes, @solution, @logbook, Reach(@tolerance))
     and every given: Part {
       given.place >= @solution.places.size
         or @provisional.has(given)
@@ -124,33 +61,17 @@ pub spec fn Survey.is_worked_out(self) -> Bool {
     }
 }
 
-// Whether a place's own measurements clash or did before a mount's move, one of them is pending or
-// is a failed fit, or one in use is in a clash across a mount's move.
+// Whether a disagreement puts the place in doubt, or one of its measurements is pending.
 pub spec fn Survey.has_own_doubt(self, id: PlaceId) -> Bool {
-  @clashes.has(id)
-    or @clashed_earlier.has(id)
-    or (@solution.places.get(id) is some(place)
-      and any link in place.links { @has_failed(link.proposal.measurement) })
-    or (@solution.places.get(id)?.position?.link is some(in_use)
-      and is_disputed(in_use.proposal.measurement, @solution, @clashes, @logbook))
-    or (@solution.places.get(id)?.direction?.link is some(in_use)
-      and is_disputed(in_use.proposal.measurement, @solution, @clashes, @logbook))
+  @disagreements.puts_in_doubt(id, @solution)
     or (@solution.places.get(id) is some(place) and any link in place.links_to_compare() {
       @solution.placement_given(link, @logbook) is none and not @solution.starts_from_nowhere(link)
     })
 }
 
-pub spec fn Survey.has_failed(self, fit: Size) -> Bool { @verdicts.get(fit)?.has_failed == true }
-
-// Returns the positions of the fits that the sheet lists as failed.
-pub fn Survey.failed_fits(self) -> List<Size> {
-  @solution.fits.filter(fit => @verdicts.get(fit)?.has_failed == true)
-}
-
 pub spec fn Survey.has_no_disagreement(self) -> Bool {
-  @clashes.is_empty()
-    and @earlier_clashes.is_empty()
-    and every fit in @solution.fits { not @has_failed(fit) }
+  @disagreements.clashes.is_empty()
+    and every fit in @solution.fits { not @disagreements.has_failed(fit) }
 }
 
 // Refuses a settlement across the item's own move, or one that keeps a measurement over another

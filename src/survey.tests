@@ -204,7 +204,7 @@ test "a description that's entered beside the sensor's own measurements changes 
     for mark in [ship] + located {
       if mark == sensor { continue }
       after = survey_of(real.entries + [as_described(real, sensor, mark)])
-      expect after.clashes.is_empty()
+      expect after.disagreements.clashes.is_empty()
       makes_loop = is_found_from(before, mark, sensor) and was_carried(before, sensor)
       for item in located {
         if makes_loop and after.status(item) == :waiting { continue }  // See the next test.

@@ -19,7 +19,7 @@ pub proof fn nothing_exported_rests_on_a_doubt(survey: Survey, frame: Frame, pat
   // In particular, no step of the way is a failed fit.
   claim every given in path {
     solver.fix_of(given, survey.solution.places)?.link is not some(link)
-      or not survey.has_failed(link.proposal.measurement)
+      or not survey.disagreements.has_failed(link.proposal.measurement)
   }
 
   prove every step in 0..path.size { survey.is_certain(path[step]) }

@@ -64,6 +64,8 @@ pub proof fn undoubted_links_agree(survey: Survey, id: PlaceId) {
   }
 
   placements = survey.solution.placements_given(place, survey.logbook)
+  prove not shows_clash(id, survey.disagreements.clashes)
+  prove Reach(survey.tolerance).each_pair_agrees(placements)
   prove every link in place.links {
     survey.solution.placement_given(link, survey.logbook) is not some(placement)
       or any at in 0..placements.size { identical(placements[at], placement) }
@@ -91,9 +93,9 @@ pub proof fn nothing_final_comes_of_a_disagreement(
   require solver.fix_of(found, survey.solution.places)?.link?.proposal.measurement
     == first.proposal.measurement
 
-  claim survey.clashes.has(meeting) and not survey.is_undoubted(found.place)
+  claim shows_clash(meeting, survey.disagreements.clashes) and not survey.is_undoubted(found.place)
 
-  prove survey.clashes.has(meeting)
+  prove shows_clash(meeting, survey.disagreements.clashes)
   prove survey.solution.is_contender(first.proposal.measurement, meeting, survey.logbook)
 }
 
