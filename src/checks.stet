@@ -28,13 +28,18 @@ pub data Comparison {
 pub Comparison is Json
 
 pub fn compare_all(survey: Survey) -> List<Comparison> {
-  claim result.size == survey.solution.check_ends.size
-  claim every index, ends in survey.solution.check_ends {
-    (result[index].outcome == :failed) == is_contradicted(survey, ends)
-      and (result[index].outcome == :passed) == is_confirmed(survey, ends)
-  }
+  claim are_comparisons_of(result, survey)
 
   survey.solution.check_ends.map(ends => compare(survey, ends))
+}
+
+// There's one for each check, with the right outcome.
+pub spec fn are_comparisons_of(comparisons: [Comparison], survey: Survey) -> Bool {
+  comparisons.size == survey.solution.check_ends.size
+    and every index, ends in survey.solution.check_ends {
+      (comparisons[index].outcome == :failed) == is_contradicted(survey, ends)
+        and (comparisons[index].outcome == :passed) == is_confirmed(survey, ends)
+    }
 }
 
 pub spec fn is_contradicted(survey: Survey, ends: CheckEnds) -> Bool {

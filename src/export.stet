@@ -35,17 +35,6 @@ pub data Sensor {
   chain: List<Step>,
 }
 
-// What has to be put right first.
-pub data NotReady {
-  unsettled_items: List<Text>,
-  clashing_items: List<Text>,
-  failed_fits: List<Text>,
-  failed_checks: List<Text>,
-  waiting_checks: List<Text>,
-}
-
-pub NotReady is Json
-
 pub fn export(survey: Survey, frame: Frame) -> Export {
   // Offsets are refused only when something has to be put right, and always then.
   claim succeeds == is_ready(survey, frame)
@@ -59,34 +48,10 @@ pub fn export(survey: Survey, frame: Frame) -> Export {
       and every check in result.checks { check.outcome == :passed }
   }
 
-  equipment = survey.equipment()
-  var needed = copy equipment
-  needed.push_unique(frame.reference)
-  var unsettled = needed.filter(item => survey.status(item) != :located)
-  if survey.unsettled_origin(frame) is some(origin) { unsettled.push_unique(origin) }
-  prove unsettled.is_empty()
-    == (survey.has_certain_origin(frame) and every item in needed { survey.is_final(item) })
-
   comparisons = checks.compare_all(survey)
-  failed = comparisons.filter(comparison => comparison.outcome == :failed)
-  waiting = comparisons.filter(comparison => comparison.outcome == :waiting)
-  clashing = survey.disagreements.listed_clashes().map(it => survey.solution.places[it.place].item)
-  failed_fits = survey.disagreements.failed_fits(survey.solution)
-  has_disagreement = not clashing.is_empty() or not failed_fits.is_empty()
-  if has_disagreement
-      or not unsettled.is_empty()
-      or not failed.is_empty()
-      or not waiting.is_empty() {
-    fail NotReady {
-      unsettled_items: unsettled.map(item => Text(survey.name(item))),
-      clashing_items: Set.of(clashing).keys().map(item => Text(survey.name(item))),
-      failed_fits: failed_fits.map(fit => Text(survey.logbook.id(fit))),
-      failed_checks: failed.map(comparison => comparison.id),
-      waiting_checks: waiting.map(comparison => comparison.id),
-    }
-  }
+  if reasons_to_refuse(survey, frame, comparisons) is some(reasons) { fail reasons }
 
-  sensors = equipment.map(item => sensor(survey, item, frame))
+  sensors = survey.equipment().map(item => sensor(survey, item, frame))
   reference_chain = chain.chain(survey, frame.reference, frame)
   origin_chain = frame.origin.map(origin => chain.origin_chain(survey, origin, frame))
   var conventions = Map<Text, Convention>()
@@ -108,15 +73,6 @@ pub fn export(survey: Survey, frame: Frame) -> Export {
   }
 }
 
-// proofs/export.stet follows this through to the measurements in each chain.
-spec fn is_ready(survey: Survey, frame: Frame) -> Bool {
-  survey.has_no_disagreement()
-    and survey.is_final(frame.reference)
-    and survey.has_certain_origin(frame)
-    and (every item: Item { not survey.is_in_service(item) or survey.is_final(item) })
-    and every ends in survey.solution.check_ends { checks.is_confirmed(survey, ends) }
-}
-
 fn sensor(survey: Survey, item: Item, frame: Frame) -> Sensor {
   claim result.rotation is none or survey.solution.places[item].direction is not none
 
@@ -136,4 +92,68 @@ fn add_conventions(edit conventions: Map<Text, Convention>, steps: [Step], surve
     name = step.reading?.convention else step.convention else panic("a step is a reading or a fit")
     conventions[name] = survey.logbook.convention(name) catch _ { panic("its entry was accepted") }
   }
+}
+
+// ## What stops an export
+
+// What has to be put right first.
+pub data NotReady {
+  unsettled_items: List<Text>,
+  clashing_items: List<Text>,
+  failed_fits: List<Text>,
+  failed_checks: List<Text>,
+  waiting_checks: List<Text>,
+}
+
+pub NotReady is Json
+
+// Returns none if every list would be empty.
+fn reasons_to_refuse(survey: Survey, frame: Frame, comparisons: [Comparison]) -> NotReady? {
+  proved require checks.are_comparisons_of(comparisons, survey)
+
+  claim (result is none) == is_ready(survey, frame)
+
+  clashes = survey.disagreements.listed_clashes()
+  clashing = Set.of(clashes.map(clash => survey.solution.places[clash.place].item)).keys()
+  failed_fits = survey.disagreements.failed_fits(survey.solution)
+  reasons = NotReady {
+    unsettled_items: unsettled_items(survey, frame).map(item => Text(survey.name(item))),
+    clashing_items: clashing.map(item => Text(survey.name(item))),
+    failed_fits: failed_fits.map(fit => Text(survey.logbook.id(fit))),
+    failed_checks: comparisons.filter(it => it.outcome == :failed).map(it => it.id),
+    waiting_checks: comparisons.filter(it => it.outcome == :waiting).map(it => it.id),
+  }
+
+  if reasons.is_empty() { none } else { reasons }
+}
+
+fn NotReady.is_empty(self) -> Bool {
+  @unsettled_items.is_empty()
+    and @clashing_items.is_empty()
+    and @failed_fits.is_empty()
+    and @failed_checks.is_empty()
+    and @waiting_checks.is_empty()
+}
+
+// Returns those of the equipment, the reference and the origin that aren't final.
+fn unsettled_items(survey: Survey, frame: Frame) -> List<Item> {
+  claim result.is_empty()
+    == (survey.is_final(frame.reference)
+      and survey.has_certain_origin(frame)
+      and every item: Item { not survey.is_in_service(item) or survey.is_final(item) })
+
+  var needed = survey.equipment()
+  needed.push_unique(frame.reference)
+  var unsettled = needed.filter(item => survey.status(item) != :located)
+  if survey.unsettled_origin(frame) is some(origin) { unsettled.push_unique(origin) }
+  unsettled
+}
+
+// proofs/export.stet follows this through to the measurements in each chain.
+spec fn is_ready(survey: Survey, frame: Frame) -> Bool {
+  survey.has_no_disagreement()
+    and survey.is_final(frame.reference)
+    and survey.has_certain_origin(frame)
+    and (every item: Item { not survey.is_in_service(item) or survey.is_final(item) })
+    and every ends in survey.solution.check_ends { checks.is_confirmed(survey, ends) }
 }
