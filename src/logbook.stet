@@ -128,7 +128,7 @@ fn Logbook.declare(edit self, name: Str, declaration: entry.Declaration) {
 }
 
 fn Logbook.amend(edit self, amendment: entry.Amendment) {
-  item = @fitted_item(amendment.item, "item")
+  item = @item_except_ship(amendment.item, "item")
   if amendment.mount is some(mount) { @items[item].first_mount = @other_item(mount, item, "mount") }
   if amendment.kind is some(kind) { @items[item].kind = kind }
   if amendment.is_retired is some(is_retired) { @items[item].is_retired = is_retired }
@@ -137,7 +137,7 @@ fn Logbook.amend(edit self, amendment: entry.Amendment) {
 fn Logbook.measure(edit self, position: Size, measurement: entry.Measurement, now: Moment) {
   taken_at = measurement.taken_at
   check_not_ahead(taken_at, now, "taken_at")
-  item = @fitted_item(measurement.item, "item")
+  item = @item_except_ship(measurement.item, "item")
   sighting: Sighting = :seen_from(
     @other_item(measurement.reference, item, "reference"),
     @convention(measurement.convention).placement(measurement.offset, measurement.rotation),
@@ -148,7 +148,7 @@ fn Logbook.measure(edit self, position: Size, measurement: entry.Measurement, no
 
 fn Logbook.add_fit(edit self, position: Size, fit: entry.Fit, now: Moment) {
   check_not_ahead(fit.taken_at, now, "taken_at")
-  item = @fitted_item(fit.item, "item")
+  item = @item_except_ship(fit.item, "item")
   points = @points(item, fit.points, @convention(fit.convention))
   @propose(position, Measured { item, taken_at: fit.taken_at, sighting: :fitted_to(points) }, [])
 }
@@ -255,7 +255,7 @@ fn Logbook.settle(edit self, position: Size, settlement: entry.Settlement) {
 }
 
 fn Logbook.add_move(edit self, position: Size, move: entry.Move, now: Moment) {
-  item = @fitted_item(move.item, "item")
+  item = @item_except_ship(move.item, "item")
   onto: Item? = if move.onto is some(mount) { @other_item(mount, item, "onto") } else { none }
   check_not_ahead(move.moved_at, now, "moved_at")
   check_quota(@all_moves.size, max_moves, "moves")
@@ -373,7 +373,7 @@ pub fn Logbook.item(self, name: Str, field: Str) -> Item {
   @find_item(name) else fail invalid(field, "isn't an item on this vessel")
 }
 
-fn Logbook.fitted_item(self, name: Str, field: Str) -> Item {
+fn Logbook.item_except_ship(self, name: Str, field: Str) -> Item {
   if name == ship_name { fail invalid(field, "can't be the ship itself") }
   @item(name, field)
 }

@@ -947,6 +947,14 @@ fn set_up_customer(name: Str) -> Customer {
     measured("{name}-3", name, "ship", 3, [4.0, 4.0, 0.0]),
     corrected("{name}-fix", "{name}-3", "ship", [5.0, 4.0, 0.0]),
     checked("{name}-check", name, "ship", 4, 5.0),
+    item("{name}-mark", "ship", :mark),
+    point("{name}-4", "{name}-mark", "ship", 4, [3.0, 0.0, 0.0]),
+    item("{name}-station", "ship", :mark),
+    fitted("{name}-fit", "{name}-station", 4, [
+      sight("ship", 0.0, 0.0, 2.0),
+      sight("{name}-mark", 3.0, 0.0, 2.0),
+      sight(name, 3.0, 4.0, 2.0),
+    ]),
   ]
 
   expect upload(surveyor, vessel, survey).status() == 200

@@ -201,7 +201,7 @@ test "an origin is unsettled exactly when its chain has a step that's in doubt" 
     }
   }
 
-  for origin in survey.fitted_items().filter(it => survey.solution.position(it) is not none) {
+  for origin in survey.items_except_ship().filter(it => survey.solution.position(it) is not none) {
     frame = survey.frame("ship", "ship", name(origin))
     has_doubt = chain.origin_chain(survey, origin, frame).any(step => {
       places.has(step.place.value) or disputed.has(step.measurement)

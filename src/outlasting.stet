@@ -20,11 +20,11 @@ pub fn recalls(
 ) -> List<Recall> {
   if logbook.moves().is_empty() { return [] }
 
-  disputes = moves_in_dispute(solution, clashes, reach, logbook)
-  marks = solution.places.map(place => Mark(place, solution, disputes))
+  after_clashes = moves_after_clashes(solution, clashes, reach, logbook)
+  exposures = solution.places.map(place => Exposure(place, solution, after_clashes))
   var questions = List<Question>()
   for id, place in solution.places {
-    for before in reverse suspect_moves(place, solution, marks, logbook) {
+    for before in reverse suspect_moves(place, solution, exposures, logbook) {
       questions.push(Question { place: id, before })
     }
   }
@@ -34,7 +34,7 @@ pub fn recalls(
 
 // Returns the moves that took each item along just after two of its readings had clashed. This
 // finds them even if a later reading has displaced those two.
-fn moves_in_dispute(
+fn moves_after_clashes(
   solution: Solution,
   clashes: [Clash],
   reach: Reach,
@@ -60,20 +60,25 @@ fn moves_in_dispute(
 
 // What a move could change about a place, for whatever is read from it. Another of its readings can
 // take over when a carry lengthens a chain, so `carried_at` has each move that began one.
-data Mark {
+// `clashed_before` has the moves that came just after two of the item's readings had clashed.
+data Exposure {
   needs: List<PlaceId>,
   has_choice: Bool,
   carried_at: List<Moment>,
-  disputed_at: List<Moment>,
+  clashed_before: List<Moment>,
 }
 
-fn Mark.new(place: Place, solution: Solution, disputes: Map<Item, List<Moment>>) -> Mark {
+fn Exposure.new(
+  place: Place,
+  solution: Solution,
+  after_clashes: Map<Item, List<Moment>>,
+) -> Exposure {
   carries = place.links.flat_map(link => link.carries)
-  Mark {
+  Exposure {
     needs: places_needed(place.links),
     has_choice: go_different_ways(place.links.filter(it => it.proposal.taken_at < place.since)),
     carried_at: Set.of(carries.filter_map(carry => solution.places[carry.from].until)).keys(),
-    disputed_at: disputes.get(place.item) else [],
+    clashed_before: after_clashes.get(place.item) else [],
   }
 }
 
@@ -85,12 +90,12 @@ fn go_different_ways(links: [Link]) -> Bool {
   links.any(link => link.origin != links[0].origin or link.carries != links[0].carries)
 }
 
-// Returns the moves that may have ended a disagreement among a place's readings, in order. `marks`
-// has one for each place.
+// Returns the moves that may have ended a disagreement among a place's readings, in order.
+// `exposures` has one for each place.
 fn suspect_moves(
   place: Place,
   solution: Solution,
-  marks: [Mark],
+  exposures: [Exposure],
   logbook: Logbook,
 ) -> List<Moment> {
   links = place.links_to_compare() + place.visitors
@@ -101,13 +106,15 @@ fn suspect_moves(
   var moves = Set<Moment>()
   if links.any(link => solution.is_pending(link, logbook)) { moves.add(place.since) }
   if has_fit or go_different_ways(links) {
-    traveling = traveling_with(place.item, places_needed(links), solution, marks)
-    has_choice = traveling.any(id => marks[id].has_choice)
+    traveling = traveling_with(place.item, places_needed(links), solution, exposures)
+    has_choice = traveling.any(id => exposures[id].has_choice)
     for id in traveling {
-      if has_choice { moves.extend(marks[id].carried_at) }
+      if has_choice { moves.extend(exposures[id].carried_at) }
 
       // Trying only the first limits the work. The mark's clash stops the export meanwhile.
-      if marks[id].disputed_at.filter(at => at > first_read).min() is some(at) { moves.add(at) }
+      if exposures[id].clashed_before.filter(at => at > first_read).min() is some(at) {
+        moves.add(at)
+      }
     }
   }
 
@@ -119,14 +126,14 @@ fn traveling_with(
   item: Item,
   take unread: List<PlaceId>,
   solution: Solution,
-  marks: [Mark],
+  exposures: [Exposure],
 ) -> List<PlaceId> {
   moves = Set.of(solution.timeline.shifts[item].map(shift => shift.at))
   var found = Set<PlaceId>()
   while unread.pop() is some(id) {
     if found.has(id) or not moves.has(solution.places[id].since) { continue }
     found.add(id)
-    unread.extend(marks[id].needs)
+    unread.extend(exposures[id].needs)
   }
 
   found.keys()

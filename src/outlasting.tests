@@ -32,24 +32,24 @@ fn mast_moves() -> List<Entry> {
   [moved("move", "mast", 60), measured("m2", "mast", "ship", 61, [12.0, 0.0, -5.0])]
 }
 
-fn disputed() -> List<Entry> { rigging(1.3, 3.3) + mast_moves() }
+fn outlasting_clash() -> List<Entry> { rigging(1.3, 3.3) + mast_moves() }
 
 fn at(y: Str) -> Text { "12 {y} -9 facing 0 0 0" }
 
 test "a clash outlasts a move that shifts one of its marks" {
-  expect shown("gps", disputed()) == "provisional {at("3.3")}"
-  expect exported(disputed()) == "refused for gps"
-  expect gaps(disputed()) == "k2 0mm 0deg, k1 300mm 0deg, g2 0mm 0deg, g1 300mm 0deg"
+  expect shown("gps", outlasting_clash()) == "provisional {at("3.3")}"
+  expect exported(outlasting_clash()) == "refused for gps"
+  expect gaps(outlasting_clash()) == "k2 0mm 0deg, k1 300mm 0deg, g2 0mm 0deg, g1 300mm 0deg"
 
-  expect exported(disputed() + [settled("s", "k2", "k1")]) == "gps {at("3.3")}"
+  expect exported(outlasting_clash() + [settled("s", "k2", "k1")]) == "gps {at("3.3")}"
 
-  k1_kept = disputed() + [settled("s", "k1", "k2")]
+  k1_kept = outlasting_clash() + [settled("s", "k1", "k2")]
   expect gaps(k1_kept) == "g2 300mm 0deg, g1 0mm 0deg" and exported(k1_kept) == "refused for gps"
   expect exported(k1_kept + [settled("t", "g2", "g1")]) == "gps {at("3")}"
 }
 
 test "it's listed with the move that it was last seen before" {
-  expect sheet_of(disputed()).clashes.map(it => it.place.value)
+  expect sheet_of(outlasting_clash()).clashes.map(it => it.place.value)
     == [PlaceName { item: "k", before: none }, PlaceName { item: "gps", before: minute(60) }]
 }
 
@@ -87,7 +87,7 @@ test "it outlasts more moves, and new readings that side with one of the two" {
   k3 = measured("k3", "k", "mast", 62, [0.0, 1.3, 0.0])
   g3 = measured("g3", "gps", "mast", 63, [0.0, 3.3, -4.0])
   again = [moved("again", "mast", 120), measured("m3", "mast", "ship", 121, [12.0, 0.0, -5.0])]
-  entries = disputed() + each(List<Entry>(), [k3]) + each(List<Entry>(), [g3])
+  entries = outlasting_clash() + each(List<Entry>(), [k3]) + each(List<Entry>(), [g3])
   expect shown("gps", entries + again[..each(0, 2)]) == "provisional {at("3.3")}"
 }
 

@@ -274,10 +274,10 @@ fn expect_every_disagreement_is_shown(seed: u64) {
     expect history.readings.any(it => ids.has(it.id) and not it.is_good)
   }
 
-  for fitted in survey.fitted_items() {
-    rests_on = survey.solution.chain(fitted).values().map(link => link.proposal.measurement)
+  for number in survey.items_except_ship() {
+    rests_on = survey.solution.chain(number).values().map(link => link.proposal.measurement)
     if rests_on.any(position => contradicted.has(survey.logbook.id(position))) {
-      expect survey.status(fitted) == :provisional
+      expect survey.status(number) == :provisional
     }
   }
 }

@@ -34,7 +34,7 @@ pub fn sheet(survey: Survey, frame: Frame) -> Sheet {
     reference: survey.name(frame.reference),
     origin: frame.origin.map(origin => Text(survey.name(origin))),
     convention: frame.convention,
-    items: survey.fitted_items().map(item => row(survey, item, frame)),
+    items: survey.items_except_ship().map(item => row(survey, item, frame)),
     clashes: survey.disagreements.listed_clashes().map(it => list_clash(survey, it, frame)),
     pending: pending(survey),
     checks: checks.compare_all(survey),

@@ -20,7 +20,7 @@ test "at every point of a late upload, the measurements that count are those tha
   entries = work.uploaded_late()
   for arrived in 0..=entries.size {
     survey = survey_of(entries[..arrived])
-    for item in survey.fitted_items() {
+    for item in survey.items_except_ship() {
       links = survey.solution.places[item].links
       expect links.map(link => Text(survey.logbook.id(link.proposal.measurement))).sorted()
         == plain.counting_now(survey.name(item), entries[..arrived])
@@ -211,7 +211,7 @@ test "a check changes nothing, and a move only what's beneath it" (seed: u64) {
     if fact is :check(_) { expect after.changed_since(before).is_empty() }
     if fact is :move(move) {
       mount = after.logbook.item(move.item, "item")
-      for item in after.fitted_items() {
+      for item in after.items_except_ship() {
         if work.real.is_on_or_under(item, mount) {
           expect after.solution.pose(item) is none
         } else {
@@ -227,7 +227,7 @@ test "measurements that once clashed are never let through without being compare
   var clashed = Set<Size>()
   after_each_entry(seed, (_, fact, _, survey) => {
     if fact is :withdrawal(_) { clashed.clear() }  // It may be all that located a reference.
-    for item in survey.fitted_items() {
+    for item in survey.items_except_ship() {
       compared = survey.solution.contenders(item, survey.logbook).map(it => it.measurement)
       if has_clash(survey, item) { clashed.extend(compared) }
       if survey.status(item) != :located { continue }

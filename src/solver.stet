@@ -18,7 +18,7 @@ import ./convention { Placement, Pose, Position }
 import ./fitting
 import ./logbook { Checked, Logbook, Sighting }
 import ./mounts { Item, Leg, Shift, ship, Timeline }
-import ./standing { Overruled, Proposal }
+import ./standing { OverruledLater, Proposal }
 
 // Earlier and later than any time that can be entered.
 const dawn: Moment = Moment.from_seconds(-500_000_000_000)
@@ -38,8 +38,8 @@ pub type Solution {
   pub readonly places: List<Place> = [],
   pub readonly fits: List<Size> = [],  // those that stand, in order of entry
   pub readonly check_ends: List<CheckEnds> = [],
-  overruled: List<Overruled>,  // by item
-  located: List<Part> = [],    // each after those that it needs
+  overruled: List<OverruledLater>,  // by item
+  located: List<Part> = [],         // each after those that it needs
   place_ids: Map<(Item, Moment), PlaceId> = Map(),
   handovers: Map<(Item, Item, Moment, Moment), Moment?> = Map(),  // see `Solution.handover`
   linked: Size = 0,  // how many of the places have their links
@@ -187,7 +187,7 @@ fn Solution.work_out_places(edit self, logbook: Logbook, limits: Limits) {
   }
 }
 
-fn overruled_by_item(proposals: [List<Proposal>], timeline: Timeline) -> List<Overruled> {
+fn overruled_by_item(proposals: [List<Proposal>], timeline: Timeline) -> List<OverruledLater> {
   List.filled_by(proposals.size, item => {
     standing.overruled_later(proposals[item], timeline.shifts[item])
   })

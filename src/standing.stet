@@ -155,11 +155,11 @@ spec fn has_measurement(proposals: [Proposal], measurement: Size) -> Bool {
 
 // The measurements that an engineer has overruled in favor of one from after a mount's move, each
 // with the time of the one that was kept.
-pub type Overruled = Map<Size, Moment>
+pub type OverruledLater = Map<Size, Moment>
 
 // A settlement never reaches forward over a move, nor back over the item's own.
-pub fn overruled_later(proposals: [Proposal], shifts: [Shift]) -> Overruled {
-  var overruled = Overruled(), times = Map<Size, Moment>()
+pub fn overruled_later(proposals: [Proposal], shifts: [Shift]) -> OverruledLater {
+  var overruled = OverruledLater(), times = Map<Size, Moment>()
   for proposal in proposals {
     times[proposal.measurement] = proposal.taken_at
     _ = overruled.swap_remove(proposal.measurement)
@@ -183,7 +183,7 @@ pub fn counting(
   proposals: [Proposal],
   shifts: [Shift],
   at: Moment,
-  overruled: Overruled,
+  overruled: OverruledLater,
 ) -> (List<Proposal>, Int) {
   claim every used in result.0 { proposals.has(used) }
   claim if every shift in shifts { shift.at <= at } {
@@ -211,7 +211,7 @@ pub fn counting(
 pub fn ever_standing(
   proposals: [Proposal],
   shifts: [Shift],
-  overruled: Overruled,
+  overruled: OverruledLater,
 ) -> List<Proposal> {
   stretches = proposals.group_by(it => stretch_at(it.taken_at, shifts))
   stretches.values().flat_map(standing).filter(proposal => not overruled.has(proposal.measurement))
@@ -227,7 +227,7 @@ fn stretch_at(at: Moment, shifts: [Shift]) -> Size {
 pub fn with_direction(
   proposals: [Proposal],
   shifts: [Shift],
-  overruled: Overruled,
+  overruled: OverruledLater,
 ) -> List<Proposal> {
   claim are_directions_of(result, proposals)
 

@@ -94,8 +94,7 @@ pub fn Survey.revision(self) -> Size { @logbook.records.size }
 
 pub fn Survey.name(self, item: Item) -> Str { @logbook.items[item].name }
 
-// Every item but the ship itself.
-pub fn Survey.fitted_items(self) -> List<Item> {
+pub fn Survey.items_except_ship(self) -> List<Item> {
   claim every item: Item { result.has(item) == (ship < item < @logbook.items.size) }
 
   items = List.filled_by(@logbook.items.size - 1, index => Item(index + 1))
@@ -106,7 +105,7 @@ pub fn Survey.fitted_items(self) -> List<Item> {
 pub fn Survey.equipment(self) -> List<Item> {
   claim every item: Item { result.has(item) == @is_in_service(item) }
 
-  @fitted_items().filter(item => {
+  @items_except_ship().filter(item => {
     declared = @logbook.items[item]
     declared.kind is :antenna | :sensor and not declared.is_retired
   })
@@ -175,7 +174,7 @@ pub spec fn Survey.is_sensor_without_direction(self, id: PlaceId) -> Bool {
 // Returns the items whose placement or status is different than in an earlier version of this
 // survey.
 pub fn Survey.changed_since(self, earlier: Survey) -> List<Text> {
-  changed = @fitted_items().filter(item => {
+  changed = @items_except_ship().filter(item => {
     item >= earlier.logbook.items.size
       or @status(item) != earlier.status(item)
       or @solution.placement(item) != earlier.solution.placement(item)

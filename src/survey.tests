@@ -35,7 +35,7 @@ fn statuses(entries: [Entry]) -> Text {
   }
 
   survey = survey_of(all + entries)
-  survey.fitted_items().map(item => Text(survey.status(item).name)).join(" ")
+  survey.items_except_ship().map(item => Text(survey.status(item).name)).join(" ")
 }
 
 const all_located = "located located located located"
@@ -199,7 +199,7 @@ test "a description that's entered beside the sensor's own measurements changes 
 
   real.adopt(convention)
   before = survey_of(real.entries)
-  located = before.fitted_items().filter(item => before.status(item) == :located)
+  located = before.items_except_ship().filter(item => before.status(item) == :located)
   for sensor in located {
     for mark in [ship] + located {
       if mark == sensor { continue }

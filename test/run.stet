@@ -140,7 +140,7 @@ fn fitted_survey() -> List<Text> {
 
 // The second item has two readings 300 mm apart on the first, which is moved again and again. The
 // rest are read from both. Their readings clash before the first move, and agree after it.
-fn disputed_survey() -> List<Text> {
+fn outlasting_survey() -> List<Text> {
   var entries = List<Text>()
   for item in 1..=items {
     mount = name(min(item - 1, 1))
@@ -206,8 +206,8 @@ fn main() {
   if crowded.at("clashes").items().count() != 1 { panic("a clash is lost in the crowd") }
   remeasured = api.get_json<json.Tree>("/vessels/{fill_vessel(api, remeasured_survey())}/sheet")
   if remeasured.at("clashes").items().count() != 1 { panic("a clash is lost among the moves") }
-  disputed = get_large(api, "/vessels/{fill_vessel(api, disputed_survey())}/sheet")
-  if disputed.at("clashes").items().count() != items - 1 { panic("a move has ended a clash") }
+  outlasting = get_large(api, "/vessels/{fill_vessel(api, outlasting_survey())}/sheet")
+  if outlasting.at("clashes").items().count() != items - 1 { panic("a move has ended a clash") }
   fitted = fill_vessel(api, fitted_survey(), per_upload: 550)
 
   _ = exec.stop(server, :kill, 0s)
