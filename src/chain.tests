@@ -1,6 +1,6 @@
-import ./convention { Tolerance }
 import ./entry { Amendment, Entry }
-import ./samples { corrected, entry_of, item, logbook_of, measured, minute, moved, settled }
+import ./readout { survey_of }
+import ./samples { corrected, entry_of, item, measured, minute, moved, settled }
 
 // Returns the chain of an antenna on a mast, after these entries.
 fn chain_after(entries: [Entry]) -> List<Step> {
@@ -10,7 +10,7 @@ fn chain_after(entries: [Entry]) -> List<Step> {
     measured("m1", "mast", "ship", 1, [10.0, 0.0, 0.0]),
   ]
 
-  survey = Survey(logbook_of(rigging + entries), Tolerance {})
+  survey = survey_of(rigging + entries)
   chain(survey, 2, survey.frame("ship", "ship"))
 }
 

@@ -1,8 +1,8 @@
 import random { Rng }
-import ./convention { Tolerance }
 import ./entry { Check, Entry }
 import ./model { item_count, name, Ship }
-import ./samples { checked, entry_of, item, logbook_of, measured, minute, moved, withdrawn }
+import ./readout { survey_of }
+import ./samples { checked, entry_of, item, measured, minute, moved, withdrawn }
 
 // The antenna is 5 m from the foot of its mast, and 13 m from the sensor on the deck.
 fn comparisons(entries: [Entry]) -> List<Comparison> {
@@ -15,7 +15,7 @@ fn comparisons(entries: [Entry]) -> List<Comparison> {
     measured("u1", "mru", "ship", 1, [0.0; 3]),
   ]
 
-  compare_all(Survey(logbook_of(rigging + entries), Tolerance {}))
+  compare_all(survey_of(rigging + entries))
 }
 
 fn outcomes(entries: [Entry]) -> List<(Outcome, Bool)> {
@@ -80,7 +80,7 @@ fn measure_carelessly(edit real: Ship, item: Int, edit rng: Rng) {
 }
 
 fn failing(real: Ship) -> List<Text> {
-  found = compare_all(Survey(logbook_of(real.entries), Tolerance {}))
+  found = compare_all(survey_of(real.entries))
   found.filter(comparison => comparison.outcome == :failed).map(comparison => comparison.id)
 }
 

@@ -1,8 +1,10 @@
 import ./entry { Amendment, Entry }
-import ./samples { checked, entry_of, item, logbook_of, measured, moved }
+import ./readout { export_of, exported }
+import ./samples { checked, entry_of, item, measured, moved }
 
-fn export_after(entries: [Entry], reference: Str = "ship") -> Export {
-  rigging: List<Entry> = [
+// An antenna 11 m forward, a sensor 3 m forward, a stud that's yet to be read, and these entries.
+fn along_the_keel(entries: [Entry]) -> List<Entry> {
+  [
     item("mast", "ship"),
     item("gps", "mast", :antenna),
     item("mru", "ship", :sensor),
@@ -10,23 +12,11 @@ fn export_after(entries: [Entry], reference: Str = "ship") -> Export {
     measured("m1", "mast", "ship", 1, [10.0, 0.0, 0.0]),
     measured("g1", "gps", "mast", 1, [1.0, 0.0, 0.0]),
     measured("u1", "mru", "ship", 1, [3.0, 0.0, 0.0]),
-  ]
-
-  survey = Survey(logbook_of(rigging + entries), Tolerance {})
-  export(survey, survey.frame(reference, "ship"))
-}
-
-fn refusal(entries: [Entry], reference: Str = "ship") -> (List<Text>, List<Text>)? {
-  _ = export_after(entries, reference) catch e {
-    NotReady(not_ready) = e else panic("the reference is located")
-    return (not_ready.unsettled_items, not_ready.failed_checks)
-  }
-
-  none
+  ] + entries
 }
 
 test "an export has each antenna and sensor with its chain, and the reference's" {
-  found = export_after([checked("c", "gps", "mru", 2, 8.0)], reference: "mru")
+  found = export_of(along_the_keel([checked("c", "gps", "mru", 2, 8.0)]), reference: "mru")
   expect found.sensors.map(sensor => (sensor.name, sensor.offset.x)) == [("gps", 8), ("mru", 0)]
   expect found.sensors[0].chain.map(step => step.measurement) == ["m1", "g1"]
   expect found.reference_chain.map(step => step.measurement) == ["u1"]
@@ -34,39 +24,38 @@ test "an export has each antenna and sensor with its chain, and the reference's"
 }
 
 test "nothing is exported while a sensor is in doubt, or a check fails" {
-  expect refusal([item("sonar", "ship", :sensor)]) == (["sonar"], [])
-  expect refusal([moved("move", "mast", 5)]) == (["gps"], [])
-  expect refusal([measured("m2", "mast", "ship", 2, [0.0; 3])]) == (["gps"], [])
-  expect refusal([checked("c", "gps", "mru", 2, 8.1)]) == ([], ["c"])
+  expect exported(along_the_keel([item("sonar", "ship", :sensor)])) == "refused for unsettled sonar"
+  expect exported(along_the_keel([moved("move", "mast", 5)])) == "refused for unsettled gps"
+  expect exported(along_the_keel([measured("m2", "mast", "ship", 2, [0.0; 3])]))
+    == "refused for unsettled gps, clashing mast"
+  expect exported(along_the_keel([checked("c", "gps", "mru", 2, 8.1)]))
+    == "refused for failed check c"
 }
 
 test "nothing is exported while a check is waiting, even if it never failed" {
-  expect export_after([checked("c", "gps", "stud", 2, 8.0)]) fails NotReady {
-    unsettled_items: [],
-    clashing_items: [],
-    failed_fits: [],
-    failed_checks: [],
-    waiting_checks: ["c"],
-  }
+  expect exported(along_the_keel([checked("c", "gps", "stud", 2, 8.0)]))
+    == "refused for waiting check c"
 }
 
 test "a later reading between two that clash doesn't let the export through" {
   far = measured("u2", "mru", "ship", 2, [3.008, 0.0, 0.0])
-  expect refusal([far, measured("u3", "mru", "ship", 3, [3.004, 0.0, 0.0])]) == (["mru"], [])
+  expect exported(along_the_keel([far, measured("u3", "mru", "ship", 3, [3.004, 0.0, 0.0])]))
+    == "refused for unsettled mru, clashing mru"
 }
 
 test "a mark's clash stops the export, but it's unsettled only if the export depends on it" {
   clash = [measured("s1", "stud", "ship", 1, [0.0; 3]), measured("s2", "stud", "ship", 1, [1.0; 3])]
-  expect export_after(clash) fails NotReady { unsettled_items: [], clashing_items: ["stud"], .. }
-  expect refusal(clash, reference: "stud") == (["stud"], [])
+  expect exported(along_the_keel(clash)) == "refused for clashing stud"
+  expect exported(along_the_keel(clash), reference: "stud")
+    == "refused for unsettled stud, clashing stud"
 }
 
 test "a retired sensor is left out, and what was measured from it stays" {
-  found = export_after([
+  found = export_of(along_the_keel([
     measured("s1", "stud", "mru", 2, [1.0, 0.0, 0.0]),
     entry_of("a", :amendment(Amendment { item: "mru", is_retired: true })),
     entry_of("b", :amendment(Amendment { item: "stud", kind: :sensor })),
-  ])
+  ]))
 
   expect found.sensors.map(sensor => (sensor.name, sensor.offset.x)) == [("gps", 11), ("stud", 4)]
 }
@@ -96,8 +85,9 @@ test "a failed check still stops the export after both of its ends are moved tog
     measured("g2", "gps", "mast", 6, [2.0, 0.0, 0.0]),
   ]
 
-  expect refusal(unlocated_end) == ([], ["c"])
-  expect refusal(measured_again) == (["gps", "sonar"], ["c"])
+  expect exported(along_the_keel(unlocated_end)) == "refused for failed check c"
+  expect exported(along_the_keel(measured_again))
+    == "refused for unsettled gps sonar, clashing gps, failed check c"
 }
 
 test "a failed check still stops the export after its other end is moved away" {
@@ -110,6 +100,8 @@ test "a failed check still stops the export after its other end is moved away" {
     measured("wrong", "gps", "mast", 6, [9.0, 0.0, 0.0]),
   ]
 
-  expect refusal(entries) == (["gps"], ["c"])
-  expect refusal(entries + [moved("away", "pin", 7)]) == (["gps"], ["c"])
+  expect exported(along_the_keel(entries))
+    == "refused for unsettled gps, clashing gps, failed check c"
+  expect exported(along_the_keel(entries + [moved("away", "pin", 7)]))
+    == "refused for unsettled gps, clashing gps, failed check c"
 }

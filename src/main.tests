@@ -9,6 +9,7 @@ import server/two_worlds
 import server/verbs { Verbs }
 import ./convention { Axes, Convention, Direction, Order, Unit }
 import ./entry { Amendment, Check, Entry, Id, Kind }
+import ./readout
 import ./samples {
   as_point, checked, corners, corrected, deck, entry_of, fitted, item, lever_arms, measured, minute,
   moved, point, refitted, settled, sight, withdrawn,
@@ -576,16 +577,21 @@ test "a station's survey is kept, and is shown with its fit" with scenarios {
   })
 }
 
-// Returns the five lists of an export's refusal, or the first sensor's offset.
+// What the server's export says, in the words of `readout.exported`.
 fn export_reply(engineer: TestClient, vessel: Str) -> Text {
   reply = engineer.get("{vessel}/export")
   if reply.status() == 200 {
-    return reply.json_at("sensors.0.offset").replace("00000", "")
+    return readout.describe_sensors(json.decode<export.Export>(reply.body).sensors)
   }
 
   expect reply.status() == 409 and reply.text_at("error") == "not_ready"
-  lists = ["unsettled_items", "clashing_items", "failed_fits", "failed_checks", "waiting_checks"]
-  lists.map(list => reply.json_at(list)).join(" ")
+  readout.describe_refusal(export.NotReady {
+    unsettled_items: json.decode(reply.json_at("unsettled_items")),
+    clashing_items: json.decode(reply.json_at("clashing_items")),
+    failed_fits: json.decode(reply.json_at("failed_fits")),
+    failed_checks: json.decode(reply.json_at("failed_checks")),
+    waiting_checks: json.decode(reply.json_at("waiting_checks")),
+  })
 }
 
 test "a mark's clash stops the export, even if the mark is retired" with scenarios {
@@ -606,14 +612,14 @@ test "a mark's clash stops the export, even if the mark is retired" with scenari
     for (entry, expected) in [
       (
         entry_of("retire", :amendment(Amendment { item: "k", is_retired: true })),
-        `[] ["k"] [] [] []`,
+        "refused for clashing k",
       ),
-      (corrected("fix", "m2", "ship", [12.0, 0.0, -5.0]), `{"x":12.0,"y":3.0,"z":-9.0}`),
-      (settled("s", "k2", "k1"), `{"x":12.3,"y":3.0,"z":-9.0}`),
+      (corrected("fix", "m2", "ship", [12.0, 0.0, -5.0]), "gps 12 3 -9"),
+      (settled("s", "k2", "k1"), "gps 12.3 3 -9"),
     ] {
       vessel = add_vessel(eve)
       expect upload(eve, vessel, misread_mast).status() == 200
-      expect export_reply(eve, vessel) == `[] ["k"] [] [] []`
+      expect export_reply(eve, vessel) == "refused for clashing k"
       expect eve.get("{vessel}/items/gps").text_at("status") == "located"
 
       expect upload(eve, vessel, [entry]).status() == 200
@@ -637,12 +643,12 @@ test "a failed fit stops the export, though nothing rests on it" with scenarios 
     ]
 
     for (entry, expected) in [
-      (as_point(corrected("fix", "g1", "ship", [10.0, 3.0, -9.0])), `{"x":10.0,"y":3.0,"z":-9.0}`),
-      (withdrawn("w", "f1"), `{"x":10.0,"y":3.3,"z":-9.0}`),
+      (as_point(corrected("fix", "g1", "ship", [10.0, 3.0, -9.0])), "gps 10 3 -9"),
+      (withdrawn("w", "f1"), "gps 10 3.3 -9"),
     ] {
       vessel = add_vessel(eve)
       expect upload(eve, vessel, misread_antenna).status() == 200
-      expect export_reply(eve, vessel) == `[] [] ["f1"] [] []`
+      expect export_reply(eve, vessel) == "refused for failed fit f1"
 
       expect upload(eve, vessel, [entry]).status() == 200
       expect export_reply(eve, vessel) == expected
@@ -671,7 +677,8 @@ test "a refusal gives all five kinds of reason at once" with scenarios {
     ]
 
     expect upload(eve, vessel, entries).status() == 200
-    expect export_reply(eve, vessel) == `["gps"] ["k"] ["f1"] ["t1"] ["t2"]`
+    expect export_reply(eve, vessel)
+      == "refused for unsettled gps, clashing k, failed fit f1, failed check t1, waiting check t2"
   })
 }
 
@@ -695,7 +702,7 @@ test "a retirement can't be withdrawn, but another amendment ends it" with scena
 
     back = entry_of("back", :amendment(Amendment { item: "gps", is_retired: false }))
     expect upload(eve, vessel, [back]).status() == 200
-    expect export_reply(eve, vessel) == `{"x":10.0,"y":3.0,"z":-9.0}`
+    expect export_reply(eve, vessel) == "gps 10 3 -9"
   })
 }
 

@@ -73,20 +73,22 @@ test "nothing is final or exported from an origin whose position is in doubt" {
   entries = beside_a_failed_fit() + each(doubts_about_cog())
   expect shown("gps", entries) == "located 10 3 -9"
   expect shown("gps", entries, origin: "cog") == "provisional 8 3 -10"
-  expect exported(entries)
-    == if gaps(entries) == "" { "held up by f1" } else { "held up by cog f1" }
-  expect exported(entries, origin: "cog") == "refused for cog"
+
+  disagreements = if gaps(entries) == "" { "failed fit f1" } else { "clashing cog, failed fit f1" }
+  expect exported(entries) == "refused for {disagreements}"
+  expect exported(entries, origin: "cog") == "refused for unsettled cog, {disagreements}"
 }
 
 test "a pending reading behind a mark stops only an export from that origin" {
   entries = beside_a_pending_reading() + [cog_from_station()]
   expect exported(entries) == "gps 10 3 -9"
-  expect exported(entries, origin: "cog") == "refused for cog"
+  expect exported(entries, origin: "cog") == "refused for unsettled cog"
 }
 
 test "a refusal lists the origin once, even if it's a sensor and the reference" {
   entries = lever_arms() + [point("u2", "mru", "ship", 1, [0.0; 3])]
-  expect exported(entries, origin: "mru", reference: "mru") == "refused for mru"
+  expect exported(entries, origin: "mru", reference: "mru")
+    == "refused for unsettled mru, clashing mru"
 }
 
 test "a doubt about only the origin's direction leaves it settled, and isn't exported" {
@@ -100,7 +102,7 @@ test "a doubt about only the origin's direction leaves it settled, and isn't exp
   expect exported(pending, origin: "cog") == "gps 8 3 -10"
   expect origin_steps("cog", pending) == "o1:position"
 
-  expect exported(failed, origin: "cog") == "held up by f1"
+  expect exported(failed, origin: "cog") == "refused for failed fit f1"
   expect origin_steps("cog", failed + [refitted("f2", "f1", corners())])
     == "o1:position a1:position b1:position c1:position d1:position f2 o2:direction"
 }
@@ -109,7 +111,7 @@ test "a sensor needs no direction to be the origin, but still does to be exporte
   entries = lever_arms() + [item("imu", "ship", :sensor), point("i1", "imu", "ship", 0, [1.0; 3])]
   expect shown("imu", entries, origin: "imu") == "no_direction 0 0 0"
   expect shown("gps", entries, origin: "imu") == "located 9 2 -10"
-  expect exported(entries, origin: "imu") == "refused for imu"
+  expect exported(entries, origin: "imu") == "refused for unsettled imu"
 
   retired = entry_of("retire", :amendment(Amendment { item: "imu", is_retired: true }))
   expect exported(entries + [retired], origin: "imu") == "mru 2 3 -2 facing 0 0 90, gps 9 2 -10"

@@ -1,9 +1,8 @@
 // A disagreement outlasts a mount's move. Minutes are counted from 09:00.
 import ./entry { Entry }
-import ./export { NotReady }
 import ./fieldwork { Fieldwork }
 import ./model { item_count }
-import ./readout { exported, gaps, sheet_of, shown, survey_of }
+import ./readout { exported, gaps, sheet_of, shown }
 import ./samples {
   corrected, fitted, item, measured, minute, moved, point, settled, sight, withdrawn,
 }
@@ -38,13 +37,14 @@ fn at(y: Str) -> Text { "12 {y} -9 facing 0 0 0" }
 
 test "a clash outlasts a move that shifts one of its marks" {
   expect shown("gps", outlasting_clash()) == "provisional {at("3.3")}"
-  expect exported(outlasting_clash()) == "refused for gps"
-  expect gaps(outlasting_clash()) == "k2 0mm 0deg, k1 300mm 0deg, g2 0mm 0deg, g1 300mm 0deg"
+  expect exported(outlasting_clash()) == "refused for unsettled gps, clashing k gps"
+  expect gaps(outlasting_clash()) == "k2 0mm 0deg, k1 300mm 0deg; g2 0mm 0deg, g1 300mm 0deg"
 
   expect exported(outlasting_clash() + [settled("s", "k2", "k1")]) == "gps {at("3.3")}"
 
   k1_kept = outlasting_clash() + [settled("s", "k1", "k2")]
-  expect gaps(k1_kept) == "g2 300mm 0deg, g1 0mm 0deg" and exported(k1_kept) == "refused for gps"
+  expect gaps(k1_kept) == "g2 300mm 0deg, g1 0mm 0deg"
+    and exported(k1_kept) == "refused for unsettled gps, clashing gps"
   expect exported(k1_kept + [settled("t", "g2", "g1")]) == "gps {at("3")}"
 }
 
@@ -54,20 +54,18 @@ test "it's listed with the move that it was last seen before" {
 }
 
 test "it follows the clashes that show now, on the sheet and in a refusal" {
-  survey = survey_of(
-    [
-      item("mast", "ship"),
-      item("gps", "mast", :antenna),
-      item("k", "mast", :mark),
-      measured("m1", "mast", "ship", 0, [10.0, 0.0, -5.0]),
-      measured("k1", "k", "ship", 1, [10.0, 1.0, -5.0]),
-      measured("k2", "k", "mast", 2, [0.0, 1.3, 0.0]),
-      measured("g1", "gps", "mast", 3, [0.0, 3.3, -4.0]),
-      measured("g2", "gps", "k", 4, [0.0, 2.0, -4.0]),
-    ] + mast_moves()
-  )
+  entries = [
+    item("mast", "ship"),
+    item("gps", "mast", :antenna),
+    item("k", "mast", :mark),
+    measured("m1", "mast", "ship", 0, [10.0, 0.0, -5.0]),
+    measured("k1", "k", "ship", 1, [10.0, 1.0, -5.0]),
+    measured("k2", "k", "mast", 2, [0.0, 1.3, 0.0]),
+    measured("g1", "gps", "mast", 3, [0.0, 3.3, -4.0]),
+    measured("g2", "gps", "k", 4, [0.0, 2.0, -4.0]),
+  ] + mast_moves()
 
-  clashes = sheet.sheet(survey, survey.frame("ship", "ship", "mast")).clashes
+  clashes = sheet_of(entries, origin: "mast").clashes
   expect clashes.map(it => it.place.value)
     == [PlaceName { item: "k", before: none }, PlaceName { item: "gps", before: minute(60) }]
 
@@ -77,10 +75,7 @@ test "it follows the clashes that show now, on the sheet and in a refusal" {
 
   expect results[0] == [("k2", 0, 1.3, 0, 0), ("k1", 0, 1, 0, 300)]
   expect results[1] == [("g2", -2, 3, -4, 0), ("g1", -2, 3.3, -4, 300)]
-  expect export.export(survey, survey.frame("ship", "ship")) fails NotReady {
-    clashing_items: ["k", "gps"],
-    ..,
-  }
+  expect exported(entries) == "refused for unsettled gps, clashing k gps"
 }
 
 test "it outlasts more moves, and new readings that side with one of the two" {
@@ -96,7 +91,8 @@ test "a reading that agrees takes over, but doesn't end a clash by doing so" {
 
   entries = rigging(1.004, 3.008) + mast_moves()
   expect shown("k", entries) == "located 12 1.004 -5 facing 0 0 0"
-  expect gaps(entries) == "g2 0mm 0deg, g1 8mm 0deg" and exported(entries) == "refused for gps"
+  expect gaps(entries) == "g2 0mm 0deg, g1 8mm 0deg"
+    and exported(entries) == "refused for unsettled gps, clashing gps"
 
   ending = each(
     settled("s", "g1", "g2"),
@@ -110,13 +106,15 @@ test "a reading that agrees takes over, but doesn't end a clash by doing so" {
 
 test "a mark's clash doesn't put in doubt what never clashed" {
   entries = rigging(1.0, 3.0) + [measured("k0", "k", "mast", 0, [0.0, 1.3, 0.0])] + mast_moves()
-  expect shown("gps", entries) == "located {at("3")}" and exported(entries) == "held up by k"
+  expect shown("gps", entries) == "located {at("3")}"
+    and exported(entries) == "refused for clashing k"
 }
 
 test "a clash stays on the sheet, once, while its mount is yet to be read" {
   entries =
     mast_and_mark(1.3) + [moved("move", "mast", 60), moved("again", "mast", 70)][..each(1, 2)]
-  expect gaps(entries) == "k2 0mm 0deg, k1 300mm 0deg" and exported(entries) == "held up by k"
+  expect gaps(entries) == "k2 0mm 0deg, k1 300mm 0deg"
+    and exported(entries) == "refused for clashing k"
 
   mru = [item("mru", "ship", :sensor), measured("u1", "mru", "k", 5, [0.0; 3])]
   expect sheet_of(entries + mru).clashes.size == 1
@@ -151,16 +149,7 @@ test "a mount's move can end a clash from before the item's own move" {
   expect shown("gps", entries) == "located 10 5 -9 facing 0 0 0"
   expect sheet_of(entries).clashes.map(it => it.place.value)
     == [PlaceName { item: "gps", before: minute(10) }]
-
-  survey = survey_of(entries)
-  expect export.export(survey, survey.frame("ship", "ship")) fails NotReady {
-    unsettled_items: [],
-    clashing_items: ["gps"],
-    failed_fits: [],
-    failed_checks: [],
-    waiting_checks: [],
-  }
-
+  expect exported(entries) == "refused for clashing gps"
   expect gaps(entries + mast_moves()) == "" and exported(entries + mast_moves()) == "gps {at("5")}"
 }
 
@@ -177,7 +166,8 @@ test "a fit from ashore that failed aboard has still failed after another move" 
   ]
 
   aboard = [item("mast", "ship")] + entries + mast_moves()
-  expect exported(aboard + [moved("again", "mast", 120)][..each(0, 1)]) == "held up by f1"
+  expect exported(aboard + [moved("again", "mast", 120)][..each(0, 1)])
+    == "refused for failed fit f1"
 }
 
 // ## On the model ship

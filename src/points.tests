@@ -68,7 +68,7 @@ fn u2() -> Entry {
 
 test "a sensor needs a direction, which can come by a longer chain than its position" {
   expect shown("mru", sensor_as_point()) == "no_direction 1 1 1"
-  expect exported(sensor_as_point()) == "refused for mru"
+  expect exported(sensor_as_point()) == "refused for unsettled mru"
 
   entries = sensor_as_point() + [u2()]
   expect exported(entries) == "gps 4 3 0, mru 1 1 1 facing 0 0 10"
@@ -123,7 +123,7 @@ test "a mount's move leaves an item its direction, and its own move doesn't" {
 
   entries.extend([moved("own", "gyro", 120), point("y3", "gyro", "ship", 121, [9.0, 1.0, -9.0])])
   expect shown("gyro", entries) == "no_direction 9 1 -9"
-  expect exported(entries) == "refused for gyro"
+  expect exported(entries) == "refused for unsettled gyro"
 }
 
 test "a direction that can't be carried is missing, and isn't a doubt" {
@@ -163,7 +163,7 @@ test "a rotation that's corrected away or overruled doesn't outdate an earlier d
   ]
 
   entries = mast_turned() + [zeros, gyro_at(9.0)] + again
-  expect exported(entries) == "refused for gyro"
+  expect exported(entries) == "refused for unsettled gyro, clashing gyro"
 
   ending = each(
     as_point(corrected("fix", "zeros", "ship", [9.0, 0.0, -9.0])),

@@ -1,52 +1,14 @@
 // An item that's measured again after a mount above it has moved.
 import error
 import random { Rng }
-import ./convention { Tolerance }
 import ./entry { Entry }
-import ./export
 import ./model { item_count, name, Ship }
+import ./readout { sheet_of, summary, survey_of }
 import ./samples {
   checked, corrected, item, logbook_of, measured, minute, moved, settled, withdrawn,
 }
-import ./sheet { Sheet }
+import ./sheet
 import ./solver { Limits }
-import ./survey { Survey }
-
-fn survey_of(entries: [Entry]) -> Survey { Survey(logbook_of(entries), Tolerance {}) }
-
-fn sheet_of(entries: [Entry]) -> Sheet {
-  survey = survey_of(entries)
-  sheet.sheet(survey, survey.frame("ship", "ship"))
-}
-
-// Returns each antenna's and sensor's status and position, then each clash with its gaps in mm, and
-// then whether there's an export.
-fn summary(entries: [Entry]) -> Text {
-  shown = sheet_of(entries)
-  var parts = List<Text>()
-  for row in shown.items.filter(row => row.kind is :antenna | :sensor) {
-    numbers = if row.offset is some(at) {
-      List.filled_by(3, i => [at.x, at.y, at.z][i])
-    } else {
-      []
-    }
-
-    words = numbers.map(number => number.text().without_trailing_zeros())
-    parts.push(([row.name, Text(row.status.name)] + words).join(" "))
-  }
-
-  for clash in shown.clashes {
-    gaps = clash.measurements.map(it => "{it.id} {it.gap.mm.text().without_trailing_zeros()}")
-    parts.push("clash {gaps.join(" ")}")
-  }
-
-  survey = survey_of(entries)
-  _ = export.export(survey, survey.frame("ship", "ship")) catch _ {
-    return "{parts.join(", ")}: refused"
-  }
-
-  "{parts.join(", ")}: exported"
-}
 
 // These count minutes from 09:00.
 fn rigging() -> List<Entry> {
@@ -62,6 +24,8 @@ fn mast_moves() -> List<Entry> {
   [moved("move", "mast", 60), measured("m2", "mast", "ship", 61, [12.0, 0.0, -5.0])]
 }
 
+const level = "facing 0 0 0"
+
 fn g2_from_mast(y: F64) -> Entry { measured("g2", "gps", "mast", 62, [0.0, y, -4.0]) }
 fn g2_from_ship(y: F64) -> Entry { measured("g2", "gps", "ship", 62, [12.0, y, -9.0]) }
 
@@ -72,49 +36,77 @@ fn mru_from_gps() -> List<Entry> {
 test "readings from either side of a mount's move clash, unless they're within the tolerance" {
   entries = rigging() + mast_moves()
   clashing = entries + [each(g2_from_mast(3.3), g2_from_ship(3.3))]
-  expect summary(clashing) == "gps provisional 12 3.3 -9, clash g2 0 g1 300: refused"
+  expect summary(clashing) == [
+    "gps provisional 12 3.3 -9 {level}",
+    "g2 0mm 0deg, g1 300mm 0deg",
+    "refused for unsettled gps, clashing gps",
+  ]
   expect sheet_of(clashing).clashes[0].place.value == sheet.PlaceName { item: "gps", before: none }
-  expect summary(entries + [g2_from_mast(3.004)]) == "gps located 12 3.004 -9: exported"
+  expect summary(entries + [g2_from_mast(3.004)])
+    == ["gps located 12 3.004 -9 {level}", "gps 12 3.004 -9 {level}"]
 }
 
 fn disputed() -> List<Entry> {
   rigging() + mru_from_gps() + mast_moves() + [g2_from_mast(3.3)]
 }
 
-const in_dispute = "gps provisional 12 3.3 -9, mru provisional 10 3 0, clash g2 0 g1 300: refused"
+fn in_dispute() -> List<Text> {
+  [
+    "gps provisional 12 3.3 -9 {level}",
+    "mru provisional 10 3 0 {level}",
+    "g2 0mm 0deg, g1 300mm 0deg",
+    "refused for unsettled gps mru, clashing gps",
+  ]
+}
 
 test "what rests on the earlier reading is provisional too" {
-  expect summary(disputed()) == in_dispute
+  expect summary(disputed()) == in_dispute()
 }
 
 test "keeping the later reading recomputes what was measured by way of the earlier" {
   entries = rigging() + mru_from_gps() + mast_moves() + [each(g2_from_mast(3.3), g2_from_ship(3.3))]
-  expect summary(entries + [settled("s", "g2", "g1")])
-    == "gps located 12 3.3 -9, mru located 10 3.3 0: exported"
+  expect summary(entries + [settled("s", "g2", "g1")]) == [
+    "gps located 12 3.3 -9 {level}",
+    "mru located 10 3.3 0 {level}",
+    "gps 12 3.3 -9 {level}, mru 10 3.3 0 {level}",
+  ]
 }
 
 test "a clash opens again if the earlier reading was kept before the move was reported" {
   entries = rigging() + mru_from_gps() + [g2_from_mast(3.3)]
   decisions = [settled("first", "g2", "g1"), settled("second", "g1", "g2")]
-  expect summary(entries + decisions[each(0, 1)..] + mast_moves()) == in_dispute
+  expect summary(entries + decisions[each(0, 1)..] + mast_moves()) == in_dispute()
 }
 
 test "a withdrawal, a correction or the item's own move ends the clash" {
-  as_at_first = "gps located 12 3 -9, mru located 10 3 0: exported"
+  as_at_first = [
+    "gps located 12 3 -9 {level}",
+    "mru located 10 3 0 {level}",
+    "gps 12 3 -9 {level}, mru 10 3 0 {level}",
+  ]
   expect summary(disputed() + [withdrawn("w", "g2")]) == as_at_first
   expect summary(disputed() + [corrected("fix", "g2", "mast", [0.0, 3.0, -4.0])]) == as_at_first
-  expect summary(disputed() + [corrected("fix", "g1", "mast", [0.0, 3.3, -4.0])])
-    == "gps located 12 3.3 -9, mru located 10 3.3 0: exported"
-  expect summary(disputed() + [moved("own", "gps", 61)])
-    == "gps located 12 3.3 -9, mru located 10 3 0: exported"
+  expect summary(disputed() + [corrected("fix", "g1", "mast", [0.0, 3.3, -4.0])]) == [
+    "gps located 12 3.3 -9 {level}",
+    "mru located 10 3.3 0 {level}",
+    "gps 12 3.3 -9 {level}, mru 10 3.3 0 {level}",
+  ]
+  expect summary(disputed() + [moved("own", "gps", 61)]) == [
+    "gps located 12 3.3 -9 {level}",
+    "mru located 10 3 0 {level}",
+    "gps 12 3.3 -9 {level}, mru 10 3 0 {level}",
+  ]
 }
 
 test "readings aren't compared until the mount's new place is located" {
   entries = rigging() + [moved("move", "mast", 60), g2_from_ship(3.3)]
-  expect summary(entries) == "gps located 12 3.3 -9: exported"
+  expect summary(entries) == ["gps located 12 3.3 -9 {level}", "gps 12 3.3 -9 {level}"]
   expect sheet_of(entries).pending.is_empty()
-  expect summary(entries + mast_moves()[1..])
-    == "gps provisional 12 3.3 -9, clash g2 0 g1 300: refused"
+  expect summary(entries + mast_moves()[1..]) == [
+    "gps provisional 12 3.3 -9 {level}",
+    "g2 0mm 0deg, g1 300mm 0deg",
+    "refused for unsettled gps, clashing gps",
+  ]
 }
 
 // The sensor is measured from the antenna between two moves of the mast.
@@ -131,46 +123,79 @@ fn bad_reading_between_moves() -> List<Entry> {
 }
 
 test "a bad reading between two moves holds up the export until it's overruled" {
-  expect summary(bad_reading_between_moves())
-    == "gps provisional 14 3 -9, mru provisional 12 1 0, clash g3 0 g2 1000 g1 0: refused"
-  expect summary(bad_reading_between_moves() + [settled("s", "g3", "g2")])
-    == "gps located 14 3 -9, mru located 12 0 0: exported"
+  expect summary(bad_reading_between_moves()) == [
+    "gps provisional 14 3 -9 {level}",
+    "mru provisional 12 1 0 {level}",
+    "g3 0mm 0deg, g2 1000mm 0deg, g1 0mm 0deg",
+    "refused for unsettled gps mru, clashing gps",
+  ]
+  expect summary(bad_reading_between_moves() + [settled("s", "g3", "g2")]) == [
+    "gps located 14 3 -9 {level}",
+    "mru located 12 0 0 {level}",
+    "gps 14 3 -9 {level}, mru 12 0 0 {level}",
+  ]
 }
 
 test "a move and a new reading don't end a clash that nobody settled" {
   entries = rigging() + [measured("other", "gps", "mast", 2, [0.0, 3.008, -4.0])] + mast_moves()
-  expect summary(entries + [g2_from_mast(3.0)])
-    == "gps provisional 12 3 -9, clash g2 0 other 8 g1 0: refused"
-  expect summary(entries + [g2_from_mast(3.004)])
-    == "gps provisional 12 3.004 -9, clash g2 0 other 4 g1 4: refused"
+  expect summary(entries + [g2_from_mast(3.0)]) == [
+    "gps provisional 12 3 -9 {level}",
+    "g2 0mm 0deg, other 8mm 0deg, g1 0mm 0deg",
+    "refused for unsettled gps, clashing gps",
+  ]
+  expect summary(entries + [g2_from_mast(3.004)]) == [
+    "gps provisional 12 3.004 -9 {level}",
+    "g2 0mm 0deg, other 4mm 0deg, g1 4mm 0deg",
+    "refused for unsettled gps, clashing gps",
+  ]
 }
 
 test "readings clash in direction too" {
   turned = measured("g2", "gps", "mast", 62, [0.0, 3.0, -4.0], yaw: 0.06)
-  expect summary(rigging() + mast_moves() + [turned])
-    == "gps provisional 12 3 -9, clash g2 0 g1 0: refused"
+  expect summary(rigging() + mast_moves() + [turned]) == [
+    "gps provisional 12 3 -9 facing 0 0 0.06",
+    "g2 0mm 0deg, g1 0mm 0.06deg",
+    "refused for unsettled gps, clashing gps",
+  ]
 }
 
 test "a clash outlasts another move of the mount, or a later one of the item" {
-  expect summary(disputed() + [moved("again", "mast", 120)])
-    == "gps waiting, mru provisional 10 3 0, clash g2 0 g1 300: refused"
+  expect summary(disputed() + [moved("again", "mast", 120)]) == [
+    "gps waiting for mast",
+    "mru provisional 10 3 0 {level}",
+    "g2 0mm 0deg, g1 300mm 0deg",
+    "refused for unsettled gps mru, clashing gps",
+  ]
 
   afterward = [moved("own", "gps", 120), measured("g3", "gps", "mast", 121, [0.0; 3])]
-  expect summary(disputed() + afterward)
-    == "gps located 12 0 -5, mru provisional 10 3 0, clash g2 0 g1 300: refused"
+  expect summary(disputed() + afterward) == [
+    "gps located 12 0 -5 {level}",
+    "mru provisional 10 3 0 {level}",
+    "g2 0mm 0deg, g1 300mm 0deg",
+    "refused for unsettled mru, clashing gps",
+  ]
 }
 
 test "readings meet at the earlier moment, if only that is located" {
   entries = rigging() + mru_from_gps() + [moved("move", "mast", 60), g2_from_mast(3.3)]
-  expect summary(entries) == "gps waiting, mru provisional 10 3 0, clash g1 0 g2 300: refused"
+  expect summary(entries) == [
+    "gps waiting for mast",
+    "mru provisional 10 3 0 {level}",
+    "g1 0mm 0deg, g2 300mm 0deg",
+    "refused for unsettled gps mru, clashing gps",
+  ]
   expect sheet_of(entries).clashes[0].place.value.before == minute(60)
 }
 
 test "readings from ashore are compared once their mount is located aboard" {
   ashore = rigging() + [withdrawn("w", "m1"), moved("quay", "mast", 60), g2_from_mast(3.3)]
   aboard = [moved("aboard", "mast", 120), measured("m3", "mast", "ship", 121, [14.0, 0.0, -5.0])]
-  expect summary(ashore) == "gps waiting: refused"
-  expect summary(ashore + aboard) == "gps provisional 14 3.3 -9, clash g2 0 g1 300: refused"
+  expect summary(ashore) == ["gps waiting for mast", "refused for unsettled gps"]
+  expect summary(ashore + aboard) == [
+    "gps provisional 14 3.3 -9 {level}",
+    "g2 0mm 0deg, g1 300mm 0deg",
+    "refused for unsettled gps, clashing gps",
+  ]
 }
 
 // The mast is moved again and again, and the antenna's readings creep by this much each time.

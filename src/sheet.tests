@@ -1,16 +1,15 @@
 // The sheet that comes of drawn fieldwork, which mixes every kind of entry with moves.
 import error
 import ./chain
-import ./convention { Offset, Rotation, ship_convention, Tolerance }
+import ./convention { Offset, Rotation, ship_convention }
 import ./entry { Entry, Fact }
 import ./export
 import ./fieldwork { Fieldwork }
 import ./plain
-import ./samples { corrected, item, logbook_of, measured, minute, moved, settled }
+import ./readout { sheet_of, survey_of }
+import ./samples { corrected, item, measured, minute, moved, settled }
 import ./solver { Limits, Link, Part, position_of }
 import ./model
-
-fn survey_of(entries: [Entry]) -> Survey { Survey(logbook_of(entries), Tolerance {}) }
 
 test "at every point of a late upload, the measurements that count are those that should" (
   seed: u64,
@@ -44,8 +43,7 @@ test "the measurements that count for each past place are those that should" (se
 
 // Checks and fits, and the past places that they bring in, are listed in the order of their upload.
 fn sorted_sheet(entries: [Entry]) -> Sheet {
-  survey = survey_of(entries)
-  var found = sheet(survey, survey.frame("ship", "ship"))
+  var found = sheet_of(entries)
   found.checks.sort_by(check => check.id[..])
   found.fits.sort_by(fit => fit.id[..])
   found.clashes.sort_by(

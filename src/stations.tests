@@ -45,7 +45,7 @@ fn sensor_as_point() -> List<Entry> {
 
 test "a sensor gets its direction from marks on its case" {
   expect shown("mru", sensor_as_point()) == "no_direction 3 4 -1"
-  expect exported(sensor_as_point()) == "refused for mru"
+  expect exported(sensor_as_point()) == "refused for unsettled mru"
 
   entries = sensor_as_point() + case_marks("stn") + [fitted("f2", "mru", 14, drawing())]
   expect exported(entries) == "gps 10 3 -9, mru 3 4 -1 facing 90 0 0"
@@ -96,19 +96,21 @@ test "a waiting fit is pending, unless one of its points was never measured" {
   entries = good_deck() + [by_hand(90.0)]
   stuck = entries + each(marks_in_line(), [moved("move", "a", 5)])
   expect sheet_of(stuck).pending.map(it => it.measurement) == ["f1"]
-  expect exported(stuck) == "refused for gps"
+  expect exported(stuck) == "refused for unsettled gps"
   expect exported(entries + [withdrawn("w", "a1")]) == "gps 10 3 -9"
 }
 
 test "a fit clashes, and is settled or withdrawn, like any measurement" {
   entries = good_deck() + [by_hand(91.0)]
-  expect gaps(entries) == "f1 0mm 1deg, s1 0mm 0deg" and exported(entries) == "refused for gps"
+  expect gaps(entries) == "f1 0mm 1deg, s1 0mm 0deg"
+    and exported(entries) == "refused for unsettled gps, clashing stn"
   expect exported(entries + [settled("s", "f1", "s1")]) == "gps 10 3 -9"
   expect shown("stn", entries + [withdrawn("w", "f1")]) == "located 4 3 -2 facing 0 0 91"
 }
 
 test "a clash at one of a fit's points holds up what's found from it" {
-  expect exported(good_deck() + [point("d2", "d", "ship", 0, [1.0; 3])]) == "refused for gps"
+  expect exported(good_deck() + [point("d2", "d", "ship", 0, [1.0; 3])])
+    == "refused for unsettled gps, clashing d"
 }
 
 fn refused_field(entry: Entry) -> Text? {
@@ -149,7 +151,8 @@ test "a fit never scales, and what rests on a failed one waits for its correctio
   entries = stretched_deck()
   expect outcomes(entries) == "f1 failed 10 10 10 10"
   expect shown("stn", entries) == "provisional {station}" and shown("a", entries) == "located 0 0 0"
-  expect shown("gps", entries) == "provisional 10 3 -9" and exported(entries) == "refused for gps"
+  expect shown("gps", entries) == "provisional 10 3 -9"
+    and exported(entries) == "refused for unsettled gps, failed fit f1"
 
   mended = entries + [refitted("f2", "f1", corners(3.003, 4.004))]
   expect outcomes(mended) == "f2 passed 5 5 5 5" and exported(mended) == "gps 10 3 -9"
@@ -163,7 +166,8 @@ test "a fit never mirrors, which a point off the plane reveals" {
   expect shown("stn", fifth + deck(corners() + [above])) == "located {station}"
 
   mirrored = fifth + deck(corners(3.0, -4.0) + [above])
-  expect sheet_of(mirrored).fits[0].outcome == :failed and exported(mirrored) == "refused for gps"
+  expect sheet_of(mirrored).fits[0].outcome == :failed
+    and exported(mirrored) == "refused for unsettled gps, failed fit f1"
 
   // README.md warns of this.
   expect exported(deck(corners(3.0, -4.0))) == "gps -2 3 9"
@@ -182,8 +186,9 @@ test "each residual is listed with its own point, in the order of entry" {
 
 test "a failed fit is a doubt even if it isn't in use, until it's overruled" {
   entries = stretched_deck() + [by_hand(90.0)]
-  expect gaps(entries) == "" and exported(entries) == "refused for gps"
-  expect exported(entries + [settled("s", "f1", "s1")]) == "refused for gps"
+  expect gaps(entries) == "" and exported(entries) == "refused for unsettled gps, failed fit f1"
+  expect exported(entries + [settled("s", "f1", "s1")])
+    == "refused for unsettled gps, failed fit f1"
 
   ended = entries + [each(settled("s", "s1", "f1"), withdrawn("w", "f1"))]
   expect outcomes(ended) == "" and exported(ended) == "gps 10 3 -9"
@@ -191,11 +196,12 @@ test "a failed fit is a doubt even if it isn't in use, until it's overruled" {
 
 test "a failed fit of a past place stops the export, but puts in doubt only what rests on it" {
   entries = stretched_deck() + [moved("move", "stn", 20), fitted("f2", "stn", 21, corners())]
-  expect shown("stn", entries) == "located {station}" and exported(entries) == "refused for gps"
+  expect shown("stn", entries) == "located {station}"
+    and exported(entries) == "refused for unsettled gps, failed fit f1"
 
   read_again = entries + [withdrawn("w", "g1"), point("g2", "gps", "stn", 22, [0.0, -6.0, -7.0])]
   expect outcomes(read_again) == "f1 failed 10 10 10 10, f2 passed 0 0 0 0"
-  expect exported(read_again) == "held up by f1"
+  expect exported(read_again) == "refused for failed fit f1"
   expect exported(read_again + [withdrawn("not-f1", "f1")]) == "gps 10 3 -9"
 }
 
@@ -224,7 +230,8 @@ test "a fit from ashore is made once its mount is located aboard" {
   expect outcomes(sensor_on_mast()) == "f2 passed 0 0 0"
 
   wrong = sensor_on_mast() + [corrected("q2", "q1", "mast", [1.0, 0.6, 1.0])]
-  expect sheet_of(wrong).fits[0].outcome == :failed and exported(wrong) == "refused for mru"
+  expect sheet_of(wrong).fits[0].outcome == :failed
+    and exported(wrong) == "refused for unsettled mru, failed fit f2"
 }
 
 test "a fit is compared by way of points that traveled with it, though their mount has no place" {
@@ -234,7 +241,8 @@ test "a fit is compared by way of points that traveled with it, though their mou
     measured("u2", "mru", "ship", 20, [1.0; 3]),
   ]
 
-  expect gaps(entries) == "u2 0mm 0deg, f2 0mm 120deg" and exported(entries) == "refused for mru"
+  expect gaps(entries) == "u2 0mm 0deg, f2 0mm 120deg"
+    and exported(entries) == "refused for unsettled mru, clashing mru"
   expect exported(entries + [withdrawn("w", "u2")]) == "mru 1 1 1 facing 90 0 -90"
   expect exported(entries + [settled("s", "u2", "f2")]) == "mru 1 1 1 facing 0 0 0"
 }

@@ -2,11 +2,8 @@ import random
 import ./convention { Gap, gap_between, Offset, Rotation }
 import ./entry { Entry, Id, Measurement }
 import ./model { item_count, Ship }
-import ./samples {
-  corrected, entry_of, item, logbook_of, measured, minute, moved, settled, withdrawn,
-}
-
-fn survey_of(entries: [Entry]) -> Survey { Survey(logbook_of(entries), Tolerance {}) }
+import ./readout { survey_of }
+import ./samples { corrected, entry_of, item, measured, minute, moved, settled, withdrawn }
 
 test "an item's status says why it isn't located" {
   var entries: List<Entry> = [item("mast", "ship"), item("gps", "mast", :antenna)]
