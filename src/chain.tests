@@ -4,13 +4,13 @@ import ./samples { corrected, entry_of, item, measured, minute, moved, settled }
 
 // Returns the chain of an antenna on a mast, after these entries.
 fn chain_after(entries: [Entry]) -> List<Step> {
-  rigging: List<Entry> = [
+  unread_antenna: List<Entry> = [
     item("mast", "ship"),
     item("gps", "mast", :antenna),
     measured("m1", "mast", "ship", 1, [10.0, 0.0, 0.0]),
   ]
 
-  survey = survey_of(rigging + entries)
+  survey = survey_of(unread_antenna + entries)
   chain(survey, 2, survey.frame("ship", "ship"))
 }
 

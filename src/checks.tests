@@ -6,7 +6,7 @@ import ./samples { checked, entry_of, item, measured, minute, moved, withdrawn }
 
 // The antenna is 5 m from the foot of its mast, and 13 m from the sensor on the deck.
 fn comparisons(entries: [Entry]) -> List<Comparison> {
-  rigging: List<Entry> = [
+  known_distances: List<Entry> = [
     item("mast", "ship"),
     item("gps", "mast", :antenna),
     item("mru", "ship", :sensor),
@@ -15,7 +15,7 @@ fn comparisons(entries: [Entry]) -> List<Comparison> {
     measured("u1", "mru", "ship", 1, [0.0; 3]),
   ]
 
-  compare_all(survey_of(rigging + entries))
+  compare_all(survey_of(known_distances + entries))
 }
 
 fn outcomes(entries: [Entry]) -> List<(Outcome, Bool)> {

@@ -11,8 +11,8 @@ import ./convention { Axes, Convention, Direction, Order, Unit }
 import ./entry { Amendment, Check, Entry, Id, Kind }
 import ./readout
 import ./samples {
-  as_point, checked, corners, corrected, deck, entry_of, fitted, item, lever_arms, measured, minute,
-  moved, point, refitted, settled, sight, withdrawn,
+  antenna_on_mast, as_point, checked, corners, corrected, deck, entry_of, fitted, item, lever_arms,
+  mast_moves, measured, minute, moved, point, refitted, settled, sight, withdrawn,
 }
 
 fn with_server(scenario: fn()) { scenarios.run(main, scenario) }
@@ -278,7 +278,7 @@ const total_station = `{"entries":[{"type":"convention","id":"station","unit":"m
   + `"roll":"port_up","pitch":"bow_up","yaw":"to_port"}]}`
 
 // An antenna on a mast, and a motion sensor on the deck that was measured from the mast.
-fn rigging() -> List<Entry> {
+fn antenna_and_sensor() -> List<Entry> {
   [
     item("mast", "ship"),
     item("gps", "mast", :antenna),
@@ -289,13 +289,13 @@ fn rigging() -> List<Entry> {
   ]
 }
 
-// Runs a scene with the engineer, the surveyor and the path of a vessel that has that rigging.
+// Runs a scene with the engineer, the surveyor and the path of a vessel that has those.
 fn with_rigged_vessel(scene: fn(TestClient, TestClient, Str)) {
   with_server(() => {
     eve = sign_up("eve")
     vessel = add_vessel(eve)
     sam = hire(eve, vessel, "sam", "surveyor")
-    expect upload(sam, vessel, rigging()).json_at("changed") == `["mast","gps","mru"]`
+    expect upload(sam, vessel, antenna_and_sensor()).json_at("changed") == `["mast","gps","mru"]`
     scene(eve, sam, vessel)
   })
 }
@@ -383,7 +383,11 @@ test "a vessel's own tolerance decides what clashes" with scenarios {
     eve = sign_up("eve")
     id = eve.post("/vessels", `{"name":"Petrel","tolerance":{"mm":20}}`).text_at("id")
     vessel = "/vessels/{id}"
-    _ = upload(eve, vessel, rigging() + [measured("m2", "mast", "ship", 2, [10.02, 0.0, -5.0])])
+    _ = upload(
+      eve,
+      vessel,
+      antenna_and_sensor() + [measured("m2", "mast", "ship", 2, [10.02, 0.0, -5.0])],
+    )
     expect eve.get("{vessel}/sheet").int_at("clashes.size") == 0
 
     _ = upload(eve, vessel, [measured("m3", "mast", "ship", 3, [10.03, 0.0, -5.0])])
@@ -433,20 +437,6 @@ test "an engineer exports once the checks pass" with scenarios {
   })
 }
 
-// An antenna that's 5 m from the foot of its mast.
-fn antenna_on_mast() -> List<Entry> {
-  [
-    item("mast", "ship"),
-    item("gps", "mast", :antenna),
-    measured("m1", "mast", "ship", 0, [10.0, 0.0, -5.0]),
-    measured("g1", "gps", "mast", 1, [0.0, 3.0, -4.0]),
-  ]
-}
-
-fn mast_moved() -> List<Entry> {
-  [moved("move", "mast", 60), measured("m2", "mast", "ship", 61, [12.0, 0.0, -5.0])]
-}
-
 test "a check whose end is withdrawn stops the export, until that's located again" with scenarios {
   with_server(() => {
     eve = sign_up("eve")
@@ -481,7 +471,7 @@ test "a check whose end is read from nowhere stops the export, until it's withdr
     _ = upload(
       eve,
       vessel,
-      antenna_on_mast() + mast_moved() + [
+      antenna_on_mast() + mast_moves() + [
         item("k", "mast", :mark),
         item("stn", "ship", :mark),
         measured("k1", "k", "mast", 2, [0.0, 3.0, 0.0]),
@@ -511,7 +501,7 @@ test "across a mount's move, an engineer can keep only the later reading" with s
     _ = upload(
       eve,
       vessel,
-      antenna_on_mast() + mast_moved() + [
+      antenna_on_mast() + mast_moves() + [
         item("mru", "ship", :sensor),
         measured("u1", "mru", "gps", 2, [0.0, 0.0, 9.0]),
         measured("g2", "gps", "mast", 62, [0.0, 3.3, -4.0]),

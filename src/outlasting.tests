@@ -4,7 +4,8 @@ import ./fieldwork { Fieldwork }
 import ./model { item_count }
 import ./readout { exported, gaps, sheet_of, shown }
 import ./samples {
-  corrected, fitted, item, measured, minute, moved, point, settled, sight, withdrawn,
+  antenna_on_mast, corrected, fitted, item, mast_moves, measured, minute, moved, point, settled,
+  sight, withdrawn,
 }
 import ./sheet { PlaceName, Sheet }
 
@@ -19,7 +20,7 @@ fn mast_and_mark(k_from_mast: F64) -> List<Entry> {
 }
 
 // k1 is in use until the mast is moved, and then k2 has the shorter chain.
-fn rigging(k_from_mast: F64, gps_from_mast: F64) -> List<Entry> {
+fn antenna_read_two_ways(k_from_mast: F64, gps_from_mast: F64) -> List<Entry> {
   mast_and_mark(k_from_mast) + [
     item("gps", "mast", :antenna),
     measured("g1", "gps", "mast", 3, [0.0, gps_from_mast, -4.0]),
@@ -27,11 +28,7 @@ fn rigging(k_from_mast: F64, gps_from_mast: F64) -> List<Entry> {
   ]
 }
 
-fn mast_moves() -> List<Entry> {
-  [moved("move", "mast", 60), measured("m2", "mast", "ship", 61, [12.0, 0.0, -5.0])]
-}
-
-fn outlasting_clash() -> List<Entry> { rigging(1.3, 3.3) + mast_moves() }
+fn outlasting_clash() -> List<Entry> { antenna_read_two_ways(1.3, 3.3) + mast_moves() }
 
 fn at(y: Str) -> Text { "12 {y} -9 facing 0 0 0" }
 
@@ -87,9 +84,9 @@ test "it outlasts more moves, and new readings that side with one of the two" {
 }
 
 test "a reading that agrees takes over, but doesn't end a clash by doing so" {
-  expect exported(rigging(1.004, 3.004) + mast_moves()) == "gps {at("3.004")}"
+  expect exported(antenna_read_two_ways(1.004, 3.004) + mast_moves()) == "gps {at("3.004")}"
 
-  entries = rigging(1.004, 3.008) + mast_moves()
+  entries = antenna_read_two_ways(1.004, 3.008) + mast_moves()
   expect shown("k", entries) == "located 12 1.004 -5 facing 0 0 0"
   expect gaps(entries) == "g2 0mm 0deg, g1 8mm 0deg"
     and exported(entries) == "refused for unsettled gps, clashing gps"
@@ -105,7 +102,9 @@ test "a reading that agrees takes over, but doesn't end a clash by doing so" {
 }
 
 test "a mark's clash doesn't put in doubt what never clashed" {
-  entries = rigging(1.0, 3.0) + [measured("k0", "k", "mast", 0, [0.0, 1.3, 0.0])] + mast_moves()
+  entries = antenna_read_two_ways(1.0, 3.0)
+    + [measured("k0", "k", "mast", 0, [0.0, 1.3, 0.0])]
+    + mast_moves()
   expect shown("gps", entries) == "located {at("3")}"
     and exported(entries) == "refused for clashing k"
 }
@@ -135,11 +134,7 @@ test "an item that's read after the move isn't compared while its mount is yet t
 
 // README.md gives this exception.
 test "a mount's move can end a clash from before the item's own move" {
-  entries = [
-    item("mast", "ship"),
-    item("gps", "mast", :antenna),
-    measured("m1", "mast", "ship", 0, [10.0, 0.0, -5.0]),
-    measured("g1", "gps", "mast", 1, [0.0, 3.0, -4.0]),
+  entries = antenna_on_mast() + [
     measured("g2", "gps", "mast", 2, [0.0, 3.3, -4.0]),
     point("back", "mast", "gps", 3, [0.0, -3.3, 4.0]),
     moved("own", "gps", 10),

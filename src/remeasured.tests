@@ -1,28 +1,15 @@
-// An item that's measured again after a mount above it has moved.
+// An item that's measured again after a mount above it has moved. Minutes are counted from 09:00.
 import error
 import random { Rng }
 import ./entry { Entry }
 import ./model { item_count, name, Ship }
 import ./readout { sheet_of, summary, survey_of }
 import ./samples {
-  checked, corrected, item, logbook_of, measured, minute, moved, settled, withdrawn,
+  antenna_on_mast, checked, corrected, item, logbook_of, mast_moves, measured, minute, moved,
+  settled, withdrawn,
 }
 import ./sheet
 import ./solver { Limits }
-
-// These count minutes from 09:00.
-fn rigging() -> List<Entry> {
-  [
-    item("mast", "ship"),
-    item("gps", "mast", :antenna),
-    measured("m1", "mast", "ship", 0, [10.0, 0.0, -5.0]),
-    measured("g1", "gps", "mast", 1, [0.0, 3.0, -4.0]),
-  ]
-}
-
-fn mast_moves() -> List<Entry> {
-  [moved("move", "mast", 60), measured("m2", "mast", "ship", 61, [12.0, 0.0, -5.0])]
-}
 
 const level = "facing 0 0 0"
 
@@ -34,7 +21,7 @@ fn mru_from_gps() -> List<Entry> {
 }
 
 test "readings from either side of a mount's move clash, unless they're within the tolerance" {
-  entries = rigging() + mast_moves()
+  entries = antenna_on_mast() + mast_moves()
   clashing = entries + [each(g2_from_mast(3.3), g2_from_ship(3.3))]
   expect summary(clashing) == [
     "gps provisional 12 3.3 -9 {level}",
@@ -47,7 +34,7 @@ test "readings from either side of a mount's move clash, unless they're within t
 }
 
 fn disputed() -> List<Entry> {
-  rigging() + mru_from_gps() + mast_moves() + [g2_from_mast(3.3)]
+  antenna_on_mast() + mru_from_gps() + mast_moves() + [g2_from_mast(3.3)]
 }
 
 fn in_dispute() -> List<Text> {
@@ -64,7 +51,8 @@ test "what rests on the earlier reading is provisional too" {
 }
 
 test "keeping the later reading recomputes what was measured by way of the earlier" {
-  entries = rigging() + mru_from_gps() + mast_moves() + [each(g2_from_mast(3.3), g2_from_ship(3.3))]
+  entries =
+    antenna_on_mast() + mru_from_gps() + mast_moves() + [each(g2_from_mast(3.3), g2_from_ship(3.3))]
   expect summary(entries + [settled("s", "g2", "g1")]) == [
     "gps located 12 3.3 -9 {level}",
     "mru located 10 3.3 0 {level}",
@@ -73,7 +61,7 @@ test "keeping the later reading recomputes what was measured by way of the earli
 }
 
 test "a clash opens again if the earlier reading was kept before the move was reported" {
-  entries = rigging() + mru_from_gps() + [g2_from_mast(3.3)]
+  entries = antenna_on_mast() + mru_from_gps() + [g2_from_mast(3.3)]
   decisions = [settled("first", "g2", "g1"), settled("second", "g1", "g2")]
   expect summary(entries + decisions[each(0, 1)..] + mast_moves()) == in_dispute()
 }
@@ -99,7 +87,7 @@ test "a withdrawal, a correction or the item's own move ends the clash" {
 }
 
 test "readings aren't compared until the mount's new place is located" {
-  entries = rigging() + [moved("move", "mast", 60), g2_from_ship(3.3)]
+  entries = antenna_on_mast() + [moved("move", "mast", 60), g2_from_ship(3.3)]
   expect summary(entries) == ["gps located 12 3.3 -9 {level}", "gps 12 3.3 -9 {level}"]
   expect sheet_of(entries).pending.is_empty()
   expect summary(entries + mast_moves()[1..]) == [
@@ -111,7 +99,7 @@ test "readings aren't compared until the mount's new place is located" {
 
 // The sensor is measured from the antenna between two moves of the mast.
 fn bad_reading_between_moves() -> List<Entry> {
-  rigging() + mast_moves() + [
+  antenna_on_mast() + mast_moves() + [
     item("mru", "ship", :sensor),
     checked("c", "mast", "gps", 2, 5.0),
     g2_from_mast(4.0),
@@ -137,7 +125,8 @@ test "a bad reading between two moves holds up the export until it's overruled" 
 }
 
 test "a move and a new reading don't end a clash that nobody settled" {
-  entries = rigging() + [measured("other", "gps", "mast", 2, [0.0, 3.008, -4.0])] + mast_moves()
+  entries =
+    antenna_on_mast() + [measured("other", "gps", "mast", 2, [0.0, 3.008, -4.0])] + mast_moves()
   expect summary(entries + [g2_from_mast(3.0)]) == [
     "gps provisional 12 3 -9 {level}",
     "g2 0mm 0deg, other 8mm 0deg, g1 0mm 0deg",
@@ -152,7 +141,7 @@ test "a move and a new reading don't end a clash that nobody settled" {
 
 test "readings clash in direction too" {
   turned = measured("g2", "gps", "mast", 62, [0.0, 3.0, -4.0], yaw: 0.06)
-  expect summary(rigging() + mast_moves() + [turned]) == [
+  expect summary(antenna_on_mast() + mast_moves() + [turned]) == [
     "gps provisional 12 3 -9 facing 0 0 0.06",
     "g2 0mm 0deg, g1 0mm 0.06deg",
     "refused for unsettled gps, clashing gps",
@@ -177,7 +166,7 @@ test "a clash outlasts another move of the mount, or a later one of the item" {
 }
 
 test "readings meet at the earlier moment, if only that is located" {
-  entries = rigging() + mru_from_gps() + [moved("move", "mast", 60), g2_from_mast(3.3)]
+  entries = antenna_on_mast() + mru_from_gps() + [moved("move", "mast", 60), g2_from_mast(3.3)]
   expect summary(entries) == [
     "gps waiting for mast",
     "mru provisional 10 3 0 {level}",
@@ -188,7 +177,7 @@ test "readings meet at the earlier moment, if only that is located" {
 }
 
 test "readings from ashore are compared once their mount is located aboard" {
-  ashore = rigging() + [withdrawn("w", "m1"), moved("quay", "mast", 60), g2_from_mast(3.3)]
+  ashore = antenna_on_mast() + [withdrawn("w", "m1"), moved("quay", "mast", 60), g2_from_mast(3.3)]
   aboard = [moved("aboard", "mast", 120), measured("m3", "mast", "ship", 121, [14.0, 0.0, -5.0])]
   expect summary(ashore) == ["gps waiting for mast", "refused for unsettled gps"]
   expect summary(ashore + aboard) == [
@@ -200,7 +189,7 @@ test "readings from ashore are compared once their mount is located aboard" {
 
 // The mast is moved again and again, and the antenna's readings creep by this much each time.
 fn creeping(moves: u16, metres: F64) -> List<Entry> {
-  var entries = rigging()
+  var entries = antenna_on_mast()
   for n in 1..=moves {
     entries.extend([
       moved("move{n}", "mast", n + 1),

@@ -98,6 +98,21 @@ pub fn deck(sights: [Sight]) -> List<Entry> {
   ]
 }
 
+// An antenna that's 5 m from the foot of its mast.
+pub fn antenna_on_mast() -> List<Entry> {
+  [
+    item("mast", "ship"),
+    item("gps", "mast", :antenna),
+    measured("m1", "mast", "ship", 0, [10.0, 0.0, -5.0]),
+    measured("g1", "gps", "mast", 1, [0.0, 3.0, -4.0]),
+  ]
+}
+
+// The mast is moved 2 m forward, and is read again.
+pub fn mast_moves() -> List<Entry> {
+  [moved("move", "mast", 60), measured("m2", "mast", "ship", 61, [12.0, 0.0, -5.0])]
+}
+
 // A centre of gravity and an antenna that are read as points, and a sensor that faces starboard.
 pub fn lever_arms() -> List<Entry> {
   [

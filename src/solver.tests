@@ -5,7 +5,7 @@ import ./model { item_count, Ship }
 import ./samples { checked, corrected, item, logbook_of, measured, moved, withdrawn }
 
 // The mast faces starboard, so the bracket that's 2 m in front of it is 2 m to starboard.
-fn rigging() -> List<Entry> {
+fn bracket_on_mast() -> List<Entry> {
   [
     item("mast", "ship"),
     item("bracket", "mast"),
@@ -16,9 +16,9 @@ fn rigging() -> List<Entry> {
   ]
 }
 
-// Returns the item's x, y, z and yaw after these entries are added to the rigging.
+// Returns the item's x, y, z and yaw after these entries are added to those.
 fn position(name: Str, entries: [Entry]) -> Text {
-  logbook = logbook_of(rigging() + entries)
+  logbook = logbook_of(bracket_on_mast() + entries)
   pose = solve(logbook).placement(logbook.item(name, "item")) else return "unlocated"
   found = ship_convention.describe(pose)
   yaw = found.rotation?.yaw else panic("these readings have rotations")
@@ -182,7 +182,7 @@ test "a reading is applied as it was taken, if its mount wasn't measured when th
 
   // It's still compared with another that locates the item.
   other = measured("l2", "light", "mast", 2, [3.0, 0.0, -1.0])
-  logbook = logbook_of(rigging() + entries + mast_moved_aft() + [other])
+  logbook = logbook_of(bracket_on_mast() + entries + mast_moved_aft() + [other])
   expect solve(logbook).contenders(logbook.item("light", "item"), logbook).size == 2
 }
 

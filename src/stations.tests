@@ -4,8 +4,8 @@ import random
 import ./entry { Entry }
 import ./readout { exported, gaps, outcomes, sheet_of, shown, steps, survey_of }
 import ./samples {
-  as_point, checked, corners, corrected, deck, fitted, item, logbook_of, measured, moved, point,
-  refitted, settled, Sight, sight, withdrawn,
+  as_point, checked, corners, corrected, deck, fitted, item, logbook_of, mast_moves, measured,
+  moved, point, refitted, settled, Sight, sight, withdrawn,
 }
 import ./solver
 
@@ -250,15 +250,15 @@ test "a fit is compared by way of points that traveled with it, though their mou
 // The sensor is fitted to marks on `under`. Its mast is moved later, and it's read again.
 fn fitted_then_read(under: Str) -> List<Entry> {
   sights = [sight("a", -10.0, -3.0, 9.0), sight("b", -2.0, -3.0, 9.0), sight("c", -2.0, 3.0, 9.0)]
-  ["a", "b", "c"].map(name => item(name, under, :mark)) + [
-    item("mast", "ship"),
-    item("mru", "mast", :sensor),
-    measured("m1", "mast", "ship", 0, [10.0, 0.0, -5.0]),
-    fitted("f1", "mru", 10, sights),
-    moved("move", "mast", 60),
-    measured("m2", "mast", "ship", 61, [12.0, 0.0, -5.0]),
-    measured("u2", "mru", "mast", 62, [0.0, 3.0, -4.0]),
-  ]
+  ["a", "b", "c"].map(name => item(name, under, :mark))
+    + [
+      item("mast", "ship"),
+      item("mru", "mast", :sensor),
+      measured("m1", "mast", "ship", 0, [10.0, 0.0, -5.0]),
+      fitted("f1", "mru", 10, sights),
+    ]
+    + mast_moves()
+    + [measured("u2", "mru", "mast", 62, [0.0, 3.0, -4.0])]
 }
 
 test "a fit keeps waiting if a point is only read after it has been moved" {
@@ -283,25 +283,27 @@ test "a fit keeps waiting if a point is only read after it has been moved" {
 
 // README.md warns of this.
 test "a station unlocates itself by reading one of its points that a mount has carried" {
-  entries = ["a", "b", "c", "stn"].map(name => item(name, "ship", :mark)) + [
-    item("gps", "ship", :antenna),
-    item("mast", "ship"),
-    item("k", "mast", :mark),
-    measured("m1", "mast", "ship", 0, [10.0, 0.0, -5.0]),
-    point("a1", "a", "ship", 0, [0.0, 0.0, 0.0]),
-    point("b1", "b", "ship", 0, [8.0, 0.0, 0.0]),
-    point("c1", "c", "ship", 0, [8.0, 6.0, 0.0]),
-    point("k1", "k", "mast", 1, [0.0, 1.0, 0.0]),
-    moved("move", "mast", 60),
-    measured("m2", "mast", "ship", 61, [12.0, 0.0, -5.0]),
-    fitted("f1", "stn", 70, [
-      sight("a", -4.0, -3.0, 2.0),
-      sight("b", 4.0, -3.0, 2.0),
-      sight("c", 4.0, 3.0, 2.0),
-      sight("k", 8.0, -2.0, -3.0),
-    ]),
-    point("g1", "gps", "stn", 71, [6.0, 0.0, -7.0]),
-  ]
+  entries = ["a", "b", "c", "stn"].map(name => item(name, "ship", :mark))
+    + [
+      item("gps", "ship", :antenna),
+      item("mast", "ship"),
+      item("k", "mast", :mark),
+      measured("m1", "mast", "ship", 0, [10.0, 0.0, -5.0]),
+      point("a1", "a", "ship", 0, [0.0, 0.0, 0.0]),
+      point("b1", "b", "ship", 0, [8.0, 0.0, 0.0]),
+      point("c1", "c", "ship", 0, [8.0, 6.0, 0.0]),
+      point("k1", "k", "mast", 1, [0.0, 1.0, 0.0]),
+    ]
+    + mast_moves()
+    + [
+      fitted("f1", "stn", 70, [
+        sight("a", -4.0, -3.0, 2.0),
+        sight("b", 4.0, -3.0, 2.0),
+        sight("c", 4.0, 3.0, 2.0),
+        sight("k", 8.0, -2.0, -3.0),
+      ]),
+      point("g1", "gps", "stn", 71, [6.0, 0.0, -7.0]),
+    ]
 
   expect exported(entries) == "gps 10 3 -9"
 
@@ -312,44 +314,6 @@ test "a station unlocates itself by reading one of its points that a mount has c
 }
 
 // ## Long chains
-
-fn ring(number: Int, size: Int, x: F64) -> List<Sight> {
-  List.filled_by(size, n => sight("k{number}-{n}", x, [3.0, -3.0][n % 2], F64(n / 2) * -2.0))
-}
-
-// Each station is fitted to the ring of marks behind it, and reads the ring ahead.
-fn leapfrog(stations: Int, ring_size: Int) -> List<Entry> {
-  var entries = List<Entry>()
-  for n in 0..=stations {
-    name = if n == 0 { Text("ship") } else { "s{n}" }
-    if n > 0 {
-      entries.extend([
-        item(name, "ship", :mark),
-        fitted("f{n}", name, u16(n), ring(n - 1, ring_size, -5.0)),
-      ])
-    }
-
-    for mark in ring(n, ring_size, 5.0) {
-      entries.extend([
-        item(mark.name, "ship", :mark),
-        point("r-{mark.name}", mark.name, name, u16(n), mark.xyz),
-      ])
-    }
-  }
-
-  entries + [item("gps", "ship", :antenna), point("g1", "gps", "s{stations}", 99, [1.0, 0.0, -4.0])]
-}
-
-test "stations can follow each other, until the chain is too long or shows too much" {
-  expect exported(leapfrog(20, each(4, 20))) == "gps 201 0 -4"
-  expect exported(leapfrog(31, 4)) == "gps 311 0 -4"
-  expect survey_of(leapfrog(32, 4)) fails error.Error { status: 409, .. }
-
-  // That's 101 steps and 80 points.
-  logbook = logbook_of(leapfrog(20, 4))
-  _ = solver.solve(logbook, solver.Limits { uses: 181 })
-  expect solver.solve(logbook, solver.Limits { uses: 180 }) fails error.Error { status: 409, .. }
-}
 
 // Each setup has new marks, which the station before reads, and a new station that's fitted to
 // them.
@@ -368,6 +332,27 @@ fn station_name(number: Int) -> Text {
   if number == 0 { "ship" } else { "s{number}" }
 }
 
+fn traverse(setups: Int, mark_count: Int) -> List<Entry> {
+  List.filled_by(setups, n => setup(n + 1, mark_count)).flat_map(entries => entries)
+}
+
+// An antenna that's read from the last station.
+fn antenna_after(setups: Int, mark_count: Int) -> List<Entry> {
+  traverse(setups, mark_count)
+    + [item("gps", "ship", :antenna), point("g1", "gps", station_name(setups), 1, [1.0, 0.0, -4.0])]
+}
+
+test "stations can follow each other, until the chain is too long or shows too much" {
+  expect exported(antenna_after(20, each(4, 20))) == "gps 201 0 -4"
+  expect exported(antenna_after(31, 4)) == "gps 311 0 -4"
+  expect survey_of(antenna_after(32, 4)) fails error.Error { status: 409, .. }
+
+  // That's 101 steps and 80 points.
+  logbook = logbook_of(antenna_after(20, 4))
+  _ = solver.solve(logbook, solver.Limits { uses: 181 })
+  expect solver.solve(logbook, solver.Limits { uses: 180 }) fails error.Error { status: 409, .. }
+}
+
 // An antenna on a stack of mounts, all read from one station. Each mount is moved 2 m forward of
 // where the one below took it, and is read again.
 fn moved_stack(mounts: Int, from: Str) -> List<Entry> {
@@ -383,10 +368,6 @@ fn moved_stack(mounts: Int, from: Str) -> List<Entry> {
   }
 
   entries + [item("gps", "mount{mounts}", :antenna), point("g1", "gps", from, 11, [2.0, 3.0, -9.0])]
-}
-
-fn traverse(setups: Int, mark_count: Int) -> List<Entry> {
-  List.filled_by(setups, n => setup(n + 1, mark_count)).flat_map(entries => entries)
 }
 
 test "mounts at the end of a traverse with fits can be moved and read again" {
