@@ -14,21 +14,27 @@ pub data Fieldwork {
   real: Ship,
   rng: Rng,
   noise_mm: F64,
+  has_station: Bool,
   makes_blunders: Bool = true,
   blunders: Set<Text> = Set(),
   readings: List<Reading> = [],  // those that haven't been withdrawn
   withdrawable: List<Text> = [],
 }
 
-pub fn Fieldwork.new(seed: u64, noise_mm: F64) -> Fieldwork {
+pub fn Fieldwork.new(seed: u64, noise_mm: F64, has_station: Bool = false) -> Fieldwork {
   var rng = random.new(seed)
   real = Ship(edit rng)
-  Fieldwork { real, rng, noise_mm }
+  Fieldwork { real, rng, noise_mm, has_station }
 }
 
 // Makes 20 entries or so in each of these conventions.
-pub fn drawn(seed: u64, noise_mm: F64, conventions: [Convention]) -> Fieldwork {
-  var work = Fieldwork(seed, noise_mm)
+pub fn drawn(
+  seed: u64,
+  noise_mm: F64,
+  conventions: [Convention],
+  has_station: Bool = false,
+) -> Fieldwork {
+  var work = Fieldwork(seed, noise_mm, has_station)
   for convention in conventions {
     work.real.adopt(convention)
     for _ in 0..20 { work.step() }
@@ -37,18 +43,11 @@ pub fn drawn(seed: u64, noise_mm: F64, conventions: [Convention]) -> Fieldwork {
   work
 }
 
-// The same, with points and fits.
-pub fn station_work(seed: u64, noise_mm: F64, conventions: [Convention]) -> Fieldwork {
-  var work = Fieldwork(seed, noise_mm)
-  for convention in conventions {
-    work.real.adopt(convention)
-    for _ in 0..20 { work.station_step() }
-  }
-
-  work
+pub fn Fieldwork.step(edit self) {
+  if @has_station { @station_step() } else { @plain_step() }
 }
 
-pub fn Fieldwork.step(edit self) {
+fn Fieldwork.plain_step(edit self) {
   id = "r{@real.entries.size}"
   item = 1 + @rng.below(item_count - 1)
   @real.clock += u16(@rng.below(2))  // Often there's a tie, with a reading or with a move.
@@ -74,10 +73,10 @@ pub fn Fieldwork.step(edit self) {
 }
 
 // The same work with a total station, so that some readings are points and some are fits.
-pub fn Fieldwork.station_step(edit self) {
+fn Fieldwork.station_step(edit self) {
   if @rng.below(6) == 0 { return @fit() }
   next = @real.entries.size
-  @step()
+  @plain_step()
   is_reading = @real.entries.get(next)?.fact.value is some(:measurement(_) | :correction(_))
   if is_reading and @rng.below(2) == 0 { @real.entries[next] = as_point(@real.entries[next]) }
 }

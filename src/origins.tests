@@ -158,7 +158,7 @@ test "no origin changes a rotation, or the difference between two offsets" (
   seed: u64,
   conventions: [Convention; 3],
 ) {
-  work = fieldwork.station_work(seed, 2.5, conventions)
+  work = fieldwork.drawn(seed, 2.5, conventions, has_station: true)
   survey = survey_of(work.real.entries)
   items = List.filled_by(item_count, number => number)
   for reference in items.filter(it => survey.solution.pose(it) is not none) {
@@ -186,7 +186,7 @@ test "an origin is unsettled exactly when its chain has a step that's in doubt" 
   seed: u64,
   conventions: [Convention; 3],
 ) {
-  survey = survey_of(fieldwork.station_work(seed, 1.0, conventions).real.entries)
+  survey = survey_of(fieldwork.drawn(seed, 1.0, conventions, has_station: true).real.entries)
   listed = sheet.sheet(survey, survey.frame("ship", "ship"))
   failed = listed.fits.filter(fit => fit.outcome == :failed).map(fit => fit.id)
   var places = listed.clashes.map(it => it.place.value) + listed.pending.map(it => it.place.value)

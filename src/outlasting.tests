@@ -186,11 +186,9 @@ fn expect_nothing_settled(seed: Int, beneath: [Text], before: Sheet, after: Shee
 }
 
 fn move_mounts_in(seed: Int) {
-  var work = Fieldwork(u64(seed), 2.0)
+  var work = Fieldwork(u64(seed), 2.0, has_station: seed % 2 == 1)
   for round in 0..5 {
-    for _ in 0..work.rng.below(if round == 0 { 30 } else { 8 }) {
-      if seed % 2 == 0 { work.step() } else { work.station_step() }
-    }
+    for _ in 0..work.rng.below(if round == 0 { 30 } else { 8 }) { work.step() }
 
     before = sheet_of(work.real.entries)
     mount = work.real.mounts[1 + work.rng.below(item_count - 1)]

@@ -357,7 +357,7 @@ test "points and fits give the truth, invent no direction, and hide no failed fi
   seed: u64,
   conventions: [Convention; 3],
 ) {
-  work = fieldwork.station_work(seed, 0.0, conventions)
+  work = fieldwork.drawn(seed, 0.0, conventions, has_station: true)
   survey = survey_of(work.real.entries)
   frame = survey.frame("ship", "ship")
   shown = sheet(survey, frame)
@@ -380,9 +380,9 @@ test "points and fits give the truth, invent no direction, and hide no failed fi
 }
 
 test "a refusal lists the sheet's clashing items and failed fits, from any origin" (seed: u64) {
-  var work = Fieldwork(seed, 1.0)
+  var work = Fieldwork(seed, 1.0, has_station: true)
   for _ in 0..40 {
-    work.station_step()
+    work.step()
     survey = survey_of(work.real.entries)
     origin = work.rng.below(model.item_count)
     frame = survey.frame("ship", "ship", model.name(origin)) catch _ { continue }
@@ -401,9 +401,9 @@ test "a refusal lists the sheet's clashing items and failed fits, from any origi
 
 test "if every reading is exact, nothing clashes and no fit or check fails" {
   for seed in 0..1000 {
-    var work = Fieldwork { ..Fieldwork(u64(seed), 0.0), makes_blunders: false }
+    var work = Fieldwork { ..Fieldwork(u64(seed), 0.0, has_station: true), makes_blunders: false }
     for _ in 0..6 {
-      for _ in 0..10 { work.station_step() }
+      for _ in 0..10 { work.step() }
       shown = sorted_sheet(work.real.entries)
       expect (seed, shown.clashes) == (seed, [])
       expect (seed, shown.fits.filter(fit => fit.outcome == :failed)) == (seed, [])
@@ -413,16 +413,16 @@ test "if every reading is exact, nothing clashes and no fit or check fails" {
 }
 
 test "points and fits give the same sheet when they're uploaded late" (seed: u64) {
-  var work = fieldwork.station_work(seed, 2.5, [ship_convention; 3])
+  var work = fieldwork.drawn(seed, 2.5, [ship_convention; 3], has_station: true)
   expect sorted_sheet(work.uploaded_late()) == sorted_sheet(work.real.entries)
 }
 
 test "among points and fits too, a check changes nothing, and a move only what's beneath it" {
   for seed in 0..300 {
-    var work = Fieldwork(u64(seed), 2.0)
+    var work = Fieldwork(u64(seed), 2.0, has_station: true)
     var before = survey_of(work.real.entries)
     for _ in 0..50 {
-      work.station_step()
+      work.step()
       after = survey_of(work.real.entries)
       changed = after.changed_since(before).map(name => after.logbook.item(name, "item"))
       match after.logbook.fact(after.revision() - 1) {

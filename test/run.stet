@@ -51,6 +51,15 @@ fn reading(number: Int, item: Int, from: Int, minute: Int, x: F64) -> Text {
   entry("measurement", "{number}", fields)
 }
 
+// Moves the first item a metre forward each minute, as often as is allowed, and reads it each time.
+fn add_moves(edit entries: List<Text>, from_x: Int) {
+  for move in 1..=moves {
+    fields = "\"item\":\"{name(1)}\",\"moved_at\":\"{time(move)}\""
+    entries.push(entry("move", "{entries.size}", fields))
+    entries.push(measurement(entries.size, 1, move, F64(from_x + move)))
+  }
+}
+
 // Everything rides on the first item, which is moved a metre forward again and again.
 fn largest_survey() -> List<Text> {
   var entries = List<Text>()
@@ -60,11 +69,7 @@ fn largest_survey() -> List<Text> {
     entries.push(measurement(entries.size, item, 0, 1.0))
   }
 
-  for move in 1..=moves {
-    fields = "\"item\":\"{name(1)}\",\"moved_at\":\"{time(move)}\""
-    entries.push(entry("move", "{entries.size}", fields))
-    entries.push(measurement(entries.size, 1, move, F64(1 + move)))
-  }
+  add_moves(edit entries, from_x: 1)
 
   while entries.size < max_entries {
     item = 2 + entries.size / 2 % (items - 1)
@@ -96,11 +101,7 @@ fn remeasured_survey() -> List<Text> {
   }
 
   entries.push(measurement(entries.size, 2, 0, 1.3))
-  for move in 1..=moves {
-    fields = "\"item\":\"{name(1)}\",\"moved_at\":\"{time(move)}\""
-    entries.push(entry("move", "{entries.size}", fields))
-    entries.push(measurement(entries.size, 1, move, F64(move)))
-  }
+  add_moves(edit entries, from_x: 0)
 
   while entries.size < max_entries {
     (item, minute) = (2 + entries.size % (max_depth - 1), 1 + entries.size % moves)
@@ -150,11 +151,7 @@ fn outlasting_survey() -> List<Text> {
   entries.push(reading(entries.size, 1, 0, 0, 0.0))
   entries.push(reading(entries.size, 2, 0, 0, 1.0))
   entries.push(reading(entries.size, 2, 1, 0, 1.3))
-  for move in 1..=moves {
-    fields = "\"item\":\"{name(1)}\",\"moved_at\":\"{time(move)}\""
-    entries.push(entry("move", "{entries.size}", fields))
-    entries.push(measurement(entries.size, 1, move, F64(move)))
-  }
+  add_moves(edit entries, from_x: 0)
 
   while entries.size < max_entries {
     (item, reference) = (3 + entries.size / 2 % (items - 2), 1 + entries.size % 2)
