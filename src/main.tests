@@ -59,9 +59,7 @@ fn hire(engineer: TestClient, vessel: Str, name: Str, role: Str) -> TestClient {
 }
 
 test "an engineer decides who is on the crew" with scenarios {
-  with_server(() => {
-    eve = sign_up("eve")
-    vessel = add_vessel(eve)
+  with_vessel([], (eve, vessel) => {
     sam = hire(eve, vessel, "sam", "surveyor")
     expect sam.get("/vessels").text_at("vessels.0.role") == "surveyor"
     expect sam.get(vessel).json_at("crew")
@@ -101,9 +99,7 @@ test "someone's vessels are listed 100 at a time" with scenarios {
 }
 
 test "when two engineers remove each other at once, one of them stays" with scenarios {
-  with_server(() => {
-    eve = sign_up("eve")
-    vessel = add_vessel(eve)
+  with_vessel([], (eve, vessel) => {
     removals = [(copy eve, "ida"), (hire(eve, vessel, "ida", "engineer"), "eve")]
     statuses = simulate(only: [], () => tasks.map_index(2, i => {
       removals[i].0.delete("{vessel}/crew/{removals[i].1}").status()
@@ -151,15 +147,13 @@ fn add_routes_with_old_sign_up(edit router: http.Router<Text>) {
 }
 
 test "sign-up refuses an email address, and takes other names" with scenarios {
-  with_server(() => {
+  with_vessel([], (eve, vessel) => {
     for name in ["sam@example.com", "sam@petrel"] {
       refused = anonymous().post("/join", credentials(name))
       expect refused.status() == 400 and refused.text_at("error") == "bad_name"
       expect refused.text_at("message").contains("email address")
     }
 
-    eve = sign_up("eve")
-    vessel = add_vessel(eve)
     for name in ["@sam", "sam smith"] {
       expect anonymous().post("/join", credentials(name)).status() == 200
       expect eve.put(crew_path(vessel, name), `{"role":"surveyor"}`).status() == 204
@@ -199,9 +193,7 @@ fn odd_names(seed: u64) -> List<Text> {
 }
 
 test "whoever can sign up can be put on a crew" (seed: u64) with scenarios {
-  with_server(() => {
-    eve = sign_up("eve")
-    vessel = add_vessel(eve)
+  with_vessel([], (eve, vessel) => {
     for name in odd_names(seed) {
       joined = anonymous().post("/join", credentials(name))
       if joined.status() == 200 {
@@ -238,10 +230,18 @@ fn upload(client: TestClient, vessel: Str, entries: [Entry]) -> Reply {
   client.post("{vessel}/entries", json.object().put("entries", copy entries).finish())
 }
 
-test "an upload is saved whole or not at all, and can be sent again" with scenarios {
+// Runs a scene with the engineer eve, and the path of a vessel that she has given these entries.
+fn with_vessel(entries: [Entry], scene: fn(TestClient, Str)) {
   with_server(() => {
     eve = sign_up("eve")
     vessel = add_vessel(eve)
+    if not entries.is_empty() { expect upload(eve, vessel, entries).status() == 200 }
+    scene(eve, vessel)
+  })
+}
+
+test "an upload is saved whole or not at all, and can be sent again" with scenarios {
+  with_vessel([], (eve, vessel) => {
     mast = item("mast", "ship")
     refused = upload(eve, vessel, [mast, measured("m1", "mast", "keel", 1, [0.0; 3])])
     expect refused.status() == 400 and refused.text_at("field") == "entries[1].reference"
@@ -260,12 +260,8 @@ test "an upload is saved whole or not at all, and can be sent again" with scenar
 }
 
 test "a vessel can have 500 moves, not counting those that are withdrawn" with scenarios {
-  with_server(() => {
-    eve = sign_up("eve")
-    vessel = add_vessel(eve)
-    moves = List.filled_by(500, n => moved("move{n}", "mast", u16(n)))
-    expect upload(eve, vessel, [item("mast", "ship")] + moves).status() == 200
-
+  moves = List.filled_by(500, n => moved("move{n}", "mast", u16(n)))
+  with_vessel([item("mast", "ship")] + moves, (eve, vessel) => {
     extra = moved("extra", "mast", 500)
     refused = upload(eve, vessel, [extra])
     expect refused.status() == 409 and refused.text_at("error") == "quota"
@@ -289,11 +285,9 @@ fn antenna_and_sensor() -> List<Entry> {
   ]
 }
 
-// Runs a scene with the engineer, the surveyor and the path of a vessel that has those.
-fn with_rigged_vessel(scene: fn(TestClient, TestClient, Str)) {
-  with_server(() => {
-    eve = sign_up("eve")
-    vessel = add_vessel(eve)
+// The same with the surveyor sam too, who has entered `antenna_and_sensor`.
+fn with_surveyor(scene: fn(TestClient, TestClient, Str)) {
+  with_vessel([], (eve, vessel) => {
     sam = hire(eve, vessel, "sam", "surveyor")
     expect upload(sam, vessel, antenna_and_sensor()).json_at("changed") == `["mast","gps","mru"]`
     scene(eve, sam, vessel)
@@ -301,7 +295,7 @@ fn with_rigged_vessel(scene: fn(TestClient, TestClient, Str)) {
 }
 
 test "the sheet describes items from any mark, in any convention" with scenarios {
-  with_rigged_vessel((_, sam, vessel) => {
+  with_surveyor((_, sam, vessel) => {
     plain = sam.get("{vessel}/sheet")
     expect plain.json_at("items.1.offset") == `{"x":10.000000,"y":2.000000,"z":-6.000000}`
     expect plain.json_at("items.1.mounts") == `["mast","ship"]`
@@ -317,7 +311,7 @@ test "the sheet describes items from any mark, in any convention" with scenarios
 }
 
 test "an item is shown with its chain" with scenarios {
-  with_rigged_vessel((_, sam, vessel) => {
+  with_surveyor((_, sam, vessel) => {
     gps = sam.get("{vessel}/items/gps?reference=mru")
     expect gps.text_at("status") == "located" and gps.json_at("offset.x") == "3.000000"
     expect gps.text_at("chain.0.item") == "mast" and gps.text_at("chain.1.by") == "sam"
@@ -326,7 +320,7 @@ test "an item is shown with its chain" with scenarios {
 }
 
 test "a move changes what's attached, and an older measurement doesn't undo it" with scenarios {
-  with_rigged_vessel((_, sam, vessel) => {
+  with_surveyor((_, sam, vessel) => {
     expect upload(sam, vessel, [moved("move", "mast", 5)]).json_at("changed") == `["mast","gps"]`
     waiting = sam.get("{vessel}/sheet")
     expect waiting.text_at("items.0.status") == "moved"
@@ -346,7 +340,7 @@ test "a move changes what's attached, and an older measurement doesn't undo it" 
 }
 
 test "only its author or an engineer can correct or withdraw an entry" with scenarios {
-  with_rigged_vessel((eve, sam, vessel) => {
+  with_surveyor((eve, sam, vessel) => {
     sue = hire(eve, vessel, "sue", "surveyor")
     fix = corrected("fix", "m1", "ship", [11.0, 0.0, -5.0])
     for entry in [copy fix, withdrawn("w", "m1")] {
@@ -361,7 +355,7 @@ test "only its author or an engineer can correct or withdraw an entry" with scen
 }
 
 test "a surveyor can't take back what an engineer has kept or corrected" with scenarios {
-  with_rigged_vessel((eve, sam, vessel) => {
+  with_surveyor((eve, sam, vessel) => {
     reviewed = [
       measured("g2", "gps", "mast", 2, [0.0; 3]),
       settled("s", "g1", "g2"),
@@ -400,7 +394,7 @@ test "a vessel's own tolerance decides what clashes" with scenarios {
 }
 
 test "an engineer settles a clash, but not across a move" with scenarios {
-  with_rigged_vessel((eve, sam, vessel) => {
+  with_surveyor((eve, sam, vessel) => {
     _ = upload(sam, vessel, [measured("g2", "gps", "mast", 2, [0.0, 3.0, -1.0])])
     expect upload(sam, vessel, [settled("s", "g1", "g2")]).status() == 403
     expect upload(eve, vessel, [settled("s", "g1", "g2")]).json_at("changed") == `["gps"]`
@@ -420,7 +414,7 @@ test "an engineer settles a clash, but not across a move" with scenarios {
 }
 
 test "an engineer exports once the checks pass" with scenarios {
-  with_rigged_vessel((eve, sam, vessel) => {
+  with_surveyor((eve, sam, vessel) => {
     expect sam.get("{vessel}/export").status() == 403
     _ = upload(sam, vessel, [checked("tape", "gps", "mru", 2, 9.0)])
     expect sam.get("{vessel}/sheet").json_at("checks.0.difference_mm") == "2000.000000"
@@ -438,19 +432,13 @@ test "an engineer exports once the checks pass" with scenarios {
 }
 
 test "a check whose end is withdrawn stops the export, until that's located again" with scenarios {
-  with_server(() => {
-    eve = sign_up("eve")
-    vessel = add_vessel(eve)
-    _ = upload(
-      eve,
-      vessel,
-      antenna_on_mast() + [
-        item("k", "ship", :mark),
-        measured("k1", "k", "ship", 0, [10.0, 0.0, -5.0]),
-        checked("c", "k", "gps", 2, 6.0),
-      ],
-    )
+  entries = antenna_on_mast() + [
+    item("k", "ship", :mark),
+    measured("k1", "k", "ship", 0, [10.0, 0.0, -5.0]),
+    checked("c", "k", "gps", 2, 6.0),
+  ]
 
+  with_vessel(entries, (eve, vessel) => {
     expect eve.get("{vessel}/sheet").json_at("checks.0.difference_mm") == "1000.000000"
     _ = upload(eve, vessel, [withdrawn("w", "k1")])
     refused = eve.get("{vessel}/export")
@@ -465,20 +453,14 @@ test "a check whose end is withdrawn stops the export, until that's located agai
 
 test "a check whose end is read from nowhere stops the export, until it's withdrawn"
     with scenarios {
-  with_server(() => {
-    eve = sign_up("eve")
-    vessel = add_vessel(eve)
-    _ = upload(
-      eve,
-      vessel,
-      antenna_on_mast() + mast_moves() + [
-        item("k", "mast", :mark),
-        item("stn", "ship", :mark),
-        measured("k1", "k", "mast", 2, [0.0, 3.0, 0.0]),
-        checked("c", "k", "gps", 62, 5.0),
-      ],
-    )
+  entries = antenna_on_mast() + mast_moves() + [
+    item("k", "mast", :mark),
+    item("stn", "ship", :mark),
+    measured("k1", "k", "mast", 2, [0.0, 3.0, 0.0]),
+    checked("c", "k", "gps", 62, 5.0),
+  ]
 
+  with_vessel(entries, (eve, vessel) => {
     failed = eve.get("{vessel}/export")
     _ = upload(eve, vessel, [measured("k2", "k", "stn", 63, [1.0, 0.0, 0.0])])
     sheet = eve.get("{vessel}/sheet")
@@ -495,19 +477,13 @@ test "a check whose end is read from nowhere stops the export, until it's withdr
 }
 
 test "across a mount's move, an engineer can keep only the later reading" with scenarios {
-  with_server(() => {
-    eve = sign_up("eve")
-    vessel = add_vessel(eve)
-    _ = upload(
-      eve,
-      vessel,
-      antenna_on_mast() + mast_moves() + [
-        item("mru", "ship", :sensor),
-        measured("u1", "mru", "gps", 2, [0.0, 0.0, 9.0]),
-        measured("g2", "gps", "mast", 62, [0.0, 3.3, -4.0]),
-      ],
-    )
+  entries = antenna_on_mast() + mast_moves() + [
+    item("mru", "ship", :sensor),
+    measured("u1", "mru", "gps", 2, [0.0, 0.0, 9.0]),
+    measured("g2", "gps", "mast", 62, [0.0, 3.3, -4.0]),
+  ]
 
+  with_vessel(entries, (eve, vessel) => {
     expect upload(eve, vessel, [settled("s", "g1", "g2")]).text_at("error") == "across_move"
     across_own = [moved("own", "gps", 61), settled("s", "g2", "g1")]
     expect upload(eve, vessel, across_own).text_at("error") == "across_move"
@@ -521,7 +497,7 @@ test "across a mount's move, an engineer can keep only the later reading" with s
 }
 
 test "an engineer fixes an item that was declared on the wrong mount" with scenarios {
-  with_rigged_vessel((eve, sam, vessel) => {
+  with_surveyor((eve, sam, vessel) => {
     fix = `{"entries":[{"type":"amendment","id":"fix","item":"mru","mount":"mast"}]}`
     expect sam.post("{vessel}/entries", fix).status() == 403
     expect eve.post("{vessel}/entries", fix).json_at("changed") == "[]"
@@ -533,18 +509,8 @@ test "an engineer fixes an item that was declared on the wrong mount" with scena
   })
 }
 
-// Runs a scene with the engineer and the path of a vessel that has the deck.
-fn with_deck(scene: fn(TestClient, Str)) {
-  with_server(() => {
-    eve = sign_up("eve")
-    vessel = add_vessel(eve)
-    expect upload(eve, vessel, deck(corners())).status() == 200
-    scene(eve, vessel)
-  })
-}
-
 test "a station's survey is kept, and is shown with its fit" with scenarios {
-  with_deck((eve, vessel) => {
+  with_vessel(deck(corners()), (eve, vessel) => {
     kill()
     start([])
 
@@ -585,104 +551,90 @@ fn export_reply(engineer: TestClient, vessel: Str) -> Text {
 }
 
 test "a mark's clash stops the export, even if the mark is retired" with scenarios {
-  with_server(() => {
-    eve = sign_up("eve")
-    misread_mast = [
-      item("mast", "ship"),
-      item("k", "mast", :mark),
-      item("gps", "mast", :antenna),
-      measured("m1", "mast", "ship", 0, [10.0, 0.0, -5.0]),
-      point("k1", "k", "ship", 1, [10.0, 1.0, -5.0]),
-      point("g1", "gps", "mast", 2, [0.0, 3.0, -4.0]),
-      moved("move", "mast", 60),
-      measured("m2", "mast", "ship", 61, [12.3, 0.0, -5.0]),
-      point("k2", "k", "ship", 62, [12.0, 1.0, -5.0]),
-    ]
+  misread_mast = [
+    item("mast", "ship"),
+    item("k", "mast", :mark),
+    item("gps", "mast", :antenna),
+    measured("m1", "mast", "ship", 0, [10.0, 0.0, -5.0]),
+    point("k1", "k", "ship", 1, [10.0, 1.0, -5.0]),
+    point("g1", "gps", "mast", 2, [0.0, 3.0, -4.0]),
+    moved("move", "mast", 60),
+    measured("m2", "mast", "ship", 61, [12.3, 0.0, -5.0]),
+    point("k2", "k", "ship", 62, [12.0, 1.0, -5.0]),
+  ]
 
-    for (entry, expected) in [
-      (
-        entry_of("retire", :amendment(Amendment { item: "k", is_retired: true })),
-        "refused for clashing k",
-      ),
-      (corrected("fix", "m2", "ship", [12.0, 0.0, -5.0]), "gps 12 3 -9"),
-      (settled("s", "k2", "k1"), "gps 12.3 3 -9"),
-    ] {
-      vessel = add_vessel(eve)
-      expect upload(eve, vessel, misread_mast).status() == 200
-      expect export_reply(eve, vessel) == "refused for clashing k"
-      expect eve.get("{vessel}/items/gps").text_at("status") == "located"
+  retired = entry_of("retire", :amendment(Amendment { item: "k", is_retired: true }))
+  (entry, expected) = each(
+    (retired, "refused for clashing k"),
+    (corrected("fix", "m2", "ship", [12.0, 0.0, -5.0]), "gps 12 3 -9"),
+    (settled("s", "k2", "k1"), "gps 12.3 3 -9"),
+  )
 
-      expect upload(eve, vessel, [entry]).status() == 200
-      expect export_reply(eve, vessel) == expected
-    }
+  with_vessel(misread_mast, (eve, vessel) => {
+    expect export_reply(eve, vessel) == "refused for clashing k"
+    expect eve.get("{vessel}/items/gps").text_at("status") == "located"
+
+    expect upload(eve, vessel, [entry]).status() == 200
+    expect export_reply(eve, vessel) == expected
   })
 }
 
 test "a failed fit stops the export, though nothing rests on it" with scenarios {
-  with_server(() => {
-    eve = sign_up("eve")
-    misread_antenna = deck(corners())[..10] + [
-      point("g1", "gps", "ship", 0, [10.0, 3.3, -9.0]),
-      fitted("f1", "stn", 10, [
-        sight("a", -4.0, -3.0, 2.0),
-        sight("b", 4.0, -3.0, 2.0),
-        sight("c", 4.0, 3.0, 2.0),
-        sight("d", -4.0, 3.0, 2.0),
-        sight("gps", 6.0, 0.0, -7.0),
-      ]),
-    ]
+  misread_antenna = deck(corners())[..10] + [
+    point("g1", "gps", "ship", 0, [10.0, 3.3, -9.0]),
+    fitted("f1", "stn", 10, [
+      sight("a", -4.0, -3.0, 2.0),
+      sight("b", 4.0, -3.0, 2.0),
+      sight("c", 4.0, 3.0, 2.0),
+      sight("d", -4.0, 3.0, 2.0),
+      sight("gps", 6.0, 0.0, -7.0),
+    ]),
+  ]
 
-    for (entry, expected) in [
-      (as_point(corrected("fix", "g1", "ship", [10.0, 3.0, -9.0])), "gps 10 3 -9"),
-      (withdrawn("w", "f1"), "gps 10 3.3 -9"),
-    ] {
-      vessel = add_vessel(eve)
-      expect upload(eve, vessel, misread_antenna).status() == 200
-      expect export_reply(eve, vessel) == "refused for failed fit f1"
+  (entry, expected) = each(
+    (as_point(corrected("fix", "g1", "ship", [10.0, 3.0, -9.0])), "gps 10 3 -9"),
+    (withdrawn("w", "f1"), "gps 10 3.3 -9"),
+  )
 
-      expect upload(eve, vessel, [entry]).status() == 200
-      expect export_reply(eve, vessel) == expected
-    }
+  with_vessel(misread_antenna, (eve, vessel) => {
+    expect export_reply(eve, vessel) == "refused for failed fit f1"
+
+    expect upload(eve, vessel, [entry]).status() == 200
+    expect export_reply(eve, vessel) == expected
   })
 }
 
 test "a refusal gives all five kinds of reason at once" with scenarios {
-  with_server(() => {
-    eve = sign_up("eve")
-    vessel = add_vessel(eve)
-    entries = ["a", "b", "c", "k", "u", "stn"].map(name => item(name, "ship", :mark)) + [
-      item("gps", "ship", :antenna),
-      point("a1", "a", "ship", 0, [0.0, 0.0, 0.0]),
-      point("b1", "b", "ship", 0, [8.0, 0.0, 0.0]),
-      point("c1", "c", "ship", 0, [8.0, 6.0, 0.0]),
-      point("k1", "k", "ship", 0, [1.0, 1.0, 0.0]),
-      point("k2", "k", "ship", 0, [1.0, 2.0, 0.0]),
-      fitted("f1", "stn", 0, [
-        sight("a", 0.0, 0.0, 0.0),
-        sight("b", 9.0, 0.0, 0.0),
-        sight("c", 9.0, 6.0, 0.0),
-      ]),
-      checked("t1", "a", "b", 0, 8.1),
-      checked("t2", "a", "u", 0, 1.0),
-    ]
+  entries = ["a", "b", "c", "k", "u", "stn"].map(name => item(name, "ship", :mark)) + [
+    item("gps", "ship", :antenna),
+    point("a1", "a", "ship", 0, [0.0, 0.0, 0.0]),
+    point("b1", "b", "ship", 0, [8.0, 0.0, 0.0]),
+    point("c1", "c", "ship", 0, [8.0, 6.0, 0.0]),
+    point("k1", "k", "ship", 0, [1.0, 1.0, 0.0]),
+    point("k2", "k", "ship", 0, [1.0, 2.0, 0.0]),
+    fitted("f1", "stn", 0, [
+      sight("a", 0.0, 0.0, 0.0),
+      sight("b", 9.0, 0.0, 0.0),
+      sight("c", 9.0, 6.0, 0.0),
+    ]),
+    checked("t1", "a", "b", 0, 8.1),
+    checked("t2", "a", "u", 0, 1.0),
+  ]
 
-    expect upload(eve, vessel, entries).status() == 200
+  with_vessel(entries, (eve, vessel) => {
     expect export_reply(eve, vessel)
       == "refused for unsettled gps, clashing k, failed fit f1, failed check t1, waiting check t2"
   })
 }
 
 test "a retirement can't be withdrawn, but another amendment ends it" with scenarios {
-  with_server(() => {
-    eve = sign_up("eve")
-    vessel = add_vessel(eve)
-    retired = [
-      item("gps", "ship", :antenna),
-      point("g1", "gps", "ship", 0, [10.0, 3.0, -9.0]),
-      entry_of("retire", :amendment(Amendment { item: "gps", is_retired: true })),
-    ]
+  entries = [
+    item("gps", "ship", :antenna),
+    point("g1", "gps", "ship", 0, [10.0, 3.0, -9.0]),
+    entry_of("retire", :amendment(Amendment { item: "gps", is_retired: true })),
+  ]
 
-    expect upload(eve, vessel, retired).status() == 200
+  with_vessel(entries, (eve, vessel) => {
     exported = eve.get("{vessel}/export")
     expect exported.status() == 200 and exported.json_at("sensors") == "[]"
 
@@ -697,7 +649,7 @@ test "a retirement can't be withdrawn, but another amendment ends it" with scena
 }
 
 test "a fit or a correction of the wrong form is refused" with scenarios {
-  with_deck((eve, vessel) => {
+  with_vessel(deck(corners()), (eve, vessel) => {
     offset = `"offset":{"x":0,"y":0,"z":0}`
     fit = `"type":"fit","item":"stn","taken_at":"2026-05-04T09:10:00Z"`
     points = eve.get("{vessel}/entries").json_at("entries.10.entry.points")
@@ -726,18 +678,8 @@ test "a fit or a correction of the wrong form is refused" with scenarios {
   })
 }
 
-// Runs a scene with the engineer and the path of a vessel that has a centre of gravity.
-fn with_lever_arms(scene: fn(TestClient, Str)) {
-  with_server(() => {
-    eve = sign_up("eve")
-    vessel = add_vessel(eve)
-    expect upload(eve, vessel, lever_arms()).status() == 200
-    scene(eve, vessel)
-  })
-}
-
 test "the sheet and an item are shown from an origin, with readings as entered" with scenarios {
-  with_lever_arms((eve, vessel) => {
+  with_vessel(lever_arms(), (eve, vessel) => {
     sheet = eve.get("{vessel}/sheet?origin=cog")
     mast = `{"x":8.000000,"y":0.000000,"z":-6.000000}`
     expect sheet.text_at("origin") == "cog" and sheet.text_at("reference") == "ship"
@@ -754,7 +696,7 @@ test "the sheet and an item are shown from an origin, with readings as entered" 
 }
 
 test "an export names its origin, with its chain, only if one was chosen" with scenarios {
-  with_lever_arms((eve, vessel) => {
+  with_vessel(lever_arms(), (eve, vessel) => {
     arms = eve.get("{vessel}/export?origin=mru")
     expect arms.text_at("origin") == "mru" and arms.text_at("reference") == "ship"
     expect arms.int_at("origin_chain.size") == 1 and arms.int_at("reference_chain.size") == 0
@@ -769,7 +711,7 @@ test "an export names its origin, with its chain, only if one was chosen" with s
 }
 
 test "lever arms are in any convention, and list those of the origin's chain" with scenarios {
-  with_lever_arms((eve, vessel) => {
+  with_vessel(lever_arms(), (eve, vessel) => {
     expect eve.post("{vessel}/entries", total_station).status() == 200
     arms = eve.get("{vessel}/export?origin=cog&convention=station")
     expect arms.json_at("sensors.0.offset") == `{"x":4000.000000,"y":1000.000000,"z":2000.000000}`
@@ -785,7 +727,7 @@ test "lever arms are in any convention, and list those of the origin's chain" wi
 }
 
 test "choosing an origin stores nothing" with scenarios {
-  with_lever_arms((eve, vessel) => {
+  with_vessel(lever_arms(), (eve, vessel) => {
     routes = ["entries", "sheet", "items/gps", "export"]
     before = routes.map(route => eve.get("{vessel}/{route}").body)
     for route in routes[1..] {
@@ -797,7 +739,7 @@ test "choosing an origin stores nothing" with scenarios {
 }
 
 test "an unknown or unlocated origin is refused, after any fault of the reference" with scenarios {
-  with_lever_arms((eve, vessel) => {
+  with_vessel(lever_arms(), (eve, vessel) => {
     expect upload(eve, vessel, [moved("move", "cog", 60)]).status() == 200
     refusals = [
       ("origin=cog", 409, "origin"),
@@ -828,9 +770,7 @@ fn upload_share(client: TestClient, vessel: Str, share: Int) -> Reply {
 }
 
 test "whatever fails, uploads made at once are kept, and retries add nothing" with scenarios {
-  with_server(() => {
-    eve = sign_up("eve")
-    vessel = add_vessel(eve)
+  with_vessel([], (eve, vessel) => {
     crew = [copy eve, hire(eve, vessel, "sam", "surveyor"), hire(eve, vessel, "sue", "surveyor")]
     replies = simulate(() => tasks.map_index(3, i => upload_share(crew[i], vessel, i)))
 
@@ -869,7 +809,7 @@ fn every_choice() -> List<Entry> {
 // The access test below makes up entries with parallel axes or unknown names, which are refused
 // whatever its set-up sends. This tries the ones that its "Not tested" note lists.
 test "every kind of entry is taken from the crew, and from nobody else" with scenarios {
-  with_rigged_vessel((eve, sam, vessel) => {
+  with_surveyor((eve, sam, vessel) => {
     (bo, leaver) = (sign_up("bo"), hire(eve, vessel, "ida", "engineer"))
     other = add_vessel(bo)
     expect eve.delete("{vessel}/crew/ida").status() == 204
