@@ -1,119 +1,18 @@
 // These tests run the real server on a simulated network, disk and clock.
-import json
-import random
 import tasks
-import server/access_test { Customer }
-import server/request_search
-import server/scenarios { Reply, TestClient, anonymous, as_user, kill, start }
-import server/two_worlds
+import server/scenarios { kill, Reply, start, TestClient }
 import server/verbs { Verbs }
-import ./convention { Axes, Convention, Direction, Order, Unit }
-import ./entry { Amendment, Check, Entry, Id, Kind }
-import ./readout
+import ./entry { Amendment }
 import ./samples {
   antenna_on_mast, as_point, checked, corners, corrected, deck, entry_of, fitted, item, lever_arms,
-  mast_moves, measured, minute, moved, point, refitted, settled, sight, withdrawn,
+  mast_moves, measured, moved, point, refitted, settled, sight, withdrawn,
+}
+import ./scenes/helpers {
+  add_vessel, antenna_and_sensor, export_reply, hire, sign_up, total_station, upload, with_surveyor,
+  with_vessel,
 }
 
-fn with_server(scenario: fn()) { scenarios.run(main, scenario) }
-
-fn sign_up(name: Str) -> TestClient {
-  as_user(name).with_login(anonymous().post("/join", "name={name}&password={name}+password", :form))
-}
-
-test "a vessel is created once for each idempotency key, even across a crash" with scenarios {
-  with_server(() => {
-    eve = sign_up("eve").with_header("idempotency-key", "k")
-    created = eve.post("/vessels", `{"name":"Petrel"}`)
-    expect created.status() == 201 and created.text_at("role") == "engineer"
-
-    kill()
-    start([])
-    expect eve.post("/vessels", `{"name":"Petrel"}`).text_at("id") == created.text_at("id")
-    expect anonymous().post("/vessels", `{"name":"Petrel"}`).status() == 401
-  })
-}
-
-test "logging out ends one of an account's sessions" with scenarios {
-  with_server(() => {
-    first = sign_up("ann")
-    logged_in = anonymous().post("/login", "name=ann&password=ann+password", :form)
-    second = as_user("ann").with_login(logged_in)
-    expect first.post("/logout", "").status() == 204
-    expect first.get("/vessels").status() == 401 and second.get("/vessels").status() == 200
-  })
-}
-
-// Returns the path of a new vessel.
-fn add_vessel(engineer: TestClient, name: Str = "Petrel") -> Text {
-  created = engineer.post("/vessels", json.object().put("name", name).finish())
-  "/vessels/{created.text_at("id")}"
-}
-
-// Signs someone up, and has the engineer put them on the crew.
-fn hire(engineer: TestClient, vessel: Str, name: Str, role: Str) -> TestClient {
-  hired = sign_up(name)
-  body = json.object().put("role", role).finish()
-  expect engineer.put("{vessel}/crew/{name}", body).status() == 204
-  hired
-}
-
-test "an engineer decides who is on the crew" with scenarios {
-  with_vessel([], (eve, vessel) => {
-    sam = hire(eve, vessel, "sam", "surveyor")
-    expect sam.get("/vessels").text_at("vessels.0.role") == "surveyor"
-    expect sam.get(vessel).json_at("crew")
-      == `[{"name":"eve","role":"engineer"},{"name":"sam","role":"surveyor"}]`
-    expect sam.put("{vessel}/crew/sam", `{"role":"engineer"}`).status() == 403
-    expect eve.put("{vessel}/crew/nobody", `{"role":"surveyor"}`).status() == 404
-    expect eve.delete("{vessel}/crew/eve").text_at("error") == "last_engineer"
-
-    expect eve.delete("{vessel}/crew/sam").status() == 204
-    expect sam.get(vessel).status() == 404
-    expect sam.get("/vessels").int_at("vessels.size") == 0
-  })
-}
-
-test "someone's vessels are listed 100 at a time" with scenarios {
-  with_server(() => {
-    ann = sign_up("ann")
-    var vessels = List<Text>()
-    for (name, count) in [("eve", 50), ("ida", 50), ("una", 1)] {
-      engineer = sign_up(name)
-      for _ in 0..count {
-        vessel = add_vessel(engineer)
-        expect engineer.put("{vessel}/crew/ann", `{"role":"surveyor"}`).status() == 204
-        vessels.push(vessel)
-      }
-    }
-
-    first = ann.get("/vessels")
-    expect first.int_at("vessels.size") == 100
-
-    last = ann.get("/vessels?cursor={first.text_at("next").percent_encode()}")
-    expect last.int_at("vessels.size") == 1 and not last.body.contains(`"next"`)
-
-    ids = List.filled_by(100, n => first.text_at("vessels.{n}.id")) + [last.text_at("vessels.0.id")]
-    expect ids.map(id => "/vessels/{id}").sorted() == vessels.sorted()
-  })
-}
-
-test "when two engineers remove each other at once, one of them stays" with scenarios {
-  with_vessel([], (eve, vessel) => {
-    removals = [(copy eve, "ida"), (hire(eve, vessel, "ida", "engineer"), "eve")]
-    statuses = simulate(only: [], () => tasks.map_index(2, i => {
-      removals[i].0.delete("{vessel}/crew/{removals[i].1}").status()
-    }))
-
-    expect statuses.sorted() == [204, 404]
-  })
-}
-
-fn credentials(name: Str) -> Text {
-  json.object().put("name", name).put("password", "a long password").finish()
-}
-
-fn crew_path(vessel: Str, name: Str) -> Text { "{vessel}/crew/{name.percent_encode()}" }
+pub fn with_server(scenario: fn()) { scenarios.run(main, scenario) }
 
 // The server, with one more route that makes accounts as earlier builds did, by any name.
 fn main_with_old_sign_up() {
@@ -130,7 +29,7 @@ fn main_with_old_sign_up() {
   }
 }
 
-fn with_old_sign_up(scene: fn()) {
+pub fn with_old_sign_up(scene: fn()) {
   scenarios.run(() => {
     main_with_old_sign_up() catch _ { return 1 }
     0
@@ -143,100 +42,6 @@ fn add_routes_with_old_sign_up(edit router: http.Router<Text>) {
     group.write("POST /old-join", (_: http.Anyone<http.NoLimit>, request: http.Request) => {
       members.sign_up_by_name(request, database)
     })
-  })
-}
-
-test "sign-up refuses an email address, and takes other names" with scenarios {
-  with_vessel([], (eve, vessel) => {
-    for name in ["sam@example.com", "sam@petrel"] {
-      refused = anonymous().post("/join", credentials(name))
-      expect refused.status() == 400 and refused.text_at("error") == "bad_name"
-      expect refused.text_at("message").contains("email address")
-    }
-
-    for name in ["@sam", "sam smith"] {
-      expect anonymous().post("/join", credentials(name)).status() == 200
-      expect eve.put(crew_path(vessel, name), `{"role":"surveyor"}`).status() == 204
-    }
-  })
-}
-
-test "an old account with an email address keeps its vessel, until it's removed" with scenarios {
-  with_old_sign_up(() => {
-    name = "sam@example.com"
-    expect anonymous().post("/old-join", credentials(name)).status() == 200
-    sam = as_user("sam").with_login(anonymous().post("/login", credentials(name)))
-    vessel = add_vessel(sam)
-    eve = hire(sam, vessel, "eve", "engineer")
-    expect sam.get("{vessel}/export").status() == 200
-
-    expect eve.put("{vessel}/crew/{name}", `{"role":"surveyor"}`).status() == 204
-    expect sam.get("{vessel}/export").status() == 403
-    expect eve.delete("{vessel}/crew/{name}").status() == 204
-    expect sam.get(vessel).status() == 404
-
-    // Nobody has confirmed that the address is his.
-    expect eve.put("{vessel}/crew/{name}", `{"role":"surveyor"}`).status() == 404
-    expect anonymous().post("/join", credentials(name)).text_at("error") == "bad_name"
-  })
-}
-
-// Mixes letters with what's special in an address or a path, or has no simple lower case.
-fn odd_names(seed: u64) -> List<Text> {
-  pieces = ["a", "B", "@", "@", ".", " ", "/", "%2f", "?", "#", "+", "\\", ":", "é", "İ", "＠"]
-  var rng = random.new(seed), names = Set<Text>()
-  for _ in 0..12 {
-    names.add(List.filled_by(1 + rng.below(4), _ => Text(pieces[rng.below(pieces.size)])).join(""))
-  }
-
-  names.keys()
-}
-
-test "whoever can sign up can be put on a crew" (seed: u64) with scenarios {
-  with_vessel([], (eve, vessel) => {
-    for name in odd_names(seed) {
-      joined = anonymous().post("/join", credentials(name))
-      if joined.status() == 200 {
-        expect eve.put(crew_path(vessel, name), `{"role":"surveyor"}`).status() == 204
-      } else {
-        expect joined.status() == 400 and joined.text_at("error") == "bad_name"
-      }
-    }
-  })
-}
-
-test "an engineer can demote and remove anyone on the crew, except its last engineer" (seed: u64)
-    with scenarios {
-  with_old_sign_up(() => {
-    eve = sign_up("eve")
-    for name in odd_names(seed) {
-      joined = anonymous().post("/old-join", credentials(name))
-      if joined.status() != 200 { continue }
-      founder = as_user("founder").with_login(joined)
-      vessel = add_vessel(founder)
-      listed = crew_path(vessel, founder.get(vessel).text_at("crew.0.name"))
-      expect founder.delete(listed).text_at("error") == "last_engineer"
-      expect founder.put(listed, `{"role":"surveyor"}`).text_at("error") == "last_engineer"
-
-      expect founder.put("{vessel}/crew/eve", `{"role":"engineer"}`).status() == 204
-      expect eve.put(listed, `{"role":"surveyor"}`).status() == 204
-      expect founder.get("{vessel}/export").status() == 403
-      expect eve.delete(listed).status() == 204 and founder.get(vessel).status() == 404
-    }
-  })
-}
-
-fn upload(client: TestClient, vessel: Str, entries: [Entry]) -> Reply {
-  client.post("{vessel}/entries", json.object().put("entries", copy entries).finish())
-}
-
-// Runs a scene with the engineer eve, and the path of a vessel that she has given these entries.
-fn with_vessel(entries: [Entry], scene: fn(TestClient, Str)) {
-  with_server(() => {
-    eve = sign_up("eve")
-    vessel = add_vessel(eve)
-    if not entries.is_empty() { expect upload(eve, vessel, entries).status() == 200 }
-    scene(eve, vessel)
   })
 }
 
@@ -266,31 +71,6 @@ test "a vessel can have 500 moves, not counting those that are withdrawn" with s
     refused = upload(eve, vessel, [extra])
     expect refused.status() == 409 and refused.text_at("error") == "quota"
     expect upload(eve, vessel, [withdrawn("w", "move0"), extra]).int_at("added") == 2
-  })
-}
-
-const total_station = `{"entries":[{"type":"convention","id":"station","unit":"mm",`
-  + `"axes":{"x":"starboard","y":"forward","z":"up"},"order":"yaw_pitch_roll",`
-  + `"roll":"port_up","pitch":"bow_up","yaw":"to_port"}]}`
-
-// An antenna on a mast, and a motion sensor on the deck that was measured from the mast.
-fn antenna_and_sensor() -> List<Entry> {
-  [
-    item("mast", "ship"),
-    item("gps", "mast", :antenna),
-    item("mru", "ship", :sensor),
-    measured("m1", "mast", "ship", 1, [10.0, 0.0, -5.0]),
-    measured("g1", "gps", "mast", 1, [0.0, 2.0, -1.0], yaw: 30.0),
-    measured("u1", "mru", "mast", 1, [-3.0, 0.0, 5.0]),
-  ]
-}
-
-// The same with the surveyor sam too, who has entered `antenna_and_sensor`.
-fn with_surveyor(scene: fn(TestClient, TestClient, Str)) {
-  with_vessel([], (eve, vessel) => {
-    sam = hire(eve, vessel, "sam", "surveyor")
-    expect upload(sam, vessel, antenna_and_sensor()).json_at("changed") == `["mast","gps","mru"]`
-    scene(eve, sam, vessel)
   })
 }
 
@@ -533,23 +313,6 @@ test "a station's survey is kept, and is shown with its fit" with scenarios {
   })
 }
 
-// What the server's export says, in the words of `readout.exported`.
-fn export_reply(engineer: TestClient, vessel: Str) -> Text {
-  reply = engineer.get("{vessel}/export")
-  if reply.status() == 200 {
-    return readout.describe_sensors(json.decode<export.Export>(reply.body).sensors)
-  }
-
-  expect reply.status() == 409 and reply.text_at("error") == "not_ready"
-  readout.describe_refusal(export.NotReady {
-    unsettled_items: json.decode(reply.json_at("unsettled_items")),
-    clashing_items: json.decode(reply.json_at("clashing_items")),
-    failed_fits: json.decode(reply.json_at("failed_fits")),
-    failed_checks: json.decode(reply.json_at("failed_checks")),
-    waiting_checks: json.decode(reply.json_at("waiting_checks")),
-  })
-}
-
 test "a mark's clash stops the export, even if the mark is retired" with scenarios {
   misread_mast = [
     item("mast", "ship"),
@@ -783,183 +546,4 @@ test "whatever fails, uploads made at once are kept, and retries add nothing" wi
     expect retries.all(reply => reply.status() == 200)
     expect eve.get("{vessel}/entries").int_at("entries.size") == 4
   })
-}
-
-// Every direction, unit, sense, order and kind is in one of these.
-fn every_choice() -> List<Entry> {
-  var entries = List<Entry>()
-  for n, order in Order.all {
-    entries.push(entry_of(order.name, :convention(Convention {
-      axes: Axes {
-        x: Direction.all[n],
-        y: Direction.all[(n + 2) % 6],
-        z: Direction.all[(n + 4) % 6],
-      },
-      unit: Unit.all[n % Unit.all.size],
-      roll: if n % 2 == 0 { :port_up } else { :starboard_up },
-      pitch: if n % 2 == 0 { :bow_up } else { :bow_down },
-      yaw: if n % 2 == 0 { :to_starboard } else { :to_port },
-      order,
-    })))
-  }
-
-  entries + Kind.all.map(kind => Entry { ..item(kind.name, "ship", kind), note: "by the funnel" })
-}
-
-// The access test below makes up entries with parallel axes or unknown names, which are refused
-// whatever its set-up sends. This tries the ones that its "Not tested" note lists.
-test "every kind of entry is taken from the crew, and from nobody else" with scenarios {
-  with_surveyor((eve, sam, vessel) => {
-    (bo, leaver) = (sign_up("bo"), hire(eve, vessel, "ida", "engineer"))
-    other = add_vessel(bo)
-    expect eve.delete("{vessel}/crew/ida").status() == 204
-
-    tape = Check {
-      between: ["gps", "mru"],
-      taken_at: minute(2),
-      distance: 700.0,
-      unit: :cm,
-      tolerance_mm: 9,
-    }
-
-    sights = [
-      sight("ship", 0.0, 0.0, 0.0),
-      sight("mast", 1.0, 0.0, 0.0),
-      sight("mru", 0.0, 1.0, 0.0),
-    ]
-    for_crew = every_choice() + [
-      measured("g2", "gps", "mast", 2, [0.0; 3]),
-      corrected("fix", "g2", "mast", [1.0; 3]),
-      entry_of("tape", :check(tape)),
-      moved("move", "mru", 5, onto: "mast"),
-      withdrawn("mistake", "move"),
-      point("u2", "mru", "mast", 2, [0.0; 3]),
-      fitted("fit", "gps", 2, sights),
-      refitted("refit", "fit", sights),
-    ]
-
-    for_engineers = [
-      settled("choice", "g1", "fix"),
-      entry_of("retire", :amendment(Amendment {
-        item: "mru",
-        kind: :mark,
-        mount: "mast",
-        is_retired: true,
-      })),
-    ]
-
-    for entry in for_crew + for_engineers {
-      expect upload(anonymous(), vessel, [entry]).status() == 401
-      for outsider in [bo, leaver] {
-        refused = upload(outsider, vessel, [entry])
-        expect refused.status() == 404
-          and refused.body == upload(outsider, "/vessels/none", [entry]).body
-      }
-
-      is_restricted = for_engineers.has(entry)
-      if is_restricted { expect upload(sam, vessel, [entry]).status() == 403 }
-      revision = upload(if is_restricted { eve } else { sam }, vessel, [entry]).int_at("revision")
-      listed = sam.get("{vessel}/entries?after={revision - 1}")
-      expect json.decode<Entry>(listed.json_at("entries.0.entry")) == entry
-      expect upload(bo, vessel, [entry]).status() == 404  // even as a repeat
-    }
-
-    expect bo.get("{other}/entries").int_at("entries.size") == 0
-  })
-}
-
-// Creates one vessel and its crew. The tests below find each route by themselves.
-fn set_up_customer(name: Str) -> Customer {
-  engineer = sign_up(name)
-  vessel = add_vessel(engineer, name)
-  surveyor = hire(engineer, vessel, "{name}-surveyor", "surveyor")
-  spare = hire(engineer, vessel, "{name}-spare", "engineer")
-
-  // Every kind of entry, for the request search to vary.
-  survey = [
-    item(name, "ship", :sensor),
-    measured("{name}-1", name, "ship", 1, [1.0, 2.0, 3.0]),
-    moved("{name}-move", name, 2, onto: "ship"),
-    measured("{name}-2", name, "ship", 3, [3.0, 4.0, 0.0]),
-    measured("{name}-3", name, "ship", 3, [4.0, 4.0, 0.0]),
-    corrected("{name}-fix", "{name}-3", "ship", [5.0, 4.0, 0.0]),
-    checked("{name}-check", name, "ship", 4, 5.0),
-    item("{name}-mark", "ship", :mark),
-    point("{name}-4", "{name}-mark", "ship", 4, [3.0, 0.0, 0.0]),
-    item("{name}-station", "ship", :mark),
-    fitted("{name}-fit", "{name}-station", 4, [
-      sight("ship", 0.0, 0.0, 2.0),
-      sight("{name}-mark", 3.0, 0.0, 2.0),
-      sight(name, 3.0, 4.0, 2.0),
-    ]),
-  ]
-
-  expect upload(surveyor, vessel, survey).status() == 200
-  expect surveyor.post("{vessel}/entries", total_station).status() == 200
-  review = [
-    settled("{name}-choice", "{name}-2", "{name}-fix"),
-    withdrawn("{name}-mistake", "{name}-1"),
-    entry_of("{name}-kind", :amendment(Amendment { item: Id(name), kind: :antenna })),
-  ]
-
-  expect upload(engineer, vessel, review).status() == 200
-  Customer {
-    people: [engineer, surveyor],
-    refused: [
-      (surveyor, "PUT DELETE /vessels/:vessel/crew/:name"),
-      (surveyor, "GET /vessels/:vessel/export"),
-    ],
-    leavers: [(spare, engineer.new_request("DELETE", "{vessel}/crew/{name}-spare", ""))],
-  }
-}
-
-test "each route keeps crews apart" with scenarios {
-  set_time_limit(5m)
-
-  // Surveyors work for many ships, so an engineer may put any account on their own crew.
-  access_test.run(with_server, set_up_customer, [
-    :shared_input("PUT /vessels/:vessel/crew/:name", "name"),
-  ])
-}
-
-test "an outsider can't tell that a vessel exists" with scenarios {
-  two_worlds.run(with_server, worlds => {
-    (eve, bo) = (sign_up("eve"), sign_up("bo"))
-    created = worlds.secretly(
-      owner: eve,
-      outsiders: [bo, anonymous()],
-      () => eve.post("/vessels", `{"name":"Petrel"}`),
-    )
-
-    for outsider in [copy bo, anonymous()] {
-      _ = upload(outsider, "/vessels/{created.text_at("id")}", [item("mast", "ship")])
-    }
-
-    _ = add_vessel(bo)
-  })
-}
-
-test "neither an outsider nor someone who has left can tell what a survey has in it"
-    with scenarios {
-  set_time_limit(5m)
-  two_worlds.run(with_server, worlds => {
-    (eve, bo) = (sign_up("eve"), sign_up("bo"))
-    (vessel, other) = (add_vessel(eve), add_vessel(bo))
-    sam = hire(eve, vessel, "sam", "engineer")
-    expect eve.delete("{vessel}/crew/sam").status() == 204
-    _ = worlds.secretly(owner: eve, outsiders: [bo, sam, anonymous()], () => upload(eve, vessel, [
-      item("mast", "ship"),
-    ]))
-    expect upload(sam, vessel, [item("mast", "ship", :mark)]).status() == 404
-    expect upload(bo, other, [item("mast", "ship")]).int_at("added") == 1
-    worlds.also_get([
-      "{vessel}/items/mast",
-      "{vessel}/export?reference=mast",
-      "{vessel}/sheet?origin=mast",
-    ])
-  })
-}
-
-test "no sequence of requests breaks a rule or panics" (seed: request_search.Seed) with scenarios {
-  request_search.run(with_server, seed, set_up_customer)
 }
