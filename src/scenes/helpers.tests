@@ -72,7 +72,7 @@ pub fn antenna_and_sensor() -> List<Entry> {
   ]
 }
 
-// The same with the surveyor sam too, who has entered `antenna_and_sensor`.
+// Runs a scene with eve, the surveyor sam, and a vessel on which he has entered those.
 pub fn with_surveyor(scene: fn(TestClient, TestClient, Str)) {
   with_vessel([], (eve, vessel) => {
     sam = hire(eve, vessel, "sam", "surveyor")
