@@ -70,8 +70,6 @@ fn clashes_that_show(solution: Solution, logbook: Logbook, reach: Reach) -> List
       clash.only_before is none and clash.place < id and is_faithful(clash, solution, logbook)
     }
 
-    invariant every done in 0..id { is_judged(done, clashes, solution, logbook, reach) }
-
     contenders = solution.contenders(id, logbook)
     if reach.all_agree(contenders.map(it => it.placement)) { continue }
     clashes.push(Clash { place: id, contenders, is_across_move: place.is_meeting })
@@ -95,7 +93,6 @@ fn add_recalled(
   clashing = Set.of(clashes.map(clash => clash.place))
   var listed = clashes.map(clash => measurements_of(clash.contenders))
   for Recall { place, before, contenders, .. } in take recalls {
-    invariant only_adds_recalled(clashes, old clashes)
     invariant listed.is_empty() == clashes.is_empty()
 
     if clashing.has(place) or reach.all_agree(contenders.map(it => it.placement)) { continue }

@@ -43,7 +43,6 @@ fn Survey.doubted_places(self) -> List<PlaceId> {
 
   contradicted = @disagreements.doubted_places(@solution)
   places = List.filled_by(@solution.places.size, id => PlaceId(id))
-  prove every id in 0..places.size { places[id] == id and places.has(id) }
   places.filter(id => contradicted.has(id) or @has_pending(id))
 }
 

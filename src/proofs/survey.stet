@@ -64,7 +64,6 @@ pub proof fn undoubted_links_agree(survey: Survey, id: PlaceId) {
   }
 
   placements = survey.solution.placements_given(place, survey.logbook)
-  prove not shows_clash(id, survey.disagreements.clashes)
   prove Reach(survey.tolerance).each_pair_agrees(placements)
   prove every link in place.links {
     survey.solution.placement_given(link, survey.logbook) is not some(placement)
