@@ -29,6 +29,9 @@ pub fn sheet(survey: Survey, frame: Frame) -> Sheet {
   claim survey.has_no_disagreement()
     == (result.clashes.is_empty() and every fit in result.fits { fit.outcome != :failed })
 
+  // No clash is left out, unless it repeats another.
+  claim result.clashes.size == survey.disagreements.clashes.filter(it => not it.is_repeat).size
+
   Sheet {
     revision: survey.revision(),
     reference: survey.name(frame.reference),
